@@ -1,0 +1,106 @@
+// The controller's rules for one bucket.
+//
+// A move has two steps. The new route is first offered to the owner alone, and it's only published
+// once the owner has confirmed it. So a server that believes it owns a bucket really does, and one
+// that has lost a bucket always knows who it went to.
+import ./route { Route, ServerId }
+import ./shares { Count }
+
+// A server's reply to a question: the newest route that it knows, and whether it's done with the
+// bucket, which means that by that route it isn't the owner, and that it has no connections there.
+pub data Answer { version: Int, is_done: Bool }
+
+pub type Bucket {
+  pub readonly route: Route,          // What the balancers are told.
+  pub readonly offer: Route? = none,  // A move that the owner has yet to confirm.
+  pub readonly history: Count,        // How many earlier owners a route has room for.
+}
+  claim @route.earlier.size <= @history and not @route.earlier.has(@route.owner)
+  claim if @offer is some(next) {
+    next.version == @route.version + 1
+      and next.owner != @route.owner
+      and next.earlier.size <= @history
+      and not next.earlier.has(next.owner)
+  }
+  // A move forgets nobody.
+  claim if @offer is some(next) {
+    next.names(@route.owner) and every server in @route.earlier { next.names(server) }
+  }
+
+pub fn Bucket.new(owner: ServerId, history: Count) -> Bucket {
+  Bucket { route: Route { owner }, history }
+}
+
+// Returns the route as it will be when the move that's under way, if any, has been confirmed.
+pub fn Bucket.planned(self) -> read Route {
+  if @offer is some(next) { next } else { @route }
+}
+
+// A move back to an earlier owner always fits, since that server only changes places.
+pub fn Bucket.has_room(self, to: ServerId) -> Bool {
+  @route.earlier.size < @history or @route.earlier.has(to)
+}
+
+// Offers the bucket to another server. Returns false if the move has to wait.
+pub fn Bucket.start_move(edit self, to: ServerId) -> Bool {
+  claim result == (old @offer is none and to != @route.owner and @has_room(to))
+  claim @route == old @route
+  claim if result { @offer is some(next) and next.owner == to } else { @offer == old @offer }
+
+  if @offer is not none or to == @route.owner or not @has_room(to) { return false }
+  var earlier = without(@route.earlier, to)
+  earlier.insert(0, @route.owner)
+  @offer = Route { version: @route.version + 1, owner: to, earlier }
+  true
+}
+
+// Returns the servers that the controller is waiting to hear from. Each is sent `planned()`.
+pub fn Bucket.awaited(self) -> List<ServerId> {
+  if @offer is none { @route.earlier } else { [@route.owner] }
+}
+
+pub fn Bucket.hear(edit self, server: ServerId, answer: Answer) {
+  // Nobody is forgotten but a server that says that it's done with the route in force.
+  claim every other: ServerId {
+    if (old @route).names(other) and not @route.names(other) {
+      other == server and answer.is_done and answer.version == (old self).planned().version
+    }
+  }
+
+  if answer.version != @planned().version { return }
+  if server == @route.owner { @publish_offer() }
+  if answer.is_done { @forget(server) }
+}
+
+// Stops waiting for a server that has crashed. If it's the owner, the bucket needs `fail_over`.
+pub fn Bucket.give_up_on(edit self, crashed: ServerId) {
+  @hear(crashed, Answer { version: @planned().version, is_done: true })
+}
+
+// Takes the bucket from an owner that has crashed. That owner can't confirm the move, and it has no
+// connections to remember, so the move needs neither an offer nor room.
+pub fn Bucket.fail_over(edit self, to: ServerId) {
+  require @offer is none
+
+  @route = Route { version: @route.version + 1, owner: to, earlier: without(@route.earlier, to) }
+}
+
+fn Bucket.publish_offer(edit self) {
+  if @offer is some(next) { self = Bucket { route: next, history: @history } }
+}
+
+// The route stays as it is during an offer, which has taken the next version.
+fn Bucket.forget(edit self, server: ServerId) {
+  if @offer is not none or not @route.earlier.has(server) { return }
+  earlier = without(@route.earlier, server)
+  @route = Route { version: @route.version + 1, owner: @route.owner, earlier }
+}
+
+fn without(servers: [ServerId], unwanted: ServerId) -> List<ServerId> {
+  claim result.size + (if servers.has(unwanted) { 1 } else { 0 }) <= servers.size
+  claim every server: ServerId {
+    result.has(server) == (servers.has(server) and server != unwanted)
+  }
+
+  servers.filter(server => server != unwanted)
+}

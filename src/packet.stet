@@ -1,0 +1,34 @@
+// What clients, balancers and servers send to each other.
+import ./route { BucketId, Route, ServerId }
+
+// Stands for a client's address and port. Each client makes one connection.
+pub type ClientId = Size
+
+// Stands for the first sequence number that a TCP server picks, which the client echoes. It says
+// nothing of where a connection is. If a repeated `open` was accepted by two servers, it lets each
+// tell whether the client went on with it or with the other.
+pub type Token = Int
+
+pub type Request = open | fetch(token: Token, chunk: Int) | close(token: Token)
+
+pub fn Request.token(self) -> Token? {
+  match self {
+    :open => none
+    :fetch(token, _) | :close(token) => token
+  }
+}
+
+// Replies go straight from a server to the client.
+pub type ReplyKind = accepted | chunk(Int) | closed | reset
+pub data Reply { token: Token, kind: ReplyKind }
+
+// A client's request, with the header that a balancer adds and that servers update.
+pub data Packet {
+  client: ClientId,
+  request: Request,
+  bucket: BucketId,
+  route: Route,  // The newest that any node on its way has known.
+  // The earlier owners that are still to be tried, or none until the packet has reached the owner.
+  untried: List<ServerId>? = none,
+  detours: Int = 0,  // How often a server has passed it on.
+}

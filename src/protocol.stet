@@ -1,0 +1,180 @@
+// The proof that the controller's and the servers' rules work together. It isn't part of the
+// command.
+//
+// A Protocol is one bucket and any number of servers, which run the real rules of ./bucket and
+// ./slot. Each public method is something that can happen next, and they may come in any order.
+// Every message that was ever sent stays in a list, to be delivered late, again or never, and a
+// balancer may use any route that was ever published.
+import ./bucket { Answer, Bucket }
+import ./packet { ClientId, Packet, Reply, Request, Token }
+import ./route { Route, ServerId }
+import ./shares { Count }
+import ./slot { Slot }
+
+data SentQuestion { to: ServerId, route: Route }
+data SentAnswer { from: ServerId, answer: Answer }
+data SentPacket { to: ServerId, packet: Packet }
+
+data Nodes {
+  bucket: Bucket,
+  slots: List<Slot>,
+  crashed: Set<ServerId> = Set(),
+  // The route in force. It becomes the offer as soon as the owner hears that, which is before the
+  // controller knows. No node can see it.
+  current: Route,
+  next_token: Token = 0,
+}
+
+pub type Protocol {
+  nodes: Nodes,
+  published: List<Route>,
+  questions: List<SentQuestion> = [],
+  answers: List<SentAnswer> = [],
+  packets: List<SentPacket> = [],
+}
+  // The controller never forgets a live server that has connections.
+  claim remembers_all(@nodes, @nodes.bucket.planned())
+  // The rest say why. Nothing that a node knows, or could yet be told, misleads it.
+  claim remembers_all(@nodes, @nodes.current)
+  claim @nodes.bucket.route == @nodes.current or @nodes.bucket.offer == @nodes.current
+  claim is_safe_route(@nodes, @nodes.bucket.route)
+  claim every server in 0..@nodes.slots.size {
+    @nodes.slots[server].server == server and is_safe_route(@nodes, @nodes.slots[server].route)
+  }
+  claim every route in @published { is_safe_route(@nodes, route) }
+  claim every sent in @questions { is_safe_question(@nodes, sent) }
+  claim every sent in @answers { is_safe_answer(@nodes, sent) }
+  claim every sent in @packets { is_safe_route(@nodes, sent.packet.route) }
+  claim every sent in @packets { is_on_course(@nodes, sent) }
+
+spec fn is_busy(nodes: Nodes, server: ServerId) -> Bool {
+  server < nodes.slots.size
+    and not nodes.crashed.has(server)
+    and not nodes.slots[server].connections.is_empty()
+}
+
+spec fn holds(nodes: Nodes, server: ServerId, packet: Packet) -> Bool {
+  server < nodes.slots.size
+    and not nodes.crashed.has(server)
+    and packet.request.token() is some(token)
+    and nodes.slots[server].holds(packet.client, token)
+}
+
+spec fn remembers_all(nodes: Nodes, route: Route) -> Bool {
+  every server: ServerId {
+    if is_busy(nodes, server) { route.names(server) }
+  }
+}
+
+// An old route does no harm if its owner knows better, or if it's still good enough.
+spec fn is_safe_route(nodes: Nodes, route: Route) -> Bool {
+  is_believed = route.owner < nodes.slots.size
+    and not nodes.crashed.has(route.owner)
+    and nodes.slots[route.owner].route.version <= route.version
+
+  route.version <= nodes.current.version
+    and (route.version < nodes.current.version or route.owner == nodes.current.owner)
+    and (not is_believed or (route.owner == nodes.current.owner and remembers_all(nodes, route)))
+}
+
+spec fn is_safe_question(nodes: Nodes, sent: SentQuestion) -> Bool {
+  is_safe_route(nodes, sent.route)
+    or (nodes.bucket.offer == sent.route and sent.to == nodes.bucket.route.owner)
+}
+
+// A server that said it was done can't have taken a connection since, unless the route has changed.
+spec fn is_safe_answer(nodes: Nodes, sent: SentAnswer) -> Bool {
+  is_fresh = sent.answer.is_done and sent.answer.version == nodes.current.version
+  sent.answer.version <= nodes.current.version
+    and (not is_fresh or (sent.from != nodes.current.owner and not is_busy(nodes, sent.from)))
+}
+
+// A packet that's going through the earlier owners hasn't missed its connection.
+spec fn is_on_course(nodes: Nodes, sent: SentPacket) -> Bool {
+  if sent.packet.request.token() is some(token) and token >= nodes.next_token { return false }
+  untried = sent.packet.untried else return true
+  every server: ServerId {
+    if holds(nodes, server, sent.packet) { server == sent.to or untried.has(server) }
+  }
+}
+
+pub fn Protocol.new(servers: Size, owner: ServerId, history: Count) -> Protocol {
+  bucket = Bucket(owner, history)
+  slots = List.filled_by(servers, server => Slot(server, bucket.route))
+  Protocol { nodes: Nodes { bucket, slots, current: bucket.route }, published: [bucket.route] }
+}
+
+// A client sends a request through a balancer. It can't guess a token that's yet to be picked.
+pub fn Protocol.send(edit self, client: ClientId, request: Request, route_index: Size) {
+  route = @published.get(route_index) else return
+  if request.token() is some(token) and token >= @nodes.next_token { return }
+  packet = Packet { client, request, bucket: 0, route }
+  @packets.push(SentPacket { to: route.owner, packet })
+}
+
+pub fn Protocol.deliver_packet(edit self, index: Size, now: Duration) -> Reply? {
+  // A packet is never reset while a live server holds its connection.
+  claim if result is some(reply) and reply.kind == :reset {
+    every server: ServerId { not holds(old @nodes, server, (old @packets)[index].packet) }
+  }
+
+  sent = @packets.get(index) else return none
+  if not @nodes.is_live(sent.to) { return none }
+
+  action = @nodes.slots[sent.to].receive(sent.packet, @nodes.next_token, now)
+  @nodes.next_token += 1
+  match action {
+    :reply(reply) => reply
+    :pass(to, packet) => {
+      @packets.push(SentPacket { to, packet })
+      none
+    }
+  }
+}
+
+pub fn Protocol.start_move(edit self, to: ServerId) -> Bool { @nodes.bucket.start_move(to) }
+
+pub fn Protocol.ask(edit self, server: ServerId) {
+  if not @nodes.bucket.awaited().has(server) { return }
+  @questions.push(SentQuestion { to: server, route: @nodes.bucket.planned() })
+}
+
+pub fn Protocol.deliver_question(edit self, index: Size) {
+  sent = @questions.get(index) else return
+  if not @nodes.is_live(sent.to) { return }
+
+  answer = @nodes.slots[sent.to].answer(sent.route)
+  @nodes.current.learn(sent.route)
+  @answers.push(SentAnswer { from: sent.to, answer })
+}
+
+pub fn Protocol.deliver_answer(edit self, index: Size) {
+  sent = @answers.get(index) else return
+  @nodes.bucket.hear(sent.from, sent.answer)
+  @nodes.current.learn(@nodes.bucket.route)
+}
+
+// The controller tells the balancers of the route.
+pub fn Protocol.publish(edit self) { @published.push(@nodes.bucket.route) }
+
+pub fn Protocol.expire(edit self, server: ServerId, cutoff: Duration) {
+  if @nodes.is_live(server) { @nodes.slots[server].expire(cutoff) }
+}
+
+pub fn Protocol.crash(edit self, server: ServerId) { @nodes.crashed.add(server) }
+
+pub fn Protocol.give_up_on(edit self, server: ServerId) {
+  if not @nodes.crashed.has(server) { return }
+  @nodes.bucket.give_up_on(server)
+  @nodes.current.learn(@nodes.bucket.route)
+}
+
+pub fn Protocol.fail_over(edit self, to: ServerId) {
+  if @nodes.bucket.offer is not none or not @nodes.crashed.has(@nodes.bucket.route.owner) { return }
+  @nodes.bucket.fail_over(to)
+  @nodes.current.learn(@nodes.bucket.route)
+}
+
+fn Nodes.is_live(self, server: ServerId) -> Bool {
+  server < @slots.size and not @crashed.has(server)
+}

@@ -1,0 +1,53 @@
+// These show that the proof is about something: its steps do open, move, serve and reset.
+
+// Delivers the latest packet, and follows it until a server replies or it's lost.
+fn Protocol.follow(edit self) -> Reply? {
+  loop {
+    sent = @packets.size
+    reply = @deliver_packet(sent - 1, 0s)
+    if @packets.size == sent { return reply }
+  }
+}
+
+fn Protocol.move(edit self, to: ServerId) {
+  expect @start_move(to)
+  @ask(@nodes.bucket.route.owner)
+  @deliver_question(@questions.size - 1)
+  @deliver_answer(@answers.size - 1)
+  @publish()
+}
+
+// Client n has a connection on server n, for n of 0 and 1. The bucket has gone on to server 2.
+fn moved_twice() -> (Protocol, List<Token>) {
+  var protocol = Protocol(3, 0, 2), tokens = List<Token>()
+  for client in 0..2 {
+    protocol.send(client, :open, 0)
+    reply = protocol.follow() else panic("the owner accepts")
+    tokens.push(reply.token)
+    protocol.move(client + 1)
+  }
+
+  (protocol, tokens)
+}
+
+test "each connection is found by each route that was ever published" {
+  var (protocol, tokens) = moved_twice()
+  client = each(0..2)
+  expect protocol.nodes.slots[client].holds(client, tokens[client])
+  protocol.send(client, :fetch(tokens[client], 0), each(0..3))
+  expect protocol.follow() == Reply { token: tokens[client], kind: :chunk(0) }
+}
+
+test "a crash resets the crashed server's connection and no other" {
+  var (protocol, tokens) = moved_twice()
+  protocol.crash(1)
+  protocol.give_up_on(1)
+  protocol.crash(2)
+  protocol.fail_over(0)
+  protocol.publish()
+
+  protocol.send(1, :fetch(tokens[1], 0), 3)
+  expect protocol.follow() == Reply { token: tokens[1], kind: :reset }
+  protocol.send(0, :fetch(tokens[0], 0), 3)
+  expect protocol.follow() == Reply { token: tokens[0], kind: :chunk(0) }
+}

@@ -1,0 +1,201 @@
+// The controller. At each tick it starts the moves that it can, and repeats every message that
+// hasn't had its effect yet, so that losing one only costs time.
+import ./balancer { BalancerId, Update }
+import ./bucket { Answer, Bucket }
+import ./planner
+import ./route { BucketId, Route, ServerId }
+import ./shares { Count, Weight }
+
+pub type Standing =
+  | serving(Weight)
+  | draining             // Some route still names it.
+  | unlisted(Int)        // None does from this version of the table, which a balancer may lack.
+  | lingering(Duration)  // Until this time, a packet with an old route may still be on its way.
+  | released
+  | crashed
+
+pub type Order =
+  | update(BalancerId, Update)
+  | ask(ServerId, List<(BucketId, Route)>)
+  | release(ServerId)  // Tells the operator that the server can leave.
+
+// A bucket's route as the balancers have been sent it, and the first table that had it.
+data Entry { route: Route, since: Int }
+
+pub type Controller {
+  pub readonly buckets: List<Bucket>,
+  pub readonly servers: List<Standing>,
+  pub readonly targets: List<Int>,
+  pub readonly held_back: Int = 0,  // Moves that a full history held back at the last tick.
+  pub readonly version: Int = 0,
+  entries: List<Entry>,
+  confirmed: List<Int>,  // The newest version that each balancer is known to have.
+  max_delay: Duration,   // The longest that the network can take over one hop.
+}
+
+pub fn Controller.new(
+  weights: [Weight],
+  bucket_count: Count,
+  history: Count,
+  balancers: Count,
+  max_delay: Duration,
+) -> Controller {
+  targets = shares.targets(weights, bucket_count)
+  var buckets = List<Bucket>()
+  for server, target in targets { buckets.grow_by(target, Bucket(server, history)) }
+
+  Controller {
+    entries: buckets.map(bucket => Entry { route: bucket.route, since: 0 }),
+    buckets,
+    servers: weights.map(weight => Standing.serving(weight)),
+    targets,
+    confirmed: List.filled(balancers, 0),
+    max_delay,
+  }
+}
+
+// Changes a server's weight, or adds the next server.
+pub fn Controller.weigh(edit self, server: ServerId, weight: Weight) {
+  require server == @servers.size or @servers[server] is :serving(_)
+
+  if server == @servers.size {
+    @servers.push(:serving(weight))
+  } else {
+    @servers[server] = :serving(weight)
+  }
+
+  @retarget()
+}
+
+// Some other server has to be left serving, here and in `note_crash`.
+pub fn Controller.drain(edit self, server: ServerId) {
+  require @servers[server] is :serving(_)
+
+  @servers[server] = :draining
+  @retarget()
+}
+
+pub fn Controller.note_crash(edit self, server: ServerId) {
+  @servers[server] = :crashed
+  @retarget()
+}
+
+pub fn Controller.hear_balancer(edit self, balancer: BalancerId, version: Int) {
+  @confirmed[balancer] = max(@confirmed[balancer], version)
+}
+
+pub fn Controller.hear_server(edit self, server: ServerId, answers: [(BucketId, Answer)]) {
+  for (bucket, answer) in answers { @buckets[bucket].hear(server, answer) }
+}
+
+pub fn Controller.tick(edit self, now: Duration) -> List<Order> {
+  crashed = @give_up_on_crashed()
+  @held_back = planner.start_moves(edit @buckets, @targets, crashed)
+  @publish()
+  @advance_drains(now) + @updates() + @questions()
+}
+
+// Returns how many buckets each server owns in the published routes.
+pub fn Controller.owned(self) -> List<Int> {
+  var owned = List.filled(@servers.size, 0)
+  for bucket in @buckets { owned[bucket.route.owner] += 1 }
+  owned
+}
+
+// Says whether further ticks would do nothing.
+pub fn Controller.is_settled(self) -> Bool {
+  @owned() == @targets
+    and @buckets.all(bucket => bucket.offer is none and bucket.route.earlier.is_empty())
+    and (every id, entry in @entries { entry.route == @buckets[id].route })
+    and @confirmed.all(version => version == @version)
+    and @servers.all(standing => standing is :serving(_) | :released | :crashed)
+}
+
+fn Controller.retarget(edit self) {
+  weights: List<Weight> =
+    @servers.map(standing => if standing is :serving(weight) { weight } else { 0 })
+  @targets = shares.targets(weights, Count(@buckets.size))
+}
+
+// Returns the servers that are known to have crashed.
+fn Controller.give_up_on_crashed(edit self) -> Set<ServerId> {
+  var crashed = Set<ServerId>()
+  for server, standing in @servers {
+    if standing is :crashed { crashed.add(server) }
+  }
+
+  for edit bucket in @buckets {
+    // The owner comes first, since nobody can be forgotten while it has an offer to confirm.
+    if crashed.has(bucket.route.owner) { bucket.give_up_on(bucket.route.owner) }
+    for server in bucket.route.earlier.filter(earlier => crashed.has(earlier)) {
+      bucket.give_up_on(server)
+    }
+  }
+
+  crashed
+}
+
+fn Controller.publish(edit self) {
+  next = @version + 1
+  for id, bucket in @buckets {
+    if bucket.route.version != @entries[id].route.version {
+      @entries[id] = Entry { route: bucket.route, since: next }
+      @version = next
+    }
+  }
+}
+
+fn Controller.advance_drains(edit self, now: Duration) -> List<Order> {
+  var is_named = List.filled(@servers.size, false)
+  for bucket in @buckets {
+    // An offer names all that the route does.
+    route = bucket.planned()
+    is_named[route.owner] = true
+    for server in route.earlier { is_named[server] = true }
+  }
+
+  // A packet with an old route passes each server at most once on its way forward to the owner, and
+  // once on its way back.
+  longest_trip = @max_delay * (2 * @servers.size)
+  var orders = List<Order>()
+  for server in 0..@servers.size {
+    match @servers[server] {
+      :draining if not is_named[server] => @servers[server] = :unlisted(@version)
+      :unlisted(since) if @confirmed.all(version => version >= since) =>
+        @servers[server] = :lingering(now + longest_trip)
+      :lingering(until) if now > until => {
+        @servers[server] = :released
+        orders.push(:release(server))
+      }
+      else => {}
+    }
+  }
+
+  orders
+}
+
+fn Controller.updates(self) -> List<Order> {
+  var orders = List<Order>()
+  for balancer, confirmed in @confirmed {
+    if confirmed == @version { continue }
+    var routes = List<(BucketId, Route)>()
+    for id, entry in @entries {
+      if entry.since > confirmed { routes.push((id, entry.route)) }
+    }
+
+    orders.push(:update(balancer, Update { version: @version, routes }))
+  }
+
+  orders
+}
+
+fn Controller.questions(self) -> List<Order> {
+  var by_server = Map<ServerId, List<(BucketId, Route)>>()
+  for id, bucket in @buckets {
+    for server in bucket.awaited() {
+      by_server.get_or_insert(server, []).push((id, bucket.planned()))
+    }
+  }
+
+  by_server.map((server, routes) => Order.ask(server, routes))
+}

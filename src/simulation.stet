@@ -1,0 +1,290 @@
+// Runs a scenario. It carries messages between the nodes, plays the operator and records what
+// happens. A node only ever learns of another by a message.
+import random
+import ./agenda { Agenda }
+import ./balancer { Balancer, BalancerId, Update }
+import ./bucket { Answer }
+import ./client { Client, tick_interval }
+import ./controller { Controller }
+import ./network { Network, Node }
+import ./outcome { BalancerRecord, Download, Milestone, Outcome, ServerRecord, judge }
+import ./packet { ClientId, Packet, Reply, Request, Token }
+import ./route { BucketId, Route, ServerId }
+import ./scenario { Change, Scenario }
+import ./server { Server }
+
+const controller_interval = 200ms
+
+type Event =
+  | change(Change)
+  | notice_crash(ServerId)
+  | tick_controller
+  | tick_client(ClientId)
+  | vanish(ClientId)
+  // The rest are messages that arrive.
+  | request(to: BalancerId, from: ClientId, request: Request)
+  | packet(to: ServerId, packet: Packet)
+  | reply(to: ClientId, from: ServerId, reply: Reply)
+  | update(to: BalancerId, update: Update)
+  | confirmation(from: BalancerId, version: Int)
+  | questions(to: ServerId, routes: List<(BucketId, Route)>)
+  | answers(from: ServerId, answers: List<(BucketId, Answer)>)
+
+pub type Simulation {
+  pub readonly scenario: Scenario,
+  pub readonly controller: Controller,
+  pub readonly network: Network,
+  pub readonly agenda: Agenda<Event> = Agenda.new(),
+  pub readonly outcome: Outcome,
+  balancers: List<Balancer>,
+  servers: List<Server>,
+  clients: List<Client> = [],
+  rng: random.Rng,
+  next_token: Token = 0,
+  is_ticking: Bool = false,  // The controller rests while it's settled, which lets a run end.
+  is_balanced: Bool = true,
+  published_at: List<Duration> = [0s],  // By the table's version.
+}
+
+pub fn run(scenario: Scenario, seed: Int) -> Simulation {
+  var simulation = Simulation(scenario, seed)
+  while simulation.step() {}
+  simulation
+}
+
+fn Simulation.new(scenario: Scenario, seed: Int) -> Simulation {
+  max_delay = scenario.faults.max_delay
+  controller =
+    Controller(scenario.weights, scenario.buckets, scenario.history, scenario.balancers, max_delay)
+
+  // A client may hear a server's last reply one delay after it was sent, and has to give up first.
+  idle_limit = scenario.patience + max_delay
+
+  var simulation = Simulation {
+    scenario,
+    balancers: List.filled(
+      scenario.balancers,
+      Balancer(controller.buckets.map(bucket => bucket.route)),
+    ),
+    controller,
+    network: Network(scenario.faults, random.stream(seed, 0)),
+    servers: List.filled_by(scenario.names.size, id => Server(id, idle_limit)),
+    rng: random.stream(seed, 1),
+    outcome: Outcome {
+      downloads: List.filled(scenario.clients, Download {}),
+      servers: List.filled(scenario.names.size, ServerRecord {}),
+      balancers: List.filled(scenario.balancers, BalancerRecord {}),
+    },
+  }
+
+  for step in scenario.steps { simulation.agenda.add(step.time, :change(step.change)) }
+  for _ in 0..scenario.clients { simulation.plan_client() }
+  simulation
+}
+
+fn Simulation.plan_client(edit self) {
+  id = @clients.size
+  start = @random_time(0s, @scenario.arrivals)
+  length = @random_time(@scenario.min_download, @scenario.max_download)
+  @clients.push(Client(max(length / tick_interval, 1), @scenario.patience, start))
+  @agenda.add(start, :tick_client(id))
+  if @rng.chance(@scenario.vanish) {
+    @agenda.add(@random_time(start, start + length), :vanish(id))
+  }
+}
+
+fn Simulation.random_time(edit self, low: Duration, high: Duration) -> Duration {
+  1us * @rng.between(low.micros(), high.micros())
+}
+
+// Handles the next event. Returns false if there are no more.
+fn Simulation.step(edit self) -> Bool {
+  event = @agenda.next() else return false
+  match event {
+    :change(change) => @make_change(change)
+    :notice_crash(server) => {
+      @note(:crash_noticed(server))
+      @controller.note_crash(server)
+      @wake_controller()
+    }
+    :tick_controller => @tick_controller()
+    :tick_client(client) => @tick_client(client)
+    :vanish(client) => @clients[client].vanish()
+    :request(to, from, request) => @forward(to, from, request)
+    :packet(to, packet) => @deliver_packet(to, packet)
+    :reply(to, from, reply) => @deliver_reply(to, from, reply)
+    :update(to, update) => @deliver_update(to, update)
+    :confirmation(from, version) => @controller.hear_balancer(from, version)
+    :questions(to, routes) => @deliver_questions(to, routes)
+    :answers(from, answers) => @controller.hear_server(from, answers)
+  }
+
+  true
+}
+
+fn Simulation.send(edit self, from: Node, to: Node, message: Event) {
+  for delay in @network.send(from, to, @agenda.now) { @agenda.add(delay, message) }
+}
+
+fn Simulation.note(edit self, milestone: Milestone) {
+  @outcome.timeline.push((@agenda.now, milestone))
+}
+
+fn Simulation.has_crashed(self, server: ServerId) -> Bool {
+  @outcome.servers[server].fate is :crashed(_)
+}
+
+fn Simulation.has_left(self, server: ServerId) -> Bool {
+  @outcome.servers[server].fate is :left(_, _)
+}
+
+fn Simulation.make_change(edit self, change: Change) {
+  // A server that has left is no longer there to crash.
+  if change is :crash(server) and @has_left(server) { return }
+
+  @note(:changed(change))
+  match change {
+    :add(server, weight) | :weigh(server, weight) => {
+      @controller.weigh(server, weight)
+      @wake_controller()
+    }
+    :drain(server) => {
+      @outcome.servers[server].fate = :draining(@agenda.now)
+      @controller.drain(server)
+      @wake_controller()
+    }
+    :crash(server) => {
+      @outcome.servers[server].fate = :crashed(@agenda.now)
+      @agenda.add(@scenario.detection, :notice_crash(server))
+    }
+    :outage(node, outage, length) => @network.start_outage(node, outage, @agenda.now + length)
+  }
+}
+
+// Call this when the controller has new targets.
+fn Simulation.wake_controller(edit self) {
+  @is_balanced = false
+  if not @is_ticking { @agenda.add(0s, :tick_controller) }
+  @is_ticking = true
+}
+
+fn Simulation.tick_controller(edit self) {
+  was_held_back = @controller.held_back > 0
+  standings = copy @controller.servers
+  orders = @controller.tick(@agenda.now)
+  @published_at.grow_to(@controller.version + 1, @agenda.now)
+
+  if @controller.held_back > 0 and not was_held_back { @note(:held_back(@controller.held_back)) }
+  is_balanced = @controller.owned() == @controller.targets
+  if is_balanced and not @is_balanced { @note(:balanced) }
+  @is_balanced = is_balanced
+  for server, was in standings {
+    if was is :draining and @controller.servers[server] is :unlisted(_) { @note(:unlisted(server)) }
+  }
+
+  for order in take orders {
+    match order {
+      :update(to, update) => @send(:controller, :balancer(to), :update(to, update))
+      :ask(to, routes) => @send(:controller, :server(to), :questions(to, routes))
+      :release(server) => @switch_off(server)
+    }
+  }
+
+  @is_ticking = not @controller.is_settled()
+  if @is_ticking { @agenda.add(controller_interval, :tick_controller) }
+}
+
+// The operator takes a server away as soon as the controller says that it can leave.
+fn Simulation.switch_off(edit self, server: ServerId) {
+  if @has_crashed(server) { return }  // The controller has yet to notice.
+  :draining(since) = @outcome.servers[server].fate else panic("only a drained server is released")
+  if @servers[server].has_connections() { panic("a server was released with connections") }
+
+  @outcome.servers[server].fate = :left(since, @agenda.now)
+  @note(:can_leave(server))
+}
+
+fn Simulation.deliver_update(edit self, to: BalancerId, update: Update) {
+  had = @balancers[to].version
+  version = @balancers[to].apply(update)
+  if version > had {
+    edit record = @outcome.balancers[to]
+    record.longest_lag = max(record.longest_lag, @agenda.now - @published_at[had + 1])
+  }
+
+  @send(:balancer(to), :controller, :confirmation(to, version))
+}
+
+fn Simulation.deliver_questions(edit self, to: ServerId, routes: [(BucketId, Route)]) {
+  if @has_crashed(to) or @has_left(to) { return }
+
+  var answers = List<(BucketId, Answer)>()
+  for (bucket, route) in routes {
+    answers.push((bucket, @servers[to].answer(bucket, route, @agenda.now)))
+  }
+
+  @send(:server(to), :controller, :answers(to, answers))
+}
+
+fn Simulation.tick_client(edit self, client: ClientId) {
+  if @clients[client].tick(@agenda.now) is some(request) {
+    @send_request(client, request)
+    @agenda.add(tick_interval, :tick_client(client))
+  }
+
+  @judge_download(client)
+}
+
+// Each packet takes any balancer, which is the hardest case, since their tables differ.
+fn Simulation.send_request(edit self, client: ClientId, request: Request) {
+  balancer = @rng.below(@balancers.size)
+  @send(:client(client), :balancer(balancer), :request(balancer, client, request))
+}
+
+fn Simulation.forward(edit self, balancer: BalancerId, client: ClientId, request: Request) {
+  packet = @balancers[balancer].forward(client, request)
+  edit record = @outcome.balancers[balancer]
+  record.forwarded += 1
+  if packet.route.owner != @controller.buckets[packet.bucket].route.owner {
+    record.misdirected += 1
+  }
+
+  @send(:balancer(balancer), :server(packet.route.owner), :packet(packet.route.owner, packet))
+}
+
+fn Simulation.deliver_packet(edit self, to: ServerId, packet: Packet) {
+  if @has_left(to) { panic("a packet reached a server that had left") }
+  if @has_crashed(to) { return }
+
+  action = @servers[to].receive(packet, @next_token, @agenda.now)
+  @next_token += 1
+  match action {
+    :reply(reply) => {
+      if reply.kind is not :reset { @outcome.note_served(to, packet.client, packet.detours) }
+      @send(:server(to), :client(packet.client), :reply(packet.client, to, reply))
+    }
+    :pass(next, passed) => {
+      @outcome.servers[to].passed_on += 1
+      @send(:server(to), :server(next), :packet(next, passed))
+    }
+  }
+}
+
+fn Simulation.deliver_reply(edit self, client: ClientId, from: ServerId, reply: Reply) {
+  was_connected = @clients[client].token is not none
+  if @clients[client].hear(reply, @agenda.now) is some(request) { @send_request(client, request) }
+  if not was_connected and @clients[client].token is not none {
+    @outcome.downloads[client].server = from
+  }
+
+  @judge_download(client)
+}
+
+// The verdict is given when the download ends, so that a later crash can't excuse it.
+fn Simulation.judge_download(edit self, client: ClientId) {
+  download = @outcome.downloads[client]
+  if download.verdict is none and @clients[client].ending is some(ending) {
+    has_server_crashed = download.server is some(server) and @has_crashed(server)
+    @outcome.downloads[client].verdict = judge(ending, has_server_crashed)
+  }
+}

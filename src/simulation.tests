@@ -19,3 +19,158 @@ test "downloads outlive the drain of their server, which then leaves" {
     and 10s < at < 18s
   expect simulation.controller.owned() == [0, 8]
 }
+
+test "a full history holds the second drain back until the first server's connections end" {
+  text = cluster + "history 1\nat 8s drain a\nat 9s add c 1\nat 9s drain b"
+  outcome = run_text(text, 1).outcome
+  expect outcome.count(:finished) == 40
+  expect outcome.timeline.any(((_, milestone)) => milestone is :held_back(_))
+  expect outcome.servers[..2].all(server => server.fate is :left(_, _))
+}
+
+test "a server can't leave while a balancer that's cut off may still send to it" {
+  outcome = run_text(cluster + "at 1s cut lb2 for 99s\nat 2s drain a", 1).outcome
+  expect outcome.count(:finished) == 40
+  expect outcome.balancers[1].misdirected > 100 and outcome.balancers[1].longest_lag > 97s
+  expect outcome.servers[0].fate is :left(_, at) and 100s < at < 102s
+}
+
+test "an owner that's cut off keeps its buckets until it can confirm their moves" {
+  outcome = run_text(cluster + "at 1s cut a for 59s\nat 2s drain a", 1).outcome
+  expect outcome.count(:finished) == 40 and outcome.served_after.size == 1
+  expect outcome.servers[0].fate is :left(_, at) and 60s < at < 62s
+}
+
+test "vanished clients hold a server for as long as a live client could stay silent" {
+  outcome = run_text(cluster + "vanish 100%\nat 10s drain a", 1).outcome
+  expect outcome.count(:vanished) > 35
+  expect outcome.servers[0].fate is :left(_, at) and 40s < at < 52s
+}
+
+test "when a new owner crashes, only its own connections break" {
+  outcome = run_text(cluster + "server c 1\nat 4s drain a\nat 6s crash b", 1).outcome
+  expect outcome.count(:server_crashed) > 0
+  for download in outcome.downloads {
+    if download.server != 1 { expect download.verdict == :finished }
+  }
+}
+
+test "a long isolation isn't blamed on a move" {
+  outcome = run_text(cluster + "at 5s isolate a for 60s", 1).outcome
+  expect outcome.count(:timed_out) > 0 and outcome.count(:never_connected) > 0
+  expect outcome.count(:broken_by_move) == 0
+}
+
+test "a server that has left doesn't crash" {
+  expect run_text(cluster + "at 0s drain a\nat 1h crash a", 1).outcome.servers[0].fate
+    is :left(_, _)
+}
+
+// The rest of the tests play generated scripts on a small, busy cluster.
+
+type Few = Int where 1 <= it <= 3
+type Pick = Int where 0 <= it <= 5
+
+type Move =
+  | add(Few)
+  | weigh(Pick, Few)
+  | drain(Pick)
+  | cut(Pick, Few)
+  | crash(Pick)
+  | isolate(Pick, Few)
+
+type Script = List<(Pick, Move)> where it.size <= 12
+
+// Writes a scenario with a line for each move that's allowed at that point.
+fn scenario_for(settings: Str, script: Script) -> Scenario {
+  var text = "balancers 2\nclients 30 over 15s\nserver s0 1\nserver s1 2\n{settings}\n"
+  var time = 1s, servers = 2
+  for (pause, move) in script {
+    time += 300ms * pause
+    nodes = ["lb1", "lb2", "controller", "s0", "s1", "s{servers - 1}"]
+    change = match move {
+      :add(weight) => "add s{servers} {weight}"
+      :weigh(server, weight) => "weigh s{server % servers} {weight}"
+      :drain(server) => "drain s{server % servers}"
+      :crash(server) => "crash s{server % servers}"
+      :cut(node, length) => "cut {nodes[node]} for {4s * length}"
+      :isolate(node, length) => "isolate {nodes[node]} for {2s * length}"
+    }
+
+    longer = "{text}at {time} {change}\n"
+    _ = parser.parse(longer) catch _ { continue }
+    text = longer
+    if move is :add(_) { servers += 1 }
+  }
+
+  parser.parse(text)
+}
+
+// Runs the scenario, and compares what the controller believes with what the servers really hold.
+fn run_audited(scenario: Scenario, seed: Int) -> Outcome {
+  var simulation = Simulation(scenario, seed), next_audit = 0s
+  while simulation.step() {
+    if simulation.agenda.now < next_audit { continue }
+    next_audit = simulation.agenda.now + 50ms
+    for id, server in simulation.servers {
+      for bucket, slot in server.slots {
+        route = simulation.controller.buckets[bucket].planned()
+        expect route.earlier.size <= scenario.history
+        expect slot.connections.is_empty() or simulation.has_crashed(id) or route.names(id)
+      }
+    }
+  }
+
+  expect_settled(simulation)
+  simulation.outcome
+}
+
+// Works out the final weights from the scenario alone, and checks every balancer's table by them.
+fn expect_settled(simulation: Simulation) {
+  scenario = simulation.scenario
+  var weights = List.filled_by(scenario.names.size, id => Int(scenario.weights.get(id) else 0))
+  for step in scenario.steps {
+    match step.change {
+      :add(server, weight) | :weigh(server, weight) => weights[server] = weight
+      :drain(server) | :crash(server) => weights[server] = 0
+      :outage(_, _, _) => {}
+    }
+  }
+
+  for id, weight in weights {
+    share = F64(scenario.buckets * weight) / F64(weights.sum())
+    for balancer in simulation.balancers {
+      expect (F64(balancer.routes.count(route => route.owner == id)) - share).abs() < 1.0
+      expect balancer.routes.all(route => route.earlier.is_empty())
+    }
+
+    fate = simulation.outcome.servers[id].fate
+    expect if weight == 0 { fate is :left(_, _) | :crashed(_) } else { fate is :stays }
+  }
+
+  expect simulation.outcome.downloads.all(download => download.verdict is not none)
+}
+
+// Each client gives up if four packets in a row go unanswered, so this also catches a packet that's
+// dropped or goes round in circles.
+test "with nothing lost, every download finishes whatever is moved or cut off" (
+  script: Script,
+  history: Few,
+  seed: u32,
+) {
+  planned = script.filter(((_, move)) => move is not :crash(_) | :isolate(_, _))
+  settings = "buckets 5\nhistory {history}\nloss 0%\nduplicates 20%\ndelay 0s to 80ms\n"
+    + "download 1s to 10s\npatience 1s"
+  expect run_audited(scenario_for(settings, planned), seed).count(:finished) == 30
+}
+
+test "on a bad network with crashes, no move breaks a connection and the cluster settles" (
+  script: Script,
+  history: Few,
+  patience: Few,
+  seed: u32,
+) {
+  settings = "buckets 5\nhistory {history}\nloss 15%\nduplicates 20%\ndelay 0s to 700ms\n"
+    + "download 1s to 3s\nvanish 10%\npatience {3s * patience}"
+  expect run_audited(scenario_for(settings, script), seed).count(:broken_by_move) == 0
+}

@@ -14,6 +14,10 @@ pub type Standing =
   | released
   | crashed
 
+pub fn Standing.weight(self) -> Weight {
+  if self is :serving(weight) { weight } else { 0 }
+}
+
 pub type Order =
   | update(BalancerId, Update)
   | ask(ServerId, List<(BucketId, Route)>)
@@ -112,9 +116,7 @@ pub fn Controller.is_settled(self) -> Bool {
 }
 
 fn Controller.retarget(edit self) {
-  weights: List<Weight> =
-    @servers.map(standing => if standing is :serving(weight) { weight } else { 0 })
-  @targets = shares.targets(weights, Count(@buckets.size))
+  @targets = shares.targets(@servers.map(standing => standing.weight()), Count(@buckets.size))
 }
 
 // Returns the servers that are known to have crashed.

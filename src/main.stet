@@ -1,4 +1,4 @@
-// rebalance [FILE] [--seed N]
+// rebalance [FILE] [--seed N] [--naive]
 //
 // Reads a scenario, simulates it and prints the report.
 import cli
@@ -6,12 +6,14 @@ import io
 import system
 import ./parser
 import ./report
+import ./scenario { Scenario }
 import ./simulation
 
 // Simulates load balancers that move buckets between servers without breaking connections.
 data Options {
   file: cli.File?,  // the scenario, or else it's read from standard input
   seed: Int = 1,    // chooses the traffic and the network's faults
+  naive: Bool,      // have servers reset the connections that they don't hold, for comparison
 }
 
 Options is cli.Cli { file as "FILE" }
@@ -39,7 +41,7 @@ fn main() -> u8 {
     })
   }
 
-  finished = simulation.run(scenario, options.seed)
+  finished = simulation.run(Scenario { ..scenario, is_naive: options.naive }, options.seed)
   io.with_stdout(add => add(report.write(finished))) catch e {
     return complain(3, "the report is incomplete: {e}")
   }

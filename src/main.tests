@@ -75,6 +75,20 @@ test "the same seed gives the same report, and another seed another" with scenar
   })
 }
 
+test "without detours the same drain breaks connections, and the exit code says so" with scenarios {
+  with_tool(() => {
+    careful = run_command("in")
+    naive = run_command("in --naive")
+    expect careful.exit_code == 0 and moves_broke(careful) == 0
+    expect naive.exit_code == 1 and moves_broke(naive) > 0
+  })
+}
+
+fn moves_broke(run: CommandResult) -> Int {
+  rest = run.stdout.cut_text("broken by a planned move").1 else panic("the report has that line")
+  rest.words().first()?.to_int() else panic("a number follows")
+}
+
 fn refusal(message: Str) -> CommandResult {
   CommandResult { exit_code: 2, stderr: "rebalance: {message}\n" }
 }

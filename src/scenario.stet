@@ -27,6 +27,7 @@ pub data Scenario {
   detection: Duration = 2s,  // How long the controller takes to notice a crash.
   faults: Faults = Faults {},
   steps: List<Step> = [],  // In order of time.
+  is_naive: Bool = false,  // For comparison, servers reset any connection that they don't hold.
 }
 
 pub fn Scenario.name_of(self, node: Node) -> Text {

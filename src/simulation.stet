@@ -261,13 +261,19 @@ fn Simulation.deliver_packet(edit self, to: ServerId, packet: Packet) {
   match action {
     :reply(reply) => {
       if reply.kind is not :reset { @outcome.note_served(to, packet.client, packet.detours) }
-      @send(:server(to), :client(packet.client), :reply(packet.client, to, reply))
+      @send_reply(to, packet.client, reply)
     }
+    :pass(_, _) if @scenario.is_naive and packet.request.token() is some(token) =>
+      @send_reply(to, packet.client, Reply { token, kind: :reset })
     :pass(next, passed) => {
       @outcome.servers[to].passed_on += 1
       @send(:server(to), :server(next), :packet(next, passed))
     }
   }
+}
+
+fn Simulation.send_reply(edit self, server: ServerId, client: ClientId, reply: Reply) {
+  @send(:server(server), :client(client), :reply(client, server, reply))
 }
 
 fn Simulation.deliver_reply(edit self, client: ClientId, from: ServerId, reply: Reply) {

@@ -12,6 +12,11 @@ expect_line '^  finished +1,000$'
 expect_line 's  a can leave$'
 expect_line 's  b can leave$'
 
+code=0
+"$PROGRAM" "$examples/replace.txt" --naive > out || code=$?
+[ $code = 1 ]
+expect_line '^  broken by a planned move +[1-9]'
+
 for seed in 1 2 3; do
   "$PROGRAM" "$examples/storm.txt" --seed $seed > out
   expect_line '^  broken by a planned move +0$'

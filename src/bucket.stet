@@ -17,7 +17,7 @@ pub type Bucket {
 }
   claim @route.earlier.size <= @history and not @route.earlier.has(@route.owner)
   claim if @offer is some(next) {
-    next.version == @route.version + 1
+    next.version > @route.version + @route.earlier.size
       and next.owner != @route.owner
       and next.earlier.size <= @history
       and not next.earlier.has(next.owner)
@@ -50,7 +50,9 @@ pub fn Bucket.start_move(edit self, to: ServerId) -> Bool {
   if @offer is not none or to == @route.owner or not @has_room(to) { return false }
   var earlier = without(@route.earlier, to)
   earlier.insert(0, @route.owner)
-  @offer = Route { version: @route.version + 1, owner: to, earlier }
+
+  // This leaves a version free for each earlier owner that may crash while the offer waits.
+  @offer = Route { version: @route.version + @route.earlier.size + 1, owner: to, earlier }
   true
 }
 
@@ -69,12 +71,15 @@ pub fn Bucket.hear(edit self, server: ServerId, answer: Answer) {
 
   if answer.version != @planned().version { return }
   if server == @route.owner { @publish_offer() }
-  if answer.is_done { @forget(server) }
+  if answer.is_done and @offer is none { @forget(server) }
 }
 
-// Stops waiting for a server that has crashed. If it's the owner, the bucket needs `fail_over`.
+// Stops waiting for a server that has crashed. If it's the owner, the bucket needs `fail_over`. An
+// earlier owner is dropped even during an offer, or it would swallow the packets of those behind
+// it.
 pub fn Bucket.give_up_on(edit self, crashed: ServerId) {
-  @hear(crashed, Answer { version: @planned().version, is_done: true })
+  if crashed == @route.owner { @publish_offer() }
+  @forget(crashed)
 }
 
 // Takes the bucket from an owner that has crashed. That owner can't confirm the move, and it has no
@@ -89,9 +94,8 @@ fn Bucket.publish_offer(edit self) {
   if @offer is some(next) { self = Bucket { route: next, history: @history } }
 }
 
-// The route stays as it is during an offer, which has taken the next version.
 fn Bucket.forget(edit self, server: ServerId) {
-  if @offer is not none or not @route.earlier.has(server) { return }
+  if not @route.earlier.has(server) { return }
   earlier = without(@route.earlier, server)
   @route = Route { version: @route.version + 1, owner: @route.owner, earlier }
 }

@@ -33,9 +33,9 @@ test "a full history holds a move back until an earlier owner is done" {
   expect bucket.awaited() == [1, 0]
   expect not bucket.start_move(3)
 
-  bucket.hear(1, Answer { version: 2, is_done: true })
+  bucket.hear(1, Answer { version: 3, is_done: true })
   bucket.move_busy(3)
-  expect bucket.route == Route { version: 4, owner: 3, earlier: [2, 0] }
+  expect bucket.route == Route { version: 6, owner: 3, earlier: [2, 0] }
 }
 
 test "a bucket can go back to an earlier owner, whose old answers then count for nothing" {
@@ -45,7 +45,7 @@ test "a bucket can go back to an earlier owner, whose old answers then count for
   bucket.move_busy(0)
   bucket.move_busy(1)
   bucket.hear(0, late)
-  expect bucket.route == Route { version: 3, owner: 1, earlier: [0] }
+  expect bucket.route == Route { version: 5, owner: 1, earlier: [0] }
 }
 
 test "a crash doesn't leave an offer waiting" {
@@ -53,6 +53,15 @@ test "a crash doesn't leave an offer waiting" {
   expect bucket.start_move(1)
   bucket.give_up_on(0)
   expect bucket.offer is none and bucket.route == Route { version: 2, owner: 1 }
+}
+
+test "a crashed earlier owner is dropped during an offer, which stays the newer route" {
+  var bucket = Bucket(0, 2)
+  bucket.move_busy(1)
+  expect bucket.start_move(2)
+  bucket.give_up_on(0)
+  expect bucket.route == Route { version: 2, owner: 1 }
+  expect bucket.offer == Route { version: 3, owner: 2, earlier: [1, 0] }
 }
 
 test "a crashed owner is replaced even if the history is full" {

@@ -127,7 +127,8 @@ fn Controller.give_up_on_crashed(edit self) -> Set<ServerId> {
   }
 
   for edit bucket in @buckets {
-    // The owner comes first, since nobody can be forgotten while it has an offer to confirm.
+    // The owner comes first, since that publishes its offer, which may name others that have
+    // crashed.
     if crashed.has(bucket.route.owner) { bucket.give_up_on(bucket.route.owner) }
     for server in bucket.route.earlier.filter(earlier => crashed.has(earlier)) {
       bucket.give_up_on(server)

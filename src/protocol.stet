@@ -36,7 +36,7 @@ pub type Protocol {
   claim remembers_all(@nodes, @nodes.bucket.planned())
   // The rest say why. Nothing that a node knows, or could yet be told, misleads it.
   claim remembers_all(@nodes, @nodes.current)
-  claim @nodes.bucket.route == @nodes.current or @nodes.bucket.offer == @nodes.current
+  claim @nodes.bucket.route == @nodes.current or is_handed_over(@nodes)
   claim is_safe_route(@nodes, @nodes.bucket.route)
   claim every server in 0..@nodes.slots.size {
     @nodes.slots[server].server == server and is_safe_route(@nodes, @nodes.slots[server].route)
@@ -58,6 +58,14 @@ spec fn holds(nodes: Nodes, server: ServerId, packet: Packet) -> Bool {
     and not nodes.crashed.has(server)
     and packet.request.token() is some(token)
     and nodes.slots[server].holds(packet.client, token)
+}
+
+// The owner has heard the offer, though the controller doesn't know that yet.
+spec fn is_handed_over(nodes: Nodes) -> Bool {
+  owner = nodes.bucket.route.owner
+  nodes.bucket.offer == nodes.current
+    and owner < nodes.slots.size
+    and nodes.slots[owner].route.version >= nodes.current.version
 }
 
 spec fn remembers_all(nodes: Nodes, route: Route) -> Bool {

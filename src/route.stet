@@ -6,7 +6,7 @@ pub type ServerId = Size
 pub type BucketId = Size
 
 pub data Route {
-  version: Int = 0,              // Each change to this bucket's route adds one.
+  version: Int = 0,              // It rises with each change to this bucket's route.
   owner: ServerId,               // The server that takes new connections.
   earlier: List<ServerId> = [],  // Past owners that may still have connections, latest first.
 }

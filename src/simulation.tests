@@ -55,6 +55,27 @@ test "when a new owner crashes, only its own connections break" {
   }
 }
 
+test "a move that's waiting doesn't strand connections behind an earlier owner that crashes" {
+  text = """
+    buckets 1
+    history 3
+    server a 1
+    clients 40 over 4s
+    download 60s to 60s
+    at 1s add b 2
+    at 3s add c 3
+    at 5s cut c for 50s
+    at 6s add d 4
+    at 7s crash b
+    """
+
+  outcome = run_text(text, 1).outcome
+  expect outcome.downloads.any(download => download.server == 0)
+  for download in outcome.downloads {
+    expect download.verdict == if download.server == 1 { :server_crashed } else { :finished }
+  }
+}
+
 test "a long isolation isn't blamed on a move" {
   outcome = run_text(cluster + "at 5s isolate a for 60s", 1).outcome
   expect outcome.count(:timed_out) > 0 and outcome.count(:never_connected) > 0

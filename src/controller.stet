@@ -157,15 +157,12 @@ fn Controller.advance_drains(edit self, now: Duration) -> List<Order> {
     for server in route.earlier { is_named[server] = true }
   }
 
-  // A packet with an old route passes each server at most once on its way forward to the owner, and
-  // once on its way back.
-  longest_trip = @max_delay * (2 * @servers.size)
   var orders = List<Order>()
   for server in 0..@servers.size {
     match @servers[server] {
       :draining if not is_named[server] => @servers[server] = :unlisted(@version)
       :unlisted(since) if @confirmed.all(version => version >= since) =>
-        @servers[server] = :lingering(now + longest_trip)
+        @servers[server] = :lingering(now + @longest_trip())
       :lingering(until) if now > until => {
         @servers[server] = :released
         orders.push(:release(server))
@@ -175,6 +172,15 @@ fn Controller.advance_drains(edit self, now: Duration) -> List<Order> {
   }
 
   orders
+}
+
+// A packet with an old route goes forward to the owner, and then back through earlier owners. Each
+// way it passes a server at most once, and takes at most one hop for each time its bucket has
+// moved, which the route's version is never below.
+fn Controller.longest_trip(self) -> Duration {
+  var most_moves = 0
+  for bucket in @buckets { most_moves = max(most_moves, bucket.planned().version) }
+  @max_delay * (2 * min(@servers.size, most_moves + 1))
 }
 
 fn Controller.updates(self) -> List<Order> {

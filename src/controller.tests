@@ -54,6 +54,17 @@ test "a drained server waits for its connections, every balancer and the packets
   expect controller.is_settled() and controller.owned() == [0, 4]
 }
 
+test "the wait for packets on their way doesn't grow with the cluster" {
+  var controller = Controller(List.filled(1000, Weight(1)), 1000, 1, 1, 100ms)
+  controller.drain(0)
+  for second in 0..4 {
+    _ = controller.tick_and_answer(1s * second, true)
+    controller.hear_balancer(0, controller.version)
+  }
+
+  expect controller.servers[0] == :released
+}
+
 test "a move goes on when either of its servers crashes" {
   var controller = small_controller()
   controller.weigh(2, 2)

@@ -18,3 +18,21 @@
 5. Once the faults are over and the downloads end, every server owns just its target, and every
    drained server can leave.
 6. The same scenario and seed always give the same report.
+
+## Other rules
+- When servers tie for a leftover bucket, the one that was added first gets it.
+- A scenario is refused if it would leave no server in service, or would weigh or drain a server
+  that's already drained or crashed. A server's name is never used again.
+- Changes at the same time happen in the order of their lines. A crash of a server that has already
+  left does nothing.
+- A server that can't reach the controller keeps its buckets until it can. A balancer that can't
+  keeps every server that's drained meanwhile from leaving.
+- Each packet goes through a balancer chosen at random, and replies go straight to the client.
+- A client sends a request every 250ms and fetches one chunk at a time, so losses and slow round
+  trips make a download longer. The controller acts every 200ms.
+- A connection whose client has vanished holds its server for `patience` plus the longest delay.
+- An outage stops the messages that are sent during it, and not those already on their way.
+- A run lasts until every download has ended and the cluster has settled. So `loss` is at most 99%.
+- Counts and weights are from 1 to a billion, though `clients` may be 0, and times are at most 365
+  days. These only keep the arithmetic in range: memory runs out first, at about 600 bytes a bucket.
+- The report rounds times up to a tenth of a second.

@@ -37,13 +37,14 @@ pub fn Bucket.planned(self) -> read Route {
 }
 
 // A move back to an earlier owner always fits, since that server only changes places.
-pub fn Bucket.has_room(self, to: ServerId) -> Bool {
+fn Bucket.has_room(self, to: ServerId) -> Bool {
   @route.earlier.size < @history or @route.earlier.has(to)
 }
 
 // Offers the bucket to another server. Returns false if the move has to wait.
 pub fn Bucket.start_move(edit self, to: ServerId) -> Bool {
-  claim result == (old @offer is none and to != @route.owner and @has_room(to))
+  spec to_remember = 1 + (old @route).earlier.count(server => server != to)
+  claim result == (old @offer is none and to != @route.owner and to_remember <= @history)
   claim @route == old @route
   claim if result { @offer is some(next) and next.owner == to } else { @offer == old @offer }
 

@@ -67,6 +67,51 @@ test "a report that's been worked out by hand" with scenarios {
   with_tool(() => expect run_command("", input: input) == CommandResult { stdout: expected })
 }
 
+test "no message is sent while nothing has to move" with scenarios {
+  input = """
+    buckets 4
+    balancers 1
+    server a 1
+    server b 2
+    clients 0 over 0s
+    at 1s isolate b for 5s
+    """
+
+  expected = """
+    Timeline
+      1.0s  b is isolated for 5s
+
+    Connections
+      finished                        0
+      abandoned by the client         0
+      never connected                 0
+      broken by their server's crash  0
+      broken by a long silence        0
+      broken by a planned move        0
+
+    Detours
+      packets served directly    0
+      connections with a detour  0
+
+    Servers
+      name  weight  target  buckets  served  passed on  can leave
+      a          1       1        1       0          0  no, in service
+      b          2       3        3       0          0  no, in service
+
+    Balancers
+      name  packets  to an old owner  longest lag
+      lb1         0                0         0.0s
+
+    Network
+      messages sent  0
+      lost           0
+      duplicated     0
+
+    """
+
+  with_tool(() => expect run_command("", input: input) == CommandResult { stdout: expected })
+}
+
 test "the same seed gives the same report, and another seed another" with scenarios {
   with_tool(() => {
     first = run_command("in --seed 7")

@@ -87,6 +87,86 @@ test "a server that has left doesn't crash" {
     is :left(_, _)
 }
 
+fn times_of(outcome: Outcome, is_wanted: fn(Milestone) -> Bool) -> List<Duration> {
+  outcome.timeline.filter(((_, milestone)) => is_wanted(milestone)).map(((time, _)) => time)
+}
+
+fn balanced_at(outcome: Outcome) -> Duration {
+  times_of(outcome, milestone => milestone is :balanced).last() else panic("every run settles")
+}
+
+fn held_back_at(outcome: Outcome) -> List<Duration> {
+  times_of(outcome, milestone => milestone is :held_back(_))
+}
+
+const long_downloads =
+  "server a 1\nserver b 1\nclients 200 over 5s\ndownload 100s to 100s\nloss 0%\n"
+
+test "a new server gets no buckets until it can be reached" {
+  outage = each("isolate", "cut")
+  simulation = run_text(long_downloads + "at 10s add c 2\nat 10s {outage} c for 60s", 1)
+  expect simulation.outcome.count(:finished) == 200
+  expect times_of(simulation.outcome, milestone => milestone is :balanced) is [at]
+    and 70s < at < 72s
+  expect simulation.controller.owned() == [16, 16, 32]
+  expect held_back_at(simulation.outcome).is_empty()
+}
+
+test "a server keeps its buckets while the one that's to take them is isolated" {
+  change = each("drain a", "weigh b 3")
+  outcome = run_text(long_downloads + "at 8s isolate b for 60s\nat 10s {change}", 1).outcome
+  expect outcome.count(:finished) == 105 and outcome.count(:timed_out) == 95
+  if change == "drain a" { expect outcome.servers[0].fate is :left(_, at) and at > 100s }
+}
+
+test "no bucket moves to a server whose crash has yet to be noticed" {
+  text = long_downloads + "server c 1\ndetection 60s\nat 8s crash b\nat 10s drain a"
+  simulation = run_text(text, 1)
+  expect simulation.outcome.count(:finished) == 140
+  expect simulation.outcome.count(:server_crashed) == 60
+  expect simulation.controller.owned() == [0, 0, 64]
+}
+
+test "an answer from before a history had room doesn't start the move" {
+  text = """
+    buckets 1
+    history 1
+    server a 1
+    clients 100 over 10s
+    download 40s to 40s
+    loss 0%
+    patience 3s
+    at 2s add b 2
+    at 11s add c 3
+    at 20s isolate c for 100s
+    """
+
+  simulation = run_text(text, 1)
+  expect simulation.outcome.count(:finished) == 100
+  expect held_back_at(simulation.outcome) == [11s]
+  expect 120s < balanced_at(simulation.outcome) < 122s
+  expect simulation.controller.owned() == [0, 0, 1]
+}
+
+test "moves to a server that answers go ahead while others wait" {
+  text = """
+    server a 1
+    server b 1
+    clients 200 over 40s
+    download 1s to 1s
+    loss 0%
+    at 10s add c 1
+    at 10s add d 1
+    """
+
+  (silent, answering) = each((2, 3), (3, 2))
+  name = if silent == 2 { "c" } else { "d" }
+  outcome = run_text("{text}\nat 10s isolate {name} for 60s", 1).outcome
+  expect outcome.count(:finished) == 200
+  expect outcome.servers[silent].served == 0 and outcome.servers[answering].served > 0
+  expect held_back_at(outcome).is_empty()
+}
+
 // The rest of the tests play generated scripts on a small, busy cluster.
 
 type Few = Int where 1 <= it <= 3

@@ -1,3 +1,4 @@
+import ./bucket { Bucket }
 import ./parser
 
 fn run_text(text: Str, seed: Int) -> Simulation { run(parser.parse(text), seed) }
@@ -174,6 +175,7 @@ type Pick = Int where 0 <= it <= 5
 
 type Move =
   | add(Few)
+  | add_unreachable(Few, Few)
   | weigh(Pick, Few)
   | drain(Pick)
   | cut(Pick, Few)
@@ -191,6 +193,8 @@ fn scenario_for(settings: Str, script: Script) -> Scenario {
     nodes = ["lb1", "lb2", "controller", "s0", "s1", "s{servers - 1}"]
     change = match move {
       :add(weight) => "add s{servers} {weight}"
+      :add_unreachable(weight, length) =>
+        "add s{servers} {weight}\nat {time} isolate s{servers} for {3s * length}"
       :weigh(server, weight) => "weigh s{server % servers} {weight}"
       :drain(server) => "drain s{server % servers}"
       :crash(server) => "crash s{server % servers}"
@@ -201,7 +205,7 @@ fn scenario_for(settings: Str, script: Script) -> Scenario {
     longer = "{text}at {time} {change}\n"
     _ = parser.parse(longer) catch _ { continue }
     text = longer
-    if move is :add(_) { servers += 1 }
+    if move is :add(_) | :add_unreachable(_, _) { servers += 1 }
   }
 
   parser.parse(text)
@@ -210,7 +214,9 @@ fn scenario_for(settings: Str, script: Script) -> Scenario {
 // Runs the scenario, and compares what the controller believes with what the servers really hold.
 fn run_audited(scenario: Scenario, seed: Int) -> Outcome {
   var simulation = Simulation(scenario, seed), next_audit = 0s
+  var views: List<View> = [simulation.view()]
   while simulation.step() {
+    audit_moves(simulation, edit views)
     if simulation.agenda.now < next_audit { continue }
     next_audit = simulation.agenda.now + 50ms
     for id, server in simulation.servers {
@@ -224,6 +230,65 @@ fn run_audited(scenario: Scenario, seed: Int) -> Outcome {
 
   expect_settled(simulation)
   simulation.outcome
+}
+
+// What the controller had from this time on.
+data View { time: Duration, buckets: List<Bucket>, targets: List<Int> }
+
+fn Simulation.view(self) -> View {
+  View { time: @agenda.now, buckets: @controller.buckets, targets: @controller.targets }
+}
+
+// No planned move hands a bucket to a server that has been out of reach ever since the move became
+// possible. So if the new owner is out of reach, the move was possible all the while, and before.
+fn audit_moves(simulation: Simulation, edit views: List<View>) {
+  controller = simulation.controller
+  before = views[views.size - 1]
+  if before.buckets == controller.buckets and before.targets == controller.targets { return }
+
+  var owned = List.filled_by(simulation.servers.size, server => {
+    Int(before.buckets.count(bucket => bucket.planned().owner == server))
+  })
+
+  for id, bucket in controller.buckets {
+    if bucket.offer is none or bucket.offer == before.buckets[id].offer { continue }
+    (from, to) = (bucket.route.owner, bucket.planned().owner)
+    if out_of_reach_since(simulation.scenario, to, simulation.agenda.now) is some(lost) {
+      first = views.find_last_where(view => view.time < lost) else 0
+      expect views[first..].all(view => is_possible(view, id, from, to, owned))
+    }
+
+    owned[from] -= 1
+    owned[to] += 1
+  }
+
+  views.push(simulation.view())
+}
+
+fn is_possible(view: View, id: BucketId, from: ServerId, to: ServerId, owned: [Int]) -> Bool {
+  bucket = view.buckets[id]
+  bucket.offer is none
+    and bucket.route.owner == from
+    and bucket.route.earlier.count(server => server != to) < bucket.history
+    and owned[from] > (view.targets.get(from) else 0)
+    and owned[to] < (view.targets.get(to) else 0)
+}
+
+// Returns none if the server can answer the controller now.
+fn out_of_reach_since(scenario: Scenario, server: ServerId, now: Duration) -> Duration? {
+  var since: Duration? = none
+  for step in reverse scenario.steps {
+    is_out = match step.change {
+      :crash(crashed) => crashed == server
+      :outage(node, _, length) if node == :controller or node == :server(server) =>
+        step.time + length > now or (since is some(next) and step.time + length >= next)
+      else => false
+    }
+
+    if is_out and step.time <= now { since = step.time }
+  }
+
+  since
 }
 
 // Works out the final weights from the scenario alone, and checks every balancer's table by them.

@@ -37,7 +37,7 @@ pub fn Bucket.planned(self) -> read Route {
 }
 
 // A move back to an earlier owner always fits, since that server only changes places.
-fn Bucket.has_room(self, to: ServerId) -> Bool {
+pub fn Bucket.has_room(self, to: ServerId) -> Bool {
   @route.earlier.size < @history or @route.earlier.has(to)
 }
 

@@ -3,6 +3,7 @@
 import ./balancer { BalancerId, Update }
 import ./bucket { Answer, Bucket }
 import ./planner
+import ./roll_call { RollCall, Round }
 import ./route { BucketId, Route, ServerId }
 import ./shares { Count, Weight }
 
@@ -21,7 +22,8 @@ pub fn Standing.weight(self) -> Weight {
 pub type Order =
   | update(BalancerId, Update)
   | ask(ServerId, List<(BucketId, Route)>)
-  | release(ServerId)  // Tells the operator that the server can leave.
+  | call(ServerId, Round)  // Asks a server that is to be given buckets whether it's there.
+  | release(ServerId)      // Tells the operator that the server can leave.
 
 // A bucket's route as the balancers have been sent it, and the first table that had it.
 data Entry { route: Route, since: Int }
@@ -33,6 +35,7 @@ pub type Controller {
   pub readonly held_back: Int = 0,  // Moves that a full history held back at the last tick.
   pub readonly version: Int = 0,
   entries: List<Entry>,
+  roll_call: RollCall,
   confirmed: List<Int>,  // The newest version that each balancer is known to have.
   max_delay: Duration,   // The longest that the network can take over one hop.
 }
@@ -50,6 +53,7 @@ pub fn Controller.new(
 
   Controller {
     entries: buckets.map(bucket => Entry { route: bucket.route, since: 0 }),
+    roll_call: RollCall(buckets),
     buckets,
     servers: weights.map(weight => Standing.serving(weight)),
     targets,
@@ -92,11 +96,17 @@ pub fn Controller.hear_server(edit self, server: ServerId, answers: [(BucketId, 
   for (bucket, answer) in answers { @buckets[bucket].hear(server, answer) }
 }
 
+pub fn Controller.hear_present(edit self, server: ServerId, round: Round) {
+  @roll_call.hear(server, round)
+}
+
 pub fn Controller.tick(edit self, now: Duration) -> List<Order> {
   crashed = @give_up_on_crashed()
-  @held_back = planner.start_moves(edit @buckets, @targets, crashed)
+  @roll_call.note_routes(@buckets)
+  waiting = planner.start_moves(edit @buckets, @targets, crashed, @roll_call)
+  @held_back = waiting.held_back
   @publish()
-  @advance_drains(now) + @updates() + @questions()
+  @advance_drains(now) + @updates() + @questions() + @calls(waiting.short)
 }
 
 // Returns how many buckets each server owns in the published routes.
@@ -116,7 +126,9 @@ pub fn Controller.is_settled(self) -> Bool {
 }
 
 fn Controller.retarget(edit self) {
-  @targets = shares.targets(@servers.map(standing => standing.weight()), Count(@buckets.size))
+  targets = shares.targets(@servers.map(standing => standing.weight()), Count(@buckets.size))
+  @roll_call.note_targets(@targets, targets)
+  @targets = targets
 }
 
 // Returns the servers that are known to have crashed.
@@ -207,4 +219,9 @@ fn Controller.questions(self) -> List<Order> {
   }
 
   by_server.map((server, routes) => Order.ask(server, routes))
+}
+
+fn Controller.calls(edit self, servers: [ServerId]) -> List<Order> {
+  round = @roll_call.call()
+  servers.map(server => Order.call(server, round))
 }

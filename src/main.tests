@@ -8,11 +8,11 @@ fn with_tool(scene: fn()) {
   scenarios.run(main, autostart: false, files: [("in", drain)], scene)
 }
 
-// Every hop takes 10ms. The client connects at 0s, and asks for four chunks from 0.25s to 1s. The
-// move is confirmed at 0.32s, and reaches the balancer at 0.51s, just behind the second request.
-// The other two and the close take a detour. Server a reports at 1.31s that it's done. The
-// controller publishes that at 1.5s, sees it confirmed at 1.7s, and waits one more tick for old
-// packets.
+// Every hop takes 10ms. The client connects at 0s, and asks for four chunks from 0.25s to 1s.
+// Server b answers at 0.12s, so the move is offered at 0.3s. It's confirmed at 0.32s, and reaches
+// the balancer at 0.51s, just behind the second request. The other two and the close take a detour.
+// Server a reports at 1.31s that it's done. The controller publishes that at 1.5s, sees it
+// confirmed at 1.7s, and waits one more tick for old packets.
 test "a report that's been worked out by hand" with scenarios {
   input = """
     buckets 1
@@ -23,14 +23,14 @@ test "a report that's been worked out by hand" with scenarios {
     loss 0%
     duplicates 0%
     delay 10ms to 10ms
-    at 300ms add b 1
-    at 300ms drain a
+    at 100ms add b 1
+    at 100ms drain a
     """
 
   expected = """
     Timeline
-      0.3s  b is added with weight 1
-      0.3s  a starts to drain
+      0.1s  b is added with weight 1
+      0.1s  a starts to drain
       0.5s  every server owns its target
       1.5s  a has no buckets or connections left
       1.9s  a can leave
@@ -50,7 +50,7 @@ test "a report that's been worked out by hand" with scenarios {
 
     Servers
       name  weight  target  buckets  served  passed on  can leave
-      a          0       0        0       6          0  at 1.9s, after draining for 1.6s
+      a          0       0        0       6          0  at 1.9s, after draining for 1.8s
       b          1       1        1       0          3  no, in service
 
     Balancers
@@ -58,7 +58,7 @@ test "a report that's been worked out by hand" with scenarios {
       lb1         6                1         0.1s
 
     Network
-      messages sent  37
+      messages sent  39
       lost            0
       duplicated      0
 

@@ -1,59 +1,149 @@
 // Chooses which buckets to move, so that each server comes to own its target. It only proposes
 // moves, and each bucket's own rules decide whether one is safe.
 import ./bucket { Bucket }
-import ./route { Route, ServerId }
+import ./roll_call { RollCall }
+import ./route { BucketId, Route, ServerId }
 
 // The best moves come first, since each earlier owner on a route costs some packets a detour.
 type Preference = back_to_earlier_owner | without_history | any_that_fits
 
+data Move { bucket: BucketId, from: ServerId, to: ServerId }
+
+pub data Waiting {
+  held_back: Int,         // Moves that a full history would hold back even if everyone answered.
+  short: List<ServerId>,  // The servers that are still to be given buckets.
+}
+
 // Starts every move that can start now. Buckets only go from servers that have too many to servers
-// that have too few. Returns how many more moves are held back by a full history.
-pub fn start_moves(edit buckets: [Bucket], targets: [Int], crashed: Set<ServerId>) -> Int {
+// that have too few. Unless a bucket's owner has crashed, its new owner has to have answered.
+pub fn start_moves(
+  edit buckets: [Bucket],
+  targets: [Int],
+  crashed: Set<ServerId>,
+  roll_call: RollCall,
+) -> Waiting {
   var surplus = targets.map(target => -target)
   for bucket in buckets { surplus[bucket.planned().owner] += 1 }
-  var short = List.filled_by(targets.size, server => server)
-  short.retain(server => surplus[server] < 0)
 
+  // This is the plan as it would be if every server had answered.
+  plan = choose(buckets, surplus, short_of(surplus), (move, _) => {
+    crashed.has(move.from) or buckets[move.bucket].has_room(move.to)
+  })
+
+  held_back = count_due(buckets, surplus) - plan.size
+  for move in plan {
+    if crashed.has(move.from) or is_answered(move, targets, surplus, roll_call) {
+      start(move, edit buckets, edit surplus, crashed)
+    }
+  }
+
+  // A bucket isn't kept for a silent server if one that has answered could take it.
+  for move in choose_answered(buckets, targets, surplus, roll_call) {
+    start(move, edit buckets, edit surplus, crashed)
+  }
+
+  Waiting { held_back, short: short_of(surplus) }
+}
+
+fn start(move: Move, edit buckets: [Bucket], edit surplus: [Int], crashed: Set<ServerId>) {
+  edit bucket = buckets[move.bucket]
+  if crashed.has(move.from) {
+    bucket.fail_over(move.to)
+  } else if not bucket.start_move(move.to) {
+    panic("a move is only chosen if it fits")
+  }
+
+  surplus[move.from] -= 1
+  surplus[move.to] += 1
+}
+
+// Says whether a move that's possible now has been so ever since the last call that its new owner
+// answered.
+fn is_answered(move: Move, targets: [Int], surplus: [Int], roll_call: RollCall) -> Bool {
+  round = roll_call.last_answer(move.to)
+  roll_call.has_kept_route(move.bucket, round)
+    and roll_call.steady_surplus(move.from, targets[move.from], surplus[move.from], round) > 0
+    and roll_call.steady_surplus(move.to, targets[move.to], surplus[move.to], round) < 0
+}
+
+fn choose_answered(
+  buckets: [Bucket],
+  targets: [Int],
+  surplus: [Int],
+  roll_call: RollCall,
+) -> List<Move> {
+  // A server only counts as short of the buckets that it has answered for.
+  var answered_for: List<Int> = copy surplus
+  for server in short_of(surplus) {
+    round = roll_call.last_answer(server)
+    answered_for[server] = roll_call.steady_surplus(server, targets[server], surplus[server], round)
+  }
+
+  // A bucket that's too recent for the newest answer is too recent for the others.
+  short = short_of(answered_for).sorted_by(server => roll_call.last_answer(server))
+  choose(buckets, answered_for, short, (move, spare) => {
+    round = roll_call.last_answer(move.to)
+    buckets[move.bucket].has_room(move.to)
+      and roll_call.has_kept_route(move.bucket, round)
+      and roll_call.steady_surplus(move.from, targets[move.from], spare, round) > 0
+  })
+}
+
+// The last of the short servers is filled first. `is_allowed` is given a move, and the surplus that
+// the moves before it leave to its old owner.
+fn choose(
+  buckets: [Bucket],
+  take surplus: List<Int>,
+  take short: List<ServerId>,
+  is_allowed: fn(Move, Int) -> Bool,
+) -> List<Move> {
+  var moves = List<Move>(), is_chosen = List.filled(buckets.size, false)
   for preference in Preference.all {
-    for edit bucket in buckets {
-      fallback = short.last() else return 0
+    for id, bucket in buckets {
+      fallback = short.last() else return moves
       from = bucket.route.owner
-      if bucket.offer is not none or surplus[from] <= 0 { continue }
-      to = destination(bucket.route, preference, surplus, fallback) else continue
+      if is_chosen[id] or bucket.offer is not none or surplus[from] <= 0 { continue }
+      to = destination(bucket.route, preference, fallback, server => {
+        surplus[server] < 0 and is_allowed(Move { bucket: id, from, to: server }, surplus[from])
+      }) else continue
 
-      if crashed.has(from) { bucket.fail_over(to) } else if not bucket.start_move(to) { continue }
-
+      moves.push(Move { bucket: id, from, to })
+      is_chosen[id] = true
       surplus[from] -= 1
       surplus[to] += 1
       if surplus[to] == 0 { short.retain(server => server != to) }
     }
   }
 
-  count_held_back(buckets, surplus)
+  moves
 }
 
 fn destination(
   route: Route,
   preference: Preference,
-  surplus: [Int],
   fallback: ServerId,
+  can_take: fn(ServerId) -> Bool,
 ) -> ServerId? {
   match preference {
-    :back_to_earlier_owner => route.earlier.first_where(server => surplus[server] < 0)
-    :without_history => if route.earlier.is_empty() { fallback } else { none }
-    :any_that_fits => fallback
+    :back_to_earlier_owner => route.earlier.first_where(server => can_take(server))
+    :without_history if not route.earlier.is_empty() => none
+    :without_history | :any_that_fits => if can_take(fallback) { fallback } else { none }
   }
 }
 
-// A surplus bucket that has no offer would have been moved if it had room.
-fn count_held_back(buckets: [Bucket], take surplus: List<Int>) -> Int {
-  var held_back = 0
+fn short_of(surplus: [Int]) -> List<ServerId> {
+  List.filled_by(surplus.size, server => ServerId(server)).filter(server => surplus[server] < 0)
+}
+
+// Counts the moves that could start now if every history had room and every server had answered.
+fn count_due(buckets: [Bucket], take surplus: List<Int>) -> Int {
+  var due = 0
   for bucket in buckets {
     if bucket.offer is none and surplus[bucket.route.owner] > 0 {
       surplus[bucket.route.owner] -= 1
-      held_back += 1
+      due += 1
     }
   }
 
-  held_back
+  due
 }

@@ -9,6 +9,7 @@ import ./controller { Controller }
 import ./network { Network, Node }
 import ./outcome { BalancerRecord, Download, Milestone, Outcome, ServerRecord, judge }
 import ./packet { ClientId, Packet, Reply, Request, Token }
+import ./roll_call { Round }
 import ./route { BucketId, Route, ServerId }
 import ./scenario { Change, Scenario }
 import ./server { Server }
@@ -29,6 +30,8 @@ type Event =
   | confirmation(from: BalancerId, version: Int)
   | questions(to: ServerId, routes: List<(BucketId, Route)>)
   | answers(from: ServerId, answers: List<(BucketId, Answer)>)
+  | call(to: ServerId, round: Round)
+  | present(from: ServerId, round: Round)
 
 pub type Simulation {
   pub readonly scenario: Scenario,
@@ -117,6 +120,8 @@ fn Simulation.step(edit self) -> Bool {
     :confirmation(from, version) => @controller.hear_balancer(from, version)
     :questions(to, routes) => @deliver_questions(to, routes)
     :answers(from, answers) => @controller.hear_server(from, answers)
+    :call(to, round) => @deliver_call(to, round)
+    :present(from, round) => @controller.hear_present(from, round)
   }
 
   true
@@ -186,6 +191,7 @@ fn Simulation.tick_controller(edit self) {
     match order {
       :update(to, update) => @send(:controller, :balancer(to), :update(to, update))
       :ask(to, routes) => @send(:controller, :server(to), :questions(to, routes))
+      :call(to, round) => @send(:controller, :server(to), :call(to, round))
       :release(server) => @switch_off(server)
     }
   }
@@ -224,6 +230,12 @@ fn Simulation.deliver_questions(edit self, to: ServerId, routes: [(BucketId, Rou
   }
 
   @send(:server(to), :controller, :answers(to, answers))
+}
+
+fn Simulation.deliver_call(edit self, to: ServerId, round: Round) {
+  if @has_crashed(to) or @has_left(to) { return }
+
+  @send(:server(to), :controller, :present(to, round))
 }
 
 fn Simulation.tick_client(edit self, client: ClientId) {

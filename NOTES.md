@@ -1,16 +1,12 @@
 # Notes
 
 ## Open questions
-- **Is a timeout a break by a planned move?** A moved connection's packets pass through more
-  servers, so it depends on them too. If one of those is unreachable, or the network is slow or
-  lossy enough, for longer than the client's patience, the client gives up. This is taken to be the
-  fault's doing and not the move's, and the report counts it on a line of its own.
-- **Can a live server be mistaken for a crashed one?** The spec doesn't say how crashes are found.
-  Here the controller hears of a crash late but never wrongly, and the server never comes back.
+None.
 
 ## Rules that must always hold
 1. A planned move never breaks my download while my server and I are both alive, however late the
-   balancers hear of it.
+   balancers hear of it. A timeout from a fault that starts after the new owner has answered is the
+   fault's doing.
 2. Each server's target is within one bucket of its weight's share, and the targets add up to all
    the buckets.
 3. A bucket doesn't move again if that would forget an earlier owner that still has connections.
@@ -18,6 +14,8 @@
 5. Once the faults are over and the downloads end, every server owns just its target, and every
    drained server can leave.
 6. The same scenario and seed always give the same report.
+7. A planned move never hands my download's bucket to a server that has been out of reach ever since
+   the move became possible.
 
 ## Other rules
 - When servers tie for a leftover bucket, the one that was added first gets it.
@@ -25,8 +23,12 @@
   that's already drained or crashed. A server's name is never used again.
 - Changes at the same time happen in the order of their lines. A crash of a server that has already
   left does nothing.
-- A server that can't reach the controller keeps its buckets until it can. A balancer that can't
-  keeps every server that's drained meanwhile from leaving.
+- A server that can't reach the controller keeps its buckets until it can, and no new planned move
+  gives it more. A balancer that can't keeps every server that's drained meanwhile from leaving.
+- An answer counts for a move only if the controller's call went out while the move was possible,
+  and it has stayed so. If a change of weights calls for more moves, those need a new answer, and so
+  does a bucket whose route has changed. So a move begins at least 200ms after it becomes possible.
+- The timeline says that a full history holds back a move only if it would even with every answer.
 - Each packet goes through a balancer chosen at random, and replies go straight to the client.
 - A client sends a request every 250ms and fetches one chunk at a time, so losses and slow round
   trips make a download longer. The controller acts every 200ms.

@@ -19,6 +19,10 @@ report can't be written.
   owners. It offers a move to the old owner first, and tells the balancers once that has confirmed
   it. It forgets an earlier owner when that reports no connections, or crashes. While a history is
   full, the bucket can only go back to one of those owners.
+- **A planned move begins** only once its new owner has answered the controller since the move
+  became possible. Until then the bucket stays with its owner, even one that's draining, and moves
+  to servers that do answer go ahead. A crashed server's buckets are handed on without that wait.
+  The controller notices a crash late but never wrongly, and the server never comes back.
 - **A balancer** sends each packet to the owner in its own table, with that route attached.
 - **A server** serves its own connections, and takes new ones only as the owner. It passes any other
   packet forward to the owner, and from there back through the earlier owners. Each such hop is a
@@ -66,11 +70,17 @@ Tested, on examples and on generated scenarios:
 - The code that applies those rules to many buckets, and the simulation, the parser and the report.
 - That packets do reach their connections, and that a server never drops a connection as idle while
   its client is still waiting.
+- That no planned move goes to a server that has been out of reach ever since the move became
+  possible, and that moves to the servers that answer go ahead meanwhile.
 - That the buckets end up matching the targets, and that every drained server gets to leave.
 - That a seed repeats its report.
 
 Every run checks that a server has no connections when it leaves, and that no packet reaches it
 afterward. It panics if either fails.
 
-A client can still time out when faults keep its packets from getting through. The report counts
-that apart, and NOTES.md says why.
+## A moved download can still time out
+A moved download's packets go through its bucket's new owner, and through any owners in between. An
+answer only shows that the new owner could be reached when it gave it. If a fault starts after that,
+even before the old owner has confirmed the move, and blocks those packets for longer than the
+client's patience, the download times out though its own server is healthy. The report counts that
+as "broken by a long silence", and not as broken by a planned move.

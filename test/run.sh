@@ -23,6 +23,12 @@ for seed in 1 2 3; do
   expect_line '^  d .* crashed at 26.0s$'
 done
 
+# A new server's network comes up a minute late.
+printf '%s\n' 'server a 1' 'server b 1' 'clients 200 over 5s' 'download 100s to 100s' 'loss 0%' \
+  'at 10s add c 2' 'at 10s isolate c for 60s' | "$PROGRAM" > out
+expect_line '^  finished +200$'
+expect_line '^ +7[01]\.[0-9]s  every server owns its target$'
+
 # Replace half of 100 servers, one each second.
 {
   printf 'buckets 16384\nbalancers 16\nclients 20000 over 60s\n'

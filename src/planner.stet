@@ -24,9 +24,11 @@ pub fn start_moves(
 ) -> Waiting {
   var surplus = targets.map(target => -target)
   for bucket in buckets { surplus[bucket.planned().owner] += 1 }
+  short = short_of(surplus)
+  if short.is_empty() { return Waiting { held_back: 0, short } }
 
   // This is the plan as it would be if every server had answered.
-  plan = choose(buckets, surplus, short_of(surplus), (move, _) => {
+  plan = choose(buckets, surplus, short, (move, _) => {
     crashed.has(move.from) or buckets[move.bucket].has_room(move.to)
   })
 

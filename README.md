@@ -55,8 +55,8 @@ one `server` line. The other settings are shown with their defaults.
 - Each target is less than one bucket from the server's share by weight, and the targets add up to
   all the buckets (src/shares.stet).
 - A planned move keeps the old owner and every earlier one on the route, within the history's limit.
-  It's refused only if that doesn't fit, another move is under way or it goes nowhere
-  (src/bucket.stet).
+  The bucket refuses it only if that doesn't fit, another move is under way or it goes nowhere
+  (src/bucket.stet). The wait for the new owner's answer comes before that, and is only tested.
 - A server that holds a connection answers its requests for data, whatever the route says. No packet
   but that client's own close removes the connection (src/slot.stet).
 - For one bucket and any number of servers, with any moves and crashes, and with messages lost,

@@ -1,9 +1,9 @@
 // A server, which follows the rules of ./slot for each bucket that it has heard of. It has no copy
 // of the table, and learns routes from the packets and questions that it's sent.
 import ./bucket { Answer }
-import ./packet { Packet, Token }
+import ./packet { ClientId, Packet, Reply, Token }
 import ./route { BucketId, Route, ServerId }
-import ./slot { Action, Slot }
+import ./slot { Action, Connection, Slot }
 
 pub type Server {
   id: ServerId,
@@ -13,13 +13,34 @@ pub type Server {
 
 pub fn Server.new(id: ServerId, idle_limit: Duration) -> Server { Server { id, idle_limit } }
 
+spec fn Server.connection(self, bucket: BucketId, client: ClientId) -> Connection? {
+  slot = @slots.get(bucket) else return none
+  slot.connections.get(client)
+}
+
 pub fn Server.receive(edit self, packet: Packet, fresh: Token, now: Duration) -> Action {
+  // A request for data finds its connection among the buckets, and keeps it from going idle.
+  claim if packet.request is :fetch(token, chunk)
+      and (old self).connection(packet.bucket, packet.client)?.token == token {
+    result == :reply(Reply { token, kind: :chunk(chunk) })
+      and @connection(packet.bucket, packet.client) == Connection { token, last_heard: now }
+  }
+
   edit slot = @slots.get_or_insert_by(packet.bucket, () => Slot(@id, packet.route))
   slot.receive(packet, fresh, now)
 }
 
 // Silent connections are only cleared out here, which is the one time that they're in the way.
 pub fn Server.answer(edit self, bucket: BucketId, route: Route, now: Duration) -> Answer {
+  // A connection that was heard within the idle limit is kept, and its bucket isn't called done.
+  claim every id: BucketId {
+    every client: ClientId {
+      if (old self).connection(id, client) is some(held) and held.last_heard >= now - @idle_limit {
+        @connection(id, client) == held and not (id == bucket and result.is_done)
+      }
+    }
+  }
+
   edit slot = @slots.get_or_insert_by(bucket, () => Slot(@id, route))
   slot.expire(now - @idle_limit)
   slot.answer(route)

@@ -40,6 +40,15 @@ pub fn Slot.receive(edit self, packet: Packet, fresh: Token, now: Duration) -> A
     }
   }
 
+  // A client that's answered counts as heard now, and no other client is touched.
+  claim if result is :reply(reply) and reply.kind is :accepted | :chunk(_) {
+    @connections.get(packet.client) == Connection { token: reply.token, last_heard: now }
+  }
+
+  claim every client: ClientId {
+    client == packet.client or @connections.get(client) == (old @connections).get(client)
+  }
+
   @route.learn(packet.route)
   match packet.request {
     :open => @open(packet, fresh, now)
@@ -63,6 +72,15 @@ pub fn Slot.answer(edit self, route: Route) -> Answer {
 
 // Drops the connections that have been silent since before the cutoff.
 pub fn Slot.expire(edit self, cutoff: Duration) {
+  // A connection that was heard at the cutoff or later is kept as it was, and nothing else is.
+  claim every client, connection in old @connections {
+    if connection.last_heard >= cutoff { @connections.get(client) == connection }
+  }
+
+  claim every client, connection in @connections {
+    connection.last_heard >= cutoff and (old @connections).get(client) == connection
+  }
+
   @connections.retain((_, connection) => connection.last_heard >= cutoff)
 }
 

@@ -76,8 +76,8 @@ pub fn Bucket.hear(edit self, server: ServerId, answer: Answer) {
 }
 
 // Stops waiting for a server that has crashed. If it's the owner, the bucket needs `fail_over`. An
-// earlier owner is dropped even during an offer, or it would swallow the packets of those behind
-// it.
+// earlier owner is dropped even during an offer, and from the offer too, or it would swallow the
+// packets of those behind it.
 pub fn Bucket.give_up_on(edit self, crashed: ServerId) {
   if crashed == @route.owner { @publish_offer() }
   @forget(crashed)
@@ -96,9 +96,14 @@ fn Bucket.publish_offer(edit self) {
 }
 
 fn Bucket.forget(edit self, server: ServerId) {
-  if not @route.earlier.has(server) { return }
-  earlier = without(@route.earlier, server)
-  @route = Route { version: @route.version + 1, owner: @route.owner, earlier }
+  drop_earlier(edit @route, server)
+  if edit @offer is some(next) and server != @route.owner { drop_earlier(edit next, server) }
+}
+
+fn drop_earlier(edit route: Route, server: ServerId) {
+  if not route.earlier.has(server) { return }
+  route.earlier = without(route.earlier, server)
+  route.version += 1
 }
 
 fn without(servers: [ServerId], unwanted: ServerId) -> List<ServerId> {

@@ -55,13 +55,19 @@ test "a crash doesn't leave an offer waiting" {
   expect bucket.offer is none and bucket.route == Route { version: 2, owner: 1 }
 }
 
-test "a crashed earlier owner is dropped during an offer, which stays the newer route" {
+test "a crashed earlier owner is dropped from an offer too, which stays the newer route" {
   var bucket = Bucket(0, 2)
   bucket.move_busy(1)
   expect bucket.start_move(2)
   bucket.give_up_on(0)
   expect bucket.route == Route { version: 2, owner: 1 }
-  expect bucket.offer == Route { version: 3, owner: 2, earlier: [1, 0] }
+  expect bucket.offer == Route { version: 4, owner: 2, earlier: [1] }
+
+  // The owner may have heard the first offer, so it has to confirm the one that replaces it.
+  bucket.hear(1, Answer { version: 3, is_done: true })
+  expect bucket.route == Route { version: 2, owner: 1 }
+  bucket.hear(1, Answer { version: 4, is_done: true })
+  expect bucket.route == Route { version: 5, owner: 2 }
 }
 
 test "a crashed owner is replaced even if the history is full" {

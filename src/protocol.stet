@@ -60,10 +60,19 @@ spec fn holds(nodes: Nodes, server: ServerId, packet: Packet) -> Bool {
     and nodes.slots[server].holds(packet.client, token)
 }
 
+// The route is the offer, or an older form of it that also names servers that have since crashed.
+spec fn is_offered(bucket: Bucket, route: Route) -> Bool {
+  offer = bucket.offer else return false
+  route.owner == offer.owner
+    and bucket.route.version + bucket.route.earlier.size < route.version
+    and (route.version < offer.version or route == offer)
+    and every server in offer.earlier { route.earlier.has(server) }
+}
+
 // The owner has heard the offer, though the controller doesn't know that yet.
 spec fn is_handed_over(nodes: Nodes) -> Bool {
   owner = nodes.bucket.route.owner
-  nodes.bucket.offer == nodes.current
+  is_offered(nodes.bucket, nodes.current)
     and owner < nodes.slots.size
     and nodes.slots[owner].route.version >= nodes.current.version
 }
@@ -87,7 +96,7 @@ spec fn is_safe_route(nodes: Nodes, route: Route) -> Bool {
 
 spec fn is_safe_question(nodes: Nodes, sent: SentQuestion) -> Bool {
   is_safe_route(nodes, sent.route)
-    or (nodes.bucket.offer == sent.route and sent.to == nodes.bucket.route.owner)
+    or (is_offered(nodes.bucket, sent.route) and sent.to == nodes.bucket.route.owner)
 }
 
 // A server that said it was done can't have taken a connection since, unless the route has changed.

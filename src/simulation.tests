@@ -77,6 +77,27 @@ test "a move that's waiting doesn't strand connections behind an earlier owner t
   }
 }
 
+test "a move that has waited doesn't bring back an earlier owner that crashed meanwhile" {
+  text = """
+    buckets 1
+    balancers 1
+    history 3
+    server a 1
+    clients 40 over 2s
+    download 100s to 100s
+    loss 0%
+    at 1s add b 2
+    at 3s add c 3
+    at 5s cut c for 15s
+    at 5s crash b
+    at 6s add d 4
+    at 10s cut lb1 for 60s
+    """
+
+  outcome = run_text(text, 1).outcome
+  expect outcome.count(:finished) == 26 and outcome.count(:server_crashed) == 14
+}
+
 test "a long isolation isn't blamed on a move" {
   outcome = run_text(cluster + "at 5s isolate a for 60s", 1).outcome
   expect outcome.count(:timed_out) > 0 and outcome.count(:never_connected) > 0

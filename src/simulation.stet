@@ -51,7 +51,7 @@ pub type Simulation {
 
 pub fn run(scenario: Scenario, seed: Int) -> Simulation {
   var simulation = Simulation(scenario, seed)
-  while simulation.step() {}
+  while simulation.agenda.next() is some(event) { simulation.handle(event) }
   simulation
 }
 
@@ -100,9 +100,7 @@ fn Simulation.random_time(edit self, low: Duration, high: Duration) -> Duration 
   1us * @rng.between(low.micros(), high.micros())
 }
 
-// Handles the next event. Returns false if there are no more.
-fn Simulation.step(edit self) -> Bool {
-  event = @agenda.next() else return false
+fn Simulation.handle(edit self, event: Event) {
   match event {
     :change(change) => @make_change(change)
     :notice_crash(server) => {
@@ -123,8 +121,6 @@ fn Simulation.step(edit self) -> Bool {
     :call(to, round) => @deliver_call(to, round)
     :present(from, round) => @controller.hear_present(from, round)
   }
-
-  true
 }
 
 fn Simulation.send(edit self, from: Node, to: Node, message: Event) {

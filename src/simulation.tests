@@ -94,8 +94,45 @@ test "a move that has waited doesn't bring back an earlier owner that crashed me
     at 10s cut lb1 for 60s
     """
 
-  outcome = run_text(text, 1).outcome
+  outcome = run_audited(parser.parse(text), 1)
   expect outcome.count(:finished) == 26 and outcome.count(:server_crashed) == 14
+}
+
+// The controller calls d at 6s, and sends c the offer at 6.2s. Each takes 20ms to arrive.
+test "a crash and a cut during a move only strand a download if the cut holds up the news" {
+  (crashed, crash_at) = (each("a", "b", "c", "d"), each(6s, 6100ms))
+  (cut, cut_at) = (each("a", "b", "c", "d", "lb1", "controller"), each(6s, 6210ms, 9s))
+  text = """
+    buckets 1
+    balancers 1
+    history 3
+    server a 1
+    clients 20 over 5s
+    download 15s to 15s
+    loss 0%
+    delay 20ms to 20ms
+    detection 1s
+    patience 3s
+    at 1s add b 2
+    at 3s add c 3
+    at 6s add d 4
+    at {crash_at} crash {crashed}
+    at {cut_at} cut {cut} for 6s
+    """
+
+  outcome = run_audited(parser.parse(text), 1)
+  expect every server in 0..3 { outcome.downloads.any(download => download.server == server) }
+
+  // Nobody is behind a, and d is only on the route if it answered.
+  is_in_the_way = crashed is "b" | "c"
+    or (crashed == "d" and crash_at > 6s and (cut != "controller" or cut_at > 6s))
+
+  // The offer tells c of b's crash, so there the balancer needn't know.
+  is_news_late = (cut == "controller" and cut_at < 7s)
+    or (cut == "lb1" and crashed != "b" and cut_at < 7s)
+    or (cut == "c" and crashed != "c" and cut_at == 6210ms)
+
+  expect (outcome.count(:timed_out) > 0) == (is_in_the_way and is_news_late)
 }
 
 test "a long isolation isn't blamed on a move" {
@@ -206,7 +243,7 @@ type Move =
 type Script = List<(Pick, Move)> where it.size <= 12
 
 // Writes a scenario with a line for each move that's allowed at that point.
-fn scenario_for(settings: Str, script: Script) -> Scenario {
+fn scenario_for(settings: Str, script: [(Pick, Move)]) -> Scenario {
   var text = "balancers 2\nclients 30 over 15s\nserver s0 1\nserver s1 2\n{settings}\n"
   var time = 1s, servers = 2
   for (pause, move) in script {
@@ -236,7 +273,9 @@ fn scenario_for(settings: Str, script: Script) -> Scenario {
 fn run_audited(scenario: Scenario, seed: Int) -> Outcome {
   var simulation = Simulation(scenario, seed), next_audit = 0s
   var views: List<View> = [simulation.view()]
-  while simulation.step() {
+  var traffic = Traffic { clients: List.filled(scenario.clients, Unanswered {}) }
+  while simulation.agenda.next() is some(event) {
+    traffic.audit(edit simulation, event)
     audit_moves(simulation, edit views)
     if simulation.agenda.now < next_audit { continue }
     next_audit = simulation.agenda.now + 50ms
@@ -251,6 +290,107 @@ fn run_audited(scenario: Scenario, seed: Int) -> Outcome {
 
   expect_settled(simulation)
   simulation.outcome
+}
+
+// One client's messages that are on their way, and those dropped since it last heard its server.
+data Unanswered { in_flight: Int = 0, dropped: Int = 0 }
+
+data Traffic {
+  clients: List<Unanswered>,
+  // When a bucket's old owner last went by an unconfirmed offer that named this server.
+  offered_at: Map<(BucketId, ServerId), Duration> = Map(),
+}
+
+// Handles the event. A download may only time out if each request of its silence is still on its
+// way, was dropped by the network, or went to a crashed server before the news could have spread.
+fn Traffic.audit(edit self, edit simulation: Simulation, event: Event) {
+  @note_offers(simulation)
+  audit_news(simulation, event)
+  id = client_of(event) else {
+    simulation.handle(event)
+    return
+  }
+
+  (lost, arriving) = (simulation.network.lost, arrivals(simulation.network))
+  was_running = simulation.outcome.downloads[id].verdict is none
+  simulation.handle(event)
+
+  edit unanswered = @clients[id]
+  if was_running and simulation.outcome.downloads[id].verdict == :timed_out {
+    requests = simulation.scenario.patience / tick_interval - 1
+    expect unanswered.dropped + unanswered.in_flight >= requests
+  }
+
+  unanswered.dropped += simulation.network.lost - lost
+  unanswered.in_flight += arrivals(simulation.network) - arriving
+  if event is not :tick_client(_) { unanswered.in_flight -= 1 }
+  match event {
+    :reply(_, _, reply) if reply.token == simulation.clients[id].token => unanswered.dropped = 0
+    :packet(to, packet) if simulation.has_crashed(to) => {
+      news = max(simulation.noticed_at(to), @offered_at.get((packet.bucket, to)) else 0s)
+      trip = simulation.scenario.faults.max_delay * (packet.detours + 1)
+      expect simulation.agenda.now <= balancers_told_by(simulation.scenario, news) + trip
+      unanswered.dropped += 1
+    }
+    else => {}
+  }
+}
+
+fn Traffic.note_offers(edit self, simulation: Simulation) {
+  for id, bucket in simulation.controller.buckets {
+    if bucket.offer is none { continue }
+    slot = simulation.servers[bucket.route.owner].slots.get(id) else continue
+    if slot.route.version <= bucket.route.version { continue }
+    for server in [slot.route.owner] + slot.route.earlier {
+      @offered_at[(id, server)] = simulation.agenda.now
+    }
+  }
+}
+
+// Once the controller knows of a crash, it sends no route that names that server. The exception is
+// an offer to a server that has crashed since it answered, which the old owner still has to
+// confirm.
+fn audit_news(simulation: Simulation, event: Event) {
+  named: List<ServerId> = match event {
+    :update(_, update) => update.routes.flat_map(((_, route)) => [route.owner] + route.earlier)
+    :questions(_, routes) => routes.flat_map(((_, route)) => route.earlier)
+    else => return
+  }
+
+  sent_since = simulation.agenda.now - simulation.scenario.faults.max_delay
+  for server in named {
+    expect not simulation.has_crashed(server) or sent_since <= simulation.noticed_at(server)
+  }
+}
+
+fn client_of(event: Event) -> ClientId? {
+  match event {
+    :tick_client(client) | :request(_, client, _) | :reply(client, _, _) => client
+    :packet(_, packet) => packet.client
+    else => none
+  }
+}
+
+fn arrivals(network: Network) -> Int { network.sent - network.lost + network.repeated }
+
+fn Simulation.noticed_at(self, server: ServerId) -> Duration {
+  :crashed(at) = @outcome.servers[server].fate else panic("only a crash is noticed")
+  at + @scenario.detection
+}
+
+// Returns the time by which every balancer has what the controller knew at `news`. An update is
+// sent at each tick, and at these tests' 15% the network won't lose 15 in a row.
+fn balancers_told_by(scenario: Scenario, news: Duration) -> Duration {
+  tries = if scenario.faults.loss > 0.0 { 15 } else { 1 }
+  spread = controller_interval * tries + scenario.faults.max_delay
+  var told = news + spread
+  for step in scenario.steps {
+    if step.change is :outage(:controller | :balancer(_), _, length) and step.time <= told {
+      told = max(told, step.time + length + spread)
+    }
+  }
+
+  told
 }
 
 // What the controller had from this time on.
@@ -272,8 +412,8 @@ fn audit_moves(simulation: Simulation, edit views: List<View>) {
   })
 
   for id, bucket in controller.buckets {
-    if bucket.offer is none or bucket.offer == before.buckets[id].offer { continue }
-    (from, to) = (bucket.route.owner, bucket.planned().owner)
+    if move_of(bucket) == move_of(before.buckets[id]) { continue }
+    (from, to) = move_of(bucket) else continue
     if out_of_reach_since(simulation.scenario, to, simulation.agenda.now) is some(lost) {
       first = views.find_last_where(view => view.time < lost) else 0
       expect views[first..].all(view => is_possible(view, id, from, to, owned))
@@ -284,6 +424,11 @@ fn audit_moves(simulation: Simulation, edit views: List<View>) {
   }
 
   views.push(simulation.view())
+}
+
+// An offer that has dropped a crashed server is still the same move.
+fn move_of(bucket: Bucket) -> (ServerId, ServerId)? {
+  (bucket.route.owner, (try bucket.offer).owner)
 }
 
 fn is_possible(view: View, id: BucketId, from: ServerId, to: ServerId, owned: [Int]) -> Bool {
@@ -349,6 +494,30 @@ test "with nothing lost, every download finishes whatever is moved or cut off" (
   settings = "buckets 5\nhistory {history}\nloss 0%\nduplicates 20%\ndelay 0s to 80ms\n"
     + "download 1s to 10s\npatience 1s"
   expect run_audited(scenario_for(settings, planned), seed).count(:finished) == 30
+}
+
+test "with no outages, a crash breaks only the crashed server's own downloads" (
+  script: Script,
+  history: Few,
+  seed: u32,
+) {
+  reachable = script.filter(((_, move)) => move is :add(_) | :weigh(_, _) | :drain(_) | :crash(_))
+  settings =
+    "buckets 5\nhistory {history}\nloss 0%\ndownload 10s to 15s\n" + "detection 300ms\npatience 6s"
+  for download in run_audited(scenario_for(settings, reachable), seed).downloads {
+    expect download.verdict is some(:finished | :server_crashed)
+  }
+}
+
+// Histories are long here, and the audit allows the news of a crash just one tick to spread.
+test "with nothing lost, a crash or an isolation accounts for every timeout" (
+  script: Script,
+  seed: u32,
+) {
+  busy: List<(Pick, Move)> = [(5, :add(3)), (5, :add(3)), (1, :drain(2))]
+  settings = "buckets 5\nhistory 3\nloss 0%\ndownload 10s to 15s\ndetection 1s\npatience 2s"
+  outcome = run_audited(scenario_for(settings, busy + script), seed)
+  expect outcome.count(:broken_by_move) == 0
 }
 
 test "on a bad network with crashes, no move breaks a connection and the cluster settles" (

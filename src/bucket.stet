@@ -22,6 +22,9 @@ pub type Bucket {
       and next.earlier.size <= @history
       and not next.earlier.has(next.owner)
   }
+  // Each earlier owner came from a move, which raised the version.
+  claim @route.earlier.size <= @route.version
+  claim if @offer is some(next) { next.earlier.size <= next.version }
   // A move forgets nobody.
   claim if @offer is some(next) {
     next.names(@route.owner) and every server in @route.earlier { next.names(server) }

@@ -5,6 +5,8 @@
 // ./slot. Each public method is something that can happen next, and they may come in any order.
 // Every message that was ever sent stays in a list, to be delivered late, again or never, and a
 // balancer may use any route that was ever published.
+part protocol_trips
+
 import ./bucket { Answer, Bucket }
 import ./packet { ClientId, Packet, Reply, Request, Token }
 import ./route { Route, ServerId }
@@ -22,6 +24,8 @@ data Nodes {
   // The route in force. It becomes the offer as soon as the owner hears that, which is before the
   // controller knows. No node can see it.
   current: Route,
+  // Who the owner is in each version of the route. No node sees this either.
+  owners: List<ServerId>,
   next_token: Token = 0,
 }
 
@@ -34,9 +38,12 @@ pub type Protocol {
 }
   // The controller never forgets a live server that has connections.
   claim remembers_all(@nodes, @nodes.bucket.planned())
+  // No packet goes round in circles: it has at most two detours for each version of the route.
+  claim every sent in @packets { sent.packet.detours <= 2 * @nodes.current.version }
   // The rest say why. Nothing that a node knows, or could yet be told, misleads it.
   claim remembers_all(@nodes, @nodes.current)
   claim @nodes.bucket.route == @nodes.current or is_handed_over(@nodes)
+  claim lists_owners(@nodes)
   claim is_safe_route(@nodes, @nodes.bucket.route)
   claim every server in 0..@nodes.slots.size {
     @nodes.slots[server].server == server and is_safe_route(@nodes, @nodes.slots[server].route)
@@ -46,6 +53,7 @@ pub type Protocol {
   claim every sent in @answers { is_safe_answer(@nodes, sent) }
   claim every sent in @packets { is_safe_route(@nodes, sent.packet.route) }
   claim every sent in @packets { is_on_course(@nodes, sent) }
+  claim every sent in @packets { makes_progress(sent) }
 
 spec fn is_busy(nodes: Nodes, server: ServerId) -> Bool {
   server < nodes.slots.size
@@ -61,18 +69,36 @@ spec fn holds(nodes: Nodes, server: ServerId, packet: Packet) -> Bool {
 }
 
 // The route is the offer, or an older form of it that also names servers that have since crashed.
-spec fn is_offered(bucket: Bucket, route: Route) -> Bool {
-  offer = bucket.offer else return false
+spec fn is_offered(nodes: Nodes, route: Route) -> Bool {
+  offer = nodes.bucket.offer else return false
   route.owner == offer.owner
-    and bucket.route.version + bucket.route.earlier.size < route.version
+    and is_well_formed(nodes, route)
+    and last_free_version(nodes.bucket.route) < route.version
     and (route.version < offer.version or route == offer)
     and every server in offer.earlier { route.earlier.has(server) }
+}
+
+// The version that a route would reach if all of its earlier owners crashed.
+spec fn last_free_version(route: Route) -> Int { route.version + route.earlier.size }
+
+spec fn is_well_formed(nodes: Nodes, route: Route) -> Bool {
+  route.earlier.size <= route.version < nodes.owners.size
+    and nodes.owners[route.version] == route.owner
+}
+
+spec fn lists_owners(nodes: Nodes) -> Bool {
+  route = nodes.bucket.route
+  nodes.owners.size == nodes.bucket.planned().version + 1
+    and is_well_formed(nodes, nodes.bucket.planned())
+    and every version, owner in nodes.owners {
+      if route.version <= version <= last_free_version(route) { owner == route.owner }
+    }
 }
 
 // The owner has heard the offer, though the controller doesn't know that yet.
 spec fn is_handed_over(nodes: Nodes) -> Bool {
   owner = nodes.bucket.route.owner
-  is_offered(nodes.bucket, nodes.current)
+  is_offered(nodes, nodes.current)
     and owner < nodes.slots.size
     and nodes.slots[owner].route.version >= nodes.current.version
 }
@@ -89,14 +115,14 @@ spec fn is_safe_route(nodes: Nodes, route: Route) -> Bool {
     and not nodes.crashed.has(route.owner)
     and nodes.slots[route.owner].route.version <= route.version
 
-  route.version <= nodes.current.version
-    and (route.version < nodes.current.version or route.owner == nodes.current.owner)
+  is_well_formed(nodes, route)
+    and (route.version < nodes.current.version or route == nodes.current)
     and (not is_believed or (route.owner == nodes.current.owner and remembers_all(nodes, route)))
 }
 
 spec fn is_safe_question(nodes: Nodes, sent: SentQuestion) -> Bool {
   is_safe_route(nodes, sent.route)
-    or (is_offered(nodes.bucket, sent.route) and sent.to == nodes.bucket.route.owner)
+    or (is_offered(nodes, sent.route) and sent.to == nodes.bucket.route.owner)
 }
 
 // A server that said it was done can't have taken a connection since, unless the route has changed.
@@ -118,7 +144,8 @@ spec fn is_on_course(nodes: Nodes, sent: SentPacket) -> Bool {
 pub fn Protocol.new(servers: Size, owner: ServerId, history: Count) -> Protocol {
   bucket = Bucket(owner, history)
   slots = List.filled_by(servers, server => Slot(server, bucket.route))
-  Protocol { nodes: Nodes { bucket, slots, current: bucket.route }, published: [bucket.route] }
+  nodes = Nodes { bucket, slots, current: bucket.route, owners: [owner] }
+  Protocol { nodes, published: [bucket.route] }
 }
 
 // A client sends a request through a balancer. It can't guess a token that's yet to be picked.
@@ -135,21 +162,47 @@ pub fn Protocol.deliver_packet(edit self, index: Size, now: Duration) -> Reply? 
     every server: ServerId { not holds(old @nodes, server, (old @packets)[index].packet) }
   }
 
+  // A live server drops nothing. It either replies or passes the same request on, and if a live
+  // server holds the connection, no other replies.
+  claim if (old @packets).get(index) is some(had) and (old @nodes).is_live(had.to) {
+    if result is some(reply) {
+      if is_held(old @nodes, had.packet) {
+        holds(old @nodes, had.to, had.packet) and is_reply_to(had.packet.request, reply)
+      }
+    } else {
+      @packets.size == old @packets.size + 1
+        and is_passed_on(old @nodes, had, @nodes, @packets[@packets.size - 1])
+    }
+  }
+
+  claim @nodes.current == old @nodes.current
+
   sent = @packets.get(index) else return none
   if not @nodes.is_live(sent.to) { return none }
 
   action = @nodes.slots[sent.to].receive(sent.packet, @nodes.next_token, now)
   @nodes.next_token += 1
+  prove is_safe_route(@nodes, @nodes.slots[sent.to].route)
+  prove every other in @packets { is_on_course(@nodes, other) }
+  prove every server: ServerId {
+    if holds(@nodes, server, sent.packet) { is_busy(@nodes, server) }
+  }
+
   match action {
     :reply(reply) => reply
     :pass(to, packet) => {
+      prove is_on_course(@nodes, SentPacket { to, packet })
       @packets.push(SentPacket { to, packet })
       none
     }
   }
 }
 
-pub fn Protocol.start_move(edit self, to: ServerId) -> Bool { @nodes.bucket.start_move(to) }
+pub fn Protocol.start_move(edit self, to: ServerId) -> Bool {
+  has_started = @nodes.bucket.start_move(to)
+  @nodes.note_change()
+  has_started
+}
 
 pub fn Protocol.ask(edit self, server: ServerId) {
   if not @nodes.bucket.awaited().has(server) { return }
@@ -168,7 +221,7 @@ pub fn Protocol.deliver_question(edit self, index: Size) {
 pub fn Protocol.deliver_answer(edit self, index: Size) {
   sent = @answers.get(index) else return
   @nodes.bucket.hear(sent.from, sent.answer)
-  @nodes.current.learn(@nodes.bucket.route)
+  @nodes.note_change()
 }
 
 // The controller tells the balancers of the route.
@@ -183,15 +236,22 @@ pub fn Protocol.crash(edit self, server: ServerId) { @nodes.crashed.add(server) 
 pub fn Protocol.give_up_on(edit self, server: ServerId) {
   if not @nodes.crashed.has(server) { return }
   @nodes.bucket.give_up_on(server)
-  @nodes.current.learn(@nodes.bucket.route)
+  @nodes.note_change()
 }
 
 pub fn Protocol.fail_over(edit self, to: ServerId) {
   if @nodes.bucket.offer is not none or not @nodes.crashed.has(@nodes.bucket.route.owner) { return }
   @nodes.bucket.fail_over(to)
-  @nodes.current.learn(@nodes.bucket.route)
+  @nodes.note_change()
 }
 
 fn Nodes.is_live(self, server: ServerId) -> Bool {
   server < @slots.size and not @crashed.has(server)
+}
+
+// Call this when the controller has changed the bucket.
+fn Nodes.note_change(edit self) {
+  @current.learn(@bucket.route)
+  @owners.grow_to(@bucket.planned().version, @bucket.route.owner)
+  @owners.grow_to(@bucket.planned().version + 1, @bucket.planned().owner)
 }

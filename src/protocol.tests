@@ -1,13 +1,6 @@
 // These show that the proof is about something: its steps do open, move, serve and reset.
 
-// Delivers the latest packet, and follows it until a server replies or it's lost.
-fn Protocol.follow(edit self) -> Reply? {
-  loop {
-    sent = @packets.size
-    reply = @deliver_packet(sent - 1, 0s)
-    if @packets.size == sent { return reply }
-  }
-}
+fn Protocol.follow_latest(edit self) -> Trip { @follow(@packets.size - 1, 0s) }
 
 fn Protocol.move(edit self, to: ServerId) {
   expect @start_move(to)
@@ -22,7 +15,7 @@ fn moved_twice() -> (Protocol, List<Token>) {
   var protocol = Protocol(3, 0, 2), tokens = List<Token>()
   for client in 0..2 {
     protocol.send(client, :open, 0)
-    reply = protocol.follow() else panic("the owner accepts")
+    :answered(reply) = protocol.follow_latest() else panic("the owner accepts")
     tokens.push(reply.token)
     protocol.move(client + 1)
   }
@@ -35,7 +28,7 @@ test "each connection is found by each route that was ever published" {
   client = each(0..2)
   expect protocol.nodes.slots[client].holds(client, tokens[client])
   protocol.send(client, :fetch(tokens[client], 0), each(0..3))
-  expect protocol.follow() == Reply { token: tokens[client], kind: :chunk(0) }
+  expect protocol.follow_latest() == :answered(Reply { token: tokens[client], kind: :chunk(0) })
 }
 
 test "a crash resets the crashed server's connection and no other" {
@@ -47,7 +40,19 @@ test "a crash resets the crashed server's connection and no other" {
   protocol.publish()
 
   protocol.send(1, :fetch(tokens[1], 0), 3)
-  expect protocol.follow() == Reply { token: tokens[1], kind: :reset }
+  expect protocol.follow_latest() == :answered(Reply { token: tokens[1], kind: :reset })
   protocol.send(0, :fetch(tokens[0], 0), 3)
-  expect protocol.follow() == Reply { token: tokens[0], kind: :chunk(0) }
+  expect protocol.follow_latest() == :answered(Reply { token: tokens[0], kind: :chunk(0) })
+}
+
+test "a crashed earlier owner swallows packets until the route leaves it out" {
+  var (protocol, tokens) = moved_twice()
+  protocol.crash(1)
+  protocol.send(0, :fetch(tokens[0], 0), 2)
+  expect protocol.follow_latest() == :lost_at(1)
+
+  protocol.give_up_on(1)
+  protocol.publish()
+  protocol.send(0, :fetch(tokens[0], 0), 3)
+  expect protocol.follow_latest() == :answered(Reply { token: tokens[0], kind: :chunk(0) })
 }

@@ -22,6 +22,8 @@ pub type Bucket {
       and next.earlier.size <= @history
       and not next.earlier.has(next.owner)
   }
+  claim @route.earlier.all_distinct(server => server)
+  claim if @offer is some(next) { next.earlier.all_distinct(server => server) }
   // Each earlier owner came from a move, which raised the version.
   claim @route.earlier.size <= @route.version
   claim if @offer is some(next) { next.earlier.size <= next.version }
@@ -114,6 +116,8 @@ fn without(servers: [ServerId], unwanted: ServerId) -> List<ServerId> {
   claim every server: ServerId {
     result.has(server) == (servers.has(server) and server != unwanted)
   }
+
+  claim if servers.all_distinct(server => server) { result.all_distinct(server => server) }
 
   servers.filter(server => server != unwanted)
 }

@@ -2,6 +2,7 @@
 // hasn't had its effect yet, so that losing one only costs time.
 import ./balancer { BalancerId, Update }
 import ./bucket { Answer, Bucket }
+import ./packet { max_hops }
 import ./planner
 import ./roll_call { RollCall, Round }
 import ./route { BucketId, Route, ServerId }
@@ -186,13 +187,11 @@ fn Controller.advance_drains(edit self, now: Duration) -> List<Order> {
   orders
 }
 
-// A packet with an old route goes forward to the owner, and then back through earlier owners. Each
-// way it passes a server at most once, and takes at most one hop for each time its bucket has
-// moved, which the route's version is never below.
+// How long a packet that's on its way now may take to reach a server that no route names.
 fn Controller.longest_trip(self) -> Duration {
-  var most_moves = 0
-  for bucket in @buckets { most_moves = max(most_moves, bucket.planned().version) }
-  @max_delay * (2 * min(@servers.size, most_moves + 1))
+  var newest = 0
+  for bucket in @buckets { newest = max(newest, bucket.planned().version) }
+  @max_delay * max_hops(@servers.size, newest)
 }
 
 fn Controller.updates(self) -> List<Order> {

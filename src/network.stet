@@ -34,6 +34,8 @@ pub fn Network.start_outage(edit self, node: Node, outage: Outage, until: Durati
 
 // Decides a message's fate, and returns the delay of each copy that will arrive.
 pub fn Network.send(edit self, from: Node, to: Node, now: Duration) -> List<Duration> {
+  claim every delay in result { delay <= @faults.max_delay }
+
   @sent += 1
   if @is_blocked(from, to, now) or @rng.chance(@faults.loss) {
     @lost += 1

@@ -32,3 +32,7 @@ pub data Packet {
   untried: List<ServerId>? = none,
   detours: Int = 0,  // How often a server has passed it on.
 }
+
+// The most hops that a packet can still take to reach a server, once no route names that server.
+// `version` is that of its bucket's route. ./protocol proves that this is enough.
+pub fn max_hops(servers: Size, version: Int) -> Int { 2 * (min(servers - 1, max(version, 0)) + 1) }

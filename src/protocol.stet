@@ -5,17 +5,24 @@
 // ./slot. Each public method is something that can happen next, and they may come in any order.
 // Every message that was ever sent stays in a list, to be delivered late, again or never, and a
 // balancer may use any route that was ever published.
-part protocol_trips
+part protocol_leaving, protocol_trips
 
 import ./bucket { Answer, Bucket }
-import ./packet { ClientId, Packet, Reply, Request, Token }
+import ./packet { ClientId, Packet, Reply, Request, Token, max_hops }
 import ./route { Route, ServerId }
 import ./shares { Count }
 import ./slot { Slot }
 
 data SentQuestion { to: ServerId, route: Route }
 data SentAnswer { from: ServerId, answer: Answer }
-data SentPacket { to: ServerId, packet: Packet }
+
+data SentPacket {
+  to: ServerId,
+  packet: Packet,
+  guide: Route,        // The route that sent it here. On its way back, that stays the owner's.
+  first_version: Int,  // Of the route that its balancer gave it.
+  passes: Int = 0,     // How often a server has passed it on since the unlisting.
+}
 
 data Nodes {
   bucket: Bucket,
@@ -35,15 +42,28 @@ pub type Protocol {
   questions: List<SentQuestion> = [],
   answers: List<SentAnswer> = [],
   packets: List<SentPacket> = [],
+  unlisting: Unlisting? = none,
 }
   // The controller never forgets a live server that has connections.
   claim remembers_all(@nodes, @nodes.bucket.planned())
   // No packet goes round in circles: it has at most two detours for each version of the route.
   claim every sent in @packets { sent.packet.detours <= 2 * @nodes.current.version }
+  // A packet only reaches an unlisted server if its balancer had an older route, and then within
+  // `max_hops` of the unlisting or of that balancer, whichever came later.
+  claim if @unlisting is some(unlisting) and not @nodes.crashed.has(unlisting.server) {
+    every sent in @packets {
+      if sent.to == unlisting.server {
+        sent.first_version < unlisting.version
+          and 1 + sent.passes <= max_hops(unlisting.slots.size, unlisting.version)
+      }
+    }
+  }
   // The rest say why. Nothing that a node knows, or could yet be told, misleads it.
   claim remembers_all(@nodes, @nodes.current)
   claim @nodes.bucket.route == @nodes.current or is_handed_over(@nodes)
+  claim every server in @nodes.bucket.planned().earlier { server < @nodes.slots.size }
   claim lists_owners(@nodes)
+  claim has_one_move_at_most(@nodes)
   claim is_safe_route(@nodes, @nodes.bucket.route)
   claim every server in 0..@nodes.slots.size {
     @nodes.slots[server].server == server and is_safe_route(@nodes, @nodes.slots[server].route)
@@ -54,6 +74,29 @@ pub type Protocol {
   claim every sent in @packets { is_safe_route(@nodes, sent.packet.route) }
   claim every sent in @packets { is_on_course(@nodes, sent) }
   claim every sent in @packets { makes_progress(sent) }
+  claim every sent in @packets { is_well_formed(@nodes, sent.guide) and follows_guide(sent) }
+  claim every sent in @packets {
+    0 <= sent.passes <= sent.packet.detours and (@unlisting is not none or sent.passes == 0)
+  }
+  claim knew_of_losses(@nodes, @nodes.slots, @nodes.bucket.route.version)
+  claim if @unlisting is some(unlisting) {
+    unlisting.version <= @nodes.bucket.route.version
+      and unlisting.slots.size <= @nodes.slots.size
+      and every id, slot in unlisting.slots { slot.route.version <= @nodes.slots[id].route.version }
+  }
+  claim if @unlisting is some(unlisting) {
+    knew_of_losses(@nodes, unlisting.slots, unlisting.version)
+  }
+  claim if @unlisting is some(unlisting) and not @nodes.crashed.has(unlisting.server) {
+    not @nodes.bucket.planned().names(unlisting.server)
+      and (every slot in @nodes.slots { fits_unlisting(unlisting, slot.route) })
+      and (every route in @published { fits_unlisting(unlisting, route) })
+      and (every sent in @questions { fits_unlisting(unlisting, sent.route) })
+      and every sent in @packets { fits_unlisting(unlisting, sent.packet.route) }
+  }
+  claim if @unlisting is some(unlisting) and not @nodes.crashed.has(unlisting.server) {
+    every sent in @packets { is_running_out(unlisting, sent) }
+  }
 
 spec fn is_busy(nodes: Nodes, server: ServerId) -> Bool {
   server < nodes.slots.size
@@ -84,6 +127,17 @@ spec fn last_free_version(route: Route) -> Int { route.version + route.earlier.s
 spec fn is_well_formed(nodes: Nodes, route: Route) -> Bool {
   route.earlier.size <= route.version < nodes.owners.size
     and nodes.owners[route.version] == route.owner
+    and route.owner < nodes.slots.size
+    and route.earlier.size < nodes.slots.size
+    and (route.version < nodes.bucket.route.version or names_nobody_forgotten(nodes, route))
+}
+
+spec fn names_nobody_forgotten(nodes: Nodes, route: Route) -> Bool {
+  every server: ServerId {
+    if route.names(server) {
+      nodes.bucket.planned().names(server) or nodes.crashed.has(server)
+    }
+  }
 }
 
 spec fn lists_owners(nodes: Nodes) -> Bool {
@@ -93,6 +147,15 @@ spec fn lists_owners(nodes: Nodes) -> Bool {
     and every version, owner in nodes.owners {
       if route.version <= version <= last_free_version(route) { owner == route.owner }
     }
+}
+
+spec fn has_one_move_at_most(nodes: Nodes) -> Bool {
+  route = nodes.bucket.route
+  every version, owner in nodes.owners {
+    every later, next in nodes.owners {
+      if route.version <= version <= later and owner != route.owner { next == owner }
+    }
+  }
 }
 
 // The owner has heard the offer, though the controller doesn't know that yet.
@@ -142,10 +205,17 @@ spec fn is_on_course(nodes: Nodes, sent: SentPacket) -> Bool {
 }
 
 pub fn Protocol.new(servers: Size, owner: ServerId, history: Count) -> Protocol {
+  require owner < servers
+
   bucket = Bucket(owner, history)
   slots = List.filled_by(servers, server => Slot(server, bucket.route))
   nodes = Nodes { bucket, slots, current: bucket.route, owners: [owner] }
   Protocol { nodes, published: [bucket.route] }
+}
+
+pub fn Protocol.add_server(edit self) {
+  first = @published.first() else return
+  @nodes.slots.push(Slot(@nodes.slots.size, first))
 }
 
 // A client sends a request through a balancer. It can't guess a token that's yet to be picked.
@@ -153,7 +223,7 @@ pub fn Protocol.send(edit self, client: ClientId, request: Request, route_index:
   route = @published.get(route_index) else return
   if request.token() is some(token) and token >= @nodes.next_token { return }
   packet = Packet { client, request, bucket: 0, route }
-  @packets.push(SentPacket { to: route.owner, packet })
+  @packets.push(SentPacket { to: route.owner, packet, guide: route, first_version: route.version })
 }
 
 pub fn Protocol.deliver_packet(edit self, index: Size, now: Duration) -> Reply? {
@@ -191,15 +261,25 @@ pub fn Protocol.deliver_packet(edit self, index: Size, now: Duration) -> Reply? 
   match action {
     :reply(reply) => reply
     :pass(to, packet) => {
-      prove is_on_course(@nodes, SentPacket { to, packet })
-      @packets.push(SentPacket { to, packet })
+      guide = if sent.packet.untried is none { packet.route } else { sent.guide }
+      passes = if @unlisting is none { 0 } else { sent.passes + 1 }
+      next = SentPacket { ..sent, to, packet, guide, passes }
+      prove is_on_course(@nodes, next)
+      if @unlisting is some(unlisting) {
+        spec had = sent.packet.route.version
+        proof fewer_know_better(unlisting.slots, sent.to, had, packet.route.version)
+        prove @nodes.crashed.has(unlisting.server) or is_running_out(unlisting, next)
+      }
+
+      @packets.push(next)
       none
     }
   }
 }
 
 pub fn Protocol.start_move(edit self, to: ServerId) -> Bool {
-  has_started = @nodes.bucket.start_move(to)
+  has_started = @can_own(to) and @nodes.bucket.start_move(to)
+  proof has_fewer_earlier_owners(@nodes.bucket.planned(), @nodes.slots.size)
   @nodes.note_change()
   has_started
 }
@@ -241,7 +321,7 @@ pub fn Protocol.give_up_on(edit self, server: ServerId) {
 
 pub fn Protocol.fail_over(edit self, to: ServerId) {
   if @nodes.bucket.offer is not none or not @nodes.crashed.has(@nodes.bucket.route.owner) { return }
-  @nodes.bucket.fail_over(to)
+  if @can_own(to) { @nodes.bucket.fail_over(to) }
   @nodes.note_change()
 }
 

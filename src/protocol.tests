@@ -56,3 +56,21 @@ test "a crashed earlier owner swallows packets until the route leaves it out" {
   protocol.send(0, :fetch(tokens[0], 0), 3)
   expect protocol.follow_latest() == :answered(Reply { token: tokens[0], kind: :chunk(0) })
 }
+
+test "a packet can need every one of its hops to reach an unlisted server" {
+  var protocol = Protocol(1, 0, 1)
+  protocol.add_server()
+  protocol.send(0, :open, 0)
+  _ = protocol.follow_latest()
+  protocol.move(1)
+  protocol.move(0)
+  protocol.unlist(1)
+  expect protocol.nodes.bucket.route == Route { version: 4, owner: 0 }
+  expect not protocol.start_move(1)
+
+  // Server 0 hasn't heard that the bucket came back, nor server 1 that it's forgotten.
+  protocol.send(7, :fetch(0, 0), 0)
+  _ = protocol.follow_latest()
+  expect protocol.packets[1..].map(sent => sent.to) == [0, 1, 0, 1]
+  expect protocol.packets.last()?.passes == max_hops(2, 4) - 1
+}

@@ -7,7 +7,7 @@ pub type Trip = answered(Reply) | lost_at(ServerId)
 spec fn makes_progress(sent: SentPacket) -> Bool {
   packet = sent.packet
   if packet.untried is some(untried) {
-    packet.request != :open and packet.detours + untried.size <= 2 * packet.route.version
+    packet.request != :open and packet.detours + untried.size <= 2 * sent.guide.version
   } else {
     sent.to == packet.route.owner and packet.detours <= packet.route.version
   }

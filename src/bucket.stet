@@ -41,6 +41,12 @@ pub fn Bucket.planned(self) -> read Route {
   if @offer is some(next) { next } else { @route }
 }
 
+// The route or the offer used to name this server, and no longer does.
+pub spec fn Bucket.has_forgotten(self, server: ServerId, before: Bucket) -> Bool {
+  (before.route.names(server) and not @route.names(server))
+    or (before.planned().names(server) and not @planned().names(server))
+}
+
 // A move back to an earlier owner always fits, since that server only changes places.
 pub fn Bucket.has_room(self, to: ServerId) -> Bool {
   @route.earlier.size < @history or @route.earlier.has(to)
@@ -84,6 +90,9 @@ pub fn Bucket.hear(edit self, server: ServerId, answer: Answer) {
 // earlier owner is dropped even during an offer, and from the offer too, or it would swallow the
 // packets of those behind it.
 pub fn Bucket.give_up_on(edit self, crashed: ServerId) {
+  claim every server: ServerId { server == crashed or not @has_forgotten(server, old self) }
+  claim not @planned().earlier.has(crashed) and not @route.earlier.has(crashed)
+
   if crashed == @route.owner { @publish_offer() }
   @forget(crashed)
 }
@@ -92,6 +101,11 @@ pub fn Bucket.give_up_on(edit self, crashed: ServerId) {
 // connections to remember, so the move needs neither an offer nor room.
 pub fn Bucket.fail_over(edit self, to: ServerId) {
   require @offer is none
+
+  claim @route.owner == to and @offer is none
+  claim every server: ServerId {
+    server == old @route.owner or not @has_forgotten(server, old self)
+  }
 
   @route = Route { version: @route.version + 1, owner: to, earlier: without(@route.earlier, to) }
 }

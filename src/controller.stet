@@ -40,6 +40,21 @@ pub type Controller {
   confirmed: List<Int>,  // The newest version that each balancer is known to have.
   max_delay: Duration,   // The longest that the network can take over one hop.
 }
+  // But for its own answer, a server is only forgotten if the controller was told of its crash.
+  claim every pub method except [hear_server] {
+    @buckets.size == old @buckets.size and every id, bucket in @buckets {
+      every server: ServerId {
+        if bucket.has_forgotten(server, (old @buckets)[id]) {
+          (old @servers).get(server) == :crashed
+        }
+      }
+    }
+  }
+  claim every pub method except [note_crash] {
+    every server, standing in @servers {
+      standing != :crashed or (old @servers).get(server) == :crashed
+    }
+  }
 
 pub fn Controller.new(
   weights: [Weight],
@@ -85,6 +100,8 @@ pub fn Controller.drain(edit self, server: ServerId) {
 }
 
 pub fn Controller.note_crash(edit self, server: ServerId) {
+  claim @servers == (old @servers).with_item_at(server, :crashed)
+
   @servers[server] = :crashed
   @retarget()
 }
@@ -94,6 +111,15 @@ pub fn Controller.hear_balancer(edit self, balancer: BalancerId, version: Int) {
 }
 
 pub fn Controller.hear_server(edit self, server: ServerId, answers: [(BucketId, Answer)]) {
+  // Only this server is forgotten, and only by a bucket that it says it's done with.
+  claim every id, bucket in @buckets {
+    every other: ServerId {
+      if bucket.has_forgotten(other, (old @buckets)[id]) {
+        other == server and answers.any(((asked, answer)) => asked == id and answer.is_done)
+      }
+    }
+  }
+
   for (bucket, answer) in answers { @buckets[bucket].hear(server, answer) }
 }
 
@@ -134,21 +160,28 @@ fn Controller.retarget(edit self) {
 
 // Returns the servers that are known to have crashed.
 fn Controller.give_up_on_crashed(edit self) -> Set<ServerId> {
+  claim every server: ServerId { result.has(server) == (@servers.get(server) == :crashed) }
+  claim planner.forgets_only(result, old @buckets, @buckets)
+
   var crashed = Set<ServerId>()
   for server, standing in @servers {
     if standing is :crashed { crashed.add(server) }
   }
 
-  for edit bucket in @buckets {
-    // The owner comes first, since that publishes its offer, which may name others that have
-    // crashed.
-    if crashed.has(bucket.route.owner) { bucket.give_up_on(bucket.route.owner) }
-    for server in bucket.route.earlier.filter(earlier => crashed.has(earlier)) {
-      bucket.give_up_on(server)
-    }
+  for edit bucket in @buckets { give_up_on_all(crashed, edit bucket) }
+  crashed
+}
+
+fn give_up_on_all(crashed: Set<ServerId>, edit bucket: Bucket) {
+  claim every server: ServerId {
+    crashed.has(server) or not bucket.has_forgotten(server, old bucket)
   }
 
-  crashed
+  // The owner comes first, since that publishes its offer, which may name others that have crashed.
+  if crashed.has(bucket.route.owner) { bucket.give_up_on(bucket.route.owner) }
+  for server in bucket.route.earlier.filter(earlier => crashed.has(earlier)) {
+    bucket.give_up_on(server)
+  }
 }
 
 fn Controller.publish(edit self) {

@@ -22,6 +22,8 @@ pub fn start_moves(
   crashed: Set<ServerId>,
   roll_call: RollCall,
 ) -> Waiting {
+  claim forgets_only(crashed, old buckets, buckets)
+
   var surplus = targets.map(target => -target)
   for bucket in buckets { surplus[bucket.planned().owner] += 1 }
   short = short_of(surplus)
@@ -33,18 +35,53 @@ pub fn start_moves(
   })
 
   held_back = count_due(buckets, surplus) - plan.size
-  for move in plan {
+  start_ready(plan, edit buckets, edit surplus, targets, crashed, roll_call)
+
+  // A bucket isn't kept for a silent server if one that has answered could take it.
+  others = choose_answered(buckets, targets, surplus, roll_call)
+  start_ready(others, edit buckets, edit surplus, targets, crashed, roll_call)
+  Waiting { held_back, short: short_of(surplus) }
+}
+
+pub spec fn forgets_only(crashed: Set<ServerId>, before: [Bucket], after: [Bucket]) -> Bool {
+  before.size == after.size and every id, bucket in after {
+    every server: ServerId {
+      crashed.has(server) or not bucket.has_forgotten(server, before[id])
+    }
+  }
+}
+
+// Starts those of the moves that needn't wait. Every move goes through here, however it was chosen.
+fn start_ready(
+  moves: [Move],
+  edit buckets: [Bucket],
+  edit surplus: [Int],
+  targets: [Int],
+  crashed: Set<ServerId>,
+  roll_call: RollCall,
+) {
+  proved require is_plan(moves, buckets)
+
+  claim forgets_only(crashed, old buckets, buckets)
+
+  for at, move in moves {
+    invariant every later in at..moves.size {
+      buckets[moves[later].bucket] == (old buckets)[moves[later].bucket]
+    }
+
+    invariant forgets_only(crashed, old buckets, buckets)
+
     if crashed.has(move.from) or is_answered(move, targets, surplus, roll_call) {
       start(move, edit buckets, edit surplus, crashed)
     }
   }
+}
 
-  // A bucket isn't kept for a silent server if one that has answered could take it.
-  for move in choose_answered(buckets, targets, surplus, roll_call) {
-    start(move, edit buckets, edit surplus, crashed)
+// Each move takes a different bucket from its owner.
+spec fn is_plan(moves: [Move], buckets: [Bucket]) -> Bool {
+  moves.all_distinct(move => move.bucket) and every move in moves {
+    move.bucket < buckets.size and buckets[move.bucket].route.owner == move.from
   }
-
-  Waiting { held_back, short: short_of(surplus) }
 }
 
 fn start(move: Move, edit buckets: [Bucket], edit surplus: [Int], crashed: Set<ServerId>) {
@@ -99,9 +136,15 @@ fn choose(
   take short: List<ServerId>,
   is_allowed: fn(Move, Int) -> Bool,
 ) -> List<Move> {
+  claim is_plan(result, buckets)
+
   var moves = List<Move>(), is_chosen = List.filled(buckets.size, false)
   for preference in Preference.all {
+    invariant is_plan(moves, buckets) and every move in moves { is_chosen[move.bucket] }
+
     for id, bucket in buckets {
+      invariant is_plan(moves, buckets) and every move in moves { is_chosen[move.bucket] }
+
       fallback = short.last() else return moves
       from = bucket.route.owner
       if is_chosen[id] or bucket.offer is not none or surplus[from] <= 0 { continue }

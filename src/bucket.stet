@@ -91,6 +91,10 @@ pub fn Bucket.hear(edit self, server: ServerId, answer: Answer) {
 // packets of those behind it.
 pub fn Bucket.give_up_on(edit self, crashed: ServerId) {
   claim every server: ServerId { server == crashed or not @has_forgotten(server, old self) }
+  claim every server: ServerId {
+    if @planned().names(server) { (old self).planned().names(server) }
+  }
+
   claim not @planned().earlier.has(crashed) and not @route.earlier.has(crashed)
 
   if crashed == @route.owner { @publish_offer() }

@@ -20,6 +20,8 @@ pub fn Standing.weight(self) -> Weight {
   if self is :serving(weight) { weight } else { 0 }
 }
 
+spec fn Standing.is_unlisted(self) -> Bool { self is :unlisted(_) | :lingering(_) | :released }
+
 pub type Order =
   | update(BalancerId, Update)
   | ask(ServerId, List<(BucketId, Route)>)
@@ -40,6 +42,19 @@ pub type Controller {
   confirmed: List<Int>,  // The newest version that each balancer is known to have.
   max_delay: Duration,   // The longest that the network can take over one hop.
 }
+  claim @targets.size == @servers.size and @entries.size == @buckets.size and @max_delay >= 0s
+  claim every server, standing in @servers { standing is :serving(_) or @targets[server] == 0 }
+  // Once a server is unlisted, no route or offer ever names it again.
+  claim every server, standing in @servers {
+    if standing.is_unlisted() {
+      every bucket in @buckets { not bucket.planned().names(server) }
+    }
+  }
+  claim every pub method except [tick] {
+    every server, standing in @servers {
+      if standing.is_unlisted() { (old @servers).get(server) == standing }
+    }
+  }
   // But for its own answer, a server is only forgotten if the controller was told of its crash.
   claim every pub method except [hear_server] {
     @buckets.size == old @buckets.size and every id, bucket in @buckets {
@@ -63,6 +78,8 @@ pub fn Controller.new(
   balancers: Count,
   max_delay: Duration,
 ) -> Controller {
+  require max_delay >= 0s
+
   targets = shares.targets(weights, bucket_count)
   var buckets = List<Bucket>()
   for server, target in targets { buckets.grow_by(target, Bucket(server, history)) }
@@ -82,28 +99,22 @@ pub fn Controller.new(
 pub fn Controller.weigh(edit self, server: ServerId, weight: Weight) {
   require server == @servers.size or @servers[server] is :serving(_)
 
-  if server == @servers.size {
-    @servers.push(:serving(weight))
-  } else {
-    @servers[server] = :serving(weight)
-  }
-
-  @retarget()
+  @set_standing(server, :serving(weight))
 }
 
 // Some other server has to be left serving, here and in `note_crash`.
 pub fn Controller.drain(edit self, server: ServerId) {
   require @servers[server] is :serving(_)
 
-  @servers[server] = :draining
-  @retarget()
+  @set_standing(server, :draining)
 }
 
 pub fn Controller.note_crash(edit self, server: ServerId) {
+  require server < @servers.size
+
   claim @servers == (old @servers).with_item_at(server, :crashed)
 
-  @servers[server] = :crashed
-  @retarget()
+  @set_standing(server, :crashed)
 }
 
 pub fn Controller.hear_balancer(edit self, balancer: BalancerId, version: Int) {
@@ -128,12 +139,36 @@ pub fn Controller.hear_present(edit self, server: ServerId, round: Round) {
 }
 
 pub fn Controller.tick(edit self, now: Duration) -> List<Order> {
+  claim @servers.size == old @servers.size
+  claim every server, was in old @servers { @may_become(was, @servers[server], now) }
+  claim every order in result {
+    if order is :release(server) { @servers.get(server) == :released }
+  }
+
   crashed = @give_up_on_crashed()
   @roll_call.note_routes(@buckets)
   waiting = planner.start_moves(edit @buckets, @targets, crashed, @roll_call)
   @held_back = waiting.held_back
   @publish()
   @advance_drains(now) + @updates() + @questions() + @calls(waiting.short)
+}
+
+// A drained server waits for every balancer to have the table that first left it out, and then for
+// the packets of every bucket.
+spec fn Controller.may_become(self, was: Standing, next: Standing, now: Duration) -> Bool {
+  next == was or match (was, next) {
+    (:draining, :unlisted(since)) => since == @version and @is_published()
+    (:unlisted(since), :lingering(until)) => (every version in @confirmed { version >= since })
+      and every bucket in @buckets {
+        until >= now + @max_delay * max_hops(@servers.size, bucket.route.version)
+      }
+    (:lingering(until), :released) => now > until
+    else => false
+  }
+}
+
+spec fn Controller.is_published(self) -> Bool {
+  every id, bucket in @buckets { @entries[id].route.version == bucket.route.version }
 }
 
 // Returns how many buckets each server owns in the published routes.
@@ -152,8 +187,11 @@ pub fn Controller.is_settled(self) -> Bool {
     and @servers.all(standing => standing is :serving(_) | :released | :crashed)
 }
 
-fn Controller.retarget(edit self) {
-  targets = shares.targets(@servers.map(standing => standing.weight()), Count(@buckets.size))
+fn Controller.set_standing(edit self, server: ServerId, standing: Standing) {
+  proved require not standing.is_unlisted()
+
+  if server == @servers.size { @servers.push(standing) } else { @servers[server] = standing }
+  targets = shares.targets(@servers.map(other => other.weight()), Count(@buckets.size))
   @roll_call.note_targets(@targets, targets)
   @targets = targets
 }
@@ -168,13 +206,23 @@ fn Controller.give_up_on_crashed(edit self) -> Set<ServerId> {
     if standing is :crashed { crashed.add(server) }
   }
 
-  for edit bucket in @buckets { give_up_on_all(crashed, edit bucket) }
+  for id in 0..@buckets.size {
+    invariant planner.forgets_only(crashed, old @buckets, @buckets)
+    invariant planner.names_only_wanted(@targets, old @buckets, @buckets)
+
+    give_up_on_all(crashed, edit @buckets[id])
+  }
+
   crashed
 }
 
 fn give_up_on_all(crashed: Set<ServerId>, edit bucket: Bucket) {
   claim every server: ServerId {
     crashed.has(server) or not bucket.has_forgotten(server, old bucket)
+  }
+
+  claim every server: ServerId {
+    if bucket.planned().names(server) { (old bucket).planned().names(server) }
   }
 
   // The owner comes first, since that publishes its offer, which may name others that have crashed.
@@ -185,6 +233,8 @@ fn give_up_on_all(crashed: Set<ServerId>, edit bucket: Bucket) {
 }
 
 fn Controller.publish(edit self) {
+  claim @is_published()
+
   next = @version + 1
   for id, bucket in @buckets {
     if bucket.route.version != @entries[id].route.version {
@@ -194,15 +244,44 @@ fn Controller.publish(edit self) {
   }
 }
 
-fn Controller.advance_drains(edit self, now: Duration) -> List<Order> {
+fn Controller.named_servers(self) -> List<Bool> {
+  claim result.size == @servers.size
+  claim every server, is_named in result {
+    is_named or every bucket in @buckets { not bucket.planned().names(server) }
+  }
+
   var is_named = List.filled(@servers.size, false)
-  for bucket in @buckets {
+  for at, bucket in @buckets {
+    invariant every server in 0..is_named.size {
+      is_named[server] or every id in 0..at { not @buckets[id].planned().names(server) }
+    }
+
     // An offer names all that the route does.
     route = bucket.planned()
     is_named[route.owner] = true
-    for server in route.earlier { is_named[server] = true }
+    spec before = is_named
+    for place, server in route.earlier {
+      invariant every other in 0..is_named.size {
+        is_named[other] == (before[other] or route.earlier[..place].has(other))
+      }
+
+      is_named[server] = true
+    }
   }
 
+  is_named
+}
+
+fn Controller.advance_drains(edit self, now: Duration) -> List<Order> {
+  proved require @is_published()
+
+  claim @servers.size == old @servers.size
+  claim every server, was in old @servers { @may_become(was, @servers[server], now) }
+  claim every order in result {
+    order is :release(server) and @servers.get(server) == :released
+  }
+
+  is_named = @named_servers()
   var orders = List<Order>()
   for server in 0..@servers.size {
     match @servers[server] {
@@ -222,12 +301,18 @@ fn Controller.advance_drains(edit self, now: Duration) -> List<Order> {
 
 // How long a packet that's on its way now may take to reach a server that no route names.
 fn Controller.longest_trip(self) -> Duration {
+  claim every bucket in @buckets {
+    result >= @max_delay * max_hops(@servers.size, bucket.route.version)
+  }
+
   var newest = 0
   for bucket in @buckets { newest = max(newest, bucket.planned().version) }
   @max_delay * max_hops(@servers.size, newest)
 }
 
 fn Controller.updates(self) -> List<Order> {
+  claim every order in result { order is :update(_, _) }
+
   var orders = List<Order>()
   for balancer, confirmed in @confirmed {
     if confirmed == @version { continue }
@@ -243,6 +328,8 @@ fn Controller.updates(self) -> List<Order> {
 }
 
 fn Controller.questions(self) -> List<Order> {
+  claim every order in result { order is :ask(_, _) }
+
   var by_server = Map<ServerId, List<(BucketId, Route)>>()
   for id, bucket in @buckets {
     for server in bucket.awaited() {

@@ -36,3 +36,10 @@ pub data Packet {
 // The most hops that a packet can still take to reach a server, once no route names that server.
 // `version` is that of its bucket's route. ./protocol proves that this is enough.
 pub fn max_hops(servers: Size, version: Int) -> Int { 2 * (min(servers - 1, max(version, 0)) + 1) }
+
+// So the controller can work it out later, when the balancers have caught up.
+pub proof fn max_hops_only_grows(servers: Size, version: Int, more: Size, newer: Int) {
+  require servers <= more, version <= newer
+
+  claim max_hops(servers, version) <= max_hops(more, newer)
+}

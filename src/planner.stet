@@ -23,9 +23,9 @@ pub fn start_moves(
   roll_call: RollCall,
 ) -> Waiting {
   claim forgets_only(crashed, old buckets, buckets)
+  claim names_only_wanted(targets, old buckets, buckets)
 
-  var surplus = targets.map(target => -target)
-  for bucket in buckets { surplus[bucket.planned().owner] += 1 }
+  var surplus = surplus_of(buckets, targets)
   short = short_of(surplus)
   if short.is_empty() { return Waiting { held_back: 0, short } }
 
@@ -51,6 +51,37 @@ pub spec fn forgets_only(crashed: Set<ServerId>, before: [Bucket], after: [Bucke
   }
 }
 
+// No route comes to name a server that is to have no buckets.
+pub spec fn names_only_wanted(targets: [Int], before: [Bucket], after: [Bucket]) -> Bool {
+  before.size == after.size and every id, bucket in after {
+    every server, target in targets {
+      if bucket.planned().names(server) { target > 0 or before[id].planned().names(server) }
+    }
+  }
+}
+
+pub spec fn count_owned(buckets: [Bucket], server: Int) -> Int {
+  buckets.count(bucket => bucket.planned().owner == server)
+}
+
+spec fn is_surplus(surplus: [Int], buckets: [Bucket], targets: [Int]) -> Bool {
+  surplus.size == targets.size
+    and every server, target in targets { surplus[server] == count_owned(buckets, server) - target }
+}
+
+fn surplus_of(buckets: [Bucket], targets: [Int]) -> List<Int> {
+  claim is_surplus(result, buckets, targets)
+
+  var surplus = targets.map(target => -target)
+  for at, bucket in buckets {
+    invariant is_surplus(surplus, buckets[..at], targets)
+
+    surplus[bucket.planned().owner] += 1
+  }
+
+  surplus
+}
+
 // Starts those of the moves that needn't wait. Every move goes through here, however it was chosen.
 fn start_ready(
   moves: [Move],
@@ -60,16 +91,21 @@ fn start_ready(
   crashed: Set<ServerId>,
   roll_call: RollCall,
 ) {
-  proved require is_plan(moves, buckets)
+  proved require is_plan(moves, buckets) and is_surplus(surplus, buckets, targets)
+  proved require every move in moves { move.to < surplus.size and surplus[move.to] < 0 }
 
+  claim is_surplus(surplus, buckets, targets)
   claim forgets_only(crashed, old buckets, buckets)
+  claim names_only_wanted(targets, old buckets, buckets)
 
   for at, move in moves {
     invariant every later in at..moves.size {
       buckets[moves[later].bucket] == (old buckets)[moves[later].bucket]
     }
 
+    invariant is_surplus(surplus, buckets, targets)
     invariant forgets_only(crashed, old buckets, buckets)
+    invariant names_only_wanted(targets, old buckets, buckets)
 
     if crashed.has(move.from) or is_answered(move, targets, surplus, roll_call) {
       start(move, edit buckets, edit surplus, crashed)
@@ -137,6 +173,7 @@ fn choose(
   is_allowed: fn(Move, Int) -> Bool,
 ) -> List<Move> {
   claim is_plan(result, buckets)
+  claim every move in result { move.to < (old surplus).size and (old surplus)[move.to] < 0 }
 
   var moves = List<Move>(), is_chosen = List.filled(buckets.size, false)
   for preference in Preference.all {

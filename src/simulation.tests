@@ -279,6 +279,7 @@ fn run_audited(scenario: Scenario, seed: Int) -> Outcome {
     audit_moves(simulation, edit views)
     if simulation.agenda.now < next_audit { continue }
     next_audit = simulation.agenda.now + 50ms
+    audit_standings(simulation)
     for id, server in simulation.servers {
       for bucket, slot in server.slots {
         route = simulation.controller.buckets[bucket].planned()
@@ -290,6 +291,18 @@ fn run_audited(scenario: Scenario, seed: Int) -> Outcome {
 
   expect_settled(simulation)
   simulation.outcome
+}
+
+// The proofs take the word of whoever reports a crash, or confirms a table.
+fn audit_standings(simulation: Simulation) {
+  for server, standing in simulation.controller.servers {
+    if standing is :crashed { expect simulation.has_crashed(server) }
+    if standing is :lingering(_) | :released {
+      for balancer in simulation.balancers {
+        expect not balancer.routes.any(route => route.names(server))
+      }
+    }
+  }
 }
 
 // One client's messages that are on their way, and those dropped since it last heard its server.

@@ -31,6 +31,7 @@ pub type Bucket {
   claim if @offer is some(next) {
     next.names(@route.owner) and every server in @route.earlier { next.names(server) }
   }
+  claim every pub method { @comes_after(old self) }
 
 pub fn Bucket.new(owner: ServerId, history: Count) -> Bucket {
   Bucket { route: Route { owner }, history }
@@ -45,6 +46,12 @@ pub fn Bucket.planned(self) -> read Route {
 pub spec fn Bucket.has_forgotten(self, server: ServerId, before: Bucket) -> Bool {
   (before.route.names(server) and not @route.names(server))
     or (before.planned().names(server) and not @planned().names(server))
+}
+
+// Until its route's version rises, all that can happen to a bucket is that it's offered.
+pub spec fn Bucket.comes_after(self, before: Bucket) -> Bool {
+  @route.version > before.route.version
+    or (@route.version == before.route.version and (@offer is not none or self == before))
 }
 
 // A move back to an earlier owner always fits, since that server only changes places.

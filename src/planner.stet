@@ -107,7 +107,7 @@ fn start_ready(
     invariant forgets_only(crashed, old buckets, buckets)
     invariant names_only_wanted(targets, old buckets, buckets)
 
-    if crashed.has(move.from) or is_answered(move, targets, surplus, roll_call) {
+    if crashed.has(move.from) or is_answered(move, buckets, targets, surplus, roll_call) {
       start(move, edit buckets, edit surplus, crashed)
     }
   }
@@ -134,9 +134,15 @@ fn start(move: Move, edit buckets: [Bucket], edit surplus: [Int], crashed: Set<S
 
 // Says whether a move that's possible now has been so ever since the last call that its new owner
 // answered.
-fn is_answered(move: Move, targets: [Int], surplus: [Int], roll_call: RollCall) -> Bool {
+fn is_answered(
+  move: Move,
+  buckets: [Bucket],
+  targets: [Int],
+  surplus: [Int],
+  roll_call: RollCall,
+) -> Bool {
   round = roll_call.last_answer(move.to)
-  roll_call.has_kept_route(move.bucket, round)
+  roll_call.has_kept_route(buckets, move.bucket, round)
     and roll_call.steady_surplus(move.from, targets[move.from], surplus[move.from], round) > 0
     and roll_call.steady_surplus(move.to, targets[move.to], surplus[move.to], round) < 0
 }
@@ -159,7 +165,7 @@ fn choose_answered(
   choose(buckets, answered_for, short, (move, spare) => {
     round = roll_call.last_answer(move.to)
     buckets[move.bucket].has_room(move.to)
-      and roll_call.has_kept_route(move.bucket, round)
+      and roll_call.has_kept_route(buckets, move.bucket, round)
       and roll_call.steady_surplus(move.from, targets[move.from], spare, round) > 0
   })
 }

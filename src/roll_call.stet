@@ -15,11 +15,51 @@ data RouteAge { version: Int, since: Round }
 // A target that a server used to have, and the first round that was called after it was replaced.
 data PastTarget { target: Int, until: Round }
 
+// What the controller had at some moment, when this round was the latest.
+pub data Scene { round: Round, buckets: List<Bucket>, targets: List<Int> }
+
 pub type RollCall {
   next: Round = 1,
   answered: Map<ServerId, Round> = Map(),
   routes: List<RouteAge>,
   past_targets: Map<ServerId, List<PastTarget>> = Map(),  // Oldest first.
+  pub readonly scenes: ProofOnly<List<Scene>> = proof_only([]),
+}
+  claim @next >= 1 and every age in @routes { age.since >= 1 }
+  claim every scene in @scenes { scene.round < @next }
+  claim every _, targets in @past_targets {
+    every j, later in targets {
+      later.until <= @next and every i in 0..j { targets[i].until <= later.until }
+    }
+  }
+
+// A server that has yet to be added is to have no buckets.
+pub spec fn target_of(targets: [Int], server: ServerId) -> Int { targets.get(server) else 0 }
+
+// No route is taken to be older than it is.
+pub spec fn RollCall.recalls_routes(self, buckets: [Bucket]) -> Bool {
+  @routes.size == buckets.size and every scene in @scenes {
+    scene.buckets.size == buckets.size and every id, then in scene.buckets {
+      buckets[id].comes_after(then)
+        and (scene.round < @routes[id].since or @routes[id].version <= then.route.version)
+    }
+  }
+}
+
+// No target that a server has had is left out.
+pub spec fn RollCall.recalls_targets(self, targets: [Int]) -> Bool {
+  every scene in @scenes {
+    every server: ServerId {
+      target_of(scene.targets, server) == target_of(targets, server)
+        or any past in @past_of(server) {
+          past.until > scene.round and past.target == target_of(scene.targets, server)
+        }
+    }
+  }
+}
+
+spec fn RollCall.past_of(self, server: ServerId) -> [PastTarget] {
+  @past_targets.get(server) else []
 }
 
 pub fn RollCall.new(buckets: [Bucket]) -> RollCall {
@@ -32,7 +72,18 @@ pub fn RollCall.call(edit self) -> Round {
   @next - 1
 }
 
+// This is for the proofs, and does nothing at run time.
+pub fn RollCall.note_scene(edit self, buckets: [Bucket], targets: [Int]) {
+  @scenes = proof_only(@scenes + [Scene { round: @next - 1, buckets, targets }])
+}
+
 pub fn RollCall.hear(edit self, server: ServerId, round: Round) {
+  // An answer counts for its own server and round, and undoes no newer one.
+  claim @last_answer(server) == max((old self).last_answer(server), round)
+  claim every other: ServerId {
+    other == server or @last_answer(other) == (old self).last_answer(other)
+  }
+
   @answered[server] = max(@last_answer(server), round)
 }
 
@@ -41,7 +92,12 @@ pub fn RollCall.last_answer(self, server: ServerId) -> Round { @answered.get(ser
 
 // A route changes whenever its bucket's last move ends, or its history gains room.
 pub fn RollCall.note_routes(edit self, buckets: [Bucket]) {
+  claim if (old self).recalls_routes(buckets) { @recalls_routes(buckets) }
+
   for id, bucket in buckets {
+    invariant @routes.size == old @routes.size
+      and every other, age in @routes { age == (old @routes)[other] or age.since == @next }
+
     if bucket.route.version != @routes[id].version {
       @routes[id] = RouteAge { version: bucket.route.version, since: @next }
     }
@@ -49,7 +105,21 @@ pub fn RollCall.note_routes(edit self, buckets: [Bucket]) {
 }
 
 pub fn RollCall.note_targets(edit self, before: [Int], after: [Int]) {
-  for server, target in before {
+  require before.size <= after.size
+
+  claim if (old self).recalls_targets(before) { @recalls_targets(after) }
+
+  for server in 0..after.size {
+    invariant every other: ServerId {
+      had = target_of(before, other)
+      if other < server and had != after[other] {
+        @past_of(other) == (old self).past_of(other) + [PastTarget { target: had, until: @next }]
+      } else {
+        @past_of(other) == (old self).past_of(other)
+      }
+    }
+
+    target = before.get(server) else 0
     if target != after[server] {
       @past_targets.get_or_insert(server, []).push(PastTarget { target, until: @next })
     }
@@ -57,8 +127,13 @@ pub fn RollCall.note_targets(edit self, before: [Int], after: [Int]) {
 }
 
 // Says whether the bucket has had its route ever since that round.
-pub fn RollCall.has_kept_route(self, bucket: BucketId, round: Round) -> Bool {
-  @routes[bucket].since <= round
+pub fn RollCall.has_kept_route(self, buckets: [Bucket], id: BucketId, round: Round) -> Bool {
+  claim if result and @recalls_routes(buckets) and buckets[id].offer is none {
+    round >= 1
+      and every scene in @scenes { scene.round < round or scene.buckets[id] == buckets[id] }
+  }
+
+  @routes[id].version == buckets[id].route.version and @routes[id].since <= round
 }
 
 // `surplus` is how far the server is above the target that it has now, and is negative if it's
@@ -70,10 +145,22 @@ pub fn RollCall.steady_surplus(
   surplus: Int,
   round: Round,
 ) -> Int {
+  spec owned = target + surplus
+  claim (result > 0)
+    == (owned > target
+      and every past in @past_of(server) { past.until <= round or owned > past.target })
+  claim (result < 0)
+    == (owned < target
+      and every past in @past_of(server) { past.until <= round or owned < past.target })
+
   var steady = surplus
   targets = @past_targets.get(server) else return steady
-  for past in targets[targets.partition_point(earlier => earlier.until <= round)..] {
-    then = surplus + target - past.target
+  first = targets.partition_point(earlier => earlier.until <= round)
+  for at in first..targets.size {
+    invariant (steady > 0) == (surplus > 0 and every i in first..at { owned > targets[i].target })
+    invariant (steady < 0) == (surplus < 0 and every i in first..at { owned < targets[i].target })
+
+    then = surplus + target - targets[at].target
     steady = steady.clamp(min(then, 0), max(then, 0))
   }
 
@@ -97,8 +184,10 @@ test "a new route only counts from the next call" {
   after = roll_call.call()
   roll_call.note_routes(buckets)
 
-  expect not roll_call.has_kept_route(0, 0) and roll_call.has_kept_route(0, before)
-  expect not roll_call.has_kept_route(1, before) and roll_call.has_kept_route(1, after)
+  expect not roll_call.has_kept_route(buckets, 0, 0)
+    and roll_call.has_kept_route(buckets, 0, before)
+  expect not roll_call.has_kept_route(buckets, 1, before)
+    and roll_call.has_kept_route(buckets, 1, after)
 }
 
 test "a target counts even if it came and went between two calls" {

@@ -4,7 +4,7 @@ import ./balancer { BalancerId, Update }
 import ./bucket { Answer, Bucket }
 import ./packet { max_hops }
 import ./planner
-import ./roll_call { RollCall, Round }
+import ./roll_call { RollCall, Round, Scene }
 import ./route { BucketId, Route, ServerId }
 import ./shares { Count, Weight }
 
@@ -44,6 +44,18 @@ pub type Controller {
 }
   claim @targets.size == @servers.size and @entries.size == @buckets.size and @max_delay >= 0s
   claim every server, standing in @servers { standing is :serving(_) or @targets[server] == 0 }
+  claim @roll_call.recalls_routes(@buckets)
+  claim @roll_call.recalls_targets(@targets)
+  // The roll call's scenes leave out no change of targets, and none is ever dropped.
+  claim every pub method {
+    @has_added_scene(old self)
+      or (@targets == old @targets and @roll_call.scenes == old @roll_call.scenes)
+  }
+  claim every pub method except [hear_present] {
+    every server: ServerId {
+      @roll_call.last_answer(server) == (old @roll_call).last_answer(server)
+    }
+  }
   // Once a server is unlisted, no route or offer ever names it again.
   claim every server, standing in @servers {
     if standing.is_unlisted() {
@@ -131,7 +143,11 @@ pub fn Controller.hear_server(edit self, server: ServerId, answers: [(BucketId, 
     }
   }
 
-  for (bucket, answer) in answers { @buckets[bucket].hear(server, answer) }
+  for (bucket, answer) in answers {
+    invariant @roll_call.recalls_routes(@buckets)
+
+    @buckets[bucket].hear(server, answer)
+  }
 }
 
 pub fn Controller.hear_present(edit self, server: ServerId, round: Round) {
@@ -143,6 +159,12 @@ pub fn Controller.tick(edit self, now: Duration) -> List<Order> {
   claim every server, was in old @servers { @may_become(was, @servers[server], now) }
   claim every order in result {
     if order is :release(server) { @servers.get(server) == :released }
+  }
+
+  // A call's round is that of the scene in which it goes out.
+  claim @has_added_scene(old self)
+  claim every order in result {
+    if order is :call(_, round) { @roll_call.scenes.last()?.round == round }
   }
 
   crashed = @give_up_on_crashed()
@@ -165,6 +187,12 @@ spec fn Controller.may_become(self, was: Standing, next: Standing, now: Duration
     (:lingering(until), :released) => now > until
     else => false
   }
+}
+
+spec fn Controller.has_added_scene(self, before: Controller) -> Bool {
+  scene = @roll_call.scenes.last() else return false
+  @roll_call.scenes == before.roll_call.scenes + [scene]
+    and scene == Scene { round: scene.round, buckets: @buckets, targets: @targets }
 }
 
 spec fn Controller.is_published(self) -> Bool {
@@ -194,6 +222,7 @@ fn Controller.set_standing(edit self, server: ServerId, standing: Standing) {
   targets = shares.targets(@servers.map(other => other.weight()), Count(@buckets.size))
   @roll_call.note_targets(@targets, targets)
   @targets = targets
+  @roll_call.note_scene(@buckets, @targets)
 }
 
 // Returns the servers that are known to have crashed.
@@ -207,6 +236,7 @@ fn Controller.give_up_on_crashed(edit self) -> Set<ServerId> {
   }
 
   for id in 0..@buckets.size {
+    invariant @roll_call.recalls_routes(@buckets)
     invariant planner.forgets_only(crashed, old @buckets, @buckets)
     invariant planner.names_only_wanted(@targets, old @buckets, @buckets)
 
@@ -217,6 +247,7 @@ fn Controller.give_up_on_crashed(edit self) -> Set<ServerId> {
 }
 
 fn give_up_on_all(crashed: Set<ServerId>, edit bucket: Bucket) {
+  claim bucket.comes_after(old bucket)
   claim every server: ServerId {
     crashed.has(server) or not bucket.has_forgotten(server, old bucket)
   }
@@ -342,5 +373,6 @@ fn Controller.questions(self) -> List<Order> {
 
 fn Controller.calls(edit self, servers: [ServerId]) -> List<Order> {
   round = @roll_call.call()
+  @roll_call.note_scene(@buckets, @targets)
   servers.map(server => Order.call(server, round))
 }

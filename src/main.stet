@@ -4,7 +4,9 @@
 import cli
 import io
 import system
+import ./bucket { Bucket }
 import ./parser
+import ./planner
 import ./report
 import ./scenario { Scenario }
 import ./simulation
@@ -17,6 +19,9 @@ data Options {
 }
 
 Options is cli.Cli { file as "FILE" }
+
+// Every planned move begins where it's proved to have waited for its new owner's answer.
+claim never uses Bucket.start_move except [planner.start_planned]
 
 fn read_text(file: cli.File?) -> Text {
   var reader = io.reader_or_stdin(file?.path())

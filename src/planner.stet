@@ -1,7 +1,7 @@
 // Chooses which buckets to move, so that each server comes to own its target. It only proposes
 // moves, and each bucket's own rules decide whether one is safe.
 import ./bucket { Bucket }
-import ./roll_call { RollCall }
+import ./roll_call { RollCall, target_of }
 import ./route { BucketId, Route, ServerId }
 
 // The best moves come first, since each earlier owner on a route costs some packets a detour.
@@ -22,8 +22,11 @@ pub fn start_moves(
   crashed: Set<ServerId>,
   roll_call: RollCall,
 ) -> Waiting {
+  proved require roll_call.recalls_routes(buckets) and roll_call.recalls_targets(targets)
+
   claim forgets_only(crashed, old buckets, buckets)
   claim names_only_wanted(targets, old buckets, buckets)
+  claim roll_call.recalls_routes(buckets)
 
   var surplus = surplus_of(buckets, targets)
   short = short_of(surplus)
@@ -60,7 +63,7 @@ pub spec fn names_only_wanted(targets: [Int], before: [Bucket], after: [Bucket])
   }
 }
 
-pub spec fn count_owned(buckets: [Bucket], server: Int) -> Int {
+spec fn count_owned(buckets: [Bucket], server: Int) -> Int {
   buckets.count(bucket => bucket.planned().owner == server)
 }
 
@@ -92,9 +95,10 @@ fn start_ready(
   roll_call: RollCall,
 ) {
   proved require is_plan(moves, buckets) and is_surplus(surplus, buckets, targets)
+  proved require roll_call.recalls_routes(buckets) and roll_call.recalls_targets(targets)
   proved require every move in moves { move.to < surplus.size and surplus[move.to] < 0 }
 
-  claim is_surplus(surplus, buckets, targets)
+  claim is_surplus(surplus, buckets, targets) and roll_call.recalls_routes(buckets)
   claim forgets_only(crashed, old buckets, buckets)
   claim names_only_wanted(targets, old buckets, buckets)
 
@@ -104,32 +108,49 @@ fn start_ready(
     }
 
     invariant is_surplus(surplus, buckets, targets)
+    invariant roll_call.recalls_routes(buckets)
     invariant forgets_only(crashed, old buckets, buckets)
     invariant names_only_wanted(targets, old buckets, buckets)
 
-    if crashed.has(move.from) or is_answered(move, buckets, targets, surplus, roll_call) {
-      start(move, edit buckets, edit surplus, crashed)
+    if crashed.has(move.from) {
+      buckets[move.bucket].fail_over(move.to)
+    } else if is_answered(move, buckets, targets, surplus, roll_call) {
+      start_planned(move, edit buckets, roll_call)
+    } else {
+      continue
     }
+
+    surplus[move.from] -= 1
+    surplus[move.to] += 1
   }
 }
 
-// Each move takes a different bucket from its owner.
+// Each move takes a different bucket from its owner, and none of them is on offer.
 spec fn is_plan(moves: [Move], buckets: [Bucket]) -> Bool {
   moves.all_distinct(move => move.bucket) and every move in moves {
-    move.bucket < buckets.size and buckets[move.bucket].route.owner == move.from
+    move.bucket < buckets.size
+      and buckets[move.bucket].route.owner == move.from
+      and buckets[move.bucket].offer is none
   }
 }
 
-fn start(move: Move, edit buckets: [Bucket], edit surplus: [Int], crashed: Set<ServerId>) {
-  edit bucket = buckets[move.bucket]
-  if crashed.has(move.from) {
-    bucket.fail_over(move.to)
-  } else if not bucket.start_move(move.to) {
-    panic("a move is only chosen if it fits")
-  }
+fn start_planned(move: Move, edit buckets: [Bucket], roll_call: RollCall) {
+  proved require is_possible_since_answer(move, buckets, roll_call)
 
-  surplus[move.from] -= 1
-  surplus[move.to] += 1
+  if not buckets[move.bucket].start_move(move.to) { panic("a move is only chosen if it fits") }
+}
+
+// The new owner has answered a call. Ever since that went out, the bucket has been just as it is
+// now, and every set of targets has called for this move, on top of the moves already begun.
+spec fn is_possible_since_answer(move: Move, buckets: [Bucket], roll_call: RollCall) -> Bool {
+  answered = roll_call.last_answer(move.to)
+  answered >= 1 and every scene in roll_call.scenes {
+    if scene.round >= answered {
+      scene.buckets.get(move.bucket) == buckets.get(move.bucket)
+        and count_owned(buckets, move.from) > target_of(scene.targets, move.from)
+        and count_owned(buckets, move.to) < target_of(scene.targets, move.to)
+    }
+  }
 }
 
 // Says whether a move that's possible now has been so ever since the last call that its new owner
@@ -141,6 +162,11 @@ fn is_answered(
   surplus: [Int],
   roll_call: RollCall,
 ) -> Bool {
+  proved require roll_call.recalls_routes(buckets) and roll_call.recalls_targets(targets)
+  proved require is_surplus(surplus, buckets, targets) and is_plan([move], buckets)
+
+  claim if result { is_possible_since_answer(move, buckets, roll_call) }
+
   round = roll_call.last_answer(move.to)
   roll_call.has_kept_route(buckets, move.bucket, round)
     and roll_call.steady_surplus(move.from, targets[move.from], surplus[move.from], round) > 0

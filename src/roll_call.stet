@@ -38,7 +38,10 @@ pub spec fn target_of(targets: [Int], server: ServerId) -> Int { targets.get(ser
 
 // No route is taken to be older than it is.
 pub spec fn RollCall.recalls_routes(self, buckets: [Bucket]) -> Bool {
-  @routes.size == buckets.size and every scene in @scenes {
+  is_noted = @routes.size == buckets.size
+    and every id, age in @routes { age.version <= buckets[id].route.version }
+
+  is_noted and every scene in @scenes {
     scene.buckets.size == buckets.size and every id, then in scene.buckets {
       buckets[id].comes_after(then)
         and (scene.round < @routes[id].since or @routes[id].version <= then.route.version)
@@ -92,11 +95,15 @@ pub fn RollCall.last_answer(self, server: ServerId) -> Round { @answered.get(ser
 
 // A route changes whenever its bucket's last move ends, or its history gains room.
 pub fn RollCall.note_routes(edit self, buckets: [Bucket]) {
+  require buckets.size == @routes.size
+
   claim if (old self).recalls_routes(buckets) { @recalls_routes(buckets) }
 
   for id, bucket in buckets {
-    invariant @routes.size == old @routes.size
-      and every other, age in @routes { age == (old @routes)[other] or age.since == @next }
+    invariant @routes.size == old @routes.size and every other, age in @routes {
+      age == (old @routes)[other]
+        or age == RouteAge { version: buckets[other].route.version, since: @next }
+    }
 
     if bucket.route.version != @routes[id].version {
       @routes[id] = RouteAge { version: bucket.route.version, since: @next }

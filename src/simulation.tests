@@ -48,6 +48,12 @@ test "vanished clients hold a server for as long as a live client could stay sil
   expect outcome.servers[0].fate is :left(_, at) and 40s < at < 52s
 }
 
+test "a draining server outwaits a silent client whose last reply was slow" {
+  faults = "loss 0%\ndelay 500ms to 500ms\npatience 4s\nat 5s drain a\nat 9s isolate lb1 for 9s"
+  outcome = run_audited(parser.parse("{cluster}balancers 1\n{faults}"), 1)
+  expect outcome.count(:timed_out) > 0 and outcome.count(:broken_by_move) == 0
+}
+
 test "when a new owner crashes, only its own connections break" {
   outcome = run_text(cluster + "server c 1\nat 4s drain a\nat 6s crash b", 1).outcome
   expect outcome.count(:server_crashed) > 0
@@ -280,6 +286,7 @@ fn run_audited(scenario: Scenario, seed: Int) -> Outcome {
     if simulation.agenda.now < next_audit { continue }
     next_audit = simulation.agenda.now + 50ms
     audit_standings(simulation)
+    audit_connections(simulation)
     for id, server in simulation.servers {
       for bucket, slot in server.slots {
         route = simulation.controller.buckets[bucket].planned()
@@ -302,6 +309,16 @@ fn audit_standings(simulation: Simulation) {
         expect not balancer.routes.any(route => route.names(server))
       }
     }
+  }
+}
+
+// A server never drops a connection whose client would still ask it for data.
+fn audit_connections(simulation: Simulation) {
+  for id, download in simulation.outcome.downloads {
+    server = download.server else continue
+    var client = copy simulation.clients[id]
+    some(:fetch(token, _)) = client.tick(simulation.agenda.now) else continue
+    expect simulation.servers[server].slots.any((_, slot) => slot.holds(id, token))
   }
 }
 

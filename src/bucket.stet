@@ -31,6 +31,9 @@ pub type Bucket {
   claim if @offer is some(next) {
     next.names(@route.owner) and every server in @route.earlier { next.names(server) }
   }
+  claim if @offer is some(next) {
+    every server in next.earlier { @route.names(server) }
+  }
   claim every pub method { @comes_after(old self) }
 
 pub fn Bucket.new(owner: ServerId, history: Count) -> Bucket {
@@ -46,6 +49,12 @@ pub fn Bucket.planned(self) -> read Route {
 pub spec fn Bucket.has_forgotten(self, server: ServerId, before: Bucket) -> Bool {
   (before.route.names(server) and not @route.names(server))
     or (before.planned().names(server) and not @planned().names(server))
+}
+
+// Neither the route nor the offer sends packets back through any of these servers.
+pub spec fn Bucket.skips(self, servers: Set<ServerId>) -> Bool {
+  (every server in @route.earlier { not servers.has(server) })
+    and every server in @planned().earlier { not servers.has(server) }
 }
 
 // Until its route's version rises, all that can happen to a bucket is that it's offered.

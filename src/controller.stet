@@ -161,6 +161,13 @@ pub fn Controller.tick(edit self, now: Duration) -> List<Order> {
     if order is :release(server) { @servers.get(server) == :released }
   }
 
+  // No download is left behind an earlier owner that's known to have crashed.
+  claim every bucket in @buckets {
+    every server in bucket.route.earlier + bucket.planned().earlier {
+      (old @servers).get(server) != :crashed
+    }
+  }
+
   // A call's round is that of the scene in which it goes out.
   claim @has_added_scene(old self)
   claim every order in result {
@@ -228,7 +235,7 @@ fn Controller.set_standing(edit self, server: ServerId, standing: Standing) {
 // Returns the servers that are known to have crashed.
 fn Controller.give_up_on_crashed(edit self) -> Set<ServerId> {
   claim every server: ServerId { result.has(server) == (@servers.get(server) == :crashed) }
-  claim planner.forgets_only(result, old @buckets, @buckets)
+  claim planner.forgets_only(result, old @buckets, @buckets) and planner.all_skip(result, @buckets)
 
   var crashed = Set<ServerId>()
   for server, standing in @servers {
@@ -237,6 +244,7 @@ fn Controller.give_up_on_crashed(edit self) -> Set<ServerId> {
 
   for id in 0..@buckets.size {
     invariant @roll_call.recalls_routes(@buckets)
+    invariant every done in 0..id { @buckets[done].skips(crashed) }
     invariant planner.forgets_only(crashed, old @buckets, @buckets)
     invariant planner.names_only_wanted(@targets, old @buckets, @buckets)
 
@@ -247,7 +255,7 @@ fn Controller.give_up_on_crashed(edit self) -> Set<ServerId> {
 }
 
 fn give_up_on_all(crashed: Set<ServerId>, edit bucket: Bucket) {
-  claim bucket.comes_after(old bucket)
+  claim bucket.comes_after(old bucket) and bucket.skips(crashed)
   claim every server: ServerId {
     crashed.has(server) or not bucket.has_forgotten(server, old bucket)
   }
@@ -258,7 +266,13 @@ fn give_up_on_all(crashed: Set<ServerId>, edit bucket: Bucket) {
 
   // The owner comes first, since that publishes its offer, which may name others that have crashed.
   if crashed.has(bucket.route.owner) { bucket.give_up_on(bucket.route.owner) }
-  for server in bucket.route.earlier.filter(earlier => crashed.has(earlier)) {
+  dead = bucket.route.earlier.filter(earlier => crashed.has(earlier))
+  for at, server in dead {
+    invariant bucket.offer is none or not crashed.has(bucket.route.owner)
+    invariant every earlier in bucket.route.earlier {
+      not crashed.has(earlier) or dead[at..].has(earlier)
+    }
+
     bucket.give_up_on(server)
   }
 }

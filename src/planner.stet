@@ -27,6 +27,7 @@ pub fn start_moves(
   claim forgets_only(crashed, old buckets, buckets)
   claim names_only_wanted(targets, old buckets, buckets)
   claim roll_call.recalls_routes(buckets)
+  claim if all_skip(crashed, old buckets) { all_skip(crashed, buckets) }
 
   var surplus = surplus_of(buckets, targets)
   short = short_of(surplus)
@@ -52,6 +53,10 @@ pub spec fn forgets_only(crashed: Set<ServerId>, before: [Bucket], after: [Bucke
       crashed.has(server) or not bucket.has_forgotten(server, before[id])
     }
   }
+}
+
+pub spec fn all_skip(crashed: Set<ServerId>, buckets: [Bucket]) -> Bool {
+  every bucket in buckets { bucket.skips(crashed) }
 }
 
 // No route comes to name a server that is to have no buckets.
@@ -99,6 +104,7 @@ fn start_ready(
   proved require every move in moves { move.to < surplus.size and surplus[move.to] < 0 }
 
   claim is_surplus(surplus, buckets, targets) and roll_call.recalls_routes(buckets)
+  claim if all_skip(crashed, old buckets) { all_skip(crashed, buckets) }
   claim forgets_only(crashed, old buckets, buckets)
   claim names_only_wanted(targets, old buckets, buckets)
 
@@ -109,6 +115,7 @@ fn start_ready(
 
     invariant is_surplus(surplus, buckets, targets)
     invariant roll_call.recalls_routes(buckets)
+    invariant if all_skip(crashed, old buckets) { all_skip(crashed, buckets) }
     invariant forgets_only(crashed, old buckets, buckets)
     invariant names_only_wanted(targets, old buckets, buckets)
 

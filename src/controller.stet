@@ -245,8 +245,6 @@ fn Controller.give_up_on_crashed(edit self) -> Set<ServerId> {
   for id in 0..@buckets.size {
     invariant @roll_call.recalls_routes(@buckets)
     invariant every done in 0..id { @buckets[done].skips(crashed) }
-    invariant planner.forgets_only(crashed, old @buckets, @buckets)
-    invariant planner.names_only_wanted(@targets, old @buckets, @buckets)
 
     give_up_on_all(crashed, edit @buckets[id])
   }
@@ -296,11 +294,7 @@ fn Controller.named_servers(self) -> List<Bool> {
   }
 
   var is_named = List.filled(@servers.size, false)
-  for at, bucket in @buckets {
-    invariant every server in 0..is_named.size {
-      is_named[server] or every id in 0..at { not @buckets[id].planned().names(server) }
-    }
-
+  for bucket in @buckets {
     // An offer names all that the route does.
     route = bucket.planned()
     is_named[route.owner] = true

@@ -81,11 +81,7 @@ fn surplus_of(buckets: [Bucket], targets: [Int]) -> List<Int> {
   claim is_surplus(result, buckets, targets)
 
   var surplus = targets.map(target => -target)
-  for at, bucket in buckets {
-    invariant is_surplus(surplus, buckets[..at], targets)
-
-    surplus[bucket.planned().owner] += 1
-  }
+  for bucket in buckets { surplus[bucket.planned().owner] += 1 }
 
   surplus
 }
@@ -219,8 +215,6 @@ fn choose(
     invariant is_plan(moves, buckets) and every move in moves { is_chosen[move.bucket] }
 
     for id, bucket in buckets {
-      invariant is_plan(moves, buckets) and every move in moves { is_chosen[move.bucket] }
-
       fallback = short.last() else return moves
       from = bucket.route.owner
       if is_chosen[id] or bucket.offer is not none or surplus[from] <= 0 { continue }

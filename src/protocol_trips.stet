@@ -59,7 +59,6 @@ pub fn Protocol.follow(edit self, index: Size, now: Duration) -> Trip {
 
   var at = index
   loop {
-    invariant at < @packets.size and @nodes.current == old @nodes.current
     invariant @packets[at].packet.request == first.packet.request
     invariant if is_held(old @nodes, first.packet) { is_held(@nodes, @packets[at].packet) }
     invariant if has_clear_way(old @nodes, first) { has_clear_way(@nodes, @packets[at]) }

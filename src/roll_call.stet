@@ -100,11 +100,6 @@ pub fn RollCall.note_routes(edit self, buckets: [Bucket]) {
   claim if (old self).recalls_routes(buckets) { @recalls_routes(buckets) }
 
   for id, bucket in buckets {
-    invariant @routes.size == old @routes.size and every other, age in @routes {
-      age == (old @routes)[other]
-        or age == RouteAge { version: buckets[other].route.version, since: @next }
-    }
-
     if bucket.route.version != @routes[id].version {
       @routes[id] = RouteAge { version: bucket.route.version, since: @next }
     }

@@ -49,7 +49,8 @@ pub type Simulation {
   published_at: List<Duration> = [0s],  // By the table's version.
 }
 
-pub fn run(scenario: Scenario, seed: Int) -> Simulation {
+// Most of a run goes on moving events within the agenda, and `simd` lets it use wider copies.
+pub simd fn run(scenario: Scenario, seed: Int) -> Simulation {
   var simulation = Simulation(scenario, seed)
   while simulation.agenda.next() is some(event) { simulation.handle(event) }
   simulation

@@ -56,6 +56,7 @@ pub type Controller {
       @roll_call.last_answer(server) == (old @roll_call).last_answer(server)
     }
   }
+  claim every pub method except [hear_balancer] { @confirmed == old @confirmed }
   // Once a server is unlisted, no route or offer ever names it again.
   claim every server, standing in @servers {
     if standing.is_unlisted() {
@@ -130,6 +131,11 @@ pub fn Controller.note_crash(edit self, server: ServerId) {
 }
 
 pub fn Controller.hear_balancer(edit self, balancer: BalancerId, version: Int) {
+  // Only a balancer's own word counts for it.
+  claim every id, known in @confirmed {
+    known == (old @confirmed)[id] or (id == balancer and known == version)
+  }
+
   @confirmed[balancer] = max(@confirmed[balancer], version)
 }
 
@@ -151,6 +157,12 @@ pub fn Controller.hear_server(edit self, server: ServerId, answers: [(BucketId, 
 }
 
 pub fn Controller.hear_present(edit self, server: ServerId, round: Round) {
+  // Only a server's own answer counts for it, and only for the round that it names.
+  claim every id: ServerId {
+    known = @roll_call.last_answer(id)
+    known == (old @roll_call).last_answer(id) or (id == server and known == round)
+  }
+
   @roll_call.hear(server, round)
 }
 
@@ -161,7 +173,7 @@ pub fn Controller.tick(edit self, now: Duration) -> List<Order> {
     if order is :release(server) { @servers.get(server) == :released }
   }
 
-  // No download is left behind an earlier owner that's known to have crashed.
+  // No route or offer is left with an earlier owner that's known to have crashed.
   claim every bucket in @buckets {
     every server in bucket.route.earlier + bucket.planned().earlier {
       (old @servers).get(server) != :crashed

@@ -73,6 +73,7 @@ pub type Protocol {
   claim every sent in @answers { is_safe_answer(@nodes, sent) }
   claim every sent in @packets { is_safe_route(@nodes, sent.packet.route) }
   claim every sent in @packets { is_on_course(@nodes, sent) }
+  // These limit a trip, and what's left of one after the unlisting.
   claim every sent in @packets { makes_progress(sent) }
   claim every sent in @packets { is_well_formed(@nodes, sent.guide) and follows_guide(sent) }
   claim every sent in @packets {

@@ -56,23 +56,52 @@ one `server` line. The other settings are shown with their defaults.
   all the buckets (src/shares.stet).
 - A planned move keeps the old owner and every earlier one on the route, within the history's limit.
   The bucket refuses it only if that doesn't fit, another move is under way or it goes nowhere
-  (src/bucket.stet). The wait for the new owner's answer comes before that, and is only tested.
+  (src/bucket.stet).
 - A server that holds a connection answers its requests for data, whatever the route says. No packet
   but that client's own close removes the connection (src/slot.stet).
-- For one bucket and any number of servers, with any moves and crashes, and with messages lost,
-  repeated or delayed without limit: no packet is reset while a live server holds its connection,
-  and the controller never forgets a live server that has connections (src/protocol.stet). This
-  runs the real rules for a bucket. It assumes that no live server is declared crashed, and that a
-  connection's token is never reused or guessed.
+- A server never expires a connection that it has heard from within its idle limit, or reports that
+  bucket as done. Each request for data starts that time again (src/server.stet).
+
+These hold for one bucket and any number of servers, with any moves and crashes, and with messages
+lost, repeated or delayed without limit (src/protocol.stet and its parts). That proof runs the real
+rules for a bucket. It assumes that no live server is declared crashed, and that a connection's
+token is never reused or guessed.
+- No packet is reset while a live server holds its connection, and the controller never forgets a
+  live server that has connections.
+- A live server answers each packet or passes it on. If the packet has the token of a live server's
+  connection, only a server that holds that answers. No packet has more detours than twice its
+  bucket's route version.
+- So while the bucket stays as it is, a packet that the network doesn't lose gets its answer from
+  the live server that holds its connection, unless it's sent to a crashed one. That can't happen if
+  it sets out with the route in force, and everyone on that is alive.
+- Once no route names a live server, a packet only reaches it from a balancer with an older route,
+  and within `max_hops` of that moment or of that balancer, whichever came later.
+
+These hold for the whole controller (src/controller.stet, src/planner.stet, src/roll_call.stet).
+They say what it may do, and not that it ever does it.
+- It only drops a server from a route or an offer if it was told of that server's crash, or that
+  server said it was done with the bucket. After each tick, none of its routes or offers has an
+  earlier owner that it knows has crashed.
+- It only says that a server can leave after three steps: no route or offer names it, every balancer
+  has confirmed that table, and there has been time for `max_hops` of the longest delay. No route
+  names that server again.
+- A planned move only begins if its new owner has answered a call, the bucket has been just as it is
+  ever since that call went out, and every set of targets since then has called for the move. That
+  compares those targets with what the two servers own as the move begins.
 
 ## What's only tested or checked
 Tested, on examples and on generated scenarios:
-- The code that applies those rules to many buckets, and the simulation, the parser and the report.
-- That packets do reach their connections, and that a server never drops a connection as idle while
-  its client is still waiting.
-- That no planned move goes to a server that has been out of reach ever since the move became
-  possible, and that moves to the servers that answer go ahead meanwhile.
-- That the buckets end up matching the targets, and that every drained server gets to leave.
+- The balancers, the simulation, the parser and the report, and that they join the proved parts as
+  the proofs assume: only a real crash is reported, only a server that got a call answers it, and a
+  balancer that confirms a table has its routes. Those tests are what carry the proofs over to whole
+  runs, where no planned move goes to a server that has been out of reach ever since it became
+  possible.
+- That the idle limit outlasts a client's patience, so that no waiting client loses its connection.
+- That a crashed owner's buckets are handed on at the next tick after the crash is noticed.
+- That a download only times out if each of its requests was lost, is still on its way, or went to a
+  crashed server before the news could have spread.
+- That moves to the servers that answer go ahead, that the buckets end up matching the targets, and
+  that every drained server gets to leave.
 - That a seed repeats its report.
 
 Every run checks that a server has no connections when it leaves, and that no packet reaches it
@@ -84,3 +113,8 @@ answer only shows that the new owner could be reached when it gave it. If a faul
 even before the old owner has confirmed the move, and blocks those packets for longer than the
 client's patience, the download times out though its own server is healthy. The report counts that
 as "broken by a long silence", and not as broken by a planned move.
+
+A crashed server also swallows the packets of healthy downloads behind it, until the news has
+spread. That takes longer than `detection` if the controller or a balancer is cut off, or an old
+owner that has heard an offer and has yet to confirm it. An offer isn't withdrawn when its new owner
+crashes: the bucket is handed on once the old owner has confirmed it.

@@ -192,6 +192,40 @@ test "no bucket moves to a server whose crash has yet to be noticed" {
   expect simulation.controller.owned() == [0, 0, 64]
 }
 
+test "a bucket whose new owner crashes before its move is confirmed stays with the old one" {
+  changes = """
+    at 6s add d 4
+    at 6s isolate d for 90s
+    at 8s cut a for 20s
+    at 8s cut b for 20s
+    at 10s add c 6
+    at 12s crash c
+    """
+
+  simulation = run_text(long_downloads + changes, 1)
+  expect simulation.outcome.count(:finished) == 200
+  expect 96s < balanced_at(simulation.outcome) < 98s
+  expect simulation.controller.owned() == [11, 11, 42, 0]
+}
+
+test "an old owner isn't told to pass packets to a server whose crash has been noticed" {
+  text = """
+    buckets 1
+    balancers 1
+    server a 1
+    clients 40 over 2s
+    download 100s to 100s
+    loss 0%
+    at 3s add b 2
+    at 5s cut b for 15s
+    at 6s add c 3
+    at 7s crash c
+    at 10s cut lb1 for 60s
+    """
+
+  expect run_audited(parser.parse(text), 1).count(:finished) == 40
+}
+
 test "an answer from before a history had room doesn't start the move" {
   text = """
     buckets 1

@@ -173,10 +173,13 @@ pub fn Controller.tick(edit self, now: Duration) -> List<Order> {
     if order is :release(server) { @servers.get(server) == :released }
   }
 
-  // No route or offer is left with an earlier owner that's known to have crashed.
+  // A server that's known to have crashed is left in no history, and has no part in any offer.
   claim every bucket in @buckets {
-    every server in bucket.route.earlier + bucket.planned().earlier {
-      (old @servers).get(server) != :crashed
+    every server, standing in old @servers {
+      if standing is :crashed {
+        not bucket.route.earlier.has(server)
+          and not (bucket.offer is some(next) and next.names(server))
+      }
     }
   }
 

@@ -274,6 +274,7 @@ type Pick = Int where 0 <= it <= 5
 type Move =
   | add(Few)
   | add_unreachable(Few, Few)
+  | add_doomed(Few, Pick)  // It answers and then crashes, while a server that's cut holds up moves.
   | weigh(Pick, Few)
   | drain(Pick)
   | cut(Pick, Few)
@@ -293,6 +294,8 @@ fn scenario_for(settings: Str, script: [(Pick, Move)]) -> Scenario {
       :add(weight) => "add s{servers} {weight}"
       :add_unreachable(weight, length) =>
         "add s{servers} {weight}\nat {time} isolate s{servers} for {3s * length}"
+      :add_doomed(weight, cut) => "add s{servers} {weight}\nat {time} cut s{cut % servers} for 4s"
+        + "\nat {time + 600ms} crash s{servers}"
       :weigh(server, weight) => "weigh s{server % servers} {weight}"
       :drain(server) => "drain s{server % servers}"
       :crash(server) => "crash s{server % servers}"
@@ -303,7 +306,7 @@ fn scenario_for(settings: Str, script: [(Pick, Move)]) -> Scenario {
     longer = "{text}at {time} {change}\n"
     _ = parser.parse(longer) catch _ { continue }
     text = longer
-    if move is :add(_) | :add_unreachable(_, _) { servers += 1 }
+    if move is :add(_) | :add_unreachable(_, _) | :add_doomed(_, _) { servers += 1 }
   }
 
   parser.parse(text)
@@ -411,18 +414,16 @@ fn Traffic.note_offers(edit self, simulation: Simulation) {
   }
 }
 
-// Once the controller knows of a crash, it sends no route that names that server. The exception is
-// an offer to a server that has crashed since it answered, which the old owner still has to
-// confirm.
+// Once the controller knows of a crash, it sends no route that names that server.
 fn audit_news(simulation: Simulation, event: Event) {
-  named: List<ServerId> = match event {
-    :update(_, update) => update.routes.flat_map(((_, route)) => [route.owner] + route.earlier)
-    :questions(_, routes) => routes.flat_map(((_, route)) => route.earlier)
+  routes = match event {
+    :update(_, update) => update.routes
+    :questions(_, asked) => asked
     else => return
   }
 
   sent_since = simulation.agenda.now - simulation.scenario.faults.max_delay
-  for server in named {
+  for server in routes.flat_map(((_, route)) => [route.owner] + route.earlier) {
     expect not simulation.has_crashed(server) or sent_since <= simulation.noticed_at(server)
   }
 }
@@ -554,7 +555,7 @@ test "with nothing lost, every download finishes whatever is moved or cut off" (
   history: Few,
   seed: u32,
 ) {
-  planned = script.filter(((_, move)) => move is not :crash(_) | :isolate(_, _))
+  planned = script.filter(((_, move)) => move is not :add_doomed(_, _) | :crash(_) | :isolate(_, _))
   settings = "buckets 5\nhistory {history}\nloss 0%\nduplicates 20%\ndelay 0s to 80ms\n"
     + "download 1s to 10s\npatience 1s"
   expect run_audited(scenario_for(settings, planned), seed).count(:finished) == 30

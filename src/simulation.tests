@@ -465,6 +465,10 @@ fn Simulation.view(self) -> View {
   View { time: @agenda.now, buckets: @controller.buckets, targets: @controller.targets }
 }
 
+fn View.owned_by(self, server: ServerId) -> Int {
+  @buckets.count(bucket => bucket.planned().owner == server)
+}
+
 // No planned move hands a bucket to a server that has been out of reach ever since the move became
 // possible. So if the new owner is out of reach, the move was possible all the while, and before.
 fn audit_moves(simulation: Simulation, edit views: List<View>) {
@@ -472,10 +476,7 @@ fn audit_moves(simulation: Simulation, edit views: List<View>) {
   before = views[views.size - 1]
   if before.buckets == controller.buckets and before.targets == controller.targets { return }
 
-  var owned = List.filled_by(simulation.servers.size, server => {
-    Int(before.buckets.count(bucket => bucket.planned().owner == server))
-  })
-
+  var owned = List.filled_by(simulation.servers.size, server => before.owned_by(server))
   for id, bucket in controller.buckets {
     if move_of(bucket) == move_of(before.buckets[id]) { continue }
     (from, to) = move_of(bucket) else continue
@@ -496,13 +497,14 @@ fn move_of(bucket: Bucket) -> (ServerId, ServerId)? {
   (bucket.route.owner, (try bucket.offer).owner)
 }
 
+// The view's targets have to call for the move by what the servers owned then, and by `owned` too.
 fn is_possible(view: View, id: BucketId, from: ServerId, to: ServerId, owned: [Int]) -> Bool {
   bucket = view.buckets[id]
   bucket.offer is none
     and bucket.route.owner == from
     and bucket.route.earlier.count(server => server != to) < bucket.history
-    and owned[from] > (view.targets.get(from) else 0)
-    and owned[to] < (view.targets.get(to) else 0)
+    and min(owned[from], view.owned_by(from)) > (view.targets.get(from) else 0)
+    and max(owned[to], view.owned_by(to)) < (view.targets.get(to) else 0)
 }
 
 // Returns none if the server can answer the controller now.

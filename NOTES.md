@@ -30,6 +30,8 @@ None.
   does a bucket whose route has changed. So a move begins at least 200ms after it becomes possible.
 - A move that's waiting for its old owner doesn't bring back an earlier owner whose crash has been
   noticed meanwhile. The old owner has to confirm the offer without that server.
+- If it's the new owner's crash that's noticed, the old owner has to confirm that the move is off,
+  and every move that has yet to begin needs a new answer.
 - The timeline says that a full history holds back a move only if it would even with every answer.
 - Each packet goes through a balancer chosen at random, and replies go straight to the client.
 - A client sends a request every 250ms and fetches one chunk at a time, so losses and slow round

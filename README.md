@@ -22,7 +22,8 @@ report can't be written.
 - **A planned move begins** only once its new owner has answered the controller since the move
   became possible. Until then the bucket stays with its owner, even one that's draining, and moves
   to servers that do answer go ahead. A crashed server's buckets are handed on without that wait.
-  The controller notices a crash late but never wrongly, and the server never comes back.
+  The controller notices a crash late but never wrongly, and the server never comes back. A move to
+  that server which has yet to be confirmed is called off, and the bucket stays with its owner.
 - **A balancer** sends each packet to the owner in its own table, with that route attached.
 - **A server** serves its own connections, and takes new ones only as the owner. It passes any other
   packet forward to the owner, and from there back through the earlier owners. Each such hop is a
@@ -80,8 +81,8 @@ token is never reused or guessed.
 These hold for the whole controller (src/controller.stet, src/planner.stet, src/roll_call.stet).
 They say what it may do, and not that it ever does it.
 - It only drops a server from a route or an offer if it was told of that server's crash, or that
-  server said it was done with the bucket. After each tick, none of its routes or offers has an
-  earlier owner that it knows has crashed.
+  server said it was done with the bucket. After each tick, a server that it knows has crashed is in
+  no history and no offer.
 - It only says that a server can leave after three steps: no route or offer names it, every balancer
   has confirmed that table, and there has been time for `max_hops` of the longest delay. No route
   names that server again.
@@ -116,5 +117,4 @@ as "broken by a long silence", and not as broken by a planned move.
 
 A crashed server also swallows the packets of healthy downloads behind it, until the news has
 spread. That takes longer than `detection` if the controller or a balancer is cut off, or an old
-owner that has heard an offer and has yet to confirm it. An offer isn't withdrawn when its new owner
-crashes: the bucket is handed on once the old owner has confirmed it.
+owner that has heard an offer and has yet to confirm it.

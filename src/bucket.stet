@@ -3,6 +3,9 @@
 // A move has two steps. The new route is first offered to the owner alone, and it's only published
 // once the owner has confirmed it. So a server that believes it owns a bucket really does, and one
 // that has lost a bucket always knows who it went to.
+//
+// If the new owner crashes in between, the move is called off. The owner may have heard of it, so
+// that takes an offer too, of the route that it had.
 import ./route { Route, ServerId }
 import ./shares { Count }
 
@@ -18,7 +21,6 @@ pub type Bucket {
   claim @route.earlier.size <= @history and not @route.earlier.has(@route.owner)
   claim if @offer is some(next) {
     next.version > @route.version + @route.earlier.size
-      and next.owner != @route.owner
       and next.earlier.size <= @history
       and not next.earlier.has(next.owner)
   }
@@ -51,10 +53,12 @@ pub spec fn Bucket.has_forgotten(self, server: ServerId, before: Bucket) -> Bool
     or (before.planned().names(server) and not @planned().names(server))
 }
 
-// Neither the route nor the offer sends packets back through any of these servers.
+// None of these servers is an earlier owner, or has any part in the offer.
 pub spec fn Bucket.skips(self, servers: Set<ServerId>) -> Bool {
   (every server in @route.earlier { not servers.has(server) })
-    and every server in @planned().earlier { not servers.has(server) }
+    and if @offer is some(next) {
+      not servers.has(next.owner) and every server in next.earlier { not servers.has(server) }
+    }
 }
 
 // Until its route's version rises, all that can happen to a bucket is that it's offered.
@@ -104,16 +108,25 @@ pub fn Bucket.hear(edit self, server: ServerId, answer: Answer) {
 
 // Stops waiting for a server that has crashed. If it's the owner, the bucket needs `fail_over`. An
 // earlier owner is dropped even during an offer, and from the offer too, or it would swallow the
-// packets of those behind it.
+// packets of those behind it. A move to it is called off.
 pub fn Bucket.give_up_on(edit self, crashed: ServerId) {
   claim every server: ServerId { server == crashed or not @has_forgotten(server, old self) }
   claim every server: ServerId {
     if @planned().names(server) { (old self).planned().names(server) }
   }
 
-  claim not @planned().earlier.has(crashed) and not @route.earlier.has(crashed)
+  claim not @route.earlier.has(crashed) and not (@offer is some(next) and next.names(crashed))
+
+  // The bucket stays with a live owner, who is told so.
+  claim if crashed != old @route.owner and (old @offer)?.owner == crashed {
+    @route.owner == old @route.owner and @offer?.owner == @route.owner
+  }
 
   if crashed == @route.owner { @publish_offer() }
+  if @offer is some(next) and next.owner == crashed {
+    @offer = Route { ..@route, version: next.version + 1 }
+  }
+
   @forget(crashed)
 }
 

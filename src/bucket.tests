@@ -70,6 +70,19 @@ test "a crashed earlier owner is dropped from an offer too, which stays the newe
   expect bucket.route == Route { version: 5, owner: 2 }
 }
 
+test "a move to a server that crashes is called off, which the owner has to confirm" {
+  var bucket = Bucket(0, 2)
+  bucket.move_busy(1)
+  expect bucket.start_move(2)
+  bucket.give_up_on(2)
+  expect bucket.offer == Route { version: 4, owner: 1, earlier: [0] } and bucket.awaited() == [1]
+
+  bucket.hear(1, Answer { version: 3, is_done: true })
+  expect bucket.route == Route { version: 1, owner: 1, earlier: [0] }
+  bucket.hear(1, Answer { version: 4, is_done: false })
+  expect bucket.route == Route { version: 4, owner: 1, earlier: [0] } and bucket.offer is none
+}
+
 test "a crashed owner is replaced even if the history is full" {
   var bucket = Bucket(0, 1)
   bucket.move_busy(1)

@@ -127,6 +127,8 @@ pub fn Controller.note_crash(edit self, server: ServerId) {
 
   claim @servers == (old @servers).with_item_at(server, :crashed)
 
+  // A move that's called off can leave its old owner with buckets to spare, whatever the targets.
+  if @buckets.any(bucket => bucket.offer?.owner == server) { @roll_call.start_over() }
   @set_standing(server, :crashed)
 }
 
@@ -279,6 +281,7 @@ fn give_up_on_all(crashed: Set<ServerId>, edit bucket: Bucket) {
 
   // The owner comes first, since that publishes its offer, which may name others that have crashed.
   if crashed.has(bucket.route.owner) { bucket.give_up_on(bucket.route.owner) }
+  if bucket.offer is some(next) and crashed.has(next.owner) { bucket.give_up_on(next.owner) }
   dead = bucket.route.earlier.filter(earlier => crashed.has(earlier))
   for at, server in dead {
     invariant bucket.offer is none or not crashed.has(bucket.route.owner)

@@ -23,6 +23,7 @@ pub fn start_moves(
   roll_call: RollCall,
 ) -> Waiting {
   proved require roll_call.recalls_routes(buckets) and roll_call.recalls_targets(targets)
+  proved require every server in crashed { target_of(targets, server) == 0 }
 
   claim forgets_only(crashed, old buckets, buckets)
   claim names_only_wanted(targets, old buckets, buckets)
@@ -98,6 +99,7 @@ fn start_ready(
   proved require is_plan(moves, buckets) and is_surplus(surplus, buckets, targets)
   proved require roll_call.recalls_routes(buckets) and roll_call.recalls_targets(targets)
   proved require every move in moves { move.to < surplus.size and surplus[move.to] < 0 }
+  proved require every server in crashed { target_of(targets, server) == 0 }
 
   claim is_surplus(surplus, buckets, targets) and roll_call.recalls_routes(buckets)
   claim if all_skip(crashed, old buckets) { all_skip(crashed, buckets) }

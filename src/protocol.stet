@@ -113,9 +113,10 @@ spec fn holds(nodes: Nodes, server: ServerId, packet: Packet) -> Bool {
 }
 
 // The route is the offer, or an older form of it that also names servers that have since crashed.
+// One of those may be its owner, if the move has been called off.
 spec fn is_offered(nodes: Nodes, route: Route) -> Bool {
   offer = nodes.bucket.offer else return false
-  route.owner == offer.owner
+  (route.owner == offer.owner or (nodes.crashed.has(route.owner) and route.names(offer.owner)))
     and is_well_formed(nodes, route)
     and last_free_version(nodes.bucket.route) < route.version
     and (route.version < offer.version or route == offer)
@@ -154,7 +155,9 @@ spec fn has_one_move_at_most(nodes: Nodes) -> Bool {
   route = nodes.bucket.route
   every version, owner in nodes.owners {
     every later, next in nodes.owners {
-      if route.version <= version <= later and owner != route.owner { next == owner }
+      if route.version <= version <= later and owner != route.owner {
+        next == owner or nodes.crashed.has(owner)
+      }
     }
   }
 }

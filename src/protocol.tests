@@ -57,6 +57,22 @@ test "a crashed earlier owner swallows packets until the route leaves it out" {
   expect protocol.follow_latest() == :answered(Reply { token: tokens[0], kind: :chunk(0) })
 }
 
+test "an owner that has heard of a move takes the bucket back when it's called off" {
+  var (protocol, tokens) = moved_twice()
+  expect protocol.start_move(1)
+  protocol.ask(2)
+  protocol.deliver_question(protocol.questions.size - 1)
+  protocol.crash(1)
+  protocol.send(0, :fetch(tokens[0], 0), 2)
+  expect protocol.follow_latest() == :lost_at(1)
+
+  protocol.give_up_on(1)
+  protocol.ask(2)
+  protocol.deliver_question(protocol.questions.size - 1)
+  protocol.send(0, :fetch(tokens[0], 0), 2)
+  expect protocol.follow_latest() == :answered(Reply { token: tokens[0], kind: :chunk(0) })
+}
+
 test "a packet can need every one of its hops to reach an unlisted server" {
   var protocol = Protocol(1, 0, 1)
   protocol.add_server()

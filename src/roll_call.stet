@@ -106,6 +106,11 @@ pub fn RollCall.note_routes(edit self, buckets: [Bucket]) {
   }
 }
 
+// No answer to a call that has gone out so far will count for any bucket.
+pub fn RollCall.start_over(edit self) {
+  for edit age in @routes { age.since = @next }
+}
+
 pub fn RollCall.note_targets(edit self, before: [Int], after: [Int]) {
   require before.size <= after.size
 

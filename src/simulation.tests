@@ -226,6 +226,23 @@ test "an old owner isn't told to pass packets to a server whose crash has been n
   expect run_audited(parser.parse(text), 1).count(:finished) == 40
 }
 
+// When e answers, the only bucket that's spare is on its way from a to d. Then c's goes back to b.
+test "an answer from before a move was called off doesn't start one that this makes possible" {
+  changes = """
+    buckets 4
+    at 8s cut a for 20s
+    at 8s cut b for 20s
+    at 10s add c 1
+    at 10s add d 1
+    at 12s add e 1
+    at 12s drain d
+    at 13s isolate e for 60s
+    at 14s crash c
+    """
+
+  expect run_audited(parser.parse(long_downloads + changes), 1).count(:finished) == 200
+}
+
 test "an answer from before a history had room doesn't start the move" {
   text = """
     buckets 1
@@ -492,9 +509,10 @@ fn audit_moves(simulation: Simulation, edit views: List<View>) {
   views.push(simulation.view())
 }
 
-// An offer that has dropped a crashed server is still the same move.
+// An offer that has dropped a crashed server is still the same move, unless that calls it off.
 fn move_of(bucket: Bucket) -> (ServerId, ServerId)? {
-  (bucket.route.owner, (try bucket.offer).owner)
+  (from, to) = (bucket.route.owner, bucket.planned().owner)
+  if from == to { none } else { (from, to) }
 }
 
 // The view's targets have to call for the move by what the servers owned then, and by `owned` too.

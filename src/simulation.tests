@@ -44,8 +44,13 @@ test "an owner that's cut off keeps its buckets until it can confirm their moves
 
 test "vanished clients hold a server for as long as a live client could stay silent" {
   outcome = run_text(cluster + "vanish 100%\nat 10s drain a", 1).outcome
-  expect outcome.count(:vanished) > 35
+  expect outcome.count(:vanished) == 40
   expect outcome.servers[0].fate is :left(_, at) and 40s < at < 52s
+}
+
+test "a client that's to vanish does so before its download ends" {
+  outcome = run_text("server a 1\nvanish 100%\ndownload 400ms to 400ms", 1).outcome
+  expect outcome.count(:vanished) == 500
 }
 
 test "a draining server outwaits a silent client whose last reply was slow" {

@@ -288,6 +288,20 @@ test "moves to a server that answers go ahead while others wait" {
   expect held_back_at(outcome).is_empty()
 }
 
+type Millis = Int where 0 <= it <= 2000
+
+test "on a good network, all clients finish or all vanish, however long a download is" (
+  shortest: Millis,
+  spread: Millis,
+  delay: Millis,
+  seed: u32,
+) {
+  text = "server a 1\nclients 20 over 1s\nloss 0%\ndelay 0s to {delay}ms\n"
+    + "download {shortest}ms to {shortest + spread}ms\n"
+  expect run_text(text + "vanish 0%", seed).outcome.count(:finished) == 20
+  expect run_text(text + "vanish 100%", seed).outcome.count(:vanished) == 20
+}
+
 // The rest of the tests play generated scripts on a small, busy cluster.
 
 type Few = Int where 1 <= it <= 3

@@ -89,11 +89,11 @@ fn Simulation.new(scenario: Scenario, seed: Int) -> Simulation {
 fn Simulation.plan_client(edit self) {
   id = @clients.size
   start = @random_time(0s, @scenario.arrivals)
-  length = @random_time(@scenario.min_download, @scenario.max_download)
-  @clients.push(Client(max(length / tick_interval, 1), @scenario.patience, start))
+  chunks = max(@random_time(@scenario.min_download, @scenario.max_download) / tick_interval, 1)
+  @clients.push(Client(chunks, @scenario.patience, start))
   @agenda.add(start, :tick_client(id))
   if @rng.chance(@scenario.vanish) {
-    @agenda.add(@random_time(start, start + length), :vanish(id))
+    @agenda.add(@random_time(start, start + tick_interval * chunks), :vanish(id))
   }
 }
 

@@ -38,6 +38,14 @@ expect_line '^ +7[01]\.[0-9]s  every server owns its target$'
 expect_line '^  finished +20,000$'
 [ "$(grep -c 's  old[0-9]* can leave$' out)" = 50 ]
 
+# Each change works out every target again. In all, this takes less than a second.
+{
+  printf 'buckets 75000\nclients 0 over 0s\n'
+  seq -f 'server s%.0f 1' 50000
+  seq -f 'at 1s drain s%.0f' 300
+} | timeout 20 "$PROGRAM" > out
+[ "$(grep -c 's  s[0-9]* can leave$' out)" = 300 ]
+
 code=0
 "$PROGRAM" missing 2> out || code=$?
 [ $code = 2 ]

@@ -29,6 +29,7 @@ pub fn targets(weights: [Weight], buckets: Count) -> List<Int> {
   var given = List<Int>(), owed = List<Int>(), left: Int = buckets
   for at, weight in weights {
     invariant given.size == at and owed.size == at and given.sum() + left == buckets
+    invariant 0 <= owed.sum() <= owed.count(amount => amount > 0) * total
     invariant owed.sum() + given.sum() * total == buckets * weights[..at].sum()
     invariant every i in 0..at {
       given[i] >= 0 and 0 <= owed[i] < total and owed[i] == buckets * weights[i] - given[i] * total
@@ -40,22 +41,31 @@ pub fn targets(weights: [Weight], buckets: Count) -> List<Int> {
     left -= share / total
   }
 
-  while left > 0 {
-    invariant given.size == weights.size and owed.size == weights.size
-    invariant left >= 0 and given.sum() + left == buckets and owed.sum() == left * total
-    invariant every i in 0..weights.size {
-      given[i] >= 0
-        and -total < owed[i] < total
-        and owed[i] == buckets * weights[i] - given[i] * total
+  spec floors = given
+  neediest = most_owed(owed, left)
+  for at, server in neediest {
+    invariant given.size == floors.size and given.sum() == floors.sum() + at
+    invariant every i in 0..given.size {
+      given[i] == floors[i] or (given[i] == floors[i] + 1 and neediest[..at].has(i))
     }
 
-    neediest = owed.find_max_by(amount => amount) else panic("there is a server")
-    given[neediest] += 1
-    owed[neediest] -= total
-    left -= 1
+    given[server] += 1
   }
 
   given
+}
+
+// Returns the servers that are owed the most. The sort is stable, so the first wins a tie.
+fn most_owed(owed: [Int], count: Int) -> List<Int> {
+  proved require 0 <= count <= owed.count(amount => amount > 0)
+
+  claim result.size == count and result.all_distinct(server => server)
+  claim every server in result { 0 <= server < owed.size and owed[server] > 0 }
+
+  var servers = List.filled_by(owed.size, server => Int(server)).filter(server => owed[server] > 0)
+  servers.sort_by(server => -owed[server])
+  servers.truncate(count)
+  servers
 }
 
 test targets {
@@ -64,4 +74,23 @@ test targets {
   [1, 0, 5], 4                => [1, 0, 3]
   [1, 1, 1], 1                => [1, 0, 0]
   [1, max_number], max_number => [1, max_number - 1]
+}
+
+type SmallWeight = Int where 0 <= it <= 9
+type SmallCount = Int where 1 <= it <= 100
+
+test "the leftover buckets go to the largest remainders, and then to the first servers" (
+  others: List<SmallWeight>,
+  buckets: SmallCount,
+) {
+  weights = others.map(weight => Weight(weight)) + [1]
+  total = weights.sum(weight => Int(weight))
+  given = targets(weights, buckets)
+  for winner, weight in weights {
+    if given[winner] * total <= buckets * weight { continue }
+    for loser, other in weights {
+      if given[loser] * total > buckets * other { continue }
+      expect (buckets * weight % total, -winner) > (buckets * other % total, -loser)
+    }
+  }
 }

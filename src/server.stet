@@ -26,6 +26,16 @@ pub fn Server.receive(edit self, packet: Packet, fresh: Token, now: Duration) ->
       and @connection(packet.bucket, packet.client) == Connection { token, last_heard: now }
   }
 
+  // No packet but a client's own `close` takes its connection away, in any bucket.
+  claim every id: BucketId {
+    every client: ClientId {
+      if (old self).connection(id, client) is some(held) {
+        @connection(id, client)?.token == held.token
+          or (client == packet.client and packet.request == :close(held.token))
+      }
+    }
+  }
+
   edit slot = @slots.get_or_insert_by(packet.bucket, () => Slot(@id, packet.route))
   slot.receive(packet, fresh, now)
 }

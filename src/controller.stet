@@ -6,7 +6,7 @@ import ./packet { max_hops }
 import ./planner
 import ./roll_call { RollCall, Round, Scene }
 import ./route { BucketId, Route, ServerId }
-import ./shares { Count, Weight }
+import ./shares { Count, Weight, are_fair }
 
 pub type Standing =
   | serving(Weight)
@@ -44,6 +44,8 @@ pub type Controller {
 }
   claim @targets.size == @servers.size and @entries.size == @buckets.size and @max_delay >= 0s
   claim every server, standing in @servers { standing is :serving(_) or @targets[server] == 0 }
+  // The targets follow the weights that the servers have now.
+  claim are_fair(@targets, @servers.map(standing => standing.weight()), @buckets.size)
   claim @roll_call.recalls_routes(@buckets)
   claim @roll_call.recalls_targets(@targets)
   // The roll call's scenes leave out no change of targets, and none is ever dropped.
@@ -95,7 +97,11 @@ pub fn Controller.new(
 
   targets = shares.targets(weights, bucket_count)
   var buckets = List<Bucket>()
-  for server, target in targets { buckets.grow_by(target, Bucket(server, history)) }
+  for server, target in targets {
+    invariant buckets.size == targets[..server].sum()
+
+    buckets.grow_by(target, Bucket(server, history))
+  }
 
   Controller {
     entries: buckets.map(bucket => Entry { route: bucket.route, since: 0 }),

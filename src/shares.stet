@@ -7,18 +7,20 @@ pub const max_number = 1_000_000_000
 pub type Weight = Int where 0 <= it <= max_number
 pub type Count = Int where 1 <= it <= max_number
 
+// Every bucket is given out once, and each target is less than one bucket away from
+// buckets * weight / total weight.
+pub spec fn are_fair(targets: [Int], weights: [Weight], buckets: Int) -> Bool {
+  targets.size == weights.size and targets.sum() == buckets and every i in 0..weights.size {
+    -weights.sum() < buckets * weights[i] - targets[i] * weights.sum() < weights.sum()
+  }
+}
+
 // Returns how many buckets each server should own. Each gets its exact share rounded down, and the
 // buckets left over go to those with the largest remainders. The first server wins a tie.
 pub fn targets(weights: [Weight], buckets: Count) -> List<Int> {
   require weights.any(weight => weight > 0)
 
-  // Every bucket is given out, once.
-  claim result.size == weights.size and result.sum() == buckets
-
-  // Each target is less than one bucket away from buckets * weight / total weight.
-  claim every i in 0..weights.size {
-    -weights.sum() < buckets * weights[i] - result[i] * weights.sum() < weights.sum()
-  }
+  claim are_fair(result, weights, buckets)
 
   // No target is negative, and a server with no weight gets nothing.
   claim every i in 0..weights.size { result[i] >= 0 and (weights[i] > 0 or result[i] == 0) }

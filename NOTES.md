@@ -1,7 +1,22 @@
 # Notes
 
 ## Open questions
-None.
+- **Should a crashed server's buckets prefer a server that answers?** They're handed on with no
+  wait, as you asked, so they can go to a server that has never been reachable. Healthy downloads on
+  their earlier owners then time out (101 of 200 in one test). Asking first would avoid that, but
+  would add a round trip to every crash.
+- **Is it a planned move's doing if a detour's own delay or loss times a download out?** That needs
+  no new fault, so rule 1 doesn't excuse it. With `loss 45%`, two moves cost 2 of 200 downloads, and
+  with `patience 260ms` and hops of 20ms, one move costs them all. No detour is free, so today it's
+  "a long silence" and the exit code is 0. The report could count these on a line of their own.
+- **Should a move be called off sooner, or for more reasons?** Today it's only for a crash, and only
+  through the old owner. So if that owner heard the offer and was then cut off, it passes packets to
+  the crashed server until it's back. If it was cut off first, the move goes ahead when it's back,
+  even if the new owner has been isolated since answering. Rule 1 blames the fault for both. The
+  balancers could carry the news in the first case, and the second could need a new answer.
+- **Should a drained server wait for another server's move?** While a move waits for its old owner,
+  that bucket's earlier owners aren't asked if they're done. So a cut can keep an idle server from
+  leaving for as long as it lasts. That's safe, and asking them would need a new proof.
 
 ## Rules that must always hold
 1. A planned move never breaks my download while my server and I are both alive, however late the

@@ -12,7 +12,7 @@ messages. The report shows detours, broken connections and when each server can 
     printf 'server a 1\nserver b 1\nat 10s drain a\n' | tmp/main
 
 It exits with 1 if a planned move broke a connection, 2 if the scenario can't be used, and 3 if the
-report can't be written.
+report can't be written, or 141 if that's because its reader went away.
 
 ## The rules that the nodes follow
 - **The controller** keeps a route for each bucket: its owner, and a limited history of earlier
@@ -54,12 +54,13 @@ one `server` line. The other settings are shown with their defaults.
 
 ## What's proved
 - Each target is less than one bucket from the server's share by weight, and the targets add up to
-  all the buckets (src/shares.stet).
+  all the buckets (src/shares.stet). The controller's targets always are so, by the weights that it
+  has then (src/controller.stet).
 - A planned move keeps the old owner and every earlier one on the route, within the history's limit.
   The bucket refuses it only if that doesn't fit, another move is under way or it goes nowhere
   (src/bucket.stet).
 - A server that holds a connection answers its requests for data, whatever the route says. No packet
-  but that client's own close removes the connection (src/slot.stet).
+  but that client's own close removes the connection (src/slot.stet, src/server.stet).
 - A server never expires a connection that it has heard from within its idle limit, or reports that
   bucket as done. Each request for data starts that time again (src/server.stet).
 
@@ -88,7 +89,8 @@ They say what it may do, and not that it ever does it.
   names that server again.
 - A planned move only begins if its new owner has answered a call, the bucket has been just as it is
   ever since that call went out, and every set of targets since then has called for the move. That
-  compares those targets with what the two servers own as the move begins.
+  compares those targets with what the two servers own as the move begins. That they also called for
+  it by what the servers owned at the time is only tested.
 
 ## What's only tested or checked
 Tested, on examples and on generated scenarios:
@@ -103,6 +105,7 @@ Tested, on examples and on generated scenarios:
   crashed server before the news could have spread.
 - That moves to the servers that answer go ahead, that the buckets end up matching the targets, and
   that every drained server gets to leave.
+- That the leftover buckets go to the largest remainders, and ties to the first server.
 - That a seed repeats its report.
 
 Every run checks that a server has no connections when it leaves, and that no packet reaches it
@@ -117,4 +120,9 @@ as "broken by a long silence", and not as broken by a planned move.
 
 A crashed server also swallows the packets of healthy downloads behind it, until the news has
 spread. That takes longer than `detection` if the controller or a balancer is cut off, or an old
-owner that has heard an offer and has yet to confirm it.
+owner that has heard an offer and has yet to confirm it. Its buckets may be handed on to a server
+that's out of reach, which strands those downloads too.
+
+Each detour is also one more hop that can delay or lose a packet. So on a network that's already
+close to a client's patience, a move can time a download out with no new fault. That too is counted
+as a long silence.

@@ -288,6 +288,44 @@ test "moves to a server that answers go ahead while others wait" {
   expect held_back_at(outcome).is_empty()
 }
 
+// These three show cases from NOTES.md's open questions. Change them when those are answered.
+
+test "a crashed server's buckets can go to a server that has never answered" {
+  changes = "at 10s add c 2\nat 15s add d 10\nat 15s isolate d for 100s\nat 20s crash c"
+  expect run_audited(parser.parse(long_downloads + changes), 1).count(:timed_out) == 101
+}
+
+test "a detour's own delay can outlast a client's patience" {
+  text = """
+    buckets 1
+    balancers 1
+    server a 1
+    clients 20 over 1s
+    download 20s to 20s
+    loss 0%
+    delay 20ms to 20ms
+    patience 260ms
+    """
+
+  expect run_text(text, 1).outcome.count(:finished) == 20
+  expect run_text("{text}\nat 10s add b 2", 1).outcome.count(:timed_out) == 20
+}
+
+test "a drained server can't leave while a later owner of its bucket is holding up a move" {
+  text = """
+    buckets 1
+    server a 1
+    clients 10 over 1s
+    download 5s to 5s
+    at 2s add b 1
+    at 2s drain a
+    at 3s cut b for 60s
+    at 4s add c 2
+    """
+
+  expect run_text(text, 1).outcome.servers[0].fate is :left(_, at) and 63s < at < 65s
+}
+
 type Millis = Int where 0 <= it <= 2000
 
 test "on a good network, all clients finish or all vanish, however long a download is" (

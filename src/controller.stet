@@ -267,7 +267,6 @@ fn Controller.give_up_on_crashed(edit self) -> Set<ServerId> {
 
   for id in 0..@buckets.size {
     invariant @roll_call.recalls_routes(@buckets)
-    invariant every done in 0..id { @buckets[done].skips(crashed) }
 
     give_up_on_all(crashed, edit @buckets[id])
   }

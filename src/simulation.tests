@@ -288,12 +288,40 @@ test "moves to a server that answers go ahead while others wait" {
   expect held_back_at(outcome).is_empty()
 }
 
-// These three show cases from NOTES.md's open questions. Change them when those are answered.
-
-test "a crashed server's buckets can go to a server that has never answered" {
+test "a crashed server's buckets don't go to a server that has never answered" {
   changes = "at 10s add c 2\nat 15s add d 10\nat 15s isolate d for 100s\nat 20s crash c"
-  expect run_audited(parser.parse(long_downloads + changes), 1).count(:timed_out) == 101
+  simulation = run_text(long_downloads + changes, 1)
+  expect simulation.outcome.count(:finished) == 200
+  expect simulation.controller.owned() == [6, 5, 0, 53]
+  expect times_of(simulation.outcome, milestone => milestone is :balanced) is [before, after]
+    and before < 15s
+    and 115s < after < 117s
+  expect held_back_at(simulation.outcome).is_empty()
 }
+
+test "a crashed server's buckets go to neither a silent server nor a draining one" {
+  changes = "server d 1\nat 6s drain a\nat 10s add c 2\nat 10s isolate c for 60s\nat 12s crash b"
+  simulation = run_text(long_downloads + changes, 1)
+  expect simulation.outcome.count(:finished) == 140
+  expect simulation.outcome.count(:server_crashed) == 60
+  expect simulation.controller.owned() == [0, 0, 21, 43]
+  expect simulation.outcome.servers[0].fate is :left(_, at) and at > 100s
+}
+
+test "a crashed server's buckets wait one round trip for servers that answer" {
+  outcome = run_text(long_downloads + "at 10s add c 2\nat 20s crash c", 1).outcome
+  expect outcome.count(:finished) == 200
+  expect 22s < balanced_at(outcome) <= 22600ms
+}
+
+test "if nobody answers, a crashed server's buckets are handed on when the wait ends" {
+  changes = "at 10s add c 2\nat 15s cut a for 60s\nat 15s cut b for 60s\nat 20s crash c"
+  outcome = run_text(long_downloads + changes, 1).outcome
+  expect outcome.count(:finished) == 200
+  expect 23100ms <= balanced_at(outcome) <= 23600ms
+}
+
+// These two show cases from NOTES.md's open questions. Change them when those are answered.
 
 test "a detour's own delay can outlast a client's patience" {
   text = """

@@ -419,8 +419,10 @@ fn run_audited(scenario: Scenario, seed: Int) -> Outcome {
   var simulation = Simulation(scenario, seed), next_audit = 0s
   var views: List<View> = [simulation.view()]
   var traffic = Traffic { clients: List.filled(scenario.clients, Unanswered {}) }
+  var handovers = Handovers {}
   while simulation.agenda.next() is some(event) {
     traffic.audit(edit simulation, event)
+    handovers.audit(simulation, event, views[views.size - 1].buckets)
     audit_moves(simulation, edit views)
     if simulation.agenda.now < next_audit { continue }
     next_audit = simulation.agenda.now + 50ms
@@ -560,6 +562,54 @@ fn balancers_told_by(scenario: Scenario, news: Duration) -> Duration {
   told
 }
 
+// The audit's own record of who has answered since each crash. The nth tick's calls have round n.
+data Handovers {
+  ticks: Int = 0,
+  noticed_after: Map<ServerId, Int> = Map(),  // This many ticks.
+  answered: Map<ServerId, Int> = Map(),
+}
+
+// Call this after the event, with the buckets as they were before it.
+fn Handovers.audit(edit self, simulation: Simulation, event: Event, before: [Bucket]) {
+  match event {
+    :notice_crash(server) => @noticed_after[server] = @ticks
+    :present(server, round) => @answered[server] = max(@answered.get(server) else 0, round)
+    :tick_controller => {
+      @ticks += 1
+      for id, bucket in before {
+        // A move that had begun is either completed or called off, unless both of its servers died.
+        from = bucket.planned().owner
+        if @noticed_after.has(bucket.route.owner) and @noticed_after.has(from) {
+          @audit_bucket(simulation, id, from)
+        }
+      }
+    }
+    else => {}
+  }
+}
+
+// A crashed server's bucket goes to a server that has answered if there's one, and waits for that
+// no longer than it has to.
+fn Handovers.audit_bucket(self, simulation: Simulation, id: BucketId, from: ServerId) {
+  controller = simulation.controller
+  answered = List.filled_by(controller.servers.size, server => ServerId(server)).filter(server => {
+    controller.servers[server] is :serving(_)
+      and (@answered.get(server) else 0) > (@noticed_after.get(from) else panic("it crashed"))
+  })
+
+  wait = 1s + simulation.scenario.faults.max_delay * 2
+  is_overdue = simulation.agenda.now > simulation.noticed_at(from) + wait
+  to = controller.buckets[id].route.owner
+  if to == from {
+    expect not is_overdue
+    expect answered.all(server => simulation.view().owned_by(server) >= controller.targets[server])
+    return
+  }
+
+  expect answered.has(to) or (answered.is_empty() and is_overdue)
+  expect controller.servers[to] is :serving(_)
+}
+
 // What the controller had from this time on.
 data View { time: Duration, buckets: List<Bucket>, targets: List<Int> }
 
@@ -674,6 +724,21 @@ test "with no outages, a crash breaks only the crashed server's own downloads" (
   reachable = script.filter(((_, move)) => move is :add(_) | :weigh(_, _) | :drain(_) | :crash(_))
   settings =
     "buckets 5\nhistory {history}\nloss 0%\ndownload 10s to 15s\n" + "detection 300ms\npatience 6s"
+  for download in run_audited(scenario_for(settings, reachable), seed).downloads {
+    expect download.verdict is some(:finished | :server_crashed)
+  }
+}
+
+// Every script is over well within the clients' patience, so only `dark` could time them out.
+test "while one server in service answers, a crash strands nothing behind one that never has" (
+  script: Script,
+  history: Few,
+  weight: Few,
+  seed: u32,
+) {
+  reachable = script.filter(((_, move)) => move is :add(_) | :weigh(_, _) | :drain(_) | :crash(_))
+  settings = "buckets 5\nhistory {history}\nloss 0%\ndownload 10s to 15s\npatience 25s\n"
+    + "server steady 1\nat 0s add dark {3 * weight}\nat 0s isolate dark for 50s"
   for download in run_audited(scenario_for(settings, reachable), seed).downloads {
     expect download.verdict is some(:finished | :server_crashed)
   }

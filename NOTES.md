@@ -1,10 +1,6 @@
 # Notes
 
 ## Open questions
-- **Should a crashed server's buckets prefer a server that answers?** They're handed on with no
-  wait, as you asked, so they can go to a server that has never been reachable. Healthy downloads on
-  their earlier owners then time out (101 of 200 in one test). Asking first would avoid that, but
-  would add a round trip to every crash.
 - **Is it a planned move's doing if a detour's own delay or loss times a download out?** That needs
   no new fault, so rule 1 doesn't excuse it. With `loss 45%`, two moves cost 2 of 200 downloads, and
   with `patience 260ms` and hops of 20ms, one move costs them all. No detour is free, so today it's
@@ -31,6 +27,8 @@
 6. The same scenario and seed always give the same report.
 7. A planned move never hands my download's bucket to a server that has been out of reach ever since
    the move became possible.
+8. A crashed server's bucket is never handed on to a server that hasn't answered since the crash was
+   noticed, if one in service has. A move that had already begun is the only exception.
 
 ## Other rules
 - When servers tie for a leftover bucket, the one that was added first gets it.
@@ -47,6 +45,13 @@
   noticed meanwhile. The old owner has to confirm the offer without that server.
 - If it's the new owner's crash that's noticed, the old owner has to confirm that the move is off,
   and every move that has yet to begin needs a new answer.
+- While a crashed server's buckets wait, the controller calls every server in service at each tick.
+  Those buckets get the places at a server that has answered before any planned move does.
+- Each crash has its own wait, and a tick at the very moment that it ends is still part of it. An
+  answer counts up to the next tick, unless its server is drained or known to have crashed by then.
+- Crashes that are noticed between the same two ticks, and whose waits end so too, have their
+  buckets shared out as one lot. After any sharing out, every planned move that has yet to begin
+  needs a new answer.
 - The timeline says that a full history holds back a move only if it would even with every answer.
 - Each packet goes through a balancer chosen at random, and replies go straight to the client.
 - A client sends a request every 250ms and fetches one chunk at a time, so losses and slow round

@@ -21,9 +21,14 @@ report can't be written, or 141 if that's because its reader went away.
   full, the bucket can only go back to one of those owners.
 - **A planned move begins** only once its new owner has answered the controller since the move
   became possible. Until then the bucket stays with its owner, even one that's draining, and moves
-  to servers that do answer go ahead. A crashed server's buckets are handed on without that wait.
-  The controller notices a crash late but never wrongly, and the server never comes back. A move to
-  that server which has yet to be confirmed is called off, and the bucket stays with its owner.
+  to servers that do answer go ahead. The controller notices a crash late but never wrongly, and the
+  server never comes back. A move to that server which has yet to be confirmed is called off, and
+  the bucket stays with its owner. A move from it that has begun is completed.
+- **A crashed server's other buckets** go to servers that are short of their targets, once those
+  have answered a call that was sent since the crash was noticed. The wait ends 1s plus twice the
+  longest delay after it was noticed. At the next tick, any buckets left are shared by weight among
+  the servers in service that have so answered, even beyond their targets, and planned moves even
+  that out later. Silence changes no target, and a draining server gets nothing.
 - **A balancer** sends each packet to the owner in its own table, with that route attached.
 - **A server** serves its own connections, and takes new ones only as the owner. It passes any other
   packet forward to the owner, and from there back through the earlier owners. Each such hop is a
@@ -100,7 +105,8 @@ Tested, on examples and on generated scenarios:
   runs, where no planned move goes to a server that has been out of reach ever since it became
   possible.
 - That the idle limit outlasts a client's patience, so that no waiting client loses its connection.
-- That a crashed owner's buckets are handed on at the next tick after the crash is noticed.
+- That a crashed owner's buckets are handed on as soon as a short server has answered, and at the
+  latest at the next tick after the wait, and that they're then shared by weight.
 - That a download only times out if each of its requests was lost, is still on its way, or went to a
   crashed server before the news could have spread.
 - That moves to the servers that answer go ahead, that the buckets end up matching the targets, and
@@ -120,8 +126,10 @@ as "broken by a long silence", and not as broken by a planned move.
 
 A crashed server also swallows the packets of healthy downloads behind it, until the news has
 spread. That takes longer than `detection` if the controller or a balancer is cut off, or an old
-owner that has heard an offer and has yet to confirm it. Its buckets may be handed on to a server
-that's out of reach, which strands those downloads too.
+owner that has heard an offer and has yet to confirm it.
+
+If no server in service has answered when the wait ends, a crashed server's buckets go to those that
+are short of their targets anyway. One that's out of reach then strands the downloads behind it.
 
 Each detour is also one more hop that can delay or lose a packet. So on a network that's already
 close to a client's patience, a move can time a download out with no new fault. That too is counted

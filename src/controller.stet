@@ -2,6 +2,7 @@
 // hasn't had its effect yet, so that losing one only costs time.
 import ./balancer { BalancerId, Update }
 import ./bucket { Answer, Bucket }
+import ./failover { Wait }
 import ./packet { max_hops }
 import ./planner
 import ./roll_call { RollCall, Round, Scene }
@@ -14,7 +15,7 @@ pub type Standing =
   | unlisted(Int)        // None does from this version of the table, which a balancer may lack.
   | lingering(Duration)  // Until this time, a packet with an old route may still be on its way.
   | released
-  | crashed
+  | crashed(Wait)
 
 pub fn Standing.weight(self) -> Weight {
   if self is :serving(weight) { weight } else { 0 }
@@ -25,7 +26,7 @@ spec fn Standing.is_unlisted(self) -> Bool { self is :unlisted(_) | :lingering(_
 pub type Order =
   | update(BalancerId, Update)
   | ask(ServerId, List<(BucketId, Route)>)
-  | call(ServerId, Round)  // Asks a server that is to be given buckets whether it's there.
+  | call(ServerId, Round)  // Asks a server that may be given buckets whether it's there.
   | release(ServerId)      // Tells the operator that the server can leave.
 
 // A bucket's route as the balancers have been sent it, and the first table that had it.
@@ -75,14 +76,14 @@ pub type Controller {
     @buckets.size == old @buckets.size and every id, bucket in @buckets {
       every server: ServerId {
         if bucket.has_forgotten(server, (old @buckets)[id]) {
-          (old @servers).get(server) == :crashed
+          (old @servers).get(server) is some(:crashed(_))
         }
       }
     }
   }
   claim every pub method except [note_crash] {
     every server, standing in @servers {
-      standing != :crashed or (old @servers).get(server) == :crashed
+      standing is not :crashed(_) or (old @servers).get(server) == standing
     }
   }
 
@@ -128,14 +129,16 @@ pub fn Controller.drain(edit self, server: ServerId) {
   @set_standing(server, :draining)
 }
 
-pub fn Controller.note_crash(edit self, server: ServerId) {
+pub fn Controller.note_crash(edit self, server: ServerId, now: Duration) {
   require server < @servers.size
 
-  claim @servers == (old @servers).with_item_at(server, :crashed)
+  claim @servers[server] is :crashed(_)
+  claim @servers == (old @servers).with_item_at(server, @servers[server])
 
   // A move that's called off can leave its old owner with buckets to spare, whatever the targets.
   if @buckets.any(bucket => bucket.offer?.owner == server) { @roll_call.start_over() }
-  @set_standing(server, :crashed)
+  wait = Wait { round: @roll_call.next, until: now + failover.longest_wait(@max_delay) }
+  @set_standing(server, :crashed(wait))
 }
 
 pub fn Controller.hear_balancer(edit self, balancer: BalancerId, version: Int) {
@@ -184,7 +187,7 @@ pub fn Controller.tick(edit self, now: Duration) -> List<Order> {
   // A server that's known to have crashed is left in no history, and has no part in any offer.
   claim every bucket in @buckets {
     every server, standing in old @servers {
-      if standing is :crashed {
+      if standing is :crashed(_) {
         not bucket.route.earlier.has(server)
           and not (bucket.offer is some(next) and next.names(server))
       }
@@ -198,11 +201,13 @@ pub fn Controller.tick(edit self, now: Duration) -> List<Order> {
   }
 
   crashed = @give_up_on_crashed()
+  if @has_buckets_to_hand_on() { @hand_on(crashed, now) }
   @roll_call.note_routes(@buckets)
   waiting = planner.start_moves(edit @buckets, @targets, crashed, @roll_call)
   @held_back = waiting.held_back
   @publish()
-  @advance_drains(now) + @updates() + @questions() + @calls(waiting.short)
+  called = if @has_buckets_to_hand_on() { @in_service() } else { waiting.short }
+  @advance_drains(now) + @updates() + @questions() + @calls(called)
 }
 
 // A drained server waits for every balancer to have the table that first left it out, and then for
@@ -242,7 +247,7 @@ pub fn Controller.is_settled(self) -> Bool {
     and @buckets.all(bucket => bucket.offer is none and bucket.route.earlier.is_empty())
     and (every id, entry in @entries { entry.route == @buckets[id].route })
     and @confirmed.all(version => version == @version)
-    and @servers.all(standing => standing is :serving(_) | :released | :crashed)
+    and @servers.all(standing => standing is :serving(_) | :released | :crashed(_))
 }
 
 fn Controller.set_standing(edit self, server: ServerId, standing: Standing) {
@@ -257,12 +262,15 @@ fn Controller.set_standing(edit self, server: ServerId, standing: Standing) {
 
 // Returns the servers that are known to have crashed.
 fn Controller.give_up_on_crashed(edit self) -> Set<ServerId> {
-  claim every server: ServerId { result.has(server) == (@servers.get(server) == :crashed) }
+  claim every server: ServerId {
+    result.has(server) == (@servers.get(server) is some(:crashed(_)))
+  }
+
   claim planner.forgets_only(result, old @buckets, @buckets) and planner.all_skip(result, @buckets)
 
   var crashed = Set<ServerId>()
   for server, standing in @servers {
-    if standing is :crashed { crashed.add(server) }
+    if standing is :crashed(_) { crashed.add(server) }
   }
 
   for id in 0..@buckets.size {
@@ -296,6 +304,21 @@ fn give_up_on_all(crashed: Set<ServerId>, edit bucket: Bucket) {
 
     bucket.give_up_on(server)
   }
+}
+
+fn Controller.has_buckets_to_hand_on(self) -> Bool {
+  @buckets.any(bucket => @servers[bucket.route.owner] is :crashed(_))
+}
+
+fn Controller.hand_on(edit self, crashed: Set<ServerId>, now: Duration) {
+  failover.fill_targets(edit @buckets, @servers, @targets, crashed, @roll_call, now)
+
+  // Going beyond a server's target makes moves possible that nobody has answered for.
+  if failover.share_overdue(edit @buckets, @servers, @roll_call, now) { @roll_call.start_over() }
+}
+
+fn Controller.in_service(self) -> List<ServerId> {
+  List.filled_by(@servers.size, id => ServerId(id)).filter(id => @servers[id] is :serving(_))
 }
 
 fn Controller.publish(edit self) {

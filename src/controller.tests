@@ -74,7 +74,7 @@ test "a move goes on when either of its servers crashes" {
   _ = controller.tick(200ms)
   expect controller.buckets[0].offer is some(next) and next.owner == 2
   crashed = each(0, 2)
-  controller.note_crash(crashed)
+  controller.note_crash(crashed, 1s)
   for second in 1..4 { _ = controller.tick_and_answer(1s * second, false) }
   expect controller.owned() == if crashed == 0 { [0, 1, 3] } else { [2, 2, 0] }
   expect controller.buckets.all(bucket => not bucket.route.names(crashed))
@@ -144,4 +144,92 @@ test "weights that keep changing don't hold up the moves that all of them call f
   }
 
   expect controller.owned() == [4, 4]
+}
+
+// Ticks, and has just these servers answer their calls.
+fn Controller.tick_and_hear(edit self, now: Duration, answering: [ServerId]) {
+  for order in @tick(now) {
+    if order is :call(called, round) and answering.has(called) { @hear_present(called, round) }
+  }
+}
+
+// Server 0 has crashed with 6 of the 12 buckets, and its wait ends at 1.2s. Servers 1 and 2 have
+// 2 and 4, which are their targets, and a new server 3 is short of 6.
+fn after_crash() -> Controller {
+  var controller = Controller([3, 1, 2], 12, 1, 1, 100ms)
+  controller.weigh(3, 3)
+  controller.note_crash(0, 0s)
+  controller
+}
+
+test "a crashed server's buckets go to a short server as soon as it has answered" {
+  var controller = after_crash()
+  expect controller.tick(0s) == [:call(1, 1), :call(2, 1), :call(3, 1)]
+  controller.hear_present(3, 1)
+  expect not controller.tick(200ms).any(order => order is :call(_, _))
+  expect controller.owned() == [0, 2, 4, 6]
+}
+
+test "when the wait is over, the buckets are shared by weight among those that have answered" {
+  (answering, owned) = each<(List<ServerId>, List<Int>)>(
+    ([1, 2], [0, 4, 8, 0]),
+    ([1], [0, 8, 4, 0]),
+    ([], [0, 2, 4, 6]),
+  )
+
+  var controller = after_crash()
+  controller.tick_and_hear(0s, answering)
+  _ = controller.tick(1200ms)
+  expect controller.owned() == [6, 2, 4, 0] and controller.held_back == 0
+  _ = controller.tick(1201ms)
+  expect controller.owned() == owned and controller.targets == [0, 2, 4, 6]
+}
+
+test "an answer doesn't count once its server is draining or has crashed" {
+  var controller = after_crash()
+  controller.tick_and_hear(0s, [2])
+  if each(true, false) { controller.drain(2) } else { controller.note_crash(2, 1s) }
+  _ = controller.tick(1400ms)
+  expect controller.owned()[0] == 0 and controller.owned()[2] == 4
+}
+
+test "each crash has its own wait, and a call from before it doesn't count" {
+  var controller = after_crash()
+  _ = controller.tick(0s)
+  controller.note_crash(1, 1s)
+  controller.hear_present(2, 1)
+  _ = controller.tick(1400ms)
+  expect controller.owned() == [0, 2, 10, 0]
+  _ = controller.tick(2400ms)
+  expect controller.owned() == [0, 0, 10, 2]
+}
+
+test "crashes that are noticed together are shared out together" {
+  var controller = Controller([1, 1, 1, 1], 4, 1, 1, 100ms)
+  controller.weigh(4, 2)
+  for server in 0..2 { controller.note_crash(server, 0s) }
+  controller.tick_and_hear(0s, [2, 3])
+  _ = controller.tick(2s)
+  expect controller.owned() == [0, 0, 2, 2, 0]
+}
+
+test "a planned move doesn't take the place of a crashed server's bucket" {
+  var controller = Controller([1, 1], 2, 1, 1, 100ms)
+  controller.weigh(2, 1)
+  controller.weigh(3, 1)
+  controller.drain(0)
+  controller.note_crash(1, 0s)
+  answering = each(2, 3)
+  for second in 0..2 { controller.tick_and_hear(1s * second, [answering]) }
+  expect controller.buckets[1].route.owner == answering and controller.offers() == 0
+}
+
+test "an old answer doesn't start a move that going beyond a target has made possible" {
+  var controller = Controller([1, 1], 2, 1, 1, 100ms)
+  controller.weigh(2, 1)
+  controller.drain(1)
+  controller.tick_and_hear(0s, [2])
+  controller.note_crash(1, 100ms)
+  for second in 1..4 { controller.tick_and_hear(1s * second, [0]) }
+  expect controller.owned() == [2, 0, 0] and controller.offers() == 0
 }

@@ -7,15 +7,15 @@ import ./route { BucketId, Route, ServerId }
 // The best moves come first, since each earlier owner on a route costs some packets a detour.
 type Preference = back_to_earlier_owner | without_history | any_that_fits
 
-data Move { bucket: BucketId, from: ServerId, to: ServerId }
+pub data Move { bucket: BucketId, from: ServerId, to: ServerId }
 
 pub data Waiting {
   held_back: Int,         // Moves that a full history would hold back even if everyone answered.
   short: List<ServerId>,  // The servers that are still to be given buckets.
 }
 
-// Starts every move that can start now. Buckets only go from servers that have too many to servers
-// that have too few. Unless a bucket's owner has crashed, its new owner has to have answered.
+// Starts every planned move that can start now. Buckets only go from servers that have too many to
+// servers that have too few and have answered. A crashed server's are left to ./failover.
 pub fn start_moves(
   edit buckets: [Bucket],
   targets: [Int],
@@ -34,18 +34,21 @@ pub fn start_moves(
   short = short_of(surplus)
   if short.is_empty() { return Waiting { held_back: 0, short } }
 
-  // This is the plan as it would be if every server had answered.
-  plan = choose(buckets, surplus, short, (move, _) => {
-    crashed.has(move.from) or buckets[move.bucket].has_room(move.to)
-  })
-
-  held_back = count_due(buckets, surplus) - plan.size
-  start_ready(plan, edit buckets, edit surplus, targets, crashed, roll_call)
+  moves = plan(buckets, surplus, crashed)
+  held_back = count_due(buckets, surplus) - moves.size
+  start_ready(moves, edit buckets, edit surplus, targets, crashed, roll_call)
 
   // A bucket isn't kept for a silent server if one that has answered could take it.
-  others = choose_answered(buckets, targets, surplus, roll_call)
+  others = choose_answered(buckets, targets, surplus, crashed, roll_call)
   start_ready(others, edit buckets, edit surplus, targets, crashed, roll_call)
   Waiting { held_back, short: short_of(surplus) }
+}
+
+// Returns the moves as they would be if every server had answered.
+pub fn plan(buckets: [Bucket], surplus: [Int], crashed: Set<ServerId>) -> List<Move> {
+  choose(buckets, surplus, short_of(surplus), (move, _) => {
+    crashed.has(move.from) or buckets[move.bucket].has_room(move.to)
+  })
 }
 
 pub spec fn forgets_only(crashed: Set<ServerId>, before: [Bucket], after: [Bucket]) -> Bool {
@@ -78,7 +81,7 @@ spec fn is_surplus(surplus: [Int], buckets: [Bucket], targets: [Int]) -> Bool {
     and every server, target in targets { surplus[server] == count_owned(buckets, server) - target }
 }
 
-fn surplus_of(buckets: [Bucket], targets: [Int]) -> List<Int> {
+pub fn surplus_of(buckets: [Bucket], targets: [Int]) -> List<Int> {
   claim is_surplus(result, buckets, targets)
 
   var surplus = targets.map(target => -target)
@@ -87,7 +90,8 @@ fn surplus_of(buckets: [Bucket], targets: [Int]) -> List<Int> {
   surplus
 }
 
-// Starts those of the moves that needn't wait. Every move goes through here, however it was chosen.
+// Starts those of the moves that needn't wait. Every planned move goes through here, however it was
+// chosen.
 fn start_ready(
   moves: [Move],
   edit buckets: [Bucket],
@@ -117,14 +121,11 @@ fn start_ready(
     invariant forgets_only(crashed, old buckets, buckets)
     invariant names_only_wanted(targets, old buckets, buckets)
 
-    if crashed.has(move.from) {
-      buckets[move.bucket].fail_over(move.to)
-    } else if is_answered(move, buckets, targets, surplus, roll_call) {
-      start_planned(move, edit buckets, roll_call)
-    } else {
+    if crashed.has(move.from) or not is_answered(move, buckets, targets, surplus, roll_call) {
       continue
     }
 
+    start_planned(move, edit buckets, roll_call)
     surplus[move.from] -= 1
     surplus[move.to] += 1
   }
@@ -182,6 +183,7 @@ fn choose_answered(
   buckets: [Bucket],
   targets: [Int],
   surplus: [Int],
+  crashed: Set<ServerId>,
   roll_call: RollCall,
 ) -> List<Move> {
   // A server only counts as short of the buckets that it has answered for.
@@ -195,7 +197,8 @@ fn choose_answered(
   short = short_of(answered_for).sorted_by(server => roll_call.last_answer(server))
   choose(buckets, answered_for, short, (move, spare) => {
     round = roll_call.last_answer(move.to)
-    buckets[move.bucket].has_room(move.to)
+    not crashed.has(move.from)
+      and buckets[move.bucket].has_room(move.to)
       and roll_call.has_kept_route(buckets, move.bucket, round)
       and roll_call.steady_surplus(move.from, targets[move.from], spare, round) > 0
   })
@@ -203,7 +206,7 @@ fn choose_answered(
 
 // The last of the short servers is filled first. `is_allowed` is given a move, and the surplus that
 // the moves before it leave to its old owner.
-fn choose(
+pub fn choose(
   buckets: [Bucket],
   take surplus: List<Int>,
   take short: List<ServerId>,
@@ -248,7 +251,7 @@ fn destination(
   }
 }
 
-fn short_of(surplus: [Int]) -> List<ServerId> {
+pub fn short_of(surplus: [Int]) -> List<ServerId> {
   List.filled_by(surplus.size, server => ServerId(server)).filter(server => surplus[server] < 0)
 }
 

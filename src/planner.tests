@@ -50,11 +50,12 @@ test "a bucket goes back to an earlier owner if it can" {
   expect planned_owners(buckets) == [1, 0]
 }
 
-test "a crashed server's buckets move at once, with no wait for an answer" {
-  var buckets = [owned_by([0, 1])]
-  expect start_moves(edit buckets, [0, 0, 1], Set.of([1]), RollCall(buckets))
-    == Waiting { held_back: 0, short: [] }
-  expect buckets[0].route == Route { version: 2, owner: 2, earlier: [0] }
+test "a crashed server's bucket is no planned move, and its full history holds nothing back" {
+  var buckets = [owned_by([0, 1])], roll_call = RollCall(buckets)
+  roll_call.hear(2, roll_call.call())
+  expect start_moves(edit buckets, [0, 0, 1], Set.of([1]), roll_call)
+    == Waiting { held_back: 0, short: [2] }
+  expect buckets == [owned_by([0, 1])]
 }
 
 test "the only bucket with room goes to whichever server answers" {

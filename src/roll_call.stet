@@ -1,6 +1,6 @@
 // Tells the controller whether a server has answered it since a move became possible.
 //
-// At each tick the controller calls the servers that are short of buckets. A call has the number of
+// At each tick the controller calls the servers that may be given buckets. A call has the number of
 // its round, which the answer repeats. An answer may be slow, so it only counts for what was
 // already so when its call went out.
 import ./bucket { Bucket }
@@ -19,7 +19,7 @@ data PastTarget { target: Int, until: Round }
 pub data Scene { round: Round, buckets: List<Bucket>, targets: List<Int> }
 
 pub type RollCall {
-  next: Round = 1,
+  pub readonly next: Round = 1,
   answered: Map<ServerId, Round> = Map(),
   routes: List<RouteAge>,
   past_targets: Map<ServerId, List<PastTarget>> = Map(),  // Oldest first.

@@ -106,7 +106,7 @@ fn Simulation.handle(edit self, event: Event) {
     :change(change) => @make_change(change)
     :notice_crash(server) => {
       @note(:crash_noticed(server))
-      @controller.note_crash(server)
+      @controller.note_crash(server, @agenda.now)
       @wake_controller()
     }
     :tick_controller => @tick_controller()

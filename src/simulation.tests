@@ -444,7 +444,7 @@ fn run_audited(scenario: Scenario, seed: Int) -> Outcome {
 // The proofs take the word of whoever reports a crash, or confirms a table.
 fn audit_standings(simulation: Simulation) {
   for server, standing in simulation.controller.servers {
-    if standing is :crashed { expect simulation.has_crashed(server) }
+    if standing is :crashed(_) { expect simulation.has_crashed(server) }
     if standing is :lingering(_) | :released {
       for balancer in simulation.balancers {
         expect not balancer.routes.any(route => route.names(server))
@@ -470,13 +470,16 @@ data Traffic {
   clients: List<Unanswered>,
   // When a bucket's old owner last went by an unconfirmed offer that named this server.
   offered_at: Map<(BucketId, ServerId), Duration> = Map(),
+  // When a crashed server last owned the bucket. Handovers checks that this isn't too late.
+  owned_at: Map<(BucketId, ServerId), Duration> = Map(),
 }
 
 // Handles the event. A download may only time out if each request of its silence is still on its
 // way, was dropped by the network, or went to a crashed server before the news could have spread.
 fn Traffic.audit(edit self, edit simulation: Simulation, event: Event) {
   @note_offers(simulation)
-  audit_news(simulation, event)
+  @note_crashed_owners(simulation)
+  @audit_news(simulation, event)
   id = client_of(event) else {
     simulation.handle(event)
     return
@@ -486,7 +489,7 @@ fn Traffic.audit(edit self, edit simulation: Simulation, event: Event) {
   was_running = simulation.outcome.downloads[id].verdict is none
   simulation.handle(event)
 
-  edit unanswered = @clients[id]
+  var unanswered = @clients[id]
   if was_running and simulation.outcome.downloads[id].verdict == :timed_out {
     requests = simulation.scenario.patience / tick_interval - 1
     expect unanswered.dropped + unanswered.in_flight >= requests
@@ -498,13 +501,16 @@ fn Traffic.audit(edit self, edit simulation: Simulation, event: Event) {
   match event {
     :reply(_, _, reply) if reply.token == simulation.clients[id].token => unanswered.dropped = 0
     :packet(to, packet) if simulation.has_crashed(to) => {
-      news = max(simulation.noticed_at(to), @offered_at.get((packet.bucket, to)) else 0s)
+      news =
+        max(@news_at(simulation, packet.bucket, to), @offered_at.get((packet.bucket, to)) else 0s)
       trip = simulation.scenario.faults.max_delay * (packet.detours + 1)
       expect simulation.agenda.now <= balancers_told_by(simulation.scenario, news) + trip
       unanswered.dropped += 1
     }
     else => {}
   }
+
+  @clients[id] = unanswered
 }
 
 fn Traffic.note_offers(edit self, simulation: Simulation) {
@@ -518,8 +524,20 @@ fn Traffic.note_offers(edit self, simulation: Simulation) {
   }
 }
 
-// Once the controller knows of a crash, it sends no route that names that server.
-fn audit_news(simulation: Simulation, event: Event) {
+fn Traffic.note_crashed_owners(edit self, simulation: Simulation) {
+  for id, bucket in simulation.controller.buckets {
+    owner = bucket.route.owner
+    if simulation.has_crashed(owner) { @owned_at[(id, owner)] = simulation.agenda.now }
+  }
+}
+
+// Returns when the controller both knew of the crash, and had another owner for the bucket.
+fn Traffic.news_at(self, simulation: Simulation, id: BucketId, crashed: ServerId) -> Duration {
+  max(simulation.noticed_at(crashed), @owned_at.get((id, crashed)) else 0s)
+}
+
+// From then on, it sends no route that names that server.
+fn Traffic.audit_news(self, simulation: Simulation, event: Event) {
   routes = match event {
     :update(_, update) => update.routes
     :questions(_, asked) => asked
@@ -527,8 +545,10 @@ fn audit_news(simulation: Simulation, event: Event) {
   }
 
   sent_since = simulation.agenda.now - simulation.scenario.faults.max_delay
-  for server in routes.flat_map(((_, route)) => [route.owner] + route.earlier) {
-    expect not simulation.has_crashed(server) or sent_since <= simulation.noticed_at(server)
+  for (id, route) in routes {
+    for server in [route.owner] + route.earlier {
+      expect not simulation.has_crashed(server) or sent_since <= @news_at(simulation, id, server)
+    }
   }
 }
 

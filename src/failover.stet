@@ -1,0 +1,98 @@
+// Hands a crashed server's buckets on. Their earlier owners' packets will go through the new owner,
+// so the controller first waits a little for one that answers.
+import ./bucket { Bucket }
+import ./controller { Standing }
+import ./planner { Move, choose, short_of, surplus_of }
+import ./roll_call { RollCall, Round }
+import ./route { ServerId }
+import ./shares { Count, Weight }
+
+// What a crashed server's buckets wait for.
+pub data Wait {
+  round: Round,  // That of the first call since the crash was noticed.
+  until: Duration,
+}
+
+// This leaves a second's worth of calls the time to be answered.
+pub fn longest_wait(max_delay: Duration) -> Duration { 1s + max_delay * 2 }
+
+// Gives crashed servers' buckets to those that are short of their targets, as far as they may go.
+pub fn fill_targets(
+  edit buckets: [Bucket],
+  servers: [Standing],
+  targets: [Int],
+  crashed: Set<ServerId>,
+  roll_call: RollCall,
+  now: Duration,
+) {
+  plan = planner.plan(buckets, surplus_of(buckets, targets), crashed)
+  hand_on(plan, edit buckets, servers, roll_call, now)
+
+  // A bucket isn't kept for a silent server if one that has answered could take it.
+  surplus = surplus_of(buckets, targets)
+  short = short_of(surplus).sorted_by(server => roll_call.last_answer(server))
+  others = choose(buckets, surplus, short, (move, _) => {
+    servers[move.from] is :crashed(wait) and roll_call.last_answer(move.to) >= wait.round
+  })
+
+  hand_on(others, edit buckets, servers, roll_call, now)
+}
+
+// Shares the buckets whose wait is over among the servers that have answered, whatever their
+// targets. Call `fill_targets` first, which leaves none if nobody has. Says whether there were any.
+pub fn share_overdue(
+  edit buckets: [Bucket],
+  servers: [Standing],
+  roll_call: RollCall,
+  now: Duration,
+) -> Bool {
+  // How many each server has. Crashes that wait for the same call are shared out together.
+  var overdue = Map<Round, List<Int>>()
+  for bucket in buckets {
+    if servers[bucket.route.owner] is :crashed(wait) and now > wait.until {
+      edit left = overdue.get_or_insert_by(wait.round, () => List.filled(servers.size, 0))
+      left[bucket.route.owner] += 1
+    }
+  }
+
+  for round, left in overdue {
+    weights: List<Weight> = List.filled_by(servers.size, server => {
+      if roll_call.last_answer(server) >= round { servers[server].weight() } else { 0 }
+    })
+
+    due = shares.targets(weights, Count(left.sum()))
+    surplus = List.filled_by(servers.size, server => left[server] - due[server])
+    moves = choose(buckets, surplus, short_of(surplus), (_, _) => true)
+    hand_on(moves, edit buckets, servers, roll_call, now)
+  }
+
+  not overdue.is_empty()
+}
+
+// Makes those of the moves that take a crashed server's bucket and needn't wait. Every bucket is
+// handed on here, however its new owner was chosen.
+fn hand_on(
+  moves: [Move],
+  edit buckets: [Bucket],
+  servers: [Standing],
+  roll_call: RollCall,
+  now: Duration,
+) {
+  newest = newest_answer(servers, roll_call)
+  for move in moves {
+    :crashed(wait) = servers[move.from] else continue
+    if roll_call.last_answer(move.to) >= wait.round or (now > wait.until and newest < wait.round) {
+      buckets[move.bucket].fail_over(move.to)
+    }
+  }
+}
+
+// Returns the latest round that a server in service has answered.
+fn newest_answer(servers: [Standing], roll_call: RollCall) -> Round {
+  var newest = 0
+  for server, standing in servers {
+    if standing is :serving(_) { newest = max(newest, roll_call.last_answer(server)) }
+  }
+
+  newest
+}

@@ -109,6 +109,36 @@ test "a move that has waited doesn't bring back an earlier owner that crashed me
   expect outcome.count(:finished) == 26 and outcome.count(:server_crashed) == 14
 }
 
+// Server c hears that the bucket is to go to d at 6.25s, and is cut before it can confirm that.
+const unconfirmed_move = """
+  buckets 1
+  history 3
+  server a 1
+  download 100s to 100s
+  loss 0%
+  delay 50ms to 50ms
+  at 2s add b 2
+  at 4s add c 3
+  at 6s add d 4
+  at 6210ms cut c for 50s
+
+  """
+
+test "an old owner that's cut stops passing packets back to an earlier one that has crashed" {
+  (last_start, crash_at, finished) = each((5s, 7s, 24), (8s, 9s, 30))
+  text = unconfirmed_move + "clients 40 over {last_start}\nat {crash_at} crash b"
+  simulation = run_text(text, 1)
+  expect simulation.outcome.count(:finished) == finished
+  expect simulation.outcome.count(:server_crashed) == 40 - finished
+  expect simulation.controller.owned() == [0, 0, 0, 1]
+}
+
+test "an old owner that's cut stops passing packets on to a new one that has crashed" {
+  simulation = run_text(unconfirmed_move + "clients 40 over 5s\nat 7s crash d", 1)
+  expect simulation.outcome.count(:finished) == 40
+  expect simulation.controller.owned() == [0, 0, 1, 0]
+}
+
 // The controller calls d at 6s, and sends c the offer at 6.2s. Each takes 20ms to arrive.
 test "a crash and a cut during a move only strand a download if the cut holds up the news" {
   (crashed, crash_at) = (each("a", "b", "c", "d"), each(6s, 6100ms))

@@ -169,9 +169,8 @@ test "a crash and a cut during a move only strand a download if the cut holds up
     or (crashed == "d" and crash_at > 6s and (cut != "controller" or cut_at > 6s))
 
   // The offer tells c of b's crash, so there the balancer needn't know.
-  is_news_late = (cut == "controller" and cut_at < 7s)
-    or (cut == "lb1" and crashed != "b" and cut_at < 7s)
-    or (cut == "c" and crashed != "c" and cut_at == 6210ms)
+  is_news_late =
+    (cut == "controller" and cut_at < 7s) or (cut == "lb1" and crashed != "b" and cut_at < 7s)
 
   expect (outcome.count(:timed_out) > 0) == (is_in_the_way and is_news_late)
 }
@@ -407,6 +406,7 @@ type Move =
   | add(Few)
   | add_unreachable(Few, Few)
   | add_doomed(Few, Pick)  // It answers and then crashes, while a server that's cut holds up moves.
+  | add_unconfirmed(Few, Pick)  // A server is cut just as it's sent the offer.
   | weigh(Pick, Few)
   | drain(Pick)
   | cut(Pick, Few)
@@ -428,6 +428,8 @@ fn scenario_for(settings: Str, script: [(Pick, Move)]) -> Scenario {
         "add s{servers} {weight}\nat {time} isolate s{servers} for {3s * length}"
       :add_doomed(weight, cut) => "add s{servers} {weight}\nat {time} cut s{cut % servers} for 4s"
         + "\nat {time + 600ms} crash s{servers}"
+      :add_unconfirmed(weight, cut) =>
+        "add s{servers} {weight}\nat {time + 201ms} cut s{cut % servers} for 8s"
       :weigh(server, weight) => "weigh s{server % servers} {weight}"
       :drain(server) => "drain s{server % servers}"
       :crash(server) => "crash s{server % servers}"
@@ -438,7 +440,7 @@ fn scenario_for(settings: Str, script: [(Pick, Move)]) -> Scenario {
     longer = "{text}at {time} {change}\n"
     _ = parser.parse(longer) catch _ { continue }
     text = longer
-    if move is :add(_) | :add_unreachable(_, _) | :add_doomed(_, _) { servers += 1 }
+    if change.starts_with("add") { servers += 1 }
   }
 
   parser.parse(text)
@@ -498,8 +500,6 @@ data Unanswered { in_flight: Int = 0, dropped: Int = 0 }
 
 data Traffic {
   clients: List<Unanswered>,
-  // When a bucket's old owner last went by an unconfirmed offer that named this server.
-  offered_at: Map<(BucketId, ServerId), Duration> = Map(),
   // When a crashed server last owned the bucket. Handovers checks that this isn't too late.
   owned_at: Map<(BucketId, ServerId), Duration> = Map(),
 }
@@ -507,7 +507,6 @@ data Traffic {
 // Handles the event. A download may only time out if each request of its silence is still on its
 // way, was dropped by the network, or went to a crashed server before the news could have spread.
 fn Traffic.audit(edit self, edit simulation: Simulation, event: Event) {
-  @note_offers(simulation)
   @note_crashed_owners(simulation)
   @audit_news(simulation, event)
   id = client_of(event) else {
@@ -531,8 +530,7 @@ fn Traffic.audit(edit self, edit simulation: Simulation, event: Event) {
   match event {
     :reply(_, _, reply) if reply.token == simulation.clients[id].token => unanswered.dropped = 0
     :packet(to, packet) if simulation.has_crashed(to) => {
-      news =
-        max(@news_at(simulation, packet.bucket, to), @offered_at.get((packet.bucket, to)) else 0s)
+      news = @news_at(simulation, packet.bucket, to)
       trip = simulation.scenario.faults.max_delay * (packet.detours + 1)
       expect simulation.agenda.now <= balancers_told_by(simulation.scenario, news) + trip
       unanswered.dropped += 1
@@ -541,17 +539,6 @@ fn Traffic.audit(edit self, edit simulation: Simulation, event: Event) {
   }
 
   @clients[id] = unanswered
-}
-
-fn Traffic.note_offers(edit self, simulation: Simulation) {
-  for id, bucket in simulation.controller.buckets {
-    if bucket.offer is none { continue }
-    slot = simulation.servers[bucket.route.owner].slots.get(id) else continue
-    if slot.route.version <= bucket.route.version { continue }
-    for server in [slot.route.owner] + slot.route.earlier {
-      @offered_at[(id, server)] = simulation.agenda.now
-    }
-  }
 }
 
 fn Traffic.note_crashed_owners(edit self, simulation: Simulation) {
@@ -790,6 +777,50 @@ test "while one server in service answers, a crash strands nothing behind one th
   settings = "buckets 5\nhistory {history}\nloss 0%\ndownload 10s to 15s\npatience 25s\n"
     + "server steady 1\nat 0s add dark {3 * weight}\nat 0s isolate dark for 50s"
   for download in run_audited(scenario_for(settings, reachable), seed).downloads {
+    expect download.verdict is some(:finished | :server_crashed)
+  }
+}
+
+type Stage = Int where 0 <= it <= 8
+type Crashes = List<(Pick, Pick)> where it.size <= 3
+
+// The bucket has been a's and b's, and c is to give it to one of them or to d. The cuts come just
+// after any step of that, from the call to the balancers' hearing of it.
+test "whichever servers are cut during a move, crashes break only their own downloads" (
+  to: Few,
+  stage: Stage,
+  stays_in_touch: [Bool; 4],
+  crashes: Crashes,
+  seed: u32,
+) {
+  names = ["d", "a", "b", "c"]
+  var text = """
+    buckets 1
+    history 3
+    server a 1
+    clients 30 over 10s
+    download 15s to 15s
+    loss 0%
+    delay 20ms to 50ms
+    detection 300ms
+    patience 8s
+    at 2s add b 2
+    at 4s add c 3
+    at 5s add d 1
+    at 6s weigh {names[to - 1]} 4
+    """
+
+  for id, name in names {
+    if not stays_in_touch[id] { text.add("\nat {6001ms + 50ms * stage} cut {name} for 20s") }
+  }
+
+  var time = 6s, crashed = Set<Int>()
+  for (pause, server) in crashes {
+    time += 300ms * pause
+    if crashed.add(server % 4) { text.add("\nat {time} crash {names[server % 4]}") }
+  }
+
+  for download in run_audited(parser.parse(text), seed).downloads {
     expect download.verdict is some(:finished | :server_crashed)
   }
 }

@@ -29,6 +29,8 @@
    the move became possible.
 8. A crashed server's bucket is never handed on to a server that hasn't answered since the crash was
    noticed, if one in service has. A move that had already begun is the only exception.
+9. Once a crashed server's buckets are handed on and the balancers have heard, no packet that sets
+   out afterward goes to it, whichever servers are cut.
 
 ## Other rules
 - When servers tie for a leftover bucket, the one that was added first gets it.
@@ -45,6 +47,8 @@
   noticed meanwhile. The old owner has to confirm the offer without that server.
 - If it's the new owner's crash that's noticed, the old owner has to confirm that the move is off,
   and every move that has yet to begin needs a new answer.
+- When a crash changes a waiting offer, the balancers get a new table. Their packets only bring the
+  old owner up to date: if it never heard of the move, it keeps the bucket.
 - While a crashed server's buckets wait, the controller calls every server in service at each tick.
   Those buckets get the places at a server that has answered before any planned move does.
 - Each crash has its own wait, and a tick at the very moment that it ends is still part of it. An

@@ -29,7 +29,9 @@ report can't be written, or 141 if that's because its reader went away.
   longest delay after it was noticed. At the next tick, any buckets left are shared by weight among
   the servers in service that have so answered, even beyond their targets, and planned moves even
   that out later. Silence changes no target, and a draining server gets nothing.
-- **A balancer** sends each packet to the owner in its own table, with that route attached.
+- **A balancer** sends each packet to the owner in its own table, with that route attached. If a
+  crash has changed an offer that's still unconfirmed, it attaches that too. So an old owner that
+  heard the offer and was then cut off still learns to leave the crashed server out.
 - **A server** serves its own connections, and takes new ones only as the owner. It passes any other
   packet forward to the owner, and from there back through the earlier owners. Each such hop is a
   *detour*. If the last of them doesn't know the connection either, it resets it.
@@ -125,8 +127,8 @@ client's patience, the download times out though its own server is healthy. The 
 as "broken by a long silence", and not as broken by a planned move.
 
 A crashed server also swallows the packets of healthy downloads behind it, until the news has
-spread. That takes longer than `detection` if the controller or a balancer is cut off, or an old
-owner that has heard an offer and has yet to confirm it.
+spread. That takes longer than `detection` if the controller or a balancer is cut off, or while its
+buckets wait for an answer.
 
 If no server in service has answered when the wait ends, a crashed server's buckets go to those that
 are short of their targets anyway. One that's out of reach then strands the downloads behind it.

@@ -4,16 +4,27 @@ import ./route { BucketId, Route }
 
 pub type BalancerId = Size
 
-// The routes that have changed since the last version of the table that a balancer confirmed.
-pub data Update { version: Int, routes: List<(BucketId, Route)> }
+// The routes that have changed since the last version of the table that a balancer confirmed, and
+// those buckets' revised offers.
+pub data Update {
+  version: Int,
+  routes: List<(BucketId, Route)>,
+  offers: List<(BucketId, Route)> = [],
+}
 
-pub type Balancer { pub readonly version: Int = 0, pub readonly routes: List<Route> }
+pub type Balancer {
+  pub readonly version: Int = 0,
+  pub readonly routes: List<Route>,
+  offers: Map<BucketId, Route> = Map(),  // Those that are newer than their buckets' routes.
+}
 
 pub fn Balancer.new(take routes: List<Route>) -> Balancer { Balancer { routes } }
 
 // Returns the version to confirm to the controller.
 pub fn Balancer.apply(edit self, update: Update) -> Int {
   for (bucket, route) in update.routes { @routes[bucket].learn(route) }
+  for (bucket, offer) in update.offers { @offers.get_or_insert(bucket, offer).learn(offer) }
+  @offers.retain((bucket, offer) => offer.version > @routes[bucket].version)
   @version = max(@version, update.version)
   @version
 }
@@ -21,7 +32,8 @@ pub fn Balancer.apply(edit self, update: Update) -> Int {
 // Returns the packet to send to the owner that its route names.
 pub fn Balancer.forward(self, client: ClientId, request: Request) -> Packet {
   bucket = bucket_of(client, @routes.size)
-  Packet { client, request, bucket, route: @routes[bucket] }
+  offer = @offers.get(bucket).map(revised => Frozen.of(revised))
+  Packet { client, request, bucket, route: @routes[bucket], offer }
 }
 
 // Every balancer has to use the same hash.
@@ -39,6 +51,21 @@ test "a late update doesn't undo a newer one" {
   expect balancer.apply(Update { version: 5, routes: [(0, newest)] }) == 5
   expect balancer.apply(Update { version: 4, routes: [(0, Route { version: 1, owner: 1 })] }) == 5
   expect balancer.forward(9, :open).route == newest
+}
+
+test "packets carry the newest revised offer, until the route has caught up with it" {
+  route = Route { version: 2, owner: 1 }
+  (older, newer) = (Route { version: 4, owner: 2, earlier: [1] }, Route { version: 5, owner: 1 })
+  late = Update { version: 1, routes: [(0, route)], offers: [(0, older)] }
+  var balancer = Balancer([Route { owner: 0 }])
+  _ = balancer.apply(Update { version: 2, routes: [(0, route)], offers: [(0, newer)] })
+  _ = balancer.apply(late)
+  expect balancer.forward(9, :open).route == route
+    and balancer.forward(9, :open).offer?.value == newer
+
+  _ = balancer.apply(Update { version: 3, routes: [(0, newer)] })
+  _ = balancer.apply(late)
+  expect balancer.forward(9, :open).route == newer and balancer.forward(9, :open).offer is none
 }
 
 test "clients are spread over the buckets" {

@@ -5,7 +5,8 @@
 // that has lost a bucket always knows who it went to.
 //
 // If the new owner crashes in between, the move is called off. The owner may have heard of it, so
-// that takes an offer too, of the route that it had.
+// that takes an offer too, of the route that it had. An offer that a crash has revised also goes to
+// the balancers, whose packets take it to an owner that the controller can't reach.
 import ./route { Route, ServerId }
 import ./shares { Count }
 
@@ -47,6 +48,15 @@ pub fn Bucket.planned(self) -> read Route {
   if @offer is some(next) { next } else { @route }
 }
 
+// Returns the offer if a crash has changed it, so that the owner may be going by an older form.
+pub fn Bucket.revised_offer(self) -> read Route? {
+  if @offer is some(next) and next.version > @first_offer_version() { next } else { none }
+}
+
+// This leaves a version free for each earlier owner that may crash while the offer waits. So it
+// stays the same for as long as the offer does.
+fn Bucket.first_offer_version(self) -> Int { @route.version + @route.earlier.size + 1 }
+
 // The route or the offer used to name this server, and no longer does.
 pub spec fn Bucket.has_forgotten(self, server: ServerId, before: Bucket) -> Bool {
   (before.route.names(server) and not @route.names(server))
@@ -82,9 +92,7 @@ pub fn Bucket.start_move(edit self, to: ServerId) -> Bool {
   if @offer is not none or to == @route.owner or not @has_room(to) { return false }
   var earlier = without(@route.earlier, to)
   earlier.insert(0, @route.owner)
-
-  // This leaves a version free for each earlier owner that may crash while the offer waits.
-  @offer = Route { version: @route.version + @route.earlier.size + 1, owner: to, earlier }
+  @offer = Route { version: @first_offer_version(), owner: to, earlier }
   true
 }
 

@@ -59,7 +59,9 @@ test "a crashed earlier owner is dropped from an offer too, which stays the newe
   var bucket = Bucket(0, 2)
   bucket.move_busy(1)
   expect bucket.start_move(2)
+  expect bucket.revised_offer() is none
   bucket.give_up_on(0)
+  expect bucket.revised_offer() == bucket.offer
   expect bucket.route == Route { version: 2, owner: 1 }
   expect bucket.offer == Route { version: 4, owner: 2, earlier: [1] }
 

@@ -29,8 +29,9 @@ pub type Order =
   | call(ServerId, Round)  // Asks a server that may be given buckets whether it's there.
   | release(ServerId)      // Tells the operator that the server can leave.
 
-// A bucket's route as the balancers have been sent it, and the first table that had it.
-data Entry { route: Route, since: Int }
+// A bucket's route and the version of any revised offer, as the balancers have been sent them, and
+// the first table that had both.
+data Entry { route: Route, revision: Int? = none, since: Int }
 
 pub type Controller {
   pub readonly buckets: List<Bucket>,
@@ -201,12 +202,12 @@ pub fn Controller.tick(edit self, now: Duration) -> List<Order> {
   }
 
   crashed = @give_up_on_crashed()
-  if @has_buckets_to_hand_on() { @hand_on(crashed, now) }
+  if @has_buckets_of(crashed) { @hand_on(crashed, now) }
   @roll_call.note_routes(@buckets)
   waiting = planner.start_moves(edit @buckets, @targets, crashed, @roll_call)
   @held_back = waiting.held_back
   @publish()
-  called = if @has_buckets_to_hand_on() { @in_service() } else { waiting.short }
+  called = if @has_buckets_of(crashed) { @in_service() } else { waiting.short }
   @advance_drains(now) + @updates() + @questions() + @calls(called)
 }
 
@@ -231,7 +232,10 @@ spec fn Controller.has_added_scene(self, before: Controller) -> Bool {
 }
 
 spec fn Controller.is_published(self) -> Bool {
-  every id, bucket in @buckets { @entries[id].route.version == bucket.route.version }
+  every id, bucket in @buckets {
+    @entries[id].route.version == bucket.route.version
+      and @entries[id].revision == bucket.revised_offer()?.version
+  }
 }
 
 // Returns how many buckets each server owns in the published routes.
@@ -306,8 +310,8 @@ fn give_up_on_all(crashed: Set<ServerId>, edit bucket: Bucket) {
   }
 }
 
-fn Controller.has_buckets_to_hand_on(self) -> Bool {
-  @buckets.any(bucket => @servers[bucket.route.owner] is :crashed(_))
+fn Controller.has_buckets_of(self, crashed: Set<ServerId>) -> Bool {
+  not crashed.is_empty() and @buckets.any(bucket => crashed.has(bucket.route.owner))
 }
 
 fn Controller.hand_on(edit self, crashed: Set<ServerId>, now: Duration) {
@@ -326,8 +330,9 @@ fn Controller.publish(edit self) {
 
   next = @version + 1
   for id, bucket in @buckets {
-    if bucket.route.version != @entries[id].route.version {
-      @entries[id] = Entry { route: bucket.route, since: next }
+    revision = bucket.revised_offer()?.version
+    if bucket.route.version != @entries[id].route.version or revision != @entries[id].revision {
+      @entries[id] = Entry { route: bucket.route, revision, since: next }
       @version = next
     }
   }
@@ -401,12 +406,16 @@ fn Controller.updates(self) -> List<Order> {
   var orders = List<Order>()
   for balancer, confirmed in @confirmed {
     if confirmed == @version { continue }
-    var routes = List<(BucketId, Route)>()
+    var update = Update { version: @version, routes: [] }
     for id, entry in @entries {
-      if entry.since > confirmed { routes.push((id, entry.route)) }
+      if entry.since <= confirmed { continue }
+      update.routes.push((id, entry.route))
+      if entry.revision is not none and @buckets[id].offer is some(offer) {
+        update.offers.push((id, offer))
+      }
     }
 
-    orders.push(:update(balancer, Update { version: @version, routes }))
+    orders.push(:update(balancer, update))
   }
 
   orders

@@ -28,6 +28,8 @@ pub data Packet {
   request: Request,
   bucket: BucketId,
   route: Route,  // The newest that any node on its way has known.
+  // A revised offer for the route's owner, on the first hop only. It's rare, so it's kept apart.
+  offer: Frozen<Route>? = none,
   // The earlier owners that are still to be tried, or none until the packet has reached the owner.
   untried: List<ServerId>? = none,
   detours: Int = 0,  // How often a server has passed it on.

@@ -37,6 +37,7 @@ pub fn Server.receive(edit self, packet: Packet, fresh: Token, now: Duration) ->
   }
 
   edit slot = @slots.get_or_insert_by(packet.bucket, () => Slot(@id, packet.route))
+  if packet.offer is some(offer) { slot.revise(packet.route, offer.value) }
   slot.receive(packet, fresh, now)
 }
 

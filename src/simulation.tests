@@ -139,6 +139,12 @@ test "an old owner that's cut stops passing packets on to a new one that has cra
   expect simulation.controller.owned() == [0, 0, 1, 0]
 }
 
+test "news of a crash doesn't take a bucket from an owner that was cut before it heard the offer" {
+  changes = "clients 40 over 5s\nat 6100ms cut c for 50s\nat 7s crash b\nat 7s isolate d for 40s"
+  outcome = run_audited(parser.parse(unconfirmed_move + changes), 1)
+  expect outcome.count(:finished) == 24 and outcome.count(:server_crashed) == 16
+}
+
 // The controller calls d at 6s, and sends c the offer at 6.2s. Each takes 20ms to arrive.
 test "a crash and a cut during a move only strand a download if the cut holds up the news" {
   (crashed, crash_at) = (each("a", "b", "c", "d"), each(6s, 6100ms))
@@ -556,7 +562,7 @@ fn Traffic.news_at(self, simulation: Simulation, id: BucketId, crashed: ServerId
 // From then on, it sends no route that names that server.
 fn Traffic.audit_news(self, simulation: Simulation, event: Event) {
   routes = match event {
-    :update(_, update) => update.routes
+    :update(_, update) => update.routes + update.offers
     :questions(_, asked) => asked
     else => return
   }

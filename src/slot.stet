@@ -64,6 +64,13 @@ pub fn Slot.receive(edit self, packet: Packet, fresh: Token, now: Duration) -> A
   }
 }
 
+// Hears of a revised offer from a balancer that has this route. That only replaces an older form of
+// the offer, and never takes the bucket from a server that has yet to hear of the move.
+pub fn Slot.revise(edit self, route: Route, offer: Route) {
+  @route.learn(route)
+  if not @is_owner() or offer.owner == @server { @route.learn(offer) }
+}
+
 // Replies to the controller, which has sent this route.
 pub fn Slot.answer(edit self, route: Route) -> Answer {
   @route.learn(route)
@@ -104,5 +111,5 @@ fn Slot.consult(self, packet: Packet, token: Token) -> Action {
 }
 
 fn Slot.pass(self, packet: Packet, to: ServerId, take untried: List<ServerId>?) -> Action {
-  :pass(to, Packet { ..packet, route: @route, untried, detours: packet.detours + 1 })
+  :pass(to, Packet { ..packet, route: @route, offer: none, untried, detours: packet.detours + 1 })
 }

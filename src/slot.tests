@@ -33,6 +33,19 @@ test "a packet from a balancer with an old table goes forward to the owner" {
   expect slot.connections.is_empty()
 }
 
+test "a revised offer only replaces one that the owner has heard, and isn't passed on" {
+  route = Route { version: 2, owner: 1 }
+  offer = Route { version: 3, owner: 2, earlier: [1, 0] }
+  revised = Route { version: 4, owner: 2, earlier: [1] }
+  (known, expected) = each((first, route), (moved, route), (offer, revised))
+  var slot = Slot(1, known)
+  slot.revise(route, revised)
+  expect slot.route == expected
+
+  packet = Packet { ..packet_by(route, :open), offer: Frozen.of(revised) }
+  if slot.receive(packet, 41, 0s) is :pass(_, passed) { expect passed.offer is none }
+}
+
 test "a connection that nobody knows is reset" {
   var slot = Slot(0, first)
   expect slot.receive(Packet { ..packet_by(moved, :fetch(40, 0)), untried: some([]) }, 41, 0s)

@@ -86,8 +86,8 @@ token is never reused or guessed.
 - Once no route names a live server, a packet only reaches it from a balancer with an older route,
   and within `max_hops` of that moment or of that balancer, whichever came later.
 
-These hold for the whole controller (src/controller.stet, src/planner.stet, src/roll_call.stet).
-They say what it may do, and not that it ever does it.
+These hold for the whole controller (src/controller.stet, src/planner.stet, src/failover.stet,
+src/roll_call.stet). They say what it may do, and not that it ever does it.
 - It only drops a server from a route or an offer if it was told of that server's crash, or that
   server said it was done with the bucket. After each tick, a server that it knows has crashed is in
   no history and no offer.
@@ -98,6 +98,9 @@ They say what it may do, and not that it ever does it.
   ever since that call went out, and every set of targets since then has called for the move. That
   compares those targets with what the two servers own as the move begins. That they also called for
   it by what the servers owned at the time is only tested.
+- Unless it completes a move that had begun, a crashed server's bucket only goes to a server in
+  service. That server has answered a call sent since the crash was noticed, or else the wait is over
+  and no server in service has.
 
 ## What's only tested or checked
 Tested, on examples and on generated scenarios:
@@ -108,7 +111,7 @@ Tested, on examples and on generated scenarios:
   possible.
 - That the idle limit outlasts a client's patience, so that no waiting client loses its connection.
 - That a crashed owner's buckets are handed on as soon as a short server has answered, and at the
-  latest at the next tick after the wait, and that they're then shared by weight.
+  latest at the next tick after the wait. That they only go beyond a target then, and by weight.
 - That a download only times out if each of its requests was lost, is still on its way, or went to a
   crashed server before the news could have spread.
 - That moves to the servers that answer go ahead, that the buckets end up matching the targets, and

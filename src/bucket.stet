@@ -71,6 +71,16 @@ pub spec fn Bucket.skips(self, servers: Set<ServerId>) -> Bool {
     }
 }
 
+// The bucket has a new owner and a newer route, with all of its other earlier owners and no more.
+pub spec fn Bucket.has_failed_over(self, before: Bucket) -> Bool {
+  before.offer is none
+    and @offer is none
+    and @route.version > before.route.version
+    and every server: ServerId {
+      @route.earlier.has(server) == (before.route.earlier.has(server) and server != @route.owner)
+    }
+}
+
 // Until its route's version rises, all that can happen to a bucket is that it's offered.
 pub spec fn Bucket.comes_after(self, before: Bucket) -> Bool {
   @route.version > before.route.version
@@ -143,7 +153,7 @@ pub fn Bucket.give_up_on(edit self, crashed: ServerId) {
 pub fn Bucket.fail_over(edit self, to: ServerId) {
   require @offer is none
 
-  claim @route.owner == to and @offer is none
+  claim @route.owner == to and @has_failed_over(old self)
   claim every server: ServerId {
     server == old @route.owner or not @has_forgotten(server, old self)
   }

@@ -60,6 +60,7 @@ pub type Controller {
       @roll_call.last_answer(server) == (old @roll_call).last_answer(server)
     }
   }
+  claim every pub method except [tick] { @roll_call.next == old @roll_call.next }
   claim every pub method except [hear_balancer] { @confirmed == old @confirmed }
   // Once a server is unlisted, no route or offer ever names it again.
   claim every server, standing in @servers {
@@ -133,7 +134,10 @@ pub fn Controller.drain(edit self, server: ServerId) {
 pub fn Controller.note_crash(edit self, server: ServerId, now: Duration) {
   require server < @servers.size
 
-  claim @servers[server] is :crashed(_)
+  // Only the calls that have yet to go out count for its buckets.
+  claim @servers[server] is :crashed(wait)
+    and wait.round == old @roll_call.next
+    and wait.until == now + (1s + @max_delay * 2)
   claim @servers == (old @servers).with_item_at(server, @servers[server])
 
   // A move that's called off can leave its old owner with buckets to spare, whatever the targets.
@@ -195,10 +199,21 @@ pub fn Controller.tick(edit self, now: Duration) -> List<Order> {
     }
   }
 
+  // A bucket only gets an owner that wasn't planned if the planned one has crashed, and then one
+  // that has answered since, if any has.
+  claim every id, bucket in @buckets {
+    (was, owner) = ((old @buckets)[id], bucket.route.owner)
+    owner == was.route.owner
+      or owner == was.planned().owner
+      or failover.may_hand_on(was.planned().owner, owner, old @servers, old @roll_call, now)
+  }
+
   // A call's round is that of the scene in which it goes out.
-  claim @has_added_scene(old self)
+  claim @has_added_scene(old self) and @roll_call.next == old @roll_call.next + 1
   claim every order in result {
-    if order is :call(_, round) { @roll_call.scenes.last()?.round == round }
+    if order is :call(_, round) {
+      @roll_call.scenes.last()?.round == round and round == old @roll_call.next
+    }
   }
 
   crashed = @give_up_on_crashed()
@@ -271,6 +286,9 @@ fn Controller.give_up_on_crashed(edit self) -> Set<ServerId> {
   }
 
   claim planner.forgets_only(result, old @buckets, @buckets) and planner.all_skip(result, @buckets)
+  claim every id, bucket in @buckets {
+    bucket.route.owner == owner_after(result, (old @buckets)[id])
+  }
 
   var crashed = Set<ServerId>()
   for server, standing in @servers {
@@ -286,7 +304,13 @@ fn Controller.give_up_on_crashed(edit self) -> Set<ServerId> {
   crashed
 }
 
+// A move from a server that has crashed is completed.
+spec fn owner_after(crashed: Set<ServerId>, bucket: Bucket) -> ServerId {
+  if crashed.has(bucket.route.owner) { bucket.planned().owner } else { bucket.route.owner }
+}
+
 fn give_up_on_all(crashed: Set<ServerId>, edit bucket: Bucket) {
+  claim bucket.route.owner == owner_after(crashed, old bucket)
   claim bucket.comes_after(old bucket) and bucket.skips(crashed)
   claim every server: ServerId {
     crashed.has(server) or not bucket.has_forgotten(server, old bucket)
@@ -315,6 +339,8 @@ fn Controller.has_buckets_of(self, crashed: Set<ServerId>) -> Bool {
 }
 
 fn Controller.hand_on(edit self, crashed: Set<ServerId>, now: Duration) {
+  claim failover.only_hands_on(old @buckets, @buckets, @servers, old @roll_call, now)
+
   failover.fill_targets(edit @buckets, @servers, @targets, crashed, @roll_call, now)
 
   // Going beyond a server's target makes moves possible that nobody has answered for.

@@ -16,6 +16,39 @@ pub data Wait {
 // This leaves a second's worth of calls the time to be answered.
 pub fn longest_wait(max_delay: Duration) -> Duration { 1s + max_delay * 2 }
 
+// The new owner is in service, and has answered since the crash was noticed. Or else the wait is
+// over, and no server in service has.
+pub spec fn may_hand_on(
+  from: ServerId,
+  to: ServerId,
+  servers: [Standing],
+  roll_call: RollCall,
+  now: Duration,
+) -> Bool {
+  some(:crashed(wait)) = servers.get(from) else return false
+  is_nobody_there = every server, standing in servers {
+    standing is not :serving(_) or roll_call.last_answer(server) < wait.round
+  }
+
+  servers.get(to) is some(:serving(_))
+    and (roll_call.last_answer(to) >= wait.round or (now > wait.until and is_nobody_there))
+}
+
+// Each bucket is either as it was, or has been handed on by that rule with its history.
+pub spec fn only_hands_on(
+  before: [Bucket],
+  after: [Bucket],
+  servers: [Standing],
+  roll_call: RollCall,
+  now: Duration,
+) -> Bool {
+  before.size == after.size and every id, bucket in after {
+    bucket == before[id]
+      or (bucket.has_failed_over(before[id])
+        and may_hand_on(before[id].route.owner, bucket.route.owner, servers, roll_call, now))
+  }
+}
+
 // Gives crashed servers' buckets to those that are short of their targets, as far as they may go.
 pub fn fill_targets(
   edit buckets: [Bucket],
@@ -25,6 +58,8 @@ pub fn fill_targets(
   roll_call: RollCall,
   now: Duration,
 ) {
+  claim only_hands_on(old buckets, buckets, servers, roll_call, now)
+
   plan = planner.plan(buckets, surplus_of(buckets, targets), crashed)
   hand_on(plan, edit buckets, servers, roll_call, now)
 
@@ -46,6 +81,8 @@ pub fn share_overdue(
   roll_call: RollCall,
   now: Duration,
 ) -> Bool {
+  claim only_hands_on(old buckets, buckets, servers, roll_call, now)
+
   // How many each server has. Crashes that wait for the same call are shared out together.
   var overdue = Map<Round, List<Int>>()
   for bucket in buckets {
@@ -56,6 +93,8 @@ pub fn share_overdue(
   }
 
   for round, left in overdue {
+    invariant only_hands_on(old buckets, buckets, servers, roll_call, now)
+
     weights: List<Weight> = List.filled_by(servers.size, server => {
       if roll_call.last_answer(server) >= round { servers[server].weight() } else { 0 }
     })
@@ -78,9 +117,14 @@ fn hand_on(
   roll_call: RollCall,
   now: Duration,
 ) {
+  claim only_hands_on(old buckets, buckets, servers, roll_call, now)
+
   newest = newest_answer(servers, roll_call)
   for move in moves {
-    :crashed(wait) = servers[move.from] else continue
+    invariant only_hands_on(old buckets, buckets, servers, roll_call, now)
+
+    :crashed(wait) = servers[buckets[move.bucket].route.owner] else continue
+    if servers[move.to] is not :serving(_) { panic("only a server in service is chosen") }
     if roll_call.last_answer(move.to) >= wait.round or (now > wait.until and newest < wait.round) {
       buckets[move.bucket].fail_over(move.to)
     }
@@ -89,6 +133,10 @@ fn hand_on(
 
 // Returns the latest round that a server in service has answered.
 fn newest_answer(servers: [Standing], roll_call: RollCall) -> Round {
+  claim every server, standing in servers {
+    standing is not :serving(_) or roll_call.last_answer(server) <= result
+  }
+
   var newest = 0
   for server, standing in servers {
     if standing is :serving(_) { newest = max(newest, roll_call.last_answer(server)) }

@@ -5,6 +5,7 @@ import cli
 import io
 import system
 import ./bucket { Bucket }
+import ./failover
 import ./parser
 import ./planner
 import ./report
@@ -22,6 +23,9 @@ Options is cli.Cli { file as "FILE" }
 
 // Every planned move begins where it's proved to have waited for its new owner's answer.
 claim never uses Bucket.start_move except [planner.start_planned]
+
+// So does every handover of a crashed server's bucket.
+claim never uses Bucket.fail_over except [failover.hand_on]
 
 fn read_text(file: cli.File?) -> Text {
   var reader = io.reader_or_stdin(file?.path())

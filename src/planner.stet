@@ -25,7 +25,7 @@ pub fn start_moves(
   proved require roll_call.recalls_routes(buckets) and roll_call.recalls_targets(targets)
   proved require every server in crashed { target_of(targets, server) == 0 }
 
-  claim forgets_only(crashed, old buckets, buckets)
+  claim forgets_only(crashed, old buckets, buckets) and keeps_routes(old buckets, buckets)
   claim names_only_wanted(targets, old buckets, buckets)
   claim roll_call.recalls_routes(buckets)
   claim if all_skip(crashed, old buckets) { all_skip(crashed, buckets) }
@@ -57,6 +57,10 @@ pub spec fn forgets_only(crashed: Set<ServerId>, before: [Bucket], after: [Bucke
       crashed.has(server) or not bucket.has_forgotten(server, before[id])
     }
   }
+}
+
+pub spec fn keeps_routes(before: [Bucket], after: [Bucket]) -> Bool {
+  before.size == after.size and every id, bucket in after { bucket.route == before[id].route }
 }
 
 pub spec fn all_skip(crashed: Set<ServerId>, buckets: [Bucket]) -> Bool {
@@ -107,7 +111,7 @@ fn start_ready(
 
   claim is_surplus(surplus, buckets, targets) and roll_call.recalls_routes(buckets)
   claim if all_skip(crashed, old buckets) { all_skip(crashed, buckets) }
-  claim forgets_only(crashed, old buckets, buckets)
+  claim forgets_only(crashed, old buckets, buckets) and keeps_routes(old buckets, buckets)
   claim names_only_wanted(targets, old buckets, buckets)
 
   for at, move in moves {
@@ -118,7 +122,7 @@ fn start_ready(
     invariant is_surplus(surplus, buckets, targets)
     invariant roll_call.recalls_routes(buckets)
     invariant if all_skip(crashed, old buckets) { all_skip(crashed, buckets) }
-    invariant forgets_only(crashed, old buckets, buckets)
+    invariant forgets_only(crashed, old buckets, buckets) and keeps_routes(old buckets, buckets)
     invariant names_only_wanted(targets, old buckets, buckets)
 
     if crashed.has(move.from) or not is_answered(move, buckets, targets, surplus, roll_call) {

@@ -621,9 +621,8 @@ fn Handovers.audit(edit self, simulation: Simulation, event: Event, before: [Buc
       @ticks += 1
       for id, bucket in before {
         // A move that had begun is either completed or called off, unless both of its servers died.
-        from = bucket.planned().owner
-        if @noticed_after.has(bucket.route.owner) and @noticed_after.has(from) {
-          @audit_bucket(simulation, id, from)
+        if @noticed_after.has(bucket.route.owner) and @noticed_after.has(bucket.planned().owner) {
+          @audit_bucket(simulation, before, id)
         }
       }
     }
@@ -633,16 +632,15 @@ fn Handovers.audit(edit self, simulation: Simulation, event: Event, before: [Buc
 
 // A crashed server's bucket goes to a server that has answered if there's one, and waits for that
 // no longer than it has to.
-fn Handovers.audit_bucket(self, simulation: Simulation, id: BucketId, from: ServerId) {
+fn Handovers.audit_bucket(self, simulation: Simulation, before: [Bucket], id: BucketId) {
   controller = simulation.controller
+  (from, to) = (before[id].planned().owner, controller.buckets[id].route.owner)
   answered = List.filled_by(controller.servers.size, server => ServerId(server)).filter(server => {
     controller.servers[server] is :serving(_)
       and (@answered.get(server) else 0) > (@noticed_after.get(from) else panic("it crashed"))
   })
 
-  wait = 1s + simulation.scenario.faults.max_delay * 2
-  is_overdue = simulation.agenda.now > simulation.noticed_at(from) + wait
-  to = controller.buckets[id].route.owner
+  is_overdue = simulation.is_overdue(from)
   if to == from {
     expect not is_overdue
     expect answered.all(server => simulation.view().owned_by(server) >= controller.targets[server])
@@ -651,6 +649,20 @@ fn Handovers.audit_bucket(self, simulation: Simulation, id: BucketId, from: Serv
 
   expect answered.has(to) or (answered.is_empty() and is_overdue)
   expect controller.servers[to] is :serving(_)
+  if is_overdue { return }
+
+  // An earlier crash's buckets may be shared out at the same tick, and only those go beyond a
+  // target.
+  owned = List.filled_by(before.size, other => other).count(other => {
+    controller.buckets[other].planned().owner == to
+      and not simulation.is_overdue(before[other].planned().owner)
+  })
+
+  expect owned <= controller.targets[to]
+}
+
+fn Simulation.is_overdue(self, server: ServerId) -> Bool {
+  @has_crashed(server) and @agenda.now > @noticed_at(server) + 1s + @scenario.faults.max_delay * 2
 }
 
 // What the controller had from this time on.

@@ -81,8 +81,11 @@ token is never reused or guessed.
   connection, only a server that holds that answers. No packet has more detours than twice its
   bucket's route version.
 - So while the bucket stays as it is, a packet that the network doesn't lose gets its answer from
-  the live server that holds its connection, unless it's sent to a crashed one. That can't happen if
-  it sets out with the route in force, and everyone on that is alive.
+  the live server that holds its connection, unless it's sent to a crashed one.
+- Again while the bucket stays as it is, a packet from a balancer that has the controller's latest
+  table never goes to a crashed server that the controller has dropped from the bucket. That holds at
+  any stage of a move, even if no server hears from the controller again. Packets that are on their
+  way while the bucket changes are only tested.
 - Once no route names a live server, a packet only reaches it from a balancer with an older route,
   and within `max_hops` of that moment or of that balancer, whichever came later.
 
@@ -90,7 +93,7 @@ These hold for the whole controller (src/controller.stet, src/planner.stet, src/
 src/roll_call.stet). They say what it may do, and not that it ever does it.
 - It only drops a server from a route or an offer if it was told of that server's crash, or that
   server said it was done with the bucket. After each tick, a server that it knows has crashed is in
-  no history and no offer.
+  no history and no offer, and the table has every route and every offer that a crash has changed.
 - It only says that a server can leave after three steps: no route or offer names it, every balancer
   has confirmed that table, and there has been time for `max_hops` of the longest delay. No route
   names that server again.
@@ -105,15 +108,16 @@ src/roll_call.stet). They say what it may do, and not that it ever does it.
 ## What's only tested or checked
 Tested, on examples and on generated scenarios:
 - The balancers, the simulation, the parser and the report, and that they join the proved parts as
-  the proofs assume: only a real crash is reported, only a server that got a call answers it, and a
-  balancer that confirms a table has its routes. Those tests are what carry the proofs over to whole
-  runs, where no planned move goes to a server that has been out of reach ever since it became
-  possible.
+  the proofs assume: only a real crash is reported, only a server that got a call answers it, a
+  balancer that confirms a table has its routes and offers, and a server hears a packet's offer
+  before it handles the packet. Those tests are what carry the proofs over to whole runs, where no
+  planned move goes to a server that has been out of reach ever since it became possible.
 - That the idle limit outlasts a client's patience, so that no waiting client loses its connection.
 - That a crashed owner's buckets are handed on as soon as a short server has answered, and at the
   latest at the next tick after the wait. That they only go beyond a target then, and by weight.
 - That a download only times out if each of its requests was lost, is still on its way, or went to a
-  crashed server before the news could have spread.
+  crashed server before its bucket was handed on and the balancers could have heard, whichever
+  servers are cut.
 - That moves to the servers that answer go ahead, that the buckets end up matching the targets, and
   that every drained server gets to leave.
 - That the leftover buckets go to the largest remainders, and ties to the first server.

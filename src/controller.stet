@@ -208,6 +208,9 @@ pub fn Controller.tick(edit self, now: Duration) -> List<Order> {
       or failover.may_hand_on(was.planned().owner, owner, old @servers, old @roll_call, now)
   }
 
+  // The table has every bucket's route and revised offer.
+  claim @is_published()
+
   // A call's round is that of the scene in which it goes out.
   claim @has_added_scene(old self) and @roll_call.next == old @roll_call.next + 1
   claim every order in result {

@@ -302,6 +302,17 @@ pub fn Protocol.deliver_question(edit self, index: Size) {
   @answers.push(SentAnswer { from: sent.to, answer })
 }
 
+// A packet brings its first server an offer, just before it's delivered. That may be anything that
+// the server was ever asked about, from a balancer with any route that it owns.
+pub fn Protocol.deliver_offer(edit self, route_index: Size, question_index: Size) {
+  route = @published.get(route_index) else return
+  sent = @questions.get(question_index) else return
+  if sent.to != route.owner or not @nodes.is_live(sent.to) { return }
+
+  @nodes.slots[sent.to].revise(route, sent.route)
+  @nodes.current.learn(@nodes.slots[sent.to].route)
+}
+
 pub fn Protocol.deliver_answer(edit self, index: Size) {
   sent = @answers.get(index) else return
   @nodes.bucket.hear(sent.from, sent.answer)

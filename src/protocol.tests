@@ -73,6 +73,25 @@ test "an owner that has heard of a move takes the bucket back when it's called o
   expect protocol.follow_latest() == :answered(Reply { token: tokens[0], kind: :chunk(0) })
 }
 
+test "a balancer's packet takes a revised offer to an owner that the controller can't reach" {
+  var (protocol, tokens) = moved_twice()
+  protocol.add_server()
+  protocol.expire(1, 1s)
+  protocol.ask(1)
+  protocol.deliver_question(protocol.questions.size - 1)
+  protocol.deliver_answer(protocol.answers.size - 1)
+  expect protocol.start_move(3)
+  protocol.ask(2)
+  protocol.deliver_question(protocol.questions.size - 1)
+  protocol.crash(3)
+  request = Request.fetch(tokens[0], 0)
+  expect protocol.follow_latest_table(0, request, 1s) == :lost_at(3)
+
+  protocol.give_up_on(3)
+  expect protocol.follow_latest_table(0, request, 1s)
+    == :answered(Reply { token: tokens[0], kind: :chunk(0) })
+}
+
 test "a packet can need every one of its hops to reach an unlisted server" {
   var protocol = Protocol(1, 0, 1)
   protocol.add_server()

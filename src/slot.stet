@@ -49,6 +49,9 @@ pub fn Slot.receive(edit self, packet: Packet, fresh: Token, now: Duration) -> A
     client == packet.client or @connections.get(client) == (old @connections).get(client)
   }
 
+  // Only the server that a balancer chose hears of an offer.
+  claim if result is :pass(_, passed) { passed.offer is none }
+
   @route.learn(packet.route)
   match packet.request {
     :open => @open(packet, fresh, now)

@@ -46,6 +46,15 @@ expect_line '^  finished +20,000$'
 } | timeout 20 "$PROGRAM" > out
 [ "$(grep -c 's  s[0-9]* can leave$' out)" = 300 ]
 
+# The only server that's short is silent, so 300 servers' buckets are shared among all the others.
+{
+  printf 'buckets 75000\nclients 0 over 0s\n'
+  seq -f 'server s%.0f 1' 50000
+  printf 'at 0s add dark 1000000\nat 0s isolate dark for 10s\n'
+  seq -f 'at 1s crash s%.0f' 300
+} | timeout 30 "$PROGRAM" > out
+expect_line '^ +1[01]\.[0-9]s  every server owns its target$'
+
 code=0
 "$PROGRAM" missing 2> out || code=$?
 [ $code = 2 ]

@@ -1,23 +1,12 @@
 # Notes
 
 ## Open questions
-- **Is it a planned move's doing if a detour's own delay or loss times a download out?** That needs
-  no new fault, so rule 1 doesn't excuse it. With `loss 45%`, two moves cost 2 of 200 downloads, and
-  with `patience 260ms` and hops of 20ms, one move costs them all. No detour is free, so today it's
-  "a long silence" and the exit code is 0. The report could count these on a line of their own.
-- **Should a move be called off sooner, or for more reasons?** Today it's only for a crash, and only
-  through the old owner. So if that owner heard the offer and was then cut off, it passes packets to
-  the crashed server until it's back. If it was cut off first, the move goes ahead when it's back,
-  even if the new owner has been isolated since answering. Rule 1 blames the fault for both. The
-  balancers could carry the news in the first case, and the second could need a new answer.
-- **Should a drained server wait for another server's move?** While a move waits for its old owner,
-  that bucket's earlier owners aren't asked if they're done. So a cut can keep an idle server from
-  leaving for as long as it lasts. That's safe, and asking them would need a new proof.
+None.
 
 ## Rules that must always hold
 1. A planned move never breaks my download while my server and I are both alive, however late the
    balancers hear of it. A timeout from a fault that starts after the new owner has answered is the
-   fault's doing.
+   fault's doing. One from a detour's own delay or loss is "a long silence", with exit code 0.
 2. Each server's target is within one bucket of its weight's share, and the targets add up to all
    the buckets.
 3. A bucket doesn't move again if that would forget an earlier owner that still has connections.

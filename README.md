@@ -126,20 +126,26 @@ Tested, on examples and on generated scenarios:
 Every run checks that a server has no connections when it leaves, and that no packet reaches it
 afterward. It panics if either fails.
 
-## A moved download can still time out
-A moved download's packets go through its bucket's new owner, and through any owners in between. An
-answer only shows that the new owner could be reached when it gave it. If a fault starts after that,
-even before the old owner has confirmed the move, and blocks those packets for longer than the
-client's patience, the download times out though its own server is healthy. The report counts that
-as "broken by a long silence", and not as broken by a planned move.
+## Limits
+**A moved download can still time out.** Its packets go through its bucket's new owner, and through
+any owners in between. An answer only shows that the new owner could be reached when it gave it. If
+a fault starts after that, and blocks those packets for longer than the client's patience, the
+download times out though its own server is healthy. The report counts that as "broken by a long
+silence", and not as broken by a planned move.
 
-A crashed server also swallows the packets of healthy downloads behind it, until the news has
-spread. That takes longer than `detection` if the controller or a balancer is cut off, or while its
-buckets wait for an answer.
+**A move that has begun needs no second answer,** however long it waits for its old owner. So it
+goes ahead even if its new owner has been isolated meanwhile.
 
-If no server in service has answered when the wait ends, a crashed server's buckets go to those that
-are short of their targets anyway. One that's out of reach then strands the downloads behind it.
-
-Each detour is also one more hop that can delay or lose a packet. So on a network that's already
+**Each detour is one more hop that can delay or lose a packet.** So on a network that's already
 close to a client's patience, a move can time a download out with no new fault. That too is counted
-as a long silence.
+as a long silence, and the exit code is 0.
+
+**A crashed server swallows the packets of healthy downloads behind it,** until the news has spread.
+That takes `detection`, and for its own buckets the wait for an answer too. A controller or a
+balancer that's cut off holds it up for longer, but a server that's cut doesn't.
+
+**If no server in service has answered when that wait ends,** the buckets go to the servers that are
+short of their targets anyway. One that's out of reach then strands the downloads behind it.
+
+**An idle drained server may have to wait for another server's move.** While a cut holds up a move
+of its old bucket, it isn't asked whether it's done, so it can't leave until the cut ends.

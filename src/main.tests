@@ -112,6 +112,64 @@ test "no message is sent while nothing has to move" with scenarios {
   with_tool(() => expect run_command("", input: input) == CommandResult { stdout: expected })
 }
 
+test "with no crash, a move that a cut holds up sends the balancers nothing extra" with scenarios {
+  input = """
+    buckets 1
+    server a 1
+    clients 10 over 1s
+    download 5s to 5s
+    at 2s add b 1
+    at 2s drain a
+    at 3s cut b for 60s
+    at 4s add c 2
+    """
+
+  expected = """
+    Timeline
+       2.0s  b is added with weight 1
+       2.0s  a starts to drain
+       2.4s  every server owns its target
+       3.0s  b loses its control link for 60s
+       4.0s  c is added with weight 2
+      63.2s  every server owns its target
+      63.4s  a has no buckets or connections left
+      64.0s  a can leave
+
+    Connections
+      finished                        10
+      abandoned by the client          0
+      never connected                  0
+      broken by their server's crash   0
+      broken by a long silence         0
+      broken by a planned move         0
+
+    Detours
+      packets served directly         88
+      packets served after 1 detour  139
+      connections with a detour       10
+
+    Servers
+      name  weight  target  buckets  served  passed on  can leave
+      a          0       0        0     227          0  at 64.0s, after draining for 62.0s
+      b          1       0        0       0        142  no, in service
+      c          2       1        1       0          0  no, in service
+
+    Balancers
+      name  packets  to an old owner  longest lag
+      lb1        80                2         0.1s
+      lb2        77                5         0.1s
+      lb3        71                2         0.1s
+
+    Network
+      messages sent  1,163
+      lost             300
+      duplicated        10
+
+    """
+
+  with_tool(() => expect run_command("", input: input) == CommandResult { stdout: expected })
+}
+
 test "the same seed gives the same report, and another seed another" with scenarios {
   with_tool(() => {
     first = run_command("in --seed 7")

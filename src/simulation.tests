@@ -356,7 +356,12 @@ test "if nobody answers, a crashed server's buckets are handed on when the wait 
   expect 23100ms <= balanced_at(outcome) <= 23600ms
 }
 
-// These two show cases from NOTES.md's open questions. Change them when those are answered.
+// These three show limits that README.md gives.
+
+test "a move that has begun goes ahead though its new owner has been isolated since it answered" {
+  changes = "clients 40 over 4s\nat 6100ms cut c for 50s\nat 7s isolate d for 200s"
+  expect run_audited(parser.parse(unconfirmed_move + changes), 1).count(:timed_out) == 40
+}
 
 test "a detour's own delay can outlast a client's patience" {
   text = """

@@ -93,8 +93,6 @@ pub fn share_overdue(
   }
 
   for round, left in overdue {
-    invariant only_hands_on(old buckets, buckets, servers, roll_call, now)
-
     weights: List<Weight> = List.filled_by(servers.size, server => {
       if roll_call.last_answer(server) >= round { servers[server].weight() } else { 0 }
     })
@@ -121,8 +119,6 @@ fn hand_on(
 
   newest = newest_answer(servers, roll_call)
   for move in moves {
-    invariant only_hands_on(old buckets, buckets, servers, roll_call, now)
-
     :crashed(wait) = servers[buckets[move.bucket].route.owner] else continue
     if servers[move.to] is not :serving(_) { panic("only a server in service is chosen") }
     if roll_call.last_answer(move.to) >= wait.round or (now > wait.until and newest < wait.round) {

@@ -83,9 +83,9 @@ token is never reused or guessed.
 - So while the bucket stays as it is, a packet that the network doesn't lose gets its answer from
   the live server that holds its connection, unless it's sent to a crashed one.
 - Again while the bucket stays as it is, a packet from a balancer that has the controller's latest
-  table never goes to a crashed server that the controller has dropped from the bucket. That holds at
-  any stage of a move, even if no server hears from the controller again. Packets that are on their
-  way while the bucket changes are only tested.
+  table never goes to a crashed server that the controller has dropped from the bucket. That holds
+  at any stage of a move, even if no server hears from the controller again. Packets that are on
+  their way while the bucket changes are only tested.
 - Once no route names a live server, a packet only reaches it from a balancer with an older route,
   and within `max_hops` of that moment or of that balancer, whichever came later.
 
@@ -102,8 +102,8 @@ src/roll_call.stet). They say what it may do, and not that it ever does it.
   compares those targets with what the two servers own as the move begins. That they also called for
   it by what the servers owned at the time is only tested.
 - Unless it completes a move that had begun, a crashed server's bucket only goes to a server in
-  service. That server has answered a call sent since the crash was noticed, or else the wait is over
-  and no server in service has.
+  service. That server has answered a call sent since the crash was noticed, or else the wait is
+  over and no server in service has.
 
 ## What's only tested or checked
 Tested, on examples and on generated scenarios:
@@ -142,7 +142,7 @@ as a long silence, and the exit code is 0.
 
 **A crashed server swallows the packets of healthy downloads behind it,** until the news has spread.
 That takes `detection`, and for its own buckets the wait for an answer too. A controller or a
-balancer that's cut off holds it up for longer, but a server that's cut doesn't.
+balancer that's cut off holds it up for longer. A server that's cut can at most use up that wait.
 
 **If no server in service has answered when that wait ends,** the buckets go to the servers that are
 short of their targets anyway. One that's out of reach then strands the downloads behind it.

@@ -20,11 +20,18 @@ None.
    noticed, if one in service has. A move that had already begun is the only exception.
 9. Once a crashed server's buckets are handed on and the balancers have heard, no packet that sets
    out afterward goes to it, whichever servers are cut.
+10. No more than `pace` replacements are ever under way, and none starts before one that's ahead of
+    it has started or been skipped.
+11. A replacement never drains my server until its new one has answered, and never leaves it
+    draining after failing.
+12. Every replacement ends as done, failed or skipped, and all the rules above hold throughout.
 
 ## Other rules
-- When servers tie for a leftover bucket, the one that was added first gets it.
+- When servers tie for a leftover bucket, the one that was added first gets it. A replacement's new
+  server counts as added at its line's time, whenever it really is.
 - A scenario is refused if it would leave no server in service, or would weigh or drain a server
-  that's already drained or crashed. A server's name is never used again.
+  that's already drained or crashed, or replace one. A server's name is never used again. The two
+  servers of a replacement count as one in service, until a line crashes either of them.
 - Changes at the same time happen in the order of their lines. A crash of a server that has already
   left does nothing.
 - A server that can't reach the controller keeps its buckets until it can, and no new planned move
@@ -45,6 +52,17 @@ None.
 - Crashes that are noticed between the same two ticks, and whose waits end so too, have their
   buckets shared out as one lot. After any sharing out, every planned move that has yet to begin
   needs a new answer.
+- At a tick, the replacements that are under way fail or swap first, then buckets move and servers
+  leave, and then the waiting ones start or are skipped. So the next starts at the very tick that
+  one is done, unless another fails at that tick. An old server that would have left at the tick
+  of its replacement's failure goes back into service.
+- If a new server's crash is noticed while its replacement waits, that still takes its turn. It
+  starts and fails at one tick, and those behind it are skipped even if `pace` has room for them.
+- A replacement goes by what the controller knows. An old server whose crash has yet to be noticed
+  can start to drain, go back into service, or count as able to leave. It's reported as crashed.
+- The answer that lets a new server be added starts no planned move. It does count for a crashed
+  server's buckets, if its call went out after that crash was noticed.
+- A `replace` line shows nothing in the timeline until its replacement starts or is skipped.
 - The timeline says that a full history holds back a move only if it would even with every answer.
 - Each packet goes through a balancer chosen at random, and replies go straight to the client.
 - A client sends a request every 250ms and fetches one chunk at a time, so losses and slow round

@@ -10,6 +10,7 @@ import ./route { BucketId, Route, ServerId }
 import ./shares { Count, Weight, are_fair }
 
 pub type Standing =
+  | standby  // It's a replacement's new server, and hasn't been added.
   | serving(Weight)
   | draining             // Some route still names it.
   | unlisted(Int)        // None does from this version of the table, which a balancer may lack.
@@ -20,6 +21,8 @@ pub type Standing =
 pub fn Standing.weight(self) -> Weight {
   if self is :serving(weight) { weight } else { 0 }
 }
+
+pub fn Standing.is_draining(self) -> Bool { self is :draining | :unlisted(_) | :lingering(_) }
 
 spec fn Standing.is_unlisted(self) -> Bool { self is :unlisted(_) | :lingering(_) | :released }
 

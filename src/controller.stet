@@ -6,6 +6,7 @@ import ./failover { Wait }
 import ./packet { max_hops }
 import ./planner
 import ./roll_call { RollCall, Round, Scene }
+import ./rollout { News, Policy, Replacement, Rollout }
 import ./route { BucketId, Route, ServerId }
 import ./shares { Count, Weight, are_fair }
 
@@ -31,6 +32,7 @@ pub type Order =
   | ask(ServerId, List<(BucketId, Route)>)
   | call(ServerId, Round)  // Asks a server that may be given buckets whether it's there.
   | release(ServerId)      // Tells the operator that the server can leave.
+  | tell(News)             // Tells the operator of a step in a replacement.
 
 // A bucket's route and the version of any revised offer, as the balancers have been sent them, and
 // the first table that had both.
@@ -42,6 +44,7 @@ pub type Controller {
   pub readonly targets: List<Int>,
   pub readonly held_back: Int = 0,  // Moves that a full history held back at the last tick.
   pub readonly version: Int = 0,
+  pub readonly rollout: Rollout,
   entries: List<Entry>,
   roll_call: RollCall,
   confirmed: List<Int>,  // The newest version that each balancer is known to have.
@@ -98,6 +101,7 @@ pub fn Controller.new(
   history: Count,
   balancers: Count,
   max_delay: Duration,
+  policy: Policy = Policy {},
 ) -> Controller {
   require max_delay >= 0s
 
@@ -115,6 +119,7 @@ pub fn Controller.new(
     buckets,
     servers: weights.map(weight => Standing.serving(weight)),
     targets,
+    rollout: Rollout(policy),
     confirmed: List.filled(balancers, 0),
     max_delay,
   }
@@ -132,6 +137,16 @@ pub fn Controller.drain(edit self, server: ServerId) {
   require @servers[server] is :serving(_)
 
   @set_standing(server, :draining)
+}
+
+// Queues a replacement, whose new server is the next server. That changes no target.
+pub fn Controller.replace(edit self, replacement: Replacement) {
+  require @servers[replacement.outgoing] is :serving(_) and replacement.incoming == @servers.size
+
+  @rollout.add(replacement)
+  @servers.push(:standby)
+  @targets.push(0)
+  @roll_call.note_scene(@buckets, @targets)
 }
 
 pub fn Controller.note_crash(edit self, server: ServerId, now: Duration) {
@@ -222,14 +237,18 @@ pub fn Controller.tick(edit self, now: Duration) -> List<Order> {
     }
   }
 
+  reviewed = @review_replacements(now)
   crashed = @give_up_on_crashed()
   if @has_buckets_of(crashed) { @hand_on(crashed, now) }
   @roll_call.note_routes(@buckets)
   waiting = planner.start_moves(edit @buckets, @targets, crashed, @roll_call)
   @held_back = waiting.held_back
   @publish()
+  releases = @advance_drains(now)
+  later = @rollout.proceed(@servers, reviewed.any(news => news.is_failure()), now)
   called = if @has_buckets_of(crashed) { @in_service() } else { waiting.short }
-  @advance_drains(now) + @updates() + @questions() + @calls(called)
+  notices = told(reviewed) + releases + told(later)
+  notices + @updates() + @questions() + @calls(called + @rollout.starting())
 }
 
 // A drained server waits for every balancer to have the table that first left it out, and then for
@@ -272,18 +291,40 @@ pub fn Controller.is_settled(self) -> Bool {
     and @buckets.all(bucket => bucket.offer is none and bucket.route.earlier.is_empty())
     and (every id, entry in @entries { entry.route == @buckets[id].route })
     and @confirmed.all(version => version == @version)
-    and @servers.all(standing => standing is :serving(_) | :released | :crashed(_))
+    and @servers.all(standing => standing is :standby | :serving(_) | :released | :crashed(_))
+    and @rollout.has_ended()
 }
 
 fn Controller.set_standing(edit self, server: ServerId, standing: Standing) {
   proved require not standing.is_unlisted()
 
   if server == @servers.size { @servers.push(standing) } else { @servers[server] = standing }
-  targets = shares.targets(@servers.map(other => other.weight()), Count(@buckets.size))
-  @roll_call.note_targets(@targets, targets)
-  @targets = targets
-  @roll_call.note_scene(@buckets, @targets)
+  retarget(edit @targets, @servers, @buckets, edit @roll_call)
 }
+
+// The tick's swaps and failures all change the targets together.
+fn Controller.review_replacements(edit self, now: Duration) -> List<News> {
+  reviewed = @rollout.review(edit @servers, @roll_call, now)
+  if reviewed.any(news => news.changes_weights()) {
+    retarget(edit @targets, @servers, @buckets, edit @roll_call)
+  }
+
+  reviewed
+}
+
+fn retarget(
+  edit targets: List<Int>,
+  servers: [Standing],
+  buckets: [Bucket],
+  edit roll_call: RollCall,
+) {
+  next = shares.targets(servers.map(standing => standing.weight()), Count(buckets.size))
+  roll_call.note_targets(targets, next)
+  targets = next
+  roll_call.note_scene(buckets, targets)
+}
+
+fn told(all_news: [News]) -> List<Order> { all_news.map(news => Order.tell(news)) }
 
 // Returns the servers that are known to have crashed.
 fn Controller.give_up_on_crashed(edit self) -> Set<ServerId> {

@@ -1,3 +1,5 @@
+import ./rollout { Progress }
+
 // Two servers with two buckets each, and two balancers.
 fn small_controller() -> Controller { Controller([1, 1], 4, 1, 2, 100ms) }
 
@@ -232,4 +234,64 @@ test "an old answer doesn't start a move that going beyond a target has made pos
   controller.note_crash(1, 100ms)
   for second in 1..4 { controller.tick_and_hear(1s * second, [0]) }
   expect controller.owned() == [2, 0, 0] and controller.offers() == 0
+}
+
+const replacement = Replacement { outgoing: 0, incoming: 2, weight: 1 }
+
+fn telling(progress: Progress) -> Order { :tell(News { replacement, progress }) }
+
+// Server 2 was called at 0s, and has answered.
+fn before_swap() -> Controller {
+  var controller = small_controller()
+  controller.replace(replacement)
+  expect not controller.is_settled()
+  expect controller.tick_and_answer(0s, false) == [telling(:started), :call(2, 1)]
+  expect controller.targets == [2, 2, 0]
+  controller
+}
+
+test "the answer that swaps two servers starts no move" {
+  var controller = before_swap()
+  expect controller.tick(200ms) == [telling(:added), telling(:drained), :call(2, 2)]
+  expect controller.targets == [0, 2, 2]
+  controller.hear_present(2, 1)
+  expect controller.tick_and_answer(400ms, false) == [:call(2, 3)]
+  _ = controller.tick(600ms)
+  expect controller.offers() == 2
+}
+
+test "a new server that's starting up gets none of a crashed server's buckets" {
+  var controller = small_controller()
+  controller.replace(replacement)
+  controller.note_crash(0, 0s)
+  for second in 0..3 { controller.tick_and_hear(1s * second, []) }
+  expect controller.owned() == [0, 4, 0]
+}
+
+test "a new server's first answer counts for a crash that was noticed before its call" {
+  var controller = small_controller()
+  controller.replace(replacement)
+  controller.note_crash(0, 0s)
+  for second in 0..2 { controller.tick_and_hear(1s * second, [2]) }
+  expect controller.owned() == [0, 2, 2] and controller.rollout.has_ended()
+}
+
+test "a new server's crash outranks the release of the old one at the same tick" {
+  var controller = before_swap(), now = 0s
+  while controller.servers[0] is not :lingering(_) {
+    now += 200ms
+    _ = controller.tick_and_answer(now, true)
+    for balancer in 0..2 { controller.hear_balancer(balancer, controller.version) }
+  }
+
+  if each(true, false) {
+    expect controller.tick(1m) == [:release(0), telling(:ended(:done))] and controller.is_settled()
+    return
+  }
+
+  controller.note_crash(2, 1m)
+  expect controller.tick_and_answer(1m, true)[..2]
+    == [telling(:ended(:crashed)), telling(:restored)]
+  _ = controller.tick(61s)
+  expect controller.servers[0] == :serving(1) and controller.owned() == [2, 2, 0]
 }

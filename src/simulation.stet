@@ -190,6 +190,7 @@ fn Simulation.tick_controller(edit self) {
       :ask(to, routes) => @send(:controller, :server(to), :questions(to, routes))
       :call(to, round) => @send(:controller, :server(to), :call(to, round))
       :release(server) => @switch_off(server)
+      :tell(_) => panic("no scenario has a replacement yet")
     }
   }
 

@@ -202,6 +202,12 @@ test "a scenario that can't be used is refused" with scenarios {
     expect run_command("", input: "") == refusal("there is no server line")
     expect run_command("", input: "server a 1\nat 1s drain a")
       == refusal("line 2: that would leave no server to take the buckets")
+    expect run_command("", input: "server a 1\nat 1s replace a with a2 1\nat 500s crash a2\n")
+      == refusal("line 3: that would leave no server to take the buckets")
+
+    reweighed = "server a 1\nserver b 1\nat 1s replace a with a2 1\nat 500s weigh a2 3\n"
+    expect run_command("", input: reweighed)
+      == refusal("line 4: a2 is already part of a replacement")
 
     scenarios.write_file("binary", [0xff])
     expect run_command("binary") == refusal("the scenario isn't UTF-8")

@@ -1,6 +1,7 @@
 // What a simulation saw. No node reads any of it.
 import ./client { Ending }
 import ./packet { ClientId }
+import ./rollout { News }
 import ./route { ServerId }
 import ./scenario { Change }
 
@@ -31,6 +32,7 @@ pub data Download {
 
 pub type Fate =
   | stays
+  | never_added
   | draining(since: Duration)
   | left(drained: Duration, at: Duration)
   | crashed(at: Duration)
@@ -50,6 +52,7 @@ pub type Milestone =
   | balanced
   | unlisted(ServerId)
   | can_leave(ServerId)
+  | replacing(News)
 
 pub data Outcome {
   timeline: List<(Duration, Milestone)> = [],

@@ -1,6 +1,7 @@
 // Reads a scenario's text. README.md describes each kind of line.
 import time
 import ./network { Node, Outage }
+import ./rollout { Replacement }
 import ./route { ServerId }
 import ./scenario { Change, Scenario, Step }
 import ./shares { Count, max_number }
@@ -14,7 +15,8 @@ data Problem { message: Text }
 // servers that there are by then.
 data TimedLine { number: Int, time: Duration, words: List<Text> }
 
-type Status = serving | draining | crashed
+// The two servers of a replacement stay paired, since how it ends depends on the seed.
+type Status = serving | draining | crashed | paired(partner: ServerId)
 
 type Parser {
   scenario: Scenario = Scenario {},
@@ -75,6 +77,8 @@ fn Parser.read_setting(edit self, words: [Str]) {
     ["vanish", chance] => @scenario.vanish = read_chance(chance, 100)
     ["patience", length] => @scenario.patience = read_time(length)
     ["detection", length] => @scenario.detection = read_time(length)
+    ["pace", count] => @scenario.policy.pace = read_count(count)
+    ["startup", length] => @scenario.policy.startup = read_time(length)
     // If every message were lost, no move could finish and the run would never end.
     ["loss", chance] => @scenario.faults.loss = read_chance(chance, 99)
     ["duplicates", chance] => @scenario.faults.duplicates = read_chance(chance, 100)
@@ -92,6 +96,12 @@ fn Parser.read_change(edit self, words: [Str]) -> Change {
     ["add", name, weight] => :add(@add_server(name), read_count(weight))
     ["weigh", name, weight] => :weigh(@change_status(name, :serving), read_count(weight))
     ["drain", name] => :drain(@change_status(name, :draining))
+    ["replace", name, "with", new_name, weight] => {
+      outgoing = @change_status(name, :serving)
+      incoming = @add_server(new_name)
+      (@statuses[outgoing], @statuses[incoming]) = (:paired(incoming), :paired(outgoing))
+      :replace(Replacement { outgoing, incoming, weight: read_count(weight) })
+    }
     ["crash", name] => :crash(@change_status(name, :crashed))
     ["cut", name, "for", length] => :outage(@find_node(name), :cut, read_time(length))
     ["isolate", name, "for", length] => :outage(@find_node(name), :isolate, read_time(length))
@@ -124,9 +134,25 @@ fn Parser.change_status(edit self, name: Str, status: Status) -> ServerId {
     refuse("{name} is already drained")
   }
 
+  if @statuses[server] is :paired(_) and status is not :crashed {
+    refuse("{name} is already part of a replacement")
+  }
+
   @statuses[server] = status
-  if not @statuses.has(:serving) { refuse("that would leave no server to take the buckets") }
+  if not @statuses.any(other => @is_in_service(other)) {
+    refuse("that would leave no server to take the buckets")
+  }
+
   server
+}
+
+// One of a pair is always in service, unless either has crashed.
+fn Parser.is_in_service(self, status: Status) -> Bool {
+  match status {
+    :serving => true
+    :paired(partner) => @statuses[partner] is not :crashed
+    :draining | :crashed => false
+  }
 }
 
 fn Parser.find_node(self, name: Str) -> Node {
@@ -171,12 +197,13 @@ fn read_chance(word: Str, max_percent: Int) -> F64 {
 fn expected_form(keyword: Str) -> Text {
   form = match keyword {
     "server" => "NAME WEIGHT"
-    "buckets" | "balancers" | "history" => "COUNT"
+    "buckets" | "balancers" | "history" | "pace" => "COUNT"
     "clients" => "COUNT over TIME"
     "download" | "delay" => "TIME to TIME"
     "vanish" | "loss" | "duplicates" => "N%"
-    "patience" | "detection" => "TIME"
-    "at" => "TIME, and then add|weigh NAME WEIGHT, drain|crash NAME or cut|isolate NAME for TIME"
+    "patience" | "detection" | "startup" => "TIME"
+    "at" => "TIME, and then add|weigh NAME WEIGHT, drain|crash NAME, "
+      + "replace OLD with NEW WEIGHT or cut|isolate NAME for TIME"
     else => return "there is no setting called {keyword}"
   }
 

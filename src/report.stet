@@ -1,6 +1,7 @@
 // Writes the report of a finished simulation.
 import unicode { Align }
 import ./outcome { Fate, Milestone, Outcome, Verdict }
+import ./rollout { News, Replacement }
 import ./scenario { Change, Scenario }
 import ./simulation { Simulation }
 
@@ -38,6 +39,22 @@ fn describe(scenario: Scenario, milestone: Milestone) -> Text {
     :balanced => "every server owns its target"
     :unlisted(server) => "{names[server]} has no buckets or connections left"
     :can_leave(server) => "{names[server]} can leave"
+    :replacing(news) => describe_news(scenario, news)
+  }
+}
+
+fn describe_news(scenario: Scenario, news: News) -> Text {
+  Replacement { outgoing, incoming, weight } = news.replacement
+  (old_name, new_name) = (scenario.names[outgoing], scenario.names[incoming])
+  match news.progress {
+    :started => "{new_name} starts up to replace {old_name}"
+    :added => describe_change(scenario, :add(incoming, weight))
+    :drained => describe_change(scenario, :drain(outgoing))
+    :restored => "{old_name} is back in service"
+    :ended(:done) => "{new_name} has replaced {old_name}"
+    :ended(:no_answer) => "{new_name} fails to replace {old_name}: no answer"
+    :ended(:crashed) => "{new_name} fails to replace {old_name}: crashed"
+    :ended(:skipped) => "replacing {old_name} with {new_name} is skipped"
   }
 }
 
@@ -47,6 +64,7 @@ fn describe_change(scenario: Scenario, change: Change) -> Text {
     :add(server, weight) => "{names[server]} is added with weight {weight}"
     :weigh(server, weight) => "{names[server]} is given weight {weight}"
     :drain(server) => "{names[server]} starts to drain"
+    :replace(_) => panic("the timeline has a replacement's steps in place of its line")
     :crash(server) => "{names[server]} crashes"
     :outage(node, :cut, length) => "{scenario.name_of(node)} loses its control link for {length}"
     :outage(node, :isolate, length) => "{scenario.name_of(node)} is isolated for {length}"
@@ -94,6 +112,7 @@ fn servers(simulation: Simulation) -> Text {
 fn leaving(fate: Fate) -> Text {
   match fate {
     :stays => "no, in service"
+    :never_added => "never in service"
     :draining(_) => panic("a run goes on until every drain has ended")
     :left(drained, at) => "at {seconds(at)}, after draining for {seconds(at - drained)}"
     :crashed(at) => "crashed at {seconds(at)}"

@@ -1,5 +1,6 @@
 // What to simulate: the cluster, its traffic, its network and what is done to it.
 import ./network { Faults, Node, Outage }
+import ./rollout { Policy, Replacement }
 import ./route { ServerId }
 import ./shares { Count, Weight }
 
@@ -7,6 +8,7 @@ pub type Change =
   | add(ServerId, Weight)
   | weigh(ServerId, Weight)
   | drain(ServerId)
+  | replace(Replacement)
   | crash(ServerId)
   | outage(Node, Outage, length: Duration)
 
@@ -26,6 +28,7 @@ pub data Scenario {
   patience: Duration = 30s,
   detection: Duration = 2s,  // How long the controller takes to notice a crash.
   faults: Faults = Faults {},
+  policy: Policy = Policy {},
   steps: List<Step> = [],  // In order of time.
   is_naive: Bool = false,  // For comparison, servers reset any connection that they don't hold.
 }

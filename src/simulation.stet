@@ -5,11 +5,12 @@ import ./agenda { Agenda }
 import ./balancer { Balancer, BalancerId, Update }
 import ./bucket { Answer }
 import ./client { Client, tick_interval }
-import ./controller { Controller }
+import ./controller { Controller, Order }
 import ./network { Network, Node }
-import ./outcome { BalancerRecord, Download, Milestone, Outcome, ServerRecord, judge }
+import ./outcome { BalancerRecord, Download, Fate, Milestone, Outcome, ServerRecord, judge }
 import ./packet { ClientId, Packet, Reply, Request, Token }
 import ./roll_call { Round }
+import ./rollout { News }
 import ./route { BucketId, Route, ServerId }
 import ./scenario { Change, Scenario }
 import ./server { Server }
@@ -58,8 +59,10 @@ pub simd fn run(scenario: Scenario, seed: Int) -> Simulation {
 
 fn Simulation.new(scenario: Scenario, seed: Int) -> Simulation {
   max_delay = scenario.faults.max_delay
-  controller =
-    Controller(scenario.weights, scenario.buckets, scenario.history, scenario.balancers, max_delay)
+  controller = Controller(
+    scenario.weights, scenario.buckets, scenario.history, scenario.balancers, max_delay,
+    scenario.policy,
+  )
 
   // A client may hear a server's last reply one delay after it was sent, and has to give up first.
   idle_limit = scenario.patience + max_delay
@@ -144,7 +147,7 @@ fn Simulation.make_change(edit self, change: Change) {
   // A server that has left is no longer there to crash.
   if change is :crash(server) and @has_left(server) { return }
 
-  @note(:changed(change))
+  if change is not :replace(_) { @note(:changed(change)) }
   match change {
     :add(server, weight) | :weigh(server, weight) => {
       @controller.weigh(server, weight)
@@ -154,6 +157,11 @@ fn Simulation.make_change(edit self, change: Change) {
       @outcome.servers[server].fate = :draining(@agenda.now)
       @controller.drain(server)
       @wake_controller()
+    }
+    :replace(replacement) => {
+      @outcome.servers[replacement.incoming].fate = :never_added
+      @controller.replace(replacement)
+      @start_ticking()
     }
     :crash(server) => {
       @outcome.servers[server].fate = :crashed(@agenda.now)
@@ -166,6 +174,10 @@ fn Simulation.make_change(edit self, change: Change) {
 // Call this when the controller has new targets.
 fn Simulation.wake_controller(edit self) {
   @is_balanced = false
+  @start_ticking()
+}
+
+fn Simulation.start_ticking(edit self) {
   if not @is_ticking { @agenda.add(0s, :tick_controller) }
   @is_ticking = true
 }
@@ -173,29 +185,54 @@ fn Simulation.wake_controller(edit self) {
 fn Simulation.tick_controller(edit self) {
   was_held_back = @controller.held_back > 0
   standings = copy @controller.servers
-  orders = @controller.tick(@agenda.now)
+  var orders = @controller.tick(@agenda.now)
   @published_at.grow_to(@controller.version + 1, @agenda.now)
+
+  // The news that opens a tick may have changed the targets, so the timeline has it first.
+  rest = orders.split_off(orders.find_where(order => order is not :tell(_)) else orders.size)
+  @carry_out(orders)
 
   if @controller.held_back > 0 and not was_held_back { @note(:held_back(@controller.held_back)) }
   is_balanced = @controller.owned() == @controller.targets
   if is_balanced and not @is_balanced { @note(:balanced) }
   @is_balanced = is_balanced
   for server, was in standings {
-    if was is :draining and @controller.servers[server] is :unlisted(_) { @note(:unlisted(server)) }
+    if was is not :unlisted(_) and @controller.servers[server] is :unlisted(_) {
+      @note(:unlisted(server))
+    }
   }
 
+  @carry_out(rest)
+  @is_ticking = not @controller.is_settled()
+  if @is_ticking { @agenda.add(controller_interval, :tick_controller) }
+}
+
+fn Simulation.carry_out(edit self, take orders: List<Order>) {
   for order in take orders {
     match order {
       :update(to, update) => @send(:controller, :balancer(to), :update(to, update))
       :ask(to, routes) => @send(:controller, :server(to), :questions(to, routes))
       :call(to, round) => @send(:controller, :server(to), :call(to, round))
       :release(server) => @switch_off(server)
-      :tell(_) => panic("no scenario has a replacement yet")
+      :tell(news) => @note_news(news)
     }
   }
+}
 
-  @is_ticking = not @controller.is_settled()
-  if @is_ticking { @agenda.add(controller_interval, :tick_controller) }
+fn Simulation.note_news(edit self, news: News) {
+  @note(:replacing(news))
+  if news.changes_weights() { @is_balanced = false }
+  match news.progress {
+    :added => @set_fate(news.replacement.incoming, :stays)
+    :drained => @set_fate(news.replacement.outgoing, :draining(@agenda.now))
+    :restored => @set_fate(news.replacement.outgoing, :stays)
+    :started | :ended(_) => {}
+  }
+}
+
+// The server may have crashed, though the controller has yet to notice.
+fn Simulation.set_fate(edit self, server: ServerId, fate: Fate) {
+  if not @has_crashed(server) { @outcome.servers[server].fate = fate }
 }
 
 // The operator takes a server away as soon as the controller says that it can leave.

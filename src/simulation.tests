@@ -1,5 +1,6 @@
 import ./bucket { Bucket }
 import ./parser
+import ./rollout { Replacement, Result }
 
 fn run_text(text: Str, seed: Int) -> Simulation { run(parser.parse(text), seed) }
 
@@ -354,6 +355,34 @@ test "if nobody answers, a crashed server's buckets are handed on when the wait 
   outcome = run_text(long_downloads + changes, 1).outcome
   expect outcome.count(:finished) == 200
   expect 23100ms <= balanced_at(outcome) <= 23600ms
+}
+
+test "the only server is replaced with no download broken" {
+  text = "buckets 8\nclients 40 over 10s\nserver a 1\nat 5s replace a with b 1"
+  outcome = run_audited(parser.parse(text), 1)
+  expect outcome.count(:finished) == 40
+  expect outcome.servers[0].fate is :left(drained, _) and drained == 5200ms
+}
+
+test "an old server that's back in service has kept its connections" {
+  text = long_downloads + "at 10s replace a with c 1\nat 20s crash c"
+  outcome = run_audited(parser.parse(text), 1)
+  expect outcome.count(:finished) == 200 and outcome.servers[0].fate == :stays
+}
+
+test "a replacement's steps don't revive a server whose crash has yet to be noticed" {
+  (crashes, ending) = each(
+    ("at 1s crash a", Result.done),
+    ("at 1150ms crash c", :crashed),
+    ("at 2s crash c\nat 3s crash a", :crashed),
+  )
+
+  text = "{cluster}loss 0%\nat 1s replace a with c 1\n{crashes}"
+  _ = run_audited(parser.parse(text), 1)
+  simulation = run_text(text, 1)
+  expect simulation.result_of(Replacement { outgoing: 0, incoming: 2, weight: 1 }) == ending
+  expect simulation.has_crashed(0) == crashes.contains("crash a")
+  expect simulation.has_crashed(2) == crashes.contains("crash c")
 }
 
 // These three show limits that README.md gives.
@@ -737,7 +766,14 @@ fn out_of_reach_since(scenario: Scenario, server: ServerId, now: Duration) -> Du
   since
 }
 
-// Works out the final weights from the scenario alone, and checks every balancer's table by them.
+fn Simulation.result_of(self, replacement: Replacement) -> Result {
+  turn = @controller.rollout.queue.first_where(turn => turn.replacement == replacement)
+  some(:ended(_, ending)) = turn?.stage else panic("every replacement ends")
+  ending
+}
+
+// Works out the final weights from the scenario and its replacements' results alone, and checks
+// every balancer's table by them.
 fn expect_settled(simulation: Simulation) {
   scenario = simulation.scenario
   var weights = List.filled_by(scenario.names.size, id => Int(scenario.weights.get(id) else 0))
@@ -745,6 +781,10 @@ fn expect_settled(simulation: Simulation) {
     match step.change {
       :add(server, weight) | :weigh(server, weight) => weights[server] = weight
       :drain(server) | :crash(server) => weights[server] = 0
+      // No later line changes either weight, but for a crash.
+      :replace(replacement) => if simulation.result_of(replacement) == :done {
+        (weights[replacement.outgoing], weights[replacement.incoming]) = (0, replacement.weight)
+      }
       :outage(_, _, _) => {}
     }
   }
@@ -757,7 +797,19 @@ fn expect_settled(simulation: Simulation) {
     }
 
     fate = simulation.outcome.servers[id].fate
-    expect if weight == 0 { fate is :left(_, _) | :crashed(_) } else { fate is :stays }
+    is_spare = scenario.steps.any(step => {
+      step.change is :replace(replacement)
+        and replacement.incoming == id
+        and simulation.result_of(replacement) != :done
+    })
+
+    expect if weight > 0 {
+      fate is :stays
+    } else if is_spare {
+      fate is :never_added | :crashed(_)
+    } else {
+      fate is :left(_, _) | :crashed(_)
+    }
   }
 
   expect simulation.outcome.downloads.all(download => download.verdict is not none)

@@ -1,4 +1,5 @@
 // These tests run the real main on a simulated machine.
+import time
 import server/scenarios { CommandResult, run_command, start_command }
 
 const drain =
@@ -190,6 +191,175 @@ test "without detours the same drain breaks connections, and the exit code says 
 fn moves_broke(run: CommandResult) -> Int {
   rest = run.stdout.cut_text("broken by a planned move").1 else panic("the report has that line")
   rest.words().first()?.to_int() else panic("a number follows")
+}
+
+const fleet = """
+  server a 1
+  server b 1
+  server c 2
+  clients 300 over 100s
+  download 10s to 10s
+  loss 0%
+  delay 50ms to 50ms
+  at 10s replace a with a2 1
+  at 10s replace b with b2 1
+
+  """
+
+const replace_c = "at 10s replace c with c2 2\n"
+
+data Report { text: Text }
+
+// Runs the fleet with these further lines.
+fn replace_fleet(lines: Str) -> Report {
+  run = run_command("", input: fleet + lines)
+  report = Report { text: run.stdout }
+  expect run.exit_code == 0 and moves_broke(run) == 0
+  expect report.row("Connections", "broken by a long silence") == "0"
+  report
+}
+
+// Returns a section's lines, with one space between their words.
+fn Report.rows(self, title: Str) -> List<Text> {
+  rest = @text.cut_text("{title}\n").1 else panic("the report has that section")
+  rest.cut_text("\n\n").0.lines().map(line => line.words().list().join(" "))
+}
+
+// Returns the rest of the row that starts with these words.
+fn Report.row(self, title: Str, start: Str) -> Text {
+  row = @rows(title).first_where(row => row.starts_with("{start} ")) else panic("it has that row")
+  row[start.size + 1..]
+}
+
+// Returns the time of the timeline's first line with these words.
+fn Report.when(self, words: Str) -> Duration? {
+  row = try @rows("Timeline").first_where(row => row.ends_with("s {words}"))
+  time.parse_duration(row.cut(' ').0)
+}
+
+fn Report.at(self, words: Str) -> Duration { @when(words) else panic("the timeline has that line") }
+
+fn Report.buckets(self, names: [Str]) -> List<Int?> {
+  names.map(name => @row("Servers", name).words().get(2)?.to_int())
+}
+
+fn Report.starts_soon_after(self, name: Str, moment: Duration) -> Bool {
+  moment <= @at("{name}2 starts up to replace {name}") <= moment + 200ms
+}
+
+fn Report.has_replaced_all(self) -> Bool {
+  ["a", "b", "c"].all(name => @row("Replacements", name).ends_with(" done"))
+    and @buckets(["a2", "b2", "c2"]) == [16, 16, 32]
+}
+
+test "servers are replaced one at a time" with scenarios {
+  with_tool(() => {
+    report = replace_fleet(replace_c)
+    expect report.rows("Timeline")[..3] == [
+      "10.0s a2 starts up to replace a",
+      "10.2s a2 is added with weight 1",
+      "10.2s a starts to drain",
+    ]
+    expect 19s <= report.at("a can leave") <= 24s
+    expect report.at("a2 has replaced a") == report.at("a can leave")
+    expect report.starts_soon_after("b", report.at("a can leave"))
+    expect report.starts_soon_after("c", report.at("b can leave"))
+    expect report.has_replaced_all() and report.row("Connections", "finished") == "300"
+  })
+}
+
+test "with a pace of 2, the third replacement waits for either of the others" with scenarios {
+  with_tool(() => {
+    report = replace_fleet(replace_c + "pace 2")
+    expect report.at("a2 starts up to replace a") == 10s
+    expect report.at("b2 starts up to replace b") == 10s
+    first_done = min(report.at("a2 has replaced a"), report.at("b2 has replaced b"))
+    expect report.starts_soon_after("c", first_done)
+    expect report.has_replaced_all() and report.row("Connections", "finished") == "300"
+  })
+}
+
+test "a new server that doesn't answer stops the replacements behind it" with scenarios {
+  expected = """
+    never in service
+
+    Replacements
+      old  new  started  ended  result
+      a    a2     10.0s  21.4s  done
+      b    b2     21.4s  31.6s  failed: no answer
+      c    c2         -  31.6s  skipped
+
+    Balancers
+    """
+
+  with_tool(() => {
+    report = replace_fleet(replace_c + "at 10s isolate b2 for 100s")
+    expect report.text.contains(expected)
+    expect report.at("b2 fails to replace b: no answer") == 31600ms
+    expect report.at("replacing c with c2 is skipped") == 31600ms
+    for name in ["b", "c"] {
+      expect report.when("{name} starts to drain") is none
+      expect report.row("Servers", "{name}2") == "0 0 0 0 0 never in service"
+    }
+
+    expect report.row("Connections", "finished") == "300"
+    expect report.buckets(["b", "c", "a2"]) == [16, 32, 16]
+  })
+}
+
+test "a new server's crash brings the old one back, and a later replacement runs" with scenarios {
+  with_tool(() => {
+    report = replace_fleet("at 60s replace c with c2 2\nat 14s crash a2")
+    failed = report.at("a2 fails to replace a: crashed")
+    expect failed == 16s or failed == 16200ms
+    expect report.at("a is back in service") == failed
+    expect report.at("replacing b with b2 is skipped") == failed
+    expect report.row("Replacements", "a").ends_with(" failed: crashed")
+    expect report.at("c2 starts up to replace c") == 60s
+    expect report.row("Replacements", "c").ends_with(" done")
+    expect report.buckets(["a", "b", "c2"]) == [16, 16, 32]
+    expect report.row("Servers", "a").ends_with(" no, in service")
+  })
+}
+
+test "a server that crashes while it waits is replaced in its turn, with no drain" with scenarios {
+  with_tool(() => {
+    report = replace_fleet(replace_c + "at 12s crash b")
+    expect report.starts_soon_after("b", report.at("a can leave"))
+    expect report.at("b2 has replaced b") == report.at("b2 starts up to replace b") + 200ms
+    expect report.at("b2 has replaced b") == report.at("b2 is added with weight 1")
+    expect report.when("b starts to drain") is none and report.has_replaced_all()
+  })
+}
+
+test "a balancer that's cut holds up the next replacement" with scenarios {
+  with_tool(() => {
+    report = replace_fleet(replace_c + "at 5s cut lb1 for 60s")
+    expect 65s <= report.at("a can leave") <= 67s
+    expect report.starts_soon_after("b", report.at("a can leave"))
+    expect report.has_replaced_all() and report.row("Connections", "finished") == "300"
+  })
+}
+
+// The one bucket is a's. The tie between c and d goes to c's line, though d is in service first.
+test "an idle server is replaced, and its new one is listed by its line" with scenarios {
+  input = """
+    buckets 1
+    server a 2
+    server b 1
+    clients 0 over 0s
+    loss 0%
+    at 1s replace b with c 3
+    at 1s add d 3
+    at 1s cut d for 1s
+    """
+
+  with_tool(() => {
+    report = Report { text: run_command("", input: input).stdout }
+    expect report.at("b has no buckets or connections left") == report.at("b starts to drain")
+    expect report.rows("Servers")[1..].map(row => copy row.cut(' ').0) == ["a", "b", "c", "d"]
+    expect report.buckets(["c", "d"]) == [1, 0]
+  })
 }
 
 fn refusal(message: Str) -> CommandResult {

@@ -1,22 +1,23 @@
 // Writes the report of a finished simulation.
 import unicode { Align }
 import ./outcome { Fate, Milestone, Outcome, Verdict }
-import ./rollout { News, Replacement }
+import ./rollout { News, Replacement, Result, Turn }
 import ./scenario { Change, Scenario }
 import ./simulation { Simulation }
 
 type Row = List<Text>
 
 pub fn write(simulation: Simulation) -> Text {
-  sections = [
+  var sections: List<Text> = [
     timeline(simulation.scenario, simulation.outcome),
     connections(simulation.outcome),
     detours(simulation.outcome),
     servers(simulation),
-    balancers(simulation),
-    network(simulation),
   ]
 
+  queue = simulation.controller.rollout.queue
+  if not queue.is_empty() { sections.push(replacements(simulation.scenario, queue)) }
+  sections += [balancers(simulation), network(simulation)]
   sections.join("\n")
 }
 
@@ -117,6 +118,29 @@ fn leaving(fate: Fate) -> Text {
     :left(drained, at) => "at {seconds(at)}, after draining for {seconds(at - drained)}"
     :crashed(at) => "crashed at {seconds(at)}"
   }
+}
+
+fn replacements(scenario: Scenario, queue: [Turn]) -> Text {
+  var rows: List<Row> = [["old", "new", "started", "ended", "result"]]
+  for turn in queue {
+    :ended(at, ending) = turn.stage else panic("a run goes on until every replacement has ended")
+    rows.push([
+      scenario.names[turn.replacement.outgoing],
+      scenario.names[turn.replacement.incoming],
+      turn.started.map(time => seconds(time)) else "-",
+      seconds(at),
+      describe_result(ending),
+    ])
+  }
+
+  section("Replacements", rows, [:left, :left, :right, :right])
+}
+
+table describe_result(ending: Result) -> Str {
+  :done      => "done"
+  :no_answer => "failed: no answer"
+  :crashed   => "failed: crashed"
+  :skipped   => "skipped"
 }
 
 fn balancers(simulation: Simulation) -> Text {

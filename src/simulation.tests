@@ -1,6 +1,6 @@
 import ./bucket { Bucket }
 import ./parser
-import ./rollout { Replacement, Result }
+import ./rollout { Progress, Replacement, Result }
 
 fn run_text(text: Str, seed: Int) -> Simulation { run(parser.parse(text), seed) }
 
@@ -452,6 +452,11 @@ type Move =
   | cut(Pick, Few)
   | crash(Pick)
   | isolate(Pick, Few)
+  | replace(Pick, Few)
+
+fn Move.has_no_outage(self) -> Bool {
+  self is :add(_) | :weigh(_, _) | :drain(_) | :crash(_) | :replace(_, _)
+}
 
 type Script = List<(Pick, Move)> where it.size <= 12
 
@@ -475,12 +480,13 @@ fn scenario_for(settings: Str, script: [(Pick, Move)]) -> Scenario {
       :crash(server) => "crash s{server % servers}"
       :cut(node, length) => "cut {nodes[node]} for {4s * length}"
       :isolate(node, length) => "isolate {nodes[node]} for {2s * length}"
+      :replace(server, weight) => "replace s{server % servers} with s{servers} {weight}"
     }
 
     longer = "{text}at {time} {change}\n"
     _ = parser.parse(longer) catch _ { continue }
     text = longer
-    if change.starts_with("add") { servers += 1 }
+    if change.starts_with("add") or move is :replace(_, _) { servers += 1 }
   }
 
   parser.parse(text)
@@ -491,10 +497,11 @@ fn run_audited(scenario: Scenario, seed: Int) -> Outcome {
   var simulation = Simulation(scenario, seed), next_audit = 0s
   var views: List<View> = [simulation.view()]
   var traffic = Traffic { clients: List.filled(scenario.clients, Unanswered {}) }
-  var handovers = Handovers {}
+  var handovers = Handovers {}, model = ModelQueue {}
   while simulation.agenda.next() is some(event) {
     traffic.audit(edit simulation, event)
     handovers.audit(simulation, event, views[views.size - 1].buckets)
+    model.audit(simulation, event)
     audit_moves(simulation, edit views)
     if simulation.agenda.now < next_audit { continue }
     next_audit = simulation.agenda.now + 50ms
@@ -699,6 +706,107 @@ fn Simulation.is_overdue(self, server: ServerId) -> Bool {
   @has_crashed(server) and @agenda.now > @noticed_at(server) + 1s + @scenario.faults.max_delay * 2
 }
 
+// A plain model of the replacements, with its own record of what has reached the controller.
+data ModelQueue {
+  waiting: List<ModelTurn> = [],
+  under_way: List<ModelTurn> = [],
+  answered: Set<ServerId> = Set(),
+  crashed: Set<ServerId> = Set(),
+  weights: Map<ServerId, Int> = Map(),  // Of every server that a replacement has named.
+  expected: List<News> = [],            // At this tick.
+  lines_read: Int = 0,                  // Of the timeline.
+}
+
+data ModelTurn {
+  replacement: Replacement,
+  former: Int,
+  start: Duration = 0s,
+  is_added: Bool = false,
+}
+
+// Call this after the event. The timeline has to have just the steps that the model takes.
+fn ModelQueue.audit(edit self, simulation: Simulation, event: Event) {
+  controller = simulation.controller
+  match event {
+    :change(:replace(replacement)) => {
+      former = controller.servers[replacement.outgoing].weight()
+      @waiting.push(ModelTurn { replacement, former })
+      @weights[replacement.outgoing] = former
+      @weights[replacement.incoming] = 0
+    }
+    :present(server, _) => _ = @answered.add(server)
+    :notice_crash(server) => _ = @crashed.add(server)
+    :tick_controller => @tick(simulation)
+    else => return
+  }
+
+  told = simulation.outcome.timeline[@lines_read..].filter_map(((_, milestone)) => {
+    if milestone is :replacing(news) { news } else { none }
+  })
+
+  expect told.sorted_by(news => news.replacement.incoming)
+    == @expected.sorted_by(news => news.replacement.incoming)
+  (@expected, @lines_read) = ([], simulation.outcome.timeline.size)
+
+  for server, weight in @weights {
+    expect controller.servers[server].weight() == if @crashed.has(server) { 0 } else { weight }
+    if controller.servers[server] is :standby {
+      expect not controller.buckets.any(bucket => bucket.planned().names(server))
+    }
+  }
+
+  // The controller doesn't rest until they've all ended.
+  expect simulation.is_ticking or (@waiting.is_empty() and @under_way.is_empty())
+}
+
+fn ModelQueue.tick(edit self, simulation: Simulation) {
+  for turn in replace(edit @under_way, []) { @step(turn, simulation) }
+  while not @waiting.is_empty() {
+    if @expected.any(news => news.progress is :ended(:no_answer | :crashed)) {
+      @tell(@waiting.remove(0), :ended(:skipped))
+    } else if @under_way.size < simulation.scenario.policy.pace {
+      turn = ModelTurn { ..@waiting.remove(0), start: simulation.agenda.now }
+      @tell(turn, :started)
+      @step(turn, simulation)
+    } else {
+      break
+    }
+  }
+}
+
+// Puts the replacement back among those under way, unless it ends.
+fn ModelQueue.step(edit self, take turn: ModelTurn, simulation: Simulation) {
+  Replacement { outgoing, incoming, weight } = copy turn.replacement
+  if @crashed.has(incoming) {
+    @tell(turn, :ended(:crashed))
+    if turn.is_added and not @crashed.has(outgoing) { @tell(turn, :restored) }
+    @weights[outgoing] = turn.former
+    return
+  }
+
+  if not turn.is_added and @answered.has(incoming) {
+    turn.is_added = true
+    @tell(turn, :added)
+    if not @crashed.has(outgoing) { @tell(turn, :drained) }
+    @weights[outgoing] = 0
+    @weights[incoming] = weight
+  }
+
+  is_gone = @crashed.has(outgoing) or simulation.controller.servers[outgoing] is :released
+  is_late = simulation.agenda.now - turn.start > simulation.scenario.policy.startup
+  if turn.is_added and is_gone {
+    @tell(turn, :ended(:done))
+  } else if not turn.is_added and is_late {
+    @tell(turn, :ended(:no_answer))
+  } else {
+    @under_way.push(turn)
+  }
+}
+
+fn ModelQueue.tell(edit self, turn: ModelTurn, progress: Progress) {
+  @expected.push(News { replacement: turn.replacement, progress })
+}
+
 // What the controller had from this time on.
 data View { time: Duration, buckets: List<Bucket>, targets: List<Int> }
 
@@ -833,7 +941,7 @@ test "with no outages, a crash breaks only the crashed server's own downloads" (
   history: Few,
   seed: u32,
 ) {
-  reachable = script.filter(((_, move)) => move is :add(_) | :weigh(_, _) | :drain(_) | :crash(_))
+  reachable = script.filter(((_, move)) => move.has_no_outage())
   settings =
     "buckets 5\nhistory {history}\nloss 0%\ndownload 10s to 15s\n" + "detection 300ms\npatience 6s"
   for download in run_audited(scenario_for(settings, reachable), seed).downloads {
@@ -848,7 +956,7 @@ test "while one server in service answers, a crash strands nothing behind one th
   weight: Few,
   seed: u32,
 ) {
-  reachable = script.filter(((_, move)) => move is :add(_) | :weigh(_, _) | :drain(_) | :crash(_))
+  reachable = script.filter(((_, move)) => move.has_no_outage())
   settings = "buckets 5\nhistory {history}\nloss 0%\ndownload 10s to 15s\npatience 25s\n"
     + "server steady 1\nat 0s add dark {3 * weight}\nat 0s isolate dark for 50s"
   for download in run_audited(scenario_for(settings, reachable), seed).downloads {
@@ -919,5 +1027,55 @@ test "on a bad network with crashes, no move breaks a connection and the cluster
 ) {
   settings = "buckets 5\nhistory {history}\nloss 15%\nduplicates 20%\ndelay 0s to 700ms\n"
     + "download 1s to 3s\nvanish 10%\npatience {3s * patience}"
+  expect run_audited(scenario_for(settings, script), seed).count(:broken_by_move) == 0
+}
+
+// What goes wrong for one replacement.
+type Mishap = nothing | new_is_cut | new_is_isolated | new_crashes | old_crashes | both_crash
+
+// Each has the pause before its line, and then the pause before its mishap.
+type Replacements = List<(Pick, Mishap, Stage)> where it.size <= 5
+
+fn replacing(replacements: [(Pick, Mishap, Stage)]) -> Text {
+  var text = "", time = 1s
+  for id, (pause, mishap, later) in replacements {
+    time += 300ms * pause
+    at = "at {time + 100ms * later * later}"
+    text.add("server old{id} {id + 1}\nat {time} replace old{id} with new{id} 2\n")
+    text.add(match mishap {
+      :nothing => ""
+      :new_is_cut => "{at} cut new{id} for 3s\n"
+      :new_is_isolated => "{at} isolate new{id} for 3s\n"
+      :new_crashes => "{at} crash new{id}\n"
+      :old_crashes => "{at} crash old{id}\n"
+      :both_crash => "{at} crash new{id}\n{at} crash old{id}\n"
+    })
+  }
+
+  text
+}
+
+test "with nothing lost, replacements break only the downloads of servers that crash" (
+  replacements: Replacements,
+  pace: Few,
+  startup: Pick,
+  seed: u32,
+) {
+  settings = "buckets 7\nloss 0%\ndownload 1s to 4s\ndetection 300ms\n"
+    + "pace {pace}\nstartup {200ms * startup}\n{replacing(replacements)}"
+  for download in run_audited(scenario_for(settings, []), seed).downloads {
+    expect download.verdict is some(:finished | :server_crashed)
+  }
+}
+
+test "on a bad network with other changes, every replacement takes its steps and ends" (
+  replacements: Replacements,
+  script: Script,
+  pace: Few,
+  history: Few,
+  seed: u32,
+) {
+  settings = "buckets 5\nhistory {history}\nloss 15%\nduplicates 20%\ndelay 0s to 300ms\n"
+    + "download 1s to 3s\npatience 3s\npace {pace}\nstartup 1s\n{replacing(replacements)}"
   expect run_audited(scenario_for(settings, script), seed).count(:broken_by_move) == 0
 }

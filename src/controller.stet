@@ -56,9 +56,10 @@ pub type Controller {
   claim are_fair(@targets, @servers.map(standing => standing.weight()), @buckets.size)
   claim @roll_call.recalls_routes(@buckets)
   claim @roll_call.recalls_targets(@targets)
+  claim @rollout.fits(@servers, @roll_call)
   // The roll call's scenes leave out no change of targets, and none is ever dropped.
   claim every pub method {
-    @has_added_scene(old self)
+    @has_added_scenes(old self)
       or (@targets == old @targets and @roll_call.scenes == old @roll_call.scenes)
   }
   claim every pub method except [hear_present] {
@@ -68,7 +69,7 @@ pub type Controller {
   }
   claim every pub method except [tick] { @roll_call.next == old @roll_call.next }
   claim every pub method except [hear_balancer] { @confirmed == old @confirmed }
-  // Once a server is unlisted, no route or offer ever names it again.
+  // No route or offer names a server that's unlisted.
   claim every server, standing in @servers {
     if standing.is_unlisted() {
       every bucket in @buckets { not bucket.planned().names(server) }
@@ -134,7 +135,7 @@ pub fn Controller.weigh(edit self, server: ServerId, weight: Weight) {
 
 // Some other server has to be left serving, here and in `note_crash`.
 pub fn Controller.drain(edit self, server: ServerId) {
-  require @servers[server] is :serving(_)
+  require @servers[server] is :serving(_) and not @rollout.names(server)
 
   @set_standing(server, :draining)
 }
@@ -202,7 +203,12 @@ pub fn Controller.hear_present(edit self, server: ServerId, round: Round) {
 
 pub fn Controller.tick(edit self, now: Duration) -> List<Order> {
   claim @servers.size == old @servers.size
-  claim every server, was in old @servers { @may_become(was, @servers[server], now) }
+  claim every server, was in old @servers {
+    @may_become(was, @servers[server], now)
+      or ((old @rollout).names(server) and @may_be_replaced(was, @servers[server], now))
+  }
+
+  claim @rollout.is_up_to_date(@servers, now)
   claim every order in result {
     if order is :release(server) { @servers.get(server) == :released }
   }
@@ -223,14 +229,14 @@ pub fn Controller.tick(edit self, now: Duration) -> List<Order> {
     (was, owner) = ((old @buckets)[id], bucket.route.owner)
     owner == was.route.owner
       or owner == was.planned().owner
-      or failover.may_hand_on(was.planned().owner, owner, old @servers, old @roll_call, now)
+      or failover.may_hand_on(was.planned().owner, owner, @servers, old @roll_call, now)
   }
 
   // The table has every bucket's route and revised offer.
   claim @is_published()
 
   // A call's round is that of the scene in which it goes out.
-  claim @has_added_scene(old self) and @roll_call.next == old @roll_call.next + 1
+  claim @has_added_scenes(old self) and @roll_call.next == old @roll_call.next + 1
   claim every order in result {
     if order is :call(_, round) {
       @roll_call.scenes.last()?.round == round and round == old @roll_call.next
@@ -239,7 +245,9 @@ pub fn Controller.tick(edit self, now: Duration) -> List<Order> {
 
   reviewed = @review_replacements(now)
   crashed = @give_up_on_crashed()
+  prove every server, standing in old @servers { crashed.has(server) == (standing is :crashed(_)) }
   if @has_buckets_of(crashed) { @hand_on(crashed, now) }
+  prove planner.all_skip(crashed, @buckets)
   @roll_call.note_routes(@buckets)
   waiting = planner.start_moves(edit @buckets, @targets, crashed, @roll_call)
   @held_back = waiting.held_back
@@ -265,10 +273,19 @@ spec fn Controller.may_become(self, was: Standing, next: Standing, now: Duration
   }
 }
 
-spec fn Controller.has_added_scene(self, before: Controller) -> Bool {
+// An old server that has no buckets is unlisted at the very tick that drains it.
+spec fn Controller.may_be_replaced(self, was: Standing, next: Standing, now: Duration) -> Bool {
+  rollout.may_change(was, next) or (was is :serving(_) and @may_become(:draining, next, now))
+}
+
+// A tick whose replacements change the targets has a scene for that too, before its buckets change.
+spec fn Controller.has_added_scenes(self, before: Controller) -> Bool {
   scene = @roll_call.scenes.last() else return false
-  @roll_call.scenes == before.roll_call.scenes + [scene]
+  first = @roll_call.scenes.get(before.roll_call.scenes.size) else return false
+  (@roll_call.scenes == before.roll_call.scenes + [scene]
+      or @roll_call.scenes == before.roll_call.scenes + [first, scene])
     and scene == Scene { round: scene.round, buckets: @buckets, targets: @targets }
+    and first.targets == @targets
 }
 
 spec fn Controller.is_published(self) -> Bool {
@@ -297,6 +314,9 @@ pub fn Controller.is_settled(self) -> Bool {
 
 fn Controller.set_standing(edit self, server: ServerId, standing: Standing) {
   proved require not standing.is_unlisted()
+  proved require standing is :crashed(_)
+    or not @rollout.names(server)
+    or (standing is :serving(_) and @servers.get(server) is some(:serving(_)))
 
   if server == @servers.size { @servers.push(standing) } else { @servers[server] = standing }
   retarget(edit @targets, @servers, @buckets, edit @roll_call)
@@ -304,6 +324,23 @@ fn Controller.set_standing(edit self, server: ServerId, standing: Standing) {
 
 // The tick's swaps and failures all change the targets together.
 fn Controller.review_replacements(edit self, now: Duration) -> List<News> {
+  claim @servers.size == old @servers.size
+  claim every server, was in old @servers {
+    @servers[server] == was
+      or ((old @rollout).names(server) and rollout.may_change(was, @servers[server]))
+  }
+
+  claim every turn in @rollout.queue { turn.is_reviewed(@servers, now) }
+  claim @roll_call.next == old @roll_call.next
+  claim every server: ServerId {
+    @roll_call.last_answer(server) == (old @roll_call).last_answer(server)
+  }
+
+  claim (@targets == old @targets and @roll_call.scenes == old @roll_call.scenes)
+    or (@roll_call.scenes.last() is some(scene)
+      and scene.targets == @targets
+      and @roll_call.scenes == old @roll_call.scenes + [scene])
+
   reviewed = @rollout.review(edit @servers, @roll_call, now)
   if reviewed.any(news => news.changes_weights()) {
     retarget(edit @targets, @servers, @buckets, edit @roll_call)
@@ -324,7 +361,11 @@ fn retarget(
   roll_call.note_scene(buckets, targets)
 }
 
-fn told(all_news: [News]) -> List<Order> { all_news.map(news => Order.tell(news)) }
+fn told(all_news: [News]) -> List<Order> {
+  claim every order in result { order is :tell(_) }
+
+  all_news.map(news => Order.tell(news))
+}
 
 // Returns the servers that are known to have crashed.
 fn Controller.give_up_on_crashed(edit self) -> Set<ServerId> {

@@ -8,9 +8,13 @@ import ./shares { Count, Weight }
 pub data Policy {
   pace: Count = 1,          // How many replacements may be under way at once.
   startup: Duration = 10s,  // How long a new server has to answer.
-}
+} where startup >= 0s
 
 pub data Replacement { outgoing: ServerId, incoming: ServerId, weight: Weight }
+
+pub fn Replacement.names(self, server: ServerId) -> Bool {
+  server == @outgoing or server == @incoming
+}
 
 pub type Result = done | no_answer | crashed | skipped
 
@@ -28,10 +32,89 @@ pub type Progress = started | added | drained | restored | ended(Result)
 pub data News { replacement: Replacement, progress: Progress }
 
 pub type Rollout { pub readonly policy: Policy, pub readonly queue: List<Turn> = [] }
+  claim @queue.count(turn => turn.is_under_way()) <= @policy.pace
+  // None gets ahead of one that's waiting, and a skip is the only way not to start.
+  claim every at, turn in @queue {
+    turn.stage is :waiting or every ahead in 0..at { @queue[ahead].stage is not :waiting }
+  }
+  claim every turn in @queue {
+    (turn.started is none) == (turn.stage is :waiting | :ended(_, :skipped))
+  }
+  // None is dropped from the queue, and one that has ended stays as it is.
+  claim every pub method {
+    @queue.size >= old @queue.size and every at, was in old @queue {
+      @queue[at].replacement == was.replacement
+        and (was.stage is not :ended(_, _) or @queue[at] == was)
+    }
+  }
+  // No server has a part in two replacements.
+  claim every at, turn in @queue {
+    turn.replacement.outgoing != turn.replacement.incoming and every ahead in 0..at {
+      not @queue[ahead].replacement.names(turn.replacement.outgoing)
+        and not @queue[ahead].replacement.names(turn.replacement.incoming)
+    }
+  }
+
+pub spec fn Rollout.fits(self, servers: [Standing], roll_call: RollCall) -> Bool {
+  every turn in @queue { turn.fits(servers, roll_call) }
+}
+
+// The old server is only drained once the new one has answered and been added, and isn't left
+// draining after a failure. Until then, or if it never comes to that, the new one isn't in service.
+spec fn Turn.fits(self, servers: [Standing], roll_call: RollCall) -> Bool {
+  outgoing = servers.get(@replacement.outgoing) else return false
+  incoming = servers.get(@replacement.incoming) else return false
+  is_added =
+    incoming is :serving(_) | :crashed(_) and roll_call.last_answer(@replacement.incoming) > 0
+  match @stage {
+    :waiting | :starting(_) | :ended(_, :no_answer | :skipped) =>
+      outgoing is :serving(_) | :crashed(_) and incoming is :standby | :crashed(_)
+    :swapped(_) => is_added and outgoing is not :standby | :serving(_)
+    :ended(_, :done) => is_added and outgoing is :released | :crashed(_)
+    :ended(_, :crashed) =>
+      incoming is :crashed(_) and outgoing is :serving(_) | :released | :crashed(_)
+  }
+}
+
+// All that a replacement does to a server is to add it, drain it or bring it back from a drain.
+pub spec fn may_change(was: Standing, next: Standing) -> Bool {
+  match was {
+    :serving(_) => next is :draining
+    :standby | :draining | :unlisted(_) | :lingering(_) => next is :serving(_)
+    :released | :crashed(_) => false
+  }
+}
+
+// No step is left for a later tick: a replacement only waits for a place, for an answer until its
+// deadline, or for its old server to be gone. None goes on with a new server that has crashed.
+pub spec fn Rollout.is_up_to_date(self, servers: [Standing], now: Duration) -> Bool {
+  every turn in @queue {
+    turn.is_reviewed(servers, now) and match turn.stage {
+      :waiting => @queue.count(other => other.is_under_way()) == @policy.pace
+      :swapped(_) =>
+        servers.get(turn.replacement.outgoing) is some(:draining | :unlisted(_) | :lingering(_))
+      :starting(_) | :ended(_, _) => true
+    }
+  }
+}
+
+pub spec fn Turn.is_reviewed(self, servers: [Standing], now: Duration) -> Bool {
+  not (@is_under_way() and servers.get(@replacement.incoming) is some(:crashed(_)))
+    and not (@stage is :starting(deadline) and now > deadline)
+}
 
 pub fn Rollout.new(policy: Policy) -> Rollout { Rollout { policy } }
 
-pub fn Rollout.add(edit self, replacement: Replacement) { @queue.push(Turn { replacement }) }
+pub fn Rollout.names(self, server: ServerId) -> Bool {
+  @queue.any(turn => turn.replacement.names(server))
+}
+
+pub fn Rollout.add(edit self, replacement: Replacement) {
+  require replacement.outgoing != replacement.incoming
+  require not @names(replacement.outgoing) and not @names(replacement.incoming)
+
+  @queue.push(Turn { replacement })
+}
 
 // Fails or swaps the replacements that are under way. This opens a tick, so that a failure comes
 // before anything else that the tick would do.
@@ -41,8 +124,43 @@ pub fn Rollout.review(
   roll_call: RollCall,
   now: Duration,
 ) -> List<News> {
+  proved require @fits(servers, roll_call)
+
+  claim servers.size == old servers.size and @fits(servers, roll_call)
+  claim every turn in @queue { turn.is_reviewed(servers, now) }
+  claim every server, was in old servers {
+    servers[server] == was
+      or ((old self).names(server)
+        and may_change(was, servers[server])
+        and result.any(item => item.changes_weights()))
+  }
+
   var news = List<News>()
-  for edit turn in @queue { turn.review(edit servers, roll_call, now, edit news) }
+  for at in 0..@queue.size {
+    invariant @queue.size == old @queue.size and servers.size == old servers.size
+    invariant every place, turn in @queue {
+      was = (old @queue)[place]
+      turn.replacement == was.replacement
+        and turn.started == was.started
+        and (turn == was
+          or (place < at
+            and was.is_under_way()
+            and turn.stage is not :waiting | :ended(_, :skipped)))
+    }
+
+    invariant @queue.count(turn => turn.is_under_way()) <= @policy.pace
+    invariant @fits(servers, roll_call)
+    invariant every place in 0..at { @queue[place].is_reviewed(servers, now) }
+    invariant every server, was in old servers {
+      servers[server] == was
+        or ((any place in 0..at { (old @queue)[place].replacement.names(server) })
+          and may_change(was, servers[server])
+          and news.any(item => item.changes_weights()))
+    }
+
+    @queue[at].review(edit servers, roll_call, now, edit news)
+  }
+
   news
 }
 
@@ -52,17 +170,109 @@ pub fn Rollout.review(
 pub fn Rollout.proceed(
   edit self,
   servers: [Standing],
-  take has_failed: Bool,
+  has_failed: Bool,
   now: Duration,
 ) -> List<News> {
+  spec was_reviewed = every turn in old @queue { turn.is_reviewed(servers, now) }
+  claim every roll_call: RollCall {
+    if (old self).fits(servers, roll_call) {
+      @fits(servers, roll_call) and if was_reviewed { @is_up_to_date(servers, now) }
+    }
+  }
+
   var news = List<News>()
-  for edit turn in @queue {
+  @finish(servers, now, edit news)
+  @admit(servers, has_failed, now, edit news)
+  news
+}
+
+fn Rollout.finish(edit self, servers: [Standing], now: Duration, edit news: List<News>) {
+  claim @queue.size == old @queue.size
+  claim every place, turn in @queue { turn.is_finished((old @queue)[place], servers, now) }
+
+  for at in 0..@queue.size {
+    invariant @queue.size == old @queue.size
+    invariant @queue.count(turn => turn.is_under_way()) <= @policy.pace
+    invariant every place, turn in @queue {
+      if place < at {
+        turn.is_finished((old @queue)[place], servers, now)
+      } else {
+        turn == (old @queue)[place]
+      }
+    }
+
+    edit turn = @queue[at]
     is_gone = servers[turn.replacement.outgoing] is :released | :crashed(_)
     if turn.stage is :swapped(_) and is_gone { turn.end(:done, now, edit news) }
   }
+}
+
+// The turn is as `finish` should leave it.
+spec fn Turn.is_finished(self, was: Turn, servers: [Standing], now: Duration) -> Bool {
+  is_done = was.stage is :swapped(_)
+    and servers.get(was.replacement.outgoing) is some(:released | :crashed(_))
+  if is_done { self == Turn { ..was, stage: :ended(now, :done) } } else { self == was }
+}
+
+// The turn is as `admit` may leave it.
+spec fn Turn.is_admitted(self, was: Turn, servers: [Standing], now: Duration) -> Bool {
+  has_crashed = servers.get(was.replacement.incoming) is some(:crashed(_))
+  self == was
+    or (was.stage is :waiting and @replacement == was.replacement and match @stage {
+      :starting(deadline) => @started == now and deadline >= now and not has_crashed
+      :ended(_, :crashed) => @started == now and has_crashed
+      :ended(_, :skipped) => @started is none
+      else => false
+    })
+}
+
+fn Rollout.admit(
+  edit self,
+  servers: [Standing],
+  take has_failed: Bool,
+  now: Duration,
+  edit news: List<News>,
+) {
+  claim @queue.size == old @queue.size
+  claim every place, turn in @queue { turn.is_admitted((old @queue)[place], servers, now) }
+  claim every turn in @queue {
+    turn.stage is not :waiting or @queue.count(other => other.is_under_way()) == @policy.pace
+  }
+
+  claim if old has_failed {
+    every place, was in old @queue {
+      was.stage is not :waiting or @queue[place].stage == :ended(now, :skipped)
+    }
+  }
 
   var under_way = @queue.count(turn => turn.is_under_way())
-  for edit turn in @queue {
+  for at in 0..@queue.size {
+    invariant @queue.size == old @queue.size
+    invariant under_way == @queue.count(turn => turn.is_under_way()) and under_way <= @policy.pace
+    invariant every place, turn in @queue {
+      if place < at {
+        turn.is_admitted((old @queue)[place], servers, now)
+      } else {
+        turn == (old @queue)[place]
+      }
+    }
+
+    invariant every place in 0..at {
+      if @queue[place].stage is :waiting { under_way == @policy.pace and not has_failed }
+    }
+
+    invariant every place in 0..at {
+      @queue[place].stage is :waiting
+        or every ahead in 0..place { @queue[ahead].stage is not :waiting }
+    }
+
+    invariant if old has_failed {
+      has_failed and every place in 0..at {
+        (old @queue)[place].stage is not :waiting or @queue[place].stage == :ended(now, :skipped)
+      }
+    }
+
+    edit turn = @queue[at]
     if turn.stage is not :waiting { continue }
     if has_failed {
       turn.end(:skipped, now, edit news)
@@ -72,8 +282,6 @@ pub fn Rollout.proceed(
       if has_failed { turn.end(:crashed, now, edit news) } else { under_way += 1 }
     }
   }
-
-  news
 }
 
 // Returns the new servers that are to be called.
@@ -87,7 +295,11 @@ pub fn News.is_failure(self) -> Bool { @progress is :ended(:no_answer | :crashed
 
 pub fn News.changes_weights(self) -> Bool { @progress is :added | :drained | :restored }
 
-fn Turn.is_under_way(self) -> Bool { @stage is :starting(_) | :swapped(_) }
+fn Turn.is_under_way(self) -> Bool {
+  claim result == (@stage is not :waiting | :ended(_, _))
+
+  @stage is :starting(_) | :swapped(_)
+}
 
 fn Turn.review(
   edit self,
@@ -96,6 +308,25 @@ fn Turn.review(
   now: Duration,
   edit news: List<News>,
 ) {
+  proved require @fits(servers, roll_call) and @replacement.outgoing != @replacement.incoming
+
+  claim servers.size == old servers.size
+    and @fits(servers, roll_call)
+    and @is_reviewed(servers, now)
+  claim @replacement == old @replacement and @started == old @started
+  claim self == old self
+    or ((old self).is_under_way() and @stage is not :waiting | :ended(_, :skipped))
+  claim if (old news).any(item => item.changes_weights()) {
+    news.any(item => item.changes_weights())
+  }
+
+  claim every server, was in old servers {
+    servers[server] == was
+      or (@replacement.names(server)
+        and may_change(was, servers[server])
+        and news.any(item => item.changes_weights()))
+  }
+
   Replacement { outgoing, incoming, weight } = @replacement
   has_crashed = servers[incoming] is :crashed(_)
   match @stage {

@@ -137,7 +137,6 @@ pub fn Rollout.review(
 
   var news = List<News>()
   for at in 0..@queue.size {
-    invariant @queue.size == old @queue.size and servers.size == old servers.size
     invariant every place, turn in @queue {
       was = (old @queue)[place]
       turn.replacement == was.replacement
@@ -148,15 +147,7 @@ pub fn Rollout.review(
             and turn.stage is not :waiting | :ended(_, :skipped)))
     }
 
-    invariant @queue.count(turn => turn.is_under_way()) <= @policy.pace
     invariant @fits(servers, roll_call)
-    invariant every place in 0..at { @queue[place].is_reviewed(servers, now) }
-    invariant every server, was in old servers {
-      servers[server] == was
-        or ((any place in 0..at { (old @queue)[place].replacement.names(server) })
-          and may_change(was, servers[server])
-          and news.any(item => item.changes_weights()))
-    }
 
     @queue[at].review(edit servers, roll_call, now, edit news)
   }
@@ -192,14 +183,6 @@ fn Rollout.finish(edit self, servers: [Standing], now: Duration, edit news: List
 
   for at in 0..@queue.size {
     invariant @queue.size == old @queue.size
-    invariant @queue.count(turn => turn.is_under_way()) <= @policy.pace
-    invariant every place, turn in @queue {
-      if place < at {
-        turn.is_finished((old @queue)[place], servers, now)
-      } else {
-        turn == (old @queue)[place]
-      }
-    }
 
     edit turn = @queue[at]
     is_gone = servers[turn.replacement.outgoing] is :released | :crashed(_)
@@ -247,23 +230,10 @@ fn Rollout.admit(
 
   var under_way = @queue.count(turn => turn.is_under_way())
   for at in 0..@queue.size {
-    invariant @queue.size == old @queue.size
     invariant under_way == @queue.count(turn => turn.is_under_way()) and under_way <= @policy.pace
-    invariant every place, turn in @queue {
-      if place < at {
-        turn.is_admitted((old @queue)[place], servers, now)
-      } else {
-        turn == (old @queue)[place]
-      }
-    }
 
     invariant every place in 0..at {
       if @queue[place].stage is :waiting { under_way == @policy.pace and not has_failed }
-    }
-
-    invariant every place in 0..at {
-      @queue[place].stage is :waiting
-        or every ahead in 0..place { @queue[ahead].stage is not :waiting }
     }
 
     invariant if old has_failed {

@@ -5,7 +5,7 @@ import ./agenda { Agenda }
 import ./balancer { Balancer, BalancerId, Update }
 import ./bucket { Answer }
 import ./client { Client, tick_interval }
-import ./controller { Controller, Order }
+import ./controller { Controller }
 import ./network { Network, Node }
 import ./outcome { BalancerRecord, Download, Fate, Milestone, Outcome, ServerRecord, judge }
 import ./packet { ClientId, Packet, Reply, Request, Token }
@@ -189,8 +189,13 @@ fn Simulation.tick_controller(edit self) {
   @published_at.grow_to(@controller.version + 1, @agenda.now)
 
   // The news that opens a tick may have changed the targets, so the timeline has it first.
-  rest = orders.split_off(orders.find_where(order => order is not :tell(_)) else orders.size)
-  @carry_out(orders)
+  var opening = 0
+  while orders.get(opening) is some(:tell(news)) {
+    @note_news(news)
+    opening += 1
+  }
+
+  orders.remove_range(0, opening)
 
   if @controller.held_back > 0 and not was_held_back { @note(:held_back(@controller.held_back)) }
   is_balanced = @controller.owned() == @controller.targets
@@ -202,12 +207,6 @@ fn Simulation.tick_controller(edit self) {
     }
   }
 
-  @carry_out(rest)
-  @is_ticking = not @controller.is_settled()
-  if @is_ticking { @agenda.add(controller_interval, :tick_controller) }
-}
-
-fn Simulation.carry_out(edit self, take orders: List<Order>) {
   for order in take orders {
     match order {
       :update(to, update) => @send(:controller, :balancer(to), :update(to, update))
@@ -217,6 +216,9 @@ fn Simulation.carry_out(edit self, take orders: List<Order>) {
       :tell(news) => @note_news(news)
     }
   }
+
+  @is_ticking = not @controller.is_settled()
+  if @is_ticking { @agenda.add(controller_interval, :tick_controller) }
 }
 
 fn Simulation.note_news(edit self, news: News) {

@@ -12,7 +12,7 @@ pub data Policy {
 
 pub data Replacement { outgoing: ServerId, incoming: ServerId, weight: Weight }
 
-pub fn Replacement.names(self, server: ServerId) -> Bool {
+spec fn Replacement.names(self, server: ServerId) -> Bool {
   server == @outgoing or server == @incoming
 }
 
@@ -31,7 +31,14 @@ pub data Turn { replacement: Replacement, started: Duration? = none, stage: Stag
 pub type Progress = started | added | drained | restored | ended(Result)
 pub data News { replacement: Replacement, progress: Progress }
 
-pub type Rollout { pub readonly policy: Policy, pub readonly queue: List<Turn> = [] }
+pub type Rollout {
+  pub readonly policy: Policy,
+  pub readonly queue: List<Turn> = [],
+  named: Set<ServerId> = Set(),
+}
+  claim every server: ServerId {
+    @named.has(server) == @queue.any(turn => turn.replacement.names(server))
+  }
   claim @queue.count(turn => turn.is_under_way()) <= @policy.pace
   // None gets ahead of one that's waiting, and a skip is the only way not to start.
   claim every at, turn in @queue {
@@ -105,15 +112,15 @@ pub spec fn Turn.is_reviewed(self, servers: [Standing], now: Duration) -> Bool {
 
 pub fn Rollout.new(policy: Policy) -> Rollout { Rollout { policy } }
 
-pub fn Rollout.names(self, server: ServerId) -> Bool {
-  @queue.any(turn => turn.replacement.names(server))
-}
+pub fn Rollout.names(self, server: ServerId) -> Bool { @named.has(server) }
 
 pub fn Rollout.add(edit self, replacement: Replacement) {
   require replacement.outgoing != replacement.incoming
   require not @names(replacement.outgoing) and not @names(replacement.incoming)
 
   @queue.push(Turn { replacement })
+  @named.add(replacement.outgoing)
+  @named.add(replacement.incoming)
 }
 
 // Fails or swaps the replacements that are under way. This opens a tick, so that a failure comes

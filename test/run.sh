@@ -23,6 +23,10 @@ for seed in 1 2 3; do
   expect_line '^  d .* crashed at 26.0s$'
 done
 
+"$PROGRAM" "$examples/rolling.txt" > out
+expect_line 's  b is back in service$'
+expect_line '^  d +d2 +- .* skipped$'
+
 # A new server's network comes up a minute late.
 printf '%s\n' 'server a 1' 'server b 1' 'clients 200 over 5s' 'download 100s to 100s' 'loss 0%' \
   'at 10s add c 2' 'at 10s isolate c for 60s' | "$PROGRAM" > out
@@ -54,6 +58,18 @@ expect_line '^  finished +20,000$'
   seq -f 'at 1s crash s%.0f' 300
 } | timeout 30 "$PROGRAM" > out
 expect_line '^ +1[01]\.[0-9]s  every server owns its target$'
+
+# A whole fleet is replaced, one server at a time and then all at once.
+for run in '1000 1' '20000 20000'; do
+  set -- $run
+  {
+    printf 'buckets %s\nclients 1000 over 60s\npace %s\n' $(($1 * 2)) $2
+    seq -f 'server s%.0f 1' $1
+    seq $1 | sed 's/.*/at 1s replace s& with n& 1/'
+  } | timeout 60 "$PROGRAM" > out
+  expect_line '^  finished +1,000$'
+  [ "$(grep -c 's  done$' out)" = $1 ]
+done
 
 code=0
 "$PROGRAM" missing 2> out || code=$?

@@ -1,14 +1,15 @@
 # Connections that survive rebalancing
 
 A simulator of load balancers that move traffic between servers without breaking long downloads.
-Connections hash into buckets, and a controller moves buckets as weighted servers are added or
-drained. Balancers hear of it at different times, over a network that loses, repeats and reorders
-messages. The report shows detours, broken connections and when each server can leave.
+Connections hash into buckets, and a controller moves buckets as weighted servers are added, drained
+or replaced. Balancers hear of it at different times, over a network that loses, repeats and
+reorders messages. The report shows detours, broken connections and when each server can leave.
 
     stet build
     tmp/main examples/replace.txt
     tmp/main examples/replace.txt --naive    # the same without detours, so downloads break
     tmp/main examples/storm.txt --seed 2
+    tmp/main examples/rolling.txt            # replaces servers in turn, until a new one crashes
     printf 'server a 1\nserver b 1\nat 10s drain a\n' | tmp/main
 
 It exits with 1 if a planned move broke a connection, 2 if the scenario can't be used, and 3 if the
@@ -38,6 +39,25 @@ report can't be written, or 141 if that's because its reader went away.
 - **A drained server can leave** when no route names it, every balancer has confirmed that, and any
   packet with an older route has had time to arrive.
 
+## Replacing servers in turn
+The controller takes each step of a replacement at a tick.
+- **Waiting.** It waits from its time until fewer than `pace` are under way. They start in order of
+  time, then of line. Plain drains don't count.
+- **Starting.** The controller calls the new server at each tick. That gets no bucket yet, and the
+  old one serves as before.
+- **Swapping.** At the first tick after an answer, the new server is added and the old one starts to
+  drain, unless it's known to have crashed. Moves then need their own answer.
+- **Done,** when the old server can leave, or once the new one is added and the old one is known to
+  have crashed.
+- **Failed: no answer,** at the first tick more than `startup` after its start, if none has arrived.
+- **Failed: crashed,** at the first tick at which it's under way and the new server is known to have
+  crashed. That outranks every other step. An old server that's draining goes back into service,
+  with its former weight and its connections.
+- **Skipped,** if it's waiting when another fails. Those under way carry on, and later ones run as
+  usual. A new server that wasn't added never will be.
+
+The report lists each one's result after the servers. A failure doesn't change the exit code.
+
 ## Scenarios
 A scenario has one setting on each line, in any order, and `#` starts a comment. It needs at least
 one `server` line. The other settings are shown with their defaults.
@@ -54,8 +74,11 @@ one `server` line. The other settings are shown with their defaults.
 | `patience 30s` | A client gives up after this long a silence |
 | `loss 1%`, `duplicates 1%`, `delay 2ms to 50ms` | For each hop of every message |
 | `detection 2s` | How long the controller takes to notice a crash |
+| `pace 1` | How many replacements may be under way at once |
+| `startup 10s` | How long a replacement's new server has to answer |
 | `at TIME add NAME WEIGHT`, `at TIME weigh NAME WEIGHT` | Adds a server, or changes its weight |
 | `at TIME drain NAME`, `at TIME crash NAME` | Takes a server away, by plan or not |
+| `at TIME replace OLD with NEW WEIGHT` | Queues the replacement of a server that's in service |
 | `at TIME cut NODE for TIME` | A server, a balancer or `controller` loses its control messages |
 | `at TIME isolate NODE for TIME` | It loses all of its messages |
 
@@ -96,7 +119,7 @@ src/roll_call.stet). They say what it may do, and not that it ever does it.
   no history and no offer, and the table has every route and every offer that a crash has changed.
 - It only says that a server can leave after three steps: no route or offer names it, every balancer
   has confirmed that table, and there has been time for `max_hops` of the longest delay. No route
-  names that server again.
+  names that server again, and no failed replacement brings it back.
 - A planned move only begins if its new owner has answered a call, the bucket has been just as it is
   ever since that call went out, and every set of targets since then has called for the move. That
   compares those targets with what the two servers own as the move begins. That they also called for
@@ -104,6 +127,17 @@ src/roll_call.stet). They say what it may do, and not that it ever does it.
 - Unless it completes a move that had begun, a crashed server's bucket only goes to a server in
   service. That server has answered a call sent since the crash was noticed, or else the wait is
   over and no server in service has.
+
+These hold for the controller's replacements (src/rollout.stet, src/controller.stet).
+- No more than `pace` are under way, and none starts before one that's ahead of it has started or
+  been skipped. None is dropped from the queue, and no result ever changes.
+- An old server only drains once its new one has answered and been added, and isn't draining after
+  its replacement has failed or been skipped. A new server that was skipped, or failed with no
+  answer, is never in service. A replacement is only done once the controller has said that its old
+  server can leave, or knows of that server's crash.
+- After each tick, a replacement is only waiting if `pace` are under way. One that's under way is
+  within its deadline for an answer, or has an old server that's still draining, and its new server
+  isn't known to have crashed.
 
 ## What's only tested or checked
 Tested, on examples and on generated scenarios:
@@ -120,6 +154,10 @@ Tested, on examples and on generated scenarios:
   servers are cut.
 - That moves to the servers that answer go ahead, that the buckets end up matching the targets, and
   that every drained server gets to leave.
+- That each step of a replacement comes at just the right tick, with the right weights, by comparing
+  runs with a plain model. That covers the deadline, which replacements are skipped, an old server's
+  return to service, and that a new one is on no route before it's added.
+- That every replacement ends, and that all of the above holds while they run.
 - That the leftover buckets go to the largest remainders, and ties to the first server.
 - That a seed repeats its report.
 
@@ -149,3 +187,11 @@ short of their targets anyway. One that's out of reach then strands the download
 
 **An idle drained server may have to wait for another server's move.** While a cut holds up a move
 of its old bucket, it isn't asked whether it's done, so it can't leave until the cut ends.
+
+**No later line may weigh, drain or replace either server of a replacement,** however it ends, since
+that can depend on the seed. From its line on, either may be cut, isolated or crashed. For the rule
+that some server stays in service, the pair counts as one, which is lost if either crashes.
+
+**A replacement only watches its new server until it's done.** A crash that's noticed after that
+stops no other replacement, and doesn't bring the old server back. A new server that answers once
+and then falls silent doesn't fail either: the old one keeps draining until its buckets can move.

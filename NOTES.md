@@ -1,7 +1,12 @@
 # Notes
 
 ## Open questions
-None.
+**What should `undrain` do if its server has already left?** The ticket doesn't list that among its
+refusals, but bringing the server back would break rule 4: I was told that it could leave, and it
+was switched off. So rule 4 wins. The scenario is refused with exit code 2, naming the line and the
+time that the server left, and there's no report. This is the one refusal that can depend on the
+seed. Carrying on without the server would give a report, but later lines may count on it, even as
+the last one in service.
 
 ## Rules that must always hold
 1. A planned move never breaks my download while my server and I are both alive, however late the
@@ -25,13 +30,17 @@ None.
 11. A replacement never drains my server until its new one has answered, and never leaves it
     draining after failing.
 12. Every replacement ends as done, failed or skipped, and all the rules above hold throughout.
+13. Calling off a drain breaks none of my downloads.
 
 ## Other rules
 - When servers tie for a leftover bucket, the one that was added first gets it. A replacement's new
   server counts as added at its line's time, whenever it really is.
 - A scenario is refused if it would leave no server in service, or would weigh or drain a server
-  that's already drained or crashed, or replace one. A server's name is never used again. The two
-  servers of a replacement count as one in service, until a line crashes either of them.
+  that's drained or crashed at that time, or replace one. A server's name is never used again. The
+  two servers of a replacement count as one in service, until a line crashes either of them.
+- A drain can be called off until its server can leave, even if that has no buckets or connections
+  left. An `undrain` at the very moment of the tick that would let it leave is still in time.
+- Calling off a drain doesn't stop a move that has begun. That bucket goes to its new owner first.
 - Changes at the same time happen in the order of their lines. A crash of a server that has already
   left does nothing.
 - A server that can't reach the controller keeps its buckets until it can, and no new planned move

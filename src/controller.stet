@@ -140,6 +140,16 @@ pub fn Controller.drain(edit self, server: ServerId) {
   @set_standing(server, :draining)
 }
 
+// Calls off a drain. Returns false if it's too late, since the server has been told it can leave.
+pub fn Controller.undrain(edit self, server: ServerId, weight: Weight) -> Bool {
+  require @servers[server].is_draining() or @servers[server] is :released
+  require not @rollout.names(server)
+
+  if @servers[server] is :released { return false }
+  @set_standing(server, :serving(weight))
+  true
+}
+
 // Queues a replacement, whose new server is the next server. That changes no target.
 pub fn Controller.replace(edit self, replacement: Replacement) {
   require @servers[replacement.outgoing] is :serving(_) and replacement.incoming == @servers.size

@@ -148,6 +148,53 @@ test "weights that keep changing don't hold up the moves that all of them call f
   expect controller.owned() == [4, 4]
 }
 
+// Ticks until a drain of server 0 has got that far, with everyone answering. Returns the time.
+fn Controller.drain_until(
+  edit self,
+  take now: Duration,
+  is_there: fn(Standing) -> Bool,
+) -> Duration {
+  @drain(0)
+  while not is_there(@servers[0]) {
+    now += 200ms
+    _ = @tick_and_answer(now, true)
+    for balancer in 0..2 { @hear_balancer(balancer, @version) }
+  }
+
+  now
+}
+
+test "a drain can be called off at any stage before the server can leave" {
+  stage = each(0..3)
+  var controller = small_controller()
+  now = controller.drain_until(0s, standing => {
+    [standing is :draining, standing is :unlisted(_), standing is :lingering(_)][stage]
+  })
+
+  expect controller.undrain(0, 1) and controller.targets == [2, 2]
+  for second in 1..5 {
+    expect not controller.tick_and_answer(now + 1s * second, true).has(:release(0))
+  }
+
+  expect controller.servers[0] == :serving(1) and controller.owned() == [2, 2]
+}
+
+test "a server that can leave isn't brought back" {
+  var controller = small_controller()
+  _ = controller.drain_until(0s, standing => standing is :released)
+  expect not controller.undrain(0, 1)
+  expect controller.servers[0] == :released and controller.is_settled()
+}
+
+test "an answer from before a drain doesn't bring buckets back after it's called off" {
+  var controller = small_controller()
+  controller.weigh(0, 3)
+  expect controller.tick_and_answer(0s, false) == [:call(0, 1)]
+  controller.drain(0)
+  expect controller.undrain(0, 3)
+  expect controller.tick(200ms) == [:call(0, 2)]
+}
+
 // Ticks, and has just these servers answer their calls.
 fn Controller.tick_and_hear(edit self, now: Duration, answering: [ServerId]) {
   for order in @tick(now) {

@@ -9,7 +9,6 @@ import ./failover
 import ./parser
 import ./planner
 import ./report
-import ./scenario { Scenario }
 import ./simulation
 
 // Simulates load balancers that move buckets between servers without breaking connections.
@@ -39,7 +38,7 @@ fn complain(exit_code: u8, message: Str) -> u8 {
 
 fn main() -> u8 {
   options = cli.read<Options>("rebalance") catch e { return cli.report(e) }
-  scenario = parser.parse(read_text(options.file)) catch e {
+  var scenario = parser.parse(read_text(options.file)) catch e {
     return complain(2, match e {
       io.Error(error) => "{error}"
       parser.Invalid(invalid) => if invalid.line is some(line) {
@@ -50,7 +49,11 @@ fn main() -> u8 {
     })
   }
 
-  finished = simulation.run(Scenario { ..scenario, is_naive: options.naive }, options.seed)
+  scenario.is_naive = options.naive
+  finished = simulation.run(scenario, options.seed) catch e {
+    return complain(2, "line {e.line}: {scenario.names[e.server]} has already left, at {e.left_at}")
+  }
+
   io.with_stdout(add => add(report.write(finished))) catch e {
     return complain(3, "the report is incomplete: {e}")
   }

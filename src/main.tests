@@ -211,8 +211,10 @@ const replace_c = "at 10s replace c with c2 2\n"
 data Report { text: Text }
 
 // Runs the fleet with these further lines.
-fn replace_fleet(lines: Str) -> Report {
-  run = run_command("", input: fleet + lines)
+fn replace_fleet(lines: Str) -> Report { run_unbroken(fleet + lines) }
+
+fn run_unbroken(input: Str) -> Report {
+  run = run_command("", input: input)
   report = Report { text: run.stdout }
   expect run.exit_code == 0 and moves_broke(run) == 0
   expect report.row("Connections", "broken by a long silence") == "0"
@@ -362,6 +364,69 @@ test "an idle server is replaced, and its new one is listed by its line" with sc
   })
 }
 
+const maintenance = """
+  server a 1
+  server b 1
+  server c 2
+  clients 300 over 100s
+  download 30s to 30s
+  loss 0%
+  delay 50ms to 50ms
+  at 20s drain a
+  at 25s undrain a
+
+  """
+
+// Runs the drain that's called off, with these further lines.
+fn call_off(lines: Str) -> Report {
+  report = run_unbroken(maintenance + lines)
+  expect report.at("a is back in service") == 25s and report.row("Connections", "finished") == "300"
+  report
+}
+
+test "a drain is called off, even with a short history and a balancer that's cut" with scenarios {
+  lines = each("", "history 1\nat 15s cut lb1 for 30s")
+  with_tool(() => {
+    report = call_off(lines)
+    expect report.buckets(["a", "b", "c"]) == [16, 16, 32]
+    expect report.row("Servers", "a").ends_with(" no, in service")
+  })
+}
+
+test "a server comes back with the weight that it had just before its drain" with scenarios {
+  with_tool(() => {
+    report = call_off("at 5s weigh a 2")
+    expect report.row("Servers", "a").starts_with("2 ")
+    expect report.buckets(["a", "b", "c"]) == [26, 13, 25]
+  })
+}
+
+test "a second drain is timed from its own line" with scenarios {
+  with_tool(() => {
+    report = call_off("at 30s drain a")
+    left = report.at("a can leave")
+    expect 49s <= left <= 65s and report.buckets(["b", "c"]) == [21, 43]
+    drained_for = report.row("Servers", "a").cut_text("after draining for ").1
+    expect drained_for is some(length) and time.parse_duration(length) == left - 30s
+  })
+}
+
+test "a server that's back may be the last one in service" with scenarios {
+  with_tool(() => {
+    report = call_off("at 26s drain b\nat 27s drain c")
+    expect report.when("b can leave") is not none and report.when("c can leave") is not none
+    expect report.buckets(["a"]) == [64]
+  })
+}
+
+test "a server that's back may be replaced" with scenarios {
+  with_tool(() => {
+    report = call_off("at 25s replace a with a2 1")
+    expect report.row("Replacements", "a").ends_with(" done")
+    expect report.buckets(["a", "b", "c", "a2"]) == [0, 16, 32, 16]
+  })
+}
+
 fn refusal(message: Str) -> CommandResult {
   CommandResult { exit_code: 2, stderr: "rebalance: {message}\n" }
 }
@@ -381,6 +446,34 @@ test "a scenario that can't be used is refused" with scenarios {
 
     scenarios.write_file("binary", [0xff])
     expect run_command("binary") == refusal("the scenario isn't UTF-8")
+  })
+}
+
+test "only a live server's own drain can be called off" with scenarios {
+  (lines, message) = each(
+    ("at 10s undrain a", "line 3: a is already in service"),
+    ("at 10s drain a\nat 10s crash a\nat 10s undrain a", "line 5: a has already crashed"),
+    (
+      "at 10s replace a with a2 1\nat 10400ms undrain a",
+      "line 4: a is already part of a replacement",
+    ),
+  )
+
+  with_tool(() => {
+    expect run_command("", input: "server a 1\nserver b 1\n{lines}\n") == refusal(message)
+  })
+}
+
+// Server b has no bucket, so it's unlisted at 1s, lingers from 1.2s and can leave at 1.4s.
+test "a drain can be called off until its server leaves, and no later" with scenarios {
+  idle = "buckets 1\nserver a 1\nserver b 1\ndelay 10ms to 10ms\nat 1s drain b\n"
+  with_tool(() => {
+    expect run_unbroken(idle).at("b can leave") == 1400ms
+    report = run_unbroken(idle + "at 1400ms undrain b")
+    expect report.when("b can leave") is none
+    expect report.row("Servers", "b") == "1 0 0 0 0 no, in service"
+    expect run_command("", input: idle + "at 1401ms undrain b\nat 2s drain a")
+      == refusal("line 6: b has already left, at 1.4s")
   })
 }
 

@@ -4,7 +4,7 @@ import ./network { Node, Outage }
 import ./rollout { Replacement }
 import ./route { ServerId }
 import ./scenario { Change, Scenario, Step }
-import ./shares { Count, max_number }
+import ./shares { Count, Weight, max_number }
 
 // `line` is none if the fault is in the scenario as a whole.
 pub data Invalid { line: Int?, message: Text }
@@ -22,6 +22,7 @@ type Parser {
   scenario: Scenario = Scenario {},
   ids: Map<Text, ServerId> = Map(),
   statuses: List<Status> = [],
+  weights: Map<ServerId, Weight> = Map(),  // The latest that a line has given each server.
   settings: Set<Text> = Set(),
 }
 
@@ -50,7 +51,7 @@ pub fn parse(text: Str) -> Scenario {
   }
 
   for line in timed.sorted_by(each_line => each_line.time) {
-    change = parser.read_change(line.words.map(word => word[..])) catch problem {
+    change = parser.read_change(line.number, line.words.map(word => word[..])) catch problem {
       fail Invalid { line: line.number, message: problem.message }
     }
 
@@ -63,8 +64,8 @@ pub fn parse(text: Str) -> Scenario {
 fn Parser.read_setting(edit self, words: [Str]) {
   match words {
     ["server", name, weight] => {
-      _ = @add_server(name)
-      @scenario.weights.push(read_count(weight))
+      server = @add_server(name)
+      @scenario.weights.push(@read_weight(server, weight))
       return
     }
     ["buckets", count] => @scenario.buckets = read_count(count)
@@ -91,11 +92,21 @@ fn Parser.read_setting(edit self, words: [Str]) {
   @settings.add(words[0])
 }
 
-fn Parser.read_change(edit self, words: [Str]) -> Change {
+fn Parser.read_change(edit self, line: Int, words: [Str]) -> Change {
   match words {
-    ["add", name, weight] => :add(@add_server(name), read_count(weight))
-    ["weigh", name, weight] => :weigh(@change_status(name, :serving), read_count(weight))
+    ["add", name, weight] => {
+      server = @add_server(name)
+      :add(server, @read_weight(server, weight))
+    }
+    ["weigh", name, weight] => {
+      server = @change_status(name, :serving)
+      :weigh(server, @read_weight(server, weight))
+    }
     ["drain", name] => :drain(@change_status(name, :draining))
+    ["undrain", name] => {
+      server = @undrain(name)
+      :undrain(server, @weights.get(server) else panic("a drained server had a weight"), line)
+    }
     ["replace", name, "with", new_name, weight] => {
       outgoing = @change_status(name, :serving)
       incoming = @add_server(new_name)
@@ -127,9 +138,29 @@ fn Parser.add_server(edit self, name: Str) -> ServerId {
   server
 }
 
-fn Parser.change_status(edit self, name: Str, status: Status) -> ServerId {
+fn Parser.read_weight(edit self, server: ServerId, word: Str) -> Weight {
+  weight = read_count(word)
+  @weights[server] = weight
+  weight
+}
+
+fn Parser.find_live_server(self, name: Str) -> ServerId {
   server = @ids.get(name) else refuse("there is no server called {name} at that time")
   if @statuses[server] is :crashed { refuse("{name} has already crashed") }
+  server
+}
+
+fn Parser.undrain(edit self, name: Str) -> ServerId {
+  server = @find_live_server(name)
+  if @statuses[server] is :serving { refuse("{name} is already in service") }
+  if @statuses[server] is :paired(_) { refuse("{name} is already part of a replacement") }
+
+  @statuses[server] = :serving
+  server
+}
+
+fn Parser.change_status(edit self, name: Str, status: Status) -> ServerId {
+  server = @find_live_server(name)
   if @statuses[server] is :draining and status is not :crashed {
     refuse("{name} is already drained")
   }
@@ -202,7 +233,7 @@ fn expected_form(keyword: Str) -> Text {
     "download" | "delay" => "TIME to TIME"
     "vanish" | "loss" | "duplicates" => "N%"
     "patience" | "detection" | "startup" => "TIME"
-    "at" => "TIME, and then add|weigh NAME WEIGHT, drain|crash NAME, "
+    "at" => "TIME, and then add|weigh NAME WEIGHT, drain|undrain|crash NAME, "
       + "replace OLD with NEW WEIGHT or cut|isolate NAME for TIME"
     else => return "there is no setting called {keyword}"
   }

@@ -28,6 +28,8 @@ test "every kind of line, with the changes out of order" {
     at 3m isolate b for 4s
     at 3m cut controller for 5s
     at 4m replace b with d 5
+    at 5m drain a
+    at 5m undrain a
     """
 
   expect parse(text) == Scenario {
@@ -54,6 +56,8 @@ test "every kind of line, with the changes out of order" {
       Step { time: 3m, change: :outage(:server(1), :isolate, 4s) },
       Step { time: 3m, change: :outage(:controller, :cut, 5s) },
       Step { time: 4m, change: :replace(Replacement { outgoing: 1, incoming: 3, weight: 5 }) },
+      Step { time: 5m, change: :drain(0) },
+      Step { time: 5m, change: :undrain(0, 4, 27) },
     ],
   }
 }
@@ -86,6 +90,24 @@ test complaint {
   "at 1s drain a\nat 2s crash b"   => "4: that would leave no server to take the buckets"
 }
 
+// The same, for lines that follow a drain on line 3.
+fn drained_complaint(lines: Str) -> Text { complaint("at 1s drain a\n{lines}") }
+
+test drained_complaint {
+  "at 1s undrain a"                  => "accepted"
+  "at 0s undrain a"                  => "4: a is already in service"
+  "at 2s undrain c\nat 3s add c 1"   => "4: there is no server called c at that time"
+  "at 2s undrain a\nat 2s undrain a" => "5: a is already in service"
+  "at 2s crash a\nat 2s undrain a"   => "5: a has already crashed"
+  "at 2s undrain a\nat 2s drain b"   => "accepted"
+  "at 2s drain b\nat 2s undrain a"   => "4: that would leave no server to take the buckets"
+}
+
+test "once its drain is called off, a server may be changed like any other" {
+  change = each("weigh a 2", "drain a", "replace a with c 1", "crash a")
+  expect drained_complaint("at 2s undrain a\nat 2s {change}") == "accepted"
+}
+
 // The same, for lines that follow a replacement on line 3.
 fn later_complaint(lines: Str) -> Text { complaint("at 1s replace a with c 1\n{lines}") }
 
@@ -105,11 +127,12 @@ test later_complaint {
   "at 2s crash c\nat 1h drain b"      => "5: that would leave no server to take the buckets"
 }
 
-test "no later line may weigh, drain or replace either server of a replacement" {
+test "no later line may weigh, drain, undrain or replace either server of a replacement" {
   name = each("a", "c")
-  change = each("weigh {name} 2", "drain {name}", "replace {name} with d 1")
+  change = each("weigh {name} 2", "drain {name}", "undrain {name}", "replace {name} with d 1")
   expect later_complaint("at 1h {change}") == "4: {name} is already part of a replacement"
 }
 
 expect complaint("at 1s").starts_with("3: expected at TIME, and then")
+expect complaint("at 1s undrain a 2").contains("drain|undrain|crash NAME")
 expect parse("") fails Invalid { line: none, .. }

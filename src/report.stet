@@ -51,7 +51,7 @@ fn describe_news(scenario: Scenario, news: News) -> Text {
     :started => "{new_name} starts up to replace {old_name}"
     :added => describe_change(scenario, :add(incoming, weight))
     :drained => describe_change(scenario, :drain(outgoing))
-    :restored => "{old_name} is back in service"
+    :restored => describe_return(old_name)
     :ended(:done) => "{new_name} has replaced {old_name}"
     :ended(:no_answer) => "{new_name} fails to replace {old_name}: no answer"
     :ended(:crashed) => "{new_name} fails to replace {old_name}: crashed"
@@ -65,12 +65,15 @@ fn describe_change(scenario: Scenario, change: Change) -> Text {
     :add(server, weight) => "{names[server]} is added with weight {weight}"
     :weigh(server, weight) => "{names[server]} is given weight {weight}"
     :drain(server) => "{names[server]} starts to drain"
+    :undrain(server, _, _) => describe_return(names[server])
     :replace(_) => panic("the timeline has a replacement's steps in place of its line")
     :crash(server) => "{names[server]} crashes"
     :outage(node, :cut, length) => "{scenario.name_of(node)} loses its control link for {length}"
     :outage(node, :isolate, length) => "{scenario.name_of(node)} is isolated for {length}"
   }
 }
+
+fn describe_return(name: Str) -> Text { "{name} is back in service" }
 
 fn connections(outcome: Outcome) -> Text {
   rows = Verdict.all.map(verdict => tally(verdict.label, outcome.count(verdict)))

@@ -8,6 +8,7 @@ pub type Change =
   | add(ServerId, Weight)
   | weigh(ServerId, Weight)
   | drain(ServerId)
+  | undrain(ServerId, Weight, line: Int)  // Only the run can tell whether that line is too late.
   | replace(Replacement)
   | crash(ServerId)
   | outage(Node, Outage, length: Duration)

@@ -34,6 +34,9 @@ type Event =
   | call(to: ServerId, round: Round)
   | present(from: ServerId, round: Round)
 
+// An `undrain` line has come after its server left, which ends the run.
+pub data TooLate { line: Int, server: ServerId, left_at: Duration }
+
 pub type Simulation {
   pub readonly scenario: Scenario,
   pub readonly controller: Controller,
@@ -156,6 +159,15 @@ fn Simulation.make_change(edit self, change: Change) {
     :drain(server) => {
       @outcome.servers[server].fate = :draining(@agenda.now)
       @controller.drain(server)
+      @wake_controller()
+    }
+    :undrain(server, weight, line) => {
+      if not @controller.undrain(server, weight) {
+        :left(_, left_at) = @outcome.servers[server].fate else panic("a released server has left")
+        fail TooLate { line, server, left_at }
+      }
+
+      @outcome.servers[server].fate = :stays
       @wake_controller()
     }
     :replace(replacement) => {

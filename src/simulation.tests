@@ -885,10 +885,13 @@ fn Simulation.result_of(self, replacement: Replacement) -> Result {
 fn expect_settled(simulation: Simulation) {
   scenario = simulation.scenario
   var weights = List.filled_by(scenario.names.size, id => Int(scenario.weights.get(id) else 0))
+  var before_drain = List.filled(weights.size, 0)
   for step in scenario.steps {
     match step.change {
       :add(server, weight) | :weigh(server, weight) => weights[server] = weight
-      :drain(server) | :crash(server) => weights[server] = 0
+      :drain(server) => before_drain[server] = replace(edit weights[server], 0)
+      :undrain(server, _, _) => weights[server] = before_drain[server]
+      :crash(server) => weights[server] = 0
       // No later line changes either weight, but for a crash.
       :replace(replacement) => if simulation.result_of(replacement) == :done {
         (weights[replacement.outgoing], weights[replacement.incoming]) = (0, replacement.weight)

@@ -385,6 +385,20 @@ test "a replacement's steps don't revive a server whose crash has yet to be noti
   expect simulation.has_crashed(2) == crashes.contains("crash c")
 }
 
+test "a server whose drain is called off gets no bucket back until it can be reached" {
+  text = long_downloads + "at 0s drain a\nat 600ms isolate a for 60s\nat 700ms undrain a"
+  outcome = run_audited(parser.parse(text), 1)
+  expect outcome.count(:broken_by_move) == 0 and 60600ms < balanced_at(outcome) < 62s
+}
+
+// Server a is offered the move at 10.2s, and can't confirm it until 20s.
+test "calling off a drain doesn't stop a move that has begun" {
+  text = long_downloads + "at 10s drain a\nat 10s cut a for 10s\nat 11s undrain a"
+  outcome = run_audited(parser.parse(text), 1)
+  expect outcome.count(:finished) == 200 and outcome.servers[1].passed_on > 0
+  expect 20s < balanced_at(outcome) < 22s
+}
+
 // These three show limits that README.md gives.
 
 test "a move that has begun goes ahead though its new owner has been isolated since it answered" {
@@ -449,21 +463,26 @@ type Move =
   | add_unconfirmed(Few, Pick)  // A server is cut just as it's sent the offer.
   | weigh(Pick, Few)
   | drain(Pick)
+  | undrain  // Calls off the latest drain that's in force.
   | cut(Pick, Few)
   | crash(Pick)
   | isolate(Pick, Few)
   | replace(Pick, Few)
 
 fn Move.has_no_outage(self) -> Bool {
-  self is :add(_) | :weigh(_, _) | :drain(_) | :crash(_) | :replace(_, _)
+  self is :add(_) | :weigh(_, _) | :drain(_) | :undrain | :crash(_) | :replace(_, _)
+}
+
+fn Move.blocks_no_packet(self) -> Bool {
+  self is not :add_doomed(_, _) | :crash(_) | :isolate(_, _)
 }
 
 type Script = List<(Pick, Move)> where it.size <= 12
 
 // Writes a scenario with a line for each move that's allowed at that point.
-fn scenario_for(settings: Str, script: [(Pick, Move)]) -> Scenario {
+fn scenario_for(settings: Str, script: [(Pick, Move)], seed: Int) -> Scenario {
   var text = "balancers 2\nclients 30 over 15s\nserver s0 1\nserver s1 2\n{settings}\n"
-  var time = 1s, servers = 2
+  var time = 1s, servers = 2, drained = List<Int>()
   for (pause, move) in script {
     time += 300ms * pause
     nodes = ["lb1", "lb2", "controller", "s0", "s1", "s{servers - 1}"]
@@ -477,6 +496,7 @@ fn scenario_for(settings: Str, script: [(Pick, Move)]) -> Scenario {
         "add s{servers} {weight}\nat {time + 201ms} cut s{cut % servers} for 8s"
       :weigh(server, weight) => "weigh s{server % servers} {weight}"
       :drain(server) => "drain s{server % servers}"
+      :undrain => "undrain s{drained.pop() else continue}"
       :crash(server) => "crash s{server % servers}"
       :cut(node, length) => "cut {nodes[node]} for {4s * length}"
       :isolate(node, length) => "isolate {nodes[node]} for {2s * length}"
@@ -484,12 +504,26 @@ fn scenario_for(settings: Str, script: [(Pick, Move)]) -> Scenario {
     }
 
     longer = "{text}at {time} {change}\n"
-    _ = parser.parse(longer) catch _ { continue }
+    scenario = parser.parse(longer) catch _ { continue }
+    if move is :undrain and is_too_late(scenario, parser.parse(text), time, seed) { continue }
     text = longer
+    if move is :drain(server) { drained.push(server % servers) }
     if change.starts_with("add") or move is :replace(_, _) { servers += 1 }
   }
 
   parser.parse(text)
+}
+
+// An `undrain` line is only too late if, without it, its server leaves before that time.
+fn is_too_late(scenario: Scenario, without: Scenario, time: Duration, seed: Int) -> Bool {
+  _ = run(scenario, seed) catch late {
+    expect run(without, seed).outcome.servers[late.server].fate is :left(_, at)
+      and at == late.left_at
+      and at < time
+    return true
+  }
+
+  false
 }
 
 // Runs the scenario, and compares what the controller believes with what the servers really hold.
@@ -933,10 +967,10 @@ test "with nothing lost, every download finishes whatever is moved or cut off" (
   history: Few,
   seed: u32,
 ) {
-  planned = script.filter(((_, move)) => move is not :add_doomed(_, _) | :crash(_) | :isolate(_, _))
+  planned = script.filter(((_, move)) => move.blocks_no_packet())
   settings = "buckets 5\nhistory {history}\nloss 0%\nduplicates 20%\ndelay 0s to 80ms\n"
     + "download 1s to 10s\npatience 1s"
-  expect run_audited(scenario_for(settings, planned), seed).count(:finished) == 30
+  expect run_audited(scenario_for(settings, planned, seed), seed).count(:finished) == 30
 }
 
 test "with no outages, a crash breaks only the crashed server's own downloads" (
@@ -947,7 +981,7 @@ test "with no outages, a crash breaks only the crashed server's own downloads" (
   reachable = script.filter(((_, move)) => move.has_no_outage())
   settings =
     "buckets 5\nhistory {history}\nloss 0%\ndownload 10s to 15s\n" + "detection 300ms\npatience 6s"
-  for download in run_audited(scenario_for(settings, reachable), seed).downloads {
+  for download in run_audited(scenario_for(settings, reachable, seed), seed).downloads {
     expect download.verdict is some(:finished | :server_crashed)
   }
 }
@@ -962,7 +996,7 @@ test "while one server in service answers, a crash strands nothing behind one th
   reachable = script.filter(((_, move)) => move.has_no_outage())
   settings = "buckets 5\nhistory {history}\nloss 0%\ndownload 10s to 15s\npatience 25s\n"
     + "server steady 1\nat 0s add dark {3 * weight}\nat 0s isolate dark for 50s"
-  for download in run_audited(scenario_for(settings, reachable), seed).downloads {
+  for download in run_audited(scenario_for(settings, reachable, seed), seed).downloads {
     expect download.verdict is some(:finished | :server_crashed)
   }
 }
@@ -1018,7 +1052,7 @@ test "with nothing lost, a crash or an isolation accounts for every timeout" (
 ) {
   busy: List<(Pick, Move)> = [(5, :add(3)), (5, :add(3)), (1, :drain(2))]
   settings = "buckets 5\nhistory 3\nloss 0%\ndownload 10s to 15s\ndetection 1s\npatience 2s"
-  outcome = run_audited(scenario_for(settings, busy + script), seed)
+  outcome = run_audited(scenario_for(settings, busy + script, seed), seed)
   expect outcome.count(:broken_by_move) == 0
 }
 
@@ -1030,7 +1064,44 @@ test "on a bad network with crashes, no move breaks a connection and the cluster
 ) {
   settings = "buckets 5\nhistory {history}\nloss 15%\nduplicates 20%\ndelay 0s to 700ms\n"
     + "download 1s to 3s\nvanish 10%\npatience {3s * patience}"
-  expect run_audited(scenario_for(settings, script), seed).count(:broken_by_move) == 0
+  expect run_audited(scenario_for(settings, script, seed), seed).count(:broken_by_move) == 0
+}
+
+// Each has the server to drain, a move that's made meanwhile, and the pause before it's called off.
+type CalledOff = List<(Pick, Move, Pick)> where it.size <= 5
+
+fn calling_off(drains: [(Pick, Move, Pick)]) -> List<(Pick, Move)> {
+  var script: List<(Pick, Move)> = [(0, :add(1))]
+  for (server, move, pause) in drains {
+    script += [(3, :drain(server)), (1, move), (pause, :undrain)]
+  }
+
+  script
+}
+
+// With few buckets, some servers have none, so their drains are called off at the last stages.
+test "with nothing lost, calling off drains breaks no download" (
+  drains: CalledOff,
+  buckets: Pick,
+  history: Few,
+  seed: u32,
+) {
+  planned = calling_off(drains).filter(((_, move)) => move.blocks_no_packet())
+  settings = "buckets {buckets + 1}\nhistory {history}\nloss 0%\nduplicates 20%\n"
+    + "delay 0s to 80ms\ndownload 1s to 4s\npatience 1s"
+  expect run_audited(scenario_for(settings, planned, seed), seed).count(:finished) == 30
+}
+
+test "on a bad network with crashes, drains are called off safely and the cluster settles" (
+  drains: CalledOff,
+  buckets: Pick,
+  history: Few,
+  seed: u32,
+) {
+  settings = "buckets {buckets + 1}\nhistory {history}\nloss 15%\nduplicates 20%\n"
+    + "delay 0s to 300ms\ndownload 1s to 3s\nvanish 10%\npatience 3s"
+  outcome = run_audited(scenario_for(settings, calling_off(drains), seed), seed)
+  expect outcome.count(:broken_by_move) == 0
 }
 
 // What goes wrong for one replacement.
@@ -1066,7 +1137,7 @@ test "with nothing lost, replacements break only the downloads of servers that c
 ) {
   settings = "buckets 7\nloss 0%\ndownload 1s to 4s\ndetection 300ms\n"
     + "pace {pace}\nstartup {200ms * startup}\n{replacing(replacements)}"
-  for download in run_audited(scenario_for(settings, []), seed).downloads {
+  for download in run_audited(scenario_for(settings, [], seed), seed).downloads {
     expect download.verdict is some(:finished | :server_crashed)
   }
 }
@@ -1080,5 +1151,5 @@ test "on a bad network with other changes, every replacement takes its steps and
 ) {
   settings = "buckets 5\nhistory {history}\nloss 15%\nduplicates 20%\ndelay 0s to 300ms\n"
     + "download 1s to 3s\npatience 3s\npace {pace}\nstartup 1s\n{replacing(replacements)}"
-  expect run_audited(scenario_for(settings, script), seed).count(:broken_by_move) == 0
+  expect run_audited(scenario_for(settings, script, seed), seed).count(:broken_by_move) == 0
 }

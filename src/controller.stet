@@ -80,6 +80,12 @@ pub type Controller {
       if standing.is_unlisted() { (old @servers).get(server) == standing }
     }
   }
+  // A server that has been told it can leave never comes back.
+  claim every pub method {
+    every server, was in old @servers {
+      was is not :released or @servers.get(server) is some(:released | :crashed(_))
+    }
+  }
   // But for its own answer, a server is only forgotten if the controller was told of its crash.
   claim every pub method except [hear_server] {
     @buckets.size == old @buckets.size and every id, bucket in @buckets {
@@ -144,6 +150,16 @@ pub fn Controller.drain(edit self, server: ServerId) {
 pub fn Controller.undrain(edit self, server: ServerId, weight: Weight) -> Bool {
   require @servers[server].is_draining() or @servers[server] is :released
   require not @rollout.names(server)
+
+  claim result == ((old @servers)[server] is not :released)
+  claim if result {
+    @servers == (old @servers).with_item_at(server, :serving(weight))
+  } else {
+    @servers == old @servers
+  }
+
+  // Buckets only come back by planned moves, so no route forgets where a connection is.
+  claim @buckets == old @buckets
 
   if @servers[server] is :released { return false }
   @set_standing(server, :serving(weight))

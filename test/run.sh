@@ -50,6 +50,16 @@ expect_line '^  finished +20,000$'
 } | timeout 20 "$PROGRAM" > out
 [ "$(grep -c 's  s[0-9]* can leave$' out)" = 300 ]
 
+# Those drains are called off, and every server gets its buckets back.
+{
+  printf 'buckets 100000\nclients 1000 over 10s\n'
+  seq -f 'server s%.0f 1' 50000
+  seq -f 'at 5s drain s%.0f' 300
+  seq -f 'at 5500ms undrain s%.0f' 300
+} | timeout 30 "$PROGRAM" > out
+expect_line '^  finished +1,000$'
+[ "$(grep -cE '^  s[0-9]+ +1 +2 +2 .* no, in service$' out)" = 50000 ]
+
 # The only server that's short is silent, so 300 servers' buckets are shared among all the others.
 {
   printf 'buckets 75000\nclients 0 over 0s\n'

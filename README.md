@@ -38,6 +38,9 @@ report can't be written, or 141 if that's because its reader went away.
   *detour*. If the last of them doesn't know the connection either, it resets it.
 - **A drained server can leave** when no route names it, every balancer has confirmed that, and any
   packet with an older route has had time to arrive.
+- **A drain can be called off** until then. The server goes back into service with its connections,
+  its place for ties and the weight that it had just before the drain. Buckets come back by planned
+  moves, and later lines may weigh, drain or replace it.
 
 ## Replacing servers in turn
 The controller takes each step of a replacement at a tick.
@@ -78,6 +81,7 @@ one `server` line. The other settings are shown with their defaults.
 | `startup 10s` | How long a replacement's new server has to answer |
 | `at TIME add NAME WEIGHT`, `at TIME weigh NAME WEIGHT` | Adds a server, or changes its weight |
 | `at TIME drain NAME`, `at TIME crash NAME` | Takes a server away, by plan or not |
+| `at TIME undrain NAME` | Calls off the drain of a server that hasn't crashed or left |
 | `at TIME replace OLD with NEW WEIGHT` | Queues the replacement of a server that's in service |
 | `at TIME cut NODE for TIME` | A server, a balancer or `controller` loses its control messages |
 | `at TIME isolate NODE for TIME` | It loses all of its messages |
@@ -119,7 +123,9 @@ src/roll_call.stet). They say what it may do, and not that it ever does it.
   no history and no offer, and the table has every route and every offer that a crash has changed.
 - It only says that a server can leave after three steps: no route or offer names it, every balancer
   has confirmed that table, and there has been time for `max_hops` of the longest delay. No route
-  names that server again, and no failed replacement brings it back.
+  names that server again, and neither `undrain` nor a failed replacement brings it back.
+- Until then, calling off a drain puts that server back in service, and changes no other server's
+  standing and no route. That it's given its former weight is only tested.
 - A planned move only begins if its new owner has answered a call, the bucket has been just as it is
   ever since that call went out, and every set of targets since then has called for the move. That
   compares those targets with what the two servers own as the move begins. That they also called for
@@ -158,6 +164,8 @@ Tested, on examples and on generated scenarios:
   runs with a plain model. That covers the deadline, which replacements are skipped, an old server's
   return to service, and that a new one is on no route before it's added.
 - That every replacement ends, and that all of the above holds while they run.
+- That calling off a drain, at any stage, breaks no download and restores the server's weight, and
+  that it's only too late once the server has left.
 - That the leftover buckets go to the largest remainders, and ties to the first server.
 - That a seed repeats its report.
 
@@ -188,9 +196,14 @@ short of their targets anyway. One that's out of reach then strands the download
 **An idle drained server may have to wait for another server's move.** While a cut holds up a move
 of its old bucket, it isn't asked whether it's done, so it can't leave until the cut ends.
 
-**No later line may weigh, drain or replace either server of a replacement,** however it ends, since
-that can depend on the seed. From its line on, either may be cut, isolated or crashed. For the rule
-that some server stays in service, the pair counts as one, which is lost if either crashes.
+**A drain can't be called off once its server has left,** since no packet may reach that again. The
+run stops there with exit code 2 and no report, naming the line and the time that the server left.
+That time can depend on the seed, and an idle server may leave within a second. To bring the machine
+back after that, `add` it under a new name.
+
+**No later line may weigh, drain, undrain or replace either server of a replacement,** however it
+ends, since that can depend on the seed. From its line on, either may be cut, isolated or crashed.
+For the rule that some server stays in service, the pair counts as one, lost if either crashes.
 
 **A replacement only watches its new server until it's done.** A crash that's noticed after that
 stops no other replacement, and doesn't bring the old server back. A new server that answers once

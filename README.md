@@ -87,63 +87,70 @@ one `server` line. The other settings are shown with their defaults.
 | `at TIME isolate NODE for TIME` | It loses all of its messages |
 
 ## What's proved
-- Each target is less than one bucket from the server's share by weight, and the targets add up to
-  all the buckets (src/shares.stet). The controller's targets always are so, by the weights that it
-  has then (src/controller.stet).
-- A planned move keeps the old owner and every earlier one on the route, within the history's limit.
-  The bucket refuses it only if that doesn't fit, another move is under way or it goes nowhere
-  (src/bucket.stet).
-- A server that holds a connection answers its requests for data, whatever the route says. No packet
-  but that client's own close removes the connection (src/slot.stet, src/server.stet).
-- A server never expires a connection that it has heard from within its idle limit, or reports that
-  bucket as done. Each request for data starts that time again (src/server.stet).
+The proofs are about the rules that the controller and the servers follow. Whole runs are only
+tested, as the next section says. The proofs rule out a move *resetting* a download, but not a
+download *timing out*, which can happen: see Limits.
 
-These hold for one bucket and any number of servers, with any moves and crashes, and with messages
-lost, repeated or delayed without limit (src/protocol.stet and its parts). That proof runs the real
-rules for a bucket. It assumes that no live server is declared crashed, and that a connection's
-token is never reused or guessed.
+**Targets, moves and connections** (src/shares.stet, src/controller.stet, src/bucket.stet,
+src/slot.stet, src/server.stet).
+- The targets always add up to all the buckets. Each is less than one bucket from the server's
+  share, by the weights that the controller has then.
+- A planned move keeps the old owner and every earlier one on the route. A bucket refuses a move
+  only if they wouldn't all fit in its history, another move is under way or the owner is the same.
+- A server that holds a connection answers its requests for data, whatever the route says. No packet
+  but that client's own close removes the connection.
+- A server never expires a connection that it has heard from within its idle limit, or says that
+  it's done with that bucket. Each request for data starts that time again.
+
+**A packet's way to its server** (src/protocol.stet and its parts). These hold for one bucket and
+any number of servers, with any moves and crashes, and with messages lost, repeated or delayed
+without limit. They assume that no live server is declared crashed, and that the token which
+identifies a connection is never reused or guessed.
 - No packet is reset while a live server holds its connection, and the controller never forgets a
   live server that has connections.
-- A live server answers each packet or passes it on. If the packet has the token of a live server's
-  connection, only a server that holds that answers. No packet has more detours than twice its
-  bucket's route version.
-- So while the bucket stays as it is, a packet that the network doesn't lose gets its answer from
-  the live server that holds its connection, unless it's sent to a crashed one.
-- Again while the bucket stays as it is, a packet from a balancer that has the controller's latest
-  table never goes to a crashed server that the controller has dropped from the bucket. That holds
-  at any stage of a move, even if no server hears from the controller again. Packets that are on
-  their way while the bucket changes are only tested.
-- Once no route names a live server, a packet only reaches it from a balancer with an older route,
-  and within `max_hops` of that moment or of that balancer, whichever came later.
+- A live server answers each packet or passes it on, and no packet goes round in circles. If a live
+  server holds the packet's connection, no other server answers it.
+- If its bucket doesn't change while a packet is on its way, two more things hold. If it does
+  change, they're only tested.
+  - The packet gets its answer from the live server that holds its connection, unless the network
+    loses it or it's sent to a crashed server on the way.
+  - If its balancer has the latest table, it never goes to a crashed server that the controller has
+    dropped from the bucket. That holds at any stage of a move, even if no server hears from the
+    controller again.
+- While a live server is off the route, only a balancer with an older route can start a packet that
+  reaches it. Such a packet arrives within a known number of hops.
 
-These hold for the whole controller (src/controller.stet, src/planner.stet, src/failover.stet,
-src/roll_call.stet). They say what it may do, and not that it ever does it.
+**The controller** (src/controller.stet, src/planner.stet, src/failover.stet, src/roll_call.stet).
+Most of these say what it may do, and not that it ever does it. They take the balancers' table by
+its version numbers alone. That a changed table gets a new number, and that the balancers are sent
+the right routes with it, is only tested.
 - It only drops a server from a route or an offer if it was told of that server's crash, or that
   server said it was done with the bucket. After each tick, a server that it knows has crashed is in
-  no history and no offer, and the table has every route and every offer that a crash has changed.
+  no history and no offer, and the table is up to date.
 - It only says that a server can leave after three steps: no route or offer names it, every balancer
-  has confirmed that table, and there has been time for `max_hops` of the longest delay. No route
-  names that server again, and neither `undrain` nor a failed replacement brings it back.
-- Until then, calling off a drain puts that server back in service, and changes no other server's
-  standing and no route. That it's given its former weight is only tested.
-- A planned move only begins if its new owner has answered a call, the bucket has been just as it is
-  ever since that call went out, and every set of targets since then has called for the move. That
-  compares those targets with what the two servers own as the move begins. That they also called for
-  it by what the servers owned at the time is only tested.
+  has confirmed that table, and there has been time for the hops that a packet may still take. No
+  route names that server again, and neither `undrain` nor a failed replacement brings it back.
+- Until then, calling off a drain puts that server, and no other, back in service and changes no
+  route. That it's given its former weight is only tested.
+- A planned move only begins once its new owner has answered a call. Ever since that call went out,
+  the bucket hasn't changed and the targets have called for the move. The proof judges that by what
+  the two servers own as the move begins. By what they owned earlier, it's only tested.
 - Unless it completes a move that had begun, a crashed server's bucket only goes to a server in
   service. That server has answered a call sent since the crash was noticed, or else the wait is
   over and no server in service has.
 
-These hold for the controller's replacements (src/rollout.stet, src/controller.stet).
+**Replacements** (src/rollout.stet, src/controller.stet).
 - No more than `pace` are under way, and none starts before one that's ahead of it has started or
   been skipped. None is dropped from the queue, and no result ever changes.
 - An old server only drains once its new one has answered and been added, and isn't draining after
-  its replacement has failed or been skipped. A new server that was skipped, or failed with no
-  answer, is never in service. A replacement is only done once the controller has said that its old
-  server can leave, or knows of that server's crash.
-- After each tick, a replacement is only waiting if `pace` are under way. One that's under way is
-  within its deadline for an answer, or has an old server that's still draining, and its new server
-  isn't known to have crashed.
+  its replacement has failed or been skipped. That a failure puts it back in service is only tested.
+- A new server that was skipped, or failed with no answer, is never in service.
+- A replacement is only done once the controller has said that its old server can leave, or knows of
+  that server's crash.
+- After each tick, a replacement is only waiting if `pace` are under way.
+- After each tick, one that's under way is either within its deadline for an answer, or still
+  draining its old server. Its new server isn't known to have crashed. That the deadline comes
+  `startup` after its start is only tested.
 
 ## What's only tested or checked
 Tested, on examples and on generated scenarios:

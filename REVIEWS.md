@@ -84,3 +84,78 @@ Those six begin with `server a 1; clients 200 over 5s; download 100s to 100s; lo
   drain b`.
 - README.md calls `--naive` "the same without detours". Its report still counts some, since a
   request to open a connection is still passed on.
+
+## 2027-01-07, a second review, at 78246cf
+The code is the same as above, so those bugs and gaps still stand. I looked where that review
+didn't, and again found no wrong report, no panic and no reset of a live server's download. I found
+two more slow cases. Both need a large fleet, and neither has a long wait or a fault in its lines.
+
+**What I tried.**
+- 50,000 random scenarios of up to 40 changes, with extreme settings: no delay or up to 3s, up to
+  80% loss, 100% duplicates, one bucket, and a `detection`, `startup` or `patience` of 0s. A
+  separate script checked each timeline's order, the pace, the deadlines and the draining times.
+  Each was run again with `--naive`, and again with its lines shuffled and comments added, which
+  gave the same report. The half without `undrain` gave exactly the reports of a build of 3842adc,
+  as the ticket demands.
+- 38,000 more, with long downloads, planned changes and cut servers, and with crashes, new servers
+  that are isolated from the start, or both. No download on a healthy server timed out.
+- Up to 100,000 `at` lines, 1,000 balancers, a history of 20, delays of 30s, and 100,000 clients in
+  one bucket.
+- Odd options, a link, a named pipe, closed input and output, the same scenario twice, and
+  examples/rolling.txt cut short at every byte.
+
+### Bugs
+**1. Replacing a large fleet one server at a time takes minutes.**
+
+    {
+      seq -f 'server s%.0f 1' 2000
+      echo 'buckets 200000'
+      seq 2000 | sed 's/.*/at 10s replace s& with n& 1/'
+    } | tmp/main
+
+This should take seconds. It's the default pace, with 100 buckets a server and 124,000 messages in
+all. For about as many messages, it takes 3s with `pace 2000`, and 1.4s with `buckets 2000`. It took
+**132s**, and all 2,000 were done. Half of the servers and buckets take 34s. It may share a cause
+with the first review's bug 1, but here buckets are moving throughout, so check it separately.
+
+**2. Many `add` and `drain` lines at one time take time by the square of the fleet.**
+
+    {
+      seq -f 'server s%.0f 1' 50000
+      echo 'buckets 100000'
+      seq -f 'at 10s add n%.0f 1' 50000
+      seq -f 'at 10s drain s%.0f' 50000
+    } | tmp/main
+
+This should take seconds, since it's one change of targets, and its timeline ends at 40s. The same
+swap by `replace` lines and `pace 50000` takes 21s, for more messages. It took **131s**. Half of the
+size takes 36s, and a quarter 8s. Few users will have such a fleet, but test/run.sh has one.
+
+### For the owner to decide
+These aren't bugs, since no document rules them out, but each could mislead or hurt a user. The
+numbers go on from the list above, and `;` again stands for a new line.
+
+11. **A drained server can be held for the whole of `patience`, though no client vanished.** With
+    `server a 1; server b 1; patience 1h; clients 2000 over 20s; at 5s cut lb1 for 20s; at 10s drain
+    a` and `--seed 8`, all 2,000 downloads finish, and a can leave at 3611.0s. With the other seeds
+    from 1 to 10 it's before 44s. The wait follows `patience`, and the report gives no reason for
+    it.
+12. **Other servers' past changes delay the time that an idle server can leave.** Take 1,000 servers
+    of weight 1, `buckets 4096`, `clients 0 over 0s` and `at 3h drain s500`. It leaves after 1.0s.
+    If s1's weight went between 1 and 2 a thousand times, all before the drain, it's after 100.8s.
+    That's safe, but "when each server can leave" is then far later than it need be.
+13. **The timeline can say that all is well while the balancers still send to a crashed server.**
+    With `server a 1; server b 1; clients 200 over 5s; download 100s to 100s; loss 0%; at 10s add c
+    2; at 20s crash c; at 20s cut controller for 60s`, "every server owns its target" at 23.2s. No
+    balancer hears of that until 80s, and 101 downloads on healthy servers break, with exit code 0.
+    None does without the cut. README.md's limits give the delay, but not what that line means.
+14. **A cut controller fails a healthy new server, and stops the rollout.** With `server a 1; server
+    b 1; server c 1; at 10s replace a with a2 1; at 10s replace b with b2 1; at 10s cut controller
+    for 11s`, a2 is "failed: no answer" and b2 is skipped. By gap 8, neither can be tried again.
+15. **A drained server goes on taking new downloads while a full history holds its buckets.** With
+    `server a 1; server b 1; history 1; clients 500 over 10m; download 5m to 5m; at 100s add c 1; at
+    100s drain a; at 110s drain c`, c can leave at 719.8s, against 423.4s with `history 2`. SPEC.md
+    asks for the hold, but README.md's limits don't say that it can double a drain.
+16. **The crash of a server that left long ago can be refused.** `server a 1; at 10s replace a with
+    a2 1; at 100s crash a` "would leave no server to take the buckets", though a left at 40.0s and
+    a2 has them all. That follows README.md's rule for pairs, but the message is untrue of this run.

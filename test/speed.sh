@@ -1,0 +1,155 @@
+#!/bin/sh
+# Runs scenarios that take a second or two, but minutes if the controller redoes its work. Each has
+# to give exactly its known report.
+set -eu
+
+# Runs the scenario on standard input, and leaves the report in `out`.
+run() {
+  timeout 20 "$PROGRAM" > out || { echo "$1: too slow, or it failed"; exit 1; }
+}
+
+run 'a drain that waits for long downloads' <<END
+server a 1
+server b 1
+buckets 65536
+clients 100 over 10s
+download 30m to 1h
+at 60s drain a
+END
+diff - out <<END
+Timeline
+    60.0s  a starts to drain
+    60.4s  every server owns its target
+  3718.0s  a has no buckets or connections left
+  3718.6s  a can leave
+
+Connections
+  finished                        100
+  abandoned by the client           0
+  never connected                   0
+  broken by their server's crash    0
+  broken by a long silence          0
+  broken by a planned move          0
+
+Detours
+  packets served directly        483,603
+  packets served after 1 detour  602,145
+  connections with a detour           56
+
+Servers
+  name  weight  target  buckets   served  passed on  can leave
+  a          0       0        0  614,656          0  at 3718.6s, after draining for 3658.6s
+  b          1  65,536   65,536  471,092    602,313  no, in service
+
+Balancers
+  name  packets  to an old owner  longest lag
+  lb1   361,689               11         0.3s
+  lb2   362,593               14         0.1s
+  lb3   361,677               15         0.3s
+
+Network
+  messages sent  3,897,140
+  lost              38,990
+  duplicated        38,509
+END
+
+run 'a drain that waits for a balancer' <<END
+server a 1
+server b 1
+buckets 65536
+at 5s cut lb1 for 1h
+at 10s drain a
+END
+diff - out <<END
+Timeline
+     5.0s  lb1 loses its control link for 3600s
+    10.0s  a starts to drain
+    10.4s  every server owns its target
+    39.6s  a has no buckets or connections left
+  3605.6s  a can leave
+
+Connections
+  finished                        500
+  abandoned by the client           0
+  never connected                   0
+  broken by their server's crash    0
+  broken by a long silence          0
+  broken by a planned move          0
+
+Detours
+  packets served directly        26,780
+  packets served after 1 detour   6,290
+  connections with a detour         254
+
+Servers
+  name  weight  target  buckets  served  passed on  can leave
+  a          0       0        0   3,520      4,614  at 3605.6s, after draining for 3595.6s
+  b          1  65,536   65,536  29,550      1,686  no, in service
+
+Balancers
+  name  packets  to an old owner  longest lag
+  lb1    10,967            5,443      3594.7s
+  lb2    11,071               12         0.1s
+  lb3    11,079               13         0.1s
+
+Network
+  messages sent  124,000
+  lost            19,053
+  duplicated       1,104
+END
+
+run 'a wait that is broken into' <<END
+server a 1
+server b 1
+server c 1
+buckets 1024
+clients 30 over 10s
+download 20m to 30m
+at 60s drain a
+at 5m crash c
+at 10m add d 2
+at 15m undrain a
+END
+diff - out <<END
+Timeline
+   60.0s  a starts to drain
+   60.4s  every server owns its target
+  300.0s  c crashes
+  302.0s  the controller learns that c has crashed
+  302.2s  every server owns its target
+  600.0s  d is added with weight 2
+  600.4s  every server owns its target
+  900.0s  a is back in service
+  900.4s  every server owns its target
+
+Connections
+  finished                        22
+  abandoned by the client          0
+  never connected                  0
+  broken by their server's crash   8
+  broken by a long silence         0
+  broken by a planned move         0
+
+Detours
+  packets served directly        67,281
+  packets served after 1 detour  83,651
+  connections with a detour          22
+
+Servers
+  name  weight  target  buckets  served  passed on  can leave
+  a          1     256      256  51,282          0  no, in service
+  b          1     256      256  90,167     22,062  no, in service
+  c          0       0        0   9,483      4,794  crashed at 300.0s
+  d          2     512      512       0     56,795  no, in service
+
+Balancers
+  name  packets  to an old owner  longest lag
+  lb1    50,268                6         0.1s
+  lb2    50,299                5         0.3s
+  lb3    50,480                7         0.3s
+
+Network
+  messages sent  557,669
+  lost             5,524
+  duplicated       5,562
+END

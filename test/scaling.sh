@@ -1,0 +1,56 @@
+#!/bin/sh
+# A run's time has to go by its messages and its changes, and never by the product of those and the
+# cluster's size. So each scenario is timed against others that do about as much between them.
+set -eu
+has_failed=false
+
+now_ms() { echo $(($(date +%s%N) / 1000000)); }
+
+# Each argument is a command that prints a scenario. The first may take four times as long as the
+# others do together, and two seconds more.
+compare() {
+  subject=$1
+  shift
+  start=$(now_ms)
+  for other; do $other | "$PROGRAM" > out; done
+  limit=$((($(now_ms) - start) * 4 / 1000 + 2))
+  $subject > scenario
+  timeout $limit "$PROGRAM" scenario > out || {
+    echo "$subject: took over ${limit}s, or failed"
+    has_failed=true
+  }
+}
+
+# Prints a scenario of $1 servers and $2 buckets, in which the controller waits for $3 because of $4.
+waiting() {
+  seq -f 'server s%.0f 1' $1
+  printf 'buckets %s\nclients 20 over 1s\n' $2
+  add="at 5s add new $1"
+  case $4 in
+    downloads) printf '%s\n' "$add" "download $3 to $3" ;;
+    vanished) printf '%s\n' "$add" 'download 20s to 20s' 'vanish 100%' "patience $3" ;;
+    balancer) printf '%s\n' "$add" "at 5s cut lb1 for $3" ;;
+    controller) printf '%s\n' "$add" "at 5300ms cut controller for $3" ;;
+    old_owner) printf '%s\n' 'at 5s drain s1' "at 5s cut s1 for $3" ;;
+    new_owner) printf '%s\n' "$add" "at 5s isolate new for $3" ;;
+    crash) printf '%s\n' 'at 5s drain s1' 'at 5s crash s1' "detection $3" ;;
+    startup) printf '%s\n' 'at 5s replace s1 with new 1' 'at 5s cut new for 9h' "startup $3" ;;
+    history)
+      printf '%s\n' 'history 1' "download $3 to $3" "$add" 'at 9s drain new'
+      printf '%s\n' 'at 9s add next 1000000000'
+      ;;
+    leaving)
+      printf '%s\n' "pace $1" "at 5s cut lb1 for $3"
+      seq $1 | sed 's/.*/at 5s replace s& with n& 1/'
+      ;;
+  esac
+}
+
+for cause in downloads vanished balancer controller old_owner new_owner crash startup history leaving
+do
+  for size in '2 65536' '5000 20000'; do
+    compare "waiting $size 1h $cause" "waiting $size 10s $cause" "waiting 2 64 1h $cause"
+  done
+done
+
+! $has_failed

@@ -111,7 +111,19 @@ pub fn Bucket.awaited(self) -> List<ServerId> {
   if @offer is none { @route.earlier } else { [@route.owner] }
 }
 
+// Says whether hearing this would change the bucket.
+pub fn Bucket.is_news(self, server: ServerId, answer: Answer) -> Bool {
+  answer.version == @planned().version
+    and if @offer is none {
+      answer.is_done and @route.earlier.has(server)
+    } else {
+      server == @route.owner
+    }
+}
+
 pub fn Bucket.hear(edit self, server: ServerId, answer: Answer) {
+  claim (self != old self) == (old self).is_news(server, answer)
+
   // Nobody is forgotten but a server that says that it's done with the route in force.
   claim every other: ServerId {
     if (old @route).names(other) and not @route.names(other) {

@@ -2,6 +2,7 @@
 // hasn't had its effect yet, so that losing one only costs time.
 import ./balancer { BalancerId, Update }
 import ./bucket { Answer, Bucket }
+import ./bucket_table { BucketTable }
 import ./failover { Wait }
 import ./packet { max_hops }
 import ./planner
@@ -39,7 +40,7 @@ pub type Order =
 data Entry { route: Route, revision: Int? = none, since: Int }
 
 pub type Controller {
-  pub readonly buckets: List<Bucket>,
+  pub readonly table: BucketTable,
   pub readonly servers: List<Standing>,
   pub readonly targets: List<Int>,
   pub readonly held_back: Int = 0,  // Moves that a full history held back at the last tick.
@@ -50,11 +51,11 @@ pub type Controller {
   confirmed: List<Int>,  // The newest version that each balancer is known to have.
   max_delay: Duration,   // The longest that the network can take over one hop.
 }
-  claim @targets.size == @servers.size and @entries.size == @buckets.size and @max_delay >= 0s
+  claim @targets.size == @servers.size and @entries.size == @table.buckets.size and @max_delay >= 0s
   claim every server, standing in @servers { standing is :serving(_) or @targets[server] == 0 }
   // The targets follow the weights that the servers have now.
-  claim are_fair(@targets, @servers.map(standing => standing.weight()), @buckets.size)
-  claim @roll_call.recalls_routes(@buckets)
+  claim are_fair(@targets, @servers.map(standing => standing.weight()), @table.buckets.size)
+  claim @roll_call.recalls_routes(@table.buckets)
   claim @roll_call.recalls_targets(@targets)
   claim @rollout.fits(@servers, @roll_call)
   // The roll call's scenes leave out no change of targets, and none is ever dropped.
@@ -72,7 +73,7 @@ pub type Controller {
   // No route or offer names a server that's unlisted.
   claim every server, standing in @servers {
     if standing.is_unlisted() {
-      every bucket in @buckets { not bucket.planned().names(server) }
+      every bucket in @table.buckets { not bucket.planned().names(server) }
     }
   }
   claim every pub method except [tick] {
@@ -88,9 +89,9 @@ pub type Controller {
   }
   // But for its own answer, a server is only forgotten if the controller was told of its crash.
   claim every pub method except [hear_server] {
-    @buckets.size == old @buckets.size and every id, bucket in @buckets {
+    @table.buckets.size == old @table.buckets.size and every id, bucket in @table.buckets {
       every server: ServerId {
-        if bucket.has_forgotten(server, (old @buckets)[id]) {
+        if bucket.has_forgotten(server, (old @table.buckets)[id]) {
           (old @servers).get(server) is some(:crashed(_))
         }
       }
@@ -123,7 +124,7 @@ pub fn Controller.new(
   Controller {
     entries: buckets.map(bucket => Entry { route: bucket.route, since: 0 }),
     roll_call: RollCall(buckets),
-    buckets,
+    table: BucketTable(buckets),
     servers: weights.map(weight => Standing.serving(weight)),
     targets,
     rollout: Rollout(policy),
@@ -159,7 +160,7 @@ pub fn Controller.undrain(edit self, server: ServerId, weight: Weight) -> Bool {
   }
 
   // Buckets only come back by planned moves, so no route forgets where a connection is.
-  claim @buckets == old @buckets
+  claim @table.buckets == old @table.buckets
 
   if @servers[server] is :released { return false }
   @set_standing(server, :serving(weight))
@@ -173,7 +174,7 @@ pub fn Controller.replace(edit self, replacement: Replacement) {
   @rollout.add(replacement)
   @servers.push(:standby)
   @targets.push(0)
-  @roll_call.note_scene(@buckets, @targets)
+  @roll_call.note_scene(@table.buckets, @targets)
 }
 
 pub fn Controller.note_crash(edit self, server: ServerId, now: Duration) {
@@ -186,7 +187,7 @@ pub fn Controller.note_crash(edit self, server: ServerId, now: Duration) {
   claim @servers == (old @servers).with_item_at(server, @servers[server])
 
   // A move that's called off can leave its old owner with buckets to spare, whatever the targets.
-  if @buckets.any(bucket => bucket.offer?.owner == server) { @roll_call.start_over() }
+  if @table.buckets.any(bucket => bucket.offer?.owner == server) { @roll_call.start_over() }
   wait = Wait { round: @roll_call.next, until: now + failover.longest_wait(@max_delay) }
   @set_standing(server, :crashed(wait))
 }
@@ -202,18 +203,21 @@ pub fn Controller.hear_balancer(edit self, balancer: BalancerId, version: Int) {
 
 pub fn Controller.hear_server(edit self, server: ServerId, answers: [(BucketId, Answer)]) {
   // Only this server is forgotten, and only by a bucket that it says it's done with.
-  claim every id, bucket in @buckets {
+  claim every id, bucket in @table.buckets {
     every other: ServerId {
-      if bucket.has_forgotten(other, (old @buckets)[id]) {
+      if bucket.has_forgotten(other, (old @table.buckets)[id]) {
         other == server and answers.any(((asked, answer)) => asked == id and answer.is_done)
       }
     }
   }
 
-  for (bucket, answer) in answers {
-    invariant @roll_call.recalls_routes(@buckets)
+  for (id, answer) in answers {
+    invariant @roll_call.recalls_routes(@table.buckets)
 
-    @buckets[bucket].hear(server, answer)
+    if not @table.buckets[id].is_news(server, answer) { continue }
+    var bucket = @table.buckets[id]
+    bucket.hear(server, answer)
+    @table.put(id, bucket)
   }
 }
 
@@ -240,7 +244,7 @@ pub fn Controller.tick(edit self, now: Duration) -> List<Order> {
   }
 
   // A server that's known to have crashed is left in no history, and has no part in any offer.
-  claim every bucket in @buckets {
+  claim every bucket in @table.buckets {
     every server, standing in old @servers {
       if standing is :crashed(_) {
         not bucket.route.earlier.has(server)
@@ -251,8 +255,8 @@ pub fn Controller.tick(edit self, now: Duration) -> List<Order> {
 
   // A bucket only gets an owner that wasn't planned if the planned one has crashed, and then one
   // that has answered since, if any has.
-  claim every id, bucket in @buckets {
-    (was, owner) = ((old @buckets)[id], bucket.route.owner)
+  claim every id, bucket in @table.buckets {
+    (was, owner) = ((old @table.buckets)[id], bucket.route.owner)
     owner == was.route.owner
       or owner == was.planned().owner
       or failover.may_hand_on(was.planned().owner, owner, @servers, old @roll_call, now)
@@ -273,9 +277,9 @@ pub fn Controller.tick(edit self, now: Duration) -> List<Order> {
   crashed = @give_up_on_crashed()
   prove every server, standing in old @servers { crashed.has(server) == (standing is :crashed(_)) }
   if @has_buckets_of(crashed) { @hand_on(crashed, now) }
-  prove planner.all_skip(crashed, @buckets)
-  @roll_call.note_routes(@buckets)
-  waiting = planner.start_moves(edit @buckets, @targets, crashed, @roll_call)
+  prove planner.all_skip(crashed, @table.buckets)
+  @roll_call.note_routes(@table.buckets)
+  waiting = planner.start_moves(edit @table, @targets, crashed, @roll_call)
   @held_back = waiting.held_back
   @publish()
   releases = @advance_drains(now)
@@ -291,7 +295,7 @@ spec fn Controller.may_become(self, was: Standing, next: Standing, now: Duration
   next == was or match (was, next) {
     (:draining, :unlisted(since)) => since == @version and @is_published()
     (:unlisted(since), :lingering(until)) => (every version in @confirmed { version >= since })
-      and every bucket in @buckets {
+      and every bucket in @table.buckets {
         until >= now + @max_delay * max_hops(@servers.size, bucket.route.version)
       }
     (:lingering(until), :released) => now > until
@@ -310,12 +314,12 @@ spec fn Controller.has_added_scenes(self, before: Controller) -> Bool {
   first = @roll_call.scenes.get(before.roll_call.scenes.size) else return false
   (@roll_call.scenes == before.roll_call.scenes + [scene]
       or @roll_call.scenes == before.roll_call.scenes + [first, scene])
-    and scene == Scene { round: scene.round, buckets: @buckets, targets: @targets }
+    and scene == Scene { round: scene.round, buckets: @table.buckets, targets: @targets }
     and first.targets == @targets
 }
 
 spec fn Controller.is_published(self) -> Bool {
-  every id, bucket in @buckets {
+  every id, bucket in @table.buckets {
     @entries[id].route.version == bucket.route.version
       and @entries[id].revision == bucket.revised_offer()?.version
   }
@@ -324,15 +328,15 @@ spec fn Controller.is_published(self) -> Bool {
 // Returns how many buckets each server owns in the published routes.
 pub fn Controller.owned(self) -> List<Int> {
   var owned = List.filled(@servers.size, 0)
-  for bucket in @buckets { owned[bucket.route.owner] += 1 }
+  for bucket in @table.buckets { owned[bucket.route.owner] += 1 }
   owned
 }
 
 // Says whether further ticks would do nothing.
 pub fn Controller.is_settled(self) -> Bool {
   @owned() == @targets
-    and @buckets.all(bucket => bucket.offer is none and bucket.route.earlier.is_empty())
-    and (every id, entry in @entries { entry.route == @buckets[id].route })
+    and @table.buckets.all(bucket => bucket.offer is none and bucket.route.earlier.is_empty())
+    and (every id, entry in @entries { entry.route == @table.buckets[id].route })
     and @confirmed.all(version => version == @version)
     and @servers.all(standing => standing is :standby | :serving(_) | :released | :crashed(_))
     and @rollout.has_ended()
@@ -345,7 +349,7 @@ fn Controller.set_standing(edit self, server: ServerId, standing: Standing) {
     or (standing is :serving(_) and @servers.get(server) is some(:serving(_)))
 
   if server == @servers.size { @servers.push(standing) } else { @servers[server] = standing }
-  retarget(edit @targets, @servers, @buckets, edit @roll_call)
+  retarget(edit @targets, @servers, @table.buckets, edit @roll_call)
 }
 
 // The tick's swaps and failures all change the targets together.
@@ -369,7 +373,7 @@ fn Controller.review_replacements(edit self, now: Duration) -> List<News> {
 
   reviewed = @rollout.review(edit @servers, @roll_call, now)
   if reviewed.any(news => news.changes_weights()) {
-    retarget(edit @targets, @servers, @buckets, edit @roll_call)
+    retarget(edit @targets, @servers, @table.buckets, edit @roll_call)
   }
 
   reviewed
@@ -399,9 +403,10 @@ fn Controller.give_up_on_crashed(edit self) -> Set<ServerId> {
     result.has(server) == (@servers.get(server) is some(:crashed(_)))
   }
 
-  claim planner.forgets_only(result, old @buckets, @buckets) and planner.all_skip(result, @buckets)
-  claim every id, bucket in @buckets {
-    bucket.route.owner == owner_after(result, (old @buckets)[id])
+  claim planner.forgets_only(result, old @table.buckets, @table.buckets)
+    and planner.all_skip(result, @table.buckets)
+  claim every id, bucket in @table.buckets {
+    bucket.route.owner == owner_after(result, (old @table.buckets)[id])
   }
 
   var crashed = Set<ServerId>()
@@ -409,10 +414,12 @@ fn Controller.give_up_on_crashed(edit self) -> Set<ServerId> {
     if standing is :crashed(_) { crashed.add(server) }
   }
 
-  for id in 0..@buckets.size {
-    invariant @roll_call.recalls_routes(@buckets)
+  for id in 0..@table.buckets.size {
+    invariant @roll_call.recalls_routes(@table.buckets)
 
-    give_up_on_all(crashed, edit @buckets[id])
+    var bucket = @table.buckets[id]
+    give_up_on_all(crashed, edit bucket)
+    if bucket != @table.buckets[id] { @table.put(id, bucket) }
   }
 
   crashed
@@ -449,16 +456,16 @@ fn give_up_on_all(crashed: Set<ServerId>, edit bucket: Bucket) {
 }
 
 fn Controller.has_buckets_of(self, crashed: Set<ServerId>) -> Bool {
-  not crashed.is_empty() and @buckets.any(bucket => crashed.has(bucket.route.owner))
+  not crashed.is_empty() and @table.buckets.any(bucket => crashed.has(bucket.route.owner))
 }
 
 fn Controller.hand_on(edit self, crashed: Set<ServerId>, now: Duration) {
-  claim failover.only_hands_on(old @buckets, @buckets, @servers, old @roll_call, now)
+  claim failover.only_hands_on(old @table.buckets, @table.buckets, @servers, old @roll_call, now)
 
-  failover.fill_targets(edit @buckets, @servers, @targets, crashed, @roll_call, now)
+  failover.fill_targets(edit @table, @servers, @targets, crashed, @roll_call, now)
 
   // Going beyond a server's target makes moves possible that nobody has answered for.
-  if failover.share_overdue(edit @buckets, @servers, @roll_call, now) { @roll_call.start_over() }
+  if failover.share_overdue(edit @table, @servers, @roll_call, now) { @roll_call.start_over() }
 }
 
 fn Controller.in_service(self) -> List<ServerId> {
@@ -469,7 +476,7 @@ fn Controller.publish(edit self) {
   claim @is_published()
 
   next = @version + 1
-  for id, bucket in @buckets {
+  for id, bucket in @table.buckets {
     revision = bucket.revised_offer()?.version
     if bucket.route.version != @entries[id].route.version or revision != @entries[id].revision {
       @entries[id] = Entry { route: bucket.route, revision, since: next }
@@ -481,11 +488,11 @@ fn Controller.publish(edit self) {
 fn Controller.named_servers(self) -> List<Bool> {
   claim result.size == @servers.size
   claim every server, is_named in result {
-    is_named or every bucket in @buckets { not bucket.planned().names(server) }
+    is_named or every bucket in @table.buckets { not bucket.planned().names(server) }
   }
 
   var is_named = List.filled(@servers.size, false)
-  for bucket in @buckets {
+  for bucket in @table.buckets {
     // An offer names all that the route does.
     route = bucket.planned()
     is_named[route.owner] = true
@@ -531,12 +538,12 @@ fn Controller.advance_drains(edit self, now: Duration) -> List<Order> {
 
 // How long a packet that's on its way now may take to reach a server that no route names.
 fn Controller.longest_trip(self) -> Duration {
-  claim every bucket in @buckets {
+  claim every bucket in @table.buckets {
     result >= @max_delay * max_hops(@servers.size, bucket.route.version)
   }
 
   var newest = 0
-  for bucket in @buckets { newest = max(newest, bucket.planned().version) }
+  for bucket in @table.buckets { newest = max(newest, bucket.planned().version) }
   @max_delay * max_hops(@servers.size, newest)
 }
 
@@ -550,7 +557,7 @@ fn Controller.updates(self) -> List<Order> {
     for id, entry in @entries {
       if entry.since <= confirmed { continue }
       update.routes.push((id, entry.route))
-      if entry.revision is not none and @buckets[id].offer is some(offer) {
+      if entry.revision is not none and @table.buckets[id].offer is some(offer) {
         update.offers.push((id, offer))
       }
     }
@@ -564,18 +571,11 @@ fn Controller.updates(self) -> List<Order> {
 fn Controller.questions(self) -> List<Order> {
   claim every order in result { order is :ask(_, _) }
 
-  var by_server = Map<ServerId, List<(BucketId, Route)>>()
-  for id, bucket in @buckets {
-    for server in bucket.awaited() {
-      by_server.get_or_insert(server, []).push((id, bucket.planned()))
-    }
-  }
-
-  by_server.map((server, routes) => Order.ask(server, routes))
+  @table.awaited_servers().map(server => Order.ask(server, @table.questions_for(server)))
 }
 
 fn Controller.calls(edit self, servers: [ServerId]) -> List<Order> {
   round = @roll_call.call()
-  @roll_call.note_scene(@buckets, @targets)
+  @roll_call.note_scene(@table.buckets, @targets)
   servers.map(server => Order.call(server, round))
 }

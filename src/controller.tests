@@ -74,15 +74,15 @@ test "a move goes on when either of its servers crashes" {
   controller.weigh(2, 2)
   _ = controller.tick_and_answer(0s, false)
   _ = controller.tick(200ms)
-  expect controller.buckets[0].offer is some(next) and next.owner == 2
+  expect controller.table.buckets[0].offer is some(next) and next.owner == 2
   crashed = each(0, 2)
   controller.note_crash(crashed, 1s)
   for second in 1..4 { _ = controller.tick_and_answer(1s * second, false) }
   expect controller.owned() == if crashed == 0 { [0, 1, 3] } else { [2, 2, 0] }
-  expect controller.buckets.all(bucket => not bucket.route.names(crashed))
+  expect controller.table.buckets.all(bucket => not bucket.route.names(crashed))
 }
 
-fn Controller.offers(self) -> Int { @buckets.count(bucket => bucket.offer is not none) }
+fn Controller.offers(self) -> Int { @table.buckets.count(bucket => bucket.offer is not none) }
 
 test "a slow answer starts the moves that were possible when it was asked for, and no more" {
   var controller = Controller([3, 1], 8, 1, 1, 100ms)
@@ -270,7 +270,7 @@ test "a planned move doesn't take the place of a crashed server's bucket" {
   controller.note_crash(1, 0s)
   answering = each(2, 3)
   for second in 0..2 { controller.tick_and_hear(1s * second, [answering]) }
-  expect controller.buckets[1].route.owner == answering and controller.offers() == 0
+  expect controller.table.buckets[1].route.owner == answering and controller.offers() == 0
 }
 
 test "an old answer doesn't start a move that going beyond a target has made possible" {

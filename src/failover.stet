@@ -1,6 +1,7 @@
 // Hands a crashed server's buckets on. Their earlier owners' packets will go through the new owner,
 // so the controller first waits a little for one that answers.
 import ./bucket { Bucket }
+import ./bucket_table { BucketTable }
 import ./controller { Standing }
 import ./planner { Move, choose, short_of, surplus_of }
 import ./roll_call { RollCall, Round }
@@ -51,41 +52,41 @@ pub spec fn only_hands_on(
 
 // Gives crashed servers' buckets to those that are short of their targets, as far as they may go.
 pub fn fill_targets(
-  edit buckets: [Bucket],
+  edit table: BucketTable,
   servers: [Standing],
   targets: [Int],
   crashed: Set<ServerId>,
   roll_call: RollCall,
   now: Duration,
 ) {
-  claim only_hands_on(old buckets, buckets, servers, roll_call, now)
+  claim only_hands_on(old table.buckets, table.buckets, servers, roll_call, now)
 
-  plan = planner.plan(buckets, surplus_of(buckets, targets), crashed)
-  hand_on(plan, edit buckets, servers, roll_call, now)
+  plan = planner.plan(table.buckets, surplus_of(table.buckets, targets), crashed)
+  hand_on(plan, edit table, servers, roll_call, now)
 
   // A bucket isn't kept for a silent server if one that has answered could take it.
-  surplus = surplus_of(buckets, targets)
+  surplus = surplus_of(table.buckets, targets)
   short = short_of(surplus).sorted_by(server => roll_call.last_answer(server))
-  others = choose(buckets, surplus, short, (move, _) => {
+  others = choose(table.buckets, surplus, short, (move, _) => {
     servers[move.from] is :crashed(wait) and roll_call.last_answer(move.to) >= wait.round
   })
 
-  hand_on(others, edit buckets, servers, roll_call, now)
+  hand_on(others, edit table, servers, roll_call, now)
 }
 
 // Shares the buckets whose wait is over among the servers that have answered, whatever their
 // targets. Call `fill_targets` first, which leaves none if nobody has. Says whether there were any.
 pub fn share_overdue(
-  edit buckets: [Bucket],
+  edit table: BucketTable,
   servers: [Standing],
   roll_call: RollCall,
   now: Duration,
 ) -> Bool {
-  claim only_hands_on(old buckets, buckets, servers, roll_call, now)
+  claim only_hands_on(old table.buckets, table.buckets, servers, roll_call, now)
 
   // How many each server has. Crashes that wait for the same call are shared out together.
   var overdue = Map<Round, List<Int>>()
-  for bucket in buckets {
+  for bucket in table.buckets {
     if servers[bucket.route.owner] is :crashed(wait) and now > wait.until {
       edit left = overdue.get_or_insert_by(wait.round, () => List.filled(servers.size, 0))
       left[bucket.route.owner] += 1
@@ -99,8 +100,8 @@ pub fn share_overdue(
 
     due = shares.targets(weights, Count(left.sum()))
     surplus = List.filled_by(servers.size, server => left[server] - due[server])
-    moves = choose(buckets, surplus, short_of(surplus), (_, _) => true)
-    hand_on(moves, edit buckets, servers, roll_call, now)
+    moves = choose(table.buckets, surplus, short_of(surplus), (_, _) => true)
+    hand_on(moves, edit table, servers, roll_call, now)
   }
 
   not overdue.is_empty()
@@ -110,19 +111,21 @@ pub fn share_overdue(
 // handed on here, however its new owner was chosen.
 fn hand_on(
   moves: [Move],
-  edit buckets: [Bucket],
+  edit table: BucketTable,
   servers: [Standing],
   roll_call: RollCall,
   now: Duration,
 ) {
-  claim only_hands_on(old buckets, buckets, servers, roll_call, now)
+  claim only_hands_on(old table.buckets, table.buckets, servers, roll_call, now)
 
   newest = newest_answer(servers, roll_call)
   for move in moves {
-    :crashed(wait) = servers[buckets[move.bucket].route.owner] else continue
+    :crashed(wait) = servers[table.buckets[move.bucket].route.owner] else continue
     if servers[move.to] is not :serving(_) { panic("only a server in service is chosen") }
     if roll_call.last_answer(move.to) >= wait.round or (now > wait.until and newest < wait.round) {
-      buckets[move.bucket].fail_over(move.to)
+      var bucket = table.buckets[move.bucket]
+      bucket.fail_over(move.to)
+      table.put(move.bucket, bucket)
     }
   }
 }

@@ -1,6 +1,7 @@
 // Chooses which buckets to move, so that each server comes to own its target. It only proposes
 // moves, and each bucket's own rules decide whether one is safe.
 import ./bucket { Bucket }
+import ./bucket_table { BucketTable }
 import ./roll_call { RollCall, target_of }
 import ./route { BucketId, Route, ServerId }
 
@@ -17,30 +18,31 @@ pub data Waiting {
 // Starts every planned move that can start now. Buckets only go from servers that have too many to
 // servers that have too few and have answered. A crashed server's are left to ./failover.
 pub fn start_moves(
-  edit buckets: [Bucket],
+  edit table: BucketTable,
   targets: [Int],
   crashed: Set<ServerId>,
   roll_call: RollCall,
 ) -> Waiting {
-  proved require roll_call.recalls_routes(buckets) and roll_call.recalls_targets(targets)
+  proved require roll_call.recalls_routes(table.buckets) and roll_call.recalls_targets(targets)
   proved require every server in crashed { target_of(targets, server) == 0 }
 
-  claim forgets_only(crashed, old buckets, buckets) and keeps_routes(old buckets, buckets)
-  claim names_only_wanted(targets, old buckets, buckets)
-  claim roll_call.recalls_routes(buckets)
-  claim if all_skip(crashed, old buckets) { all_skip(crashed, buckets) }
+  claim forgets_only(crashed, old table.buckets, table.buckets)
+    and keeps_routes(old table.buckets, table.buckets)
+  claim names_only_wanted(targets, old table.buckets, table.buckets)
+  claim roll_call.recalls_routes(table.buckets)
+  claim if all_skip(crashed, old table.buckets) { all_skip(crashed, table.buckets) }
 
-  var surplus = surplus_of(buckets, targets)
+  var surplus = surplus_of(table.buckets, targets)
   short = short_of(surplus)
   if short.is_empty() { return Waiting { held_back: 0, short } }
 
-  moves = plan(buckets, surplus, crashed)
-  held_back = count_due(buckets, surplus) - moves.size
-  start_ready(moves, edit buckets, edit surplus, targets, crashed, roll_call)
+  moves = plan(table.buckets, surplus, crashed)
+  held_back = count_due(table.buckets, surplus) - moves.size
+  start_ready(moves, edit table, edit surplus, targets, crashed, roll_call)
 
   // A bucket isn't kept for a silent server if one that has answered could take it.
-  others = choose_answered(buckets, targets, surplus, crashed, roll_call)
-  start_ready(others, edit buckets, edit surplus, targets, crashed, roll_call)
+  others = choose_answered(table.buckets, targets, surplus, crashed, roll_call)
+  start_ready(others, edit table, edit surplus, targets, crashed, roll_call)
   Waiting { held_back, short: short_of(surplus) }
 }
 
@@ -98,38 +100,40 @@ pub fn surplus_of(buckets: [Bucket], targets: [Int]) -> List<Int> {
 // chosen.
 fn start_ready(
   moves: [Move],
-  edit buckets: [Bucket],
+  edit table: BucketTable,
   edit surplus: [Int],
   targets: [Int],
   crashed: Set<ServerId>,
   roll_call: RollCall,
 ) {
-  proved require is_plan(moves, buckets) and is_surplus(surplus, buckets, targets)
-  proved require roll_call.recalls_routes(buckets) and roll_call.recalls_targets(targets)
+  proved require is_plan(moves, table.buckets) and is_surplus(surplus, table.buckets, targets)
+  proved require roll_call.recalls_routes(table.buckets) and roll_call.recalls_targets(targets)
   proved require every move in moves { move.to < surplus.size and surplus[move.to] < 0 }
   proved require every server in crashed { target_of(targets, server) == 0 }
 
-  claim is_surplus(surplus, buckets, targets) and roll_call.recalls_routes(buckets)
-  claim if all_skip(crashed, old buckets) { all_skip(crashed, buckets) }
-  claim forgets_only(crashed, old buckets, buckets) and keeps_routes(old buckets, buckets)
-  claim names_only_wanted(targets, old buckets, buckets)
+  claim is_surplus(surplus, table.buckets, targets) and roll_call.recalls_routes(table.buckets)
+  claim if all_skip(crashed, old table.buckets) { all_skip(crashed, table.buckets) }
+  claim forgets_only(crashed, old table.buckets, table.buckets)
+    and keeps_routes(old table.buckets, table.buckets)
+  claim names_only_wanted(targets, old table.buckets, table.buckets)
 
   for at, move in moves {
     invariant every later in at..moves.size {
-      buckets[moves[later].bucket] == (old buckets)[moves[later].bucket]
+      table.buckets[moves[later].bucket] == (old table.buckets)[moves[later].bucket]
     }
 
-    invariant is_surplus(surplus, buckets, targets)
-    invariant roll_call.recalls_routes(buckets)
-    invariant if all_skip(crashed, old buckets) { all_skip(crashed, buckets) }
-    invariant forgets_only(crashed, old buckets, buckets) and keeps_routes(old buckets, buckets)
-    invariant names_only_wanted(targets, old buckets, buckets)
+    invariant is_surplus(surplus, table.buckets, targets)
+    invariant roll_call.recalls_routes(table.buckets)
+    invariant if all_skip(crashed, old table.buckets) { all_skip(crashed, table.buckets) }
+    invariant forgets_only(crashed, old table.buckets, table.buckets)
+      and keeps_routes(old table.buckets, table.buckets)
+    invariant names_only_wanted(targets, old table.buckets, table.buckets)
 
-    if crashed.has(move.from) or not is_answered(move, buckets, targets, surplus, roll_call) {
+    if crashed.has(move.from) or not is_answered(move, table.buckets, targets, surplus, roll_call) {
       continue
     }
 
-    start_planned(move, edit buckets, roll_call)
+    start_planned(move, edit table, roll_call)
     surplus[move.from] -= 1
     surplus[move.to] += 1
   }
@@ -144,10 +148,12 @@ spec fn is_plan(moves: [Move], buckets: [Bucket]) -> Bool {
   }
 }
 
-fn start_planned(move: Move, edit buckets: [Bucket], roll_call: RollCall) {
-  proved require is_possible_since_answer(move, buckets, roll_call)
+fn start_planned(move: Move, edit table: BucketTable, roll_call: RollCall) {
+  proved require is_possible_since_answer(move, table.buckets, roll_call)
 
-  if not buckets[move.bucket].start_move(move.to) { panic("a move is only chosen if it fits") }
+  var bucket = table.buckets[move.bucket]
+  if not bucket.start_move(move.to) { panic("a move is only chosen if it fits") }
+  table.put(move.bucket, bucket)
 }
 
 // The new owner has answered a call. Ever since that went out, the bucket has been just as it is

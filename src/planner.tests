@@ -16,11 +16,14 @@ fn planned_owners(buckets: [Bucket]) -> List<ServerId> {
 }
 
 // Starts the moves once these servers have answered, and returns how many are held back.
-fn start_answered(edit buckets: [Bucket], targets: [Int], answering: [ServerId]) -> Int {
+fn start_answered(edit buckets: List<Bucket>, targets: [Int], answering: [ServerId]) -> Int {
   var roll_call = RollCall(buckets)
   round = roll_call.call()
   for server in answering { roll_call.hear(server, round) }
-  start_moves(edit buckets, targets, Set(), roll_call).held_back
+  var table = BucketTable(buckets)
+  waiting = start_moves(edit table, targets, Set(), roll_call)
+  buckets = table.buckets
+  waiting.held_back
 }
 
 type SmallId = Int where 0 <= it < 4
@@ -39,34 +42,34 @@ test "the targets are met with the fewest moves" (places: List<(SmallId, SmallId
 }
 
 test "a full bucket waits, and the others move in its place" {
-  var buckets = [owned_by([0, 1]), owned_by([1]), owned_by([0, 1])]
+  var buckets: List<Bucket> = [owned_by([0, 1]), owned_by([1]), owned_by([0, 1])]
   expect start_answered(edit buckets, [0, 1, 2], [2]) == 1
   expect planned_owners(buckets) == [1, 2, 1]
 }
 
 test "a bucket goes back to an earlier owner if it can" {
-  var buckets = [owned_by([1]), owned_by([0, 1])]
+  var buckets: List<Bucket> = [owned_by([1]), owned_by([0, 1])]
   expect start_answered(edit buckets, [1, 1], [0]) == 0
   expect planned_owners(buckets) == [1, 0]
 }
 
 test "a crashed server's bucket is no planned move, and its full history holds nothing back" {
-  var buckets = [owned_by([0, 1])], roll_call = RollCall(buckets)
+  var table = BucketTable([owned_by([0, 1])]), roll_call = RollCall(table.buckets)
   roll_call.hear(2, roll_call.call())
-  expect start_moves(edit buckets, [0, 0, 1], Set.of([1]), roll_call)
+  expect start_moves(edit table, [0, 0, 1], Set.of([1]), roll_call)
     == Waiting { held_back: 0, short: [2] }
-  expect buckets == [owned_by([0, 1])]
+  expect table.buckets == [owned_by([0, 1])]
 }
 
 test "the only bucket with room goes to whichever server answers" {
-  var buckets = [owned_by([0, 1]), owned_by([1])]
+  var buckets: List<Bucket> = [owned_by([0, 1]), owned_by([1])]
   answering = each(2, 3)
   expect start_answered(edit buckets, [0, 0, 1, 1], [answering]) == 1
   expect planned_owners(buckets) == [1, answering]
 }
 
 test "a bucket waits to go back to a silent server, if the one that answers has another" {
-  var buckets = [owned_by([0, 1]), owned_by([1])]
+  var buckets: List<Bucket> = [owned_by([0, 1]), owned_by([1])]
   expect start_answered(edit buckets, [1, 0, 1], [2]) == 0
   expect planned_owners(buckets) == [1, 2]
 }

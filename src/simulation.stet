@@ -74,7 +74,7 @@ fn Simulation.new(scenario: Scenario, seed: Int) -> Simulation {
     scenario,
     balancers: List.filled(
       scenario.balancers,
-      Balancer(controller.buckets.map(bucket => bucket.route)),
+      Balancer(controller.table.buckets.map(bucket => bucket.route)),
     ),
     controller,
     network: Network(scenario.faults, random.stream(seed, 0)),
@@ -306,7 +306,7 @@ fn Simulation.forward(edit self, balancer: BalancerId, client: ClientId, request
   packet = @balancers[balancer].forward(client, request)
   edit record = @outcome.balancers[balancer]
   record.forwarded += 1
-  if packet.route.owner != @controller.buckets[packet.bucket].route.owner {
+  if packet.route.owner != @controller.table.buckets[packet.bucket].route.owner {
     record.misdirected += 1
   }
 

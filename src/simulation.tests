@@ -543,7 +543,7 @@ fn run_audited(scenario: Scenario, seed: Int) -> Outcome {
     audit_connections(simulation)
     for id, server in simulation.servers {
       for bucket, slot in server.slots {
-        route = simulation.controller.buckets[bucket].planned()
+        route = simulation.controller.table.buckets[bucket].planned()
         expect route.earlier.size <= scenario.history
         expect slot.connections.is_empty() or simulation.has_crashed(id) or route.names(id)
       }
@@ -623,7 +623,7 @@ fn Traffic.audit(edit self, edit simulation: Simulation, event: Event) {
 }
 
 fn Traffic.note_crashed_owners(edit self, simulation: Simulation) {
-  for id, bucket in simulation.controller.buckets {
+  for id, bucket in simulation.controller.table.buckets {
     owner = bucket.route.owner
     if simulation.has_crashed(owner) { @owned_at[(id, owner)] = simulation.agenda.now }
   }
@@ -709,7 +709,7 @@ fn Handovers.audit(edit self, simulation: Simulation, event: Event, before: [Buc
 // no longer than it has to.
 fn Handovers.audit_bucket(self, simulation: Simulation, before: [Bucket], id: BucketId) {
   controller = simulation.controller
-  (from, to) = (before[id].planned().owner, controller.buckets[id].route.owner)
+  (from, to) = (before[id].planned().owner, controller.table.buckets[id].route.owner)
   answered = List.filled_by(controller.servers.size, server => ServerId(server)).filter(server => {
     controller.servers[server] is :serving(_)
       and (@answered.get(server) else 0) > (@noticed_after.get(from) else panic("it crashed"))
@@ -729,7 +729,7 @@ fn Handovers.audit_bucket(self, simulation: Simulation, before: [Bucket], id: Bu
   // An earlier crash's buckets may be shared out at the same tick, and only those go beyond a
   // target.
   owned = List.filled_by(before.size, other => other).count(other => {
-    controller.buckets[other].planned().owner == to
+    controller.table.buckets[other].planned().owner == to
       and not simulation.is_overdue(before[other].planned().owner)
   })
 
@@ -785,7 +785,7 @@ fn ModelQueue.audit(edit self, simulation: Simulation, event: Event) {
   for server, weight in @weights {
     expect controller.servers[server].weight() == if @crashed.has(server) { 0 } else { weight }
     if controller.servers[server] is :standby {
-      expect not controller.buckets.any(bucket => bucket.planned().names(server))
+      expect not controller.table.buckets.any(bucket => bucket.planned().names(server))
     }
   }
 
@@ -845,7 +845,7 @@ fn ModelQueue.tell(edit self, turn: ModelTurn, progress: Progress) {
 data View { time: Duration, buckets: List<Bucket>, targets: List<Int> }
 
 fn Simulation.view(self) -> View {
-  View { time: @agenda.now, buckets: @controller.buckets, targets: @controller.targets }
+  View { time: @agenda.now, buckets: @controller.table.buckets, targets: @controller.targets }
 }
 
 fn View.owned_by(self, server: ServerId) -> Int {
@@ -857,10 +857,10 @@ fn View.owned_by(self, server: ServerId) -> Int {
 fn audit_moves(simulation: Simulation, edit views: List<View>) {
   controller = simulation.controller
   before = views[views.size - 1]
-  if before.buckets == controller.buckets and before.targets == controller.targets { return }
+  if before.buckets == controller.table.buckets and before.targets == controller.targets { return }
 
   var owned = List.filled_by(simulation.servers.size, server => before.owned_by(server))
-  for id, bucket in controller.buckets {
+  for id, bucket in controller.table.buckets {
     if move_of(bucket) == move_of(before.buckets[id]) { continue }
     (from, to) = move_of(bucket) else continue
     if out_of_reach_since(simulation.scenario, to, simulation.agenda.now) is some(lost) {

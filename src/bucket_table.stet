@@ -1,0 +1,56 @@
+// The controller's buckets, with the indexes that spare it from looking at every one of them. A
+// bucket only changes through `put`, which keeps those up to date.
+import sorted { SortedSet }
+import ./bucket { Bucket }
+import ./route { BucketId, Route, ServerId }
+
+pub type BucketTable {
+  pub readonly buckets: List<Bucket>,
+  awaited: Map<ServerId, SortedSet<BucketId>> = Map(),  // The buckets that wait for each server.
+}
+
+pub fn BucketTable.new(take buckets: List<Bucket>) -> BucketTable {
+  claim result.buckets == old buckets
+
+  var table = BucketTable { buckets }
+  for id in 0..table.buckets.size { table.add_to_indexes(id) }
+  table
+}
+
+pub fn BucketTable.put(edit self, id: BucketId, take bucket: Bucket) {
+  claim @buckets == (old @buckets).with_item_at(id, old bucket)
+
+  @remove_from_indexes(id)
+  @buckets[id] = bucket
+  @add_to_indexes(id)
+}
+
+// Returns the servers that some bucket is waiting to hear from, in the order that the buckets first
+// name them. The network draws each message's fate in turn, so reports depend on this order.
+pub fn BucketTable.awaited_servers(self) -> List<ServerId> {
+  var firsts = @awaited.map((server, ids) => {
+    id = ids.first() else panic("an empty set isn't kept")
+    (id, @buckets[id].route.earlier.find(server) else 0, server)
+  })
+
+  firsts.sort()
+  firsts.map(((_, _, server)) => server)
+}
+
+// Returns the route to send with each bucket that's waiting to hear from this server.
+pub fn BucketTable.questions_for(self, server: ServerId) -> List<(BucketId, Route)> {
+  ids = @awaited.get(server) else return []
+  ids.iter().map(id => (id, @buckets[id].planned()))
+}
+
+fn BucketTable.add_to_indexes(edit self, id: BucketId) {
+  for server in @buckets[id].awaited() { _ = @awaited.get_or_insert(server, SortedSet()).add(id) }
+}
+
+fn BucketTable.remove_from_indexes(edit self, id: BucketId) {
+  for server in @buckets[id].awaited() {
+    edit ids = @awaited.get(server) else panic("every bucket is in the indexes")
+    _ = ids.remove(id)
+    if ids.is_empty() { _ = @awaited.swap_remove(server) }
+  }
+}

@@ -1,0 +1,35 @@
+import ./bucket { Answer }
+
+type SmallId = Int where 0 <= it < 4
+type Step = move(to: SmallId) | answer(from: SmallId, is_done: Bool) | crash(SmallId)
+
+// Each of four servers starts with one bucket, and each step is for one of those.
+fn after(steps: [(SmallId, Step)]) -> BucketTable {
+  var table = BucketTable(List.filled_by(4, owner => Bucket(owner, 2)))
+  for (id, step) in steps {
+    var bucket = table.buckets[id]
+    match step {
+      :move(to) => _ = bucket.start_move(to)
+      :answer(from, is_done) =>
+        bucket.hear(from, Answer { version: bucket.planned().version, is_done })
+      :crash(server) => bucket.give_up_on(server)
+    }
+
+    table.put(id, bucket)
+  }
+
+  table
+}
+
+test "the questions are those that a look at every bucket gives" (steps: List<(SmallId, Step)>) {
+  table = after(steps)
+  var expected = Map<ServerId, List<(BucketId, Route)>>()
+  for id, bucket in table.buckets {
+    for server in bucket.awaited() {
+      expected.get_or_insert(server, []).push((id, bucket.planned()))
+    }
+  }
+
+  expect table.awaited_servers() == expected.keys()
+  for server, questions in expected { expect table.questions_for(server) == questions }
+}

@@ -29,8 +29,8 @@ pub fn Standing.is_draining(self) -> Bool { self is :draining | :unlisted(_) | :
 spec fn Standing.is_unlisted(self) -> Bool { self is :unlisted(_) | :lingering(_) | :released }
 
 pub type Order =
-  | update(BalancerId, Update)
-  | ask(ServerId, List<(BucketId, Route)>)
+  | update(BalancerId)     // Sends it `update_for`, as that is until the controller next changes.
+  | ask(ServerId)          // Sends it the table's `questions_for`, in the same way.
   | call(ServerId, Round)  // Asks a server that may be given buckets whether it's there.
   | release(ServerId)      // Tells the operator that the server can leave.
   | tell(News)             // Tells the operator of a step in a replacement.
@@ -325,6 +325,20 @@ spec fn Controller.is_published(self) -> Bool {
   }
 }
 
+// Returns all that the balancer isn't known to have.
+pub fn Controller.update_for(self, balancer: BalancerId) -> Update {
+  var update = Update { version: @version, routes: [] }
+  for id, entry in @entries {
+    if entry.since <= @confirmed[balancer] { continue }
+    update.routes.push((id, entry.route))
+    if entry.revision is not none and @table.buckets[id].offer is some(offer) {
+      update.offers.push((id, offer))
+    }
+  }
+
+  update
+}
+
 // Returns how many buckets each server owns in the published routes.
 pub fn Controller.owned(self) -> List<Int> {
   var owned = List.filled(@servers.size, 0)
@@ -548,30 +562,20 @@ fn Controller.longest_trip(self) -> Duration {
 }
 
 fn Controller.updates(self) -> List<Order> {
-  claim every order in result { order is :update(_, _) }
+  claim every order in result { order is :update(_) }
 
   var orders = List<Order>()
   for balancer, confirmed in @confirmed {
-    if confirmed == @version { continue }
-    var update = Update { version: @version, routes: [] }
-    for id, entry in @entries {
-      if entry.since <= confirmed { continue }
-      update.routes.push((id, entry.route))
-      if entry.revision is not none and @table.buckets[id].offer is some(offer) {
-        update.offers.push((id, offer))
-      }
-    }
-
-    orders.push(:update(balancer, update))
+    if confirmed != @version { orders.push(:update(balancer)) }
   }
 
   orders
 }
 
 fn Controller.questions(self) -> List<Order> {
-  claim every order in result { order is :ask(_, _) }
+  claim every order in result { order is :ask(_) }
 
-  @table.awaited_servers().map(server => Order.ask(server, @table.questions_for(server)))
+  @table.awaited_servers().map(server => Order.ask(server))
 }
 
 fn Controller.calls(edit self, servers: [ServerId]) -> List<Order> {

@@ -8,7 +8,8 @@ fn Controller.tick_and_answer(edit self, now: Duration, is_done: Bool) -> List<O
   orders = @tick(now)
   for order in orders {
     if order is :call(called, round) { @hear_present(called, round) }
-    :ask(server, routes) = order else continue
+    :ask(server) = order else continue
+    routes = @table.questions_for(server)
     @hear_server(
       server,
       routes.map(((id, route)) => (id, Answer { version: route.version, is_done })),
@@ -28,14 +29,18 @@ test "an offer is repeated until it's confirmed, and only then do the balancers 
   controller.weigh(1, 3)
   moved = Route { version: 1, owner: 1, earlier: [0] }
   expect controller.tick_and_answer(0s, false) == [:call(1, 1)]
-  expect controller.tick(200ms) == [:ask(0, [(0, moved)])]
-  expect controller.tick_and_answer(1s, false) == [:ask(0, [(0, moved)])]
+  expect controller.tick(200ms) == [:ask(0)] and controller.table.questions_for(0) == [(0, moved)]
+  expect controller.tick(1s) == [:ask(0)] and controller.table.questions_for(0) == [(0, moved)]
+  controller.hear_server(0, [(0, Answer { version: 1, is_done: false })])
 
   update = Update { version: 1, routes: [(0, moved)] }
-  expect controller.tick(2s) == [:update(0, update), :update(1, update), :ask(0, [(0, moved)])]
+  expect controller.tick(2s) == [:update(0), :update(1), :ask(0)]
+  expect controller.update_for(0) == update and controller.update_for(1) == update
+  expect controller.table.questions_for(0) == [(0, moved)]
   controller.hear_balancer(0, 1)
   controller.hear_balancer(0, 0)
-  expect controller.tick(3s) == [:update(1, update), :ask(0, [(0, moved)])]
+  expect controller.tick(3s) == [:update(1), :ask(0)]
+  expect controller.update_for(1) == update and controller.table.questions_for(0) == [(0, moved)]
 }
 
 test "a drained server waits for its connections, every balancer and the packets on their way" {

@@ -221,8 +221,8 @@ fn Simulation.tick_controller(edit self) {
 
   for order in take orders {
     match order {
-      :update(to, update) => @send(:controller, :balancer(to), :update(to, update))
-      :ask(to, routes) => @send(:controller, :server(to), :questions(to, routes))
+      :update(to) => @send_update(to)
+      :ask(to) => @send_questions(to)
       :call(to, round) => @send(:controller, :server(to), :call(to, round))
       :release(server) => @switch_off(server)
       :tell(news) => @note_news(news)
@@ -231,6 +231,22 @@ fn Simulation.tick_controller(edit self) {
 
   @is_ticking = not @controller.is_settled()
   if @is_ticking { @agenda.add(controller_interval, :tick_controller) }
+}
+
+// An update or a question can be as large as the table, and is repeated at every tick of an outage.
+// So it's only written out if it will be read.
+fn Simulation.send_update(edit self, to: BalancerId) {
+  for delay in @network.send(:controller, :balancer(to), @agenda.now) {
+    @agenda.add(delay, :update(to, @controller.update_for(to)))
+  }
+}
+
+fn Simulation.send_questions(edit self, to: ServerId) {
+  delays = @network.send(:controller, :server(to), @agenda.now)
+  if @has_crashed(to) { return }
+  for delay in delays {
+    @agenda.add(delay, :questions(to, @controller.table.questions_for(to)))
+  }
 }
 
 fn Simulation.note_news(edit self, news: News) {

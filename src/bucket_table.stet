@@ -6,6 +6,10 @@ import ./route { BucketId, Route, ServerId }
 
 pub type BucketTable {
   pub readonly buckets: List<Bucket>,
+  pub readonly changed: Set<BucketId> = Set(),  // Since the last `close_tick`.
+  owned: Map<ServerId, Int> = Map(),
+  // Any server that isn't here owns just its target.
+  uneven: Set<ServerId> = Set(),
   awaited: Map<ServerId, SortedSet<BucketId>> = Map(),  // The buckets that wait for each server.
 }
 
@@ -21,9 +25,31 @@ pub fn BucketTable.put(edit self, id: BucketId, take bucket: Bucket) {
   claim @buckets == (old @buckets).with_item_at(id, old bucket)
 
   @remove_from_indexes(id)
+  @uneven.add(@buckets[id].route.owner)
+  @uneven.add(bucket.route.owner)
   @buckets[id] = bucket
   @add_to_indexes(id)
+  @changed.add(id)
 }
+
+// Call this for each server whose target changes. At first, each has to own just its target.
+pub fn BucketTable.note_new_target(edit self, server: ServerId) { @uneven.add(server) }
+
+// Call this once a tick has published the changes.
+pub fn BucketTable.close_tick(edit self, targets: [Int]) {
+  @changed = Set()
+  @uneven.retain(server => (@owned.get(server) else 0) != targets[server])
+}
+
+// Goes by the published routes.
+pub fn BucketTable.owned_by(self, server: ServerId) -> Int { @owned.get(server) else 0 }
+
+pub fn BucketTable.is_balanced(self, targets: [Int]) -> Bool {
+  @uneven.all(server => @owned_by(server) == targets[server])
+}
+
+// Says whether no bucket has an offer, an earlier owner or a change to publish.
+pub fn BucketTable.is_quiet(self) -> Bool { @awaited.is_empty() and @changed.is_empty() }
 
 // Returns the servers that some bucket is waiting to hear from, in the order that the buckets first
 // name them. The network draws each message's fate in turn, so reports depend on this order.
@@ -44,10 +70,12 @@ pub fn BucketTable.questions_for(self, server: ServerId) -> List<(BucketId, Rout
 }
 
 fn BucketTable.add_to_indexes(edit self, id: BucketId) {
+  @owned.get_or_insert(@buckets[id].route.owner, 0) += 1
   for server in @buckets[id].awaited() { _ = @awaited.get_or_insert(server, SortedSet()).add(id) }
 }
 
 fn BucketTable.remove_from_indexes(edit self, id: BucketId) {
+  @owned.get_or_insert(@buckets[id].route.owner, 0) -= 1
   for server in @buckets[id].awaited() {
     edit ids = @awaited.get(server) else panic("every bucket is in the indexes")
     _ = ids.remove(id)

@@ -3,6 +3,8 @@ import ./bucket { Answer }
 type SmallId = Int where 0 <= it < 4
 type Step = move(to: SmallId) | answer(from: SmallId, is_done: Bool) | crash(SmallId)
 
+const targets = [1, 1, 1, 1]
+
 // Each of four servers starts with one bucket, and each step is for one of those.
 fn after(steps: [(SmallId, Step)]) -> BucketTable {
   var table = BucketTable(List.filled_by(4, owner => Bucket(owner, 2)))
@@ -16,6 +18,7 @@ fn after(steps: [(SmallId, Step)]) -> BucketTable {
     }
 
     table.put(id, bucket)
+    if id == 0 { table.close_tick(targets) }
   }
 
   table
@@ -32,4 +35,11 @@ test "the questions are those that a look at every bucket gives" (steps: List<(S
 
   expect table.awaited_servers() == expected.keys()
   for server, questions in expected { expect table.questions_for(server) == questions }
+}
+
+test "the counts are those that a look at every bucket gives" (steps: List<(SmallId, Step)>) {
+  table = after(steps)
+  owned = List.filled_by(4, server => table.buckets.count(bucket => bucket.route.owner == server))
+  for server, count in owned { expect table.owned_by(server) == count }
+  expect table.is_balanced(targets) == owned.all(count => count == 1)
 }

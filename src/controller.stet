@@ -1,5 +1,6 @@
 // The controller. At each tick it starts the moves that it can, and repeats every message that
 // hasn't had its effect yet, so that losing one only costs time.
+import sorted { SortedSet }
 import ./balancer { BalancerId, Update }
 import ./bucket { Answer, Bucket }
 import ./bucket_table { BucketTable }
@@ -44,8 +45,10 @@ pub type Controller {
   pub readonly servers: List<Standing>,
   pub readonly targets: List<Int>,
   pub readonly held_back: Int = 0,  // Moves that a full history held back at the last tick.
+  pub readonly just_unlisted: List<ServerId> = [],  // By the last tick.
   pub readonly version: Int = 0,
   pub readonly rollout: Rollout,
+  leaving: SortedSet<ServerId> = SortedSet(),  // The servers whose drains have yet to end.
   entries: List<Entry>,
   roll_call: RollCall,
   confirmed: List<Int>,  // The newest version that each balancer is known to have.
@@ -55,6 +58,7 @@ pub type Controller {
   claim every server, standing in @servers { standing is :serving(_) or @targets[server] == 0 }
   // The targets follow the weights that the servers have now.
   claim are_fair(@targets, @servers.map(standing => standing.weight()), @table.buckets.size)
+  claim every id, bucket in @table.buckets { @table.changed.has(id) or @entries[id].is_for(bucket) }
   claim @roll_call.recalls_routes(@table.buckets)
   claim @roll_call.recalls_targets(@targets)
   claim @rollout.fits(@servers, @roll_call)
@@ -319,10 +323,11 @@ spec fn Controller.has_added_scenes(self, before: Controller) -> Bool {
 }
 
 spec fn Controller.is_published(self) -> Bool {
-  every id, bucket in @table.buckets {
-    @entries[id].route.version == bucket.route.version
-      and @entries[id].revision == bucket.revised_offer()?.version
-  }
+  every id, bucket in @table.buckets { @entries[id].is_for(bucket) }
+}
+
+spec fn Entry.is_for(self, bucket: Bucket) -> Bool {
+  @route.version == bucket.route.version and @revision == bucket.revised_offer()?.version
 }
 
 // Returns all that the balancer isn't known to have.
@@ -341,18 +346,17 @@ pub fn Controller.update_for(self, balancer: BalancerId) -> Update {
 
 // Returns how many buckets each server owns in the published routes.
 pub fn Controller.owned(self) -> List<Int> {
-  var owned = List.filled(@servers.size, 0)
-  for bucket in @table.buckets { owned[bucket.route.owner] += 1 }
-  owned
+  List.filled_by(@servers.size, server => @table.owned_by(server))
 }
+
+pub fn Controller.is_balanced(self) -> Bool { @table.is_balanced(@targets) }
 
 // Says whether further ticks would do nothing.
 pub fn Controller.is_settled(self) -> Bool {
-  @owned() == @targets
-    and @table.buckets.all(bucket => bucket.offer is none and bucket.route.earlier.is_empty())
-    and (every id, entry in @entries { entry.route == @table.buckets[id].route })
+  @table.is_quiet()
+    and @leaving.is_empty()
+    and @is_balanced()
     and @confirmed.all(version => version == @version)
-    and @servers.all(standing => standing is :standby | :serving(_) | :released | :crashed(_))
     and @rollout.has_ended()
 }
 
@@ -363,7 +367,12 @@ fn Controller.set_standing(edit self, server: ServerId, standing: Standing) {
     or (standing is :serving(_) and @servers.get(server) is some(:serving(_)))
 
   if server == @servers.size { @servers.push(standing) } else { @servers[server] = standing }
-  retarget(edit @targets, @servers, @table.buckets, edit @roll_call)
+  note_standing(edit @leaving, server, standing)
+  retarget(edit @targets, @servers, edit @table, edit @roll_call)
+}
+
+fn note_standing(edit leaving: SortedSet<ServerId>, server: ServerId, standing: Standing) {
+  _ = if standing.is_draining() { leaving.add(server) } else { leaving.remove(server) }
 }
 
 // The tick's swaps and failures all change the targets together.
@@ -386,8 +395,12 @@ fn Controller.review_replacements(edit self, now: Duration) -> List<News> {
       and @roll_call.scenes == old @roll_call.scenes + [scene])
 
   reviewed = @rollout.review(edit @servers, @roll_call, now)
+  for news in reviewed {
+    note_standing(edit @leaving, news.replacement.outgoing, @servers[news.replacement.outgoing])
+  }
+
   if reviewed.any(news => news.changes_weights()) {
-    retarget(edit @targets, @servers, @table.buckets, edit @roll_call)
+    retarget(edit @targets, @servers, edit @table, edit @roll_call)
   }
 
   reviewed
@@ -396,13 +409,17 @@ fn Controller.review_replacements(edit self, now: Duration) -> List<News> {
 fn retarget(
   edit targets: List<Int>,
   servers: [Standing],
-  buckets: [Bucket],
+  edit table: BucketTable,
   edit roll_call: RollCall,
 ) {
-  next = shares.targets(servers.map(standing => standing.weight()), Count(buckets.size))
+  next = shares.targets(servers.map(standing => standing.weight()), Count(table.buckets.size))
+  for server, target in next {
+    if targets.get(server) != target { table.note_new_target(server) }
+  }
+
   roll_call.note_targets(targets, next)
   targets = next
-  roll_call.note_scene(buckets, targets)
+  roll_call.note_scene(table.buckets, targets)
 }
 
 fn told(all_news: [News]) -> List<Order> {
@@ -490,13 +507,16 @@ fn Controller.publish(edit self) {
   claim @is_published()
 
   next = @version + 1
-  for id, bucket in @table.buckets {
+  for id in @table.changed {
+    bucket = @table.buckets[id]
     revision = bucket.revised_offer()?.version
     if bucket.route.version != @entries[id].route.version or revision != @entries[id].revision {
       @entries[id] = Entry { route: bucket.route, revision, since: next }
       @version = next
     }
   }
+
+  @table.close_tick(@targets)
 }
 
 fn Controller.named_servers(self) -> List<Bool> {
@@ -534,13 +554,18 @@ fn Controller.advance_drains(edit self, now: Duration) -> List<Order> {
 
   is_named = @named_servers()
   var orders = List<Order>()
-  for server in 0..@servers.size {
+  @just_unlisted = []
+  for server in @leaving.keys() {
     match @servers[server] {
-      :draining if not is_named[server] => @servers[server] = :unlisted(@version)
+      :draining if not is_named[server] => {
+        @servers[server] = :unlisted(@version)
+        @just_unlisted.push(server)
+      }
       :unlisted(since) if @confirmed.all(version => version >= since) =>
         @servers[server] = :lingering(now + @longest_trip())
       :lingering(until) if now > until => {
         @servers[server] = :released
+        _ = @leaving.remove(server)
         orders.push(:release(server))
       }
       else => {}

@@ -196,7 +196,6 @@ fn Simulation.start_ticking(edit self) {
 
 fn Simulation.tick_controller(edit self) {
   was_held_back = @controller.held_back > 0
-  standings = copy @controller.servers
   var orders = @controller.tick(@agenda.now)
   @published_at.grow_to(@controller.version + 1, @agenda.now)
 
@@ -210,14 +209,10 @@ fn Simulation.tick_controller(edit self) {
   orders.remove_range(0, opening)
 
   if @controller.held_back > 0 and not was_held_back { @note(:held_back(@controller.held_back)) }
-  is_balanced = @controller.owned() == @controller.targets
+  is_balanced = @controller.is_balanced()
   if is_balanced and not @is_balanced { @note(:balanced) }
   @is_balanced = is_balanced
-  for server, was in standings {
-    if was is not :unlisted(_) and @controller.servers[server] is :unlisted(_) {
-      @note(:unlisted(server))
-    }
-  }
+  for server in copy @controller.just_unlisted { @note(:unlisted(server)) }
 
   for order in take orders {
     match order {

@@ -1,5 +1,6 @@
 // The controller. At each tick it starts the moves that it can, and repeats every message that
-// hasn't had its effect yet, so that losing one only costs time.
+// hasn't had its effect yet, so that losing one only costs time. After a tick that changes nothing
+// it rests, and only repeats its messages, until there's news or a deadline has passed.
 import sorted { SortedSet }
 import ./balancer { BalancerId, Update }
 import ./bucket { Answer, Bucket }
@@ -40,6 +41,12 @@ pub type Order =
 // the first table that had both.
 data Entry { route: Route, revision: Int? = none, since: Int }
 
+type Rest = awake | resting(deadline: Duration?)
+
+fn Rest.lasts_to(self, now: Duration) -> Bool {
+  self is :resting(deadline) and not (deadline is some(last) and now > last)
+}
+
 pub type Controller {
   pub readonly table: BucketTable,
   pub readonly servers: List<Standing>,
@@ -51,8 +58,11 @@ pub type Controller {
   leaving: SortedSet<ServerId> = SortedSet(),  // The servers whose drains have yet to end.
   entries: List<Entry>,
   roll_call: RollCall,
-  confirmed: List<Int>,  // The newest version that each balancer is known to have.
-  max_delay: Duration,   // The longest that the network can take over one hop.
+  confirmed: List<Int>,         // The newest version that each balancer is known to have.
+  max_delay: Duration,          // The longest that the network can take over one hop.
+  called: List<ServerId> = [],  // By the last tick.
+  rest: Rest = :awake,
+  latest_round: Round = 1,  // That of the first call since anything changed.
 }
   claim @targets.size == @servers.size and @entries.size == @table.buckets.size and @max_delay >= 0s
   claim every server, standing in @servers { standing is :serving(_) or @targets[server] == 0 }
@@ -62,6 +72,12 @@ pub type Controller {
   claim @roll_call.recalls_routes(@table.buckets)
   claim @roll_call.recalls_targets(@targets)
   claim @rollout.fits(@servers, @roll_call)
+  // A rest puts off no step of a replacement, and nothing that the balancers should hear.
+  claim every now: Duration {
+    if @rest.lasts_to(now) {
+      @rollout.is_up_to_date(@servers, now) and @table.changed.is_empty()
+    }
+  }
   // The roll call's scenes leave out no change of targets, and none is ever dropped.
   claim every pub method {
     @has_added_scenes(old self)
@@ -175,6 +191,7 @@ pub fn Controller.undrain(edit self, server: ServerId, weight: Weight) -> Bool {
 pub fn Controller.replace(edit self, replacement: Replacement) {
   require @servers[replacement.outgoing] is :serving(_) and replacement.incoming == @servers.size
 
+  @note_change()
   @rollout.add(replacement)
   @servers.push(:standby)
   @targets.push(0)
@@ -202,7 +219,9 @@ pub fn Controller.hear_balancer(edit self, balancer: BalancerId, version: Int) {
     known == (old @confirmed)[id] or (id == balancer and known == version)
   }
 
-  @confirmed[balancer] = max(@confirmed[balancer], version)
+  if version <= @confirmed[balancer] { return }
+  @confirmed[balancer] = version
+  @rest = :awake
 }
 
 pub fn Controller.hear_server(edit self, server: ServerId, answers: [(BucketId, Answer)]) {
@@ -219,6 +238,7 @@ pub fn Controller.hear_server(edit self, server: ServerId, answers: [(BucketId, 
     invariant @roll_call.recalls_routes(@table.buckets)
 
     if not @table.buckets[id].is_news(server, answer) { continue }
+    @note_change()
     var bucket = @table.buckets[id]
     bucket.hear(server, answer)
     @table.put(id, bucket)
@@ -232,6 +252,8 @@ pub fn Controller.hear_present(edit self, server: ServerId, round: Round) {
     known == (old @roll_call).last_answer(id) or (id == server and known == round)
   }
 
+  // Once a server has answered for the latest change, its later answers allow nothing more.
+  if @roll_call.last_answer(server) < min(round, @latest_round) { @rest = :awake }
   @roll_call.hear(server, round)
 }
 
@@ -277,6 +299,9 @@ pub fn Controller.tick(edit self, now: Duration) -> List<Order> {
     }
   }
 
+  if @rest.lasts_to(now) { return @messages() }
+  @rest = :awake
+
   reviewed = @review_replacements(now)
   crashed = @give_up_on_crashed()
   prove every server, standing in old @servers { crashed.has(server) == (standing is :crashed(_)) }
@@ -285,12 +310,20 @@ pub fn Controller.tick(edit self, now: Duration) -> List<Order> {
   @roll_call.note_routes(@table.buckets)
   waiting = planner.start_moves(edit @table, @targets, crashed, @roll_call)
   @held_back = waiting.held_back
+  has_changed_buckets = not @table.changed.is_empty()
   @publish()
   releases = @advance_drains(now)
   later = @rollout.proceed(@servers, reviewed.any(news => news.is_failure()), now)
   called = if @has_buckets_of(crashed) { @in_service() } else { waiting.short }
+  @called = called + @rollout.starting()
   notices = told(reviewed) + releases + told(later)
-  notices + @updates() + @questions() + @calls(called + @rollout.starting())
+  if has_changed_buckets or not notices.is_empty() or not @just_unlisted.is_empty() {
+    @note_change()
+  } else {
+    @rest = :resting(@next_deadline(crashed))
+  }
+
+  notices + @messages()
 }
 
 // A drained server waits for every balancer to have the table that first left it out, and then for
@@ -360,12 +393,34 @@ pub fn Controller.is_settled(self) -> Bool {
     and @rollout.has_ended()
 }
 
+fn Controller.note_change(edit self) {
+  @rest = :awake
+  @latest_round = @roll_call.next
+}
+
+// Returns the earliest time after which a tick would do something, though there's no news.
+fn Controller.next_deadline(self, crashed: Set<ServerId>) -> Duration? {
+  var deadlines = @rollout.deadlines()
+  for server in @leaving.iter() {
+    if @servers[server] is :lingering(until) { deadlines.push(until) }
+  }
+
+  for server in crashed {
+    if @servers[server] is :crashed(wait) and @table.owned_by(server) > 0 {
+      deadlines.push(wait.until)
+    }
+  }
+
+  deadlines.min()
+}
+
 fn Controller.set_standing(edit self, server: ServerId, standing: Standing) {
   proved require not standing.is_unlisted()
   proved require standing is :crashed(_)
     or not @rollout.names(server)
     or (standing is :serving(_) and @servers.get(server) is some(:serving(_)))
 
+  @note_change()
   if server == @servers.size { @servers.push(standing) } else { @servers[server] = standing }
   note_standing(edit @leaving, server, standing)
   retarget(edit @targets, @servers, edit @table, edit @roll_call)
@@ -603,8 +658,8 @@ fn Controller.questions(self) -> List<Order> {
   @table.awaited_servers().map(server => Order.ask(server))
 }
 
-fn Controller.calls(edit self, servers: [ServerId]) -> List<Order> {
+fn Controller.messages(edit self) -> List<Order> {
   round = @roll_call.call()
   @roll_call.note_scene(@table.buckets, @targets)
-  servers.map(server => Order.call(server, round))
+  @updates() + @questions() + @called.map(server => Order.call(server, round))
 }

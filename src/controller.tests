@@ -347,3 +347,72 @@ test "a new server's crash outranks the release of the old one at the same tick"
   _ = controller.tick(61s)
   expect controller.servers[0] == :serving(1) and controller.owned() == [2, 2, 0]
 }
+
+type Pick = Int where 0 <= it <= 5
+type Happening = weigh(Pick) | drain | undrain | crash | replace | fall_silent | come_back | finish
+
+// Does that to the server, if a scenario could.
+fn Controller.undergo(edit self, happening: Happening, server: ServerId, now: Duration) {
+  standing = @servers[server]
+  is_free = not @rollout.names(server)
+  is_spare = @in_service().any(other => other != server and not @rollout.names(other))
+  match happening {
+    :weigh(weight) if standing is :serving(_) and is_free => @weigh(server, weight + 1)
+    :weigh(weight) => @weigh(@servers.size, weight + 1)
+    :drain if standing is :serving(_) and is_free and is_spare => @drain(server)
+    :undrain if standing.is_draining() and is_free => _ = @undrain(server, 1)
+    :crash if standing is not :crashed(_) and is_spare => @note_crash(server, now)
+    :replace if standing is :serving(_) and is_free and is_spare =>
+      @replace(Replacement { outgoing: server, incoming: @servers.size, weight: 2 })
+    else => {}
+  }
+}
+
+// Has an order's node reply to it. A balancer is silent with the server that has its number.
+fn Controller.hear_reply(edit self, order: Order, silent: Set<Int>, finished: Set<Int>) {
+  match order {
+    :update(balancer) if not silent.has(balancer) => @hear_balancer(balancer, @version)
+    :call(server, round) if not silent.has(server) => @hear_present(server, round)
+    :ask(server) if not silent.has(server) => {
+      answers = @table.questions_for(server).map(((id, route)) => {
+        (id, Answer { version: route.version, is_done: finished.has(server) })
+      })
+
+      @hear_server(server, answers)
+    }
+    else => {}
+  }
+}
+
+// Each step has a server, what happens to it and how many ticks follow. Replies are `lag` ticks
+// late.
+test "a controller that rests does just what one that never rests does" (
+  steps: List<(Pick, Happening, Pick)>,
+  lag: Pick,
+) {
+  var resting = Controller([1, 2, 1], 7, 1, 2, 100ms, Policy { startup: 1s })
+  var restless = copy resting
+  var silent = Set<Int>(), finished = Set<Int>(), sent = List<List<Order>>()
+  for (pick, happening, ticks) in steps {
+    server = pick % resting.servers.size
+    if happening is :fall_silent { silent.add(server) }
+    if happening is :come_back { silent.clear() }
+    if happening is :finish { finished.add(server) }
+    resting.undergo(happening, server, 200ms * sent.size)
+    restless.undergo(happening, server, 200ms * sent.size)
+    for _ in 0..ticks * 3 {
+      restless.rest = :awake
+      orders = resting.tick(200ms * sent.size)
+      expect orders == restless.tick(200ms * sent.size)
+      expect resting.table.buckets == restless.table.buckets and resting.servers == restless.servers
+      expect resting.held_back == restless.held_back
+        and resting.just_unlisted == restless.just_unlisted
+
+      sent.push(orders)
+      for order in sent.get(sent.size - 1 - lag) else [] {
+        resting.hear_reply(order, silent, finished)
+        restless.hear_reply(order, silent, finished)
+      }
+    }
+  }
+}

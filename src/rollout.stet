@@ -266,6 +266,11 @@ pub fn Rollout.starting(self) -> List<ServerId> {
   @queue.filter(turn => turn.stage is :starting(_)).map(turn => turn.replacement.incoming)
 }
 
+// Returns the times by which those have to answer.
+pub fn Rollout.deadlines(self) -> List<Duration> {
+  @queue.filter_map(turn => if turn.stage is :starting(deadline) { deadline } else { none })
+}
+
 pub fn Rollout.has_ended(self) -> Bool { @queue.all(turn => turn.stage is :ended(_, _)) }
 
 pub fn News.is_failure(self) -> Bool { @progress is :ended(:no_answer | :crashed) }

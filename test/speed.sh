@@ -8,6 +8,11 @@ run() {
   timeout 20 "$PROGRAM" > out || { echo "$1: too slow, or it failed"; exit 1; }
 }
 
+# A long report is known by its checksum.
+expect_sum() {
+  [ "$(cksum < out)" = "$1" ] || { echo "the report has changed:"; tail -20 out; exit 1; }
+}
+
 run 'a drain that waits for long downloads' <<END
 server a 1
 server b 1
@@ -153,3 +158,17 @@ Network
   lost             5,524
   duplicated       5,562
 END
+
+replacing() {
+  seq -f 'server s%.0f 1' $1
+  echo "buckets $(($1 * 100))"
+  seq $1 | sed 's/.*/at 10s replace s& with n& 1/'
+}
+
+replacing 1000 | run 'replacing 1,000 servers in turn'
+[ "$(grep -c 's  done$' out)" = 1000 ]
+[ "$(grep -cE '^  n[0-9]+ +1 +100 +100 ' out)" = 1000 ]
+expect_sum '2798534854 459112'
+
+replacing 2000 | run 'replacing 2,000 servers in turn'
+expect_sum '3549301479 927109'

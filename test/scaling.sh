@@ -53,4 +53,26 @@ do
   done
 done
 
+# Prints a scenario of $1 servers with $2 buckets each, in which they all have change $3 in turn.
+in_turn() {
+  seq -f 'server s%.0f 1' $1
+  printf 'buckets %s\nclients 0 over 0s\n' $(($1 * $2))
+  seq $1 | case $3 in
+    replace) sed 's/.*/at 1s replace s& with n& 1/' ;;
+    overtake) sed 's/.*/at 1s replace s& with n& 1/' && printf 'pace 2\nat 0s cut s1 for 9h\n' ;;
+    swap) sed 's/.*/at &s add n& 1\nat &s drain s&/' ;;
+    weigh) sed 's/.*/at &s weigh s& 2/' ;;
+    crash) sed -n '2~2s/.*/at &s crash s&/p' ;;
+  esac
+}
+
+# A fleet that's ten times as large has ten times the work.
+for change in replace overtake swap weigh; do
+  tenth="in_turn 150 100 $change"
+  compare "in_turn 1500 100 $change" "$tenth" "$tenth" "$tenth"
+done
+
+# Every server is called after each crash, so here only the buckets are ten times as many.
+compare 'in_turn 600 300 crash' 'in_turn 600 30 crash' 'in_turn 60 3000 crash'
+
 ! $has_failed

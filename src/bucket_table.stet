@@ -7,11 +7,19 @@ import ./route { BucketId, Route, ServerId }
 pub type BucketTable {
   pub readonly buckets: List<Bucket>,
   pub readonly changed: Set<BucketId> = Set(),  // Since the last `close_tick`.
-  owned: Map<ServerId, Int> = Map(),
   // Any server that isn't here owns just its target.
-  uneven: Set<ServerId> = Set(),
+  pub readonly uneven: Set<ServerId> = Set(),
+  pub readonly newest_version: Int = 0,  // Of any route or offer.
+  owned: Map<ServerId, Int> = Map(),
+  named: Map<ServerId, Set<BucketId>> = Map(),
   awaited: Map<ServerId, SortedSet<BucketId>> = Map(),  // The buckets that wait for each server.
 }
+  claim every bucket in @buckets { bucket.planned().version <= @newest_version }
+  claim every id, bucket in @buckets {
+    every server: ServerId {
+      if bucket.planned().names(server) { @named.get(server) is some(ids) and ids.has(id) }
+    }
+  }
 
 pub fn BucketTable.new(take buckets: List<Bucket>) -> BucketTable {
   claim result.buckets == old buckets
@@ -44,6 +52,21 @@ pub fn BucketTable.close_tick(edit self, targets: [Int]) {
 // Goes by the published routes.
 pub fn BucketTable.owned_by(self, server: ServerId) -> Int { @owned.get(server) else 0 }
 
+// Says whether any route or offer names the server. An offer names all that its route does.
+pub fn BucketTable.names(self, server: ServerId) -> Bool {
+  claim result or every bucket in @buckets { not bucket.planned().names(server) }
+
+  @named.get(server) is some(ids) and not ids.is_empty()
+}
+
+// Returns the buckets whose route or offer names the server.
+pub fn BucketTable.naming(self, server: ServerId) -> List<BucketId> {
+  claim every id, bucket in @buckets { result.has(id) or not bucket.planned().names(server) }
+
+  ids = @named.get(server) else return []
+  ids.keys()
+}
+
 pub fn BucketTable.is_balanced(self, targets: [Int]) -> Bool {
   @uneven.all(server => @owned_by(server) == targets[server])
 }
@@ -71,11 +94,18 @@ pub fn BucketTable.questions_for(self, server: ServerId) -> List<(BucketId, Rout
 
 fn BucketTable.add_to_indexes(edit self, id: BucketId) {
   @owned.get_or_insert(@buckets[id].route.owner, 0) += 1
+  planned = @buckets[id].planned()
+  @newest_version = max(@newest_version, planned.version)
+  @named.get_or_insert(planned.owner, Set()).add(id)
+  for server in planned.earlier { @named.get_or_insert(server, Set()).add(id) }
   for server in @buckets[id].awaited() { _ = @awaited.get_or_insert(server, SortedSet()).add(id) }
 }
 
 fn BucketTable.remove_from_indexes(edit self, id: BucketId) {
   @owned.get_or_insert(@buckets[id].route.owner, 0) -= 1
+  planned = @buckets[id].planned()
+  @named.get_or_insert(planned.owner, Set()).swap_remove(id)
+  for server in planned.earlier { @named.get_or_insert(server, Set()).swap_remove(id) }
   for server in @buckets[id].awaited() {
     edit ids = @awaited.get(server) else panic("every bucket is in the indexes")
     _ = ids.remove(id)

@@ -43,3 +43,14 @@ test "the counts are those that a look at every bucket gives" (steps: List<(Smal
   for server, count in owned { expect table.owned_by(server) == count }
   expect table.is_balanced(targets) == owned.all(count => count == 1)
 }
+
+test "each server's buckets are those that name it" (steps: List<(SmallId, Step)>) {
+  table = after(steps)
+  for server in 0..4 {
+    ids = [0, 1, 2, 3].filter(id => table.buckets[id].planned().names(server))
+    expect table.naming(server).sorted().map(id => Int(id)) == ids
+    expect table.names(server) == not ids.is_empty()
+  }
+
+  expect table.buckets.map(bucket => bucket.planned().version).max() == table.newest_version
+}

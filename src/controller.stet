@@ -56,7 +56,10 @@ pub type Controller {
   pub readonly version: Int = 0,
   pub readonly rollout: Rollout,
   leaving: SortedSet<ServerId> = SortedSet(),  // The servers whose drains have yet to end.
+  crashed: Set<ServerId> = Set(),              // Those that a tick has given up on.
+  just_crashed: Set<ServerId> = Set(),         // Those that the next tick will.
   entries: List<Entry>,
+  by_since: SortedSet<(Int, BucketId)> = SortedSet(),  // The entries that have ever changed.
   roll_call: RollCall,
   confirmed: List<Int>,         // The newest version that each balancer is known to have.
   max_delay: Duration,          // The longest that the network can take over one hop.
@@ -72,10 +75,17 @@ pub type Controller {
   claim @roll_call.recalls_routes(@table.buckets)
   claim @roll_call.recalls_targets(@targets)
   claim @rollout.fits(@servers, @roll_call)
-  // A rest puts off no step of a replacement, and nothing that the balancers should hear.
+  claim every server: ServerId {
+    (@servers.get(server) is some(:crashed(_)))
+      == (@crashed.has(server) or @just_crashed.has(server))
+  }
+  claim planner.all_skip(@crashed, @table.buckets)
+  // A rest puts off no step of a replacement, no crash and nothing that the balancers should hear.
   claim every now: Duration {
     if @rest.lasts_to(now) {
-      @rollout.is_up_to_date(@servers, now) and @table.changed.is_empty()
+      @rollout.is_up_to_date(@servers, now)
+        and @just_crashed.is_empty()
+        and @table.changed.is_empty()
     }
   }
   // The roll call's scenes leave out no change of targets, and none is ever dropped.
@@ -208,7 +218,10 @@ pub fn Controller.note_crash(edit self, server: ServerId, now: Duration) {
   claim @servers == (old @servers).with_item_at(server, @servers[server])
 
   // A move that's called off can leave its old owner with buckets to spare, whatever the targets.
-  if @table.buckets.any(bucket => bucket.offer?.owner == server) { @roll_call.start_over() }
+  if @table.naming(server).any(id => @table.buckets[id].offer?.owner == server) {
+    @roll_call.start_over()
+  }
+
   wait = Wait { round: @roll_call.next, until: now + failover.longest_wait(@max_delay) }
   @set_standing(server, :crashed(wait))
 }
@@ -303,24 +316,22 @@ pub fn Controller.tick(edit self, now: Duration) -> List<Order> {
   @rest = :awake
 
   reviewed = @review_replacements(now)
-  crashed = @give_up_on_crashed()
-  prove every server, standing in old @servers { crashed.has(server) == (standing is :crashed(_)) }
-  if @has_buckets_of(crashed) { @hand_on(crashed, now) }
-  prove planner.all_skip(crashed, @table.buckets)
-  @roll_call.note_routes(@table.buckets)
-  waiting = planner.start_moves(edit @table, @targets, crashed, @roll_call)
+  @give_up_on_crashed()
+  if not @crashed_owners().is_empty() { @hand_on(now) }
+  @roll_call.note_routes(@table.buckets, @table.changed)
+  waiting = planner.start_moves(edit @table, @targets, @crashed, @roll_call)
   @held_back = waiting.held_back
   has_changed_buckets = not @table.changed.is_empty()
   @publish()
   releases = @advance_drains(now)
   later = @rollout.proceed(@servers, reviewed.any(news => news.is_failure()), now)
-  called = if @has_buckets_of(crashed) { @in_service() } else { waiting.short }
+  called = if @crashed_owners().is_empty() { waiting.short } else { @in_service() }
   @called = called + @rollout.starting()
   notices = told(reviewed) + releases + told(later)
   if has_changed_buckets or not notices.is_empty() or not @just_unlisted.is_empty() {
     @note_change()
   } else {
-    @rest = :resting(@next_deadline(crashed))
+    @rest = :resting(@next_deadline())
   }
 
   notices + @messages()
@@ -366,8 +377,8 @@ spec fn Entry.is_for(self, bucket: Bucket) -> Bool {
 // Returns all that the balancer isn't known to have.
 pub fn Controller.update_for(self, balancer: BalancerId) -> Update {
   var update = Update { version: @version, routes: [] }
-  for id, entry in @entries {
-    if entry.since <= @confirmed[balancer] { continue }
+  for (_, id) in @by_since.iter().at_least((@confirmed[balancer] + 1, 0)) {
+    entry = @entries[id]
     update.routes.push((id, entry.route))
     if entry.revision is not none and @table.buckets[id].offer is some(offer) {
       update.offers.push((id, offer))
@@ -399,16 +410,14 @@ fn Controller.note_change(edit self) {
 }
 
 // Returns the earliest time after which a tick would do something, though there's no news.
-fn Controller.next_deadline(self, crashed: Set<ServerId>) -> Duration? {
+fn Controller.next_deadline(self) -> Duration? {
   var deadlines = @rollout.deadlines()
   for server in @leaving.iter() {
     if @servers[server] is :lingering(until) { deadlines.push(until) }
   }
 
-  for server in crashed {
-    if @servers[server] is :crashed(wait) and @table.owned_by(server) > 0 {
-      deadlines.push(wait.until)
-    }
+  for server in @crashed_owners() {
+    if @servers[server] is :crashed(wait) { deadlines.push(wait.until) }
   }
 
   deadlines.min()
@@ -422,6 +431,7 @@ fn Controller.set_standing(edit self, server: ServerId, standing: Standing) {
 
   @note_change()
   if server == @servers.size { @servers.push(standing) } else { @servers[server] = standing }
+  if standing is :crashed(_) { @just_crashed.add(server) }
   note_standing(edit @leaving, server, standing)
   retarget(edit @targets, @servers, edit @table, edit @roll_call)
 }
@@ -483,32 +493,26 @@ fn told(all_news: [News]) -> List<Order> {
   all_news.map(news => Order.tell(news))
 }
 
-// Returns the servers that are known to have crashed.
-fn Controller.give_up_on_crashed(edit self) -> Set<ServerId> {
-  claim every server: ServerId {
-    result.has(server) == (@servers.get(server) is some(:crashed(_)))
-  }
-
-  claim planner.forgets_only(result, old @table.buckets, @table.buckets)
-    and planner.all_skip(result, @table.buckets)
+fn Controller.give_up_on_crashed(edit self) {
+  claim @just_crashed.is_empty()
+  claim planner.forgets_only(@crashed, old @table.buckets, @table.buckets)
   claim every id, bucket in @table.buckets {
-    bucket.route.owner == owner_after(result, (old @table.buckets)[id])
+    bucket.route.owner == owner_after(@crashed, (old @table.buckets)[id])
   }
 
-  var crashed = Set<ServerId>()
-  for server, standing in @servers {
-    if standing is :crashed(_) { crashed.add(server) }
+  var affected = Set<BucketId>()
+  for server in replace(edit @just_crashed, Set()) {
+    @crashed.add(server)
+    affected.extend(@table.naming(server))
   }
 
-  for id in 0..@table.buckets.size {
+  for id in affected {
     invariant @roll_call.recalls_routes(@table.buckets)
 
     var bucket = @table.buckets[id]
-    give_up_on_all(crashed, edit bucket)
-    if bucket != @table.buckets[id] { @table.put(id, bucket) }
+    give_up_on_all(@crashed, edit bucket)
+    @table.put(id, bucket)
   }
-
-  crashed
 }
 
 // A move from a server that has crashed is completed.
@@ -541,14 +545,15 @@ fn give_up_on_all(crashed: Set<ServerId>, edit bucket: Bucket) {
   }
 }
 
-fn Controller.has_buckets_of(self, crashed: Set<ServerId>) -> Bool {
-  not crashed.is_empty() and @table.buckets.any(bucket => crashed.has(bucket.route.owner))
+// Returns the servers that have crashed, and whose buckets have yet to be handed on.
+fn Controller.crashed_owners(self) -> List<ServerId> {
+  @table.uneven.keys().filter(server => @crashed.has(server) and @table.owned_by(server) > 0)
 }
 
-fn Controller.hand_on(edit self, crashed: Set<ServerId>, now: Duration) {
+fn Controller.hand_on(edit self, now: Duration) {
   claim failover.only_hands_on(old @table.buckets, @table.buckets, @servers, old @roll_call, now)
 
-  failover.fill_targets(edit @table, @servers, @targets, crashed, @roll_call, now)
+  failover.fill_targets(edit @table, @servers, @targets, @crashed, @roll_call, now)
 
   // Going beyond a server's target makes moves possible that nobody has answered for.
   if failover.share_overdue(edit @table, @servers, @roll_call, now) { @roll_call.start_over() }
@@ -566,36 +571,14 @@ fn Controller.publish(edit self) {
     bucket = @table.buckets[id]
     revision = bucket.revised_offer()?.version
     if bucket.route.version != @entries[id].route.version or revision != @entries[id].revision {
+      _ = @by_since.remove((@entries[id].since, id))
+      _ = @by_since.add((next, id))
       @entries[id] = Entry { route: bucket.route, revision, since: next }
       @version = next
     }
   }
 
   @table.close_tick(@targets)
-}
-
-fn Controller.named_servers(self) -> List<Bool> {
-  claim result.size == @servers.size
-  claim every server, is_named in result {
-    is_named or every bucket in @table.buckets { not bucket.planned().names(server) }
-  }
-
-  var is_named = List.filled(@servers.size, false)
-  for bucket in @table.buckets {
-    // An offer names all that the route does.
-    route = bucket.planned()
-    is_named[route.owner] = true
-    spec before = is_named
-    for place, server in route.earlier {
-      invariant every other in 0..is_named.size {
-        is_named[other] == (before[other] or route.earlier[..place].has(other))
-      }
-
-      is_named[server] = true
-    }
-  }
-
-  is_named
 }
 
 fn Controller.advance_drains(edit self, now: Duration) -> List<Order> {
@@ -607,16 +590,16 @@ fn Controller.advance_drains(edit self, now: Duration) -> List<Order> {
     order is :release(server) and @servers.get(server) == :released
   }
 
-  is_named = @named_servers()
+  oldest_confirmed = @confirmed.min() else panic("there is a balancer")
   var orders = List<Order>()
   @just_unlisted = []
   for server in @leaving.keys() {
     match @servers[server] {
-      :draining if not is_named[server] => {
+      :draining if not @table.names(server) => {
         @servers[server] = :unlisted(@version)
         @just_unlisted.push(server)
       }
-      :unlisted(since) if @confirmed.all(version => version >= since) =>
+      :unlisted(since) if oldest_confirmed >= since =>
         @servers[server] = :lingering(now + @longest_trip())
       :lingering(until) if now > until => {
         @servers[server] = :released
@@ -636,9 +619,7 @@ fn Controller.longest_trip(self) -> Duration {
     result >= @max_delay * max_hops(@servers.size, bucket.route.version)
   }
 
-  var newest = 0
-  for bucket in @table.buckets { newest = max(newest, bucket.planned().version) }
-  @max_delay * max_hops(@servers.size, newest)
+  @max_delay * max_hops(@servers.size, @table.newest_version)
 }
 
 fn Controller.updates(self) -> List<Order> {

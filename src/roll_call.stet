@@ -21,6 +21,7 @@ pub data Scene { round: Round, buckets: List<Bucket>, targets: List<Int> }
 pub type RollCall {
   pub readonly next: Round = 1,
   answered: Map<ServerId, Round> = Map(),
+  first_valid: Round = 1,  // An answer to an earlier call counts for no bucket.
   routes: List<RouteAge>,
   past_targets: Map<ServerId, List<PastTarget>> = Map(),  // Oldest first.
   pub readonly scenes: ProofOnly<List<Scene>> = proof_only([]),
@@ -94,22 +95,19 @@ pub fn RollCall.hear(edit self, server: ServerId, round: Round) {
 pub fn RollCall.last_answer(self, server: ServerId) -> Round { @answered.get(server) else 0 }
 
 // A route changes whenever its bucket's last move ends, or its history gains room.
-pub fn RollCall.note_routes(edit self, buckets: [Bucket]) {
+pub fn RollCall.note_routes(edit self, buckets: [Bucket], changed: Set<BucketId>) {
   require buckets.size == @routes.size
 
   claim if (old self).recalls_routes(buckets) { @recalls_routes(buckets) }
 
-  for id, bucket in buckets {
-    if bucket.route.version != @routes[id].version {
-      @routes[id] = RouteAge { version: bucket.route.version, since: @next }
-    }
+  for id in changed {
+    version = buckets[id].route.version
+    if version != @routes[id].version { @routes[id] = RouteAge { version, since: @next } }
   }
 }
 
 // No answer to a call that has gone out so far will count for any bucket.
-pub fn RollCall.start_over(edit self) {
-  for edit age in @routes { age.since = @next }
-}
+pub fn RollCall.start_over(edit self) { @first_valid = @next }
 
 pub fn RollCall.note_targets(edit self, before: [Int], after: [Int]) {
   require before.size <= after.size
@@ -140,7 +138,7 @@ pub fn RollCall.has_kept_route(self, buckets: [Bucket], id: BucketId, round: Rou
       and every scene in @scenes { scene.round < round or scene.buckets[id] == buckets[id] }
   }
 
-  @routes[id].version == buckets[id].route.version and @routes[id].since <= round
+  @routes[id].version == buckets[id].route.version and max(@routes[id].since, @first_valid) <= round
 }
 
 // `surplus` is how far the server is above the target that it has now, and is negative if it's
@@ -187,9 +185,9 @@ test "a new route only counts from the next call" {
   var buckets = [Bucket(0, 1), Bucket(0, 1)], roll_call = RollCall(buckets)
   before = roll_call.call()
   buckets[1].fail_over(1)
-  roll_call.note_routes(buckets)
+  roll_call.note_routes(buckets, Set.of([0, 1]))
   after = roll_call.call()
-  roll_call.note_routes(buckets)
+  roll_call.note_routes(buckets, Set.of([0, 1]))
 
   expect not roll_call.has_kept_route(buckets, 0, 0)
     and roll_call.has_kept_route(buckets, 0, before)

@@ -4,22 +4,34 @@ import sorted { SortedSet }
 import ./bucket { Bucket }
 import ./route { BucketId, Route, ServerId }
 
+// The buckets that a server owns and that aren't on offer, either with or without earlier owners.
+pub data Shelf { owner: ServerId, has_history: Bool }
+
 pub type BucketTable {
   pub readonly buckets: List<Bucket>,
   pub readonly changed: Set<BucketId> = Set(),  // Since the last `close_tick`.
-  // Any server that isn't here owns just its target.
+  // Any server that isn't here owns just its target, and will when the offers are confirmed.
   pub readonly uneven: Set<ServerId> = Set(),
   pub readonly newest_version: Int = 0,  // Of any route or offer.
   owned: Map<ServerId, Int> = Map(),
+  planned: Map<ServerId, Int> = Map(),
+  free: Map<Shelf, SortedSet<BucketId>> = Map(),
   named: Map<ServerId, Set<BucketId>> = Map(),
   awaited: Map<ServerId, SortedSet<BucketId>> = Map(),  // The buckets that wait for each server.
 }
+  claim every server: ServerId {
+    (@planned.get(server) else 0) == count_planned(@buckets, server)
+  }
   claim every bucket in @buckets { bucket.planned().version <= @newest_version }
   claim every id, bucket in @buckets {
     every server: ServerId {
       if bucket.planned().names(server) { @named.get(server) is some(ids) and ids.has(id) }
     }
   }
+
+pub spec fn count_planned(buckets: [Bucket], server: Int) -> Int {
+  buckets.count(bucket => bucket.planned().owner == server)
+}
 
 pub fn BucketTable.new(take buckets: List<Bucket>) -> BucketTable {
   claim result.buckets == old buckets
@@ -33,8 +45,8 @@ pub fn BucketTable.put(edit self, id: BucketId, take bucket: Bucket) {
   claim @buckets == (old @buckets).with_item_at(id, old bucket)
 
   @remove_from_indexes(id)
-  @uneven.add(@buckets[id].route.owner)
-  @uneven.add(bucket.route.owner)
+  @uneven.extend([@buckets[id].route.owner, @buckets[id].planned().owner])
+  @uneven.extend([bucket.route.owner, bucket.planned().owner])
   @buckets[id] = bucket
   @add_to_indexes(id)
   @changed.add(id)
@@ -46,11 +58,28 @@ pub fn BucketTable.note_new_target(edit self, server: ServerId) { @uneven.add(se
 // Call this once a tick has published the changes.
 pub fn BucketTable.close_tick(edit self, targets: [Int]) {
   @changed = Set()
-  @uneven.retain(server => (@owned.get(server) else 0) != targets[server])
+  @uneven.retain(server => {
+    (@owned.get(server) else 0) != targets[server]
+      or (@planned.get(server) else 0) != targets[server]
+  })
 }
 
 // Goes by the published routes.
 pub fn BucketTable.owned_by(self, server: ServerId) -> Int { @owned.get(server) else 0 }
+
+// Counts the offers as if they had been confirmed.
+pub fn BucketTable.planned_for(self, server: ServerId) -> Int {
+  claim result == count_planned(@buckets, server)
+
+  @planned.get(server) else 0
+}
+
+pub fn BucketTable.count_on(self, shelf: Shelf) -> Int { @free.get(shelf)?.size() else 0 }
+
+// Returns the shelf's first bucket that's numbered `first` or higher.
+pub fn BucketTable.next_on(self, shelf: Shelf, first: BucketId) -> BucketId? {
+  (try @free.get(shelf)).iter().at_least(first).first()
+}
 
 // Says whether any route or offer names the server. An offer names all that its route does.
 pub fn BucketTable.names(self, server: ServerId) -> Bool {
@@ -95,6 +124,8 @@ pub fn BucketTable.questions_for(self, server: ServerId) -> List<(BucketId, Rout
 fn BucketTable.add_to_indexes(edit self, id: BucketId) {
   @owned.get_or_insert(@buckets[id].route.owner, 0) += 1
   planned = @buckets[id].planned()
+  @planned.get_or_insert(planned.owner, 0) += 1
+  if shelf_of(@buckets[id]) is some(shelf) { _ = @free.get_or_insert(shelf, SortedSet()).add(id) }
   @newest_version = max(@newest_version, planned.version)
   @named.get_or_insert(planned.owner, Set()).add(id)
   for server in planned.earlier { @named.get_or_insert(server, Set()).add(id) }
@@ -104,6 +135,11 @@ fn BucketTable.add_to_indexes(edit self, id: BucketId) {
 fn BucketTable.remove_from_indexes(edit self, id: BucketId) {
   @owned.get_or_insert(@buckets[id].route.owner, 0) -= 1
   planned = @buckets[id].planned()
+  @planned.get_or_insert(planned.owner, 0) -= 1
+  if shelf_of(@buckets[id]) is some(shelf) {
+    _ = @free.get_or_insert(shelf, SortedSet()).remove(id)
+  }
+
   @named.get_or_insert(planned.owner, Set()).swap_remove(id)
   for server in planned.earlier { @named.get_or_insert(server, Set()).swap_remove(id) }
   for server in @buckets[id].awaited() {
@@ -111,4 +147,9 @@ fn BucketTable.remove_from_indexes(edit self, id: BucketId) {
     _ = ids.remove(id)
     if ids.is_empty() { _ = @awaited.swap_remove(server) }
   }
+}
+
+fn shelf_of(bucket: Bucket) -> Shelf? {
+  if bucket.offer is not none { return none }
+  Shelf { owner: bucket.route.owner, has_history: not bucket.route.earlier.is_empty() }
 }

@@ -40,7 +40,12 @@ test "the questions are those that a look at every bucket gives" (steps: List<(S
 test "the counts are those that a look at every bucket gives" (steps: List<(SmallId, Step)>) {
   table = after(steps)
   owned = List.filled_by(4, server => table.buckets.count(bucket => bucket.route.owner == server))
-  for server, count in owned { expect table.owned_by(server) == count }
+  for server, count in owned {
+    planned = table.buckets.count(bucket => bucket.planned().owner == server)
+    expect table.owned_by(server) == count and table.planned_for(server) == planned
+    expect table.uneven.has(server) or (count == 1 and planned == 1)
+  }
+
   expect table.is_balanced(targets) == owned.all(count => count == 1)
 }
 

@@ -3,7 +3,7 @@
 import ./bucket { Bucket }
 import ./bucket_table { BucketTable }
 import ./controller { Standing }
-import ./planner { Move, choose, short_of, surplus_of }
+import ./planner { Move, Surplus, choose, short_of, surplus_of }
 import ./roll_call { RollCall, Round }
 import ./route { ServerId }
 import ./shares { Count, Weight }
@@ -61,13 +61,13 @@ pub fn fill_targets(
 ) {
   claim only_hands_on(old table.buckets, table.buckets, servers, roll_call, now)
 
-  plan = planner.plan(table.buckets, surplus_of(table.buckets, targets), crashed)
+  plan = planner.plan(table, surplus_of(table, targets), crashed)
   hand_on(plan, edit table, servers, roll_call, now)
 
   // A bucket isn't kept for a silent server if one that has answered could take it.
-  surplus = surplus_of(table.buckets, targets)
+  surplus = surplus_of(table, targets).filter((server, spare) => spare < 0 or crashed.has(server))
   short = short_of(surplus).sorted_by(server => roll_call.last_answer(server))
-  others = choose(table.buckets, surplus, short, (move, _) => {
+  others = choose(table, surplus, short, (move, _) => {
     servers[move.from] is :crashed(wait) and roll_call.last_answer(move.to) >= wait.round
   })
 
@@ -85,11 +85,10 @@ pub fn share_overdue(
   claim only_hands_on(old table.buckets, table.buckets, servers, roll_call, now)
 
   // How many each server has. Crashes that wait for the same call are shared out together.
-  var overdue = Map<Round, List<Int>>()
-  for bucket in table.buckets {
-    if servers[bucket.route.owner] is :crashed(wait) and now > wait.until {
-      edit left = overdue.get_or_insert_by(wait.round, () => List.filled(servers.size, 0))
-      left[bucket.route.owner] += 1
+  var overdue = Map<Round, Surplus>()
+  for server in table.uneven {
+    if servers[server] is :crashed(wait) and now > wait.until and table.owned_by(server) > 0 {
+      overdue.get_or_insert(wait.round, Map()).put(server, table.owned_by(server))
     }
   }
 
@@ -98,9 +97,12 @@ pub fn share_overdue(
       if roll_call.last_answer(server) >= round { servers[server].weight() } else { 0 }
     })
 
-    due = shares.targets(weights, Count(left.sum()))
-    surplus = List.filled_by(servers.size, server => left[server] - due[server])
-    moves = choose(table.buckets, surplus, short_of(surplus), (_, _) => true)
+    var surplus = copy left
+    for server, due in shares.targets(weights, Count(left.values().sum())) {
+      if due > 0 { surplus[server] = -due }
+    }
+
+    moves = choose(table, surplus, short_of(surplus), (_, _) => true)
     hand_on(moves, edit table, servers, roll_call, now)
   }
 

@@ -1,14 +1,18 @@
 // Chooses which buckets to move, so that each server comes to own its target. It only proposes
 // moves, and each bucket's own rules decide whether one is safe.
 import ./bucket { Bucket }
-import ./bucket_table { BucketTable }
-import ./roll_call { RollCall, target_of }
+import ./bucket_table { BucketTable, Shelf, count_planned }
+import ./roll_call { RollCall, Round, target_of }
 import ./route { BucketId, Route, ServerId }
 
 // The best moves come first, since each earlier owner on a route costs some packets a detour.
 type Preference = back_to_earlier_owner | without_history | any_that_fits
 
 pub data Move { bucket: BucketId, from: ServerId, to: ServerId }
+
+// How far servers are above their targets, or below if it's negative. One that's left out is just
+// at its target. Those that are short come in order of their numbers.
+pub type Surplus = Map<ServerId, Int>
 
 pub data Waiting {
   held_back: Int,         // Moves that a full history would hold back even if everyone answered.
@@ -32,24 +36,25 @@ pub fn start_moves(
   claim roll_call.recalls_routes(table.buckets)
   claim if all_skip(crashed, old table.buckets) { all_skip(crashed, table.buckets) }
 
-  var surplus = surplus_of(table.buckets, targets)
+  surplus = surplus_of(table, targets)
   short = short_of(surplus)
-  if short.is_empty() { return Waiting { held_back: 0, short } }
+  has_answer = short.any(server => answered_surplus(server, table, targets, roll_call) < 0)
+  if not has_answer and not may_hold_back(table, surplus) { return Waiting { held_back: 0, short } }
 
-  moves = plan(table.buckets, surplus, crashed)
-  held_back = count_due(table.buckets, surplus) - moves.size
-  start_ready(moves, edit table, edit surplus, targets, crashed, roll_call)
+  moves = plan(table, surplus, crashed)
+  held_back = count_due(table, surplus) - moves.size
+  start_ready(moves, edit table, targets, crashed, roll_call)
 
   // A bucket isn't kept for a silent server if one that has answered could take it.
-  others = choose_answered(table.buckets, targets, surplus, crashed, roll_call)
-  start_ready(others, edit table, edit surplus, targets, crashed, roll_call)
-  Waiting { held_back, short: short_of(surplus) }
+  others = choose_answered(table, targets, crashed, roll_call)
+  start_ready(others, edit table, targets, crashed, roll_call)
+  Waiting { held_back, short: short_of(surplus_of(table, targets)) }
 }
 
 // Returns the moves as they would be if every server had answered.
-pub fn plan(buckets: [Bucket], surplus: [Int], crashed: Set<ServerId>) -> List<Move> {
-  choose(buckets, surplus, short_of(surplus), (move, _) => {
-    crashed.has(move.from) or buckets[move.bucket].has_room(move.to)
+pub fn plan(table: BucketTable, surplus: Surplus, crashed: Set<ServerId>) -> List<Move> {
+  choose(table, surplus, short_of(surplus), (move, _) => {
+    crashed.has(move.from) or table.buckets[move.bucket].has_room(move.to)
   })
 }
 
@@ -78,20 +83,12 @@ pub spec fn names_only_wanted(targets: [Int], before: [Bucket], after: [Bucket])
   }
 }
 
-spec fn count_owned(buckets: [Bucket], server: Int) -> Int {
-  buckets.count(bucket => bucket.planned().owner == server)
-}
-
-spec fn is_surplus(surplus: [Int], buckets: [Bucket], targets: [Int]) -> Bool {
-  surplus.size == targets.size
-    and every server, target in targets { surplus[server] == count_owned(buckets, server) - target }
-}
-
-pub fn surplus_of(buckets: [Bucket], targets: [Int]) -> List<Int> {
-  claim is_surplus(result, buckets, targets)
-
-  var surplus = targets.map(target => -target)
-  for bucket in buckets { surplus[bucket.planned().owner] += 1 }
+pub fn surplus_of(table: BucketTable, targets: [Int]) -> Surplus {
+  var surplus = Map<ServerId, Int>()
+  for server in table.uneven.keys().sorted() {
+    spare = table.planned_for(server) - targets[server]
+    if spare != 0 { surplus[server] = spare }
+  }
 
   surplus
 }
@@ -101,17 +98,15 @@ pub fn surplus_of(buckets: [Bucket], targets: [Int]) -> List<Int> {
 fn start_ready(
   moves: [Move],
   edit table: BucketTable,
-  edit surplus: [Int],
   targets: [Int],
   crashed: Set<ServerId>,
   roll_call: RollCall,
 ) {
-  proved require is_plan(moves, table.buckets) and is_surplus(surplus, table.buckets, targets)
+  proved require is_plan(moves, table.buckets)
   proved require roll_call.recalls_routes(table.buckets) and roll_call.recalls_targets(targets)
-  proved require every move in moves { move.to < surplus.size and surplus[move.to] < 0 }
   proved require every server in crashed { target_of(targets, server) == 0 }
 
-  claim is_surplus(surplus, table.buckets, targets) and roll_call.recalls_routes(table.buckets)
+  claim roll_call.recalls_routes(table.buckets)
   claim if all_skip(crashed, old table.buckets) { all_skip(crashed, table.buckets) }
   claim forgets_only(crashed, old table.buckets, table.buckets)
     and keeps_routes(old table.buckets, table.buckets)
@@ -122,20 +117,15 @@ fn start_ready(
       table.buckets[moves[later].bucket] == (old table.buckets)[moves[later].bucket]
     }
 
-    invariant is_surplus(surplus, table.buckets, targets)
     invariant roll_call.recalls_routes(table.buckets)
     invariant if all_skip(crashed, old table.buckets) { all_skip(crashed, table.buckets) }
     invariant forgets_only(crashed, old table.buckets, table.buckets)
       and keeps_routes(old table.buckets, table.buckets)
     invariant names_only_wanted(targets, old table.buckets, table.buckets)
 
-    if crashed.has(move.from) or not is_answered(move, table.buckets, targets, surplus, roll_call) {
-      continue
+    if not crashed.has(move.from) and is_answered(move, table, targets, roll_call) {
+      start_planned(move, edit table, roll_call)
     }
-
-    start_planned(move, edit table, roll_call)
-    surplus[move.from] -= 1
-    surplus[move.to] += 1
   }
 }
 
@@ -163,85 +153,126 @@ spec fn is_possible_since_answer(move: Move, buckets: [Bucket], roll_call: RollC
   answered >= 1 and every scene in roll_call.scenes {
     if scene.round >= answered {
       scene.buckets.get(move.bucket) == buckets.get(move.bucket)
-        and count_owned(buckets, move.from) > target_of(scene.targets, move.from)
-        and count_owned(buckets, move.to) < target_of(scene.targets, move.to)
+        and count_planned(buckets, move.from) > target_of(scene.targets, move.from)
+        and count_planned(buckets, move.to) < target_of(scene.targets, move.to)
     }
   }
 }
 
 // Says whether a move that's possible now has been so ever since the last call that its new owner
 // answered.
-fn is_answered(
-  move: Move,
-  buckets: [Bucket],
-  targets: [Int],
-  surplus: [Int],
-  roll_call: RollCall,
-) -> Bool {
-  proved require roll_call.recalls_routes(buckets) and roll_call.recalls_targets(targets)
-  proved require is_surplus(surplus, buckets, targets) and is_plan([move], buckets)
+fn is_answered(move: Move, table: BucketTable, targets: [Int], roll_call: RollCall) -> Bool {
+  proved require roll_call.recalls_routes(table.buckets) and roll_call.recalls_targets(targets)
+  proved require is_plan([move], table.buckets)
 
-  claim if result { is_possible_since_answer(move, buckets, roll_call) }
+  claim if result { is_possible_since_answer(move, table.buckets, roll_call) }
+  claim if result { target_of(targets, move.to) > 0 }
 
   round = roll_call.last_answer(move.to)
-  roll_call.has_kept_route(buckets, move.bucket, round)
-    and roll_call.steady_surplus(move.from, targets[move.from], surplus[move.from], round) > 0
-    and roll_call.steady_surplus(move.to, targets[move.to], surplus[move.to], round) < 0
+  roll_call.has_kept_route(table.buckets, move.bucket, round)
+    and surplus_since(round, move.from, table, targets, roll_call) > 0
+    and surplus_since(round, move.to, table, targets, roll_call) < 0
+}
+
+// Returns the part of the server's surplus that has held by every target since that round.
+fn surplus_since(
+  round: Round,
+  server: ServerId,
+  table: BucketTable,
+  targets: [Int],
+  roll_call: RollCall,
+) -> Int {
+  target = targets[server]
+  roll_call.steady_surplus(server, target, table.planned_for(server) - target, round)
+}
+
+// A server only counts as short of the buckets that it has answered for.
+fn answered_surplus(
+  server: ServerId,
+  table: BucketTable,
+  targets: [Int],
+  roll_call: RollCall,
+) -> Int {
+  surplus_since(roll_call.last_answer(server), server, table, targets, roll_call)
 }
 
 fn choose_answered(
-  buckets: [Bucket],
+  table: BucketTable,
   targets: [Int],
-  surplus: [Int],
   crashed: Set<ServerId>,
   roll_call: RollCall,
 ) -> List<Move> {
-  // A server only counts as short of the buckets that it has answered for.
-  var answered_for: List<Int> = copy surplus
-  for server in short_of(surplus) {
-    round = roll_call.last_answer(server)
-    answered_for[server] = roll_call.steady_surplus(server, targets[server], surplus[server], round)
+  surplus = surplus_of(table, targets)
+  var answered_for = Map.of(short_of(surplus), server => {
+    (server, answered_surplus(server, table, targets, roll_call))
+  })
+
+  // A bucket that's too recent for the newest answer is too recent for the others, and so is a
+  // surplus.
+  short = short_of(answered_for).sorted_by(server => roll_call.last_answer(server))
+  newest = roll_call.last_answer(short.last() else return [])
+  for server, spare in surplus {
+    if spare > 0 and not crashed.has(server) {
+      answered_for[server] = surplus_since(newest, server, table, targets, roll_call)
+    }
   }
 
-  // A bucket that's too recent for the newest answer is too recent for the others.
-  short = short_of(answered_for).sorted_by(server => roll_call.last_answer(server))
-  choose(buckets, answered_for, short, (move, spare) => {
+  choose(table, answered_for, short, (move, taken) => {
     round = roll_call.last_answer(move.to)
-    not crashed.has(move.from)
-      and buckets[move.bucket].has_room(move.to)
-      and roll_call.has_kept_route(buckets, move.bucket, round)
-      and roll_call.steady_surplus(move.from, targets[move.from], spare, round) > 0
+    table.buckets[move.bucket].has_room(move.to)
+      and roll_call.has_kept_route(table.buckets, move.bucket, round)
+      and surplus_since(round, move.from, table, targets, roll_call) > taken
   })
 }
 
-// The last of the short servers is filled first. `is_allowed` is given a move, and the surplus that
-// the moves before it leave to its old owner.
+// Takes the buckets of each preference in order, and fills the last of the short servers first.
+// `is_allowed` is given a move, and how many of the moves before it have the same old owner. A
+// bucket with no history isn't tried again, so if one can't go to a server, it mustn't be allowed
+// to go to any that's before that in `short`.
 pub fn choose(
-  buckets: [Bucket],
-  take surplus: List<Int>,
+  table: BucketTable,
+  surplus: Surplus,
   take short: List<ServerId>,
   is_allowed: fn(Move, Int) -> Bool,
 ) -> List<Move> {
-  claim is_plan(result, buckets)
-  claim every move in result { move.to < (old surplus).size and (old surplus)[move.to] < 0 }
+  claim is_plan(result, table.buckets)
 
-  var moves = List<Move>(), is_chosen = List.filled(buckets.size, false)
+  var moves = List<Move>(), chosen = Set<BucketId>(), left = copy surplus
   for preference in Preference.all {
-    invariant is_plan(moves, buckets) and every move in moves { is_chosen[move.bucket] }
+    invariant is_plan(moves, table.buckets) and every move in moves { chosen.has(move.bucket) }
 
-    for id, bucket in buckets {
+    // This has the next bucket of each server that still has some to spare.
+    has_history = preference is not :without_history
+    var heads = Heap.of(
+      left.filter_map((owner, spare) => {
+        if spare > 0 { table.next_on(Shelf { owner, has_history }, 0) } else { none }
+      }),
+      (a, b) => a < b,
+    )
+
+    while heads.pop((a, b) => a < b) is some(id) {
+      invariant is_plan(moves, table.buckets) and every move in moves { chosen.has(move.bucket) }
+
       fallback = short.last() else return moves
+      bucket = table.buckets[id]
+      if bucket.offer is not none { panic("a bucket that's on offer is on no shelf") }
       from = bucket.route.owner
-      if is_chosen[id] or bucket.offer is not none or surplus[from] <= 0 { continue }
-      to = destination(bucket.route, preference, fallback, server => {
-        surplus[server] < 0 and is_allowed(Move { bucket: id, from, to: server }, surplus[from])
-      }) else continue
+      taken = spare_of(surplus, from) - spare_of(left, from)
+      if not chosen.has(id)
+          and destination(bucket.route, preference, fallback, server => {
+            spare_of(left, server) < 0 and is_allowed(Move { bucket: id, from, to: server }, taken)
+          }) is some(to) {
+        moves.push(Move { bucket: id, from, to })
+        chosen.add(id)
+        left.get_or_insert(from, 0) -= 1
+        left.get_or_insert(to, 0) += 1
+        while short.last() is some(last) and spare_of(left, last) == 0 { _ = short.pop() }
+      }
 
-      moves.push(Move { bucket: id, from, to })
-      is_chosen[id] = true
-      surplus[from] -= 1
-      surplus[to] += 1
-      if surplus[to] == 0 { short.retain(server => server != to) }
+      if spare_of(left, from) > 0
+          and table.next_on(Shelf { owner: from, has_history }, id + 1) is some(next) {
+        heads.push(next, (a, b) => a < b)
+      }
     }
   }
 
@@ -256,23 +287,30 @@ fn destination(
 ) -> ServerId? {
   match preference {
     :back_to_earlier_owner => route.earlier.first_where(server => can_take(server))
-    :without_history if not route.earlier.is_empty() => none
     :without_history | :any_that_fits => if can_take(fallback) { fallback } else { none }
   }
 }
 
-pub fn short_of(surplus: [Int]) -> List<ServerId> {
-  List.filled_by(surplus.size, server => ServerId(server)).filter(server => surplus[server] < 0)
+fn spare_of(surplus: Surplus, server: ServerId) -> Int { surplus.get(server) else 0 }
+
+pub fn short_of(surplus: Surplus) -> List<ServerId> {
+  surplus.filter_map((server, spare) => if spare < 0 { server } else { none })
+}
+
+// A history can only be in the way if a server has too few buckets without one.
+fn may_hold_back(table: BucketTable, surplus: Surplus) -> Bool {
+  surplus.any((owner, spare) => {
+    spare > table.count_on(Shelf { owner, has_history: false })
+      and table.count_on(Shelf { owner, has_history: true }) > 0
+  })
 }
 
 // Counts the moves that could start now if every history had room and every server had answered.
-fn count_due(buckets: [Bucket], take surplus: List<Int>) -> Int {
+fn count_due(table: BucketTable, surplus: Surplus) -> Int {
   var due = 0
-  for bucket in buckets {
-    if bucket.offer is none and surplus[bucket.route.owner] > 0 {
-      surplus[bucket.route.owner] -= 1
-      due += 1
-    }
+  for owner, spare in surplus {
+    free = [false, true].sum(has_history => table.count_on(Shelf { owner, has_history }))
+    if spare > 0 { due += min(spare, free) }
   }
 
   due

@@ -15,12 +15,19 @@ fn planned_owners(buckets: [Bucket]) -> List<ServerId> {
   buckets.map(bucket => bucket.planned().owner)
 }
 
+// The servers may have any targets.
+fn table_of(buckets: [Bucket], servers: Int) -> BucketTable {
+  var table = BucketTable(buckets)
+  for server in 0..servers { table.note_new_target(server) }
+  table
+}
+
 // Starts the moves once these servers have answered, and returns how many are held back.
 fn start_answered(edit buckets: List<Bucket>, targets: [Int], answering: [ServerId]) -> Int {
   var roll_call = RollCall(buckets)
   round = roll_call.call()
   for server in answering { roll_call.hear(server, round) }
-  var table = BucketTable(buckets)
+  var table = table_of(buckets, targets.size)
   waiting = start_moves(edit table, targets, Set(), roll_call)
   buckets = table.buckets
   waiting.held_back
@@ -54,7 +61,7 @@ test "a bucket goes back to an earlier owner if it can" {
 }
 
 test "a crashed server's bucket is no planned move, and its full history holds nothing back" {
-  var table = BucketTable([owned_by([0, 1])]), roll_call = RollCall(table.buckets)
+  var table = table_of([owned_by([0, 1])], 3), roll_call = RollCall(table.buckets)
   roll_call.hear(2, roll_call.call())
   expect start_moves(edit table, [0, 0, 1], Set.of([1]), roll_call)
     == Waiting { held_back: 0, short: [2] }
@@ -99,4 +106,126 @@ test "silence stops the moves to a server, but no others, and isn't counted as a
       expect not answering.any(server => surplus[server] < 0 and bucket.has_room(server))
     }
   }
+}
+
+// The rest compares the planner with a plain one, which looks at every bucket for each preference.
+
+fn choose_plainly(
+  buckets: [Bucket],
+  take surplus: List<Int>,
+  take short: List<ServerId>,
+  is_allowed: fn(Move, Int) -> Bool,
+) -> List<Move> {
+  var moves = List<Move>()
+  for preference in Preference.all {
+    for id, bucket in buckets {
+      fallback = short.last() else return moves
+      from = bucket.route.owner
+      if moves.any(move => move.bucket == id) or bucket.offer is not none { continue }
+      options: List<ServerId> = match preference {
+        :back_to_earlier_owner => bucket.route.earlier
+        :without_history if not bucket.route.earlier.is_empty() => []
+        :without_history | :any_that_fits => [fallback]
+      }
+
+      to = options.first_where(server => {
+        surplus[from] > 0
+          and surplus[server] < 0
+          and is_allowed(Move { bucket: id, from, to: server }, surplus[from])
+      }) else continue
+
+      moves.push(Move { bucket: id, from, to })
+      surplus[from] -= 1
+      surplus[to] += 1
+      short.retain(server => surplus[server] < 0)
+    }
+  }
+
+  moves
+}
+
+// Returns how many moves are held back.
+fn start_plainly(edit buckets: [Bucket], targets: [Int], roll_call: RollCall) -> Int {
+  servers = List.filled_by(targets.size, server => ServerId(server))
+  var held_back = 0
+  for is_second_try in [false, true] {
+    var surplus = servers.map(server => {
+      planned_owners(buckets).count(owner => owner == server) - targets[server]
+    })
+
+    var short = servers.filter(server => surplus[server] < 0)
+    if is_second_try {
+      for server in short {
+        round = roll_call.last_answer(server)
+        surplus[server] = roll_call.steady_surplus(server, targets[server], surplus[server], round)
+      }
+
+      short.retain(server => surplus[server] < 0)
+      short.sort_by(server => roll_call.last_answer(server))
+    }
+
+    moves = choose_plainly(buckets, surplus, short, (move, spare) => {
+      round = roll_call.last_answer(move.to)
+      buckets[move.bucket].has_room(move.to)
+        and (not is_second_try
+          or (roll_call.has_kept_route(buckets, move.bucket, round)
+            and roll_call.steady_surplus(move.from, targets[move.from], spare, round) > 0))
+    })
+
+    if not is_second_try {
+      due = choose_plainly(buckets, surplus, short, (_, _) => true)
+      held_back = due.size - moves.size
+    }
+
+    for move in moves {
+      round = roll_call.last_answer(move.to)
+      steady = [move.from, move.to].map(server => {
+        spare = planned_owners(buckets).count(owner => owner == server) - targets[server]
+        roll_call.steady_surplus(server, targets[server], spare, round)
+      })
+
+      if steady[0] > 0 and steady[1] < 0 and roll_call.has_kept_route(buckets, move.bucket, round) {
+        expect buckets[move.bucket].start_move(move.to)
+      }
+    }
+  }
+
+  held_back
+}
+
+// The targets count the buckets' wishes. Each changes its wish between the two calls, and may be
+// moved then too.
+data Drawn { first: SmallId, owner: SmallId, wishes: [SmallId; 2], is_late: Bool, offer: SmallId? }
+type Answered = Int where 0 <= it <= 2
+
+test "the moves are just those of a plain planner" (places: List<Drawn>, answers: [Answered; 4]) {
+  var buckets = List<Bucket>(), before = List<Bucket>()
+  for place in places {
+    before.push(owned_by([place.first]))
+    var bucket = if place.first == place.owner {
+      owned_by([place.owner])
+    } else {
+      owned_by([place.first, place.owner])
+    }
+
+    if not place.is_late { before[before.size - 1] = bucket }
+    if place.offer is some(to) and to == place.wishes[0] { _ = bucket.start_move(to) }
+    buckets.push(bucket)
+  }
+
+  [earlier, targets] = [0, 1].map(at => {
+    List.filled_by(4, server => Int(places.count(place => place.wishes[at] == server)))
+  }) else panic("there are two")
+
+  var roll_call = RollCall(before)
+  _ = roll_call.call()
+  roll_call.note_targets(earlier, targets)
+  roll_call.note_routes(buckets, Set.of(List.filled_by(buckets.size, id => BucketId(id))))
+  _ = roll_call.call()
+  for server, round in answers { roll_call.hear(server, round) }
+
+  var table = table_of(buckets, 4)
+  waiting = start_moves(edit table, targets, Set(), roll_call)
+  expect waiting.held_back == start_plainly(edit buckets, targets, roll_call)
+  expect table.buckets == buckets
 }

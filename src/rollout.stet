@@ -35,7 +35,15 @@ pub type Rollout {
   pub readonly policy: Policy,
   pub readonly queue: List<Turn> = [],
   named: Set<ServerId> = Set(),
+  // A tick only looks at these places in the queue.
+  under_way: List<Size> = [],
+  first_waiting: Size = 0,
 }
+  claim @first_waiting <= @queue.size and every at, turn in @queue {
+    (turn.stage is :waiting) == (at >= @first_waiting) and turn.is_under_way() == @under_way.has(at)
+  }
+  claim @under_way.size == @queue.count(turn => turn.is_under_way())
+  claim @under_way.all_distinct(at => at) and every at in @under_way { at < @first_waiting }
   claim every server: ServerId {
     @named.has(server) == @queue.any(turn => turn.replacement.names(server))
   }
@@ -142,23 +150,23 @@ pub fn Rollout.review(
         and result.any(item => item.changes_weights()))
   }
 
-  var news = List<News>()
-  for at in 0..@queue.size {
+  var news = List<News>(), going_on = List<Size>()
+  for at in @under_way {
     invariant every place, turn in @queue {
       was = (old @queue)[place]
       turn.replacement == was.replacement
         and turn.started == was.started
         and (turn == was
-          or (place < at
-            and was.is_under_way()
-            and turn.stage is not :waiting | :ended(_, :skipped)))
+          or (was.is_under_way() and turn.stage is not :waiting | :ended(_, :skipped)))
     }
 
     invariant @fits(servers, roll_call)
 
     @queue[at].review(edit servers, roll_call, now, edit news)
+    if @queue[at].is_under_way() { going_on.push(at) }
   }
 
+  @under_way = going_on
   news
 }
 
@@ -188,13 +196,20 @@ fn Rollout.finish(edit self, servers: [Standing], now: Duration, edit news: List
   claim @queue.size == old @queue.size
   claim every place, turn in @queue { turn.is_finished((old @queue)[place], servers, now) }
 
-  for at in 0..@queue.size {
+  var going_on = List<Size>()
+  for at in @under_way {
     invariant @queue.size == old @queue.size
 
     edit turn = @queue[at]
     is_gone = servers[turn.replacement.outgoing] is :released | :crashed(_)
-    if turn.stage is :swapped(_) and is_gone { turn.end(:done, now, edit news) }
+    if turn.stage is :swapped(_) and is_gone {
+      turn.end(:done, now, edit news)
+    } else {
+      going_on.push(at)
+    }
   }
+
+  @under_way = going_on
 }
 
 // The turn is as `finish` should leave it.
@@ -235,43 +250,33 @@ fn Rollout.admit(
     }
   }
 
-  var under_way = @queue.count(turn => turn.is_under_way())
-  for at in 0..@queue.size {
-    invariant under_way == @queue.count(turn => turn.is_under_way()) and under_way <= @policy.pace
-
-    invariant every place in 0..at {
-      if @queue[place].stage is :waiting { under_way == @policy.pace and not has_failed }
-    }
-
-    invariant if old has_failed {
-      has_failed and every place in 0..at {
-        (old @queue)[place].stage is not :waiting or @queue[place].stage == :ended(now, :skipped)
-      }
-    }
-
-    edit turn = @queue[at]
-    if turn.stage is not :waiting { continue }
+  while @first_waiting < @queue.size and (has_failed or @under_way.size < @policy.pace) {
+    edit turn = @queue[@first_waiting]
     if has_failed {
       turn.end(:skipped, now, edit news)
-    } else if under_way < @policy.pace {
+    } else {
       turn.start(@policy.startup, now, edit news)
       has_failed = servers[turn.replacement.incoming] is :crashed(_)
-      if has_failed { turn.end(:crashed, now, edit news) } else { under_way += 1 }
+      if has_failed { turn.end(:crashed, now, edit news) } else { @under_way.push(@first_waiting) }
     }
+
+    @first_waiting += 1
   }
 }
 
 // Returns the new servers that are to be called.
 pub fn Rollout.starting(self) -> List<ServerId> {
-  @queue.filter(turn => turn.stage is :starting(_)).map(turn => turn.replacement.incoming)
+  @under_way
+    .filter(at => @queue[at].stage is :starting(_))
+    .map(at => @queue[at].replacement.incoming)
 }
 
 // Returns the times by which those have to answer.
 pub fn Rollout.deadlines(self) -> List<Duration> {
-  @queue.filter_map(turn => if turn.stage is :starting(deadline) { deadline } else { none })
+  @under_way.filter_map(at => if @queue[at].stage is :starting(deadline) { deadline } else { none })
 }
 
-pub fn Rollout.has_ended(self) -> Bool { @queue.all(turn => turn.stage is :ended(_, _)) }
+pub fn Rollout.has_ended(self) -> Bool { @under_way.is_empty() and @first_waiting == @queue.size }
 
 pub fn News.is_failure(self) -> Bool { @progress is :ended(:no_answer | :crashed) }
 

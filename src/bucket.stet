@@ -111,6 +111,17 @@ pub fn Bucket.awaited(self) -> List<ServerId> {
   if @offer is none { @route.earlier } else { [@route.owner] }
 }
 
+// The server is an earlier owner, or has a part in the offer.
+pub spec fn Bucket.involves(self, server: ServerId) -> Bool {
+  @route.earlier.has(server) or (@offer is some(next) and next.names(server))
+}
+
+pub fn Bucket.involved(self) -> List<ServerId> {
+  claim every server: ServerId { result.has(server) == @involves(server) }
+
+  if @offer is some(next) { next.earlier + [next.owner] } else { @route.earlier }
+}
+
 // Says whether hearing this would change the bucket.
 pub fn Bucket.is_news(self, server: ServerId, answer: Answer) -> Bool {
   answer.version == @planned().version

@@ -3,9 +3,24 @@
 import sorted { SortedSet }
 import ./bucket { Bucket }
 import ./route { BucketId, Route, ServerId }
+import ./shares { Count }
 
 // The buckets that a server owns and that aren't on offer, either with or without earlier owners.
 pub data Shelf { owner: ServerId, has_history: Bool }
+
+// A count of buckets for each server.
+data Tally { counts: List<Int> = [] }
+
+fn Tally.of(self, server: ServerId) -> Int { @counts.get(server) else 0 }
+
+fn Tally.add(edit self, server: ServerId, count: Int) {
+  claim every other: ServerId {
+    @of(other) == (old self).of(other) + if other == server { count } else { 0 }
+  }
+
+  @counts.grow_to(server + 1, 0)
+  @counts[server] += count
+}
 
 pub type BucketTable {
   pub readonly buckets: List<Bucket>,
@@ -13,65 +28,82 @@ pub type BucketTable {
   // Any server that isn't here owns just its target, and will when the offers are confirmed.
   pub readonly uneven: Set<ServerId> = Set(),
   pub readonly newest_version: Int = 0,  // Of any route or offer.
-  owned: Map<ServerId, Int> = Map(),
-  planned: Map<ServerId, Int> = Map(),
-  free: Map<Shelf, SortedSet<BucketId>> = Map(),
-  named: Map<ServerId, Set<BucketId>> = Map(),
+  owned: Tally,
+  planned: Tally,
+  free: Map<Shelf, SortedSet<BucketId>>,
+  involved: Map<ServerId, Set<BucketId>> = Map(),
   awaited: Map<ServerId, SortedSet<BucketId>> = Map(),  // The buckets that wait for each server.
 }
-  claim every server: ServerId {
-    (@planned.get(server) else 0) == count_planned(@buckets, server)
-  }
+  claim every server: ServerId { @planned.of(server) == count_planned(@buckets, server) }
   claim every bucket in @buckets { bucket.planned().version <= @newest_version }
   claim every id, bucket in @buckets {
-    every server: ServerId {
-      if bucket.planned().names(server) { @named.get(server) is some(ids) and ids.has(id) }
-    }
+    every server: ServerId { lists(@involved, server, id) or not bucket.involves(server) }
   }
+
+spec fn lists(index: Map<ServerId, Set<BucketId>>, server: ServerId, id: BucketId) -> Bool {
+  index.get(server) is some(ids) and ids.has(id)
+}
 
 pub spec fn count_planned(buckets: [Bucket], server: Int) -> Int {
   buckets.count(bucket => bucket.planned().owner == server)
 }
 
-pub fn BucketTable.new(take buckets: List<Bucket>) -> BucketTable {
-  claim result.buckets == old buckets
+// Each server gets as many buckets as its target, in order.
+pub fn BucketTable.new(targets: [Int], history: Count) -> BucketTable {
+  claim result.buckets.size == targets.sum()
+  claim every bucket in result.buckets { bucket.offer is none and bucket.route.earlier.is_empty() }
 
-  var table = BucketTable { buckets }
-  for id in 0..table.buckets.size { table.add_to_indexes(id) }
-  table
+  var buckets = List<Bucket>(), owned = Tally {}, free = Map<Shelf, SortedSet<BucketId>>()
+  for owner, target in targets {
+    invariant buckets.size == targets[..owner].sum()
+
+    var ids = SortedSet<BucketId>()
+    for id in buckets.size..buckets.size + target { _ = ids.add(id) }
+    free[Shelf { owner, has_history: false }] = ids
+    owned.add(owner, target)
+    buckets.grow_by(target, Bucket(owner, history))
+  }
+
+  BucketTable { buckets, owned, planned: owned, free }
 }
 
 pub fn BucketTable.put(edit self, id: BucketId, take bucket: Bucket) {
   claim @buckets == (old @buckets).with_item_at(id, old bucket)
 
-  @remove_from_indexes(id)
-  @uneven.extend([@buckets[id].route.owner, @buckets[id].planned().owner])
-  @uneven.extend([bucket.route.owner, bucket.planned().owner])
-  @buckets[id] = bucket
-  @add_to_indexes(id)
+  was = replace(edit @buckets[id], bucket)
+  now = @buckets[id]
   @changed.add(id)
+  @newest_version = max(@newest_version, now.planned().version)
+  recount(edit @owned, edit @uneven, was.route.owner, now.route.owner)
+  recount(edit @planned, edit @uneven, was.planned().owner, now.planned().owner)
+
+  if shelf_of(was) is some(shelf) { unfile(edit @free, shelf, id) }
+  if shelf_of(now) is some(shelf) { file(edit @free, shelf, id) }
+  for server in was.awaited() { unfile(edit @awaited, server, id) }
+  for server in now.awaited() { file(edit @awaited, server, id) }
+  for server in was.involved() { @involved.get_or_insert(server, Set()).swap_remove(id) }
+  for server in now.involved() { @involved.get_or_insert(server, Set()).add(id) }
 }
 
-// Call this for each server whose target changes. At first, each has to own just its target.
+// Call this for each server whose target changes.
 pub fn BucketTable.note_new_target(edit self, server: ServerId) { @uneven.add(server) }
 
 // Call this once a tick has published the changes.
 pub fn BucketTable.close_tick(edit self, targets: [Int]) {
   @changed = Set()
   @uneven.retain(server => {
-    (@owned.get(server) else 0) != targets[server]
-      or (@planned.get(server) else 0) != targets[server]
+    @owned.of(server) != targets[server] or @planned.of(server) != targets[server]
   })
 }
 
 // Goes by the published routes.
-pub fn BucketTable.owned_by(self, server: ServerId) -> Int { @owned.get(server) else 0 }
+pub fn BucketTable.owned_by(self, server: ServerId) -> Int { @owned.of(server) }
 
 // Counts the offers as if they had been confirmed.
 pub fn BucketTable.planned_for(self, server: ServerId) -> Int {
   claim result == count_planned(@buckets, server)
 
-  @planned.get(server) else 0
+  @planned.of(server)
 }
 
 pub fn BucketTable.count_on(self, shelf: Shelf) -> Int { @free.get(shelf)?.size() else 0 }
@@ -85,14 +117,13 @@ pub fn BucketTable.next_on(self, shelf: Shelf, first: BucketId) -> BucketId? {
 pub fn BucketTable.names(self, server: ServerId) -> Bool {
   claim result or every bucket in @buckets { not bucket.planned().names(server) }
 
-  @named.get(server) is some(ids) and not ids.is_empty()
+  @planned.of(server) > 0 or (@involved.get(server) is some(ids) and not ids.is_empty())
 }
 
-// Returns the buckets whose route or offer names the server.
-pub fn BucketTable.naming(self, server: ServerId) -> List<BucketId> {
-  claim every id, bucket in @buckets { result.has(id) or not bucket.planned().names(server) }
+pub fn BucketTable.involving(self, server: ServerId) -> List<BucketId> {
+  claim every id, bucket in @buckets { result.has(id) or not bucket.involves(server) }
 
-  ids = @named.get(server) else return []
+  ids = @involved.get(server) else return []
   ids.keys()
 }
 
@@ -121,32 +152,21 @@ pub fn BucketTable.questions_for(self, server: ServerId) -> List<(BucketId, Rout
   ids.iter().map(id => (id, @buckets[id].planned()))
 }
 
-fn BucketTable.add_to_indexes(edit self, id: BucketId) {
-  @owned.get_or_insert(@buckets[id].route.owner, 0) += 1
-  planned = @buckets[id].planned()
-  @planned.get_or_insert(planned.owner, 0) += 1
-  if shelf_of(@buckets[id]) is some(shelf) { _ = @free.get_or_insert(shelf, SortedSet()).add(id) }
-  @newest_version = max(@newest_version, planned.version)
-  @named.get_or_insert(planned.owner, Set()).add(id)
-  for server in planned.earlier { @named.get_or_insert(server, Set()).add(id) }
-  for server in @buckets[id].awaited() { _ = @awaited.get_or_insert(server, SortedSet()).add(id) }
+fn recount(edit tally: Tally, edit uneven: Set<ServerId>, from: ServerId, to: ServerId) {
+  if from == to { return }
+  tally.add(from, -1)
+  tally.add(to, 1)
+  uneven.extend([from, to])
 }
 
-fn BucketTable.remove_from_indexes(edit self, id: BucketId) {
-  @owned.get_or_insert(@buckets[id].route.owner, 0) -= 1
-  planned = @buckets[id].planned()
-  @planned.get_or_insert(planned.owner, 0) -= 1
-  if shelf_of(@buckets[id]) is some(shelf) {
-    _ = @free.get_or_insert(shelf, SortedSet()).remove(id)
-  }
+fn file<K: Key + Copy + Owned>(edit index: Map<K, SortedSet<BucketId>>, key: K, id: BucketId) {
+  _ = index.get_or_insert_by(key, () => SortedSet()).add(id)
+}
 
-  @named.get_or_insert(planned.owner, Set()).swap_remove(id)
-  for server in planned.earlier { @named.get_or_insert(server, Set()).swap_remove(id) }
-  for server in @buckets[id].awaited() {
-    edit ids = @awaited.get(server) else panic("every bucket is in the indexes")
-    _ = ids.remove(id)
-    if ids.is_empty() { _ = @awaited.swap_remove(server) }
-  }
+fn unfile<K: Key>(edit index: Map<K, SortedSet<BucketId>>, key: K, id: BucketId) {
+  edit ids = index.get(key) else panic("every bucket is in the indexes")
+  _ = ids.remove(id)
+  if ids.is_empty() { _ = index.swap_remove(key) }
 }
 
 fn shelf_of(bucket: Bucket) -> Shelf? {

@@ -7,7 +7,7 @@ const targets = [1, 1, 1, 1]
 
 // Each of four servers starts with one bucket, and each step is for one of those.
 fn after(steps: [(SmallId, Step)]) -> BucketTable {
-  var table = BucketTable(List.filled_by(4, owner => Bucket(owner, 2)))
+  var table = BucketTable(targets, 2)
   for (id, step) in steps {
     var bucket = table.buckets[id]
     match step {
@@ -49,12 +49,12 @@ test "the counts are those that a look at every bucket gives" (steps: List<(Smal
   expect table.is_balanced(targets) == owned.all(count => count == 1)
 }
 
-test "each server's buckets are those that name it" (steps: List<(SmallId, Step)>) {
+test "the buckets that involve or name a server are all found" (steps: List<(SmallId, Step)>) {
   table = after(steps)
   for server in 0..4 {
-    ids = [0, 1, 2, 3].filter(id => table.buckets[id].planned().names(server))
-    expect table.naming(server).sorted().map(id => Int(id)) == ids
-    expect table.names(server) == not ids.is_empty()
+    ids = [0, 1, 2, 3].filter(id => table.buckets[id].involved().has(server))
+    expect table.involving(server).sorted().map(id => Int(id)) == ids
+    expect table.names(server) == table.buckets.any(bucket => bucket.planned().names(server))
   }
 
   expect table.buckets.map(bucket => bucket.planned().version).max() == table.newest_version

@@ -144,17 +144,11 @@ pub fn Controller.new(
   require max_delay >= 0s
 
   targets = shares.targets(weights, bucket_count)
-  var buckets = List<Bucket>()
-  for server, target in targets {
-    invariant buckets.size == targets[..server].sum()
-
-    buckets.grow_by(target, Bucket(server, history))
-  }
-
+  table = BucketTable(targets, history)
   Controller {
-    entries: buckets.map(bucket => Entry { route: bucket.route, since: 0 }),
-    roll_call: RollCall(buckets),
-    table: BucketTable(buckets),
+    entries: table.buckets.map(bucket => Entry { route: bucket.route, since: 0 }),
+    roll_call: RollCall(table.buckets),
+    table,
     servers: weights.map(weight => Standing.serving(weight)),
     targets,
     rollout: Rollout(policy),
@@ -218,7 +212,7 @@ pub fn Controller.note_crash(edit self, server: ServerId, now: Duration) {
   claim @servers == (old @servers).with_item_at(server, @servers[server])
 
   // A move that's called off can leave its old owner with buckets to spare, whatever the targets.
-  if @table.naming(server).any(id => @table.buckets[id].offer?.owner == server) {
+  if @table.involving(server).any(id => @table.buckets[id].offer?.owner == server) {
     @roll_call.start_over()
   }
 
@@ -503,7 +497,7 @@ fn Controller.give_up_on_crashed(edit self) {
   var affected = Set<BucketId>()
   for server in replace(edit @just_crashed, Set()) {
     @crashed.add(server)
-    affected.extend(@table.naming(server))
+    affected.extend(@table.involving(server))
   }
 
   for id in affected {

@@ -17,7 +17,8 @@ fn planned_owners(buckets: [Bucket]) -> List<ServerId> {
 
 // The servers may have any targets.
 fn table_of(buckets: [Bucket], servers: Int) -> BucketTable {
-  var table = BucketTable(buckets)
+  var table = BucketTable([buckets.size], 1)
+  for id, bucket in buckets { table.put(id, bucket) }
   for server in 0..servers { table.note_new_target(server) }
   table
 }

@@ -172,3 +172,18 @@ expect_sum '2798534854 459112'
 
 replacing 2000 | run 'replacing 2,000 servers in turn'
 expect_sum '3549301479 927109'
+
+weighing() {
+  printf 'server a 5\nserver b 5\nbuckets 4096\nat 1s add c 10\nat 1250ms isolate c for %s\n' $2
+  for second in $(seq 2 $1); do echo "at ${second}s weigh c $((20 + second % 7))"; done
+}
+
+weighing 1800 30m | run 'weighing a silent server for half an hour'
+[ "$(awk '$1 ~ /^[abc]$/ { printf "%s ", $4 }' out)" = '661 660 2,775 ' ]
+expect_sum '2746219177 58602'
+
+weighing 7200 2h | run 'weighing a silent server for two hours'
+expect_sum '3807192146 231402'
+
+weighing 259200 3d | run 'weighing a silent server for three days'
+[ "$(grep -c 's  c is given weight' out)" = 259199 ]

@@ -75,4 +75,24 @@ done
 # Every server is called after each crash, so here only the buckets are ten times as many.
 compare 'in_turn 600 300 crash' 'in_turn 600 30 crash' 'in_turn 60 3000 crash'
 
+# Prints a scenario of $1 buckets and $2 changes of weight, one every $3 ms. They're to server $4 and
+# follow the pattern $5, while c is silent after its first answer.
+weighing() {
+  printf 'server a 1000000\nserver b 1000000\nbuckets %s\nclients 0 over 0s\n' $1
+  printf 'at 1s add c 1000\nat 1250ms isolate c for %sms\n' $(($2 * $3 + 1000))
+  printf 'at 2s weigh c 3000000\n'
+  seq $2 | awk -v gap=$3 -v name=$4 -v pattern=$5 '{
+    step = pattern == "rising" ? $1 : pattern == "falling" ? 200000 - $1 : $1 % 7 * 30000
+    print "at " 2000 + $1 * gap "ms weigh " name " " 1000000 + step
+  }'
+}
+
+# Neither many buckets nor a long past makes a change slower.
+for pattern in rising falling wavering; do
+  for changes in '200 a' '200 c'; do
+    tenth="weighing 300000 15000 $changes $pattern"
+    compare "weighing 300000 150000 $changes $pattern" "$tenth" "$tenth"
+  done
+done
+
 ! $has_failed

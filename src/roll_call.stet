@@ -4,6 +4,7 @@
 // its round, which the answer repeats. An answer may be slow, so it only counts for what was
 // already so when its call went out.
 import ./bucket { Bucket }
+import ./peaks { Peaks }
 import ./route { BucketId, ServerId }
 
 // Calls are numbered from 1.
@@ -12,8 +13,8 @@ pub type Round = Int
 // The version of a bucket's route, and the first round that was called with it in force.
 data RouteAge { version: Int, since: Round }
 
-// A target that a server used to have, and the first round that was called after it was replaced.
-data PastTarget { target: Int, until: Round }
+// The targets that a server used to have. The low ones are negated.
+data PastTargets { high: Peaks = Peaks(), low: Peaks = Peaks() }
 
 // What the controller had at some moment, when this round was the latest.
 pub data Scene { round: Round, buckets: List<Bucket>, targets: List<Int> }
@@ -23,16 +24,11 @@ pub type RollCall {
   answered: Map<ServerId, Round> = Map(),
   first_valid: Round = 1,  // An answer to an earlier call counts for no bucket.
   routes: List<RouteAge>,
-  past_targets: Map<ServerId, List<PastTarget>> = Map(),  // Oldest first.
+  past_targets: Map<ServerId, PastTargets> = Map(),
   pub readonly scenes: ProofOnly<List<Scene>> = proof_only([]),
 }
   claim @next >= 1 and every age in @routes { age.since >= 1 }
   claim every scene in @scenes { scene.round < @next }
-  claim every _, targets in @past_targets {
-    every j, later in targets {
-      later.until <= @next and every i in 0..j { targets[i].until <= later.until }
-    }
-  }
 
 // A server that has yet to be added is to have no buckets.
 pub spec fn target_of(targets: [Int], server: ServerId) -> Int { targets.get(server) else 0 }
@@ -50,20 +46,20 @@ pub spec fn RollCall.recalls_routes(self, buckets: [Bucket]) -> Bool {
   }
 }
 
-// No target that a server has had is left out.
+// Every target that a server has had is within those that are remembered.
 pub spec fn RollCall.recalls_targets(self, targets: [Int]) -> Bool {
   every scene in @scenes {
     every server: ServerId {
-      target_of(scene.targets, server) == target_of(targets, server)
-        or any past in @past_of(server) {
-          past.until > scene.round and past.target == target_of(scene.targets, server)
-        }
+      then = target_of(scene.targets, server)
+      then == target_of(targets, server) or @recalls_target(server, then, scene.round)
     }
   }
 }
 
-spec fn RollCall.past_of(self, server: ServerId) -> [PastTarget] {
-  @past_targets.get(server) else []
+spec fn RollCall.recalls_target(self, server: ServerId, target: Int, round: Round) -> Bool {
+  @past_targets.get(server) is some(past)
+    and past.high.has_reached(target, round)
+    and past.low.has_reached(-target, round)
 }
 
 pub fn RollCall.new(buckets: [Bucket]) -> RollCall {
@@ -115,18 +111,11 @@ pub fn RollCall.note_targets(edit self, before: [Int], after: [Int]) {
   claim if (old self).recalls_targets(before) { @recalls_targets(after) }
 
   for server in 0..after.size {
-    invariant every other: ServerId {
-      had = target_of(before, other)
-      if other < server and had != after[other] {
-        @past_of(other) == (old self).past_of(other) + [PastTarget { target: had, until: @next }]
-      } else {
-        @past_of(other) == (old self).past_of(other)
-      }
-    }
-
     target = before.get(server) else 0
     if target != after[server] {
-      @past_targets.get_or_insert(server, []).push(PastTarget { target, until: @next })
+      edit past = @past_targets.get_or_insert(server, PastTargets {})
+      past.high.add(target, @next)
+      past.low.add(-target, @next)
     }
   }
 }
@@ -153,23 +142,15 @@ pub fn RollCall.steady_surplus(
   spec owned = target + surplus
   claim (result > 0)
     == (owned > target
-      and every past in @past_of(server) { past.until <= round or owned > past.target })
+      and not (@past_targets.get(server) is some(had) and had.high.has_reached(owned, round)))
   claim (result < 0)
     == (owned < target
-      and every past in @past_of(server) { past.until <= round or owned < past.target })
+      and not (@past_targets.get(server) is some(had) and had.low.has_reached(-owned, round)))
 
-  var steady = surplus
-  targets = @past_targets.get(server) else return steady
-  first = targets.partition_point(earlier => earlier.until <= round)
-  for at in first..targets.size {
-    invariant (steady > 0) == (surplus > 0 and every i in first..at { owned > targets[i].target })
-    invariant (steady < 0) == (surplus < 0 and every i in first..at { owned < targets[i].target })
-
-    then = surplus + target - targets[at].target
-    steady = steady.clamp(min(then, 0), max(then, 0))
-  }
-
-  steady
+  past = @past_targets.get(server) else return surplus
+  high = max(past.high.highest_since(round) else target, target)
+  low = -max(past.low.highest_since(round) else -target, -target)
+  surplus + target - (surplus + target).clamp(low, high)
 }
 
 test "a late answer doesn't replace a newer one" {

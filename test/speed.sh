@@ -187,3 +187,11 @@ expect_sum '3807192146 231402'
 
 weighing 259200 3d | run 'weighing a silent server for three days'
 [ "$(grep -c 's  c is given weight' out)" = 259199 ]
+
+{
+  seq -f 'server s%.0f 1' 50000
+  echo 'buckets 100000'
+  seq -f 'at 10s add n%.0f 1' 50000
+  seq -f 'at 10s drain s%.0f' 50000
+} | run 'swapping 50,000 servers at one time'
+expect_sum '444428530 15206393'

@@ -95,4 +95,24 @@ for pattern in rising falling wavering; do
   done
 done
 
+# Prints a scenario of $1 servers with up to $2 weights, in which they all have change $3 at once. It
+# comes while the answer for another change is on its way.
+at_once() {
+  seq $1 | awk -v weights=$2 '{ print "server s" $1, 1 + $1 % weights }'
+  printf 'buckets %s\nclients 0 over 0s\nat 9990ms add first %s\n' $(($1 * 3)) $(($1 * $2 / 10))
+  seq $1 | awk -v weights=$2 -v change=$3 '{ weight = 1 + $1 * 7 % weights }
+    change == "swap" { print "at 10s add n" $1, weight; print "at 10100ms drain s" $1 }
+    change == "stream" { print "at " 10000 + $1 "ms add n" $1, weight }
+    change == "weigh" { print "at 10s weigh s" $1, weight + 1 }
+    change == "undrain" && $1 % 2 { print "at 10s drain s" $1; print "at 10s undrain s" $1 }
+    change == "crash" && $1 % 2 { print "at 8200ms crash s" $1 }'
+}
+
+for change in swap stream weigh undrain crash; do
+  for weights in 1 10000; do
+    tenth="at_once 3000 $weights $change"
+    compare "at_once 30000 $weights $change" "$tenth" "$tenth" "$tenth" "$tenth"
+  done
+done
+
 ! $has_failed

@@ -2,6 +2,7 @@
 // hasn't had its effect yet, so that losing one only costs time. After a tick that changes nothing
 // it rests, and only repeats its messages, until there's news or a deadline has passed.
 import sorted { SortedSet }
+import ./allotment { Allotment }
 import ./balancer { BalancerId, Update }
 import ./bucket { Answer, Bucket }
 import ./bucket_table { BucketTable }
@@ -50,11 +51,11 @@ fn Rest.lasts_to(self, now: Duration) -> Bool {
 pub type Controller {
   pub readonly table: BucketTable,
   pub readonly servers: List<Standing>,
-  pub readonly targets: List<Int>,
   pub readonly held_back: Int = 0,  // Moves that a full history held back at the last tick.
   pub readonly just_unlisted: List<ServerId> = [],  // By the last tick.
   pub readonly version: Int = 0,
   pub readonly rollout: Rollout,
+  allotment: Allotment,
   leaving: SortedSet<ServerId> = SortedSet(),  // The servers whose drains have yet to end.
   crashed: Set<ServerId> = Set(),              // Those that a tick has given up on.
   just_crashed: Set<ServerId> = Set(),         // Those that the next tick will.
@@ -67,13 +68,21 @@ pub type Controller {
   rest: Rest = :awake,
   latest_round: Round = 1,  // That of the first call since anything changed.
 }
-  claim @targets.size == @servers.size and @entries.size == @table.buckets.size and @max_delay >= 0s
-  claim every server, standing in @servers { standing is :serving(_) or @targets[server] == 0 }
+  claim @allotment.targets.size == @servers.size
+    and @entries.size == @table.buckets.size
+    and @max_delay >= 0s
+  claim every server, standing in @servers {
+    standing is :serving(_) or @allotment.targets[server] == 0
+  }
   // The targets follow the weights that the servers have now.
-  claim are_fair(@targets, @servers.map(standing => standing.weight()), @table.buckets.size)
+  claim are_fair(
+    @allotment.targets,
+    @servers.map(standing => standing.weight()),
+    @table.buckets.size,
+  )
   claim every id, bucket in @table.buckets { @table.changed.has(id) or @entries[id].is_for(bucket) }
   claim @roll_call.recalls_routes(@table.buckets)
-  claim @roll_call.recalls_targets(@targets)
+  claim @roll_call.recalls_targets(@allotment.targets)
   claim @rollout.fits(@servers, @roll_call)
   claim every server: ServerId {
     (@servers.get(server) is some(:crashed(_)))
@@ -91,7 +100,8 @@ pub type Controller {
   // The roll call's scenes leave out no change of targets, and none is ever dropped.
   claim every pub method {
     @has_added_scenes(old self)
-      or (@targets == old @targets and @roll_call.scenes == old @roll_call.scenes)
+      or (@allotment.targets == old @allotment.targets
+        and @roll_call.scenes == old @roll_call.scenes)
   }
   claim every pub method except [hear_present] {
     every server: ServerId {
@@ -143,14 +153,14 @@ pub fn Controller.new(
 ) -> Controller {
   require max_delay >= 0s
 
-  targets = shares.targets(weights, bucket_count)
-  table = BucketTable(targets, history)
+  allotment = Allotment(weights, bucket_count)
+  table = BucketTable(allotment.targets, history)
   Controller {
     entries: table.buckets.map(bucket => Entry { route: bucket.route, since: 0 }),
     roll_call: RollCall(table.buckets),
     table,
     servers: weights.map(weight => Standing.serving(weight)),
-    targets,
+    allotment,
     rollout: Rollout(policy),
     confirmed: List.filled(balancers, 0),
     max_delay,
@@ -198,8 +208,7 @@ pub fn Controller.replace(edit self, replacement: Replacement) {
   @note_change()
   @rollout.add(replacement)
   @servers.push(:standby)
-  @targets.push(0)
-  @roll_call.note_scene(@table.buckets, @targets)
+  retarget([(replacement.incoming, 0)], edit @allotment, edit @table, edit @roll_call)
 }
 
 pub fn Controller.note_crash(edit self, server: ServerId, now: Duration) {
@@ -313,7 +322,7 @@ pub fn Controller.tick(edit self, now: Duration) -> List<Order> {
   @give_up_on_crashed()
   if not @crashed_owners().is_empty() { @hand_on(now) }
   @roll_call.note_routes(@table.buckets, @table.changed)
-  waiting = planner.start_moves(edit @table, @targets, @crashed, @roll_call)
+  waiting = planner.start_moves(edit @table, @allotment.targets, @crashed, @roll_call)
   @held_back = waiting.held_back
   has_changed_buckets = not @table.changed.is_empty()
   @publish()
@@ -356,8 +365,8 @@ spec fn Controller.has_added_scenes(self, before: Controller) -> Bool {
   first = @roll_call.scenes.get(before.roll_call.scenes.size) else return false
   (@roll_call.scenes == before.roll_call.scenes + [scene]
       or @roll_call.scenes == before.roll_call.scenes + [first, scene])
-    and scene == Scene { round: scene.round, buckets: @table.buckets, targets: @targets }
-    and first.targets == @targets
+    and scene == Scene { round: scene.round, buckets: @table.buckets, targets: @allotment.targets }
+    and first.targets == @allotment.targets
 }
 
 spec fn Controller.is_published(self) -> Bool {
@@ -382,12 +391,15 @@ pub fn Controller.update_for(self, balancer: BalancerId) -> Update {
   update
 }
 
+// Returns how many buckets each server should own.
+pub fn Controller.targets(self) -> [Int] { @allotment.targets }
+
 // Returns how many buckets each server owns in the published routes.
 pub fn Controller.owned(self) -> List<Int> {
   List.filled_by(@servers.size, server => @table.owned_by(server))
 }
 
-pub fn Controller.is_balanced(self) -> Bool { @table.is_balanced(@targets) }
+pub fn Controller.is_balanced(self) -> Bool { @table.is_balanced(@allotment.targets) }
 
 // Says whether further ticks would do nothing.
 pub fn Controller.is_settled(self) -> Bool {
@@ -427,7 +439,7 @@ fn Controller.set_standing(edit self, server: ServerId, standing: Standing) {
   if server == @servers.size { @servers.push(standing) } else { @servers[server] = standing }
   if standing is :crashed(_) { @just_crashed.add(server) }
   note_standing(edit @leaving, server, standing)
-  retarget(edit @targets, @servers, edit @table, edit @roll_call)
+  retarget([(server, standing.weight())], edit @allotment, edit @table, edit @roll_call)
 }
 
 fn note_standing(edit leaving: SortedSet<ServerId>, server: ServerId, standing: Standing) {
@@ -448,37 +460,39 @@ fn Controller.review_replacements(edit self, now: Duration) -> List<News> {
     @roll_call.last_answer(server) == (old @roll_call).last_answer(server)
   }
 
-  claim (@targets == old @targets and @roll_call.scenes == old @roll_call.scenes)
+  claim (@allotment.targets == old @allotment.targets
+      and @roll_call.scenes == old @roll_call.scenes)
     or (@roll_call.scenes.last() is some(scene)
-      and scene.targets == @targets
+      and scene.targets == @allotment.targets
       and @roll_call.scenes == old @roll_call.scenes + [scene])
 
   reviewed = @rollout.review(edit @servers, @roll_call, now)
+  var changes = List<(ServerId, Weight)>()
   for news in reviewed {
-    note_standing(edit @leaving, news.replacement.outgoing, @servers[news.replacement.outgoing])
+    if not news.changes_weights() { continue }
+    for server in [news.replacement.outgoing, news.replacement.incoming] {
+      note_standing(edit @leaving, server, @servers[server])
+      changes.push((server, @servers[server].weight()))
+    }
   }
 
-  if reviewed.any(news => news.changes_weights()) {
-    retarget(edit @targets, @servers, edit @table, edit @roll_call)
+  if not changes.is_empty() {
+    retarget(changes, edit @allotment, edit @table, edit @roll_call)
   }
 
   reviewed
 }
 
 fn retarget(
-  edit targets: List<Int>,
-  servers: [Standing],
+  changes: [(ServerId, Weight)],
+  edit allotment: Allotment,
   edit table: BucketTable,
   edit roll_call: RollCall,
 ) {
-  next = shares.targets(servers.map(standing => standing.weight()), Count(table.buckets.size))
-  for server, target in next {
-    if targets.get(server) != target { table.note_new_target(server) }
-  }
-
-  roll_call.note_targets(targets, next)
-  targets = next
-  roll_call.note_scene(table.buckets, targets)
+  former = allotment.weigh(changes)
+  for server, _ in former { table.note_new_target(server) }
+  roll_call.note_targets(former)
+  roll_call.note_scene(table.buckets, allotment.targets)
 }
 
 fn told(all_news: [News]) -> List<Order> {
@@ -547,7 +561,7 @@ fn Controller.crashed_owners(self) -> List<ServerId> {
 fn Controller.hand_on(edit self, now: Duration) {
   claim failover.only_hands_on(old @table.buckets, @table.buckets, @servers, old @roll_call, now)
 
-  failover.fill_targets(edit @table, @servers, @targets, @crashed, @roll_call, now)
+  failover.fill_targets(edit @table, @servers, @allotment.targets, @crashed, @roll_call, now)
 
   // Going beyond a server's target makes moves possible that nobody has answered for.
   if failover.share_overdue(edit @table, @servers, @roll_call, now) { @roll_call.start_over() }
@@ -572,7 +586,7 @@ fn Controller.publish(edit self) {
     }
   }
 
-  @table.close_tick(@targets)
+  @table.close_tick(@allotment.targets)
 }
 
 fn Controller.advance_drains(edit self, now: Duration) -> List<Order> {
@@ -635,6 +649,6 @@ fn Controller.questions(self) -> List<Order> {
 
 fn Controller.messages(edit self) -> List<Order> {
   round = @roll_call.call()
-  @roll_call.note_scene(@table.buckets, @targets)
+  @roll_call.note_scene(@table.buckets, @allotment.targets)
   @updates() + @questions() + @called.map(server => Order.call(server, round))
 }

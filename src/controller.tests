@@ -117,11 +117,11 @@ test "an answer doesn't count for a bucket whose owner had none to spare at the 
   var controller = Controller([2, 1, 1], 4, 1, 1, 100ms)
   controller.weigh(0, 1)
   controller.weigh(2, 2)
-  expect controller.targets == [1, 1, 2]
+  expect controller.targets() == [1, 1, 2]
   _ = controller.tick_and_answer(0s, false)
   controller.weigh(0, 2)
   controller.drain(1)
-  expect controller.targets == [2, 0, 2]
+  expect controller.targets() == [2, 0, 2]
   expect controller.tick(1s) == [:call(2, 2)]
 }
 
@@ -176,7 +176,7 @@ test "a drain can be called off at any stage before the server can leave" {
     [standing is :draining, standing is :unlisted(_), standing is :lingering(_)][stage]
   })
 
-  expect controller.undrain(0, 1) and controller.targets == [2, 2]
+  expect controller.undrain(0, 1) and controller.targets() == [2, 2]
   for second in 1..5 {
     expect not controller.tick_and_answer(now + 1s * second, true).has(:release(0))
   }
@@ -236,7 +236,7 @@ test "when the wait is over, the buckets are shared by weight among those that h
   _ = controller.tick(1200ms)
   expect controller.owned() == [6, 2, 4, 0] and controller.held_back == 0
   _ = controller.tick(1201ms)
-  expect controller.owned() == owned and controller.targets == [0, 2, 4, 6]
+  expect controller.owned() == owned and controller.targets() == [0, 2, 4, 6]
 }
 
 test "an answer doesn't count once its server is draining or has crashed" {
@@ -298,14 +298,14 @@ fn before_swap() -> Controller {
   controller.replace(replacement)
   expect not controller.is_settled()
   expect controller.tick_and_answer(0s, false) == [telling(:started), :call(2, 1)]
-  expect controller.targets == [2, 2, 0]
+  expect controller.targets() == [2, 2, 0]
   controller
 }
 
 test "the answer that swaps two servers starts no move" {
   var controller = before_swap()
   expect controller.tick(200ms) == [telling(:added), telling(:drained), :call(2, 2)]
-  expect controller.targets == [0, 2, 2]
+  expect controller.targets() == [0, 2, 2]
   controller.hear_present(2, 1)
   expect controller.tick_and_answer(400ms, false) == [:call(2, 3)]
   _ = controller.tick(600ms)

@@ -2,8 +2,9 @@
 // moves, and each bucket's own rules decide whether one is safe.
 import ./bucket { Bucket }
 import ./bucket_table { BucketTable, Shelf, count_planned }
-import ./roll_call { RollCall, Round, target_of }
+import ./roll_call { RollCall, Round }
 import ./route { BucketId, Route, ServerId }
+import ./shares { target_of }
 
 // The best moves come first, since each earlier owner on a route costs some packets a detour.
 type Preference = back_to_earlier_owner | without_history | any_that_fits

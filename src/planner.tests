@@ -220,7 +220,7 @@ test "the moves are just those of a plain planner" (places: List<Drawn>, answers
 
   var roll_call = RollCall(before)
   _ = roll_call.call()
-  roll_call.note_targets(earlier, targets)
+  roll_call.note_targets(Map.of([0, 1, 2, 3], server => (ServerId(server), earlier[server])))
   roll_call.note_routes(buckets, Set.of(List.filled_by(buckets.size, id => BucketId(id))))
   _ = roll_call.call()
   for server, round in answers { roll_call.hear(server, round) }

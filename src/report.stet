@@ -102,7 +102,7 @@ fn servers(simulation: Simulation) -> Text {
     rows.push([
       simulation.scenario.names[id],
       controller.servers[id].weight().with_commas(),
-      controller.targets[id].with_commas(),
+      controller.targets()[id].with_commas(),
       owned[id].with_commas(),
       record.served.with_commas(),
       record.passed_on.with_commas(),

@@ -3,9 +3,11 @@
 // At each tick the controller calls the servers that may be given buckets. A call has the number of
 // its round, which the answer repeats. An answer may be slow, so it only counts for what was
 // already so when its call went out.
+import ./allotment { FormerTargets, are_former }
 import ./bucket { Bucket }
 import ./peaks { Peaks }
 import ./route { BucketId, ServerId }
+import ./shares { target_of }
 
 // Calls are numbered from 1.
 pub type Round = Int
@@ -29,9 +31,6 @@ pub type RollCall {
 }
   claim @next >= 1 and every age in @routes { age.since >= 1 }
   claim every scene in @scenes { scene.round < @next }
-
-// A server that has yet to be added is to have no buckets.
-pub spec fn target_of(targets: [Int], server: ServerId) -> Int { targets.get(server) else 0 }
 
 // No route is taken to be older than it is.
 pub spec fn RollCall.recalls_routes(self, buckets: [Bucket]) -> Bool {
@@ -105,18 +104,19 @@ pub fn RollCall.note_routes(edit self, buckets: [Bucket], changed: Set<BucketId>
 // No answer to a call that has gone out so far will count for any bucket.
 pub fn RollCall.start_over(edit self) { @first_valid = @next }
 
-pub fn RollCall.note_targets(edit self, before: [Int], after: [Int]) {
-  require before.size <= after.size
-
-  claim if (old self).recalls_targets(before) { @recalls_targets(after) }
-
-  for server in 0..after.size {
-    target = before.get(server) else 0
-    if target != after[server] {
-      edit past = @past_targets.get_or_insert(server, PastTargets {})
-      past.high.add(target, @next)
-      past.low.add(-target, @next)
+pub fn RollCall.note_targets(edit self, former: FormerTargets) {
+  claim every before: List<Int> {
+    every after: List<Int> {
+      if (old self).recalls_targets(before) and are_former(former, before, after) {
+        @recalls_targets(after)
+      }
     }
+  }
+
+  for server, target in former {
+    edit past = @past_targets.get_or_insert(server, PastTargets {})
+    past.high.add(target, @next)
+    past.low.add(-target, @next)
   }
 }
 
@@ -179,8 +179,8 @@ test "a new route only counts from the next call" {
 test "a target counts even if it came and went between two calls" {
   var roll_call = RollCall([])
   before = roll_call.call()
-  roll_call.note_targets([5], [2, 3])
-  roll_call.note_targets([2, 3], [4, 1])
+  roll_call.note_targets(Map.of_pairs([(0, 5), (1, 0)]))
+  roll_call.note_targets(Map.of_pairs([(0, 2), (1, 3)]))
   after = roll_call.call()
 
   // Server 0 has had targets of 5, 2 and 4, and these are for owning from 0 to 7 buckets.

@@ -7,6 +7,9 @@ pub const max_number = 1_000_000_000
 pub type Weight = Int where 0 <= it <= max_number
 pub type Count = Int where 1 <= it <= max_number
 
+// A server that has yet to be added is to have no buckets.
+pub spec fn target_of(targets: [Int], server: Size) -> Int { targets.get(server) else 0 }
+
 // Every bucket is given out once, and each target is less than one bucket away from
 // buckets * weight / total weight.
 pub spec fn are_fair(targets: [Int], weights: [Weight], buckets: Int) -> Bool {

@@ -718,7 +718,9 @@ fn Handovers.audit_bucket(self, simulation: Simulation, before: [Bucket], id: Bu
   is_overdue = simulation.is_overdue(from)
   if to == from {
     expect not is_overdue
-    expect answered.all(server => simulation.view().owned_by(server) >= controller.targets[server])
+    expect answered.all(
+      server => simulation.view().owned_by(server) >= controller.targets()[server]
+    )
     return
   }
 
@@ -733,7 +735,7 @@ fn Handovers.audit_bucket(self, simulation: Simulation, before: [Bucket], id: Bu
       and not simulation.is_overdue(before[other].planned().owner)
   })
 
-  expect owned <= controller.targets[to]
+  expect owned <= controller.targets()[to]
 }
 
 fn Simulation.is_overdue(self, server: ServerId) -> Bool {
@@ -845,7 +847,7 @@ fn ModelQueue.tell(edit self, turn: ModelTurn, progress: Progress) {
 data View { time: Duration, buckets: List<Bucket>, targets: List<Int> }
 
 fn Simulation.view(self) -> View {
-  View { time: @agenda.now, buckets: @controller.table.buckets, targets: @controller.targets }
+  View { time: @agenda.now, buckets: @controller.table.buckets, targets: @controller.targets() }
 }
 
 fn View.owned_by(self, server: ServerId) -> Int {
@@ -857,7 +859,9 @@ fn View.owned_by(self, server: ServerId) -> Int {
 fn audit_moves(simulation: Simulation, edit views: List<View>) {
   controller = simulation.controller
   before = views[views.size - 1]
-  if before.buckets == controller.table.buckets and before.targets == controller.targets { return }
+  if before.buckets == controller.table.buckets and before.targets == controller.targets() {
+    return
+  }
 
   var owned = List.filled_by(simulation.servers.size, server => before.owned_by(server))
   for id, bucket in controller.table.buckets {

@@ -22,6 +22,7 @@ type Parser {
   scenario: Scenario = Scenario {},
   ids: Map<Text, ServerId> = Map(),
   statuses: List<Status> = [],
+  in_service: Set<ServerId> = Set(),
   weights: Map<ServerId, Weight> = Map(),  // The latest that a line has given each server.
   settings: Set<Text> = Set(),
 }
@@ -134,6 +135,7 @@ fn Parser.add_server(edit self, name: Str) -> ServerId {
   server = @statuses.size
   @ids[name] = server
   @statuses.push(:serving)
+  @in_service.add(server)
   @scenario.names.push(name)
   server
 }
@@ -156,6 +158,7 @@ fn Parser.undrain(edit self, name: Str) -> ServerId {
   if @statuses[server] is :paired(_) { refuse("{name} is already part of a replacement") }
 
   @statuses[server] = :serving
+  @in_service.add(server)
   server
 }
 
@@ -169,21 +172,13 @@ fn Parser.change_status(edit self, name: Str, status: Status) -> ServerId {
     refuse("{name} is already part of a replacement")
   }
 
+  // One of a pair is always in service, so both count until either has crashed.
+  if @statuses[server] is :paired(partner) { @in_service.swap_remove(partner) }
+  if status is not :serving { @in_service.swap_remove(server) }
+  if @in_service.is_empty() { refuse("that would leave no server to take the buckets") }
+
   @statuses[server] = status
-  if not @statuses.any(other => @is_in_service(other)) {
-    refuse("that would leave no server to take the buckets")
-  }
-
   server
-}
-
-// One of a pair is always in service, unless either has crashed.
-fn Parser.is_in_service(self, status: Status) -> Bool {
-  match status {
-    :serving => true
-    :paired(partner) => @statuses[partner] is not :crashed
-    :draining | :crashed => false
-  }
 }
 
 fn Parser.find_node(self, name: Str) -> Node {

@@ -53,6 +53,18 @@ do
   done
 done
 
+# In these two waits, each tick's messages do arrive, and are about thousands of buckets.
+slow_wait() {
+  printf 'server a 1\nserver b 1\nbuckets %s\nat 20s drain a\n' $1
+  case $2 in
+    vanished) printf 'clients 10000 over 10s\nvanish 100%%\npatience %s\n' $3 ;;
+    delay) printf 'clients 0 over 0s\ndelay %s to %s\n' $3 $3 ;;
+  esac
+}
+
+compare 'slow_wait 65536 vanished 2h' 'slow_wait 65536 vanished 1m' 'slow_wait 64 vanished 2h'
+compare 'slow_wait 65536 delay 1m' 'slow_wait 65536 delay 1s' 'slow_wait 64 delay 1m'
+
 # Prints a scenario of $1 servers with $2 buckets each, in which they all have change $3 in turn.
 in_turn() {
   seq -f 'server s%.0f 1' $1

@@ -22,10 +22,12 @@ pub fn Balancer.new(take routes: List<Route>) -> Balancer { Balancer { routes } 
 
 // Returns the version to confirm to the controller.
 pub fn Balancer.apply(edit self, update: Update) -> Int {
+  if update.version <= @version { return @version }
+
   for (bucket, route) in update.routes { @routes[bucket].learn(route) }
   for (bucket, offer) in update.offers { @offers.get_or_insert(bucket, offer).learn(offer) }
   @offers.retain((bucket, offer) => offer.version > @routes[bucket].version)
-  @version = max(@version, update.version)
+  @version = update.version
   @version
 }
 

@@ -54,6 +54,7 @@ pub type Controller {
   pub readonly held_back: Int = 0,  // Moves that a full history held back at the last tick.
   pub readonly just_unlisted: List<ServerId> = [],  // By the last tick.
   pub readonly version: Int = 0,
+  pub readonly latest_round: Round = 1,  // That of the first call since anything changed.
   pub readonly rollout: Rollout,
   allotment: Allotment,
   leaving: SortedSet<ServerId> = SortedSet(),  // The servers whose drains have yet to end.
@@ -66,7 +67,6 @@ pub type Controller {
   max_delay: Duration,          // The longest that the network can take over one hop.
   called: List<ServerId> = [],  // By the last tick.
   rest: Rest = :awake,
-  latest_round: Round = 1,  // That of the first call since anything changed.
 }
   claim @allotment.targets.size == @servers.size
     and @entries.size == @table.buckets.size

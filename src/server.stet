@@ -1,14 +1,23 @@
 // A server, which follows the rules of ./slot for each bucket that it has heard of. It has no copy
 // of the table, and learns routes from the packets and questions that it's sent.
 import ./bucket { Answer }
-import ./packet { ClientId, Packet, Reply, Token }
+import ./packet { ClientId, Packet, Reply, Request, Token }
 import ./route { BucketId, Route, ServerId }
 import ./slot { Action, Connection, Slot }
+
+// The routes that the controller asks about. It asks the same until it has a new `edition`.
+pub data Questions { edition: Int, routes: List<(BucketId, Route)> }
+
+pub type Answers = List<(BucketId, Answer)>
+
+// The same questions would get these answers again until this time, unless a packet changes one.
+data Answered { edition: Int, answers: Frozen<Answers>, until: Duration }
 
 pub type Server {
   id: ServerId,
   idle_limit: Duration,  // A connection that's silent for longer has lost its client.
   pub readonly slots: Map<BucketId, Slot> = Map(),
+  answered: Answered? = none,
 }
 
 pub fn Server.new(id: ServerId, idle_limit: Duration) -> Server { Server { id, idle_limit } }
@@ -37,12 +46,32 @@ pub fn Server.receive(edit self, packet: Packet, fresh: Token, now: Duration) ->
   }
 
   edit slot = @slots.get_or_insert_by(packet.bucket, () => Slot(@id, packet.route))
+  had = slot.status()
   if packet.offer is some(offer) { slot.revise(packet.route, offer.value) }
-  slot.receive(packet, fresh, now)
+  action = slot.receive(packet, fresh, now)
+  if slot.status() != had { @answered = none }
+  action
+}
+
+// During a long wait the questions come at every tick, and their answers seldom change.
+pub fn Server.answer_all(edit self, questions: Questions, now: Duration) -> Frozen<Answers> {
+  if @answered is some(last) and last.edition == questions.edition and now <= last.until {
+    return last.answers
+  }
+
+  var answers = Answers(), oldest = now
+  for (bucket, route) in questions.routes {
+    answers.push((bucket, @answer(bucket, route, now)))
+    for _, held in @slots[bucket].connections { oldest = min(oldest, held.last_heard) }
+  }
+
+  shared = Frozen.of(answers)
+  @answered = Answered { edition: questions.edition, answers: shared, until: oldest + @idle_limit }
+  shared
 }
 
 // Silent connections are only cleared out here, which is the one time that they're in the way.
-pub fn Server.answer(edit self, bucket: BucketId, route: Route, now: Duration) -> Answer {
+fn Server.answer(edit self, bucket: BucketId, route: Route, now: Duration) -> Answer {
   // A connection that was heard within the idle limit is kept, and its bucket isn't called done.
   claim every id: BucketId {
     every client: ClientId {
@@ -72,4 +101,31 @@ test "a vanished client holds up its own bucket until the idle limit, and no oth
   expect server.answer(4, moved, 2s).is_done
   expect not server.answer(3, moved, 32s).is_done and server.has_connections()
   expect server.answer(3, moved, 33s).is_done and not server.has_connections()
+}
+
+type Few = Int where 0 <= it <= 2
+type Visit = request(client: Few, is_closing: Bool, version: Few) | ask(version: Few)
+
+// Server 0 owns the bucket by the even versions of its route.
+fn route_of(version: Int) -> Route {
+  Route { version, owner: version % 2, earlier: [1 - version % 2] }
+}
+
+test "a repeated answer is the one that the server would work out" (visits: List<(Few, Visit)>) {
+  var server = Server(0, 2s), forgetful = Server(0, 2s), now = 0s
+  for (pause, visit) in visits {
+    now += 1s * pause
+    match visit {
+      :request(client, is_closing, version) => {
+        request = if is_closing { Request.close(7) } else { :open }
+        packet = Packet { client, request, bucket: 0, route: route_of(version) }
+        expect server.receive(packet, 7, now) == forgetful.receive(packet, 7, now)
+      }
+      :ask(version) => {
+        questions = Questions { edition: version, routes: [(0, route_of(version))] }
+        expect server.answer_all(questions, now).value
+          == [(0, forgetful.answer(0, route_of(version), now))]
+      }
+    }
+  }
 }

@@ -3,7 +3,6 @@
 import random
 import ./agenda { Agenda }
 import ./balancer { Balancer, BalancerId, Update }
-import ./bucket { Answer }
 import ./client { Client, tick_interval }
 import ./controller { Controller }
 import ./network { Network, Node }
@@ -11,9 +10,9 @@ import ./outcome { BalancerRecord, Download, Fate, Milestone, Outcome, ServerRec
 import ./packet { ClientId, Packet, Reply, Request, Token }
 import ./roll_call { Round }
 import ./rollout { News }
-import ./route { BucketId, Route, ServerId }
+import ./route { ServerId }
 import ./scenario { Change, Scenario }
-import ./server { Server }
+import ./server { Answers, Questions, Server }
 
 const controller_interval = 200ms
 
@@ -27,10 +26,10 @@ type Event =
   | request(to: BalancerId, from: ClientId, request: Request)
   | packet(to: ServerId, packet: Packet)
   | reply(to: ClientId, from: ServerId, reply: Reply)
-  | update(to: BalancerId, update: Update)
+  | update(to: BalancerId, update: Frozen<Update>)
   | confirmation(from: BalancerId, version: Int)
-  | questions(to: ServerId, routes: List<(BucketId, Route)>)
-  | answers(from: ServerId, answers: List<(BucketId, Answer)>)
+  | questions(to: ServerId, questions: Frozen<Questions>)
+  | answers(from: ServerId, answers: Frozen<Answers>)
   | call(to: ServerId, round: Round)
   | present(from: ServerId, round: Round)
 
@@ -51,6 +50,8 @@ pub type Simulation {
   is_ticking: Bool = false,  // The controller rests while it's settled, which lets a run end.
   is_balanced: Bool = true,
   published_at: List<Duration> = [0s],  // By the table's version.
+  last_updates: Map<BalancerId, Frozen<Update>> = Map(),
+  last_questions: Map<ServerId, Frozen<Questions>> = Map(),
 }
 
 // Most of a run goes on moving events within the agenda, and `simd` lets it use wider copies.
@@ -121,10 +122,10 @@ fn Simulation.handle(edit self, event: Event) {
     :request(to, from, request) => @forward(to, from, request)
     :packet(to, packet) => @deliver_packet(to, packet)
     :reply(to, from, reply) => @deliver_reply(to, from, reply)
-    :update(to, update) => @deliver_update(to, update)
+    :update(to, update) => @deliver_update(to, update.value)
     :confirmation(from, version) => @controller.hear_balancer(from, version)
-    :questions(to, routes) => @deliver_questions(to, routes)
-    :answers(from, answers) => @controller.hear_server(from, answers)
+    :questions(to, questions) => @deliver_questions(to, questions.value)
+    :answers(from, answers) => @controller.hear_server(from, answers.value)
     :call(to, round) => @deliver_call(to, round)
     :present(from, round) => @controller.hear_present(from, round)
   }
@@ -228,19 +229,28 @@ fn Simulation.tick_controller(edit self) {
   if @is_ticking { @agenda.add(controller_interval, :tick_controller) }
 }
 
-// An update or a question can be as large as the table, and is repeated at every tick of an outage.
-// So it's only written out if it will be read.
+// An update or a question can be as large as the table, and is repeated at every tick of a wait. So
+// it's only written out if it will be read, and its repeats are shared.
 fn Simulation.send_update(edit self, to: BalancerId) {
   for delay in @network.send(:controller, :balancer(to), @agenda.now) {
-    @agenda.add(delay, :update(to, @controller.update_for(to)))
+    if @last_updates.get(to)?.version != @controller.version {
+      @last_updates[to] = Frozen.of(@controller.update_for(to))
+    }
+
+    @agenda.add(delay, :update(to, @last_updates[to]))
   }
 }
 
 fn Simulation.send_questions(edit self, to: ServerId) {
-  delays = @network.send(:controller, :server(to), @agenda.now)
-  if @has_crashed(to) { return }
-  for delay in delays {
-    @agenda.add(delay, :questions(to, @controller.table.questions_for(to)))
+  edition = @controller.latest_round
+  for delay in @network.send(:controller, :server(to), @agenda.now) {
+    if @has_crashed(to) { continue }
+    if @last_questions.get(to)?.edition != edition {
+      routes = @controller.table.questions_for(to)
+      @last_questions[to] = Frozen.of(Questions { edition, routes })
+    }
+
+    @agenda.add(delay, :questions(to, @last_questions[to]))
   }
 }
 
@@ -281,14 +291,10 @@ fn Simulation.deliver_update(edit self, to: BalancerId, update: Update) {
   @send(:balancer(to), :controller, :confirmation(to, version))
 }
 
-fn Simulation.deliver_questions(edit self, to: ServerId, routes: [(BucketId, Route)]) {
+fn Simulation.deliver_questions(edit self, to: ServerId, questions: Questions) {
   if @has_crashed(to) or @has_left(to) { return }
 
-  var answers = List<(BucketId, Answer)>()
-  for (bucket, route) in routes {
-    answers.push((bucket, @servers[to].answer(bucket, route, @agenda.now)))
-  }
-
+  answers = @servers[to].answer_all(questions, @agenda.now)
   @send(:server(to), :controller, :answers(to, answers))
 }
 

@@ -1,6 +1,7 @@
 import ./bucket { Bucket }
 import ./parser
 import ./rollout { Progress, Replacement, Result }
+import ./route { BucketId }
 
 fn run_text(text: Str, seed: Int) -> Simulation { run(parser.parse(text), seed) }
 
@@ -638,7 +639,7 @@ fn Traffic.news_at(self, simulation: Simulation, id: BucketId, crashed: ServerId
 fn Traffic.audit_news(self, simulation: Simulation, event: Event) {
   routes = match event {
     :update(_, update) => update.routes + update.offers
-    :questions(_, asked) => asked
+    :questions(_, asked) => asked.routes
     else => return
   }
 

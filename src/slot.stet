@@ -77,6 +77,10 @@ pub fn Slot.revise(edit self, route: Route, offer: Route) {
 // Replies to the controller, which has sent this route.
 pub fn Slot.answer(edit self, route: Route) -> Answer {
   @route.learn(route)
+  @status()
+}
+
+pub fn Slot.status(self) -> Answer {
   Answer { version: @route.version, is_done: not @is_owner() and @connections.is_empty() }
 }
 

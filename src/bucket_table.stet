@@ -1,12 +1,21 @@
 // The controller's buckets, with the indexes that spare it from looking at every one of them. A
 // bucket only changes through `put`, which keeps those up to date.
 import sorted { SortedSet }
+import ./balancer { Update }
 import ./bucket { Bucket }
 import ./route { BucketId, Route, ServerId }
 import ./shares { Count }
 
 // The buckets that a server owns and that aren't on offer, either with or without earlier owners.
 pub data Shelf { owner: ServerId, has_history: Bool }
+
+// A bucket's route and the version of any revised offer, as the balancers have been sent them, and
+// the first table that had both.
+data Entry { route: Route, revision: Int? = none, since: Int }
+
+spec fn Entry.is_for(self, bucket: Bucket) -> Bool {
+  @route.version == bucket.route.version and @revision == bucket.revised_offer()?.version
+}
 
 // A count of buckets for each server.
 data Tally { counts: List<Int> = [] }
@@ -24,21 +33,30 @@ fn Tally.add(edit self, server: ServerId, count: Int) {
 
 pub type BucketTable {
   pub readonly buckets: List<Bucket>,
-  pub readonly changed: Set<BucketId> = Set(),  // Since the last `close_tick`.
+  pub readonly changed: Set<BucketId> = Set(),  // Since the last `publish`.
+  pub readonly version: Int = 0,                // Of the table as it's published.
   // Any server that isn't here owns just its target, and will when the offers are confirmed.
   pub readonly uneven: Set<ServerId> = Set(),
   pub readonly newest_version: Int = 0,  // Of any route or offer.
+  entries: List<Entry>,
+  by_since: SortedSet<(Int, BucketId)> = SortedSet(),  // The entries that have ever changed.
   owned: Tally,
   planned: Tally,
   free: Map<Shelf, SortedSet<BucketId>>,
   involved: Map<ServerId, Set<BucketId>> = Map(),
   awaited: Map<ServerId, SortedSet<BucketId>> = Map(),  // The buckets that wait for each server.
 }
+  claim @entries.size == @buckets.size
+  claim every id, bucket in @buckets { @changed.has(id) or @entries[id].is_for(bucket) }
   claim every server: ServerId { @planned.of(server) == count_planned(@buckets, server) }
   claim every bucket in @buckets { bucket.planned().version <= @newest_version }
   claim every id, bucket in @buckets {
     every server: ServerId { lists(@involved, server, id) or not bucket.involves(server) }
   }
+
+pub spec fn BucketTable.is_published(self) -> Bool {
+  every id, bucket in @buckets { @entries[id].is_for(bucket) }
+}
 
 spec fn lists(index: Map<ServerId, Set<BucketId>>, server: ServerId, id: BucketId) -> Bool {
   index.get(server) is some(ids) and ids.has(id)
@@ -64,7 +82,8 @@ pub fn BucketTable.new(targets: [Int], history: Count) -> BucketTable {
     buckets.grow_by(target, Bucket(owner, history))
   }
 
-  BucketTable { buckets, owned, planned: owned, free }
+  entries = buckets.map(bucket => Entry { route: bucket.route, since: 0 })
+  BucketTable { buckets, entries, owned, planned: owned, free }
 }
 
 pub fn BucketTable.put(edit self, id: BucketId, take bucket: Bucket) {
@@ -88,15 +107,43 @@ pub fn BucketTable.put(edit self, id: BucketId, take bucket: Bucket) {
 // Call this for each server whose target changes.
 pub fn BucketTable.note_new_target(edit self, server: ServerId) { @uneven.add(server) }
 
-// Call this once a tick has published the changes.
-pub fn BucketTable.close_tick(edit self, targets: [Int]) {
+// Makes the changes part of what the balancers are sent, under a new version if that differs.
+pub fn BucketTable.publish(edit self, targets: [Int]) {
+  claim @is_published() and @changed.is_empty()
+
+  next = @version + 1
+  for id in @changed {
+    bucket = @buckets[id]
+    revision = bucket.revised_offer()?.version
+    if bucket.route.version != @entries[id].route.version or revision != @entries[id].revision {
+      _ = @by_since.remove((@entries[id].since, id))
+      _ = @by_since.add((next, id))
+      @entries[id] = Entry { route: bucket.route, revision, since: next }
+      @version = next
+    }
+  }
+
   @changed = Set()
   @uneven.retain(server => {
     @owned.of(server) != targets[server] or @planned.of(server) != targets[server]
   })
 }
 
-// Goes by the published routes.
+// Returns all that has been published since that version.
+pub fn BucketTable.update_since(self, version: Int) -> Update {
+  var update = Update { version: @version, routes: [] }
+  for (_, id) in @by_since.iter().at_least((version + 1, 0)) {
+    entry = @entries[id]
+    update.routes.push((id, entry.route))
+    if entry.revision is not none and @buckets[id].offer is some(offer) {
+      update.offers.push((id, offer))
+    }
+  }
+
+  update
+}
+
+// Goes by the routes, and not the offers.
 pub fn BucketTable.owned_by(self, server: ServerId) -> Int { @owned.of(server) }
 
 // Counts the offers as if they had been confirmed.

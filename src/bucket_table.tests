@@ -18,7 +18,7 @@ fn after(steps: [(SmallId, Step)]) -> BucketTable {
     }
 
     table.put(id, bucket)
-    if id == 0 { table.close_tick(targets) }
+    if id == 0 { table.publish(targets) }
   }
 
   table
@@ -58,4 +58,19 @@ test "the buckets that involve or name a server are all found" (steps: List<(Sma
   }
 
   expect table.buckets.map(bucket => bucket.planned().version).max() == table.newest_version
+}
+
+test "an update has the routes that have changed since its balancer's version" (
+  steps: List<(SmallId, Step)>,
+  later: List<(SmallId, Step)>,
+) {
+  // A step for bucket 0 publishes the table.
+  first = steps + [(0, :crash(0))]
+  before = after(first)
+  var table = after(first + later)
+  table.publish(targets)
+  var routes = before.buckets.map(bucket => bucket.route)
+  for (id, route) in table.update_since(before.version).routes { routes[id] = route }
+  expect routes == table.buckets.map(bucket => bucket.route)
+  expect table.update_since(table.version).routes.is_empty()
 }

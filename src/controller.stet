@@ -11,7 +11,7 @@ import ./packet { max_hops }
 import ./planner
 import ./roll_call { RollCall, Round, Scene }
 import ./rollout { News, Policy, Replacement, Rollout }
-import ./route { BucketId, Route, ServerId }
+import ./route { BucketId, ServerId }
 import ./shares { Count, Weight, are_fair }
 
 pub type Standing =
@@ -38,10 +38,6 @@ pub type Order =
   | release(ServerId)      // Tells the operator that the server can leave.
   | tell(News)             // Tells the operator of a step in a replacement.
 
-// A bucket's route and the version of any revised offer, as the balancers have been sent them, and
-// the first table that had both.
-data Entry { route: Route, revision: Int? = none, since: Int }
-
 type Rest = awake | resting(deadline: Duration?)
 
 fn Rest.lasts_to(self, now: Duration) -> Bool {
@@ -53,24 +49,19 @@ pub type Controller {
   pub readonly servers: List<Standing>,
   pub readonly held_back: Int = 0,  // Moves that a full history held back at the last tick.
   pub readonly just_unlisted: List<ServerId> = [],  // By the last tick.
-  pub readonly version: Int = 0,
   pub readonly latest_round: Round = 1,  // That of the first call since anything changed.
   pub readonly rollout: Rollout,
   allotment: Allotment,
   leaving: SortedSet<ServerId> = SortedSet(),  // The servers whose drains have yet to end.
   crashed: Set<ServerId> = Set(),              // Those that a tick has given up on.
   just_crashed: Set<ServerId> = Set(),         // Those that the next tick will.
-  entries: List<Entry>,
-  by_since: SortedSet<(Int, BucketId)> = SortedSet(),  // The entries that have ever changed.
   roll_call: RollCall,
   confirmed: List<Int>,         // The newest version that each balancer is known to have.
   max_delay: Duration,          // The longest that the network can take over one hop.
   called: List<ServerId> = [],  // By the last tick.
   rest: Rest = :awake,
 }
-  claim @allotment.targets.size == @servers.size
-    and @entries.size == @table.buckets.size
-    and @max_delay >= 0s
+  claim @allotment.targets.size == @servers.size and @max_delay >= 0s
   claim every server, standing in @servers {
     standing is :serving(_) or @allotment.targets[server] == 0
   }
@@ -80,7 +71,6 @@ pub type Controller {
     @servers.map(standing => standing.weight()),
     @table.buckets.size,
   )
-  claim every id, bucket in @table.buckets { @table.changed.has(id) or @entries[id].is_for(bucket) }
   claim @roll_call.recalls_routes(@table.buckets)
   claim @roll_call.recalls_targets(@allotment.targets)
   claim @rollout.fits(@servers, @roll_call)
@@ -156,7 +146,6 @@ pub fn Controller.new(
   allotment = Allotment(weights, bucket_count)
   table = BucketTable(allotment.targets, history)
   Controller {
-    entries: table.buckets.map(bucket => Entry { route: bucket.route, since: 0 }),
     roll_call: RollCall(table.buckets),
     table,
     servers: weights.map(weight => Standing.serving(weight)),
@@ -305,7 +294,7 @@ pub fn Controller.tick(edit self, now: Duration) -> List<Order> {
   }
 
   // The table has every bucket's route and revised offer.
-  claim @is_published()
+  claim @table.is_published()
 
   // A call's round is that of the scene in which it goes out.
   claim @has_added_scenes(old self) and @roll_call.next == old @roll_call.next + 1
@@ -325,7 +314,7 @@ pub fn Controller.tick(edit self, now: Duration) -> List<Order> {
   waiting = planner.start_moves(edit @table, @allotment.targets, @crashed, @roll_call)
   @held_back = waiting.held_back
   has_changed_buckets = not @table.changed.is_empty()
-  @publish()
+  @table.publish(@allotment.targets)
   releases = @advance_drains(now)
   later = @rollout.proceed(@servers, reviewed.any(news => news.is_failure()), now)
   called = if @crashed_owners().is_empty() { waiting.short } else { @in_service() }
@@ -344,7 +333,7 @@ pub fn Controller.tick(edit self, now: Duration) -> List<Order> {
 // the packets of every bucket.
 spec fn Controller.may_become(self, was: Standing, next: Standing, now: Duration) -> Bool {
   next == was or match (was, next) {
-    (:draining, :unlisted(since)) => since == @version and @is_published()
+    (:draining, :unlisted(since)) => since == @table.version and @table.is_published()
     (:unlisted(since), :lingering(until)) => (every version in @confirmed { version >= since })
       and every bucket in @table.buckets {
         until >= now + @max_delay * max_hops(@servers.size, bucket.route.version)
@@ -369,26 +358,9 @@ spec fn Controller.has_added_scenes(self, before: Controller) -> Bool {
     and first.targets == @allotment.targets
 }
 
-spec fn Controller.is_published(self) -> Bool {
-  every id, bucket in @table.buckets { @entries[id].is_for(bucket) }
-}
-
-spec fn Entry.is_for(self, bucket: Bucket) -> Bool {
-  @route.version == bucket.route.version and @revision == bucket.revised_offer()?.version
-}
-
 // Returns all that the balancer isn't known to have.
 pub fn Controller.update_for(self, balancer: BalancerId) -> Update {
-  var update = Update { version: @version, routes: [] }
-  for (_, id) in @by_since.iter().at_least((@confirmed[balancer] + 1, 0)) {
-    entry = @entries[id]
-    update.routes.push((id, entry.route))
-    if entry.revision is not none and @table.buckets[id].offer is some(offer) {
-      update.offers.push((id, offer))
-    }
-  }
-
-  update
+  @table.update_since(@confirmed[balancer])
 }
 
 // Returns how many buckets each server should own.
@@ -406,7 +378,7 @@ pub fn Controller.is_settled(self) -> Bool {
   @table.is_quiet()
     and @leaving.is_empty()
     and @is_balanced()
-    and @confirmed.all(version => version == @version)
+    and @confirmed.all(version => version == @table.version)
     and @rollout.has_ended()
 }
 
@@ -571,26 +543,8 @@ fn Controller.in_service(self) -> List<ServerId> {
   List.filled_by(@servers.size, id => ServerId(id)).filter(id => @servers[id] is :serving(_))
 }
 
-fn Controller.publish(edit self) {
-  claim @is_published()
-
-  next = @version + 1
-  for id in @table.changed {
-    bucket = @table.buckets[id]
-    revision = bucket.revised_offer()?.version
-    if bucket.route.version != @entries[id].route.version or revision != @entries[id].revision {
-      _ = @by_since.remove((@entries[id].since, id))
-      _ = @by_since.add((next, id))
-      @entries[id] = Entry { route: bucket.route, revision, since: next }
-      @version = next
-    }
-  }
-
-  @table.close_tick(@allotment.targets)
-}
-
 fn Controller.advance_drains(edit self, now: Duration) -> List<Order> {
-  proved require @is_published()
+  proved require @table.is_published()
 
   claim @servers.size == old @servers.size
   claim every server, was in old @servers { @may_become(was, @servers[server], now) }
@@ -604,7 +558,7 @@ fn Controller.advance_drains(edit self, now: Duration) -> List<Order> {
   for server in @leaving.keys() {
     match @servers[server] {
       :draining if not @table.names(server) => {
-        @servers[server] = :unlisted(@version)
+        @servers[server] = :unlisted(@table.version)
         @just_unlisted.push(server)
       }
       :unlisted(since) if oldest_confirmed >= since =>
@@ -635,7 +589,7 @@ fn Controller.updates(self) -> List<Order> {
 
   var orders = List<Order>()
   for balancer, confirmed in @confirmed {
-    if confirmed != @version { orders.push(:update(balancer)) }
+    if confirmed != @table.version { orders.push(:update(balancer)) }
   }
 
   orders

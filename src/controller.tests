@@ -1,4 +1,5 @@
 import ./rollout { Progress }
+import ./route { Route }
 
 // Two servers with two buckets each, and two balancers.
 fn small_controller() -> Controller { Controller([1, 1], 4, 1, 2, 100ms) }
@@ -48,15 +49,15 @@ test "a drained server waits for its connections, every balancer and the packets
   controller.drain(0)
   for second in 0..10 {
     expect not controller.tick_and_answer(1s * second, false).has(:release(0))
-    for balancer in 0..2 { controller.hear_balancer(balancer, controller.version) }
+    for balancer in 0..2 { controller.hear_balancer(balancer, controller.table.version) }
   }
 
   for second in 10..20 {
     expect not controller.tick_and_answer(1s * second, true).has(:release(0))
-    controller.hear_balancer(0, controller.version)
+    controller.hear_balancer(0, controller.table.version)
   }
 
-  controller.hear_balancer(1, controller.version)
+  controller.hear_balancer(1, controller.table.version)
   expect controller.tick(20s).is_empty()
   expect controller.tick(20400ms).is_empty() and not controller.is_settled()
   expect controller.tick(20401ms) == [:release(0)]
@@ -68,7 +69,7 @@ test "the wait for packets on their way doesn't grow with the cluster" {
   controller.drain(0)
   for second in 0..5 {
     _ = controller.tick_and_answer(1s * second, true)
-    controller.hear_balancer(0, controller.version)
+    controller.hear_balancer(0, controller.table.version)
   }
 
   expect controller.servers[0] == :released
@@ -163,7 +164,7 @@ fn Controller.drain_until(
   while not is_there(@servers[0]) {
     now += 200ms
     _ = @tick_and_answer(now, true)
-    for balancer in 0..2 { @hear_balancer(balancer, @version) }
+    for balancer in 0..2 { @hear_balancer(balancer, @table.version) }
   }
 
   now
@@ -333,7 +334,7 @@ test "a new server's crash outranks the release of the old one at the same tick"
   while controller.servers[0] is not :lingering(_) {
     now += 200ms
     _ = controller.tick_and_answer(now, true)
-    for balancer in 0..2 { controller.hear_balancer(balancer, controller.version) }
+    for balancer in 0..2 { controller.hear_balancer(balancer, controller.table.version) }
   }
 
   if each(true, false) {
@@ -371,7 +372,7 @@ fn Controller.undergo(edit self, happening: Happening, server: ServerId, now: Du
 // Has an order's node reply to it. A balancer is silent with the server that has its number.
 fn Controller.hear_reply(edit self, order: Order, silent: Set<Int>, finished: Set<Int>) {
   match order {
-    :update(balancer) if not silent.has(balancer) => @hear_balancer(balancer, @version)
+    :update(balancer) if not silent.has(balancer) => @hear_balancer(balancer, @table.version)
     :call(server, round) if not silent.has(server) => @hear_present(server, round)
     :ask(server) if not silent.has(server) => {
       answers = @table.questions_for(server).map(((id, route)) => {

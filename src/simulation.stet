@@ -198,7 +198,7 @@ fn Simulation.start_ticking(edit self) {
 fn Simulation.tick_controller(edit self) {
   was_held_back = @controller.held_back > 0
   var orders = @controller.tick(@agenda.now)
-  @published_at.grow_to(@controller.version + 1, @agenda.now)
+  @published_at.grow_to(@controller.table.version + 1, @agenda.now)
 
   // The news that opens a tick may have changed the targets, so the timeline has it first.
   var opening = 0
@@ -233,7 +233,7 @@ fn Simulation.tick_controller(edit self) {
 // it's only written out if it will be read, and its repeats are shared.
 fn Simulation.send_update(edit self, to: BalancerId) {
   for delay in @network.send(:controller, :balancer(to), @agenda.now) {
-    if @last_updates.get(to)?.version != @controller.version {
+    if @last_updates.get(to)?.version != @controller.table.version {
       @last_updates[to] = Frozen.of(@controller.update_for(to))
     }
 

@@ -11,6 +11,7 @@ pub type Allotment {
   ranking: Ranking? = none,  // It's only kept while the changes are small.
 }
   claim are_fair(@targets, @weights, @buckets)
+  claim every server, target in @targets { target >= 0 and (@weights[server] > 0 or target == 0) }
   claim if @ranking is some(ranking) { ranking.fits(@weights, @targets) }
 
 // The targets that some servers had before a change. Any that's left out has kept its target.
@@ -29,47 +30,115 @@ pub fn Allotment.new(weights: [Weight], buckets: Count) -> Allotment {
 // Gives these servers their weights, all together. The next server may be among them.
 pub fn Allotment.weigh(edit self, changes: [(ServerId, Weight)]) -> FormerTargets {
   claim are_former(result, old @targets, @targets)
+  claim have_changed(changes, old @weights, @weights)
 
-  for (server, weight) in changes {
-    if server == @weights.size {
-      @weights.push(weight)
-      @targets.push(0)
-    } else {
-      had = replace(edit @weights[server], weight)
-      if edit @ranking is some(ranking) { ranking.remove(server, had, @targets[server]) }
-    }
-
-    if edit @ranking is some(ranking) { ranking.add(server, weight, @targets[server]) }
-  }
+  set_weights(changes, edit @weights, edit @targets, edit @ranking)
 
   // Any more would take longer than working out every target again.
   max_transfers = 2 + @weights.size / 32
   var former = Map<ServerId, Int>()
-  if edit @ranking is some(ranking) {
-    for _ in 0..=max_transfers {
-      (from, to) = ranking.best_transfer(@buckets) else {
-        // The targets are always fair by now, but the proof doesn't have to know why.
-        if ranking.is_fair(@buckets) { return former }
-        break
-      }
-
-      for (server, change) in [(from, -1), (to, 1)] {
-        _ = former.get_or_insert(server, @targets[server])
-        ranking.remove(server, @weights[server], @targets[server])
-        @targets[server] += change
-        ranking.add(server, @weights[server], @targets[server])
-      }
-    }
+  if edit @ranking is some(ranking)
+      and even_out(max_transfers, @weights, @buckets, edit @targets, edit ranking, edit former) {
+    return former
   }
 
   var transfers = 0
-  for server, target in shares.targets(@weights, @buckets) {
+  spec before = @targets
+  fresh = shares.targets(@weights, @buckets)
+  for server, target in fresh {
+    invariant are_former(former, old @targets, fresh[..server] + before[server..])
+
     if target == @targets[server] { continue }
-    had = former.get_or_insert(server, @targets[server])
-    transfers += max(target - had, 0)
-    @targets[server] = target
+    transfers += max(target - former.get_or_insert(server, @targets[server]), 0)
   }
 
+  @targets = fresh
   @ranking = if transfers <= max_transfers { Ranking(@weights, @targets) } else { none }
   former
+}
+
+// The weights are as they were, but for these changes.
+pub spec fn have_changed(changes: [(ServerId, Weight)], before: [Weight], after: [Weight]) -> Bool {
+  after.size >= before.size
+    and (after.size == before.size or any (server, _) in changes { server + 1 == after.size })
+    and (every (server, _) in changes { server < after.size })
+    and every server, weight in after {
+      changes.has((server, weight))
+        or (before.get(server) == weight and every (other, _) in changes { other != server })
+    }
+}
+
+// Leaves the targets as they were, and gives a new server none.
+fn set_weights(
+  changes: [(ServerId, Weight)],
+  edit weights: List<Weight>,
+  edit targets: List<Int>,
+  edit ranking: Ranking?,
+) {
+  proved require targets.size == weights.size
+  proved require if ranking is some(ranks) { ranks.fits(weights, targets) }
+
+  claim have_changed(changes, old weights, weights)
+  claim targets.size == weights.size and targets.sum() == (old targets).sum()
+  claim every server: ServerId { target_of(targets, server) == target_of(old targets, server) }
+  claim if ranking is some(ranks) { ranks.fits(weights, targets) }
+
+  for at, (server, weight) in changes {
+    invariant have_changed(changes[..at], old weights, weights)
+
+    if server == weights.size {
+      weights.push(weight)
+      targets.push(0)
+    } else {
+      had = replace(edit weights[server], weight)
+      if edit ranking is some(ranks) { ranks.remove(server, had, targets[server]) }
+    }
+
+    if edit ranking is some(ranks) { ranks.add(server, weight, targets[server]) }
+  }
+}
+
+// Passes single buckets between the targets. Says whether that many transfers made them right.
+fn even_out(
+  max_transfers: Int,
+  weights: [Weight],
+  buckets: Count,
+  edit targets: [Int],
+  edit ranking: Ranking,
+  edit former: FormerTargets,
+) -> Bool {
+  proved require ranking.fits(weights, targets) and targets.sum() == buckets and former.is_empty()
+
+  claim ranking.fits(weights, targets) and are_former(former, old targets, targets)
+  claim if result { are_fair(targets, weights, buckets) }
+
+  for _ in 0..max_transfers + 1 {
+    invariant ranking.fits(weights, targets) and are_former(former, old targets, targets)
+    invariant targets.sum() == buckets
+
+    // With no transfer left the targets are always fair, but the proof doesn't have to know why.
+    (from, to) = ranking.best_transfer(buckets) else return ranking.is_fair(buckets)
+    shift(from, -1, weights, edit targets, edit ranking, edit former)
+    shift(to, 1, weights, edit targets, edit ranking, edit former)
+  }
+
+  false
+}
+
+fn shift(
+  server: ServerId,
+  change: Int,
+  weights: [Weight],
+  edit targets: [Int],
+  edit ranking: Ranking,
+  edit former: FormerTargets,
+) {
+  proved require ranking.fits(weights, targets)
+
+  claim ranking.fits(weights, targets)
+
+  _ = former.get_or_insert(server, targets[server])
+  ranking.remove(server, weights[server], targets[server])
+  targets[server] += change
+  ranking.add(server, weights[server], targets[server])
 }

@@ -134,6 +134,7 @@ pub fn Bucket.is_news(self, server: ServerId, answer: Answer) -> Bool {
 
 pub fn Bucket.hear(edit self, server: ServerId, answer: Answer) {
   claim (self != old self) == (old self).is_news(server, answer)
+  claim every other: ServerId { (old self).involves(other) or not @involves(other) }
 
   // Nobody is forgotten but a server that says that it's done with the route in force.
   claim every other: ServerId {

@@ -68,12 +68,15 @@ pub spec fn count_planned(buckets: [Bucket], server: Int) -> Int {
 
 // Each server gets as many buckets as its target, in order.
 pub fn BucketTable.new(targets: [Int], history: Count) -> BucketTable {
+  proved require every target in targets { target >= 0 }
+
   claim result.buckets.size == targets.sum()
   claim every bucket in result.buckets { bucket.offer is none and bucket.route.earlier.is_empty() }
 
   var buckets = List<Bucket>(), owned = Tally {}, free = Map<Shelf, SortedSet<BucketId>>()
   for owner, target in targets {
     invariant buckets.size == targets[..owner].sum()
+    invariant every server: ServerId { owned.of(server) == count_planned(buckets, server) }
 
     var ids = SortedSet<BucketId>()
     for id in buckets.size..buckets.size + target { _ = ids.add(id) }
@@ -100,8 +103,7 @@ pub fn BucketTable.put(edit self, id: BucketId, take bucket: Bucket) {
   if shelf_of(now) is some(shelf) { file(edit @free, shelf, id) }
   for server in was.awaited() { unfile(edit @awaited, server, id) }
   for server in now.awaited() { file(edit @awaited, server, id) }
-  for server in was.involved() { @involved.get_or_insert(server, Set()).swap_remove(id) }
-  for server in now.involved() { @involved.get_or_insert(server, Set()).add(id) }
+  reinvolve(edit @involved, id, was.involved(), now.involved())
 }
 
 // Call this for each server whose target changes.
@@ -167,11 +169,25 @@ pub fn BucketTable.names(self, server: ServerId) -> Bool {
   @planned.of(server) > 0 or (@involved.get(server) is some(ids) and not ids.is_empty())
 }
 
-pub fn BucketTable.involving(self, server: ServerId) -> List<BucketId> {
-  claim every id, bucket in @buckets { result.has(id) or not bucket.involves(server) }
+// Returns the buckets in which any of these servers is an earlier owner, or has a part in the
+// offer.
+pub fn BucketTable.involving(self, servers: Set<ServerId>) -> Set<BucketId> {
+  claim every id, bucket in @buckets {
+    result.has(id) or every server in servers { not bucket.involves(server) }
+  }
 
-  ids = @involved.get(server) else return []
-  ids.keys()
+  var found = Set<BucketId>()
+  for server in servers {
+    invariant every done in servers {
+      every id: BucketId {
+        _rest.has(done) or found.has(id) or not lists(@involved, done, id)
+      }
+    }
+
+    if @involved.get(server) is some(ids) { found.add_all(ids) }
+  }
+
+  found
 }
 
 pub fn BucketTable.is_balanced(self, targets: [Int]) -> Bool {
@@ -204,6 +220,26 @@ fn recount(edit tally: Tally, edit uneven: Set<ServerId>, from: ServerId, to: Se
   tally.add(from, -1)
   tally.add(to, 1)
   uneven.extend([from, to])
+}
+
+fn reinvolve(
+  edit index: Map<ServerId, Set<BucketId>>,
+  id: BucketId,
+  before: [ServerId],
+  after: [ServerId],
+) {
+  claim every server in after { lists(index, server, id) }
+  claim every server: ServerId {
+    every other: BucketId {
+      other == id or lists(index, server, other) == lists(old index, server, other)
+    }
+  }
+
+  for server in before {
+    if edit index.get(server) is some(ids) { ids.swap_remove(id) }
+  }
+
+  for server in after { index.get_or_insert(server, Set()).add(id) }
 }
 
 fn file<K: Key + Copy + Owned>(edit index: Map<K, SortedSet<BucketId>>, key: K, id: BucketId) {

@@ -53,7 +53,7 @@ test "the buckets that involve or name a server are all found" (steps: List<(Sma
   table = after(steps)
   for server in 0..4 {
     ids = [0, 1, 2, 3].filter(id => table.buckets[id].involved().has(server))
-    expect table.involving(server).sorted().map(id => Int(id)) == ids
+    expect table.involving(Set.of([server])).keys().sorted().map(id => Int(id)) == ids
     expect table.names(server) == table.buckets.any(bucket => bucket.planned().names(server))
   }
 

@@ -1,8 +1,7 @@
 // The controller. At each tick it starts the moves that it can, and repeats every message that
 // hasn't had its effect yet, so that losing one only costs time. After a tick that changes nothing
 // it rests, and only repeats its messages, until there's news or a deadline has passed.
-import sorted { SortedSet }
-import ./allotment { Allotment }
+import ./allotment { Allotment, have_changed }
 import ./balancer { BalancerId, Update }
 import ./bucket { Answer, Bucket }
 import ./bucket_table { BucketTable }
@@ -52,9 +51,9 @@ pub type Controller {
   pub readonly latest_round: Round = 1,  // That of the first call since anything changed.
   pub readonly rollout: Rollout,
   allotment: Allotment,
-  leaving: SortedSet<ServerId> = SortedSet(),  // The servers whose drains have yet to end.
-  crashed: Set<ServerId> = Set(),              // Those that a tick has given up on.
-  just_crashed: Set<ServerId> = Set(),         // Those that the next tick will.
+  leaving: Set<ServerId> = Set(),       // Has every server whose drain has yet to end.
+  crashed: Set<ServerId> = Set(),       // Those that a tick has given up on.
+  just_crashed: Set<ServerId> = Set(),  // Those that the next tick will.
   roll_call: RollCall,
   confirmed: List<Int>,         // The newest version that each balancer is known to have.
   max_delay: Duration,          // The longest that the network can take over one hop.
@@ -65,6 +64,8 @@ pub type Controller {
   claim every server, standing in @servers {
     standing is :serving(_) or @allotment.targets[server] == 0
   }
+  claim @allotment.buckets == @table.buckets.size
+  claim every server, standing in @servers { @allotment.weights[server] == standing.weight() }
   // The targets follow the weights that the servers have now.
   claim are_fair(
     @allotment.targets,
@@ -198,6 +199,7 @@ pub fn Controller.replace(edit self, replacement: Replacement) {
   @rollout.add(replacement)
   @servers.push(:standby)
   retarget([(replacement.incoming, 0)], edit @allotment, edit @table, edit @roll_call)
+  prove @allotment.weights == @servers.map(standing => standing.weight())
 }
 
 pub fn Controller.note_crash(edit self, server: ServerId, now: Duration) {
@@ -210,7 +212,7 @@ pub fn Controller.note_crash(edit self, server: ServerId, now: Duration) {
   claim @servers == (old @servers).with_item_at(server, @servers[server])
 
   // A move that's called off can leave its old owner with buckets to spare, whatever the targets.
-  if @table.involving(server).any(id => @table.buckets[id].offer?.owner == server) {
+  if @table.involving(Set.of([server])).any(id => @table.buckets[id].offer?.owner == server) {
     @roll_call.start_over()
   }
 
@@ -389,8 +391,12 @@ fn Controller.note_change(edit self) {
 
 // Returns the earliest time after which a tick would do something, though there's no news.
 fn Controller.next_deadline(self) -> Duration? {
+  claim every turn in @rollout.queue {
+    if turn.stage is :starting(deadline) { result is some(first) and first <= deadline }
+  }
+
   var deadlines = @rollout.deadlines()
-  for server in @leaving.iter() {
+  for server in @leaving {
     if @servers[server] is :lingering(until) { deadlines.push(until) }
   }
 
@@ -403,6 +409,7 @@ fn Controller.next_deadline(self) -> Duration? {
 
 fn Controller.set_standing(edit self, server: ServerId, standing: Standing) {
   proved require not standing.is_unlisted()
+  proved require standing is :crashed(_) or @servers.get(server) is not some(:crashed(_))
   proved require standing is :crashed(_)
     or not @rollout.names(server)
     or (standing is :serving(_) and @servers.get(server) is some(:serving(_)))
@@ -410,16 +417,15 @@ fn Controller.set_standing(edit self, server: ServerId, standing: Standing) {
   @note_change()
   if server == @servers.size { @servers.push(standing) } else { @servers[server] = standing }
   if standing is :crashed(_) { @just_crashed.add(server) }
-  note_standing(edit @leaving, server, standing)
+  if standing is :draining { @leaving.add(server) }
   retarget([(server, standing.weight())], edit @allotment, edit @table, edit @roll_call)
-}
-
-fn note_standing(edit leaving: SortedSet<ServerId>, server: ServerId, standing: Standing) {
-  _ = if standing.is_draining() { leaving.add(server) } else { leaving.remove(server) }
+  prove @allotment.weights == @servers.map(other => other.weight())
 }
 
 // The tick's swaps and failures all change the targets together.
 fn Controller.review_replacements(edit self, now: Duration) -> List<News> {
+  proved require @rest is :awake
+
   claim @servers.size == old @servers.size
   claim every server, was in old @servers {
     @servers[server] == was
@@ -439,20 +445,35 @@ fn Controller.review_replacements(edit self, now: Duration) -> List<News> {
       and @roll_call.scenes == old @roll_call.scenes + [scene])
 
   reviewed = @rollout.review(edit @servers, @roll_call, now)
-  var changes = List<(ServerId, Weight)>()
-  for news in reviewed {
-    if not news.changes_weights() { continue }
-    for server in [news.replacement.outgoing, news.replacement.incoming] {
-      note_standing(edit @leaving, server, @servers[server])
-      changes.push((server, @servers[server].weight()))
-    }
+  changes = new_weights(reviewed, @servers)
+  for (server, _) in changes {
+    if @servers[server] is :draining { @leaving.add(server) }
   }
 
   if not changes.is_empty() {
     retarget(changes, edit @allotment, edit @table, edit @roll_call)
   }
 
+  prove @allotment.weights == @servers.map(standing => standing.weight())
   reviewed
+}
+
+// Returns the weights of the servers that this news may have changed.
+fn new_weights(all_news: [News], servers: [Standing]) -> List<(ServerId, Weight)> {
+  claim every (server, weight) in result { servers.get(server)?.weight() == weight }
+  claim every server, standing in servers {
+    if all_news.any(news => news.reweighs(server)) { result.has((server, standing.weight())) }
+  }
+
+  var weights = List<(ServerId, Weight)>()
+  for news in all_news {
+    if not news.changes_weights() { continue }
+    Replacement { outgoing, incoming, .. } = news.replacement
+    weights.push((outgoing, servers[outgoing].weight()))
+    weights.push((incoming, servers[incoming].weight()))
+  }
+
+  weights
 }
 
 fn retarget(
@@ -461,6 +482,15 @@ fn retarget(
   edit table: BucketTable,
   edit roll_call: RollCall,
 ) {
+  proved require roll_call.recalls_targets(allotment.targets)
+  proved require roll_call.recalls_routes(table.buckets)
+
+  claim have_changed(changes, old allotment.weights, allotment.weights)
+  claim roll_call.recalls_targets(allotment.targets) and roll_call.recalls_routes(table.buckets)
+  claim roll_call.scenes.last() is some(scene)
+    and scene == Scene { round: scene.round, buckets: table.buckets, targets: allotment.targets }
+    and roll_call.scenes == old roll_call.scenes + [scene]
+
   former = allotment.weigh(changes)
   for server, _ in former { table.note_new_target(server) }
   roll_call.note_targets(former)
@@ -474,20 +504,27 @@ fn told(all_news: [News]) -> List<Order> {
 }
 
 fn Controller.give_up_on_crashed(edit self) {
+  proved require @rest is :awake
+
   claim @just_crashed.is_empty()
   claim planner.forgets_only(@crashed, old @table.buckets, @table.buckets)
   claim every id, bucket in @table.buckets {
     bucket.route.owner == owner_after(@crashed, (old @table.buckets)[id])
   }
 
-  var affected = Set<BucketId>()
-  for server in replace(edit @just_crashed, Set()) {
-    @crashed.add(server)
-    affected.extend(@table.involving(server))
-  }
-
+  affected = @table.involving(@just_crashed)
+  @crashed.add_all(replace(edit @just_crashed, Set()))
   for id in affected {
     invariant @roll_call.recalls_routes(@table.buckets)
+    invariant planner.forgets_only(@crashed, old @table.buckets, @table.buckets)
+    invariant every other, bucket in @table.buckets {
+      was = (old @table.buckets)[other]
+      if _rest.has(other) {
+        bucket == was
+      } else {
+        bucket.skips(@crashed) and bucket.route.owner == owner_after(@crashed, was)
+      }
+    }
 
     var bucket = @table.buckets[id]
     give_up_on_all(@crashed, edit bucket)
@@ -531,6 +568,8 @@ fn Controller.crashed_owners(self) -> List<ServerId> {
 }
 
 fn Controller.hand_on(edit self, now: Duration) {
+  proved require @rest is :awake
+
   claim failover.only_hands_on(old @table.buckets, @table.buckets, @servers, old @roll_call, now)
 
   failover.fill_targets(edit @table, @servers, @allotment.targets, @crashed, @roll_call, now)
@@ -544,7 +583,7 @@ fn Controller.in_service(self) -> List<ServerId> {
 }
 
 fn Controller.advance_drains(edit self, now: Duration) -> List<Order> {
-  proved require @table.is_published()
+  proved require @rest is :awake and @table.is_published()
 
   claim @servers.size == old @servers.size
   claim every server, was in old @servers { @may_become(was, @servers[server], now) }
@@ -553,26 +592,30 @@ fn Controller.advance_drains(edit self, now: Duration) -> List<Order> {
   }
 
   oldest_confirmed = @confirmed.min() else panic("there is a balancer")
-  var orders = List<Order>()
-  @just_unlisted = []
-  for server in @leaving.keys() {
+  last_arrival = now + @longest_trip()
+  var unlisted = List<ServerId>(), released = List<ServerId>()
+  for server in @leaving {
+    invariant @servers.size == old @servers.size and every other, was in old @servers {
+      if _rest.has(other) { @servers[other] == was } else { @may_become(was, @servers[other], now) }
+    }
+
     match @servers[server] {
       :draining if not @table.names(server) => {
         @servers[server] = :unlisted(@table.version)
-        @just_unlisted.push(server)
+        unlisted.push(server)
       }
-      :unlisted(since) if oldest_confirmed >= since =>
-        @servers[server] = :lingering(now + @longest_trip())
+      :unlisted(since) if oldest_confirmed >= since => @servers[server] = :lingering(last_arrival)
       :lingering(until) if now > until => {
         @servers[server] = :released
-        _ = @leaving.remove(server)
-        orders.push(:release(server))
+        released.push(server)
       }
       else => {}
     }
   }
 
-  orders
+  @leaving.retain(server => @servers[server].is_draining())
+  @just_unlisted = unlisted.sorted()
+  released.sorted().map(server => Order.release(server))
 }
 
 // How long a packet that's on its way now may take to reach a server that no route names.
@@ -602,6 +645,15 @@ fn Controller.questions(self) -> List<Order> {
 }
 
 fn Controller.messages(edit self) -> List<Order> {
+  spec round_called = old @roll_call.next
+  claim @roll_call.next == round_called + 1
+  claim @roll_call.scenes
+    == old @roll_call.scenes
+      + [Scene { round: round_called, buckets: @table.buckets, targets: @allotment.targets }]
+  claim every order in result {
+    order is :update(_) | :ask(_) or (order is :call(_, called) and called == round_called)
+  }
+
   round = @roll_call.call()
   @roll_call.note_scene(@table.buckets, @allotment.targets)
   @updates() + @questions() + @called.map(server => Order.call(server, round))

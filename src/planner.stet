@@ -244,12 +244,10 @@ pub fn choose(
 
     // This has the next bucket of each server that still has some to spare.
     has_history = preference is not :without_history
-    var heads = Heap.of(
-      left.filter_map((owner, spare) => {
-        if spare > 0 { table.next_on(Shelf { owner, has_history }, 0) } else { none }
-      }),
-      (a, b) => a < b,
-    )
+    var heads = Heap<BucketId>()
+    for owner, spare in left {
+      if spare > 0 { add_next(edit heads, table, Shelf { owner, has_history }, 0) }
+    }
 
     while heads.pop((a, b) => a < b) is some(id) {
       invariant is_plan(moves, table.buckets) and every move in moves { chosen.has(move.bucket) }
@@ -259,10 +257,11 @@ pub fn choose(
       if bucket.offer is not none { panic("a bucket that's on offer is on no shelf") }
       from = bucket.route.owner
       taken = spare_of(surplus, from) - spare_of(left, from)
-      if not chosen.has(id)
-          and destination(bucket.route, preference, fallback, server => {
-            spare_of(left, server) < 0 and is_allowed(Move { bucket: id, from, to: server }, taken)
-          }) is some(to) {
+      found = destination(bucket.route, preference, fallback, to => {
+        spare_of(left, to) < 0 and is_allowed(Move { bucket: id, from, to }, taken)
+      })
+
+      if found is some(to) and not chosen.has(id) {
         moves.push(Move { bucket: id, from, to })
         chosen.add(id)
         left.get_or_insert(from, 0) -= 1
@@ -270,14 +269,17 @@ pub fn choose(
         while short.last() is some(last) and spare_of(left, last) == 0 { _ = short.pop() }
       }
 
-      if spare_of(left, from) > 0
-          and table.next_on(Shelf { owner: from, has_history }, id + 1) is some(next) {
-        heads.push(next, (a, b) => a < b)
+      if spare_of(left, from) > 0 {
+        add_next(edit heads, table, Shelf { owner: from, has_history }, id + 1)
       }
     }
   }
 
   moves
+}
+
+fn add_next(edit heads: Heap<BucketId>, table: BucketTable, shelf: Shelf, first: BucketId) {
+  if table.next_on(shelf, first) is some(id) { heads.push(id, (a, b) => a < b) }
 }
 
 fn destination(

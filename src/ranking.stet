@@ -11,13 +11,23 @@ import ./shares { Count, Weight }
 type Rank = (Int, Int)
 
 pub type Ranking {
-  total: Int = 0,  // Of the weights.
+  pub readonly total: Int = 0,  // Of the weights.
   by_target: Map<Int, SortedMap<Rank, ()>> = Map(),
 }
   claim every _, ranks in @by_target { ranks.is_valid() }
 
 pub spec fn Ranking.has(self, server: ServerId, weight: Weight, target: Int) -> Bool {
   @by_target.get(target) is some(ranks) and ranks.has((weight, -server))
+}
+
+pub spec fn Ranking.keeps_others(self, before: Ranking, server: ServerId) -> Bool {
+  every other: ServerId {
+    every weight: Weight {
+      every target: Int {
+        other == server or @has(other, weight, target) or not before.has(other, weight, target)
+      }
+    }
+  }
 }
 
 pub spec fn Ranking.fits(self, weights: [Weight], targets: [Int]) -> Bool {
@@ -37,11 +47,16 @@ pub fn Ranking.new(weights: [Weight], targets: [Int]) -> Ranking {
 }
 
 pub fn Ranking.add(edit self, server: ServerId, weight: Weight, target: Int) {
+  claim @total == old @total + weight and @has(server, weight, target)
+  claim @keeps_others(old self, server)
+
   @total += weight
   _ = @by_target.get_or_insert_by(target, () => SortedMap()).put((weight, -server), ())
 }
 
 pub fn Ranking.remove(edit self, server: ServerId, weight: Weight, target: Int) {
+  claim @total == old @total - weight and @keeps_others(old self, server)
+
   @total -= weight
   edit ranks = @by_target.get(target) else panic("every server is ranked")
   _ = ranks.remove((weight, -server))
@@ -66,6 +81,16 @@ pub fn Ranking.best_transfer(self, buckets: Count) -> (ServerId, ServerId)? {
 
 // Says whether each target is less than one bucket from its server's share.
 pub fn Ranking.is_fair(self, buckets: Count) -> Bool {
+  claim every server: ServerId {
+    every weight: Weight {
+      every target: Int {
+        if result and @has(server, weight, target) {
+          -@total < buckets * weight - target * @total < @total
+        }
+      }
+    }
+  }
+
   @by_target.all((target, ranks) => {
     (some(lightest), some(heaviest)) = (ranks.first(), ranks.last()) else return true
     @owed(buckets, lightest.key.0, target) > -@total

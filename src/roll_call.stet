@@ -114,6 +114,17 @@ pub fn RollCall.note_targets(edit self, former: FormerTargets) {
   }
 
   for server, target in former {
+    invariant every other: ServerId {
+      every had: Int {
+        every round: Round {
+          if (old self).recalls_target(other, had, round)
+              or (former.get(other) == had and not _rest.has(other) and round < @next) {
+            @recalls_target(other, had, round)
+          }
+        }
+      }
+    }
+
     edit past = @past_targets.get_or_insert(server, PastTargets {})
     past.high.add(target, @next)
     past.low.add(-target, @next)

@@ -42,7 +42,6 @@ pub type Rollout {
   claim @first_waiting <= @queue.size and every at, turn in @queue {
     (turn.stage is :waiting) == (at >= @first_waiting) and turn.is_under_way() == @under_way.has(at)
   }
-  claim @under_way.size == @queue.count(turn => turn.is_under_way())
   claim @under_way.all_distinct(at => at) and every at in @under_way { at < @first_waiting }
   claim every server: ServerId {
     @named.has(server) == @queue.any(turn => turn.replacement.names(server))
@@ -147,27 +146,45 @@ pub fn Rollout.review(
     servers[server] == was
       or ((old self).names(server)
         and may_change(was, servers[server])
-        and result.any(item => item.changes_weights()))
+        and result.any(item => item.reweighs(server)))
   }
 
-  var news = List<News>(), going_on = List<Size>()
-  for at in @under_way {
-    invariant every place, turn in @queue {
+  var news = List<News>()
+  for step, at in @under_way {
+    invariant @queue.size == old @queue.size and every place, turn in @queue {
       was = (old @queue)[place]
       turn.replacement == was.replacement
         and turn.started == was.started
         and (turn == was
-          or (was.is_under_way() and turn.stage is not :waiting | :ended(_, :skipped)))
+          or (@under_way[..step].has(place) and turn.stage is not :waiting | :ended(_, :skipped)))
     }
 
-    invariant @fits(servers, roll_call)
+    invariant @queue.count(turn => turn.is_under_way()) <= @policy.pace
+    invariant servers.size == old servers.size and @fits(servers, roll_call)
+    invariant every place in @under_way[..step] { @queue[place].is_reviewed(servers, now) }
+    invariant every server, was in old servers {
+      servers[server] == was
+        or ((any place in @under_way[..step] { @queue[place].replacement.names(server) })
+          and may_change(was, servers[server])
+          and news.any(item => item.reweighs(server)))
+    }
 
     @queue[at].review(edit servers, roll_call, now, edit news)
-    if @queue[at].is_under_way() { going_on.push(at) }
   }
 
-  @under_way = going_on
+  drop_ended(edit @under_way, @queue)
   news
+}
+
+fn drop_ended(edit places: List<Size>, queue: [Turn]) {
+  proved require places.all_distinct(at => at) and every at in places { at < queue.size }
+
+  claim places.all_distinct(at => at)
+  claim every at: Size {
+    places.has(at) == ((old places).has(at) and queue[at].is_under_way())
+  }
+
+  places.retain(at => queue[at].is_under_way())
 }
 
 // Ends the replacements that are done, and then starts or skips those that are waiting. This comes
@@ -196,20 +213,18 @@ fn Rollout.finish(edit self, servers: [Standing], now: Duration, edit news: List
   claim @queue.size == old @queue.size
   claim every place, turn in @queue { turn.is_finished((old @queue)[place], servers, now) }
 
-  var going_on = List<Size>()
-  for at in @under_way {
-    invariant @queue.size == old @queue.size
+  for step, at in @under_way {
+    invariant @queue.size == old @queue.size and every place, turn in @queue {
+      was = (old @queue)[place]
+      if @under_way[..step].has(place) { turn.is_finished(was, servers, now) } else { turn == was }
+    }
 
     edit turn = @queue[at]
     is_gone = servers[turn.replacement.outgoing] is :released | :crashed(_)
-    if turn.stage is :swapped(_) and is_gone {
-      turn.end(:done, now, edit news)
-    } else {
-      going_on.push(at)
-    }
+    if turn.stage is :swapped(_) and is_gone { turn.end(:done, now, edit news) }
   }
 
-  @under_way = going_on
+  drop_ended(edit @under_way, @queue)
 }
 
 // The turn is as `finish` should leave it.
@@ -250,7 +265,15 @@ fn Rollout.admit(
     }
   }
 
+  proof counts_under_way(@under_way, @queue)
   while @first_waiting < @queue.size and (has_failed or @under_way.size < @policy.pace) {
+    invariant @under_way.size == @queue.count(turn => turn.is_under_way())
+    invariant if old has_failed {
+      has_failed and every place in old @first_waiting..@first_waiting {
+        @queue[place].stage == :ended(now, :skipped)
+      }
+    }
+
     edit turn = @queue[@first_waiting]
     if has_failed {
       turn.end(:skipped, now, edit news)
@@ -264,6 +287,22 @@ fn Rollout.admit(
   }
 }
 
+proof fn counts_under_way(places: [Size], queue: [Turn]) {
+  require places.all_distinct(at => at)
+  require every at, turn in queue { turn.is_under_way() == places.has(at) }
+
+  claim queue.count(turn => turn.is_under_way()) == places.count(at => at < queue.size)
+
+  if queue.size == 0 { return }
+  last = queue.size - 1
+  counts_under_way(places, queue[..last])
+  if places.find(last) is some(step) {
+    count_differs_at(places, step, at => at < queue.size, at => at < last)
+  } else {
+    count_same(places, at => at < queue.size, at => at < last)
+  }
+}
+
 // Returns the new servers that are to be called.
 pub fn Rollout.starting(self) -> List<ServerId> {
   @under_way
@@ -273,6 +312,10 @@ pub fn Rollout.starting(self) -> List<ServerId> {
 
 // Returns the times by which those have to answer.
 pub fn Rollout.deadlines(self) -> List<Duration> {
+  claim every turn in @queue {
+    if turn.stage is :starting(deadline) { result.has(deadline) }
+  }
+
   @under_way.filter_map(at => if @queue[at].stage is :starting(deadline) { deadline } else { none })
 }
 
@@ -281,6 +324,10 @@ pub fn Rollout.has_ended(self) -> Bool { @under_way.is_empty() and @first_waitin
 pub fn News.is_failure(self) -> Bool { @progress is :ended(:no_answer | :crashed) }
 
 pub fn News.changes_weights(self) -> Bool { @progress is :added | :drained | :restored }
+
+pub spec fn News.reweighs(self, server: ServerId) -> Bool {
+  @changes_weights() and @replacement.names(server)
+}
 
 fn Turn.is_under_way(self) -> Bool {
   claim result == (@stage is not :waiting | :ended(_, _))
@@ -303,15 +350,15 @@ fn Turn.review(
   claim @replacement == old @replacement and @started == old @started
   claim self == old self
     or ((old self).is_under_way() and @stage is not :waiting | :ended(_, :skipped))
-  claim if (old news).any(item => item.changes_weights()) {
-    news.any(item => item.changes_weights())
+  claim every server: ServerId {
+    if (old news).any(item => item.reweighs(server)) { news.any(item => item.reweighs(server)) }
   }
 
   claim every server, was in old servers {
     servers[server] == was
       or (@replacement.names(server)
         and may_change(was, servers[server])
-        and news.any(item => item.changes_weights()))
+        and news.any(item => item.reweighs(server)))
   }
 
   Replacement { outgoing, incoming, weight } = @replacement

@@ -19,6 +19,9 @@ pub type Server {
   pub readonly slots: Map<BucketId, Slot> = Map(),
   answered: Answered? = none,
 }
+  claim if @answered is some(last) {
+    every (bucket, answer) in last.answers.value { @slots.get(bucket)?.status() == answer }
+  }
 
 pub fn Server.new(id: ServerId, idle_limit: Duration) -> Server { Server { id, idle_limit } }
 
@@ -55,14 +58,27 @@ pub fn Server.receive(edit self, packet: Packet, fresh: Token, now: Duration) ->
 
 // During a long wait the questions come at every tick, and their answers seldom change.
 pub fn Server.answer_all(edit self, questions: Questions, now: Duration) -> Frozen<Answers> {
+  // A connection that was heard within the idle limit is kept, and its bucket isn't called done.
+  claim every id: BucketId {
+    every client: ClientId {
+      if (old self).connection(id, client) is some(held) and held.last_heard >= now - @idle_limit {
+        @connection(id, client) == held
+          and every (bucket, answer) in result.value { not (bucket == id and answer.is_done) }
+      }
+    }
+  }
+
   if @answered is some(last) and last.edition == questions.edition and now <= last.until {
     return last.answers
   }
 
+  for (bucket, route) in questions.routes { _ = @answer(bucket, route, now) }
+
   var answers = Answers(), oldest = now
-  for (bucket, route) in questions.routes {
-    answers.push((bucket, @answer(bucket, route, now)))
-    for _, held in @slots[bucket].connections { oldest = min(oldest, held.last_heard) }
+  for (bucket, _) in questions.routes {
+    slot = @slots[bucket]
+    answers.push((bucket, slot.status()))
+    for _, held in slot.connections { oldest = min(oldest, held.last_heard) }
   }
 
   shared = Frozen.of(answers)
@@ -81,6 +97,7 @@ fn Server.answer(edit self, bucket: BucketId, route: Route, now: Duration) -> An
     }
   }
 
+  @answered = none
   edit slot = @slots.get_or_insert_by(bucket, () => Slot(@id, route))
   slot.expire(now - @idle_limit)
   slot.answer(route)

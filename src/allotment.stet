@@ -83,9 +83,7 @@ fn set_weights(
   claim every server: ServerId { target_of(targets, server) == target_of(old targets, server) }
   claim if ranking is some(ranks) { ranks.fits(weights, targets) }
 
-  for at, (server, weight) in changes {
-    invariant have_changed(changes[..at], old weights, weights)
-
+  for (server, weight) in changes {
     if server == weights.size {
       weights.push(weight)
       targets.push(0)

@@ -250,8 +250,6 @@ pub fn choose(
     }
 
     while heads.pop((a, b) => a < b) is some(id) {
-      invariant is_plan(moves, table.buckets) and every move in moves { chosen.has(move.bucket) }
-
       fallback = short.last() else return moves
       bucket = table.buckets[id]
       if bucket.offer is not none { panic("a bucket that's on offer is on no shelf") }

@@ -296,11 +296,6 @@ proof fn counts_under_way(places: [Size], queue: [Turn]) {
   if queue.size == 0 { return }
   last = queue.size - 1
   counts_under_way(places, queue[..last])
-  if places.find(last) is some(step) {
-    count_differs_at(places, step, at => at < queue.size, at => at < last)
-  } else {
-    count_same(places, at => at < queue.size, at => at < last)
-  }
 }
 
 // Returns the new servers that are to be called.

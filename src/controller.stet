@@ -368,9 +368,12 @@ pub fn Controller.update_for(self, balancer: BalancerId) -> Update {
 // Returns how many buckets each server should own.
 pub fn Controller.targets(self) -> [Int] { @allotment.targets }
 
-// Returns how many buckets each server owns in the published routes.
+// Returns how many buckets each server owns in the published routes. The report goes by this, so it
+// counts the buckets themselves.
 pub fn Controller.owned(self) -> List<Int> {
-  List.filled_by(@servers.size, server => @table.owned_by(server))
+  var owned = List.filled(@servers.size, 0)
+  for bucket in @table.buckets { owned[bucket.route.owner] += 1 }
+  owned
 }
 
 pub fn Controller.is_balanced(self) -> Bool { @table.is_balanced(@allotment.targets) }

@@ -542,6 +542,7 @@ fn run_audited(scenario: Scenario, seed: Int) -> Outcome {
     next_audit = simulation.agenda.now + 50ms
     audit_standings(simulation)
     audit_connections(simulation)
+    audit_summaries(simulation.controller)
     for id, server in simulation.servers {
       for bucket, slot in server.slots {
         route = simulation.controller.table.buckets[bucket].planned()
@@ -565,6 +566,14 @@ fn audit_standings(simulation: Simulation) {
       }
     }
   }
+}
+
+// The controller answers these from its indexes.
+fn audit_summaries(controller: Controller) {
+  expect controller.is_balanced() == (controller.owned() == controller.targets())
+  if not controller.is_settled() { return }
+  expect controller.table.buckets.all(bucket => bucket.involved().is_empty())
+  expect controller.is_balanced() and not controller.servers.any(standing => standing.is_draining())
 }
 
 // A server never drops a connection whose client would still ask it for data.

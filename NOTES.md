@@ -1,12 +1,7 @@
 # Notes
 
 ## Open questions
-**What should `undrain` do if its server has already left?** The ticket doesn't list that among its
-refusals, but bringing the server back would break rule 4: I was told that it could leave, and it
-was switched off. So rule 4 wins. The scenario is refused with exit code 2, naming the line and the
-time that the server left, and there's no report. This is the one refusal that can depend on the
-seed. Carrying on without the server would give a report, but later lines may count on it, even as
-the last one in service.
+None.
 
 ## Rules that must always hold
 1. A planned move never breaks my download while my server and I are both alive, however late the
@@ -40,6 +35,8 @@ the last one in service.
   two servers of a replacement count as one in service, until a line crashes either of them.
 - A drain can be called off until its server can leave, even if that has no buckets or connections
   left. An `undrain` at the very moment of the tick that would let it leave is still in time.
+- An `undrain` of a server that has already left is refused, because of rule 4. That's the one
+  refusal that can depend on the seed.
 - Calling off a drain doesn't stop a move that has begun. That bucket goes to its new owner first.
 - Changes at the same time happen in the order of their lines. A crash of a server that has already
   left does nothing.
@@ -78,7 +75,6 @@ the last one in service.
   trips make a download longer. The controller acts every 200ms.
 - A download's time is rounded down to a multiple of 250ms, and is at least that. A client that's to
   vanish does so at a random point in that time.
-- A connection whose client has vanished holds its server for `patience` plus the longest delay.
 - An outage stops the messages that are sent during it, and not those already on their way.
 - A run lasts until every download has ended and the cluster has settled. So `loss` is at most 99%.
 - Counts and weights are from 1 to a billion, though `clients` may be 0, and times are at most 365

@@ -203,6 +203,20 @@ short of their targets anyway. One that's out of reach then strands the download
 **An idle drained server may have to wait for another server's move.** While a cut holds up a move
 of its old bucket, it isn't asked whether it's done, so it can't leave until the cut ends.
 
+**A drained server can be held for all of `patience`, though every download finishes.** It happens
+when the server has accepted a connection that its client will never use or close.
+- Usually the server's reply is lost just as the bucket moves, so the client tries again and
+  connects to the new owner. With 1% loss and 100 new clients a second, that's one or two drains in
+  a hundred.
+- A repeated request can also open a spare connection. The client only closes that if it hears of
+  it, and only tries once.
+
+The server can't tell such a connection from one whose client is waiting out an outage. So it keeps
+it for `patience` plus the longest delay, from when it last heard of it. That's just as long as for
+a client that vanished or gave up, and it delays a replacement or a full history's move as well. On
+any network that can lose a message, plan for each drain to take that long, and the usual second or
+so to leave, even if its downloads are short.
+
 **A drain can't be called off once its server has left,** since no packet may reach that again. The
 run stops there with exit code 2 and no report, naming the line and the time that the server left.
 That time can depend on the seed, and an idle server may leave within a second. To bring the machine

@@ -171,6 +171,113 @@ test "with no crash, a move that a cut holds up sends the balancers nothing extr
   with_tool(() => expect run_command("", input: input) == CommandResult { stdout: expected })
 }
 
+test "weights that come and go at one time call for a new answer" with scenarios {
+  input = """
+    server a 10
+    server b 10
+    clients 0 over 0s
+    loss 0%
+    duplicates 0%
+    delay 50ms to 50ms
+    at 10s add c 20
+    at 10075ms weigh c 1
+    at 10075ms weigh c 20
+    """
+
+  expected = """
+    Timeline
+      10.0s  c is added with weight 20
+      10.1s  c is given weight 1
+      10.1s  c is given weight 20
+      10.6s  every server owns its target
+
+    Connections
+      finished                        0
+      abandoned by the client         0
+      never connected                 0
+      broken by their server's crash  0
+      broken by a long silence        0
+      broken by a planned move        0
+
+    Detours
+      packets served directly    0
+      connections with a detour  0
+
+    Servers
+      name  weight  target  buckets  served  passed on  can leave
+      a         10      16       16       0          0  no, in service
+      b         10      16       16       0          0  no, in service
+      c         20      32       32       0          0  no, in service
+
+    Balancers
+      name  packets  to an old owner  longest lag
+      lb1         0                0         0.1s
+      lb2         0                0         0.1s
+      lb3         0                0         0.1s
+
+    Network
+      messages sent  24
+      lost            0
+      duplicated      0
+
+    """
+
+  with_tool(() => expect run_command("", input: input) == CommandResult { stdout: expected })
+}
+
+test "with seed 34, a lost reply holds a drained server for all of `patience`" with scenarios {
+  input = """
+    server a 1
+    server b 1
+    patience 10m
+    clients 2000 over 20s
+    download 1s to 3s
+    at 10s drain a
+    """
+
+  expected = """
+    Timeline
+       10.0s  a starts to drain
+       10.4s  every server owns its target
+      610.6s  a has no buckets or connections left
+      611.2s  a can leave
+
+    Connections
+      finished                        2,000
+      abandoned by the client             0
+      never connected                     0
+      broken by their server's crash      0
+      broken by a long silence            0
+      broken by a planned move            0
+
+    Detours
+      packets served directly        18,832
+      packets served after 1 detour     528
+      connections with a detour         116
+
+    Servers
+      name  weight  target  buckets  served  passed on  can leave
+      a          0       0        0   5,117         13  at 611.2s, after draining for 601.2s
+      b          1      64       64  14,243        521  no, in service
+
+    Balancers
+      name  packets  to an old owner  longest lag
+      lb1     6,369               26         0.1s
+      lb2     6,592               31         0.1s
+      lb3     6,484               36         0.1s
+
+    Network
+      messages sent  64,929
+      lost              624
+      duplicated        628
+
+    """
+
+  with_tool(
+    () => expect run_command("--seed 34", input: input) == CommandResult { stdout: expected }
+  )
+}
+
 test "the same seed gives the same report, and another seed another" with scenarios {
   with_tool(() => {
     first = run_command("in --seed 7")
@@ -475,6 +582,13 @@ test "a drain can be called off until its server leaves, and no later" with scen
     expect run_command("", input: idle + "at 1401ms undrain b\nat 2s drain a")
       == refusal("line 6: b has already left, at 1.4s")
   })
+}
+
+test "an idle server has left long before its `undrain`" with scenarios {
+  input = "server a 1\nserver b 1\nclients 0 over 0s\nat 10s drain a\nat 60s undrain a\n"
+  with_tool(
+    () => expect run_command("", input: input) == refusal("line 5: a has already left, at 11s")
+  )
 }
 
 test "a reader that goes away ends the tool with 141" with scenarios {

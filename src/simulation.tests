@@ -400,7 +400,7 @@ test "calling off a drain doesn't stop a move that has begun" {
   expect 20s < balanced_at(outcome) < 22s
 }
 
-// These three show limits that README.md gives.
+// These four show limits that README.md gives.
 
 test "a move that has begun goes ahead though its new owner has been isolated since it answered" {
   changes = "clients 40 over 4s\nat 6100ms cut c for 50s\nat 7s isolate d for 200s"
@@ -436,6 +436,29 @@ test "a drained server can't leave while a later owner of its bucket is holding 
     """
 
   expect run_text(text, 1).outcome.servers[0].fate is :left(_, at) and 63s < at < 65s
+}
+
+// Server a accepts the client at 100ms, but its reply is lost, and so is the second try. By the
+// third, the balancer has heard of the move.
+test "a connection that its client never heard of holds a drained server for all of `patience`" {
+  text = """
+    buckets 1
+    server a 1
+    clients 1 over 0s
+    download 1s to 1s
+    loss 0%
+    duplicates 0%
+    delay 50ms to 50ms
+    patience 1m
+    at 0s add b 1
+    at 0s drain a
+    at 90ms isolate a for 20ms
+    at 290ms isolate a for 20ms
+    """
+
+  outcome = run_audited(parser.parse(text), 1)
+  expect outcome.count(:finished) == 1 and outcome.downloads[0].server == 1
+  expect outcome.servers[0].fate is :left(_, at) and 60150ms < at < 61500ms
 }
 
 type Millis = Int where 0 <= it <= 2000

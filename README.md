@@ -91,8 +91,8 @@ The proofs are about the rules that the controller and the servers follow. Whole
 tested, as the next section says. The proofs rule out a move *resetting* a download, but not a
 download *timing out*, which can happen: see Limits.
 
-**Targets, moves and connections** (src/shares.stet, src/controller.stet, src/bucket.stet,
-src/slot.stet, src/server.stet).
+**Targets, moves and connections** (src/shares.stet, src/allotment.stet, src/controller.stet,
+src/bucket.stet, src/slot.stet, src/server.stet).
 - The targets always add up to all the buckets. Each is less than one bucket from the server's
   share, by the weights that the controller has then.
 - A planned move keeps the old owner and every earlier one on the route. A bucket refuses a move
@@ -120,10 +120,10 @@ identifies a connection is never reused or guessed.
 - While a live server is off the route, only a balancer with an older route can start a packet that
   reaches it. Such a packet arrives within a known number of hops.
 
-**The controller** (src/controller.stet, src/planner.stet, src/failover.stet, src/roll_call.stet).
-Most of these say what it may do, and not that it ever does it. They take the balancers' table by
-its version numbers alone. That a changed table gets a new number, and that the balancers are sent
-the right routes with it, is only tested.
+**The controller** (src/controller.stet, src/bucket_table.stet, src/planner.stet, src/failover.stet,
+src/roll_call.stet). Most of these say what it may do, and not that it ever does it. They take the
+balancers' table by its version numbers alone. That a changed table gets a new number, and that the
+balancers are sent the right routes with it, is only tested.
 - It only drops a server from a route or an offer if it was told of that server's crash, or that
   server said it was done with the bucket. After each tick, a server that it knows has crashed is in
   no history and no offer, and the table is up to date.
@@ -175,6 +175,11 @@ Tested, on examples and on generated scenarios:
   that it's only too late once the server has left.
 - That the leftover buckets go to the largest remainders, and ties to the first server.
 - That a seed repeats its report.
+- That the shortcuts for speed change nothing. A controller that rests during a wait is compared
+  with one that never does, the planner with one that looks at every bucket, the targets with those
+  that are worked out afresh, and a server's repeated answers with new ones.
+- That a run's time goes by its messages and its changes, for long waits, large fleets and long runs
+  of weights. test/scaling.sh times each kind against smaller ones.
 
 Every run checks that a server has no connections when it leaves, and that no packet reaches it
 afterward. It panics if either fails.
@@ -229,3 +234,14 @@ For the rule that some server stays in service, the pair counts as one, lost if 
 **A replacement only watches its new server until it's done.** A crash that's noticed after that
 stops no other replacement, and doesn't bring the old server back. A new server that answers once
 and then falls silent doesn't fail either: the old one keeps draining until its buckets can move.
+
+**A run takes time in proportion to its messages,** and to the buckets that move. While the
+controller waits for a node, it sends that five messages a second. So a cut of 365 days has 158
+million, and takes ten seconds or more, whatever the size of the cluster. Three things cost more:
+- Every line's targets count, even if they come and go at one time. So a line that changes the
+  targets of much of a fleet takes time by the fleet's size: about 3ms for 50,000 servers.
+- A tick at which something changes looks at each server that's off its target or leaving, and at
+  each replacement that's under way. Thousands of changes take seconds if 10,000 servers are waiting
+  all the while.
+- A server's answer names every bucket that's waiting for it. Each vanished client with a bucket of
+  its own adds about a second for every 10,000 hours that it holds a server.

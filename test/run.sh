@@ -42,7 +42,7 @@ expect_line '^ +7[01]\.[0-9]s  every server owns its target$'
 expect_line '^  finished +20,000$'
 [ "$(grep -c 's  old[0-9]* can leave$' out)" = 50 ]
 
-# Each change works out every target again. In all, this takes less than a second.
+# 300 servers of a large fleet are drained at one time.
 {
   printf 'buckets 75000\nclients 0 over 0s\n'
   seq -f 'server s%.0f 1' 50000

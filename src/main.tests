@@ -278,6 +278,146 @@ test "with seed 34, a lost reply holds a drained server for all of `patience`" w
   )
 }
 
+const known_reports = embed "../test/reports/"
+
+fn known_report(name: Str) -> Text {
+  (_, bytes) =
+    known_reports.first_where(((file, _)) => file == name) else panic("it's in the folder")
+  bytes.utf8() else panic("a report is text")
+}
+
+// On this network every hop takes 10ms, and nothing is lost or repeated.
+const steady_network = "loss 0%\nduplicates 0%\ndelay 10ms to 10ms\n"
+
+fn expect_report(name: Str, lines: Str) {
+  expect run_command("", input: steady_network + lines)
+    == CommandResult { stdout: known_report(name) }
+}
+
+test "with --naive, a drain breaks a download" with scenarios {
+  lines = """
+    buckets 1
+    balancers 1
+    server a 1
+    clients 1 over 0s
+    download 1s to 1s
+    patience 2s
+    at 100ms add b 1
+    at 100ms drain a
+    """
+
+  expected = CommandResult { exit_code: 1, stdout: known_report("naive_drain.txt") }
+  with_tool(() => expect run_command("--naive", input: steady_network + lines) == expected)
+}
+
+test "in a file with comments, vanished clients hold a drained server" with scenarios {
+  lines = """
+    # Changes may come first.
+    at 11s drain a  # every client has gone by now
+
+    server a 1
+    server b 1
+    buckets 2
+    balancers 1
+    clients 10 over 0s
+    download 10s to 10s
+    vanish 100%
+    patience 20s
+
+    """
+
+  with_tool(() => {
+    scenarios.write_file("plan.txt", lines + steady_network)
+    expect run_command("plan.txt") == CommandResult { stdout: known_report("vanished_clients.txt") }
+  })
+}
+
+test "a drained server takes new downloads while a full history holds its bucket" with scenarios {
+  lines = """
+    buckets 1
+    balancers 1
+    history 1
+    server a 1
+    clients 20 over 20s
+    download 20s to 20s
+    at 5s add b 1
+    at 5s drain a
+    at 10s add c 1
+    at 10s drain b
+    """
+
+  with_tool(() => expect_report("full_history.txt", lines))
+}
+
+test "a controller that's cut fails a healthy new server" with scenarios {
+  lines = """
+    server a 1
+    server b 1
+    clients 0 over 0s
+    startup 3s
+    at 10s replace a with a2 1
+    at 10s replace b with b2 1
+    at 10s cut controller for 4s
+    """
+
+  with_tool(() => expect_report("cut_controller.txt", lines))
+}
+
+test "a server with no buckets leaves while a balancer is cut, and can't crash" with scenarios {
+  lines = """
+    buckets 1
+    balancers 1
+    server a 1
+    server b 1
+    clients 0 over 0s
+    at 5s cut lb1 for 60s
+    at 10s drain b
+    at 20s crash b
+    """
+
+  with_tool(() => expect_report("idle_server.txt", lines))
+}
+
+test "a patience under 250ms breaks every download, with exit code 0" with scenarios {
+  lines = "buckets 1\nbalancers 1\nserver a 1\nclients 5 over 0s\ndownload 1s to 1s\npatience 200ms"
+  with_tool(() => expect_report("short_patience.txt", lines))
+}
+
+test "two servers crash together while the only short one is isolated" with scenarios {
+  lines = """
+    buckets 12
+    balancers 1
+    server a 1
+    server b 1
+    server c 1
+    server d 2
+    server e 1
+    clients 0 over 0s
+    at 1s add f 6
+    at 1s isolate f for 20s
+    at 5s crash a
+    at 5s crash b
+    """
+
+  with_tool(() => expect_report("two_crashes.txt", lines))
+}
+
+test "in a fleet of 64, small changes move single targets, and the first win ties" with scenarios {
+  servers = List.filled_by(64, id => "server s{id + 1} 1\n").join("")
+  lines = """
+    buckets 100
+    balancers 1
+    clients 0 over 0s
+    at 1s weigh s64 2
+    at 2s drain s1
+    at 3s add n 1
+    at 4s weigh s64 1
+    at 5s weigh s50 2
+    """
+
+  with_tool(() => expect_report("fleet_of_64.txt", servers + lines))
+}
+
 test "the same seed gives the same report, and another seed another" with scenarios {
   with_tool(() => {
     first = run_command("in --seed 7")

@@ -5,30 +5,14 @@ import ./allotment { Allotment, have_changed }
 import ./balancer { BalancerId, Update }
 import ./bucket { Answer, Bucket }
 import ./bucket_table { BucketTable }
-import ./failover { Wait }
+import ./failover
 import ./packet { max_hops }
 import ./planner
 import ./roll_call { RollCall, Round, Scene }
 import ./rollout { News, Policy, Replacement, Rollout }
 import ./route { BucketId, ServerId }
 import ./shares { Count, Weight, are_fair }
-
-pub type Standing =
-  | standby  // It's a replacement's new server, and hasn't been added.
-  | serving(Weight)
-  | draining             // Some route still names it.
-  | unlisted(Int)        // None does from this version of the table, which a balancer may lack.
-  | lingering(Duration)  // Until this time, a packet with an old route may still be on its way.
-  | released
-  | crashed(Wait)
-
-pub fn Standing.weight(self) -> Weight {
-  if self is :serving(weight) { weight } else { 0 }
-}
-
-pub fn Standing.is_draining(self) -> Bool { self is :draining | :unlisted(_) | :lingering(_) }
-
-spec fn Standing.is_unlisted(self) -> Bool { self is :unlisted(_) | :lingering(_) | :released }
+import ./standing { Standing, Wait }
 
 pub type Order =
   | update(BalancerId)     // Sends it `update_for`, as that is until the controller next changes.

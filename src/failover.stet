@@ -2,17 +2,11 @@
 // so the controller first waits a little for one that answers.
 import ./bucket { Bucket }
 import ./bucket_table { BucketTable }
-import ./controller { Standing }
 import ./planner { Move, Surplus, choose, short_of, surplus_of }
 import ./roll_call { RollCall, Round }
 import ./route { ServerId }
 import ./shares { Count, Weight }
-
-// What a crashed server's buckets wait for.
-pub data Wait {
-  round: Round,  // That of the first call since the crash was noticed.
-  until: Duration,
-}
+import ./standing { Standing }
 
 // This leaves a second's worth of calls the time to be answered.
 pub fn longest_wait(max_delay: Duration) -> Duration { 1s + max_delay * 2 }

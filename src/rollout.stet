@@ -1,9 +1,9 @@
 // The controller's rules for replacing servers in turn. A new server is only added once it has
 // answered, and the old one only starts to drain then. A failure stops those that are waiting.
-import ./controller { Standing }
 import ./roll_call { RollCall }
 import ./route { ServerId }
 import ./shares { Count, Weight }
+import ./standing { Standing }
 
 pub data Policy {
   pace: Count = 1,          // How many replacements may be under way at once.

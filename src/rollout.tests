@@ -1,4 +1,4 @@
-import ./failover { Wait }
+import ./standing { Wait }
 
 const dead = Standing.crashed(Wait { round: 1, until: 0s })
 

@@ -1,7 +1,6 @@
 // The controller. At each tick it starts the moves that it can, and repeats every message that
 // hasn't had its effect yet, so that losing one only costs time. After a tick that changes nothing
 // it rests, and only repeats its messages, until there's news or a deadline has passed.
-import ./allotment { Allotment, have_changed }
 import ./balancer { BalancerId, Update }
 import ./bucket { Answer, Bucket }
 import ./bucket_table { BucketTable }
@@ -10,6 +9,7 @@ import ./packet { max_hops }
 import ./planner
 import ./roll_call { RollCall, Round, Scene }
 import ./rollout { News, Policy, Replacement, Rollout }
+import ./roster { Roster }
 import ./route { BucketId, ServerId }
 import ./shares { Count, Weight, are_fair }
 import ./standing { Standing, Wait }
@@ -29,53 +29,52 @@ fn Rest.lasts_to(self, now: Duration) -> Bool {
 
 pub type Controller {
   pub readonly table: BucketTable,
-  pub readonly servers: List<Standing>,
+  pub readonly roster: Roster,
   pub readonly held_back: Int = 0,  // Moves that a full history held back at the last tick.
   pub readonly just_unlisted: List<ServerId> = [],  // By the last tick.
   pub readonly latest_round: Round = 1,  // That of the first call since anything changed.
   pub readonly rollout: Rollout,
-  allotment: Allotment,
-  leaving: Set<ServerId> = Set(),       // Has every server whose drain has yet to end.
-  crashed: Set<ServerId> = Set(),       // Those that a tick has given up on.
-  just_crashed: Set<ServerId> = Set(),  // Those that the next tick will.
+  new_crashes: Set<ServerId> = Set(),  // The next tick has to take these off the routes.
   roll_call: RollCall,
   confirmed: List<Int>,         // The newest version that each balancer is known to have.
   max_delay: Duration,          // The longest that the network can take over one hop.
   called: List<ServerId> = [],  // By the last tick.
   rest: Rest = :awake,
 }
-  claim @allotment.targets.size == @servers.size and @max_delay >= 0s
-  claim every server, standing in @servers {
-    standing is :serving(_) or @allotment.targets[server] == 0
+  claim @roster.reweighed.is_empty()
+  claim @roster.targets().size == @roster.standings.size and @max_delay >= 0s
+  claim every server, standing in @roster.standings {
+    standing is :serving(_) or @roster.targets()[server] == 0
   }
-  claim @allotment.buckets == @table.buckets.size
-  claim every server, standing in @servers { @allotment.weights[server] == standing.weight() }
+  claim @roster.allotment.buckets == @table.buckets.size
+  claim every server, standing in @roster.standings {
+    @roster.allotment.weights[server] == standing.weight()
+  }
   // The targets follow the weights that the servers have now.
   claim are_fair(
-    @allotment.targets,
-    @servers.map(standing => standing.weight()),
+    @roster.targets(),
+    @roster.standings.map(standing => standing.weight()),
     @table.buckets.size,
   )
   claim @roll_call.recalls_routes(@table.buckets)
-  claim @roll_call.recalls_targets(@allotment.targets)
-  claim @rollout.fits(@servers, @roll_call)
-  claim every server: ServerId {
-    (@servers.get(server) is some(:crashed(_)))
-      == (@crashed.has(server) or @just_crashed.has(server))
+  claim @roll_call.recalls_targets(@roster.targets())
+  claim @rollout.fits(@roster.standings, @roll_call)
+  claim every server in @new_crashes { @roster.crashed.has(server) }
+  claim every server in @roster.crashed {
+    @new_crashes.has(server) or every bucket in @table.buckets { not bucket.involves(server) }
   }
-  claim planner.all_skip(@crashed, @table.buckets)
   // A rest puts off no step of a replacement, no crash and nothing that the balancers should hear.
   claim every now: Duration {
     if @rest.lasts_to(now) {
-      @rollout.is_up_to_date(@servers, now)
-        and @just_crashed.is_empty()
+      @rollout.is_up_to_date(@roster.standings, now)
+        and @new_crashes.is_empty()
         and @table.changed.is_empty()
     }
   }
   // The roll call's scenes leave out no change of targets, and none is ever dropped.
   claim every pub method {
     @has_added_scenes(old self)
-      or (@allotment.targets == old @allotment.targets
+      or (@roster.targets() == (old @roster).targets()
         and @roll_call.scenes == old @roll_call.scenes)
   }
   claim every pub method except [hear_present] {
@@ -86,20 +85,20 @@ pub type Controller {
   claim every pub method except [tick] { @roll_call.next == old @roll_call.next }
   claim every pub method except [hear_balancer] { @confirmed == old @confirmed }
   // No route or offer names a server that's unlisted.
-  claim every server, standing in @servers {
+  claim every server, standing in @roster.standings {
     if standing.is_unlisted() {
       every bucket in @table.buckets { not bucket.planned().names(server) }
     }
   }
   claim every pub method except [tick] {
-    every server, standing in @servers {
-      if standing.is_unlisted() { (old @servers).get(server) == standing }
+    every server, standing in @roster.standings {
+      if standing.is_unlisted() { (old @roster.standings).get(server) == standing }
     }
   }
   // A server that has been told it can leave never comes back.
   claim every pub method {
-    every server, was in old @servers {
-      was is not :released or @servers.get(server) is some(:released | :crashed(_))
+    every server, was in old @roster.standings {
+      was is not :released or @roster.standings.get(server) is some(:released | :crashed(_))
     }
   }
   // But for its own answer, a server is only forgotten if the controller was told of its crash.
@@ -107,14 +106,14 @@ pub type Controller {
     @table.buckets.size == old @table.buckets.size and every id, bucket in @table.buckets {
       every server: ServerId {
         if bucket.has_forgotten(server, (old @table.buckets)[id]) {
-          (old @servers).get(server) is some(:crashed(_))
+          (old @roster.standings).get(server) is some(:crashed(_))
         }
       }
     }
   }
   claim every pub method except [note_crash] {
-    every server, standing in @servers {
-      standing is not :crashed(_) or (old @servers).get(server) == standing
+    every server, standing in @roster.standings {
+      standing is not :crashed(_) or (old @roster.standings).get(server) == standing
     }
   }
 
@@ -128,13 +127,12 @@ pub fn Controller.new(
 ) -> Controller {
   require max_delay >= 0s
 
-  allotment = Allotment(weights, bucket_count)
-  table = BucketTable(allotment.targets, history)
+  roster = Roster(weights, bucket_count)
+  table = BucketTable(roster.targets(), history)
   Controller {
     roll_call: RollCall(table.buckets),
     table,
-    servers: weights.map(weight => Standing.serving(weight)),
-    allotment,
+    roster,
     rollout: Rollout(policy),
     confirmed: List.filled(balancers, 0),
     max_delay,
@@ -143,57 +141,55 @@ pub fn Controller.new(
 
 // Changes a server's weight, or adds the next server.
 pub fn Controller.weigh(edit self, server: ServerId, weight: Weight) {
-  require server == @servers.size or @servers[server] is :serving(_)
+  require server == @roster.standings.size or @roster.standings[server] is :serving(_)
 
   @set_standing(server, :serving(weight))
 }
 
 // Some other server has to be left serving, here and in `note_crash`.
 pub fn Controller.drain(edit self, server: ServerId) {
-  require @servers[server] is :serving(_) and not @rollout.names(server)
+  require @roster.standings[server] is :serving(_) and not @rollout.names(server)
 
   @set_standing(server, :draining)
 }
 
 // Calls off a drain. Returns false if it's too late, since the server has been told it can leave.
 pub fn Controller.undrain(edit self, server: ServerId, weight: Weight) -> Bool {
-  require @servers[server].is_draining() or @servers[server] is :released
+  require @roster.standings[server].is_draining() or @roster.standings[server] is :released
   require not @rollout.names(server)
 
-  claim result == ((old @servers)[server] is not :released)
+  claim result == ((old @roster.standings)[server] is not :released)
   claim if result {
-    @servers == (old @servers).with_item_at(server, :serving(weight))
+    @roster.standings == (old @roster.standings).with_item_at(server, :serving(weight))
   } else {
-    @servers == old @servers
+    @roster.standings == old @roster.standings
   }
 
   // Buckets only come back by planned moves, so no route forgets where a connection is.
   claim @table.buckets == old @table.buckets
 
-  if @servers[server] is :released { return false }
+  if @roster.standings[server] is :released { return false }
   @set_standing(server, :serving(weight))
   true
 }
 
 // Queues a replacement, whose new server is the next server. That changes no target.
 pub fn Controller.replace(edit self, replacement: Replacement) {
-  require @servers[replacement.outgoing] is :serving(_) and replacement.incoming == @servers.size
+  require @roster.standings[replacement.outgoing] is :serving(_)
+    and replacement.incoming == @roster.standings.size
 
-  @note_change()
+  @set_standing(replacement.incoming, :standby)
   @rollout.add(replacement)
-  @servers.push(:standby)
-  retarget([(replacement.incoming, 0)], edit @allotment, edit @table, edit @roll_call)
-  prove @allotment.weights == @servers.map(standing => standing.weight())
 }
 
 pub fn Controller.note_crash(edit self, server: ServerId, now: Duration) {
-  require server < @servers.size
+  require server < @roster.standings.size
 
   // Only the calls that have yet to go out count for its buckets.
-  claim @servers[server] is :crashed(wait)
+  claim @roster.standings[server] is :crashed(wait)
     and wait.round == old @roll_call.next
     and wait.until == now + (1s + @max_delay * 2)
-  claim @servers == (old @servers).with_item_at(server, @servers[server])
+  claim @roster.standings == (old @roster.standings).with_item_at(server, @roster.standings[server])
 
   // A move that's called off can leave its old owner with buckets to spare, whatever the targets.
   if @table.involving(Set.of([server])).any(id => @table.buckets[id].offer?.owner == server) {
@@ -202,6 +198,7 @@ pub fn Controller.note_crash(edit self, server: ServerId, now: Duration) {
 
   wait = Wait { round: @roll_call.next, until: now + failover.longest_wait(@max_delay) }
   @set_standing(server, :crashed(wait))
+  @new_crashes.add(server)
 }
 
 pub fn Controller.hear_balancer(edit self, balancer: BalancerId, version: Int) {
@@ -249,20 +246,20 @@ pub fn Controller.hear_present(edit self, server: ServerId, round: Round) {
 }
 
 pub fn Controller.tick(edit self, now: Duration) -> List<Order> {
-  claim @servers.size == old @servers.size
-  claim every server, was in old @servers {
-    @may_become(was, @servers[server], now)
-      or ((old @rollout).names(server) and @may_be_replaced(was, @servers[server], now))
+  claim @roster.standings.size == old @roster.standings.size
+  claim every server, was in old @roster.standings {
+    @may_become(was, @roster.standings[server], now)
+      or ((old @rollout).names(server) and @may_be_replaced(was, @roster.standings[server], now))
   }
 
-  claim @rollout.is_up_to_date(@servers, now)
+  claim @rollout.is_up_to_date(@roster.standings, now)
   claim every order in result {
-    if order is :release(server) { @servers.get(server) == :released }
+    if order is :release(server) { @roster.standings.get(server) == :released }
   }
 
   // A server that's known to have crashed is left in no history, and has no part in any offer.
   claim every bucket in @table.buckets {
-    every server, standing in old @servers {
+    every server, standing in old @roster.standings {
       if standing is :crashed(_) {
         not bucket.route.earlier.has(server)
           and not (bucket.offer is some(next) and next.names(server))
@@ -276,7 +273,7 @@ pub fn Controller.tick(edit self, now: Duration) -> List<Order> {
     (was, owner) = ((old @table.buckets)[id], bucket.route.owner)
     owner == was.route.owner
       or owner == was.planned().owner
-      or failover.may_hand_on(was.planned().owner, owner, @servers, old @roll_call, now)
+      or failover.may_hand_on(was.planned().owner, owner, @roster.standings, old @roll_call, now)
   }
 
   // The table has every bucket's route and revised offer.
@@ -297,13 +294,13 @@ pub fn Controller.tick(edit self, now: Duration) -> List<Order> {
   @give_up_on_crashed()
   if not @crashed_owners().is_empty() { @hand_on(now) }
   @roll_call.note_routes(@table.buckets, @table.changed)
-  waiting = planner.start_moves(edit @table, @allotment.targets, @crashed, @roll_call)
+  waiting = planner.start_moves(edit @table, @roster.targets(), @roster.crashed, @roll_call)
   @held_back = waiting.held_back
   has_changed_buckets = not @table.changed.is_empty()
-  @table.publish(@allotment.targets)
+  @table.publish(@roster.targets())
   releases = @advance_drains(now)
-  later = @rollout.proceed(@servers, reviewed.any(news => news.is_failure()), now)
-  called = if @crashed_owners().is_empty() { waiting.short } else { @in_service() }
+  later = @rollout.proceed(@roster.standings, reviewed.any(news => news.is_failure()), now)
+  called = if @crashed_owners().is_empty() { waiting.short } else { @roster.in_service() }
   @called = called + @rollout.starting()
   notices = told(reviewed) + releases + told(later)
   if has_changed_buckets or not notices.is_empty() or not @just_unlisted.is_empty() {
@@ -322,7 +319,7 @@ spec fn Controller.may_become(self, was: Standing, next: Standing, now: Duration
     (:draining, :unlisted(since)) => since == @table.version and @table.is_published()
     (:unlisted(since), :lingering(until)) => (every version in @confirmed { version >= since })
       and every bucket in @table.buckets {
-        until >= now + @max_delay * max_hops(@servers.size, bucket.route.version)
+        until >= now + @max_delay * max_hops(@roster.standings.size, bucket.route.version)
       }
     (:lingering(until), :released) => now > until
     else => false
@@ -340,8 +337,8 @@ spec fn Controller.has_added_scenes(self, before: Controller) -> Bool {
   first = @roll_call.scenes.get(before.roll_call.scenes.size) else return false
   (@roll_call.scenes == before.roll_call.scenes + [scene]
       or @roll_call.scenes == before.roll_call.scenes + [first, scene])
-    and scene == Scene { round: scene.round, buckets: @table.buckets, targets: @allotment.targets }
-    and first.targets == @allotment.targets
+    and scene == Scene { round: scene.round, buckets: @table.buckets, targets: @roster.targets() }
+    and first.targets == @roster.targets()
 }
 
 // Returns all that the balancer isn't known to have.
@@ -350,22 +347,22 @@ pub fn Controller.update_for(self, balancer: BalancerId) -> Update {
 }
 
 // Returns how many buckets each server should own.
-pub fn Controller.targets(self) -> [Int] { @allotment.targets }
+pub fn Controller.targets(self) -> [Int] { @roster.targets() }
 
 // Returns how many buckets each server owns in the published routes. The report goes by this, so it
 // counts the buckets themselves.
 pub fn Controller.owned(self) -> List<Int> {
-  var owned = List.filled(@servers.size, 0)
+  var owned = List.filled(@roster.standings.size, 0)
   for bucket in @table.buckets { owned[bucket.route.owner] += 1 }
   owned
 }
 
-pub fn Controller.is_balanced(self) -> Bool { @table.is_balanced(@allotment.targets) }
+pub fn Controller.is_balanced(self) -> Bool { @table.is_balanced(@roster.targets()) }
 
 // Says whether further ticks would do nothing.
 pub fn Controller.is_settled(self) -> Bool {
   @table.is_quiet()
-    and @leaving.is_empty()
+    and @roster.draining.is_empty()
     and @is_balanced()
     and @confirmed.all(version => version == @table.version)
     and @rollout.has_ended()
@@ -383,12 +380,12 @@ fn Controller.next_deadline(self) -> Duration? {
   }
 
   var deadlines = @rollout.deadlines()
-  for server in @leaving {
-    if @servers[server] is :lingering(until) { deadlines.push(until) }
+  for server in @roster.draining {
+    if @roster.standings[server] is :lingering(until) { deadlines.push(until) }
   }
 
   for server in @crashed_owners() {
-    if @servers[server] is :crashed(wait) { deadlines.push(wait.until) }
+    if @roster.standings[server] is :crashed(wait) { deadlines.push(wait.until) }
   }
 
   deadlines.min()
@@ -396,92 +393,63 @@ fn Controller.next_deadline(self) -> Duration? {
 
 fn Controller.set_standing(edit self, server: ServerId, standing: Standing) {
   proved require not standing.is_unlisted()
-  proved require standing is :crashed(_) or @servers.get(server) is not some(:crashed(_))
+  proved require standing is :crashed(_) or @roster.standings.get(server) is not some(:crashed(_))
   proved require standing is :crashed(_)
     or not @rollout.names(server)
-    or (standing is :serving(_) and @servers.get(server) is some(:serving(_)))
+    or (standing is :serving(_) and @roster.standings.get(server) is some(:serving(_)))
 
   @note_change()
-  if server == @servers.size { @servers.push(standing) } else { @servers[server] = standing }
-  if standing is :crashed(_) { @just_crashed.add(server) }
-  if standing is :draining { @leaving.add(server) }
-  retarget([(server, standing.weight())], edit @allotment, edit @table, edit @roll_call)
-  prove @allotment.weights == @servers.map(other => other.weight())
+  @roster.set(server, standing)
+  retarget(edit @roster, edit @table, edit @roll_call)
 }
 
 // The tick's swaps and failures all change the targets together.
 fn Controller.review_replacements(edit self, now: Duration) -> List<News> {
   proved require @rest is :awake
 
-  claim @servers.size == old @servers.size
-  claim every server, was in old @servers {
-    @servers[server] == was
-      or ((old @rollout).names(server) and rollout.may_change(was, @servers[server]))
+  claim @roster.standings.size == old @roster.standings.size
+  claim every server, was in old @roster.standings {
+    @roster.standings[server] == was
+      or ((old @rollout).names(server) and rollout.may_change(was, @roster.standings[server]))
   }
 
-  claim every turn in @rollout.queue { turn.is_reviewed(@servers, now) }
+  claim every turn in @rollout.queue { turn.is_reviewed(@roster.standings, now) }
   claim @roll_call.next == old @roll_call.next
   claim every server: ServerId {
     @roll_call.last_answer(server) == (old @roll_call).last_answer(server)
   }
 
-  claim (@allotment.targets == old @allotment.targets
+  claim (@roster.targets() == (old @roster).targets()
       and @roll_call.scenes == old @roll_call.scenes)
     or (@roll_call.scenes.last() is some(scene)
-      and scene.targets == @allotment.targets
+      and scene.targets == @roster.targets()
       and @roll_call.scenes == old @roll_call.scenes + [scene])
 
-  reviewed = @rollout.review(edit @servers, @roll_call, now)
-  changes = new_weights(reviewed, @servers)
-  for (server, _) in changes {
-    if @servers[server] is :draining { @leaving.add(server) }
-  }
-
-  if not changes.is_empty() {
-    retarget(changes, edit @allotment, edit @table, edit @roll_call)
-  }
-
-  prove @allotment.weights == @servers.map(standing => standing.weight())
+  reviewed = @rollout.review(edit @roster, @roll_call, now)
+  retarget(edit @roster, edit @table, edit @roll_call)
   reviewed
 }
 
-// Returns the weights of the servers that this news may have changed.
-fn new_weights(all_news: [News], servers: [Standing]) -> List<(ServerId, Weight)> {
-  claim every (server, weight) in result { servers.get(server)?.weight() == weight }
-  claim every server, standing in servers {
-    if all_news.any(news => news.reweighs(server)) { result.has((server, standing.weight())) }
-  }
-
-  var weights = List<(ServerId, Weight)>()
-  for news in all_news {
-    if not news.changes_weights() { continue }
-    Replacement { outgoing, incoming, .. } = news.replacement
-    weights.push((outgoing, servers[outgoing].weight()))
-    weights.push((incoming, servers[incoming].weight()))
-  }
-
-  weights
-}
-
-fn retarget(
-  changes: [(ServerId, Weight)],
-  edit allotment: Allotment,
-  edit table: BucketTable,
-  edit roll_call: RollCall,
-) {
-  proved require roll_call.recalls_targets(allotment.targets)
+// Has the targets follow any new weights, and tells the table and the roll call what changed.
+fn retarget(edit roster: Roster, edit table: BucketTable, edit roll_call: RollCall) {
+  proved require roll_call.recalls_targets(roster.targets())
   proved require roll_call.recalls_routes(table.buckets)
 
-  claim have_changed(changes, old allotment.weights, allotment.weights)
-  claim roll_call.recalls_targets(allotment.targets) and roll_call.recalls_routes(table.buckets)
-  claim roll_call.scenes.last() is some(scene)
-    and scene == Scene { round: scene.round, buckets: table.buckets, targets: allotment.targets }
-    and roll_call.scenes == old roll_call.scenes + [scene]
+  claim roster.reweighed.is_empty()
+  claim roll_call.recalls_targets(roster.targets()) and roll_call.recalls_routes(table.buckets)
+  claim if (old roster.reweighed).is_empty() {
+    roster.targets() == (old roster).targets() and roll_call.scenes == old roll_call.scenes
+  } else {
+    roll_call.scenes.last() is some(scene)
+      and scene == Scene { round: scene.round, buckets: table.buckets, targets: roster.targets() }
+      and roll_call.scenes == old roll_call.scenes + [scene]
+  }
 
-  former = allotment.weigh(changes)
+  if roster.reweighed.is_empty() { return }
+  former = roster.retarget()
   for server, _ in former { table.note_new_target(server) }
   roll_call.note_targets(former)
-  roll_call.note_scene(table.buckets, allotment.targets)
+  roll_call.note_scene(table.buckets, roster.targets())
 }
 
 fn told(all_news: [News]) -> List<Order> {
@@ -493,28 +461,27 @@ fn told(all_news: [News]) -> List<Order> {
 fn Controller.give_up_on_crashed(edit self) {
   proved require @rest is :awake
 
-  claim @just_crashed.is_empty()
-  claim planner.forgets_only(@crashed, old @table.buckets, @table.buckets)
+  claim @new_crashes.is_empty()
+  claim planner.forgets_only(@roster.crashed, old @table.buckets, @table.buckets)
   claim every id, bucket in @table.buckets {
-    bucket.route.owner == owner_after(@crashed, (old @table.buckets)[id])
+    bucket.route.owner == owner_after(@roster.crashed, (old @table.buckets)[id])
   }
 
-  affected = @table.involving(@just_crashed)
-  @crashed.add_all(replace(edit @just_crashed, Set()))
+  affected = @table.involving(replace(edit @new_crashes, Set()))
   for id in affected {
     invariant @roll_call.recalls_routes(@table.buckets)
-    invariant planner.forgets_only(@crashed, old @table.buckets, @table.buckets)
+    invariant planner.forgets_only(@roster.crashed, old @table.buckets, @table.buckets)
     invariant every other, bucket in @table.buckets {
       was = (old @table.buckets)[other]
       if _rest.has(other) {
         bucket == was
       } else {
-        bucket.skips(@crashed) and bucket.route.owner == owner_after(@crashed, was)
+        bucket.skips(@roster.crashed) and bucket.route.owner == owner_after(@roster.crashed, was)
       }
     }
 
     var bucket = @table.buckets[id]
-    give_up_on_all(@crashed, edit bucket)
+    give_up_on_all(@roster.crashed, edit bucket)
     @table.put(id, bucket)
   }
 }
@@ -551,56 +518,72 @@ fn give_up_on_all(crashed: Set<ServerId>, edit bucket: Bucket) {
 
 // Returns the servers that have crashed, and whose buckets have yet to be handed on.
 fn Controller.crashed_owners(self) -> List<ServerId> {
-  @table.uneven.keys().filter(server => @crashed.has(server) and @table.owned_by(server) > 0)
+  @table.uneven.keys().filter(server => @roster.crashed.has(server) and @table.owned_by(server) > 0)
 }
 
 fn Controller.hand_on(edit self, now: Duration) {
   proved require @rest is :awake
 
-  claim failover.only_hands_on(old @table.buckets, @table.buckets, @servers, old @roll_call, now)
+  claim failover.only_hands_on(
+    old @table.buckets,
+    @table.buckets,
+    @roster.standings,
+    old @roll_call,
+    now,
+  )
 
-  failover.fill_targets(edit @table, @servers, @allotment.targets, @crashed, @roll_call, now)
+  failover.fill_targets(
+    edit @table,
+    @roster.standings,
+    @roster.targets(),
+    @roster.crashed,
+    @roll_call,
+    now,
+  )
 
   // Going beyond a server's target makes moves possible that nobody has answered for.
-  if failover.share_overdue(edit @table, @servers, @roll_call, now) { @roll_call.start_over() }
-}
-
-fn Controller.in_service(self) -> List<ServerId> {
-  List.filled_by(@servers.size, id => ServerId(id)).filter(id => @servers[id] is :serving(_))
+  if failover.share_overdue(edit @table, @roster.standings, @roll_call, now) {
+    @roll_call.start_over()
+  }
 }
 
 fn Controller.advance_drains(edit self, now: Duration) -> List<Order> {
   proved require @rest is :awake and @table.is_published()
 
-  claim @servers.size == old @servers.size
-  claim every server, was in old @servers { @may_become(was, @servers[server], now) }
+  claim @roster.standings.size == old @roster.standings.size
+  claim every server, was in old @roster.standings {
+    @may_become(was, @roster.standings[server], now)
+  }
+
   claim every order in result {
-    order is :release(server) and @servers.get(server) == :released
+    order is :release(server) and @roster.standings.get(server) == :released
   }
 
   oldest_confirmed = @confirmed.min() else panic("there is a balancer")
   last_arrival = now + @longest_trip()
   var unlisted = List<ServerId>(), released = List<ServerId>()
-  for server in @leaving {
-    invariant @servers.size == old @servers.size and every other, was in old @servers {
-      if _rest.has(other) { @servers[other] == was } else { @may_become(was, @servers[other], now) }
+  draining = @roster.draining.keys()
+  for at, server in draining {
+    invariant @roster.standings.size == old @roster.standings.size
+    invariant every other, was in old @roster.standings {
+      next = @roster.standings[other]
+      if draining[..at].has(other) { @may_become(was, next, now) } else { next == was }
     }
 
-    match @servers[server] {
+    match @roster.standings[server] {
       :draining if not @table.names(server) => {
-        @servers[server] = :unlisted(@table.version)
+        @roster.set(server, :unlisted(@table.version))
         unlisted.push(server)
       }
-      :unlisted(since) if oldest_confirmed >= since => @servers[server] = :lingering(last_arrival)
+      :unlisted(since) if oldest_confirmed >= since => @roster.set(server, :lingering(last_arrival))
       :lingering(until) if now > until => {
-        @servers[server] = :released
+        @roster.set(server, :released)
         released.push(server)
       }
       else => {}
     }
   }
 
-  @leaving.retain(server => @servers[server].is_draining())
   @just_unlisted = unlisted.sorted()
   released.sorted().map(server => Order.release(server))
 }
@@ -608,10 +591,10 @@ fn Controller.advance_drains(edit self, now: Duration) -> List<Order> {
 // How long a packet that's on its way now may take to reach a server that no route names.
 fn Controller.longest_trip(self) -> Duration {
   claim every bucket in @table.buckets {
-    result >= @max_delay * max_hops(@servers.size, bucket.route.version)
+    result >= @max_delay * max_hops(@roster.standings.size, bucket.route.version)
   }
 
-  @max_delay * max_hops(@servers.size, @table.newest_version)
+  @max_delay * max_hops(@roster.standings.size, @table.newest_version)
 }
 
 fn Controller.updates(self) -> List<Order> {
@@ -636,12 +619,12 @@ fn Controller.messages(edit self) -> List<Order> {
   claim @roll_call.next == round_called + 1
   claim @roll_call.scenes
     == old @roll_call.scenes
-      + [Scene { round: round_called, buckets: @table.buckets, targets: @allotment.targets }]
+      + [Scene { round: round_called, buckets: @table.buckets, targets: @roster.targets() }]
   claim every order in result {
     order is :update(_) | :ask(_) or (order is :call(_, called) and called == round_called)
   }
 
   round = @roll_call.call()
-  @roll_call.note_scene(@table.buckets, @allotment.targets)
+  @roll_call.note_scene(@table.buckets, @roster.targets())
   @updates() + @questions() + @called.map(server => Order.call(server, round))
 }

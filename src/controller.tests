@@ -72,7 +72,7 @@ test "the wait for packets on their way doesn't grow with the cluster" {
     controller.hear_balancer(0, controller.table.version)
   }
 
-  expect controller.servers[0] == :released
+  expect controller.roster.standings[0] == :released
 }
 
 test "a move goes on when either of its servers crashes" {
@@ -161,7 +161,7 @@ fn Controller.drain_until(
   is_there: fn(Standing) -> Bool,
 ) -> Duration {
   @drain(0)
-  while not is_there(@servers[0]) {
+  while not is_there(@roster.standings[0]) {
     now += 200ms
     _ = @tick_and_answer(now, true)
     for balancer in 0..2 { @hear_balancer(balancer, @table.version) }
@@ -182,14 +182,14 @@ test "a drain can be called off at any stage before the server can leave" {
     expect not controller.tick_and_answer(now + 1s * second, true).has(:release(0))
   }
 
-  expect controller.servers[0] == :serving(1) and controller.owned() == [2, 2]
+  expect controller.roster.standings[0] == :serving(1) and controller.owned() == [2, 2]
 }
 
 test "a server that can leave isn't brought back" {
   var controller = small_controller()
   _ = controller.drain_until(0s, standing => standing is :released)
   expect not controller.undrain(0, 1)
-  expect controller.servers[0] == :released and controller.is_settled()
+  expect controller.roster.standings[0] == :released and controller.is_settled()
 }
 
 test "an answer from before a drain doesn't bring buckets back after it's called off" {
@@ -331,7 +331,7 @@ test "a new server's first answer counts for a crash that was noticed before its
 
 test "a new server's crash outranks the release of the old one at the same tick" {
   var controller = before_swap(), now = 0s
-  while controller.servers[0] is not :lingering(_) {
+  while controller.roster.standings[0] is not :lingering(_) {
     now += 200ms
     _ = controller.tick_and_answer(now, true)
     for balancer in 0..2 { controller.hear_balancer(balancer, controller.table.version) }
@@ -346,7 +346,7 @@ test "a new server's crash outranks the release of the old one at the same tick"
   expect controller.tick_and_answer(1m, true)[..2]
     == [telling(:ended(:crashed)), telling(:restored)]
   _ = controller.tick(61s)
-  expect controller.servers[0] == :serving(1) and controller.owned() == [2, 2, 0]
+  expect controller.roster.standings[0] == :serving(1) and controller.owned() == [2, 2, 0]
 }
 
 type Pick = Int where 0 <= it <= 5
@@ -354,17 +354,17 @@ type Happening = weigh(Pick) | drain | undrain | crash | replace | fall_silent |
 
 // Does that to the server, if a scenario could.
 fn Controller.undergo(edit self, happening: Happening, server: ServerId, now: Duration) {
-  standing = @servers[server]
+  standing = @roster.standings[server]
   is_free = not @rollout.names(server)
-  is_spare = @in_service().any(other => other != server and not @rollout.names(other))
+  is_spare = @roster.in_service().any(other => other != server and not @rollout.names(other))
   match happening {
     :weigh(weight) if standing is :serving(_) and is_free => @weigh(server, weight + 1)
-    :weigh(weight) => @weigh(@servers.size, weight + 1)
+    :weigh(weight) => @weigh(@roster.standings.size, weight + 1)
     :drain if standing is :serving(_) and is_free and is_spare => @drain(server)
     :undrain if standing.is_draining() and is_free => _ = @undrain(server, 1)
     :crash if standing is not :crashed(_) and is_spare => @note_crash(server, now)
     :replace if standing is :serving(_) and is_free and is_spare =>
-      @replace(Replacement { outgoing: server, incoming: @servers.size, weight: 2 })
+      @replace(Replacement { outgoing: server, incoming: @roster.standings.size, weight: 2 })
     else => {}
   }
 }
@@ -395,7 +395,7 @@ test "a controller that rests does just what one that never rests does" (
   var restless = copy resting
   var silent = Set<Int>(), finished = Set<Int>(), sent = List<List<Order>>()
   for (pick, happening, ticks) in steps {
-    server = pick % resting.servers.size
+    server = pick % resting.roster.standings.size
     if happening is :fall_silent { silent.add(server) }
     if happening is :come_back { silent.clear() }
     if happening is :finish { finished.add(server) }
@@ -405,7 +405,8 @@ test "a controller that rests does just what one that never rests does" (
       restless.rest = :awake
       orders = resting.tick(200ms * sent.size)
       expect orders == restless.tick(200ms * sent.size)
-      expect resting.table.buckets == restless.table.buckets and resting.servers == restless.servers
+      expect resting.table.buckets == restless.table.buckets
+        and resting.roster.standings == restless.roster.standings
       expect resting.held_back == restless.held_back
         and resting.just_unlisted == restless.just_unlisted
 

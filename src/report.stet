@@ -101,7 +101,7 @@ fn servers(simulation: Simulation) -> Text {
   for id, record in simulation.outcome.servers {
     rows.push([
       simulation.scenario.names[id],
-      controller.servers[id].weight().with_commas(),
+      controller.roster.standings[id].weight().with_commas(),
       controller.targets()[id].with_commas(),
       owned[id].with_commas(),
       record.served.with_commas(),

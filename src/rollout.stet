@@ -1,6 +1,7 @@
 // The controller's rules for replacing servers in turn. A new server is only added once it has
 // answered, and the old one only starts to drain then. A failure stops those that are waiting.
 import ./roll_call { RollCall }
+import ./roster { Roster }
 import ./route { ServerId }
 import ./shares { Count, Weight }
 import ./standing { Standing }
@@ -134,19 +135,17 @@ pub fn Rollout.add(edit self, replacement: Replacement) {
 // before anything else that the tick would do.
 pub fn Rollout.review(
   edit self,
-  edit servers: [Standing],
+  edit roster: Roster,
   roll_call: RollCall,
   now: Duration,
 ) -> List<News> {
-  proved require @fits(servers, roll_call)
+  proved require @fits(roster.standings, roll_call)
 
-  claim servers.size == old servers.size and @fits(servers, roll_call)
-  claim every turn in @queue { turn.is_reviewed(servers, now) }
-  claim every server, was in old servers {
-    servers[server] == was
-      or ((old self).names(server)
-        and may_change(was, servers[server])
-        and result.any(item => item.reweighs(server)))
+  claim roster.standings.size == old roster.standings.size and @fits(roster.standings, roll_call)
+  claim every turn in @queue { turn.is_reviewed(roster.standings, now) }
+  claim every server, was in old roster.standings {
+    roster.standings[server] == was
+      or ((old self).names(server) and may_change(was, roster.standings[server]))
   }
 
   var news = List<News>()
@@ -160,16 +159,16 @@ pub fn Rollout.review(
     }
 
     invariant @queue.count(turn => turn.is_under_way()) <= @policy.pace
-    invariant servers.size == old servers.size and @fits(servers, roll_call)
-    invariant every place in @under_way[..step] { @queue[place].is_reviewed(servers, now) }
-    invariant every server, was in old servers {
-      servers[server] == was
+    invariant roster.standings.size == old roster.standings.size
+      and @fits(roster.standings, roll_call)
+    invariant every place in @under_way[..step] { @queue[place].is_reviewed(roster.standings, now) }
+    invariant every server, was in old roster.standings {
+      roster.standings[server] == was
         or ((any place in @under_way[..step] { @queue[place].replacement.names(server) })
-          and may_change(was, servers[server])
-          and news.any(item => item.reweighs(server)))
+          and may_change(was, roster.standings[server]))
     }
 
-    @queue[at].review(edit servers, roll_call, now, edit news)
+    @queue[at].review(edit roster, roll_call, now, edit news)
   }
 
   drop_ended(edit @under_way, @queue)
@@ -320,10 +319,6 @@ pub fn News.is_failure(self) -> Bool { @progress is :ended(:no_answer | :crashed
 
 pub fn News.changes_weights(self) -> Bool { @progress is :added | :drained | :restored }
 
-pub spec fn News.reweighs(self, server: ServerId) -> Bool {
-  @changes_weights() and @replacement.names(server)
-}
-
 fn Turn.is_under_way(self) -> Bool {
   claim result == (@stage is not :waiting | :ended(_, _))
 
@@ -332,48 +327,43 @@ fn Turn.is_under_way(self) -> Bool {
 
 fn Turn.review(
   edit self,
-  edit servers: [Standing],
+  edit roster: Roster,
   roll_call: RollCall,
   now: Duration,
   edit news: List<News>,
 ) {
-  proved require @fits(servers, roll_call) and @replacement.outgoing != @replacement.incoming
+  proved require @fits(roster.standings, roll_call)
+    and @replacement.outgoing != @replacement.incoming
 
-  claim servers.size == old servers.size
-    and @fits(servers, roll_call)
-    and @is_reviewed(servers, now)
+  claim roster.standings.size == old roster.standings.size
+    and @fits(roster.standings, roll_call)
+    and @is_reviewed(roster.standings, now)
   claim @replacement == old @replacement and @started == old @started
   claim self == old self
     or ((old self).is_under_way() and @stage is not :waiting | :ended(_, :skipped))
-  claim every server: ServerId {
-    if (old news).any(item => item.reweighs(server)) { news.any(item => item.reweighs(server)) }
-  }
-
-  claim every server, was in old servers {
-    servers[server] == was
-      or (@replacement.names(server)
-        and may_change(was, servers[server])
-        and news.any(item => item.reweighs(server)))
+  claim every server, was in old roster.standings {
+    roster.standings[server] == was
+      or (@replacement.names(server) and may_change(was, roster.standings[server]))
   }
 
   Replacement { outgoing, incoming, weight } = @replacement
-  has_crashed = servers[incoming] is :crashed(_)
+  has_crashed = roster.standings[incoming] is :crashed(_)
   match @stage {
     :starting(_) if has_crashed => @end(:crashed, now, edit news)
     :swapped(former) if has_crashed => {
       @end(:crashed, now, edit news)
-      if servers[outgoing].is_draining() {
-        servers[outgoing] = :serving(former)
+      if roster.standings[outgoing].is_draining() {
+        roster.set(outgoing, :serving(former))
         @tell(:restored, edit news)
       }
     }
     // A new server isn't called before its replacement starts, so any answer will do.
     :starting(_) if roll_call.last_answer(incoming) > 0 => {
-      @stage = :swapped(servers[outgoing].weight())
-      servers[incoming] = :serving(weight)
+      @stage = :swapped(roster.standings[outgoing].weight())
+      roster.set(incoming, :serving(weight))
       @tell(:added, edit news)
-      if servers[outgoing] is :serving(_) {
-        servers[outgoing] = :draining
+      if roster.standings[outgoing] is :serving(_) {
+        roster.set(outgoing, :draining)
         @tell(:drained, edit news)
       }
     }

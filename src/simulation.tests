@@ -581,7 +581,7 @@ fn run_audited(scenario: Scenario, seed: Int) -> Outcome {
 
 // The proofs take the word of whoever reports a crash, or confirms a table.
 fn audit_standings(simulation: Simulation) {
-  for server, standing in simulation.controller.servers {
+  for server, standing in simulation.controller.roster.standings {
     if standing is :crashed(_) { expect simulation.has_crashed(server) }
     if standing is :lingering(_) | :released {
       for balancer in simulation.balancers {
@@ -596,7 +596,8 @@ fn audit_summaries(controller: Controller) {
   expect controller.is_balanced() == (controller.owned() == controller.targets())
   if not controller.is_settled() { return }
   expect controller.table.buckets.all(bucket => bucket.involved().is_empty())
-  expect controller.is_balanced() and not controller.servers.any(standing => standing.is_draining())
+  expect controller.is_balanced()
+    and not controller.roster.standings.any(standing => standing.is_draining())
 }
 
 // A server never drops a connection whose client would still ask it for data.
@@ -743,10 +744,12 @@ fn Handovers.audit(edit self, simulation: Simulation, event: Event, before: [Buc
 fn Handovers.audit_bucket(self, simulation: Simulation, before: [Bucket], id: BucketId) {
   controller = simulation.controller
   (from, to) = (before[id].planned().owner, controller.table.buckets[id].route.owner)
-  answered = List.filled_by(controller.servers.size, server => ServerId(server)).filter(server => {
-    controller.servers[server] is :serving(_)
-      and (@answered.get(server) else 0) > (@noticed_after.get(from) else panic("it crashed"))
-  })
+  answered = List
+    .filled_by(controller.roster.standings.size, server => ServerId(server))
+    .filter(server => {
+      controller.roster.standings[server] is :serving(_)
+        and (@answered.get(server) else 0) > (@noticed_after.get(from) else panic("it crashed"))
+    })
 
   is_overdue = simulation.is_overdue(from)
   if to == from {
@@ -758,7 +761,7 @@ fn Handovers.audit_bucket(self, simulation: Simulation, before: [Bucket], id: Bu
   }
 
   expect answered.has(to) or (answered.is_empty() and is_overdue)
-  expect controller.servers[to] is :serving(_)
+  expect controller.roster.standings[to] is :serving(_)
   if is_overdue { return }
 
   // An earlier crash's buckets may be shared out at the same tick, and only those go beyond a
@@ -798,7 +801,7 @@ fn ModelQueue.audit(edit self, simulation: Simulation, event: Event) {
   controller = simulation.controller
   match event {
     :change(:replace(replacement)) => {
-      former = controller.servers[replacement.outgoing].weight()
+      former = controller.roster.standings[replacement.outgoing].weight()
       @waiting.push(ModelTurn { replacement, former })
       @weights[replacement.outgoing] = former
       @weights[replacement.incoming] = 0
@@ -818,8 +821,9 @@ fn ModelQueue.audit(edit self, simulation: Simulation, event: Event) {
   (@expected, @lines_read) = ([], simulation.outcome.timeline.size)
 
   for server, weight in @weights {
-    expect controller.servers[server].weight() == if @crashed.has(server) { 0 } else { weight }
-    if controller.servers[server] is :standby {
+    expect controller.roster.standings[server].weight()
+      == if @crashed.has(server) { 0 } else { weight }
+    if controller.roster.standings[server] is :standby {
       expect not controller.table.buckets.any(bucket => bucket.planned().names(server))
     }
   }
@@ -861,7 +865,7 @@ fn ModelQueue.step(edit self, take turn: ModelTurn, simulation: Simulation) {
     @weights[incoming] = weight
   }
 
-  is_gone = @crashed.has(outgoing) or simulation.controller.servers[outgoing] is :released
+  is_gone = @crashed.has(outgoing) or simulation.controller.roster.standings[outgoing] is :released
   is_late = simulation.agenda.now - turn.start > simulation.scenario.policy.startup
   if turn.is_added and is_gone {
     @tell(turn, :ended(:done))

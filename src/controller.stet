@@ -4,8 +4,8 @@
 import ./balancer { BalancerId, Update }
 import ./bucket { Answer, Bucket }
 import ./bucket_table { BucketTable }
+import ./drain
 import ./failover
-import ./packet { max_hops }
 import ./planner
 import ./roll_call { RollCall, Round, Scene }
 import ./rollout { News, Policy, Replacement, Rollout }
@@ -298,7 +298,9 @@ pub fn Controller.tick(edit self, now: Duration) -> List<Order> {
   @held_back = waiting.held_back
   has_changed_buckets = not @table.changed.is_empty()
   @table.publish(@roster.targets())
-  releases = @advance_drains(now)
+  drains = drain.advance(edit @roster, @table, @confirmed, @max_delay, now)
+  @just_unlisted = drains.unlisted
+  releases = drains.released.map(server => Order.release(server))
   later = @rollout.proceed(@roster.standings, reviewed.any(news => news.is_failure()), now)
   called = if @crashed_owners().is_empty() { waiting.short } else { @roster.in_service() }
   @called = called + @rollout.starting()
@@ -312,18 +314,8 @@ pub fn Controller.tick(edit self, now: Duration) -> List<Order> {
   notices + @messages()
 }
 
-// A drained server waits for every balancer to have the table that first left it out, and then for
-// the packets of every bucket.
 spec fn Controller.may_become(self, was: Standing, next: Standing, now: Duration) -> Bool {
-  next == was or match (was, next) {
-    (:draining, :unlisted(since)) => since == @table.version and @table.is_published()
-    (:unlisted(since), :lingering(until)) => (every version in @confirmed { version >= since })
-      and every bucket in @table.buckets {
-        until >= now + @max_delay * max_hops(@roster.standings.size, bucket.route.version)
-      }
-    (:lingering(until), :released) => now > until
-    else => false
-  }
+  drain.may_become(was, next, @roster.standings.size, @table, @confirmed, @max_delay, now)
 }
 
 // An old server that has no buckets is unlisted at the very tick that drains it.
@@ -379,11 +371,7 @@ fn Controller.next_deadline(self) -> Duration? {
     if turn.stage is :starting(deadline) { result is some(first) and first <= deadline }
   }
 
-  var deadlines = @rollout.deadlines()
-  for server in @roster.draining {
-    if @roster.standings[server] is :lingering(until) { deadlines.push(until) }
-  }
-
+  var deadlines = @rollout.deadlines() + drain.deadlines(@roster)
   for server in @crashed_owners() {
     if @roster.standings[server] is :crashed(wait) { deadlines.push(wait.until) }
   }
@@ -545,56 +533,6 @@ fn Controller.hand_on(edit self, now: Duration) {
   if failover.share_overdue(edit @table, @roster.standings, @roll_call, now) {
     @roll_call.start_over()
   }
-}
-
-fn Controller.advance_drains(edit self, now: Duration) -> List<Order> {
-  proved require @rest is :awake and @table.is_published()
-
-  claim @roster.standings.size == old @roster.standings.size
-  claim every server, was in old @roster.standings {
-    @may_become(was, @roster.standings[server], now)
-  }
-
-  claim every order in result {
-    order is :release(server) and @roster.standings.get(server) == :released
-  }
-
-  oldest_confirmed = @confirmed.min() else panic("there is a balancer")
-  last_arrival = now + @longest_trip()
-  var unlisted = List<ServerId>(), released = List<ServerId>()
-  draining = @roster.draining.keys()
-  for at, server in draining {
-    invariant @roster.standings.size == old @roster.standings.size
-    invariant every other, was in old @roster.standings {
-      next = @roster.standings[other]
-      if draining[..at].has(other) { @may_become(was, next, now) } else { next == was }
-    }
-
-    match @roster.standings[server] {
-      :draining if not @table.names(server) => {
-        @roster.set(server, :unlisted(@table.version))
-        unlisted.push(server)
-      }
-      :unlisted(since) if oldest_confirmed >= since => @roster.set(server, :lingering(last_arrival))
-      :lingering(until) if now > until => {
-        @roster.set(server, :released)
-        released.push(server)
-      }
-      else => {}
-    }
-  }
-
-  @just_unlisted = unlisted.sorted()
-  released.sorted().map(server => Order.release(server))
-}
-
-// How long a packet that's on its way now may take to reach a server that no route names.
-fn Controller.longest_trip(self) -> Duration {
-  claim every bucket in @table.buckets {
-    result >= @max_delay * max_hops(@roster.standings.size, bucket.route.version)
-  }
-
-  @max_delay * max_hops(@roster.standings.size, @table.newest_version)
 }
 
 fn Controller.updates(self) -> List<Order> {

@@ -2,7 +2,7 @@
 // hasn't had its effect yet, so that losing one only costs time. After a tick that changes nothing
 // it rests, and only repeats its messages, until there's news or a deadline has passed.
 import ./balancer { BalancerId, Update }
-import ./bucket { Answer, Bucket }
+import ./bucket { Answer }
 import ./bucket_table { BucketTable }
 import ./drain
 import ./failover
@@ -12,7 +12,7 @@ import ./rollout { News, Policy, Replacement, Rollout }
 import ./roster { Roster }
 import ./route { BucketId, ServerId }
 import ./shares { Count, Weight, are_fair }
-import ./standing { Standing, Wait }
+import ./standing { Standing }
 
 pub type Order =
   | update(BalancerId)     // Sends it `update_for`, as that is until the controller next changes.
@@ -191,12 +191,7 @@ pub fn Controller.note_crash(edit self, server: ServerId, now: Duration) {
     and wait.until == now + (1s + @max_delay * 2)
   claim @roster.standings == (old @roster.standings).with_item_at(server, @roster.standings[server])
 
-  // A move that's called off can leave its old owner with buckets to spare, whatever the targets.
-  if @table.involving(Set.of([server])).any(id => @table.buckets[id].offer?.owner == server) {
-    @roll_call.start_over()
-  }
-
-  wait = Wait { round: @roll_call.next, until: now + failover.longest_wait(@max_delay) }
+  wait = failover.begin_wait(server, @table, edit @roll_call, @max_delay, now)
   @set_standing(server, :crashed(wait))
   @new_crashes.add(server)
 }
@@ -291,8 +286,8 @@ pub fn Controller.tick(edit self, now: Duration) -> List<Order> {
   @rest = :awake
 
   reviewed = @review_replacements(now)
-  @give_up_on_crashed()
-  if not @crashed_owners().is_empty() { @hand_on(now) }
+  failover.give_up_on(replace(edit @new_crashes, Set()), edit @table, @roster.crashed)
+  failover.hand_on(edit @table, @roster, edit @roll_call, now)
   @roll_call.note_routes(@table.buckets, @table.changed)
   waiting = planner.start_moves(edit @table, @roster.targets(), @roster.crashed, @roll_call)
   @held_back = waiting.held_back
@@ -302,7 +297,7 @@ pub fn Controller.tick(edit self, now: Duration) -> List<Order> {
   @just_unlisted = drains.unlisted
   releases = drains.released.map(server => Order.release(server))
   later = @rollout.proceed(@roster.standings, reviewed.any(news => news.is_failure()), now)
-  called = if @crashed_owners().is_empty() { waiting.short } else { @roster.in_service() }
+  called = if failover.is_waiting(@table, @roster) { @roster.in_service() } else { waiting.short }
   @called = called + @rollout.starting()
   notices = told(reviewed) + releases + told(later)
   if has_changed_buckets or not notices.is_empty() or not @just_unlisted.is_empty() {
@@ -371,12 +366,7 @@ fn Controller.next_deadline(self) -> Duration? {
     if turn.stage is :starting(deadline) { result is some(first) and first <= deadline }
   }
 
-  var deadlines = @rollout.deadlines() + drain.deadlines(@roster)
-  for server in @crashed_owners() {
-    if @roster.standings[server] is :crashed(wait) { deadlines.push(wait.until) }
-  }
-
-  deadlines.min()
+  (@rollout.deadlines() + drain.deadlines(@roster) + failover.deadlines(@table, @roster)).min()
 }
 
 fn Controller.set_standing(edit self, server: ServerId, standing: Standing) {
@@ -444,95 +434,6 @@ fn told(all_news: [News]) -> List<Order> {
   claim every order in result { order is :tell(_) }
 
   all_news.map(news => Order.tell(news))
-}
-
-fn Controller.give_up_on_crashed(edit self) {
-  proved require @rest is :awake
-
-  claim @new_crashes.is_empty()
-  claim planner.forgets_only(@roster.crashed, old @table.buckets, @table.buckets)
-  claim every id, bucket in @table.buckets {
-    bucket.route.owner == owner_after(@roster.crashed, (old @table.buckets)[id])
-  }
-
-  affected = @table.involving(replace(edit @new_crashes, Set()))
-  for id in affected {
-    invariant @roll_call.recalls_routes(@table.buckets)
-    invariant planner.forgets_only(@roster.crashed, old @table.buckets, @table.buckets)
-    invariant every other, bucket in @table.buckets {
-      was = (old @table.buckets)[other]
-      if _rest.has(other) {
-        bucket == was
-      } else {
-        bucket.skips(@roster.crashed) and bucket.route.owner == owner_after(@roster.crashed, was)
-      }
-    }
-
-    var bucket = @table.buckets[id]
-    give_up_on_all(@roster.crashed, edit bucket)
-    @table.put(id, bucket)
-  }
-}
-
-// A move from a server that has crashed is completed.
-spec fn owner_after(crashed: Set<ServerId>, bucket: Bucket) -> ServerId {
-  if crashed.has(bucket.route.owner) { bucket.planned().owner } else { bucket.route.owner }
-}
-
-fn give_up_on_all(crashed: Set<ServerId>, edit bucket: Bucket) {
-  claim bucket.route.owner == owner_after(crashed, old bucket)
-  claim bucket.comes_after(old bucket) and bucket.skips(crashed)
-  claim every server: ServerId {
-    crashed.has(server) or not bucket.has_forgotten(server, old bucket)
-  }
-
-  claim every server: ServerId {
-    if bucket.planned().names(server) { (old bucket).planned().names(server) }
-  }
-
-  // The owner comes first, since that publishes its offer, which may name others that have crashed.
-  if crashed.has(bucket.route.owner) { bucket.give_up_on(bucket.route.owner) }
-  if bucket.offer is some(next) and crashed.has(next.owner) { bucket.give_up_on(next.owner) }
-  dead = bucket.route.earlier.filter(earlier => crashed.has(earlier))
-  for at, server in dead {
-    invariant bucket.offer is none or not crashed.has(bucket.route.owner)
-    invariant every earlier in bucket.route.earlier {
-      not crashed.has(earlier) or dead[at..].has(earlier)
-    }
-
-    bucket.give_up_on(server)
-  }
-}
-
-// Returns the servers that have crashed, and whose buckets have yet to be handed on.
-fn Controller.crashed_owners(self) -> List<ServerId> {
-  @table.uneven.keys().filter(server => @roster.crashed.has(server) and @table.owned_by(server) > 0)
-}
-
-fn Controller.hand_on(edit self, now: Duration) {
-  proved require @rest is :awake
-
-  claim failover.only_hands_on(
-    old @table.buckets,
-    @table.buckets,
-    @roster.standings,
-    old @roll_call,
-    now,
-  )
-
-  failover.fill_targets(
-    edit @table,
-    @roster.standings,
-    @roster.targets(),
-    @roster.crashed,
-    @roll_call,
-    now,
-  )
-
-  // Going beyond a server's target makes moves possible that nobody has answered for.
-  if failover.share_overdue(edit @table, @roster.standings, @roll_call, now) {
-    @roll_call.start_over()
-  }
 }
 
 fn Controller.updates(self) -> List<Order> {

@@ -1,15 +1,14 @@
-// Hands a crashed server's buckets on. Their earlier owners' packets will go through the new owner,
-// so the controller first waits a little for one that answers.
+// The controller's rules for a crash. It takes the server out of every history and offer at the
+// next tick, and then hands on the buckets that it owned. Their earlier owners' packets will go
+// through the new owner, so the controller first waits a little for one that answers.
 import ./bucket { Bucket }
 import ./bucket_table { BucketTable }
 import ./planner { Move, Surplus, choose, short_of, surplus_of }
 import ./roll_call { RollCall, Round }
+import ./roster { Roster }
 import ./route { ServerId }
 import ./shares { Count, Weight }
-import ./standing { Standing }
-
-// This leaves a second's worth of calls the time to be answered.
-pub fn longest_wait(max_delay: Duration) -> Duration { 1s + max_delay * 2 }
+import ./standing { Standing, Wait }
 
 // The new owner is in service, and has answered since the crash was noticed. Or else the wait is
 // over, and no server in service has.
@@ -44,39 +43,128 @@ pub spec fn only_hands_on(
   }
 }
 
-// Gives crashed servers' buckets to those that are short of their targets, as far as they may go.
-pub fn fill_targets(
-  edit table: BucketTable,
-  servers: [Standing],
-  targets: [Int],
-  crashed: Set<ServerId>,
-  roll_call: RollCall,
+// Call this as soon as a crash is noticed.
+pub fn begin_wait(
+  crashed: ServerId,
+  table: BucketTable,
+  edit roll_call: RollCall,
+  max_delay: Duration,
   now: Duration,
-) {
-  claim only_hands_on(old table.buckets, table.buckets, servers, roll_call, now)
+) -> Wait {
+  // A move that's called off can leave its old owner with buckets to spare, whatever the targets.
+  if table.involving(Set.of([crashed])).any(id => table.buckets[id].offer?.owner == crashed) {
+    roll_call.start_over()
+  }
 
-  plan = planner.plan(table, surplus_of(table, targets), crashed)
-  hand_on(plan, edit table, servers, roll_call, now)
+  // This leaves a second's worth of calls the time to be answered.
+  Wait { round: roll_call.next, until: now + (1s + max_delay * 2) }
+}
+
+// Takes the newly crashed servers out of every history and offer.
+pub fn give_up_on(new_crashes: Set<ServerId>, edit table: BucketTable, crashed: Set<ServerId>) {
+  proved require every server in crashed {
+    new_crashes.has(server) or every bucket in table.buckets { not bucket.involves(server) }
+  }
+
+  claim table.buckets.size == old table.buckets.size
+  claim every id, bucket in table.buckets { has_given_up(crashed, (old table.buckets)[id], bucket) }
+
+  affected = table.involving(new_crashes)
+  for id in affected {
+    invariant table.buckets.size == old table.buckets.size
+    invariant every other, bucket in table.buckets {
+      was = (old table.buckets)[other]
+      if _rest.has(other) { bucket == was } else { has_given_up(crashed, was, bucket) }
+    }
+
+    var bucket = table.buckets[id]
+    give_up_on_all(crashed, edit bucket)
+    table.put(id, bucket)
+  }
+}
+
+// The bucket has lost just the crashed servers, and gained none. A move from one is completed.
+pub spec fn has_given_up(crashed: Set<ServerId>, was: Bucket, bucket: Bucket) -> Bool {
+  owner = if crashed.has(was.route.owner) { was.planned().owner } else { was.route.owner }
+  bucket.route.owner == owner
+    and bucket.comes_after(was)
+    and bucket.skips(crashed)
+    and every server: ServerId {
+      (crashed.has(server) or not bucket.has_forgotten(server, was))
+        and (was.planned().names(server) or not bucket.planned().names(server))
+    }
+}
+
+fn give_up_on_all(crashed: Set<ServerId>, edit bucket: Bucket) {
+  claim has_given_up(crashed, old bucket, bucket)
+
+  // The owner comes first, since that publishes its offer, which may name others that have crashed.
+  if crashed.has(bucket.route.owner) { bucket.give_up_on(bucket.route.owner) }
+  if bucket.offer is some(next) and crashed.has(next.owner) { bucket.give_up_on(next.owner) }
+  dead = bucket.route.earlier.filter(earlier => crashed.has(earlier))
+  for at, server in dead {
+    invariant bucket.offer is none or not crashed.has(bucket.route.owner)
+    invariant every earlier in bucket.route.earlier {
+      not crashed.has(earlier) or dead[at..].has(earlier)
+    }
+
+    bucket.give_up_on(server)
+  }
+}
+
+// Hands on those of the crashed servers' buckets that needn't wait any longer.
+pub fn hand_on(edit table: BucketTable, roster: Roster, edit roll_call: RollCall, now: Duration) {
+  claim only_hands_on(old table.buckets, table.buckets, roster.standings, old roll_call, now)
+
+  if not is_waiting(table, roster) { return }
+  fill_targets(edit table, roster, roll_call, now)
+
+  // Going beyond a server's target makes moves possible that nobody has answered for.
+  if share_overdue(edit table, roster, roll_call, now) { roll_call.start_over() }
+}
+
+// Says whether a crashed server's buckets have yet to be handed on.
+pub fn is_waiting(table: BucketTable, roster: Roster) -> Bool {
+  not deadlines(table, roster).is_empty()
+}
+
+// Returns the time at which the wait ends, for each crashed server that still owns buckets.
+pub fn deadlines(table: BucketTable, roster: Roster) -> List<Duration> {
+  table.uneven.filter_map(server => {
+    :crashed(wait) = roster.standings[server] else return none
+    if table.owned_by(server) > 0 { wait.until } else { none }
+  })
+}
+
+// Gives crashed servers' buckets to those that are short of their targets, as far as they may go.
+fn fill_targets(edit table: BucketTable, roster: Roster, roll_call: RollCall, now: Duration) {
+  claim only_hands_on(old table.buckets, table.buckets, roster.standings, roll_call, now)
+
+  plan = planner.plan(table, surplus_of(table, roster.targets()), roster.crashed)
+  make_ready_moves(plan, edit table, roster.standings, roll_call, now)
 
   // A bucket isn't kept for a silent server if one that has answered could take it.
-  surplus = surplus_of(table, targets).filter((server, spare) => spare < 0 or crashed.has(server))
+  surplus = surplus_of(table, roster.targets())
+    .filter((server, spare) => spare < 0 or roster.crashed.has(server))
   short = short_of(surplus).sorted_by(server => roll_call.last_answer(server))
   others = choose(table, surplus, short, (move, _) => {
-    servers[move.from] is :crashed(wait) and roll_call.last_answer(move.to) >= wait.round
+    roster.standings[move.from] is :crashed(wait) and roll_call.last_answer(move.to) >= wait.round
   })
 
-  hand_on(others, edit table, servers, roll_call, now)
+  make_ready_moves(others, edit table, roster.standings, roll_call, now)
 }
 
 // Shares the buckets whose wait is over among the servers that have answered, whatever their
 // targets. Call `fill_targets` first, which leaves none if nobody has. Says whether there were any.
-pub fn share_overdue(
+fn share_overdue(
   edit table: BucketTable,
-  servers: [Standing],
+  roster: Roster,
   roll_call: RollCall,
   now: Duration,
 ) -> Bool {
-  claim only_hands_on(old table.buckets, table.buckets, servers, roll_call, now)
+  claim only_hands_on(old table.buckets, table.buckets, roster.standings, roll_call, now)
+
+  servers = roster.standings
 
   // How many each server has. Crashes that wait for the same call are shared out together.
   var overdue = Map<Round, Surplus>()
@@ -97,7 +185,7 @@ pub fn share_overdue(
     }
 
     moves = choose(table, surplus, short_of(surplus), (_, _) => true)
-    hand_on(moves, edit table, servers, roll_call, now)
+    make_ready_moves(moves, edit table, servers, roll_call, now)
   }
 
   not overdue.is_empty()
@@ -105,7 +193,7 @@ pub fn share_overdue(
 
 // Makes those of the moves that take a crashed server's bucket and needn't wait. Every bucket is
 // handed on here, however its new owner was chosen.
-fn hand_on(
+fn make_ready_moves(
   moves: [Move],
   edit table: BucketTable,
   servers: [Standing],

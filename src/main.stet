@@ -24,7 +24,7 @@ Options is cli.Cli { file as "FILE" }
 claim never uses Bucket.start_move except [planner.start_planned]
 
 // So does every handover of a crashed server's bucket.
-claim never uses Bucket.fail_over except [failover.hand_on]
+claim never uses Bucket.fail_over except [failover.make_ready_moves]
 
 fn read_text(file: cli.File?) -> Text {
   var reader = io.reader_or_stdin(file?.path())

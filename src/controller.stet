@@ -14,12 +14,19 @@ import ./route { BucketId, ServerId }
 import ./shares { Count, Weight, are_fair }
 import ./standing { Standing }
 
+// A tick's orders come in the order that things happened, with the messages last.
 pub type Order =
+  | tell(Notice)           // Tells the operator.
   | update(BalancerId)     // Sends it `update_for`, as that is until the controller next changes.
   | ask(ServerId)          // Sends it the table's `questions_for`, in the same way.
   | call(ServerId, Round)  // Asks a server that may be given buckets whether it's there.
-  | release(ServerId)      // Tells the operator that the server can leave.
-  | tell(News)             // Tells the operator of a step in a replacement.
+
+pub type Notice =
+  | replacing(News)
+  | held_back(moves: Int)  // A full history has begun to hold these back.
+  | balanced               // Every server has come to own its target.
+  | unlisted(ServerId)     // No route names this drained server any more.
+  | can_leave(ServerId)
 
 type Rest = awake | resting(deadline: Duration?)
 
@@ -30,15 +37,15 @@ fn Rest.lasts_to(self, now: Duration) -> Bool {
 pub type Controller {
   pub readonly table: BucketTable,
   pub readonly roster: Roster,
-  pub readonly held_back: Int = 0,  // Moves that a full history held back at the last tick.
-  pub readonly just_unlisted: List<ServerId> = [],  // By the last tick.
   pub readonly latest_round: Round = 1,  // That of the first call since anything changed.
   pub readonly rollout: Rollout,
   new_crashes: Set<ServerId> = Set(),  // The next tick has to take these off the routes.
   roll_call: RollCall,
-  confirmed: List<Int>,         // The newest version that each balancer is known to have.
-  max_delay: Duration,          // The longest that the network can take over one hop.
-  called: List<ServerId> = [],  // By the last tick.
+  confirmed: List<Int>,            // The newest version that each balancer is known to have.
+  max_delay: Duration,             // The longest that the network can take over one hop.
+  called: List<ServerId> = [],     // By the last tick.
+  held_back: Int = 0,              // Moves that a full history held back at the last tick.
+  has_told_balanced: Bool = true,  // Since the last change to a server that could have buckets.
   rest: Rest = :awake,
 }
   claim @roster.reweighed.is_empty()
@@ -249,7 +256,7 @@ pub fn Controller.tick(edit self, now: Duration) -> List<Order> {
 
   claim @rollout.is_up_to_date(@roster.standings, now)
   claim every order in result {
-    if order is :release(server) { @roster.standings.get(server) == :released }
+    if order is :tell(:can_leave(server)) { @roster.standings.get(server) == :released }
   }
 
   // A server that's known to have crashed is left in no history, and has no part in any offer.
@@ -290,23 +297,34 @@ pub fn Controller.tick(edit self, now: Duration) -> List<Order> {
   failover.hand_on(edit @table, @roster, edit @roll_call, now)
   @roll_call.note_routes(@table.buckets, @table.changed)
   waiting = planner.start_moves(edit @table, @roster.targets(), @roster.crashed, @roll_call)
-  @held_back = waiting.held_back
   has_changed_buckets = not @table.changed.is_empty()
   @table.publish(@roster.targets())
   drains = drain.advance(edit @roster, @table, @confirmed, @max_delay, now)
-  @just_unlisted = drains.unlisted
-  releases = drains.released.map(server => Order.release(server))
   later = @rollout.proceed(@roster.standings, reviewed.any(news => news.is_failure()), now)
   called = if failover.is_waiting(@table, @roster) { @roster.in_service() } else { waiting.short }
   @called = called + @rollout.starting()
-  notices = told(reviewed) + releases + told(later)
-  if has_changed_buckets or not notices.is_empty() or not @just_unlisted.is_empty() {
+  steps = drains.unlisted.map(server => Order.tell(:unlisted(server)))
+    + drains.released.map(server => Order.tell(:can_leave(server)))
+    + told(later)
+  if has_changed_buckets or not reviewed.is_empty() or not steps.is_empty() {
     @note_change()
   } else {
     @rest = :resting(@next_deadline())
   }
 
-  notices + @messages()
+  told(reviewed) + @tell_of_moves(waiting.held_back) + steps + @messages()
+}
+
+// The operator is told when a hold begins and when the targets are met, and not at every tick.
+fn Controller.tell_of_moves(edit self, held_back: Int) -> List<Order> {
+  claim every order in result { order is :tell(:held_back(_) | :balanced) }
+
+  var orders = List<Order>()
+  is_balanced = @is_balanced()
+  if held_back > 0 and @held_back == 0 { orders.push(:tell(:held_back(held_back))) }
+  if is_balanced and not @has_told_balanced { orders.push(:tell(:balanced)) }
+  (@held_back, @has_told_balanced) = (held_back, is_balanced)
+  orders
 }
 
 spec fn Controller.may_become(self, was: Standing, next: Standing, now: Duration) -> Bool {
@@ -377,6 +395,7 @@ fn Controller.set_standing(edit self, server: ServerId, standing: Standing) {
     or (standing is :serving(_) and @roster.standings.get(server) is some(:serving(_)))
 
   @note_change()
+  if standing is not :standby { @has_told_balanced = false }
   @roster.set(server, standing)
   retarget(edit @roster, edit @table, edit @roll_call)
 }
@@ -404,6 +423,7 @@ fn Controller.review_replacements(edit self, now: Duration) -> List<News> {
       and @roll_call.scenes == old @roll_call.scenes + [scene])
 
   reviewed = @rollout.review(edit @roster, @roll_call, now)
+  if reviewed.any(news => news.changes_weights()) { @has_told_balanced = false }
   retarget(edit @roster, edit @table, edit @roll_call)
   reviewed
 }
@@ -431,9 +451,9 @@ fn retarget(edit roster: Roster, edit table: BucketTable, edit roll_call: RollCa
 }
 
 fn told(all_news: [News]) -> List<Order> {
-  claim every order in result { order is :tell(_) }
+  claim every order in result { order is :tell(:replacing(_)) }
 
-  all_news.map(news => Order.tell(news))
+  all_news.map(news => Order.tell(:replacing(news)))
 }
 
 fn Controller.updates(self) -> List<Order> {

@@ -35,7 +35,7 @@ test "an offer is repeated until it's confirmed, and only then do the balancers 
   controller.hear_server(0, [(0, Answer { version: 1, is_done: false })])
 
   update = Update { version: 1, routes: [(0, moved)] }
-  expect controller.tick(2s) == [:update(0), :update(1), :ask(0)]
+  expect controller.tick(2s) == [:tell(:balanced), :update(0), :update(1), :ask(0)]
   expect controller.update_for(0) == update and controller.update_for(1) == update
   expect controller.table.questions_for(0) == [(0, moved)]
   controller.hear_balancer(0, 1)
@@ -48,19 +48,19 @@ test "a drained server waits for its connections, every balancer and the packets
   var controller = small_controller()
   controller.drain(0)
   for second in 0..10 {
-    expect not controller.tick_and_answer(1s * second, false).has(:release(0))
+    expect not controller.tick_and_answer(1s * second, false).has(:tell(:can_leave(0)))
     for balancer in 0..2 { controller.hear_balancer(balancer, controller.table.version) }
   }
 
   for second in 10..20 {
-    expect not controller.tick_and_answer(1s * second, true).has(:release(0))
+    expect not controller.tick_and_answer(1s * second, true).has(:tell(:can_leave(0)))
     controller.hear_balancer(0, controller.table.version)
   }
 
   controller.hear_balancer(1, controller.table.version)
   expect controller.tick(20s).is_empty()
   expect controller.tick(20400ms).is_empty() and not controller.is_settled()
-  expect controller.tick(20401ms) == [:release(0)]
+  expect controller.tick(20401ms) == [:tell(:can_leave(0))]
   expect controller.is_settled() and controller.owned() == [0, 4]
 }
 
@@ -179,7 +179,7 @@ test "a drain can be called off at any stage before the server can leave" {
 
   expect controller.undrain(0, 1) and controller.targets() == [2, 2]
   for second in 1..5 {
-    expect not controller.tick_and_answer(now + 1s * second, true).has(:release(0))
+    expect not controller.tick_and_answer(now + 1s * second, true).has(:tell(:can_leave(0)))
   }
 
   expect controller.roster.standings[0] == :serving(1) and controller.owned() == [2, 2]
@@ -291,7 +291,7 @@ test "an old answer doesn't start a move that going beyond a target has made pos
 
 const replacement = Replacement { outgoing: 0, incoming: 2, weight: 1 }
 
-fn telling(progress: Progress) -> Order { :tell(News { replacement, progress }) }
+fn telling(progress: Progress) -> Order { :tell(:replacing(News { replacement, progress })) }
 
 // Server 2 was called at 0s, and has answered.
 fn before_swap() -> Controller {
@@ -338,7 +338,8 @@ test "a new server's crash outranks the release of the old one at the same tick"
   }
 
   if each(true, false) {
-    expect controller.tick(1m) == [:release(0), telling(:ended(:done))] and controller.is_settled()
+    expect controller.tick(1m) == [:tell(:can_leave(0)), telling(:ended(:done))]
+      and controller.is_settled()
     return
   }
 
@@ -408,7 +409,6 @@ test "a controller that rests does just what one that never rests does" (
       expect resting.table.buckets == restless.table.buckets
         and resting.roster.standings == restless.roster.standings
       expect resting.held_back == restless.held_back
-        and resting.just_unlisted == restless.just_unlisted
 
       sent.push(orders)
       for order in sent.get(sent.size - 1 - lag) else [] {

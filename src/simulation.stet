@@ -4,7 +4,7 @@ import random
 import ./agenda { Agenda }
 import ./balancer { Balancer, BalancerId, Update }
 import ./client { Client, tick_interval }
-import ./controller { Controller }
+import ./controller { Controller, Notice }
 import ./network { Network, Node }
 import ./outcome { BalancerRecord, Download, Fate, Milestone, Outcome, ServerRecord, judge }
 import ./packet { ClientId, Packet, Reply, Request, Token }
@@ -47,8 +47,7 @@ pub type Simulation {
   clients: List<Client> = [],
   rng: random.Rng,
   next_token: Token = 0,
-  is_ticking: Bool = false,  // The controller rests while it's settled, which lets a run end.
-  is_balanced: Bool = true,
+  is_ticking: Bool = false,  // A controller that has settled gets no ticks, which lets a run end.
   published_at: List<Duration> = [0s],  // By the table's version.
   last_updates: Map<BalancerId, Frozen<Update>> = Map(),
   last_questions: Map<ServerId, Frozen<Questions>> = Map(),
@@ -114,7 +113,7 @@ fn Simulation.handle(edit self, event: Event) {
     :notice_crash(server) => {
       @note(:crash_noticed(server))
       @controller.note_crash(server, @agenda.now)
-      @wake_controller()
+      @start_ticking()
     }
     :tick_controller => @tick_controller()
     :tick_client(client) => @tick_client(client)
@@ -155,12 +154,12 @@ fn Simulation.make_change(edit self, change: Change) {
   match change {
     :add(server, weight) | :weigh(server, weight) => {
       @controller.weigh(server, weight)
-      @wake_controller()
+      @start_ticking()
     }
     :drain(server) => {
       @outcome.servers[server].fate = :draining(@agenda.now)
       @controller.drain(server)
-      @wake_controller()
+      @start_ticking()
     }
     :undrain(server, weight, line) => {
       if not @controller.undrain(server, weight) {
@@ -169,7 +168,7 @@ fn Simulation.make_change(edit self, change: Change) {
       }
 
       @outcome.servers[server].fate = :stays
-      @wake_controller()
+      @start_ticking()
     }
     :replace(replacement) => {
       @outcome.servers[replacement.incoming].fate = :never_added
@@ -184,44 +183,20 @@ fn Simulation.make_change(edit self, change: Change) {
   }
 }
 
-// Call this when the controller has new targets.
-fn Simulation.wake_controller(edit self) {
-  @is_balanced = false
-  @start_ticking()
-}
-
 fn Simulation.start_ticking(edit self) {
   if not @is_ticking { @agenda.add(0s, :tick_controller) }
   @is_ticking = true
 }
 
 fn Simulation.tick_controller(edit self) {
-  was_held_back = @controller.held_back > 0
-  var orders = @controller.tick(@agenda.now)
+  orders = @controller.tick(@agenda.now)
   @published_at.grow_to(@controller.table.version + 1, @agenda.now)
-
-  // The news that opens a tick may have changed the targets, so the timeline has it first.
-  var opening = 0
-  while orders.get(opening) is some(:tell(news)) {
-    @note_news(news)
-    opening += 1
-  }
-
-  orders.remove_range(0, opening)
-
-  if @controller.held_back > 0 and not was_held_back { @note(:held_back(@controller.held_back)) }
-  is_balanced = @controller.is_balanced()
-  if is_balanced and not @is_balanced { @note(:balanced) }
-  @is_balanced = is_balanced
-  for server in copy @controller.just_unlisted { @note(:unlisted(server)) }
-
   for order in take orders {
     match order {
+      :tell(notice) => @take_notice(notice)
       :update(to) => @send_update(to)
       :ask(to) => @send_questions(to)
       :call(to, round) => @send(:controller, :server(to), :call(to, round))
-      :release(server) => @switch_off(server)
-      :tell(news) => @note_news(news)
     }
   }
 
@@ -254,9 +229,18 @@ fn Simulation.send_questions(edit self, to: ServerId) {
   }
 }
 
+fn Simulation.take_notice(edit self, notice: Notice) {
+  match notice {
+    :replacing(news) => @note_news(news)
+    :held_back(moves) => @note(:held_back(moves))
+    :balanced => @note(:balanced)
+    :unlisted(server) => @note(:unlisted(server))
+    :can_leave(server) => @switch_off(server)
+  }
+}
+
 fn Simulation.note_news(edit self, news: News) {
   @note(:replacing(news))
-  if news.changes_weights() { @is_balanced = false }
   match news.progress {
     :added => @set_fate(news.replacement.incoming, :stays)
     :drained => @set_fate(news.replacement.outgoing, :draining(@agenda.now))

@@ -7,6 +7,7 @@ import ./bucket_table { BucketTable }
 import ./drain
 import ./failover
 import ./planner
+import ./rest { Rest }
 import ./roll_call { RollCall, Round, Scene }
 import ./rollout { News, Policy, Replacement, Rollout }
 import ./roster { Roster }
@@ -28,17 +29,12 @@ pub type Notice =
   | unlisted(ServerId)     // No route names this drained server any more.
   | can_leave(ServerId)
 
-type Rest = awake | resting(deadline: Duration?)
-
-fn Rest.lasts_to(self, now: Duration) -> Bool {
-  self is :resting(deadline) and not (deadline is some(last) and now > last)
-}
-
 pub type Controller {
   pub readonly table: BucketTable,
   pub readonly roster: Roster,
-  pub readonly latest_round: Round = 1,  // That of the first call since anything changed.
   pub readonly rollout: Rollout,
+  // This goes up whenever anything changes. While it doesn't, each server is asked the same.
+  pub readonly edition: Int = 0,
   new_crashes: Set<ServerId> = Set(),  // The next tick has to take these off the routes.
   roll_call: RollCall,
   confirmed: List<Int>,            // The newest version that each balancer is known to have.
@@ -47,6 +43,7 @@ pub type Controller {
   held_back: Int = 0,              // Moves that a full history held back at the last tick.
   has_told_balanced: Bool = true,  // Since the last change to a server that could have buckets.
   rest: Rest = :awake,
+  round_after_change: Round = 1,  // That of the first call since anything changed.
 }
   claim @roster.reweighed.is_empty()
   claim @roster.targets().size == @roster.standings.size and @max_delay >= 0s
@@ -243,7 +240,7 @@ pub fn Controller.hear_present(edit self, server: ServerId, round: Round) {
   }
 
   // Once a server has answered for the latest change, its later answers allow nothing more.
-  if @roll_call.last_answer(server) < min(round, @latest_round) { @rest = :awake }
+  if @roll_call.last_answer(server) < min(round, @round_after_change) { @rest = :awake }
   @roll_call.hear(server, round)
 }
 
@@ -309,7 +306,7 @@ pub fn Controller.tick(edit self, now: Duration) -> List<Order> {
   if has_changed_buckets or not reviewed.is_empty() or not steps.is_empty() {
     @note_change()
   } else {
-    @rest = :resting(@next_deadline())
+    @rest = rest.until_next_deadline(@rollout, @table, @roster)
   }
 
   told(reviewed) + @tell_of_moves(waiting.held_back) + steps + @messages()
@@ -375,16 +372,8 @@ pub fn Controller.is_settled(self) -> Bool {
 
 fn Controller.note_change(edit self) {
   @rest = :awake
-  @latest_round = @roll_call.next
-}
-
-// Returns the earliest time after which a tick would do something, though there's no news.
-fn Controller.next_deadline(self) -> Duration? {
-  claim every turn in @rollout.queue {
-    if turn.stage is :starting(deadline) { result is some(first) and first <= deadline }
-  }
-
-  (@rollout.deadlines() + drain.deadlines(@roster) + failover.deadlines(@table, @roster)).min()
+  @round_after_change = @roll_call.next
+  @edition += 1
 }
 
 fn Controller.set_standing(edit self, server: ServerId, standing: Standing) {

@@ -217,7 +217,7 @@ fn Simulation.send_update(edit self, to: BalancerId) {
 }
 
 fn Simulation.send_questions(edit self, to: ServerId) {
-  edition = @controller.latest_round
+  edition = @controller.edition
   for delay in @network.send(:controller, :server(to), @agenda.now) {
     if @has_crashed(to) { continue }
     if @last_questions.get(to)?.edition != edition {

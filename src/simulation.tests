@@ -828,7 +828,7 @@ fn ModelQueue.audit(edit self, simulation: Simulation, event: Event) {
     }
   }
 
-  // The controller doesn't rest until they've all ended.
+  // The ticks go on until they've all ended.
   expect simulation.is_ticking or (@waiting.is_empty() and @under_way.is_empty())
 }
 

@@ -1,12 +1,13 @@
-// The controller. At each tick it starts the moves that it can, and repeats every message that
-// hasn't had its effect yet, so that losing one only costs time. After a tick that changes nothing
-// it rests, and only repeats its messages, until there's news or a deadline has passed.
+// The controller's state, what the operator can have it do, and what it hears from the other nodes.
+// It only acts on those at a tick, which is in ./controller_tick.
+part controller_tick
+
 import ./balancer { BalancerId, Update }
 import ./bucket { Answer }
 import ./bucket_table { BucketTable }
 import ./drain
 import ./failover
-import ./planner
+import ./planner { Waiting }
 import ./rest { Rest }
 import ./roll_call { RollCall, Round, Scene }
 import ./rollout { News, Policy, Replacement, Rollout }
@@ -244,95 +245,6 @@ pub fn Controller.hear_present(edit self, server: ServerId, round: Round) {
   @roll_call.hear(server, round)
 }
 
-pub fn Controller.tick(edit self, now: Duration) -> List<Order> {
-  claim @roster.standings.size == old @roster.standings.size
-  claim every server, was in old @roster.standings {
-    @may_become(was, @roster.standings[server], now)
-      or ((old @rollout).names(server) and @may_be_replaced(was, @roster.standings[server], now))
-  }
-
-  claim @rollout.is_up_to_date(@roster.standings, now)
-  claim every order in result {
-    if order is :tell(:can_leave(server)) { @roster.standings.get(server) == :released }
-  }
-
-  // A server that's known to have crashed is left in no history, and has no part in any offer.
-  claim every bucket in @table.buckets {
-    every server, standing in old @roster.standings {
-      if standing is :crashed(_) {
-        not bucket.route.earlier.has(server)
-          and not (bucket.offer is some(next) and next.names(server))
-      }
-    }
-  }
-
-  // A bucket only gets an owner that wasn't planned if the planned one has crashed, and then one
-  // that has answered since, if any has.
-  claim every id, bucket in @table.buckets {
-    (was, owner) = ((old @table.buckets)[id], bucket.route.owner)
-    owner == was.route.owner
-      or owner == was.planned().owner
-      or failover.may_hand_on(was.planned().owner, owner, @roster.standings, old @roll_call, now)
-  }
-
-  // The table has every bucket's route and revised offer.
-  claim @table.is_published()
-
-  // A call's round is that of the scene in which it goes out.
-  claim @has_added_scenes(old self) and @roll_call.next == old @roll_call.next + 1
-  claim every order in result {
-    if order is :call(_, round) {
-      @roll_call.scenes.last()?.round == round and round == old @roll_call.next
-    }
-  }
-
-  if @rest.lasts_to(now) { return @messages() }
-  @rest = :awake
-
-  reviewed = @review_replacements(now)
-  failover.give_up_on(replace(edit @new_crashes, Set()), edit @table, @roster.crashed)
-  failover.hand_on(edit @table, @roster, edit @roll_call, now)
-  @roll_call.note_routes(@table.buckets, @table.changed)
-  waiting = planner.start_moves(edit @table, @roster.targets(), @roster.crashed, @roll_call)
-  has_changed_buckets = not @table.changed.is_empty()
-  @table.publish(@roster.targets())
-  drains = drain.advance(edit @roster, @table, @confirmed, @max_delay, now)
-  later = @rollout.proceed(@roster.standings, reviewed.any(news => news.is_failure()), now)
-  called = if failover.is_waiting(@table, @roster) { @roster.in_service() } else { waiting.short }
-  @called = called + @rollout.starting()
-  steps = drains.unlisted.map(server => Order.tell(:unlisted(server)))
-    + drains.released.map(server => Order.tell(:can_leave(server)))
-    + told(later)
-  if has_changed_buckets or not reviewed.is_empty() or not steps.is_empty() {
-    @note_change()
-  } else {
-    @rest = rest.until_next_deadline(@rollout, @table, @roster)
-  }
-
-  told(reviewed) + @tell_of_moves(waiting.held_back) + steps + @messages()
-}
-
-// The operator is told when a hold begins and when the targets are met, and not at every tick.
-fn Controller.tell_of_moves(edit self, held_back: Int) -> List<Order> {
-  claim every order in result { order is :tell(:held_back(_) | :balanced) }
-
-  var orders = List<Order>()
-  is_balanced = @is_balanced()
-  if held_back > 0 and @held_back == 0 { orders.push(:tell(:held_back(held_back))) }
-  if is_balanced and not @has_told_balanced { orders.push(:tell(:balanced)) }
-  (@held_back, @has_told_balanced) = (held_back, is_balanced)
-  orders
-}
-
-spec fn Controller.may_become(self, was: Standing, next: Standing, now: Duration) -> Bool {
-  drain.may_become(was, next, @roster.standings.size, @table, @confirmed, @max_delay, now)
-}
-
-// An old server that has no buckets is unlisted at the very tick that drains it.
-spec fn Controller.may_be_replaced(self, was: Standing, next: Standing, now: Duration) -> Bool {
-  rollout.may_change(was, next) or (was is :serving(_) and @may_become(:draining, next, now))
-}
-
 // A tick whose replacements change the targets has a scene for that too, before its buckets change.
 spec fn Controller.has_added_scenes(self, before: Controller) -> Bool {
   scene = @roll_call.scenes.last() else return false
@@ -376,6 +288,8 @@ fn Controller.note_change(edit self) {
   @edition += 1
 }
 
+// Every change that the operator makes comes through here, and so does a crash. The targets follow
+// at once.
 fn Controller.set_standing(edit self, server: ServerId, standing: Standing) {
   proved require not standing.is_unlisted()
   proved require standing is :crashed(_) or @roster.standings.get(server) is not some(:crashed(_))
@@ -387,34 +301,6 @@ fn Controller.set_standing(edit self, server: ServerId, standing: Standing) {
   if standing is not :standby { @has_told_balanced = false }
   @roster.set(server, standing)
   retarget(edit @roster, edit @table, edit @roll_call)
-}
-
-// The tick's swaps and failures all change the targets together.
-fn Controller.review_replacements(edit self, now: Duration) -> List<News> {
-  proved require @rest is :awake
-
-  claim @roster.standings.size == old @roster.standings.size
-  claim every server, was in old @roster.standings {
-    @roster.standings[server] == was
-      or ((old @rollout).names(server) and rollout.may_change(was, @roster.standings[server]))
-  }
-
-  claim every turn in @rollout.queue { turn.is_reviewed(@roster.standings, now) }
-  claim @roll_call.next == old @roll_call.next
-  claim every server: ServerId {
-    @roll_call.last_answer(server) == (old @roll_call).last_answer(server)
-  }
-
-  claim (@roster.targets() == (old @roster).targets()
-      and @roll_call.scenes == old @roll_call.scenes)
-    or (@roll_call.scenes.last() is some(scene)
-      and scene.targets == @roster.targets()
-      and @roll_call.scenes == old @roll_call.scenes + [scene])
-
-  reviewed = @rollout.review(edit @roster, @roll_call, now)
-  if reviewed.any(news => news.changes_weights()) { @has_told_balanced = false }
-  retarget(edit @roster, edit @table, edit @roll_call)
-  reviewed
 }
 
 // Has the targets follow any new weights, and tells the table and the roll call what changed.
@@ -437,42 +323,4 @@ fn retarget(edit roster: Roster, edit table: BucketTable, edit roll_call: RollCa
   for server, _ in former { table.note_new_target(server) }
   roll_call.note_targets(former)
   roll_call.note_scene(table.buckets, roster.targets())
-}
-
-fn told(all_news: [News]) -> List<Order> {
-  claim every order in result { order is :tell(:replacing(_)) }
-
-  all_news.map(news => Order.tell(:replacing(news)))
-}
-
-fn Controller.updates(self) -> List<Order> {
-  claim every order in result { order is :update(_) }
-
-  var orders = List<Order>()
-  for balancer, confirmed in @confirmed {
-    if confirmed != @table.version { orders.push(:update(balancer)) }
-  }
-
-  orders
-}
-
-fn Controller.questions(self) -> List<Order> {
-  claim every order in result { order is :ask(_) }
-
-  @table.awaited_servers().map(server => Order.ask(server))
-}
-
-fn Controller.messages(edit self) -> List<Order> {
-  spec round_called = old @roll_call.next
-  claim @roll_call.next == round_called + 1
-  claim @roll_call.scenes
-    == old @roll_call.scenes
-      + [Scene { round: round_called, buckets: @table.buckets, targets: @roster.targets() }]
-  claim every order in result {
-    order is :update(_) | :ask(_) or (order is :call(_, called) and called == round_called)
-  }
-
-  round = @roll_call.call()
-  @roll_call.note_scene(@table.buckets, @roster.targets())
-  @updates() + @questions() + @called.map(server => Order.call(server, round))
 }

@@ -84,5 +84,7 @@ None.
 
 **The report**
 - A `replace` line shows nothing in the timeline until its replacement starts or is skipped.
+- At a tick, the timeline has the steps of replacements first. But if a server can leave at that
+  tick, the replacements that are done, started or skipped come last.
 - The timeline says that a full history holds back a move only if it would even with every answer.
 - The report rounds times up to a tenth of a second.

@@ -16,7 +16,8 @@ import ./route { BucketId, ServerId }
 import ./shares { Count, Weight, are_fair }
 import ./standing { Standing }
 
-// A tick's orders come in the order that things happened, with the messages last.
+// A tick's orders are to be carried out in turn. Its notices come in the timeline's order, and then
+// its messages.
 pub type Order =
   | tell(Notice)           // Tells the operator.
   | update(BalancerId)     // Sends it `update_for`, as that is until the controller next changes.

@@ -60,19 +60,21 @@ pub fn Controller.tick(edit self, now: Duration) -> List<Order> {
   // its version first.
   has_changed_buckets = not @table.changed.is_empty()
   @table.publish(@roster.targets())
-  drained = @advance_drains(now)
+  drains = @advance_drains(now)
 
   // This comes last, so that the next replacement starts as soon as an old server can leave.
   proceeded = @rollout.proceed(@roster.standings, reviewed.any(news => news.is_failure()), now)
 
-  if has_changed_buckets or reviewed.size + drained.size + proceeded.size > 0 {
+  has_news = reviewed.size + proceeded.size + drains.unlisted.size + drains.released.size > 0
+  if has_changed_buckets or has_news {
     @note_change()
   } else {
     @rest = rest.until_next_deadline(@rollout, @table, @roster)
   }
 
   @called = @servers_to_call(waiting.short)
-  told(reviewed) + @tell_of_moves(waiting.held_back) + drained + told(proceeded) + @messages()
+  notices = in_timeline_order(reviewed, @notices_of_moves(waiting.held_back), drains, proceeded)
+  notices.map(notice => Order.tell(notice)) + @messages()
 }
 
 spec fn Controller.may_become(self, was: Standing, next: Standing, now: Duration) -> Bool {
@@ -127,7 +129,7 @@ fn Controller.start_moves(edit self) -> Waiting {
   planner.start_moves(edit @table, @roster.targets(), @roster.crashed, @roll_call)
 }
 
-fn Controller.advance_drains(edit self, now: Duration) -> List<Order> {
+fn Controller.advance_drains(edit self, now: Duration) -> drain.Progress {
   proved require @rest is :awake and @table.is_published()
 
   claim @roster.standings.size == old @roster.standings.size
@@ -135,14 +137,9 @@ fn Controller.advance_drains(edit self, now: Duration) -> List<Order> {
     @may_become(was, @roster.standings[server], now)
   }
 
-  claim every order in result {
-    order is :tell(:unlisted(_))
-      or (order is :tell(:can_leave(server)) and @roster.standings.get(server) == :released)
-  }
+  claim every server in result.released { @roster.standings.get(server) == :released }
 
-  progress = drain.advance(edit @roster, @table, @confirmed, @max_delay, now)
-  progress.unlisted.map(server => Order.tell(:unlisted(server)))
-    + progress.released.map(server => Order.tell(:can_leave(server)))
+  drain.advance(edit @roster, @table, @confirmed, @max_delay, now)
 }
 
 // A crashed server's buckets may go to any server in service, and not just to one that's short.
@@ -152,21 +149,35 @@ fn Controller.servers_to_call(self, short: [ServerId]) -> List<ServerId> {
 }
 
 // The operator is told when a hold begins and when the targets are met, and not at every tick.
-fn Controller.tell_of_moves(edit self, held_back: Int) -> List<Order> {
-  claim every order in result { order is :tell(:held_back(_) | :balanced) }
+fn Controller.notices_of_moves(edit self, held_back: Int) -> List<Notice> {
+  claim every notice in result { notice is :held_back(_) | :balanced }
 
-  var orders = List<Order>()
+  var notices = List<Notice>()
   is_balanced = @is_balanced()
-  if held_back > 0 and @held_back == 0 { orders.push(:tell(:held_back(held_back))) }
-  if is_balanced and not @has_told_balanced { orders.push(:tell(:balanced)) }
+  if held_back > 0 and @held_back == 0 { notices.push(:held_back(held_back)) }
+  if is_balanced and not @has_told_balanced { notices.push(:balanced) }
   (@held_back, @has_told_balanced) = (held_back, is_balanced)
-  orders
+  notices
 }
 
-fn told(all_news: [News]) -> List<Order> {
-  claim every order in result { order is :tell(:replacing(_)) }
+// The news of replacements comes first. But if a server can leave, the tick's last step may follow
+// from that, so its news comes last.
+fn in_timeline_order(
+  reviewed: [News],
+  moves: [Notice],
+  drains: drain.Progress,
+  proceeded: [News],
+) -> List<Notice> {
+  claim every notice in result {
+    if notice is :can_leave(server) { drains.released.has(server) or moves.has(notice) }
+  }
 
-  all_news.map(news => Order.tell(:replacing(news)))
+  first = reviewed.map(news => Notice.replacing(news))
+  last = proceeded.map(news => Notice.replacing(news))
+  others = moves
+    + drains.unlisted.map(server => Notice.unlisted(server))
+    + drains.released.map(server => Notice.can_leave(server))
+  if drains.released.is_empty() { first + last + others } else { first + others + last }
 }
 
 fn Controller.messages(edit self) -> List<Order> {

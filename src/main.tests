@@ -611,6 +611,35 @@ test "an idle server is replaced, and its new one is listed by its line" with sc
   })
 }
 
+test "a replacement's start is listed first at its tick, unless a server leaves" with scenarios {
+  input = """
+    buckets 1
+    server a 1
+    server b 1
+    server c 1
+    clients 0 over 0s
+    pace 2
+    at 1s drain b
+    at 1s replace a with a2 1
+    at 1s cut a2 for 1m
+    at 1400ms weigh c 1
+    at 1400ms replace c with c2 1
+    """
+
+  with_tool(() => {
+    timeline = run_unbroken(steady_network + input).rows("Timeline")
+    expect timeline[2..9] == [
+      "1.0s a2 starts up to replace a",
+      "1.0s every server owns its target",
+      "1.0s b has no buckets or connections left",
+      "1.4s c is given weight 1",
+      "1.4s every server owns its target",
+      "1.4s b can leave",
+      "1.4s c2 starts up to replace c",
+    ]
+  })
+}
+
 const maintenance = """
   server a 1
   server b 1

@@ -3,7 +3,7 @@
 // through the new owner, so the controller first waits a little for one that answers.
 import ./bucket { Bucket }
 import ./bucket_table { BucketTable }
-import ./planner { Move, Surplus, choose, short_of, surplus_of }
+import ./planner { Move, Surpluses, choose, short_of, find_surpluses }
 import ./roll_call { RollCall, Round }
 import ./roster { Roster }
 import ./route { ServerId }
@@ -140,14 +140,14 @@ pub fn deadlines(table: BucketTable, roster: Roster) -> List<Duration> {
 fn fill_targets(edit table: BucketTable, roster: Roster, roll_call: RollCall, now: Duration) {
   claim only_hands_on(old table.buckets, table.buckets, roster.standings, roll_call, now)
 
-  plan = planner.plan(table, surplus_of(table, roster.targets()), roster.crashed)
+  plan = planner.plan(table, find_surpluses(table, roster.targets()), roster.crashed)
   make_ready_moves(plan, edit table, roster.standings, roll_call, now)
 
   // A bucket isn't kept for a silent server if one that has answered could take it.
-  surplus = surplus_of(table, roster.targets())
-    .filter((server, spare) => spare < 0 or roster.crashed.has(server))
-  short = short_of(surplus).sorted_by(server => roll_call.last_answer(server))
-  others = choose(table, surplus, short, (move, _) => {
+  surpluses = find_surpluses(table, roster.targets())
+    .filter((server, surplus) => surplus < 0 or roster.crashed.has(server))
+  short = short_of(surpluses).sorted_by(server => roll_call.last_answer(server))
+  others = choose(table, surpluses, short, (move, _) => {
     roster.standings[move.from] is :crashed(wait) and roll_call.last_answer(move.to) >= wait.round
   })
 
@@ -167,7 +167,7 @@ fn share_overdue(
   servers = roster.standings
 
   // How many each server has. Crashes that wait for the same call are shared out together.
-  var overdue = Map<Round, Surplus>()
+  var overdue = Map<Round, Surpluses>()
   for server in table.uneven {
     if servers[server] is :crashed(wait) and now > wait.until and table.owned_by(server) > 0 {
       overdue.get_or_insert(wait.round, Map()).put(server, table.owned_by(server))
@@ -179,12 +179,12 @@ fn share_overdue(
       if roll_call.last_answer(server) >= round { servers[server].weight() } else { 0 }
     })
 
-    var surplus = copy left
+    var surpluses = copy left
     for server, due in shares.targets(weights, Count(left.values().sum())) {
-      if due > 0 { surplus[server] = -due }
+      if due > 0 { surpluses[server] = -due }
     }
 
-    moves = choose(table, surplus, short_of(surplus), (_, _) => true)
+    moves = choose(table, surpluses, short_of(surpluses), (_, _) => true)
     make_ready_moves(moves, edit table, servers, roll_call, now)
   }
 

@@ -1,5 +1,9 @@
 // Chooses which buckets to move, so that each server comes to own its target. It only proposes
 // moves, and each bucket's own rules decide whether one is safe.
+//
+// A server's *surplus* is how far it will be above its target when the moves that have begun are
+// confirmed. It's negative if the server is short. Its *steady surplus* is the part of that on
+// which all of its targets since some round of calls agree. An answer only counts for that part.
 import ./bucket { Bucket }
 import ./bucket_table { BucketTable, Shelf, count_planned }
 import ./roll_call { RollCall, Round }
@@ -11,9 +15,9 @@ type Preference = back_to_earlier_owner | without_history | any_that_fits
 
 pub data Move { bucket: BucketId, from: ServerId, to: ServerId }
 
-// How far servers are above their targets, or below if it's negative. One that's left out is just
-// at its target. Those that are short come in order of their numbers.
-pub type Surplus = Map<ServerId, Int>
+// A server that's left out is just at its target. Those that are short come in order of their
+// numbers.
+pub type Surpluses = Map<ServerId, Int>
 
 pub data Waiting {
   held_back: Int,         // Moves that a full history would hold back even if everyone answered.
@@ -28,38 +32,66 @@ pub fn start_moves(
   crashed: Set<ServerId>,
   roll_call: RollCall,
 ) -> Waiting {
-  proved require roll_call.recalls_routes(table.buckets) and roll_call.recalls_targets(targets)
-  proved require every server in crashed { target_of(targets, server) == 0 }
+  proved require can_plan(table.buckets, targets, crashed, roll_call)
 
-  claim forgets_only(crashed, old table.buckets, table.buckets)
-    and keeps_routes(old table.buckets, table.buckets)
-  claim names_only_wanted(targets, old table.buckets, table.buckets)
-  claim roll_call.recalls_routes(table.buckets)
-  claim if all_skip(crashed, old table.buckets) { all_skip(crashed, table.buckets) }
+  claim has_only_offered(old table.buckets, table.buckets, targets, crashed, roll_call)
 
-  surplus = surplus_of(table, targets)
-  short = short_of(surplus)
-  has_answer = short.any(server => answered_surplus(server, table, targets, roll_call) < 0)
-  if not has_answer and not may_hold_back(table, surplus) { return Waiting { held_back: 0, short } }
+  // Planning takes time by the buckets that are to move, and a wait may have many ticks. So it's
+  // skipped if no move could begin, and none could be held back.
+  surpluses = find_surpluses(table, targets)
+  short = short_of(surpluses)
+  has_answer = short.any(server => {
+    steady_surplus(server, roll_call.last_answer(server), table, targets, roll_call) < 0
+  })
 
-  moves = plan(table, surplus, crashed)
-  held_back = count_due(table, surplus) - moves.size
+  if not has_answer and not may_hold_back(table, surpluses) {
+    return Waiting { held_back: 0, short }
+  }
+
+  moves = plan(table, surpluses, crashed)
+  held_back = count_due(table, surpluses) - moves.size
   start_ready(moves, edit table, targets, crashed, roll_call)
 
   // A bucket isn't kept for a silent server if one that has answered could take it.
   others = choose_answered(table, targets, crashed, roll_call)
   start_ready(others, edit table, targets, crashed, roll_call)
-  Waiting { held_back, short: short_of(surplus_of(table, targets)) }
+  Waiting { held_back, short: short_of(find_surpluses(table, targets)) }
 }
 
 // Returns the moves as they would be if every server had answered.
-pub fn plan(table: BucketTable, surplus: Surplus, crashed: Set<ServerId>) -> List<Move> {
-  choose(table, surplus, short_of(surplus), (move, _) => {
+pub fn plan(table: BucketTable, surpluses: Surpluses, crashed: Set<ServerId>) -> List<Move> {
+  choose(table, surpluses, short_of(surpluses), (move, _) => {
     crashed.has(move.from) or table.buckets[move.bucket].has_room(move.to)
   })
 }
 
-pub spec fn forgets_only(crashed: Set<ServerId>, before: [Bucket], after: [Bucket]) -> Bool {
+spec fn can_plan(
+  buckets: [Bucket],
+  targets: [Int],
+  crashed: Set<ServerId>,
+  roll_call: RollCall,
+) -> Bool {
+  roll_call.recalls_routes(buckets)
+    and roll_call.recalls_targets(targets)
+    and every server in crashed { target_of(targets, server) == 0 }
+}
+
+// All that has happened to the buckets is that some were offered to servers that may have them.
+pub spec fn has_only_offered(
+  before: [Bucket],
+  after: [Bucket],
+  targets: [Int],
+  crashed: Set<ServerId>,
+  roll_call: RollCall,
+) -> Bool {
+  keeps_routes(before, after)
+    and forgets_only(crashed, before, after)
+    and names_only_wanted(targets, before, after)
+    and roll_call.recalls_routes(after)
+    and if all_skip(crashed, before) { all_skip(crashed, after) }
+}
+
+spec fn forgets_only(crashed: Set<ServerId>, before: [Bucket], after: [Bucket]) -> Bool {
   before.size == after.size and every id, bucket in after {
     every server: ServerId {
       crashed.has(server) or not bucket.has_forgotten(server, before[id])
@@ -67,16 +99,16 @@ pub spec fn forgets_only(crashed: Set<ServerId>, before: [Bucket], after: [Bucke
   }
 }
 
-pub spec fn keeps_routes(before: [Bucket], after: [Bucket]) -> Bool {
+spec fn keeps_routes(before: [Bucket], after: [Bucket]) -> Bool {
   before.size == after.size and every id, bucket in after { bucket.route == before[id].route }
 }
 
-pub spec fn all_skip(crashed: Set<ServerId>, buckets: [Bucket]) -> Bool {
+spec fn all_skip(crashed: Set<ServerId>, buckets: [Bucket]) -> Bool {
   every bucket in buckets { bucket.skips(crashed) }
 }
 
 // No route comes to name a server that is to have no buckets.
-pub spec fn names_only_wanted(targets: [Int], before: [Bucket], after: [Bucket]) -> Bool {
+spec fn names_only_wanted(targets: [Int], before: [Bucket], after: [Bucket]) -> Bool {
   before.size == after.size and every id, bucket in after {
     every server, target in targets {
       if bucket.planned().names(server) { target > 0 or before[id].planned().names(server) }
@@ -84,14 +116,14 @@ pub spec fn names_only_wanted(targets: [Int], before: [Bucket], after: [Bucket])
   }
 }
 
-pub fn surplus_of(table: BucketTable, targets: [Int]) -> Surplus {
-  var surplus = Map<ServerId, Int>()
+pub fn find_surpluses(table: BucketTable, targets: [Int]) -> Surpluses {
+  var surpluses = Surpluses()
   for server in table.uneven.keys().sorted() {
-    spare = table.planned_for(server) - targets[server]
-    if spare != 0 { surplus[server] = spare }
+    surplus = table.planned_for(server) - targets[server]
+    if surplus != 0 { surpluses[server] = surplus }
   }
 
-  surplus
+  surpluses
 }
 
 // Starts those of the moves that needn't wait. Every planned move goes through here, however it was
@@ -104,25 +136,16 @@ fn start_ready(
   roll_call: RollCall,
 ) {
   proved require is_plan(moves, table.buckets)
-  proved require roll_call.recalls_routes(table.buckets) and roll_call.recalls_targets(targets)
-  proved require every server in crashed { target_of(targets, server) == 0 }
+  proved require can_plan(table.buckets, targets, crashed, roll_call)
 
-  claim roll_call.recalls_routes(table.buckets)
-  claim if all_skip(crashed, old table.buckets) { all_skip(crashed, table.buckets) }
-  claim forgets_only(crashed, old table.buckets, table.buckets)
-    and keeps_routes(old table.buckets, table.buckets)
-  claim names_only_wanted(targets, old table.buckets, table.buckets)
+  claim has_only_offered(old table.buckets, table.buckets, targets, crashed, roll_call)
 
   for at, move in moves {
     invariant every later in at..moves.size {
       table.buckets[moves[later].bucket] == (old table.buckets)[moves[later].bucket]
     }
 
-    invariant roll_call.recalls_routes(table.buckets)
-    invariant if all_skip(crashed, old table.buckets) { all_skip(crashed, table.buckets) }
-    invariant forgets_only(crashed, old table.buckets, table.buckets)
-      and keeps_routes(old table.buckets, table.buckets)
-    invariant names_only_wanted(targets, old table.buckets, table.buckets)
+    invariant has_only_offered(old table.buckets, table.buckets, targets, crashed, roll_call)
 
     if not crashed.has(move.from) and is_answered(move, table, targets, roll_call) {
       start_planned(move, edit table, roll_call)
@@ -171,30 +194,20 @@ fn is_answered(move: Move, table: BucketTable, targets: [Int], roll_call: RollCa
 
   round = roll_call.last_answer(move.to)
   roll_call.has_kept_route(table.buckets, move.bucket, round)
-    and surplus_since(round, move.from, table, targets, roll_call) > 0
-    and surplus_since(round, move.to, table, targets, roll_call) < 0
+    and steady_surplus(move.from, round, table, targets, roll_call) > 0
+    and steady_surplus(move.to, round, table, targets, roll_call) < 0
 }
 
-// Returns the part of the server's surplus that has held by every target since that round.
-fn surplus_since(
-  round: Round,
+fn steady_surplus(
   server: ServerId,
+  since: Round,
   table: BucketTable,
   targets: [Int],
   roll_call: RollCall,
 ) -> Int {
-  target = targets[server]
-  roll_call.steady_surplus(server, target, table.planned_for(server) - target, round)
-}
-
-// A server only counts as short of the buckets that it has answered for.
-fn answered_surplus(
-  server: ServerId,
-  table: BucketTable,
-  targets: [Int],
-  roll_call: RollCall,
-) -> Int {
-  surplus_since(roll_call.last_answer(server), server, table, targets, roll_call)
+  planned = table.planned_for(server)
+  had = roll_call.targets_since(since, server, targets[server])
+  planned - planned.clamp(had.lowest, had.highest)
 }
 
 fn choose_answered(
@@ -203,26 +216,28 @@ fn choose_answered(
   crashed: Set<ServerId>,
   roll_call: RollCall,
 ) -> List<Move> {
-  surplus = surplus_of(table, targets)
-  var answered_for = Map.of(short_of(surplus), server => {
-    (server, answered_surplus(server, table, targets, roll_call))
+  surpluses = find_surpluses(table, targets)
+
+  // A server only counts as short of the buckets that it has answered for.
+  var steady = Map.of(short_of(surpluses), server => {
+    (server, steady_surplus(server, roll_call.last_answer(server), table, targets, roll_call))
   })
 
   // A bucket that's too recent for the newest answer is too recent for the others, and so is a
   // surplus.
-  short = short_of(answered_for).sorted_by(server => roll_call.last_answer(server))
+  short = short_of(steady).sorted_by(server => roll_call.last_answer(server))
   newest = roll_call.last_answer(short.last() else return [])
-  for server, spare in surplus {
-    if spare > 0 and not crashed.has(server) {
-      answered_for[server] = surplus_since(newest, server, table, targets, roll_call)
+  for server, surplus in surpluses {
+    if surplus > 0 and not crashed.has(server) {
+      steady[server] = steady_surplus(server, newest, table, targets, roll_call)
     }
   }
 
-  choose(table, answered_for, short, (move, taken) => {
+  choose(table, steady, short, (move, taken) => {
     round = roll_call.last_answer(move.to)
     table.buckets[move.bucket].has_room(move.to)
       and roll_call.has_kept_route(table.buckets, move.bucket, round)
-      and surplus_since(round, move.from, table, targets, roll_call) > taken
+      and steady_surplus(move.from, round, table, targets, roll_call) > taken
   })
 }
 
@@ -232,21 +247,21 @@ fn choose_answered(
 // to go to any that's before that in `short`.
 pub fn choose(
   table: BucketTable,
-  surplus: Surplus,
+  surpluses: Surpluses,
   take short: List<ServerId>,
   is_allowed: fn(Move, Int) -> Bool,
 ) -> List<Move> {
   claim is_plan(result, table.buckets)
 
-  var moves = List<Move>(), chosen = Set<BucketId>(), left = copy surplus
+  var moves = List<Move>(), chosen = Set<BucketId>(), left = copy surpluses
   for preference in Preference.all {
     invariant is_plan(moves, table.buckets) and every move in moves { chosen.has(move.bucket) }
 
     // This has the next bucket of each server that still has some to spare.
     has_history = preference is not :without_history
     var heads = Heap<BucketId>()
-    for owner, spare in left {
-      if spare > 0 { add_next(edit heads, table, Shelf { owner, has_history }, 0) }
+    for owner, surplus in left {
+      if surplus > 0 { add_next(edit heads, table, Shelf { owner, has_history }, 0) }
     }
 
     while heads.pop((a, b) => a < b) is some(id) {
@@ -254,7 +269,7 @@ pub fn choose(
       bucket = table.buckets[id]
       if bucket.offer is not none { panic("a bucket that's on offer is on no shelf") }
       from = bucket.route.owner
-      taken = spare_of(surplus, from) - spare_of(left, from)
+      taken = spare_of(surpluses, from) - spare_of(left, from)
       found = destination(bucket.route, preference, fallback, to => {
         spare_of(left, to) < 0 and is_allowed(Move { bucket: id, from, to }, taken)
       })
@@ -292,26 +307,26 @@ fn destination(
   }
 }
 
-fn spare_of(surplus: Surplus, server: ServerId) -> Int { surplus.get(server) else 0 }
+fn spare_of(surpluses: Surpluses, server: ServerId) -> Int { surpluses.get(server) else 0 }
 
-pub fn short_of(surplus: Surplus) -> List<ServerId> {
-  surplus.filter_map((server, spare) => if spare < 0 { server } else { none })
+pub fn short_of(surpluses: Surpluses) -> List<ServerId> {
+  surpluses.filter_map((server, surplus) => if surplus < 0 { server } else { none })
 }
 
 // A history can only be in the way if a server has too few buckets without one.
-fn may_hold_back(table: BucketTable, surplus: Surplus) -> Bool {
-  surplus.any((owner, spare) => {
-    spare > table.count_on(Shelf { owner, has_history: false })
+fn may_hold_back(table: BucketTable, surpluses: Surpluses) -> Bool {
+  surpluses.any((owner, surplus) => {
+    surplus > table.count_on(Shelf { owner, has_history: false })
       and table.count_on(Shelf { owner, has_history: true }) > 0
   })
 }
 
 // Counts the moves that could start now if every history had room and every server had answered.
-fn count_due(table: BucketTable, surplus: Surplus) -> Int {
+fn count_due(table: BucketTable, surpluses: Surpluses) -> Int {
   var due = 0
-  for owner, spare in surplus {
+  for owner, surplus in surpluses {
     free = [false, true].sum(has_history => table.count_on(Shelf { owner, has_history }))
-    if spare > 0 { due += min(spare, free) }
+    if surplus > 0 { due += min(surplus, free) }
   }
 
   due

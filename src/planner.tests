@@ -109,6 +109,20 @@ test "silence stops the moves to a server, but no others, and isn't counted as a
   }
 }
 
+test "a steady surplus is what lies beyond all of the server's targets since the round" {
+  var roll_call = RollCall([])
+  before = roll_call.call()
+  for former in [5, 2] { roll_call.note_targets(Map.of_pairs([(0, former)])) }
+  after = roll_call.call()
+
+  // Server 0 has had targets of 5, 2 and 4, and owns from 0 to 7 buckets in these tables.
+  tables = List.filled_by(8, owned => BucketTable([owned], 1))
+  expect tables.map(table => steady_surplus(0, before, table, [4], roll_call))
+    == [-2, -1, 0, 0, 0, 0, 1, 2]
+  expect tables.map(table => steady_surplus(0, after, table, [4], roll_call))
+    == [-4, -3, -2, -1, 0, 1, 2, 3]
+}
+
 // The rest compares the planner with a plain one, which looks at every bucket for each preference.
 
 fn choose_plainly(
@@ -145,6 +159,19 @@ fn choose_plainly(
   moves
 }
 
+// Returns the part of a surplus that has held by every target since that round.
+fn steady_part(
+  server: ServerId,
+  target: Int,
+  surplus: Int,
+  round: Round,
+  roll_call: RollCall,
+) -> Int {
+  had = roll_call.targets_since(round, server, target)
+  owned = target + surplus
+  if owned > had.highest { owned - had.highest } else { min(owned - had.lowest, 0) }
+}
+
 // Returns how many moves are held back.
 fn start_plainly(edit buckets: [Bucket], targets: [Int], roll_call: RollCall) -> Int {
   servers = List.filled_by(targets.size, server => ServerId(server))
@@ -158,7 +185,7 @@ fn start_plainly(edit buckets: [Bucket], targets: [Int], roll_call: RollCall) ->
     if is_second_try {
       for server in short {
         round = roll_call.last_answer(server)
-        surplus[server] = roll_call.steady_surplus(server, targets[server], surplus[server], round)
+        surplus[server] = steady_part(server, targets[server], surplus[server], round, roll_call)
       }
 
       short.retain(server => surplus[server] < 0)
@@ -170,7 +197,7 @@ fn start_plainly(edit buckets: [Bucket], targets: [Int], roll_call: RollCall) ->
       buckets[move.bucket].has_room(move.to)
         and (not is_second_try
           or (roll_call.has_kept_route(buckets, move.bucket, round)
-            and roll_call.steady_surplus(move.from, targets[move.from], spare, round) > 0))
+            and steady_part(move.from, targets[move.from], spare, round, roll_call) > 0))
     })
 
     if not is_second_try {
@@ -182,7 +209,7 @@ fn start_plainly(edit buckets: [Bucket], targets: [Int], roll_call: RollCall) ->
       round = roll_call.last_answer(move.to)
       steady = [move.from, move.to].map(server => {
         spare = planned_owners(buckets).count(owner => owner == server) - targets[server]
-        roll_call.steady_surplus(server, targets[server], spare, round)
+        steady_part(server, targets[server], spare, round, roll_call)
       })
 
       if steady[0] > 0 and steady[1] < 0 and roll_call.has_kept_route(buckets, move.bucket, round) {

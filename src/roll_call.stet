@@ -18,6 +18,8 @@ data RouteAge { version: Int, since: Round }
 // The targets that a server used to have. The low ones are negated.
 data PastTargets { high: Peaks = Peaks(), low: Peaks = Peaks() }
 
+pub data TargetRange { lowest: Int, highest: Int }
+
 // What the controller had at some moment, when this round was the latest.
 pub data Scene { round: Round, buckets: List<Bucket>, targets: List<Int> }
 
@@ -141,27 +143,27 @@ pub fn RollCall.has_kept_route(self, buckets: [Bucket], id: BucketId, round: Rou
   @routes[id].version == buckets[id].route.version and max(@routes[id].since, @first_valid) <= round
 }
 
-// `surplus` is how far the server is above the target that it has now, and is negative if it's
-// short. Returns the part of that which has held by every target since that round.
-pub fn RollCall.steady_surplus(
-  self,
-  server: ServerId,
-  target: Int,
-  surplus: Int,
-  round: Round,
-) -> Int {
-  spec owned = target + surplus
-  claim (result > 0)
-    == (owned > target
-      and not (@past_targets.get(server) is some(had) and had.high.has_reached(owned, round)))
-  claim (result < 0)
-    == (owned < target
-      and not (@past_targets.get(server) is some(had) and had.low.has_reached(-owned, round)))
+// Returns the range of the targets that the server has had since that round, with its `current`
+// one.
+pub fn RollCall.targets_since(self, round: Round, server: ServerId, current: Int) -> TargetRange {
+  claim result.lowest <= current <= result.highest
+  claim every count: Int {
+    (count > result.highest)
+      == (count > current
+        and not (@past_targets.get(server) is some(had) and had.high.has_reached(count, round)))
+  }
 
-  past = @past_targets.get(server) else return surplus
-  high = max(past.high.highest_since(round) else target, target)
-  low = -max(past.low.highest_since(round) else -target, -target)
-  surplus + target - (surplus + target).clamp(low, high)
+  claim every count: Int {
+    (count < result.lowest)
+      == (count < current
+        and not (@past_targets.get(server) is some(had) and had.low.has_reached(-count, round)))
+  }
+
+  past = @past_targets.get(server) else return TargetRange { lowest: current, highest: current }
+  TargetRange {
+    lowest: -max(past.low.highest_since(round) else -current, -current),
+    highest: max(past.high.highest_since(round) else current, current),
+  }
 }
 
 test "a late answer doesn't replace a newer one" {
@@ -194,9 +196,7 @@ test "a target counts even if it came and went between two calls" {
   roll_call.note_targets(Map.of_pairs([(0, 2), (1, 3)]))
   after = roll_call.call()
 
-  // Server 0 has had targets of 5, 2 and 4, and these are for owning from 0 to 7 buckets.
-  steady = List.filled_by(8, owned => roll_call.steady_surplus(0, 4, owned - 4, before))
-  expect steady == [-2, -1, 0, 0, 0, 0, 1, 2]
-  expect roll_call.steady_surplus(0, 4, -1, after) == -1
-  expect roll_call.steady_surplus(0, 4, 1, after) == 1
+  // Server 0 has had targets of 5, 2 and 4.
+  expect roll_call.targets_since(before, 0, 4) == TargetRange { lowest: 2, highest: 5 }
+  expect roll_call.targets_since(after, 0, 4) == TargetRange { lowest: 4, highest: 4 }
 }

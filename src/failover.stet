@@ -3,7 +3,8 @@
 // through the new owner, so the controller first waits a little for one that answers.
 import ./bucket { Bucket }
 import ./bucket_table { BucketTable }
-import ./planner { Move, Surpluses, choose, short_of, find_surpluses }
+import ./chooser { Move, Surpluses }
+import ./planner { find_surpluses }
 import ./roll_call { RollCall, Round }
 import ./roster { Roster }
 import ./route { ServerId }
@@ -140,15 +141,16 @@ pub fn deadlines(table: BucketTable, roster: Roster) -> List<Duration> {
 fn fill_targets(edit table: BucketTable, roster: Roster, roll_call: RollCall, now: Duration) {
   claim only_hands_on(old table.buckets, table.buckets, roster.standings, roll_call, now)
 
-  plan = planner.plan(table, find_surpluses(table, roster.targets()), roster.crashed)
+  plan = chooser.choose(table, find_surpluses(table, roster.targets()), roster.crashed)
   make_ready_moves(plan, edit table, roster.standings, roll_call, now)
 
   // A bucket isn't kept for a silent server if one that has answered could take it.
   surpluses = find_surpluses(table, roster.targets())
     .filter((server, surplus) => surplus < 0 or roster.crashed.has(server))
-  short = short_of(surpluses).sorted_by(server => roll_call.last_answer(server))
-  others = choose(table, surpluses, short, (move, _) => {
-    roster.standings[move.from] is :crashed(wait) and roll_call.last_answer(move.to) >= wait.round
+  others = chooser.choose_answered(table, surpluses, roster.crashed, roll_call, (id, _) => {
+    owner = roster.standings[table.buckets[id].route.owner]
+    :crashed(wait) = owner else panic("only a crashed server has buckets to give up")
+    wait.round
   })
 
   make_ready_moves(others, edit table, roster.standings, roll_call, now)
@@ -184,7 +186,7 @@ fn share_overdue(
       if due > 0 { surpluses[server] = -due }
     }
 
-    moves = choose(table, surpluses, short_of(surpluses), (_, _) => true)
+    moves = chooser.choose(table, surpluses, roster.crashed)
     make_ready_moves(moves, edit table, servers, roll_call, now)
   }
 

@@ -47,6 +47,15 @@ pub fn Peaks.highest_since(self, round: Round) -> Int? {
   @peaks.get(@peaks.partition_point(peak => peak.until <= round))?.value
 }
 
+// Returns the first round since which every number has been below this one, or none if all were.
+pub fn Peaks.below_since(self, value: Int) -> Round? {
+  claim every round: Round {
+    @has_reached(value, round) == (result is some(first) and round < first)
+  }
+
+  @peaks.get(@peaks.partition_point(peak => peak.value >= value) - 1)?.until
+}
+
 test "the highest is that of all the numbers since the round" (steps: List<(i8, Bool)>) {
   var peaks = Peaks(), all = List<Peak>(), until = 1
   for (value, is_new_round) in steps {

@@ -1,23 +1,15 @@
-// Chooses which buckets to move, so that each server comes to own its target. It only proposes
-// moves, and each bucket's own rules decide whether one is safe.
+// Starts the planned moves by which each server comes to own its target. ./chooser proposes them,
+// and each bucket's own rules decide whether one is safe.
 //
 // A server's *surplus* is how far it will be above its target when the moves that have begun are
 // confirmed. It's negative if the server is short. Its *steady surplus* is the part of that on
 // which all of its targets since some round of calls agree. An answer only counts for that part.
 import ./bucket { Bucket }
 import ./bucket_table { BucketTable, Shelf, count_planned }
+import ./chooser { Move, Surpluses, is_plan, short_of }
 import ./roll_call { RollCall, Round }
-import ./route { BucketId, Route, ServerId }
+import ./route { ServerId }
 import ./shares { target_of }
-
-// The best moves come first, since each earlier owner on a route costs some packets a detour.
-type Preference = back_to_earlier_owner | without_history | any_that_fits
-
-pub data Move { bucket: BucketId, from: ServerId, to: ServerId }
-
-// A server that's left out is just at its target. Those that are short come in order of their
-// numbers.
-pub type Surpluses = Map<ServerId, Int>
 
 pub data Waiting {
   held_back: Int,         // Moves that a full history would hold back even if everyone answered.
@@ -48,21 +40,14 @@ pub fn start_moves(
     return Waiting { held_back: 0, short }
   }
 
-  moves = plan(table, surpluses, crashed)
+  moves = chooser.choose(table, surpluses, crashed)
   held_back = count_due(table, surpluses) - moves.size
   start_ready(moves, edit table, targets, crashed, roll_call)
 
   // A bucket isn't kept for a silent server if one that has answered could take it.
-  others = choose_answered(table, targets, crashed, roll_call)
+  others = choose_steady(table, targets, crashed, roll_call)
   start_ready(others, edit table, targets, crashed, roll_call)
   Waiting { held_back, short: short_of(find_surpluses(table, targets)) }
-}
-
-// Returns the moves as they would be if every server had answered.
-pub fn plan(table: BucketTable, surpluses: Surpluses, crashed: Set<ServerId>) -> List<Move> {
-  choose(table, surpluses, short_of(surpluses), (move, _) => {
-    crashed.has(move.from) or table.buckets[move.bucket].has_room(move.to)
-  })
 }
 
 spec fn can_plan(
@@ -153,15 +138,6 @@ fn start_ready(
   }
 }
 
-// Each move takes a different bucket from its owner, and none of them is on offer.
-spec fn is_plan(moves: [Move], buckets: [Bucket]) -> Bool {
-  moves.all_distinct(move => move.bucket) and every move in moves {
-    move.bucket < buckets.size
-      and buckets[move.bucket].route.owner == move.from
-      and buckets[move.bucket].offer is none
-  }
-}
-
 fn start_planned(move: Move, edit table: BucketTable, roll_call: RollCall) {
   proved require is_possible_since_answer(move, table.buckets, roll_call)
 
@@ -210,7 +186,7 @@ fn steady_surplus(
   planned - planned.clamp(had.lowest, had.highest)
 }
 
-fn choose_answered(
+fn choose_steady(
   table: BucketTable,
   targets: [Int],
   crashed: Set<ServerId>,
@@ -223,94 +199,21 @@ fn choose_answered(
     (server, steady_surplus(server, roll_call.last_answer(server), table, targets, roll_call))
   })
 
-  // A bucket that's too recent for the newest answer is too recent for the others, and so is a
-  // surplus.
-  short = short_of(steady).sorted_by(server => roll_call.last_answer(server))
-  newest = roll_call.last_answer(short.last() else return [])
+  // What isn't steady for the newest answer isn't for the others either.
+  newest = short_of(steady).map(server => roll_call.last_answer(server)).max() else return []
   for server, surplus in surpluses {
     if surplus > 0 and not crashed.has(server) {
       steady[server] = steady_surplus(server, newest, table, targets, roll_call)
     }
   }
 
-  choose(table, steady, short, (move, taken) => {
-    round = roll_call.last_answer(move.to)
-    table.buckets[move.bucket].has_room(move.to)
-      and roll_call.has_kept_route(table.buckets, move.bucket, round)
-      and steady_surplus(move.from, round, table, targets, roll_call) > taken
+  chooser.choose_answered(table, steady, crashed, roll_call, (id, chosen) => {
+    from = table.buckets[id].route.owner
+    max(
+      roll_call.route_since(id),
+      roll_call.target_below_since(from, table.planned_for(from) - chosen),
+    )
   })
-}
-
-// Takes the buckets of each preference in order, and fills the last of the short servers first.
-// `is_allowed` is given a move, and how many of the moves before it have the same old owner. A
-// bucket with no history isn't tried again, so if one can't go to a server, it mustn't be allowed
-// to go to any that's before that in `short`.
-pub fn choose(
-  table: BucketTable,
-  surpluses: Surpluses,
-  take short: List<ServerId>,
-  is_allowed: fn(Move, Int) -> Bool,
-) -> List<Move> {
-  claim is_plan(result, table.buckets)
-
-  var moves = List<Move>(), chosen = Set<BucketId>(), left = copy surpluses
-  for preference in Preference.all {
-    invariant is_plan(moves, table.buckets) and every move in moves { chosen.has(move.bucket) }
-
-    // This has the next bucket of each server that still has some to spare.
-    has_history = preference is not :without_history
-    var heads = Heap<BucketId>()
-    for owner, surplus in left {
-      if surplus > 0 { add_next(edit heads, table, Shelf { owner, has_history }, 0) }
-    }
-
-    while heads.pop((a, b) => a < b) is some(id) {
-      fallback = short.last() else return moves
-      bucket = table.buckets[id]
-      if bucket.offer is not none { panic("a bucket that's on offer is on no shelf") }
-      from = bucket.route.owner
-      taken = spare_of(surpluses, from) - spare_of(left, from)
-      found = destination(bucket.route, preference, fallback, to => {
-        spare_of(left, to) < 0 and is_allowed(Move { bucket: id, from, to }, taken)
-      })
-
-      if found is some(to) and not chosen.has(id) {
-        moves.push(Move { bucket: id, from, to })
-        chosen.add(id)
-        left.get_or_insert(from, 0) -= 1
-        left.get_or_insert(to, 0) += 1
-        while short.last() is some(last) and spare_of(left, last) == 0 { _ = short.pop() }
-      }
-
-      if spare_of(left, from) > 0 {
-        add_next(edit heads, table, Shelf { owner: from, has_history }, id + 1)
-      }
-    }
-  }
-
-  moves
-}
-
-fn add_next(edit heads: Heap<BucketId>, table: BucketTable, shelf: Shelf, first: BucketId) {
-  if table.next_on(shelf, first) is some(id) { heads.push(id, (a, b) => a < b) }
-}
-
-fn destination(
-  route: Route,
-  preference: Preference,
-  fallback: ServerId,
-  can_take: fn(ServerId) -> Bool,
-) -> ServerId? {
-  match preference {
-    :back_to_earlier_owner => route.earlier.first_where(server => can_take(server))
-    :without_history | :any_that_fits => if can_take(fallback) { fallback } else { none }
-  }
-}
-
-fn spare_of(surpluses: Surpluses, server: ServerId) -> Int { surpluses.get(server) else 0 }
-
-pub fn short_of(surpluses: Surpluses) -> List<ServerId> {
-  surpluses.filter_map((server, surplus) => if surplus < 0 { server } else { none })
 }
 
 // A history can only be in the way if a server has too few buckets without one.

@@ -1,4 +1,6 @@
 import ./bucket { Answer }
+import ./chooser { Preference }
+import ./route { BucketId }
 
 // A bucket with room for one earlier owner, which has had these owners. All are still busy.
 fn owned_by(owners: [ServerId]) -> Bucket {

@@ -140,7 +140,15 @@ pub fn RollCall.has_kept_route(self, buckets: [Bucket], id: BucketId, round: Rou
       and every scene in @scenes { scene.round < round or scene.buckets[id] == buckets[id] }
   }
 
-  @routes[id].version == buckets[id].route.version and max(@routes[id].since, @first_valid) <= round
+  @routes[id].version == buckets[id].route.version and @route_since(id) <= round
+}
+
+// Returns the first round whose answers count for the route that was last noted for the bucket.
+pub fn RollCall.route_since(self, id: BucketId) -> Round { max(@routes[id].since, @first_valid) }
+
+// Returns the first round since which all of the server's past targets have been below `count`.
+pub fn RollCall.target_below_since(self, server: ServerId, count: Int) -> Round {
+  @past_targets.get(server)?.high.below_since(count) else 1
 }
 
 // Returns the range of the targets that the server has had since that round, with its `current`
@@ -199,4 +207,6 @@ test "a target counts even if it came and went between two calls" {
   // Server 0 has had targets of 5, 2 and 4.
   expect roll_call.targets_since(before, 0, 4) == TargetRange { lowest: 2, highest: 5 }
   expect roll_call.targets_since(after, 0, 4) == TargetRange { lowest: 4, highest: 4 }
+  expect roll_call.target_below_since(0, 6) == before
+    and roll_call.target_below_since(0, 5) == after
 }

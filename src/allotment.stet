@@ -1,6 +1,6 @@
 // The servers' weights and their targets, which are always those that ./shares gives. In a large
 // fleet, one change of weight moves few buckets, so those are found without a look at every server.
-import ./ranking { Ranking }
+import ./ranking { Ranking, Transfer }
 import ./route { ServerId }
 import ./shares { Count, Weight, are_fair, target_of }
 
@@ -33,27 +33,13 @@ pub fn Allotment.weigh(edit self, changes: [(ServerId, Weight)]) -> FormerTarget
   claim have_changed(changes, old @weights, @weights)
 
   set_weights(changes, edit @weights, edit @targets, edit @ranking)
-
-  // Any more would take longer than working out every target again.
-  max_transfers = 2 + @weights.size / 32
-  var former = Map<ServerId, Int>()
+  var former = FormerTargets()
   if edit @ranking is some(ranking)
-      and even_out(max_transfers, @weights, @buckets, edit @targets, edit ranking, edit former) {
+      and transfer_singly(@weights, @buckets, edit @targets, edit ranking, edit former) {
     return former
   }
 
-  var transfers = 0
-  spec before = @targets
-  fresh = shares.targets(@weights, @buckets)
-  for server, target in fresh {
-    invariant are_former(former, old @targets, fresh[..server] + before[server..])
-
-    if target == @targets[server] { continue }
-    transfers += max(target - former.get_or_insert(server, @targets[server]), 0)
-  }
-
-  @targets = fresh
-  @ranking = if transfers <= max_transfers { Ranking(@weights, @targets) } else { none }
+  @ranking = work_out_afresh(@weights, @buckets, edit @targets, edit former)
   former
 }
 
@@ -96,9 +82,12 @@ fn set_weights(
   }
 }
 
-// Passes single buckets between the targets. Says whether that many transfers made them right.
-fn even_out(
-  max_transfers: Int,
+// Any more would take longer than working out every target again.
+fn max_transfers(weights: [Weight]) -> Int { 2 + weights.size / 32 }
+
+// The quick way, which passes single buckets between the targets. Says whether that made them right
+// before it had to give up.
+fn transfer_singly(
   weights: [Weight],
   buckets: Count,
   edit targets: [Int],
@@ -110,12 +99,12 @@ fn even_out(
   claim ranking.fits(weights, targets) and are_former(former, old targets, targets)
   claim if result { are_fair(targets, weights, buckets) }
 
-  for _ in 0..max_transfers + 1 {
+  for _ in 0..max_transfers(weights) + 1 {
     invariant ranking.fits(weights, targets) and are_former(former, old targets, targets)
     invariant targets.sum() == buckets
 
     // With no transfer left the targets are always fair, but the proof doesn't have to know why.
-    (from, to) = ranking.best_transfer(buckets) else return ranking.is_fair(buckets)
+    Transfer { from, to } = ranking.best_transfer(buckets) else return ranking.is_fair(buckets)
     shift(from, -1, weights, edit targets, edit ranking, edit former)
     shift(to, 1, weights, edit targets, edit ranking, edit former)
   }
@@ -135,8 +124,55 @@ fn shift(
 
   claim ranking.fits(weights, targets)
 
-  _ = former.get_or_insert(server, targets[server])
+  note_former(edit former, server, targets[server])
   ranking.remove(server, weights[server], targets[server])
   targets[server] += change
   ranking.add(server, weights[server], targets[server])
+}
+
+// The slow way, which looks at every server. Returns a ranking if the change turns out to have been
+// small, since the next is then likely to be.
+fn work_out_afresh(
+  weights: [Weight],
+  buckets: Count,
+  edit targets: List<Int>,
+  edit former: FormerTargets,
+) -> Ranking? {
+  proved require targets.size == weights.size
+
+  claim are_fair(targets, weights, buckets)
+  claim every server, target in targets { target >= 0 and (weights[server] > 0 or target == 0) }
+  claim if result is some(ranking) { ranking.fits(weights, targets) }
+  claim every first: List<Int> {
+    if are_former(old former, first, old targets) { are_former(former, first, targets) }
+  }
+
+  stale = replace(edit targets, shares.targets(weights, buckets))
+  for server, target in targets {
+    invariant every first: List<Int> {
+      if are_former(old former, first, stale) {
+        are_former(former, first, targets[..server] + stale[server..])
+      }
+    }
+
+    if target != stale[server] { note_former(edit former, server, stale[server]) }
+  }
+
+  if count_transfers(former, stale, targets) > max_transfers(weights) { return none }
+  Ranking(weights, targets)
+}
+
+// Counts the buckets gained in the whole change, by the servers whose targets were still stale.
+fn count_transfers(former: FormerTargets, stale: [Int], targets: [Int]) -> Int {
+  var transfers = 0
+  for server, had in former {
+    if targets[server] != stale[server] { transfers += max(targets[server] - had, 0) }
+  }
+
+  transfers
+}
+
+// A target may change several times, and only the first that it had is kept.
+fn note_former(edit former: FormerTargets, server: ServerId, target: Int) {
+  _ = former.get_or_insert(server, target)
 }

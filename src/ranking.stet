@@ -7,8 +7,21 @@ import sorted { SortedMap }
 import ./route { ServerId }
 import ./shares { Count, Weight }
 
-// A weight and a server's number, which is negated because the first server wins a tie.
-type Rank = (Int, Int)
+// Orders the servers that have the same target. A server's seniority is its number, negated, since
+// the first server wins a tie.
+data Rank { weight: Int, seniority: Int }
+
+Rank is Ordered
+
+// A server's case for one more bucket than some target. The stronger is the greater.
+data Bid { owed: i128, seniority: Int }
+
+Bid is Ordered
+
+fn Bid.server(self) -> ServerId { ServerId(-@seniority) }
+
+// One bucket of a target, which is to go to another.
+pub data Transfer { from: ServerId, to: ServerId }
 
 pub type Ranking {
   pub readonly total: Int = 0,  // Of the weights.
@@ -17,7 +30,7 @@ pub type Ranking {
   claim every _, ranks in @by_target { ranks.is_valid() }
 
 pub spec fn Ranking.has(self, server: ServerId, weight: Weight, target: Int) -> Bool {
-  @by_target.get(target) is some(ranks) and ranks.has((weight, -server))
+  @by_target.get(target) is some(ranks) and ranks.has(Rank { weight, seniority: -server })
 }
 
 pub spec fn Ranking.keeps_others(self, before: Ranking, server: ServerId) -> Bool {
@@ -51,7 +64,9 @@ pub fn Ranking.add(edit self, server: ServerId, weight: Weight, target: Int) {
   claim @keeps_others(old self, server)
 
   @total += weight
-  _ = @by_target.get_or_insert_by(target, () => SortedMap()).put((weight, -server), ())
+  _ = @by_target
+    .get_or_insert_by(target, () => SortedMap())
+    .put(Rank { weight, seniority: -server }, ())
 }
 
 pub fn Ranking.remove(edit self, server: ServerId, weight: Weight, target: Int) {
@@ -59,24 +74,26 @@ pub fn Ranking.remove(edit self, server: ServerId, weight: Weight, target: Int) 
 
   @total -= weight
   edit ranks = @by_target.get(target) else panic("every server is ranked")
-  _ = ranks.remove((weight, -server))
+  _ = ranks.remove(Rank { weight, seniority: -server })
   if ranks.is_empty() { _ = @by_target.swap_remove(target) }
 }
 
-// Returns a server that should give up a bucket, and one that has a better claim to it. If there
-// are none, the targets are those that ./shares gives.
-pub fn Ranking.best_transfer(self, buckets: Count) -> (ServerId, ServerId)? {
-  var weakest: (i128, Int)? = none, strongest: (i128, Int)? = none
+// Finds the weakest hold on a bucket, and returns its transfer if another server bids more for it.
+// If none does, the targets are those that ./shares gives.
+pub fn Ranking.best_transfer(self, buckets: Count) -> Transfer? {
+  var weakest: Bid? = none, strongest: Bid? = none
   for target, ranks in @by_target {
     (some(lightest), some(heaviest)) = (ranks.first(), ranks.last()) else continue
-    to_keep = (@owed(buckets, lightest.key.0, target) + @total, lightest.key.1)
-    to_gain = (@owed(buckets, heaviest.key.0, target), heaviest.key.1)
+
+    // A server's hold on its last bucket is what it would bid if it had one fewer.
+    to_keep = @bid(buckets, lightest.key, target - 1)
+    to_gain = @bid(buckets, heaviest.key, target)
     if target > 0 { weakest = min(weakest else to_keep, to_keep) }
     strongest = max(strongest else to_gain, to_gain)
   }
 
-  (from, to) = (try weakest, try strongest)
-  if to > from { (ServerId(-from.1), ServerId(-to.1)) } else { none }
+  (holder, bidder) = (try weakest, try strongest)
+  if bidder > holder { Transfer { from: holder.server(), to: bidder.server() } } else { none }
 }
 
 // Says whether each target is less than one bucket from its server's share.
@@ -93,12 +110,17 @@ pub fn Ranking.is_fair(self, buckets: Count) -> Bool {
 
   @by_target.all((target, ranks) => {
     (some(lightest), some(heaviest)) = (ranks.first(), ranks.last()) else return true
-    @owed(buckets, lightest.key.0, target) > -@total
-      and @owed(buckets, heaviest.key.0, target) < @total
+    @owed(buckets, lightest.key.weight, target) > -@total
+      and @owed(buckets, heaviest.key.weight, target) < @total
   })
 }
 
-// A whole bucket is worth the total weight.
+fn Ranking.bid(self, buckets: Count, rank: Rank, target: Int) -> Bid {
+  Bid { owed: @owed(buckets, rank.weight, target), seniority: rank.seniority }
+}
+
+// This is multiplied by the total weight, to keep it a whole number. So one bucket is worth
+// `total`.
 fn Ranking.owed(self, buckets: Count, weight: Int, target: Int) -> i128 {
   i128(buckets) * weight - i128(target) * @total
 }

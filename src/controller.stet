@@ -199,7 +199,6 @@ pub fn Controller.note_crash(edit self, server: ServerId, now: Duration) {
 
   wait = failover.begin_wait(server, @table, edit @roll_call, @max_delay, now)
   @set_standing(server, :crashed(wait))
-  @new_crashes.add(server)
 }
 
 pub fn Controller.hear_balancer(edit self, balancer: BalancerId, version: Int) {
@@ -300,6 +299,7 @@ fn Controller.set_standing(edit self, server: ServerId, standing: Standing) {
 
   @note_change()
   if standing is not :standby { @has_told_balanced = false }
+  if standing is :crashed(_) { @new_crashes.add(server) }
   @roster.set(server, standing)
   retarget(edit @roster, edit @table, edit @roll_call)
 }

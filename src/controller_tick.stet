@@ -27,10 +27,8 @@ pub fn Controller.tick(edit self, now: Duration) -> List<Order> {
   // A bucket only gets an owner that wasn't planned if the planned one has crashed, and then one
   // that has answered since, if any has.
   claim every id, bucket in @table.buckets {
-    (was, owner) = ((old @table.buckets)[id], bucket.route.owner)
-    owner == was.route.owner
-      or owner == was.planned().owner
-      or failover.may_hand_on(was.planned().owner, owner, @roster.standings, old @roll_call, now)
+    was = (old @table.buckets)[id]
+    failover.may_own(bucket.route.owner, was, @roster.standings, old @roll_call, now)
   }
 
   // The table has every bucket's route and revised offer.
@@ -117,6 +115,13 @@ fn Controller.review_replacements(edit self, now: Duration) -> List<News> {
 fn Controller.handle_crashes(edit self, now: Duration) {
   proved require @rest is :awake
 
+  claim @new_crashes.is_empty()
+  claim planner.forgets_only(@roster.crashed, old @table.buckets, @table.buckets)
+  claim every id, bucket in @table.buckets {
+    was = (old @table.buckets)[id]
+    failover.may_own(bucket.route.owner, was, @roster.standings, old @roll_call, now)
+  }
+
   failover.give_up_on(replace(edit @new_crashes, Set()), edit @table, @roster.crashed)
   failover.hand_on(edit @table, @roster, edit @roll_call, now)
 }
@@ -124,8 +129,18 @@ fn Controller.handle_crashes(edit self, now: Duration) {
 fn Controller.start_moves(edit self) -> Waiting {
   proved require @rest is :awake and @new_crashes.is_empty()
 
+  claim planner.has_only_offered(
+    old @table.buckets,
+    @table.buckets,
+    @roster.targets(),
+    @roster.crashed,
+    @roll_call,
+  )
+  claim planner.all_skip(@roster.crashed, @table.buckets)
+
   // An answer that's older than a bucket's route mustn't move it.
   @roll_call.note_routes(@table.buckets, @table.changed)
+  prove planner.all_skip(@roster.crashed, @table.buckets)
   planner.start_moves(edit @table, @roster.targets(), @roster.crashed, @roll_call)
 }
 

@@ -29,7 +29,20 @@ pub spec fn may_hand_on(
     and (roll_call.last_answer(to) >= wait.round or (now > wait.until and is_nobody_there))
 }
 
-// Each bucket is either as it was, or has been handed on by that rule with its history.
+// The server already owned the bucket or had been offered it, or else may be handed it.
+pub spec fn may_own(
+  owner: ServerId,
+  was: Bucket,
+  servers: [Standing],
+  roll_call: RollCall,
+  now: Duration,
+) -> Bool {
+  owner == was.route.owner
+    or owner == was.planned().owner
+    or may_hand_on(was.planned().owner, owner, servers, roll_call, now)
+}
+
+// Each bucket is either as it was, or has been handed on by `may_hand_on`, with its history.
 pub spec fn only_hands_on(
   before: [Bucket],
   after: [Bucket],

@@ -76,7 +76,7 @@ pub spec fn has_only_offered(
     and if all_skip(crashed, before) { all_skip(crashed, after) }
 }
 
-spec fn forgets_only(crashed: Set<ServerId>, before: [Bucket], after: [Bucket]) -> Bool {
+pub spec fn forgets_only(crashed: Set<ServerId>, before: [Bucket], after: [Bucket]) -> Bool {
   before.size == after.size and every id, bucket in after {
     every server: ServerId {
       crashed.has(server) or not bucket.has_forgotten(server, before[id])
@@ -88,7 +88,7 @@ spec fn keeps_routes(before: [Bucket], after: [Bucket]) -> Bool {
   before.size == after.size and every id, bucket in after { bucket.route == before[id].route }
 }
 
-spec fn all_skip(crashed: Set<ServerId>, buckets: [Bucket]) -> Bool {
+pub spec fn all_skip(crashed: Set<ServerId>, buckets: [Bucket]) -> Bool {
   every bucket in buckets { bucket.skips(crashed) }
 }
 

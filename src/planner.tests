@@ -3,7 +3,7 @@ import ./chooser { Preference }
 import ./route { BucketId }
 
 // A bucket with room for one earlier owner, which has had these owners. All are still busy.
-fn owned_by(owners: [ServerId]) -> Bucket {
+fn bucket_of(owners: [ServerId]) -> Bucket {
   var bucket = Bucket(owners[0], 1)
   for owner in owners[1..] {
     expect bucket.start_move(owner)
@@ -39,7 +39,7 @@ fn start_answered(edit buckets: List<Bucket>, targets: [Int], answering: [Server
 type SmallId = Int where 0 <= it < 4
 
 test "the targets are met with the fewest moves" (places: List<(SmallId, SmallId)>) {
-  var buckets = places.map(((from, _)) => owned_by([from]))
+  var buckets = places.map(((from, _)) => bucket_of([from]))
   targets = List.filled_by(4, server => Int(places.count(((_, to)) => to == server)))
   expect start_answered(edit buckets, targets, [0, 1, 2, 3]) == 0
 
@@ -52,34 +52,34 @@ test "the targets are met with the fewest moves" (places: List<(SmallId, SmallId
 }
 
 test "a full bucket waits, and the others move in its place" {
-  var buckets: List<Bucket> = [owned_by([0, 1]), owned_by([1]), owned_by([0, 1])]
+  var buckets: List<Bucket> = [bucket_of([0, 1]), bucket_of([1]), bucket_of([0, 1])]
   expect start_answered(edit buckets, [0, 1, 2], [2]) == 1
   expect planned_owners(buckets) == [1, 2, 1]
 }
 
 test "a bucket goes back to an earlier owner if it can" {
-  var buckets: List<Bucket> = [owned_by([1]), owned_by([0, 1])]
+  var buckets: List<Bucket> = [bucket_of([1]), bucket_of([0, 1])]
   expect start_answered(edit buckets, [1, 1], [0]) == 0
   expect planned_owners(buckets) == [1, 0]
 }
 
 test "a crashed server's bucket is no planned move, and its full history holds nothing back" {
-  var table = table_of([owned_by([0, 1])], 3), roll_call = RollCall(table.buckets)
+  var table = table_of([bucket_of([0, 1])], 3), roll_call = RollCall(table.buckets)
   roll_call.hear(2, roll_call.call())
   expect start_moves(edit table, [0, 0, 1], Set.of([1]), roll_call)
     == Waiting { held_back: 0, short: [2] }
-  expect table.buckets == [owned_by([0, 1])]
+  expect table.buckets == [bucket_of([0, 1])]
 }
 
 test "the only bucket with room goes to whichever server answers" {
-  var buckets: List<Bucket> = [owned_by([0, 1]), owned_by([1])]
+  var buckets: List<Bucket> = [bucket_of([0, 1]), bucket_of([1])]
   answering = each(2, 3)
   expect start_answered(edit buckets, [0, 0, 1, 1], [answering]) == 1
   expect planned_owners(buckets) == [1, answering]
 }
 
 test "a bucket waits to go back to a silent server, if the one that answers has another" {
-  var buckets: List<Bucket> = [owned_by([0, 1]), owned_by([1])]
+  var buckets: List<Bucket> = [bucket_of([0, 1]), bucket_of([1])]
   expect start_answered(edit buckets, [1, 0, 1], [2]) == 0
   expect planned_owners(buckets) == [1, 2]
 }
@@ -89,7 +89,7 @@ test "silence stops the moves to a server, but no others, and isn't counted as a
   answering: List<SmallId>,
 ) {
   before = places.map(((first, owner, _)) => {
-    if first == owner { owned_by([owner]) } else { owned_by([first, owner]) }
+    if first == owner { bucket_of([owner]) } else { bucket_of([first, owner]) }
   })
 
   targets = List.filled_by(4, server => Int(places.count(((_, _, to)) => to == server)))
@@ -231,11 +231,11 @@ type Answered = Int where 0 <= it <= 2
 test "the moves are just those of a plain planner" (places: List<Drawn>, answers: [Answered; 4]) {
   var buckets = List<Bucket>(), before = List<Bucket>()
   for place in places {
-    before.push(owned_by([place.first]))
+    before.push(bucket_of([place.first]))
     var bucket = if place.first == place.owner {
-      owned_by([place.owner])
+      bucket_of([place.owner])
     } else {
-      owned_by([place.first, place.owner])
+      bucket_of([place.first, place.owner])
     }
 
     if not place.is_late { before[before.size - 1] = bucket }

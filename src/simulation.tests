@@ -57,7 +57,7 @@ test "a client that's to vanish does so before its download ends" {
 
 test "a draining server outwaits a silent client whose last reply was slow" {
   faults = "loss 0%\ndelay 500ms to 500ms\npatience 4s\nat 5s drain a\nat 9s isolate lb1 for 9s"
-  outcome = run_audited(parser.parse("{cluster}balancers 1\n{faults}"), 1)
+  outcome = run_audited("{cluster}balancers 1\n{faults}", 1).outcome
   expect outcome.count(:timed_out) > 0 and outcome.count(:broken_by_move) == 0
 }
 
@@ -107,7 +107,7 @@ test "a move that has waited doesn't bring back an earlier owner that crashed me
     at 10s cut lb1 for 60s
     """
 
-  outcome = run_audited(parser.parse(text), 1)
+  outcome = run_audited(text, 1).outcome
   expect outcome.count(:finished) == 26 and outcome.count(:server_crashed) == 14
 }
 
@@ -143,7 +143,7 @@ test "an old owner that's cut stops passing packets on to a new one that has cra
 
 test "news of a crash doesn't take a bucket from an owner that was cut before it heard the offer" {
   changes = "clients 40 over 5s\nat 6100ms cut c for 50s\nat 7s crash b\nat 7s isolate d for 40s"
-  outcome = run_audited(parser.parse(unconfirmed_move + changes), 1)
+  outcome = run_audited(unconfirmed_move + changes, 1).outcome
   expect outcome.count(:finished) == 24 and outcome.count(:server_crashed) == 16
 }
 
@@ -169,7 +169,7 @@ test "a crash and a cut during a move only strand a download if the cut holds up
     at {cut_at} cut {cut} for 6s
     """
 
-  outcome = run_audited(parser.parse(text), 1)
+  outcome = run_audited(text, 1).outcome
   expect every server in 0..3 { outcome.downloads.any(download => download.server == server) }
 
   // Nobody is behind a, and d is only on the route if it answered.
@@ -265,7 +265,7 @@ test "an old owner isn't told to pass packets to a server whose crash has been n
     at 10s cut lb1 for 60s
     """
 
-  expect run_audited(parser.parse(text), 1).count(:finished) == 40
+  expect run_audited(text, 1).outcome.count(:finished) == 40
 }
 
 // When e answers, the only bucket that's spare is on its way from a to d. Then c's goes back to b.
@@ -282,7 +282,7 @@ test "an answer from before a move was called off doesn't start one that this ma
     at 14s crash c
     """
 
-  expect run_audited(parser.parse(long_downloads + changes), 1).count(:finished) == 200
+  expect run_audited(long_downloads + changes, 1).outcome.count(:finished) == 200
 }
 
 test "an answer from before a history had room doesn't start the move" {
@@ -360,14 +360,14 @@ test "if nobody answers, a crashed server's buckets are handed on when the wait 
 
 test "the only server is replaced with no download broken" {
   text = "buckets 8\nclients 40 over 10s\nserver a 1\nat 5s replace a with b 1"
-  outcome = run_audited(parser.parse(text), 1)
+  outcome = run_audited(text, 1).outcome
   expect outcome.count(:finished) == 40
   expect outcome.servers[0].fate is :left(drained, _) and drained == 5200ms
 }
 
 test "an old server that's back in service has kept its connections" {
   text = long_downloads + "at 10s replace a with c 1\nat 20s crash c"
-  outcome = run_audited(parser.parse(text), 1)
+  outcome = run_audited(text, 1).outcome
   expect outcome.count(:finished) == 200 and outcome.servers[0].fate == :stays
 }
 
@@ -379,8 +379,7 @@ test "a replacement's steps don't revive a server whose crash has yet to be noti
   )
 
   text = "{cluster}loss 0%\nat 1s replace a with c 1\n{crashes}"
-  _ = run_audited(parser.parse(text), 1)
-  simulation = run_text(text, 1)
+  simulation = run_audited(text, 1)
   expect simulation.result_of(Replacement { outgoing: 0, incoming: 2, weight: 1 }) == ending
   expect simulation.has_crashed(0) == crashes.contains("crash a")
   expect simulation.has_crashed(2) == crashes.contains("crash c")
@@ -388,14 +387,14 @@ test "a replacement's steps don't revive a server whose crash has yet to be noti
 
 test "a server whose drain is called off gets no bucket back until it can be reached" {
   text = long_downloads + "at 0s drain a\nat 600ms isolate a for 60s\nat 700ms undrain a"
-  outcome = run_audited(parser.parse(text), 1)
+  outcome = run_audited(text, 1).outcome
   expect outcome.count(:broken_by_move) == 0 and 60600ms < balanced_at(outcome) < 62s
 }
 
 // Server a is offered the move at 10.2s, and can't confirm it until 20s.
 test "calling off a drain doesn't stop a move that has begun" {
   text = long_downloads + "at 10s drain a\nat 10s cut a for 10s\nat 11s undrain a"
-  outcome = run_audited(parser.parse(text), 1)
+  outcome = run_audited(text, 1).outcome
   expect outcome.count(:finished) == 200 and outcome.servers[1].passed_on > 0
   expect 20s < balanced_at(outcome) < 22s
 }
@@ -404,7 +403,7 @@ test "calling off a drain doesn't stop a move that has begun" {
 
 test "a move that has begun goes ahead though its new owner has been isolated since it answered" {
   changes = "clients 40 over 4s\nat 6100ms cut c for 50s\nat 7s isolate d for 200s"
-  expect run_audited(parser.parse(unconfirmed_move + changes), 1).count(:timed_out) == 40
+  expect run_audited(unconfirmed_move + changes, 1).outcome.count(:timed_out) == 40
 }
 
 test "a detour's own delay can outlast a client's patience" {
@@ -456,7 +455,7 @@ test "a connection that its client never heard of holds a drained server for all
     at 290ms isolate a for 20ms
     """
 
-  outcome = run_audited(parser.parse(text), 1)
+  outcome = run_audited(text, 1).outcome
   expect outcome.count(:finished) == 1 and outcome.downloads[0].server == 1
   expect outcome.servers[0].fate is :left(_, at) and 60150ms < at < 61500ms
 }
@@ -480,7 +479,7 @@ test "on a good network, all clients finish or all vanish, however long a downlo
 type Few = Int where 1 <= it <= 3
 type Pick = Int where 0 <= it <= 5
 
-type Move =
+type Incident =
   | add(Few)
   | add_unreachable(Few, Few)
   | add_doomed(Few, Pick)  // It answers and then crashes, while a server that's cut holds up moves.
@@ -493,24 +492,24 @@ type Move =
   | isolate(Pick, Few)
   | replace(Pick, Few)
 
-fn Move.has_no_outage(self) -> Bool {
+fn Incident.has_no_outage(self) -> Bool {
   self is :add(_) | :weigh(_, _) | :drain(_) | :undrain | :crash(_) | :replace(_, _)
 }
 
-fn Move.blocks_no_packet(self) -> Bool {
+fn Incident.blocks_no_packet(self) -> Bool {
   self is not :add_doomed(_, _) | :crash(_) | :isolate(_, _)
 }
 
-type Script = List<(Pick, Move)> where it.size <= 12
+type Script = List<(Pick, Incident)> where it.size <= 12
 
-// Writes a scenario with a line for each move that's allowed at that point.
-fn scenario_for(settings: Str, script: [(Pick, Move)], seed: Int) -> Scenario {
+// Writes a scenario with a line for each incident that's allowed at that point.
+fn scenario_for(settings: Str, script: [(Pick, Incident)], seed: Int) -> Text {
   var text = "balancers 2\nclients 30 over 15s\nserver s0 1\nserver s1 2\n{settings}\n"
   var time = 1s, servers = 2, drained = List<Int>()
-  for (pause, move) in script {
+  for (pause, incident) in script {
     time += 300ms * pause
     nodes = ["lb1", "lb2", "controller", "s0", "s1", "s{servers - 1}"]
-    change = match move {
+    change = match incident {
       :add(weight) => "add s{servers} {weight}"
       :add_unreachable(weight, length) =>
         "add s{servers} {weight}\nat {time} isolate s{servers} for {3s * length}"
@@ -528,20 +527,24 @@ fn scenario_for(settings: Str, script: [(Pick, Move)], seed: Int) -> Scenario {
     }
 
     longer = "{text}at {time} {change}\n"
-    scenario = parser.parse(longer) catch _ { continue }
-    if move is :undrain and is_too_late(scenario, parser.parse(text), time, seed) { continue }
+    _ = parser.parse(longer) catch _ { continue }
+    if incident is :undrain and is_too_late(longer, text, time, seed) { continue }
     text = longer
-    if move is :drain(server) { drained.push(server % servers) }
-    if change.starts_with("add") or move is :replace(_, _) { servers += 1 }
+    if incident is :drain(server) { drained.push(server % servers) }
+    if change.starts_with("add") or incident is :replace(_, _) { servers += 1 }
   }
 
-  parser.parse(text)
+  text
+}
+
+fn run_script(settings: Str, script: [(Pick, Incident)], seed: Int) -> Outcome {
+  run_audited(scenario_for(settings, script, seed), seed).outcome
 }
 
 // An `undrain` line is only too late if, without it, its server leaves before that time.
-fn is_too_late(scenario: Scenario, without: Scenario, time: Duration, seed: Int) -> Bool {
-  _ = run(scenario, seed) catch late {
-    expect run(without, seed).outcome.servers[late.server].fate is :left(_, at)
+fn is_too_late(text: Str, without: Str, time: Duration, seed: Int) -> Bool {
+  _ = run_text(text, seed) catch TooLate(late) {
+    expect run_text(without, seed).outcome.servers[late.server].fate is :left(_, at)
       and at == late.left_at
       and at < time
     return true
@@ -551,7 +554,8 @@ fn is_too_late(scenario: Scenario, without: Scenario, time: Duration, seed: Int)
 }
 
 // Runs the scenario, and compares what the controller believes with what the servers really hold.
-fn run_audited(scenario: Scenario, seed: Int) -> Outcome {
+fn run_audited(text: Str, seed: Int) -> Simulation {
+  scenario = parser.parse(text)
   var simulation = Simulation(scenario, seed), next_audit = 0s
   var views: List<View> = [simulation.view()]
   var traffic = Traffic { clients: List.filled(scenario.clients, Unanswered {}) }
@@ -576,7 +580,7 @@ fn run_audited(scenario: Scenario, seed: Int) -> Outcome {
   }
 
   expect_settled(simulation)
-  simulation.outcome
+  simulation
 }
 
 // The proofs take the word of whoever reports a crash, or confirms a table.
@@ -755,7 +759,7 @@ fn Handovers.audit_bucket(self, simulation: Simulation, before: [Bucket], id: Bu
   if to == from {
     expect not is_overdue
     expect answered.all(
-      server => simulation.view().owned_by(server) >= controller.targets()[server]
+      server => simulation.view().planned_for(server) >= controller.targets()[server]
     )
     return
   }
@@ -887,7 +891,8 @@ fn Simulation.view(self) -> View {
   View { time: @agenda.now, buckets: @controller.table.buckets, targets: @controller.targets() }
 }
 
-fn View.owned_by(self, server: ServerId) -> Int {
+// Counts the offers as if they had been confirmed.
+fn View.planned_for(self, server: ServerId) -> Int {
   @buckets.count(bucket => bucket.planned().owner == server)
 }
 
@@ -900,7 +905,7 @@ fn audit_moves(simulation: Simulation, edit views: List<View>) {
     return
   }
 
-  var owned = List.filled_by(simulation.servers.size, server => before.owned_by(server))
+  var owned = List.filled_by(simulation.servers.size, server => before.planned_for(server))
   for id, bucket in controller.table.buckets {
     if move_of(bucket) == move_of(before.buckets[id]) { continue }
     (from, to) = move_of(bucket) else continue
@@ -928,8 +933,8 @@ fn is_possible(view: View, id: BucketId, from: ServerId, to: ServerId, owned: [I
   bucket.offer is none
     and bucket.route.owner == from
     and bucket.route.earlier.count(server => server != to) < bucket.history
-    and min(owned[from], view.owned_by(from)) > (view.targets.get(from) else 0)
-    and max(owned[to], view.owned_by(to)) < (view.targets.get(to) else 0)
+    and min(owned[from], view.planned_for(from)) > (view.targets.get(from) else 0)
+    and max(owned[to], view.planned_for(to)) < (view.targets.get(to) else 0)
 }
 
 // Returns none if the server can answer the controller now.
@@ -1008,10 +1013,10 @@ test "with nothing lost, every download finishes whatever is moved or cut off" (
   history: Few,
   seed: u32,
 ) {
-  planned = script.filter(((_, move)) => move.blocks_no_packet())
+  planned = script.filter(((_, incident)) => incident.blocks_no_packet())
   settings = "buckets 5\nhistory {history}\nloss 0%\nduplicates 20%\ndelay 0s to 80ms\n"
     + "download 1s to 10s\npatience 1s"
-  expect run_audited(scenario_for(settings, planned, seed), seed).count(:finished) == 30
+  expect run_script(settings, planned, seed).count(:finished) == 30
 }
 
 test "with no outages, a crash breaks only the crashed server's own downloads" (
@@ -1019,10 +1024,10 @@ test "with no outages, a crash breaks only the crashed server's own downloads" (
   history: Few,
   seed: u32,
 ) {
-  reachable = script.filter(((_, move)) => move.has_no_outage())
+  reachable = script.filter(((_, incident)) => incident.has_no_outage())
   settings =
     "buckets 5\nhistory {history}\nloss 0%\ndownload 10s to 15s\n" + "detection 300ms\npatience 6s"
-  for download in run_audited(scenario_for(settings, reachable, seed), seed).downloads {
+  for download in run_script(settings, reachable, seed).downloads {
     expect download.verdict is some(:finished | :server_crashed)
   }
 }
@@ -1034,22 +1039,22 @@ test "while one server in service answers, a crash strands nothing behind one th
   weight: Few,
   seed: u32,
 ) {
-  reachable = script.filter(((_, move)) => move.has_no_outage())
+  reachable = script.filter(((_, incident)) => incident.has_no_outage())
   settings = "buckets 5\nhistory {history}\nloss 0%\ndownload 10s to 15s\npatience 25s\n"
     + "server steady 1\nat 0s add dark {3 * weight}\nat 0s isolate dark for 50s"
-  for download in run_audited(scenario_for(settings, reachable, seed), seed).downloads {
+  for download in run_script(settings, reachable, seed).downloads {
     expect download.verdict is some(:finished | :server_crashed)
   }
 }
 
-type Stage = Int where 0 <= it <= 8
+type Offset = Int where 0 <= it <= 8
 type Crashes = List<(Pick, Pick)> where it.size <= 3
 
 // The bucket has been a's and b's, and c is to give it to one of them or to d. The cuts come just
 // after any step of that, from the call to the balancers' hearing of it.
 test "whichever servers are cut during a move, crashes break only their own downloads" (
   to: Few,
-  stage: Stage,
+  offset: Offset,
   stays_in_touch: [Bool; 4],
   crashes: Crashes,
   seed: u32,
@@ -1072,7 +1077,7 @@ test "whichever servers are cut during a move, crashes break only their own down
     """
 
   for id, name in names {
-    if not stays_in_touch[id] { text.add("\nat {6001ms + 50ms * stage} cut {name} for 20s") }
+    if not stays_in_touch[id] { text.add("\nat {6001ms + 50ms * offset} cut {name} for 20s") }
   }
 
   var time = 6s, crashed = Set<Int>()
@@ -1081,7 +1086,7 @@ test "whichever servers are cut during a move, crashes break only their own down
     if crashed.add(server % 4) { text.add("\nat {time} crash {names[server % 4]}") }
   }
 
-  for download in run_audited(parser.parse(text), seed).downloads {
+  for download in run_audited(text, seed).outcome.downloads {
     expect download.verdict is some(:finished | :server_crashed)
   }
 }
@@ -1091,9 +1096,9 @@ test "with nothing lost, a crash or an isolation accounts for every timeout" (
   script: Script,
   seed: u32,
 ) {
-  busy: List<(Pick, Move)> = [(5, :add(3)), (5, :add(3)), (1, :drain(2))]
+  busy: List<(Pick, Incident)> = [(5, :add(3)), (5, :add(3)), (1, :drain(2))]
   settings = "buckets 5\nhistory 3\nloss 0%\ndownload 10s to 15s\ndetection 1s\npatience 2s"
-  outcome = run_audited(scenario_for(settings, busy + script, seed), seed)
+  outcome = run_script(settings, busy + script, seed)
   expect outcome.count(:broken_by_move) == 0
 }
 
@@ -1105,16 +1110,16 @@ test "on a bad network with crashes, no move breaks a connection and the cluster
 ) {
   settings = "buckets 5\nhistory {history}\nloss 15%\nduplicates 20%\ndelay 0s to 700ms\n"
     + "download 1s to 3s\nvanish 10%\npatience {3s * patience}"
-  expect run_audited(scenario_for(settings, script, seed), seed).count(:broken_by_move) == 0
+  expect run_script(settings, script, seed).count(:broken_by_move) == 0
 }
 
-// Each has the server to drain, a move that's made meanwhile, and the pause before it's called off.
-type CalledOff = List<(Pick, Move, Pick)> where it.size <= 5
+// Each has the server to drain, what happens meanwhile, and the pause before it's called off.
+type CalledOff = List<(Pick, Incident, Pick)> where it.size <= 5
 
-fn calling_off(drains: [(Pick, Move, Pick)]) -> List<(Pick, Move)> {
-  var script: List<(Pick, Move)> = [(0, :add(1))]
-  for (server, move, pause) in drains {
-    script += [(3, :drain(server)), (1, move), (pause, :undrain)]
+fn calling_off(drains: [(Pick, Incident, Pick)]) -> List<(Pick, Incident)> {
+  var script: List<(Pick, Incident)> = [(0, :add(1))]
+  for (server, incident, pause) in drains {
+    script += [(3, :drain(server)), (1, incident), (pause, :undrain)]
   }
 
   script
@@ -1127,10 +1132,10 @@ test "with nothing lost, calling off drains breaks no download" (
   history: Few,
   seed: u32,
 ) {
-  planned = calling_off(drains).filter(((_, move)) => move.blocks_no_packet())
+  planned = calling_off(drains).filter(((_, incident)) => incident.blocks_no_packet())
   settings = "buckets {buckets + 1}\nhistory {history}\nloss 0%\nduplicates 20%\n"
     + "delay 0s to 80ms\ndownload 1s to 4s\npatience 1s"
-  expect run_audited(scenario_for(settings, planned, seed), seed).count(:finished) == 30
+  expect run_script(settings, planned, seed).count(:finished) == 30
 }
 
 test "on a bad network with crashes, drains are called off safely and the cluster settles" (
@@ -1141,7 +1146,7 @@ test "on a bad network with crashes, drains are called off safely and the cluste
 ) {
   settings = "buckets {buckets + 1}\nhistory {history}\nloss 15%\nduplicates 20%\n"
     + "delay 0s to 300ms\ndownload 1s to 3s\nvanish 10%\npatience 3s"
-  outcome = run_audited(scenario_for(settings, calling_off(drains), seed), seed)
+  outcome = run_script(settings, calling_off(drains), seed)
   expect outcome.count(:broken_by_move) == 0
 }
 
@@ -1149,9 +1154,9 @@ test "on a bad network with crashes, drains are called off safely and the cluste
 type Mishap = nothing | new_is_cut | new_is_isolated | new_crashes | old_crashes | both_crash
 
 // Each has the pause before its line, and then the pause before its mishap.
-type Replacements = List<(Pick, Mishap, Stage)> where it.size <= 5
+type Replacements = List<(Pick, Mishap, Offset)> where it.size <= 5
 
-fn replacing(replacements: [(Pick, Mishap, Stage)]) -> Text {
+fn replacing(replacements: [(Pick, Mishap, Offset)]) -> Text {
   var text = "", time = 1s
   for id, (pause, mishap, later) in replacements {
     time += 300ms * pause
@@ -1178,7 +1183,7 @@ test "with nothing lost, replacements break only the downloads of servers that c
 ) {
   settings = "buckets 7\nloss 0%\ndownload 1s to 4s\ndetection 300ms\n"
     + "pace {pace}\nstartup {200ms * startup}\n{replacing(replacements)}"
-  for download in run_audited(scenario_for(settings, [], seed), seed).downloads {
+  for download in run_script(settings, [], seed).downloads {
     expect download.verdict is some(:finished | :server_crashed)
   }
 }
@@ -1192,5 +1197,5 @@ test "on a bad network with other changes, every replacement takes its steps and
 ) {
   settings = "buckets 5\nhistory {history}\nloss 15%\nduplicates 20%\ndelay 0s to 300ms\n"
     + "download 1s to 3s\npatience 3s\npace {pace}\nstartup 1s\n{replacing(replacements)}"
-  expect run_audited(scenario_for(settings, script, seed), seed).count(:broken_by_move) == 0
+  expect run_script(settings, script, seed).count(:broken_by_move) == 0
 }

@@ -14,9 +14,9 @@ import ./route { ServerId }
 import ./scenario { Change, Scenario }
 import ./server { Answers, Questions, Server }
 
-const controller_interval = 200ms
+pub const controller_interval = 200ms
 
-type Event =
+pub type Event =
   | change(Change)
   | notice_crash(ServerId)
   | tick_controller
@@ -42,12 +42,13 @@ pub type Simulation {
   pub readonly network: Network,
   pub readonly agenda: Agenda<Event> = Agenda.new(),
   pub readonly outcome: Outcome,
-  balancers: List<Balancer>,
-  servers: List<Server>,
-  clients: List<Client> = [],
+  pub readonly balancers: List<Balancer>,
+  pub readonly servers: List<Server>,
+  pub readonly clients: List<Client> = [],
+  // A controller that has settled gets no ticks, which lets a run end.
+  pub readonly is_ticking: Bool = false,
   rng: random.Rng,
   next_token: Token = 0,
-  is_ticking: Bool = false,  // A controller that has settled gets no ticks, which lets a run end.
   published_at: List<Duration> = [0s],  // By the table's version.
   last_updates: Map<BalancerId, Frozen<Update>> = Map(),
   last_questions: Map<ServerId, Frozen<Questions>> = Map(),
@@ -56,11 +57,11 @@ pub type Simulation {
 // Most of a run goes on moving events within the agenda, and `simd` lets it use wider copies.
 pub simd fn run(scenario: Scenario, seed: Int) -> Simulation {
   var simulation = Simulation(scenario, seed)
-  while simulation.agenda.next() is some(event) { simulation.handle(event) }
+  while simulation.next_event() is some(event) { simulation.handle(event) }
   simulation
 }
 
-fn Simulation.new(scenario: Scenario, seed: Int) -> Simulation {
+pub fn Simulation.new(scenario: Scenario, seed: Int) -> Simulation {
   max_delay = scenario.faults.max_delay
   controller = Controller(
     scenario.weights, scenario.buckets, scenario.history, scenario.balancers, max_delay,
@@ -107,7 +108,10 @@ fn Simulation.random_time(edit self, low: Duration, high: Duration) -> Duration 
   1us * @rng.between(low.micros(), high.micros())
 }
 
-fn Simulation.handle(edit self, event: Event) {
+// `run` is just these two in a loop, and the audits look at each event in between.
+pub fn Simulation.next_event(edit self) -> Event? { @agenda.next() }
+
+pub fn Simulation.handle(edit self, event: Event) {
   match event {
     :change(change) => @make_change(change)
     :notice_crash(server) => {
@@ -138,7 +142,7 @@ fn Simulation.note(edit self, milestone: Milestone) {
   @outcome.timeline.push((@agenda.now, milestone))
 }
 
-fn Simulation.has_crashed(self, server: ServerId) -> Bool {
+pub fn Simulation.has_crashed(self, server: ServerId) -> Bool {
   @outcome.servers[server].fate is :crashed(_)
 }
 

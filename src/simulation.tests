@@ -1,7 +1,6 @@
-import ./bucket { Bucket }
+import ./audit { result_of, run_audited }
 import ./parser
-import ./rollout { Progress, Replacement, Result }
-import ./route { BucketId }
+import ./rollout { Replacement, Result }
 
 fn run_text(text: Str, seed: Int) -> Simulation { run(parser.parse(text), seed) }
 
@@ -380,7 +379,7 @@ test "a replacement's steps don't revive a server whose crash has yet to be noti
 
   text = "{cluster}loss 0%\nat 1s replace a with c 1\n{crashes}"
   simulation = run_audited(text, 1)
-  expect simulation.result_of(Replacement { outgoing: 0, incoming: 2, weight: 1 }) == ending
+  expect result_of(simulation, Replacement { outgoing: 0, incoming: 2, weight: 1 }) == ending
   expect simulation.has_crashed(0) == crashes.contains("crash a")
   expect simulation.has_crashed(2) == crashes.contains("crash c")
 }
@@ -551,459 +550,6 @@ fn is_too_late(text: Str, without: Str, time: Duration, seed: Int) -> Bool {
   }
 
   false
-}
-
-// Runs the scenario, and compares what the controller believes with what the servers really hold.
-fn run_audited(text: Str, seed: Int) -> Simulation {
-  scenario = parser.parse(text)
-  var simulation = Simulation(scenario, seed), next_audit = 0s
-  var views: List<View> = [simulation.view()]
-  var traffic = Traffic { clients: List.filled(scenario.clients, Unanswered {}) }
-  var handovers = Handovers {}, model = ModelQueue {}
-  while simulation.agenda.next() is some(event) {
-    traffic.audit(edit simulation, event)
-    handovers.audit(simulation, event, views[views.size - 1].buckets)
-    model.audit(simulation, event)
-    audit_moves(simulation, edit views)
-    if simulation.agenda.now < next_audit { continue }
-    next_audit = simulation.agenda.now + 50ms
-    audit_standings(simulation)
-    audit_connections(simulation)
-    audit_summaries(simulation.controller)
-    for id, server in simulation.servers {
-      for bucket, slot in server.slots {
-        route = simulation.controller.table.buckets[bucket].planned()
-        expect route.earlier.size <= scenario.history
-        expect slot.connections.is_empty() or simulation.has_crashed(id) or route.names(id)
-      }
-    }
-  }
-
-  expect_settled(simulation)
-  simulation
-}
-
-// The proofs take the word of whoever reports a crash, or confirms a table.
-fn audit_standings(simulation: Simulation) {
-  for server, standing in simulation.controller.roster.standings {
-    if standing is :crashed(_) { expect simulation.has_crashed(server) }
-    if standing is :lingering(_) | :released {
-      for balancer in simulation.balancers {
-        expect not balancer.routes.any(route => route.names(server))
-      }
-    }
-  }
-}
-
-// The controller answers these from its indexes.
-fn audit_summaries(controller: Controller) {
-  expect controller.is_balanced() == (controller.owned() == controller.targets())
-  if not controller.is_settled() { return }
-  expect controller.table.buckets.all(bucket => bucket.involved().is_empty())
-  expect controller.is_balanced()
-    and not controller.roster.standings.any(standing => standing.is_draining())
-}
-
-// A server never drops a connection whose client would still ask it for data.
-fn audit_connections(simulation: Simulation) {
-  for id, download in simulation.outcome.downloads {
-    server = download.server else continue
-    var client = copy simulation.clients[id]
-    some(:fetch(token, _)) = client.tick(simulation.agenda.now) else continue
-    expect simulation.servers[server].slots.any((_, slot) => slot.holds(id, token))
-  }
-}
-
-// One client's messages that are on their way, and those dropped since it last heard its server.
-data Unanswered { in_flight: Int = 0, dropped: Int = 0 }
-
-data Traffic {
-  clients: List<Unanswered>,
-  // When a crashed server last owned the bucket. Handovers checks that this isn't too late.
-  owned_at: Map<(BucketId, ServerId), Duration> = Map(),
-}
-
-// Handles the event. A download may only time out if each request of its silence is still on its
-// way, was dropped by the network, or went to a crashed server before the news could have spread.
-fn Traffic.audit(edit self, edit simulation: Simulation, event: Event) {
-  @note_crashed_owners(simulation)
-  @audit_news(simulation, event)
-  id = client_of(event) else {
-    simulation.handle(event)
-    return
-  }
-
-  (lost, arriving) = (simulation.network.lost, arrivals(simulation.network))
-  was_running = simulation.outcome.downloads[id].verdict is none
-  simulation.handle(event)
-
-  var unanswered = @clients[id]
-  if was_running and simulation.outcome.downloads[id].verdict == :timed_out {
-    requests = simulation.scenario.patience / tick_interval - 1
-    expect unanswered.dropped + unanswered.in_flight >= requests
-  }
-
-  unanswered.dropped += simulation.network.lost - lost
-  unanswered.in_flight += arrivals(simulation.network) - arriving
-  if event is not :tick_client(_) { unanswered.in_flight -= 1 }
-  match event {
-    :reply(_, _, reply) if reply.token == simulation.clients[id].token => unanswered.dropped = 0
-    :packet(to, packet) if simulation.has_crashed(to) => {
-      news = @news_at(simulation, packet.bucket, to)
-      trip = simulation.scenario.faults.max_delay * (packet.detours + 1)
-      expect simulation.agenda.now <= balancers_told_by(simulation.scenario, news) + trip
-      unanswered.dropped += 1
-    }
-    else => {}
-  }
-
-  @clients[id] = unanswered
-}
-
-fn Traffic.note_crashed_owners(edit self, simulation: Simulation) {
-  for id, bucket in simulation.controller.table.buckets {
-    owner = bucket.route.owner
-    if simulation.has_crashed(owner) { @owned_at[(id, owner)] = simulation.agenda.now }
-  }
-}
-
-// Returns when the controller both knew of the crash, and had another owner for the bucket.
-fn Traffic.news_at(self, simulation: Simulation, id: BucketId, crashed: ServerId) -> Duration {
-  max(simulation.noticed_at(crashed), @owned_at.get((id, crashed)) else 0s)
-}
-
-// From then on, it sends no route that names that server.
-fn Traffic.audit_news(self, simulation: Simulation, event: Event) {
-  routes = match event {
-    :update(_, update) => update.routes + update.offers
-    :questions(_, asked) => asked.routes
-    else => return
-  }
-
-  sent_since = simulation.agenda.now - simulation.scenario.faults.max_delay
-  for (id, route) in routes {
-    for server in [route.owner] + route.earlier {
-      expect not simulation.has_crashed(server) or sent_since <= @news_at(simulation, id, server)
-    }
-  }
-}
-
-fn client_of(event: Event) -> ClientId? {
-  match event {
-    :tick_client(client) | :request(_, client, _) | :reply(client, _, _) => client
-    :packet(_, packet) => packet.client
-    else => none
-  }
-}
-
-fn arrivals(network: Network) -> Int { network.sent - network.lost + network.repeated }
-
-fn Simulation.noticed_at(self, server: ServerId) -> Duration {
-  :crashed(at) = @outcome.servers[server].fate else panic("only a crash is noticed")
-  at + @scenario.detection
-}
-
-// Returns the time by which every balancer has what the controller knew at `news`. An update is
-// sent at each tick, and at these tests' 15% the network won't lose 15 in a row.
-fn balancers_told_by(scenario: Scenario, news: Duration) -> Duration {
-  tries = if scenario.faults.loss > 0.0 { 15 } else { 1 }
-  spread = controller_interval * tries + scenario.faults.max_delay
-  var told = news + spread
-  for step in scenario.steps {
-    if step.change is :outage(:controller | :balancer(_), _, length) and step.time <= told {
-      told = max(told, step.time + length + spread)
-    }
-  }
-
-  told
-}
-
-// The audit's own record of who has answered since each crash. The nth tick's calls have round n.
-data Handovers {
-  ticks: Int = 0,
-  noticed_after: Map<ServerId, Int> = Map(),  // This many ticks.
-  answered: Map<ServerId, Int> = Map(),
-}
-
-// Call this after the event, with the buckets as they were before it.
-fn Handovers.audit(edit self, simulation: Simulation, event: Event, before: [Bucket]) {
-  match event {
-    :notice_crash(server) => @noticed_after[server] = @ticks
-    :present(server, round) => @answered[server] = max(@answered.get(server) else 0, round)
-    :tick_controller => {
-      @ticks += 1
-      for id, bucket in before {
-        // A move that had begun is either completed or called off, unless both of its servers died.
-        if @noticed_after.has(bucket.route.owner) and @noticed_after.has(bucket.planned().owner) {
-          @audit_bucket(simulation, before, id)
-        }
-      }
-    }
-    else => {}
-  }
-}
-
-// A crashed server's bucket goes to a server that has answered if there's one, and waits for that
-// no longer than it has to.
-fn Handovers.audit_bucket(self, simulation: Simulation, before: [Bucket], id: BucketId) {
-  controller = simulation.controller
-  (from, to) = (before[id].planned().owner, controller.table.buckets[id].route.owner)
-  answered = List
-    .filled_by(controller.roster.standings.size, server => ServerId(server))
-    .filter(server => {
-      controller.roster.standings[server] is :serving(_)
-        and (@answered.get(server) else 0) > (@noticed_after.get(from) else panic("it crashed"))
-    })
-
-  is_overdue = simulation.is_overdue(from)
-  if to == from {
-    expect not is_overdue
-    expect answered.all(
-      server => simulation.view().planned_for(server) >= controller.targets()[server]
-    )
-    return
-  }
-
-  expect answered.has(to) or (answered.is_empty() and is_overdue)
-  expect controller.roster.standings[to] is :serving(_)
-  if is_overdue { return }
-
-  // An earlier crash's buckets may be shared out at the same tick, and only those go beyond a
-  // target.
-  owned = List.filled_by(before.size, other => other).count(other => {
-    controller.table.buckets[other].planned().owner == to
-      and not simulation.is_overdue(before[other].planned().owner)
-  })
-
-  expect owned <= controller.targets()[to]
-}
-
-fn Simulation.is_overdue(self, server: ServerId) -> Bool {
-  @has_crashed(server) and @agenda.now > @noticed_at(server) + 1s + @scenario.faults.max_delay * 2
-}
-
-// A plain model of the replacements, with its own record of what has reached the controller.
-data ModelQueue {
-  waiting: List<ModelTurn> = [],
-  under_way: List<ModelTurn> = [],
-  answered: Set<ServerId> = Set(),
-  crashed: Set<ServerId> = Set(),
-  weights: Map<ServerId, Int> = Map(),  // Of every server that a replacement has named.
-  expected: List<News> = [],            // At this tick.
-  lines_read: Int = 0,                  // Of the timeline.
-}
-
-data ModelTurn {
-  replacement: Replacement,
-  former: Int,
-  start: Duration = 0s,
-  is_added: Bool = false,
-}
-
-// Call this after the event. The timeline has to have just the steps that the model takes.
-fn ModelQueue.audit(edit self, simulation: Simulation, event: Event) {
-  controller = simulation.controller
-  match event {
-    :change(:replace(replacement)) => {
-      former = controller.roster.standings[replacement.outgoing].weight()
-      @waiting.push(ModelTurn { replacement, former })
-      @weights[replacement.outgoing] = former
-      @weights[replacement.incoming] = 0
-    }
-    :present(server, _) => _ = @answered.add(server)
-    :notice_crash(server) => _ = @crashed.add(server)
-    :tick_controller => @tick(simulation)
-    else => return
-  }
-
-  told = simulation.outcome.timeline[@lines_read..].filter_map(((_, milestone)) => {
-    if milestone is :replacing(news) { news } else { none }
-  })
-
-  expect told.sorted_by(news => news.replacement.incoming)
-    == @expected.sorted_by(news => news.replacement.incoming)
-  (@expected, @lines_read) = ([], simulation.outcome.timeline.size)
-
-  for server, weight in @weights {
-    expect controller.roster.standings[server].weight()
-      == if @crashed.has(server) { 0 } else { weight }
-    if controller.roster.standings[server] is :standby {
-      expect not controller.table.buckets.any(bucket => bucket.planned().names(server))
-    }
-  }
-
-  // The ticks go on until they've all ended.
-  expect simulation.is_ticking or (@waiting.is_empty() and @under_way.is_empty())
-}
-
-fn ModelQueue.tick(edit self, simulation: Simulation) {
-  for turn in replace(edit @under_way, []) { @step(turn, simulation) }
-  while not @waiting.is_empty() {
-    if @expected.any(news => news.progress is :ended(:no_answer | :crashed)) {
-      @tell(@waiting.remove(0), :ended(:skipped))
-    } else if @under_way.size < simulation.scenario.policy.pace {
-      turn = ModelTurn { ..@waiting.remove(0), start: simulation.agenda.now }
-      @tell(turn, :started)
-      @step(turn, simulation)
-    } else {
-      break
-    }
-  }
-}
-
-// Puts the replacement back among those under way, unless it ends.
-fn ModelQueue.step(edit self, take turn: ModelTurn, simulation: Simulation) {
-  Replacement { outgoing, incoming, weight } = copy turn.replacement
-  if @crashed.has(incoming) {
-    @tell(turn, :ended(:crashed))
-    if turn.is_added and not @crashed.has(outgoing) { @tell(turn, :restored) }
-    @weights[outgoing] = turn.former
-    return
-  }
-
-  if not turn.is_added and @answered.has(incoming) {
-    turn.is_added = true
-    @tell(turn, :added)
-    if not @crashed.has(outgoing) { @tell(turn, :drained) }
-    @weights[outgoing] = 0
-    @weights[incoming] = weight
-  }
-
-  is_gone = @crashed.has(outgoing) or simulation.controller.roster.standings[outgoing] is :released
-  is_late = simulation.agenda.now - turn.start > simulation.scenario.policy.startup
-  if turn.is_added and is_gone {
-    @tell(turn, :ended(:done))
-  } else if not turn.is_added and is_late {
-    @tell(turn, :ended(:no_answer))
-  } else {
-    @under_way.push(turn)
-  }
-}
-
-fn ModelQueue.tell(edit self, turn: ModelTurn, progress: Progress) {
-  @expected.push(News { replacement: turn.replacement, progress })
-}
-
-// What the controller had from this time on.
-data View { time: Duration, buckets: List<Bucket>, targets: List<Int> }
-
-fn Simulation.view(self) -> View {
-  View { time: @agenda.now, buckets: @controller.table.buckets, targets: @controller.targets() }
-}
-
-// Counts the offers as if they had been confirmed.
-fn View.planned_for(self, server: ServerId) -> Int {
-  @buckets.count(bucket => bucket.planned().owner == server)
-}
-
-// No planned move hands a bucket to a server that has been out of reach ever since the move became
-// possible. So if the new owner is out of reach, the move was possible all the while, and before.
-fn audit_moves(simulation: Simulation, edit views: List<View>) {
-  controller = simulation.controller
-  before = views[views.size - 1]
-  if before.buckets == controller.table.buckets and before.targets == controller.targets() {
-    return
-  }
-
-  var owned = List.filled_by(simulation.servers.size, server => before.planned_for(server))
-  for id, bucket in controller.table.buckets {
-    if move_of(bucket) == move_of(before.buckets[id]) { continue }
-    (from, to) = move_of(bucket) else continue
-    if out_of_reach_since(simulation.scenario, to, simulation.agenda.now) is some(lost) {
-      first = views.find_last_where(view => view.time < lost) else 0
-      expect views[first..].all(view => is_possible(view, id, from, to, owned))
-    }
-
-    owned[from] -= 1
-    owned[to] += 1
-  }
-
-  views.push(simulation.view())
-}
-
-// An offer that has dropped a crashed server is still the same move, unless that calls it off.
-fn move_of(bucket: Bucket) -> (ServerId, ServerId)? {
-  (from, to) = (bucket.route.owner, bucket.planned().owner)
-  if from == to { none } else { (from, to) }
-}
-
-// The view's targets have to call for the move by what the servers owned then, and by `owned` too.
-fn is_possible(view: View, id: BucketId, from: ServerId, to: ServerId, owned: [Int]) -> Bool {
-  bucket = view.buckets[id]
-  bucket.offer is none
-    and bucket.route.owner == from
-    and bucket.route.earlier.count(server => server != to) < bucket.history
-    and min(owned[from], view.planned_for(from)) > (view.targets.get(from) else 0)
-    and max(owned[to], view.planned_for(to)) < (view.targets.get(to) else 0)
-}
-
-// Returns none if the server can answer the controller now.
-fn out_of_reach_since(scenario: Scenario, server: ServerId, now: Duration) -> Duration? {
-  var since: Duration? = none
-  for step in reverse scenario.steps {
-    is_out = match step.change {
-      :crash(crashed) => crashed == server
-      :outage(node, _, length) if node == :controller or node == :server(server) =>
-        step.time + length > now or (since is some(next) and step.time + length >= next)
-      else => false
-    }
-
-    if is_out and step.time <= now { since = step.time }
-  }
-
-  since
-}
-
-fn Simulation.result_of(self, replacement: Replacement) -> Result {
-  turn = @controller.rollout.queue.first_where(turn => turn.replacement == replacement)
-  some(:ended(_, ending)) = turn?.stage else panic("every replacement ends")
-  ending
-}
-
-// Works out the final weights from the scenario and its replacements' results alone, and checks
-// every balancer's table by them.
-fn expect_settled(simulation: Simulation) {
-  scenario = simulation.scenario
-  var weights = List.filled_by(scenario.names.size, id => Int(scenario.weights.get(id) else 0))
-  var before_drain = List.filled(weights.size, 0)
-  for step in scenario.steps {
-    match step.change {
-      :add(server, weight) | :weigh(server, weight) => weights[server] = weight
-      :drain(server) => before_drain[server] = replace(edit weights[server], 0)
-      :undrain(server, _, _) => weights[server] = before_drain[server]
-      :crash(server) => weights[server] = 0
-      // No later line changes either weight, but for a crash.
-      :replace(replacement) => if simulation.result_of(replacement) == :done {
-        (weights[replacement.outgoing], weights[replacement.incoming]) = (0, replacement.weight)
-      }
-      :outage(_, _, _) => {}
-    }
-  }
-
-  for id, weight in weights {
-    share = F64(scenario.buckets * weight) / F64(weights.sum())
-    for balancer in simulation.balancers {
-      expect (F64(balancer.routes.count(route => route.owner == id)) - share).abs() < 1.0
-      expect balancer.routes.all(route => route.earlier.is_empty())
-    }
-
-    fate = simulation.outcome.servers[id].fate
-    is_spare = scenario.steps.any(step => {
-      step.change is :replace(replacement)
-        and replacement.incoming == id
-        and simulation.result_of(replacement) != :done
-    })
-
-    expect if weight > 0 {
-      fate is :stays
-    } else if is_spare {
-      fate is :never_added | :crashed(_)
-    } else {
-      fate is :left(_, _) | :crashed(_)
-    }
-  }
-
-  expect simulation.outcome.downloads.all(download => download.verdict is not none)
 }
 
 // Each client gives up if four packets in a row go unanswered, so this also catches a packet that's

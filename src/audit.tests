@@ -9,7 +9,9 @@ import ./rollout { Replacement, Result }
 import ./rollout_model { ModelQueue }
 import ./simulation { Simulation }
 
-// Runs the scenario, and compares what the controller believes with what the servers really hold.
+pub fn run_text(text: Str, seed: Int) -> Simulation { simulation.run(parser.parse(text), seed) }
+
+// Does the same, and compares what the controller believes with what the servers really hold.
 pub fn run_audited(text: Str, seed: Int) -> Simulation {
   scenario = parser.parse(text)
   var simulation = Simulation(scenario, seed), next_audit = 0s

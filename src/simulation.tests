@@ -1,8 +1,6 @@
-import ./audit { result_of, run_audited }
-import ./parser
+// Examples of whole runs. ./generated_runs has the tests on generated scenarios.
+import ./audit { result_of, run_audited, run_text }
 import ./rollout { Replacement, Result }
-
-fn run_text(text: Str, seed: Int) -> Simulation { run(parser.parse(text), seed) }
 
 const cluster = "buckets 8\nclients 40 over 10s\ndownload 5s to 10s\nserver a 1\nserver b 1\n"
 
@@ -457,291 +455,4 @@ test "a connection that its client never heard of holds a drained server for all
   outcome = run_audited(text, 1).outcome
   expect outcome.count(:finished) == 1 and outcome.downloads[0].server == 1
   expect outcome.servers[0].fate is :left(_, at) and 60150ms < at < 61500ms
-}
-
-type Millis = Int where 0 <= it <= 2000
-
-test "on a good network, all clients finish or all vanish, however long a download is" (
-  shortest: Millis,
-  spread: Millis,
-  delay: Millis,
-  seed: u32,
-) {
-  text = "server a 1\nclients 20 over 1s\nloss 0%\ndelay 0s to {delay}ms\n"
-    + "download {shortest}ms to {shortest + spread}ms\n"
-  expect run_text(text + "vanish 0%", seed).outcome.count(:finished) == 20
-  expect run_text(text + "vanish 100%", seed).outcome.count(:vanished) == 20
-}
-
-// The rest of the tests play generated scripts on a small, busy cluster.
-
-type Few = Int where 1 <= it <= 3
-type Pick = Int where 0 <= it <= 5
-
-type Incident =
-  | add(Few)
-  | add_unreachable(Few, Few)
-  | add_doomed(Few, Pick)  // It answers and then crashes, while a server that's cut holds up moves.
-  | add_unconfirmed(Few, Pick)  // A server is cut just as it's sent the offer.
-  | weigh(Pick, Few)
-  | drain(Pick)
-  | undrain  // Calls off the latest drain that's in force.
-  | cut(Pick, Few)
-  | crash(Pick)
-  | isolate(Pick, Few)
-  | replace(Pick, Few)
-
-fn Incident.has_no_outage(self) -> Bool {
-  self is :add(_) | :weigh(_, _) | :drain(_) | :undrain | :crash(_) | :replace(_, _)
-}
-
-fn Incident.blocks_no_packet(self) -> Bool {
-  self is not :add_doomed(_, _) | :crash(_) | :isolate(_, _)
-}
-
-type Script = List<(Pick, Incident)> where it.size <= 12
-
-// Writes a scenario with a line for each incident that's allowed at that point.
-fn scenario_for(settings: Str, script: [(Pick, Incident)], seed: Int) -> Text {
-  var text = "balancers 2\nclients 30 over 15s\nserver s0 1\nserver s1 2\n{settings}\n"
-  var time = 1s, servers = 2, drained = List<Int>()
-  for (pause, incident) in script {
-    time += 300ms * pause
-    nodes = ["lb1", "lb2", "controller", "s0", "s1", "s{servers - 1}"]
-    change = match incident {
-      :add(weight) => "add s{servers} {weight}"
-      :add_unreachable(weight, length) =>
-        "add s{servers} {weight}\nat {time} isolate s{servers} for {3s * length}"
-      :add_doomed(weight, cut) => "add s{servers} {weight}\nat {time} cut s{cut % servers} for 4s"
-        + "\nat {time + 600ms} crash s{servers}"
-      :add_unconfirmed(weight, cut) =>
-        "add s{servers} {weight}\nat {time + 201ms} cut s{cut % servers} for 8s"
-      :weigh(server, weight) => "weigh s{server % servers} {weight}"
-      :drain(server) => "drain s{server % servers}"
-      :undrain => "undrain s{drained.pop() else continue}"
-      :crash(server) => "crash s{server % servers}"
-      :cut(node, length) => "cut {nodes[node]} for {4s * length}"
-      :isolate(node, length) => "isolate {nodes[node]} for {2s * length}"
-      :replace(server, weight) => "replace s{server % servers} with s{servers} {weight}"
-    }
-
-    longer = "{text}at {time} {change}\n"
-    _ = parser.parse(longer) catch _ { continue }
-    if incident is :undrain and is_too_late(longer, text, time, seed) { continue }
-    text = longer
-    if incident is :drain(server) { drained.push(server % servers) }
-    if change.starts_with("add") or incident is :replace(_, _) { servers += 1 }
-  }
-
-  text
-}
-
-fn run_script(settings: Str, script: [(Pick, Incident)], seed: Int) -> Outcome {
-  run_audited(scenario_for(settings, script, seed), seed).outcome
-}
-
-// An `undrain` line is only too late if, without it, its server leaves before that time.
-fn is_too_late(text: Str, without: Str, time: Duration, seed: Int) -> Bool {
-  _ = run_text(text, seed) catch TooLate(late) {
-    expect run_text(without, seed).outcome.servers[late.server].fate is :left(_, at)
-      and at == late.left_at
-      and at < time
-    return true
-  }
-
-  false
-}
-
-// Each client gives up if four packets in a row go unanswered, so this also catches a packet that's
-// dropped or goes round in circles.
-test "with nothing lost, every download finishes whatever is moved or cut off" (
-  script: Script,
-  history: Few,
-  seed: u32,
-) {
-  planned = script.filter(((_, incident)) => incident.blocks_no_packet())
-  settings = "buckets 5\nhistory {history}\nloss 0%\nduplicates 20%\ndelay 0s to 80ms\n"
-    + "download 1s to 10s\npatience 1s"
-  expect run_script(settings, planned, seed).count(:finished) == 30
-}
-
-test "with no outages, a crash breaks only the crashed server's own downloads" (
-  script: Script,
-  history: Few,
-  seed: u32,
-) {
-  reachable = script.filter(((_, incident)) => incident.has_no_outage())
-  settings =
-    "buckets 5\nhistory {history}\nloss 0%\ndownload 10s to 15s\n" + "detection 300ms\npatience 6s"
-  for download in run_script(settings, reachable, seed).downloads {
-    expect download.verdict is some(:finished | :server_crashed)
-  }
-}
-
-// Every script is over well within the clients' patience, so only `dark` could time them out.
-test "while one server in service answers, a crash strands nothing behind one that never has" (
-  script: Script,
-  history: Few,
-  weight: Few,
-  seed: u32,
-) {
-  reachable = script.filter(((_, incident)) => incident.has_no_outage())
-  settings = "buckets 5\nhistory {history}\nloss 0%\ndownload 10s to 15s\npatience 25s\n"
-    + "server steady 1\nat 0s add dark {3 * weight}\nat 0s isolate dark for 50s"
-  for download in run_script(settings, reachable, seed).downloads {
-    expect download.verdict is some(:finished | :server_crashed)
-  }
-}
-
-type Offset = Int where 0 <= it <= 8
-type Crashes = List<(Pick, Pick)> where it.size <= 3
-
-// The bucket has been a's and b's, and c is to give it to one of them or to d. The cuts come just
-// after any step of that, from the call to the balancers' hearing of it.
-test "whichever servers are cut during a move, crashes break only their own downloads" (
-  to: Few,
-  offset: Offset,
-  stays_in_touch: [Bool; 4],
-  crashes: Crashes,
-  seed: u32,
-) {
-  names = ["d", "a", "b", "c"]
-  var text = """
-    buckets 1
-    history 3
-    server a 1
-    clients 30 over 10s
-    download 15s to 15s
-    loss 0%
-    delay 20ms to 50ms
-    detection 300ms
-    patience 8s
-    at 2s add b 2
-    at 4s add c 3
-    at 5s add d 1
-    at 6s weigh {names[to - 1]} 4
-    """
-
-  for id, name in names {
-    if not stays_in_touch[id] { text.add("\nat {6001ms + 50ms * offset} cut {name} for 20s") }
-  }
-
-  var time = 6s, crashed = Set<Int>()
-  for (pause, server) in crashes {
-    time += 300ms * pause
-    if crashed.add(server % 4) { text.add("\nat {time} crash {names[server % 4]}") }
-  }
-
-  for download in run_audited(text, seed).outcome.downloads {
-    expect download.verdict is some(:finished | :server_crashed)
-  }
-}
-
-// Histories are long here, and the audit allows the news of a crash just one tick to spread.
-test "with nothing lost, a crash or an isolation accounts for every timeout" (
-  script: Script,
-  seed: u32,
-) {
-  busy: List<(Pick, Incident)> = [(5, :add(3)), (5, :add(3)), (1, :drain(2))]
-  settings = "buckets 5\nhistory 3\nloss 0%\ndownload 10s to 15s\ndetection 1s\npatience 2s"
-  outcome = run_script(settings, busy + script, seed)
-  expect outcome.count(:broken_by_move) == 0
-}
-
-test "on a bad network with crashes, no move breaks a connection and the cluster settles" (
-  script: Script,
-  history: Few,
-  patience: Few,
-  seed: u32,
-) {
-  settings = "buckets 5\nhistory {history}\nloss 15%\nduplicates 20%\ndelay 0s to 700ms\n"
-    + "download 1s to 3s\nvanish 10%\npatience {3s * patience}"
-  expect run_script(settings, script, seed).count(:broken_by_move) == 0
-}
-
-// Each has the server to drain, what happens meanwhile, and the pause before it's called off.
-type CalledOff = List<(Pick, Incident, Pick)> where it.size <= 5
-
-fn calling_off(drains: [(Pick, Incident, Pick)]) -> List<(Pick, Incident)> {
-  var script: List<(Pick, Incident)> = [(0, :add(1))]
-  for (server, incident, pause) in drains {
-    script += [(3, :drain(server)), (1, incident), (pause, :undrain)]
-  }
-
-  script
-}
-
-// With few buckets, some servers have none, so their drains are called off at the last stages.
-test "with nothing lost, calling off drains breaks no download" (
-  drains: CalledOff,
-  buckets: Pick,
-  history: Few,
-  seed: u32,
-) {
-  planned = calling_off(drains).filter(((_, incident)) => incident.blocks_no_packet())
-  settings = "buckets {buckets + 1}\nhistory {history}\nloss 0%\nduplicates 20%\n"
-    + "delay 0s to 80ms\ndownload 1s to 4s\npatience 1s"
-  expect run_script(settings, planned, seed).count(:finished) == 30
-}
-
-test "on a bad network with crashes, drains are called off safely and the cluster settles" (
-  drains: CalledOff,
-  buckets: Pick,
-  history: Few,
-  seed: u32,
-) {
-  settings = "buckets {buckets + 1}\nhistory {history}\nloss 15%\nduplicates 20%\n"
-    + "delay 0s to 300ms\ndownload 1s to 3s\nvanish 10%\npatience 3s"
-  outcome = run_script(settings, calling_off(drains), seed)
-  expect outcome.count(:broken_by_move) == 0
-}
-
-// What goes wrong for one replacement.
-type Mishap = nothing | new_is_cut | new_is_isolated | new_crashes | old_crashes | both_crash
-
-// Each has the pause before its line, and then the pause before its mishap.
-type Replacements = List<(Pick, Mishap, Offset)> where it.size <= 5
-
-fn replacing(replacements: [(Pick, Mishap, Offset)]) -> Text {
-  var text = "", time = 1s
-  for id, (pause, mishap, later) in replacements {
-    time += 300ms * pause
-    at = "at {time + 100ms * later * later}"
-    text.add("server old{id} {id + 1}\nat {time} replace old{id} with new{id} 2\n")
-    text.add(match mishap {
-      :nothing => ""
-      :new_is_cut => "{at} cut new{id} for 3s\n"
-      :new_is_isolated => "{at} isolate new{id} for 3s\n"
-      :new_crashes => "{at} crash new{id}\n"
-      :old_crashes => "{at} crash old{id}\n"
-      :both_crash => "{at} crash new{id}\n{at} crash old{id}\n"
-    })
-  }
-
-  text
-}
-
-test "with nothing lost, replacements break only the downloads of servers that crash" (
-  replacements: Replacements,
-  pace: Few,
-  startup: Pick,
-  seed: u32,
-) {
-  settings = "buckets 7\nloss 0%\ndownload 1s to 4s\ndetection 300ms\n"
-    + "pace {pace}\nstartup {200ms * startup}\n{replacing(replacements)}"
-  for download in run_script(settings, [], seed).downloads {
-    expect download.verdict is some(:finished | :server_crashed)
-  }
-}
-
-test "on a bad network with other changes, every replacement takes its steps and ends" (
-  replacements: Replacements,
-  script: Script,
-  pace: Few,
-  history: Few,
-  seed: u32,
-) {
-  settings = "buckets 5\nhistory {history}\nloss 15%\nduplicates 20%\ndelay 0s to 300ms\n"
-    + "download 1s to 3s\npatience 3s\npace {pace}\nstartup 1s\n{replacing(replacements)}"
-  expect run_script(settings, script, seed).count(:broken_by_move) == 0
 }

@@ -4,17 +4,36 @@ import ./route { Route }
 // Two servers with two buckets each, and two balancers.
 fn small_controller() -> Controller { Controller([1, 1], 4, 1, 2, 100ms) }
 
-// Ticks, and has each server that's asked reply at once.
-fn Controller.tick_and_answer(edit self, now: Duration, is_done: Bool) -> List<Order> {
+// Has an order's node reply to it. `is_done` is what a server says of each bucket that it's asked
+// of.
+fn Controller.hear_reply(edit self, order: Order, is_done: Bool) {
+  match order {
+    :tell(_) => {}
+    :update(balancer) => @hear_balancer(balancer, @table.version)
+    :call(server, round) => @hear_present(server, round)
+    :ask(server) => {
+      answers = @table.questions_for(server)
+        .map(((id, route)) => { (id, Answer { version: route.version, is_done }) })
+
+      @hear_server(server, answers)
+    }
+  }
+}
+
+// Which of a tick's messages get a reply. Only busy servers still have connections.
+type Replies = everyone | busy_servers | idle_servers | calls_to(List<ServerId>)
+
+// Ticks, and hears those replies at once.
+fn Controller.tick_and_hear(edit self, now: Duration, replies: Replies) -> List<Order> {
   orders = @tick(now)
   for order in orders {
-    if order is :call(called, round) { @hear_present(called, round) }
-    :ask(server) = order else continue
-    routes = @table.questions_for(server)
-    @hear_server(
-      server,
-      routes.map(((id, route)) => (id, Answer { version: route.version, is_done })),
-    )
+    gets_reply = match replies {
+      :everyone => true
+      :busy_servers | :idle_servers => order is not :update(_)
+      :calls_to(servers) => order is :call(server, _) and servers.has(server)
+    }
+
+    if gets_reply { @hear_reply(order, replies is not :busy_servers) }
   }
 
   orders
@@ -29,7 +48,7 @@ test "an offer is repeated until it's confirmed, and only then do the balancers 
   var controller = small_controller()
   controller.weigh(1, 3)
   moved = Route { version: 1, owner: 1, earlier: [0] }
-  expect controller.tick_and_answer(0s, false) == [:call(1, 1)]
+  expect controller.tick_and_hear(0s, :busy_servers) == [:call(1, 1)]
   expect controller.tick(200ms) == [:ask(0)] and controller.table.questions_for(0) == [(0, moved)]
   expect controller.tick(1s) == [:ask(0)] and controller.table.questions_for(0) == [(0, moved)]
   controller.hear_server(0, [(0, Answer { version: 1, is_done: false })])
@@ -48,12 +67,12 @@ test "a drained server waits for its connections, every balancer and the packets
   var controller = small_controller()
   controller.drain(0)
   for second in 0..10 {
-    expect not controller.tick_and_answer(1s * second, false).has(:tell(:can_leave(0)))
+    expect not controller.tick_and_hear(1s * second, :busy_servers).has(:tell(:can_leave(0)))
     for balancer in 0..2 { controller.hear_balancer(balancer, controller.table.version) }
   }
 
   for second in 10..20 {
-    expect not controller.tick_and_answer(1s * second, true).has(:tell(:can_leave(0)))
+    expect not controller.tick_and_hear(1s * second, :idle_servers).has(:tell(:can_leave(0)))
     controller.hear_balancer(0, controller.table.version)
   }
 
@@ -67,10 +86,7 @@ test "a drained server waits for its connections, every balancer and the packets
 test "the wait for packets on their way doesn't grow with the cluster" {
   var controller = Controller(List.filled(1000, Weight(1)), 1000, 1, 1, 100ms)
   controller.drain(0)
-  for second in 0..5 {
-    _ = controller.tick_and_answer(1s * second, true)
-    controller.hear_balancer(0, controller.table.version)
-  }
+  for second in 0..5 { _ = controller.tick_and_hear(1s * second, :everyone) }
 
   expect controller.roster.standings[0] == :released
 }
@@ -78,12 +94,12 @@ test "the wait for packets on their way doesn't grow with the cluster" {
 test "a move goes on when either of its servers crashes" {
   var controller = small_controller()
   controller.weigh(2, 2)
-  _ = controller.tick_and_answer(0s, false)
+  _ = controller.tick_and_hear(0s, :busy_servers)
   _ = controller.tick(200ms)
   expect controller.table.buckets[0].offer is some(next) and next.owner == 2
   crashed = each(0, 2)
   controller.note_crash(crashed, 1s)
-  for second in 1..4 { _ = controller.tick_and_answer(1s * second, false) }
+  for second in 1..4 { _ = controller.tick_and_hear(1s * second, :busy_servers) }
   expect controller.owned() == if crashed == 0 { [0, 1, 3] } else { [2, 2, 0] }
   expect controller.table.buckets.all(bucket => not bucket.route.names(crashed))
 }
@@ -108,7 +124,7 @@ test "a slow answer starts the moves that were possible when it was asked for, a
 test "an answer doesn't count for a move that was called off and is wanted again" {
   var controller = small_controller()
   controller.weigh(1, 3)
-  _ = controller.tick_and_answer(0s, false)
+  _ = controller.tick_and_hear(0s, :busy_servers)
   controller.weigh(1, 1)
   controller.weigh(1, 3)
   expect controller.tick(1s) == [:call(1, 2)]
@@ -119,7 +135,7 @@ test "an answer doesn't count for a bucket whose owner had none to spare at the 
   controller.weigh(0, 1)
   controller.weigh(2, 2)
   expect controller.targets() == [1, 1, 2]
-  _ = controller.tick_and_answer(0s, false)
+  _ = controller.tick_and_hear(0s, :busy_servers)
   controller.weigh(0, 2)
   controller.drain(1)
   expect controller.targets() == [2, 0, 2]
@@ -129,7 +145,7 @@ test "an answer doesn't count for a bucket whose owner had none to spare at the 
 test "an answer that's still on its way when a history gains room doesn't count" {
   var controller = Controller([1], 1, 1, 1, 100ms)
   controller.weigh(1, 2)
-  for second in 0..2 { _ = controller.tick_and_answer(1s * second, false) }
+  for second in 0..2 { _ = controller.tick_and_hear(1s * second, :busy_servers) }
   controller.weigh(2, 3)
   expect controller.tick(2s).has(:call(2, 3)) and controller.held_back == 1
 
@@ -148,23 +164,18 @@ test "weights that keep changing don't hold up the moves that all of them call f
   for second in 0..2 {
     controller.weigh(1, 3)
     controller.weigh(1, 1)
-    _ = controller.tick_and_answer(1s * second, false)
+    _ = controller.tick_and_hear(1s * second, :busy_servers)
   }
 
   expect controller.owned() == [4, 4]
 }
 
-// Ticks until a drain of server 0 has got that far, with everyone answering. Returns the time.
-fn Controller.drain_until(
-  edit self,
-  take now: Duration,
-  is_there: fn(Standing) -> Bool,
-) -> Duration {
-  @drain(0)
+// Ticks from 200ms on, until the drain of server 0 has got that far. Returns the time.
+fn Controller.tick_until(edit self, is_there: fn(Standing) -> Bool) -> Duration {
+  var now = 0s
   while not is_there(@roster.standings[0]) {
     now += 200ms
-    _ = @tick_and_answer(now, true)
-    for balancer in 0..2 { @hear_balancer(balancer, @table.version) }
+    _ = @tick_and_hear(now, :everyone)
   }
 
   now
@@ -173,13 +184,14 @@ fn Controller.drain_until(
 test "a drain can be called off at any stage before the server can leave" {
   stage = each(0..3)
   var controller = small_controller()
-  now = controller.drain_until(0s, standing => {
+  controller.drain(0)
+  now = controller.tick_until(standing => {
     [standing is :draining, standing is :unlisted(_), standing is :lingering(_)][stage]
   })
 
   expect controller.undrain(0, 1) and controller.targets() == [2, 2]
   for second in 1..5 {
-    expect not controller.tick_and_answer(now + 1s * second, true).has(:tell(:can_leave(0)))
+    expect not controller.tick_and_hear(now + 1s * second, :idle_servers).has(:tell(:can_leave(0)))
   }
 
   expect controller.roster.standings[0] == :serving(1) and controller.owned() == [2, 2]
@@ -187,7 +199,8 @@ test "a drain can be called off at any stage before the server can leave" {
 
 test "a server that can leave isn't brought back" {
   var controller = small_controller()
-  _ = controller.drain_until(0s, standing => standing is :released)
+  controller.drain(0)
+  _ = controller.tick_until(standing => standing is :released)
   expect not controller.undrain(0, 1)
   expect controller.roster.standings[0] == :released and controller.is_settled()
 }
@@ -195,17 +208,10 @@ test "a server that can leave isn't brought back" {
 test "an answer from before a drain doesn't bring buckets back after it's called off" {
   var controller = small_controller()
   controller.weigh(0, 3)
-  expect controller.tick_and_answer(0s, false) == [:call(0, 1)]
+  expect controller.tick_and_hear(0s, :busy_servers) == [:call(0, 1)]
   controller.drain(0)
   expect controller.undrain(0, 3)
   expect controller.tick(200ms) == [:call(0, 2)]
-}
-
-// Ticks, and has just these servers answer their calls.
-fn Controller.tick_and_hear(edit self, now: Duration, answering: [ServerId]) {
-  for order in @tick(now) {
-    if order is :call(called, round) and answering.has(called) { @hear_present(called, round) }
-  }
 }
 
 // Server 0 has crashed with 6 of the 12 buckets, and its wait ends at 1.2s. Servers 1 and 2 have
@@ -233,7 +239,7 @@ test "when the wait is over, the buckets are shared by weight among those that h
   )
 
   var controller = after_crash()
-  controller.tick_and_hear(0s, answering)
+  _ = controller.tick_and_hear(0s, :calls_to(answering))
   _ = controller.tick(1200ms)
   expect controller.owned() == [6, 2, 4, 0] and controller.held_back == 0
   _ = controller.tick(1201ms)
@@ -242,7 +248,7 @@ test "when the wait is over, the buckets are shared by weight among those that h
 
 test "an answer doesn't count once its server is draining or has crashed" {
   var controller = after_crash()
-  controller.tick_and_hear(0s, [2])
+  _ = controller.tick_and_hear(0s, :calls_to([2]))
   if each(true, false) { controller.drain(2) } else { controller.note_crash(2, 1s) }
   _ = controller.tick(1400ms)
   expect controller.owned()[0] == 0 and controller.owned()[2] == 4
@@ -263,7 +269,7 @@ test "crashes that are noticed together are shared out together" {
   var controller = Controller([1, 1, 1, 1], 4, 1, 1, 100ms)
   controller.weigh(4, 2)
   for server in 0..2 { controller.note_crash(server, 0s) }
-  controller.tick_and_hear(0s, [2, 3])
+  _ = controller.tick_and_hear(0s, :calls_to([2, 3]))
   _ = controller.tick(2s)
   expect controller.owned() == [0, 0, 2, 2, 0]
 }
@@ -275,7 +281,10 @@ test "a planned move doesn't take the place of a crashed server's bucket" {
   controller.drain(0)
   controller.note_crash(1, 0s)
   answering = each(2, 3)
-  for second in 0..2 { controller.tick_and_hear(1s * second, [answering]) }
+  for second in 0..2 {
+    _ = controller.tick_and_hear(1s * second, :calls_to([answering]))
+  }
+
   expect controller.table.buckets[1].route.owner == answering and controller.offers() == 0
 }
 
@@ -283,9 +292,9 @@ test "an old answer doesn't start a move that going beyond a target has made pos
   var controller = Controller([1, 1], 2, 1, 1, 100ms)
   controller.weigh(2, 1)
   controller.drain(1)
-  controller.tick_and_hear(0s, [2])
+  _ = controller.tick_and_hear(0s, :calls_to([2]))
   controller.note_crash(1, 100ms)
-  for second in 1..4 { controller.tick_and_hear(1s * second, [0]) }
+  for second in 1..4 { _ = controller.tick_and_hear(1s * second, :calls_to([0])) }
   expect controller.owned() == [2, 0, 0] and controller.offers() == 0
 }
 
@@ -298,7 +307,7 @@ fn before_swap() -> Controller {
   var controller = small_controller()
   controller.replace(replacement)
   expect not controller.is_settled()
-  expect controller.tick_and_answer(0s, false) == [telling(:started), :call(2, 1)]
+  expect controller.tick_and_hear(0s, :busy_servers) == [telling(:started), :call(2, 1)]
   expect controller.targets() == [2, 2, 0]
   controller
 }
@@ -308,7 +317,7 @@ test "the answer that swaps two servers starts no move" {
   expect controller.tick(200ms) == [telling(:added), telling(:drained), :call(2, 2)]
   expect controller.targets() == [0, 2, 2]
   controller.hear_present(2, 1)
-  expect controller.tick_and_answer(400ms, false) == [:call(2, 3)]
+  expect controller.tick_and_hear(400ms, :busy_servers) == [:call(2, 3)]
   _ = controller.tick(600ms)
   expect controller.offers() == 2
 }
@@ -317,7 +326,7 @@ test "a new server that's starting up gets none of a crashed server's buckets" {
   var controller = small_controller()
   controller.replace(replacement)
   controller.note_crash(0, 0s)
-  for second in 0..3 { controller.tick_and_hear(1s * second, []) }
+  for second in 0..3 { _ = controller.tick_and_hear(1s * second, :calls_to([])) }
   expect controller.owned() == [0, 4, 0]
 }
 
@@ -325,18 +334,13 @@ test "a new server's first answer counts for a crash that was noticed before its
   var controller = small_controller()
   controller.replace(replacement)
   controller.note_crash(0, 0s)
-  for second in 0..2 { controller.tick_and_hear(1s * second, [2]) }
+  for second in 0..2 { _ = controller.tick_and_hear(1s * second, :calls_to([2])) }
   expect controller.owned() == [0, 2, 2] and controller.rollout.has_ended()
 }
 
 test "a new server's crash outranks the release of the old one at the same tick" {
-  var controller = before_swap(), now = 0s
-  while controller.roster.standings[0] is not :lingering(_) {
-    now += 200ms
-    _ = controller.tick_and_answer(now, true)
-    for balancer in 0..2 { controller.hear_balancer(balancer, controller.table.version) }
-  }
-
+  var controller = before_swap()
+  _ = controller.tick_until(standing => standing is :lingering(_))
   if each(true, false) {
     expect controller.tick(1m) == [:tell(:can_leave(0)), telling(:ended(:done))]
       and controller.is_settled()
@@ -344,7 +348,7 @@ test "a new server's crash outranks the release of the old one at the same tick"
   }
 
   controller.note_crash(2, 1m)
-  expect controller.tick_and_answer(1m, true)[..2]
+  expect controller.tick_and_hear(1m, :idle_servers)[..2]
     == [telling(:ended(:crashed)), telling(:restored)]
   _ = controller.tick(61s)
   expect controller.roster.standings[0] == :serving(1) and controller.owned() == [2, 2, 0]
@@ -370,24 +374,16 @@ fn Controller.undergo(edit self, happening: Happening, server: ServerId, now: Du
   }
 }
 
-// Has an order's node reply to it. A balancer is silent with the server that has its number.
-fn Controller.hear_reply(edit self, order: Order, silent: Set<Int>, finished: Set<Int>) {
+// Returns the number of the server or balancer that's sent the order.
+fn recipient(order: Order) -> Int? {
   match order {
-    :update(balancer) if not silent.has(balancer) => @hear_balancer(balancer, @table.version)
-    :call(server, round) if not silent.has(server) => @hear_present(server, round)
-    :ask(server) if not silent.has(server) => {
-      answers = @table.questions_for(server).map(((id, route)) => {
-        (id, Answer { version: route.version, is_done: finished.has(server) })
-      })
-
-      @hear_server(server, answers)
-    }
-    else => {}
+    :tell(_) => none
+    :update(node) | :ask(node) | :call(node, _) => node
   }
 }
 
 // Each step has a server, what happens to it and how many ticks follow. Replies are `lag` ticks
-// late.
+// late. A balancer is silent with the server that has its number.
 test "a controller that rests does just what one that never rests does" (
   steps: List<(Pick, Happening, Pick)>,
   lag: Pick,
@@ -412,8 +408,10 @@ test "a controller that rests does just what one that never rests does" (
 
       sent.push(orders)
       for order in sent.get(sent.size - 1 - lag) else [] {
-        resting.hear_reply(order, silent, finished)
-        restless.hear_reply(order, silent, finished)
+        node = recipient(order) else continue
+        if silent.has(node) { continue }
+        resting.hear_reply(order, finished.has(node))
+        restless.hear_reply(order, finished.has(node))
       }
     }
   }

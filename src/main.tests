@@ -430,14 +430,11 @@ test "without detours the same drain breaks connections, and the exit code says 
   with_tool(() => {
     careful = run_command("in")
     naive = run_command("in --naive")
-    expect careful.exit_code == 0 and moves_broke(careful) == 0
-    expect naive.exit_code == 1 and moves_broke(naive) > 0
+    expect careful.exit_code == 0
+      and Report { text: careful.stdout }.count("broken by a planned move") == 0
+    expect naive.exit_code == 1
+      and Report { text: naive.stdout }.count("broken by a planned move") > 0
   })
-}
-
-fn moves_broke(run: CommandResult) -> Int {
-  rest = run.stdout.cut_text("broken by a planned move").1 else panic("the report has that line")
-  rest.words().first()?.to_int() else panic("a number follows")
 }
 
 const fleet = """
@@ -463,8 +460,8 @@ fn replace_fleet(lines: Str) -> Report { run_unbroken(fleet + lines) }
 fn run_unbroken(input: Str) -> Report {
   run = run_command("", input: input)
   report = Report { text: run.stdout }
-  expect run.exit_code == 0 and moves_broke(run) == 0
-  expect report.row("Connections", "broken by a long silence") == "0"
+  expect run.exit_code == 0 and report.count("broken by a planned move") == 0
+  expect report.count("broken by a long silence") == 0
   report
 }
 
@@ -478,6 +475,11 @@ fn Report.rows(self, title: Str) -> List<Text> {
 fn Report.row(self, title: Str, start: Str) -> Text {
   row = @rows(title).first_where(row => row.starts_with("{start} ")) else panic("it has that row")
   row[start.size + 1..]
+}
+
+// Returns how many connections ended in that way.
+fn Report.count(self, ending: Str) -> Int {
+  @row("Connections", ending).to_int() else panic("a number follows")
 }
 
 // Returns the time of the timeline's first line with these words.
@@ -513,7 +515,7 @@ test "servers are replaced one at a time" with scenarios {
     expect report.at("a2 has replaced a") == report.at("a can leave")
     expect report.starts_soon_after("b", report.at("a can leave"))
     expect report.starts_soon_after("c", report.at("b can leave"))
-    expect report.has_replaced_all() and report.row("Connections", "finished") == "300"
+    expect report.has_replaced_all() and report.count("finished") == 300
   })
 }
 
@@ -524,7 +526,7 @@ test "with a pace of 2, the third replacement waits for either of the others" wi
     expect report.at("b2 starts up to replace b") == 10s
     first_done = min(report.at("a2 has replaced a"), report.at("b2 has replaced b"))
     expect report.starts_soon_after("c", first_done)
-    expect report.has_replaced_all() and report.row("Connections", "finished") == "300"
+    expect report.has_replaced_all() and report.count("finished") == 300
   })
 }
 
@@ -551,7 +553,7 @@ test "a new server that doesn't answer stops the replacements behind it" with sc
       expect report.row("Servers", "{name}2") == "0 0 0 0 0 never in service"
     }
 
-    expect report.row("Connections", "finished") == "300"
+    expect report.count("finished") == 300
     expect report.buckets(["b", "c", "a2"]) == [16, 32, 16]
   })
 }
@@ -586,7 +588,7 @@ test "a balancer that's cut holds up the next replacement" with scenarios {
     report = replace_fleet(replace_c + "at 5s cut lb1 for 60s")
     expect 65s <= report.at("a can leave") <= 67s
     expect report.starts_soon_after("b", report.at("a can leave"))
-    expect report.has_replaced_all() and report.row("Connections", "finished") == "300"
+    expect report.has_replaced_all() and report.count("finished") == 300
   })
 }
 
@@ -656,7 +658,7 @@ const maintenance = """
 // Runs the drain that's called off, with these further lines.
 fn call_off(lines: Str) -> Report {
   report = run_unbroken(maintenance + lines)
-  expect report.at("a is back in service") == 25s and report.row("Connections", "finished") == "300"
+  expect report.at("a is back in service") == 25s and report.count("finished") == 300
   report
 }
 

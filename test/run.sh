@@ -1,11 +1,8 @@
 #!/bin/sh
-# Runs the built program, $PROGRAM, on the examples and on a large cluster.
+# Runs the built program, $PROGRAM, on the examples and on a busy cluster.
 set -eu
-examples=$(dirname "$0")/../examples
-
-expect_line() {
-  grep -qE -- "$1" out || { echo "expected '$1' in:"; cat out; exit 1; }
-}
+. "$(dirname "$0")/common.sh"
+examples=$test_folder/../examples
 
 "$PROGRAM" "$examples/replace.txt" > out
 expect_line '^  finished +1,000$'
@@ -40,46 +37,7 @@ expect_line '^ +7[01]\.[0-9]s  every server owns its target$'
   for i in $(seq 50); do echo "at ${i}s add new$i 100"; echo "at ${i}s drain old$((i * 2))"; done
 } | "$PROGRAM" > out
 expect_line '^  finished +20,000$'
-[ "$(grep -c 's  old[0-9]* can leave$' out)" = 50 ]
-
-# 300 servers of a large fleet are drained at one time.
-{
-  printf 'buckets 75000\nclients 0 over 0s\n'
-  seq -f 'server s%.0f 1' 50000
-  seq -f 'at 1s drain s%.0f' 300
-} | timeout 20 "$PROGRAM" > out
-[ "$(grep -c 's  s[0-9]* can leave$' out)" = 300 ]
-
-# Those drains are called off, and every server gets its buckets back.
-{
-  printf 'buckets 100000\nclients 1000 over 10s\n'
-  seq -f 'server s%.0f 1' 50000
-  seq -f 'at 5s drain s%.0f' 300
-  seq -f 'at 5500ms undrain s%.0f' 300
-} | timeout 30 "$PROGRAM" > out
-expect_line '^  finished +1,000$'
-[ "$(grep -cE '^  s[0-9]+ +1 +2 +2 .* no, in service$' out)" = 50000 ]
-
-# The only server that's short is silent, so 300 servers' buckets are shared among all the others.
-{
-  printf 'buckets 75000\nclients 0 over 0s\n'
-  seq -f 'server s%.0f 1' 50000
-  printf 'at 0s add dark 1000000\nat 0s isolate dark for 10s\n'
-  seq -f 'at 1s crash s%.0f' 300
-} | timeout 30 "$PROGRAM" > out
-expect_line '^ +1[01]\.[0-9]s  every server owns its target$'
-
-# A whole fleet is replaced, one server at a time and then all at once.
-for run in '1000 1' '20000 20000'; do
-  set -- $run
-  {
-    printf 'buckets %s\nclients 1000 over 60s\npace %s\n' $(($1 * 2)) $2
-    seq -f 'server s%.0f 1' $1
-    seq $1 | sed 's/.*/at 1s replace s& with n& 1/'
-  } | timeout 60 "$PROGRAM" > out
-  expect_line '^  finished +1,000$'
-  [ "$(grep -c 's  done$' out)" = $1 ]
-done
+expect_lines 50 's  old[0-9]* can leave$'
 
 code=0
 "$PROGRAM" missing 2> out || code=$?

@@ -2,6 +2,7 @@
 # A run's time has to go by its messages and its changes, and never by the product of those and the
 # cluster's size. So each scenario is timed against others that do about as much between them.
 set -eu
+. "$(dirname "$0")/common.sh"
 has_failed=false
 
 now_ms() { echo $(($(date +%s%N) / 1000000)); }
@@ -9,40 +10,41 @@ now_ms() { echo $(($(date +%s%N) / 1000000)); }
 # Each argument is a command that prints a scenario. The first may take four times as long as the
 # others do together, and two seconds more.
 compare() {
-  subject=$1
+  local subject="$1" start=$(now_ms)
   shift
-  start=$(now_ms)
   for other; do $other | "$PROGRAM" > out; done
-  limit=$((($(now_ms) - start) * 4 / 1000 + 2))
-  $subject > scenario
-  timeout $limit "$PROGRAM" scenario > out || {
-    echo "$subject: took over ${limit}s, or failed"
-    has_failed=true
-  }
+  local limit=$((($(now_ms) - start) * 4 / 1000 + 2))
+  $subject | run_within $limit "$subject" || has_failed=true
 }
 
-# Prints a scenario of $1 servers and $2 buckets, in which the controller waits for $3 because of $4.
+# Prints a scenario in which the controller waits for that long, because of that cause.
 waiting() {
-  seq -f 'server s%.0f 1' $1
-  printf 'buckets %s\nclients 20 over 1s\n' $2
-  add="at 5s add new $1"
-  case $4 in
-    downloads) printf '%s\n' "$add" "download $3 to $3" ;;
-    vanished) printf '%s\n' "$add" 'download 20s to 20s' 'vanish 100%' "patience $3" ;;
-    balancer) printf '%s\n' "$add" "at 5s cut lb1 for $3" ;;
-    controller) printf '%s\n' "$add" "at 5300ms cut controller for $3" ;;
-    old_owner) printf '%s\n' 'at 5s drain s1' "at 5s cut s1 for $3" ;;
-    new_owner) printf '%s\n' "$add" "at 5s isolate new for $3" ;;
-    crash) printf '%s\n' 'at 5s drain s1' 'at 5s crash s1' "detection $3" ;;
-    startup) printf '%s\n' 'at 5s replace s1 with new 1' 'at 5s cut new for 9h' "startup $3" ;;
+  local servers=$1 buckets=$2 length=$3 cause=$4
+  local add="at 5s add new $servers"
+  if [ $cause = leaving ]; then
+    replaced_fleet $servers $buckets 5s
+  else
+    equal_servers $servers
+    echo "buckets $buckets"
+  fi
+
+  echo 'clients 20 over 1s'
+  case $cause in
+    downloads) printf '%s\n' "$add" "download $length to $length" ;;
+    vanished) printf '%s\n' "$add" 'download 20s to 20s' 'vanish 100%' "patience $length" ;;
+    balancer) printf '%s\n' "$add" "at 5s cut lb1 for $length" ;;
+    controller) printf '%s\n' "$add" "at 5300ms cut controller for $length" ;;
+    old_owner) printf '%s\n' 'at 5s drain s1' "at 5s cut s1 for $length" ;;
+    new_owner) printf '%s\n' "$add" "at 5s isolate new for $length" ;;
+    crash) printf '%s\n' 'at 5s drain s1' 'at 5s crash s1' "detection $length" ;;
+    startup)
+      printf '%s\n' 'at 5s replace s1 with new 1' 'at 5s cut new for 9h' "startup $length"
+      ;;
     history)
-      printf '%s\n' 'history 1' "download $3 to $3" "$add" 'at 9s drain new'
+      printf '%s\n' 'history 1' "download $length to $length" "$add" 'at 9s drain new'
       printf '%s\n' 'at 9s add next 1000000000'
       ;;
-    leaving)
-      printf '%s\n' "pace $1" "at 5s cut lb1 for $3"
-      seq $1 | sed 's/.*/at 5s replace s& with n& 1/'
-      ;;
+    leaving) printf '%s\n' "pace $servers" "at 5s cut lb1 for $length" ;;
   esac
 }
 
@@ -55,26 +57,32 @@ done
 
 # In these two waits, each tick's messages do arrive, and are about thousands of buckets.
 slow_wait() {
-  printf 'server a 1\nserver b 1\nbuckets %s\nat 20s drain a\n' $1
-  case $2 in
-    vanished) printf 'clients 10000 over 10s\nvanish 100%%\npatience %s\n' $3 ;;
-    delay) printf 'clients 0 over 0s\ndelay %s to %s\n' $3 $3 ;;
+  local buckets=$1 cause=$2 length=$3
+  printf 'server a 1\nserver b 1\nbuckets %s\nat 20s drain a\n' $buckets
+  case $cause in
+    vanished) printf 'clients 10000 over 10s\nvanish 100%%\npatience %s\n' $length ;;
+    delay) printf 'clients 0 over 0s\ndelay %s to %s\n' $length $length ;;
   esac
 }
 
 compare 'slow_wait 65536 vanished 2h' 'slow_wait 65536 vanished 1m' 'slow_wait 64 vanished 2h'
 compare 'slow_wait 65536 delay 1m' 'slow_wait 65536 delay 1s' 'slow_wait 64 delay 1m'
 
-# Prints a scenario of $1 servers with $2 buckets each, in which they all have change $3 in turn.
+# Prints a scenario in which the servers all have that change in turn.
 in_turn() {
-  seq -f 'server s%.0f 1' $1
-  printf 'buckets %s\nclients 0 over 0s\n' $(($1 * $2))
-  seq $1 | case $3 in
-    replace) sed 's/.*/at 1s replace s& with n& 1/' ;;
-    overtake) sed 's/.*/at 1s replace s& with n& 1/' && printf 'pace 2\nat 0s cut s1 for 9h\n' ;;
-    swap) sed 's/.*/at &s add n& 1\nat &s drain s&/' ;;
-    weigh) sed 's/.*/at &s weigh s& 2/' ;;
-    crash) sed -n '2~2s/.*/at &s crash s&/p' ;;
+  local servers=$1 buckets_each=$2 change=$3
+  local buckets=$((servers * buckets_each))
+  case $change in
+    replace | overtake) replaced_fleet $servers $buckets 1s ;;
+    *) equal_servers $servers && echo "buckets $buckets" ;;
+  esac
+
+  echo 'clients 0 over 0s'
+  case $change in
+    overtake) printf 'pace 2\nat 0s cut s1 for 9h\n' ;;
+    swap) seq $servers | sed 's/.*/at &s add n& 1\nat &s drain s&/' ;;
+    weigh) seq $servers | sed 's/.*/at &s weigh s& 2/' ;;
+    crash) seq $servers | sed -n '2~2s/.*/at &s crash s&/p' ;;
   esac
 }
 
@@ -87,37 +95,41 @@ done
 # Every server is called after each crash, so here only the buckets are ten times as many.
 compare 'in_turn 600 300 crash' 'in_turn 600 30 crash' 'in_turn 60 3000 crash'
 
-# Prints a scenario of $1 buckets and $2 changes of weight, one every $3 ms. They're to server $4 and
-# follow the pattern $5, while c is silent after its first answer.
-weighing() {
-  printf 'server a 1000000\nserver b 1000000\nbuckets %s\nclients 0 over 0s\n' $1
-  printf 'at 1s add c 1000\nat 1250ms isolate c for %sms\n' $(($2 * $3 + 1000))
+# Prints a scenario in which one server's weight follows a pattern, while c is silent after its first
+# answer.
+weighed_in_pattern() {
+  local buckets=$1 changes=$2 gap_ms=$3 name=$4 pattern=$5
+  printf 'server a 1000000\nserver b 1000000\nbuckets %s\nclients 0 over 0s\n' $buckets
+  printf 'at 1s add c 1000\nat 1250ms isolate c for %sms\n' $((changes * gap_ms + 1000))
   printf 'at 2s weigh c 3000000\n'
-  seq $2 | awk -v gap=$3 -v name=$4 -v pattern=$5 '{
-    step = pattern == "rising" ? $1 : pattern == "falling" ? 200000 - $1 : $1 % 7 * 30000
-    print "at " 2000 + $1 * gap "ms weigh " name " " 1000000 + step
+  seq $changes | awk -v gap=$gap_ms -v name=$name -v pattern=$pattern '{
+    n = $1
+    step = pattern == "rising" ? n : pattern == "falling" ? 200000 - n : n % 7 * 30000
+    print "at " 2000 + n * gap "ms weigh " name " " 1000000 + step
   }'
 }
 
 # Neither many buckets nor a long past makes a change slower.
 for pattern in rising falling wavering; do
-  for changes in '200 a' '200 c'; do
-    tenth="weighing 300000 15000 $changes $pattern"
-    compare "weighing 300000 150000 $changes $pattern" "$tenth" "$tenth"
+  for name in a c; do
+    tenth="weighed_in_pattern 300000 15000 200 $name $pattern"
+    compare "weighed_in_pattern 300000 150000 200 $name $pattern" "$tenth" "$tenth"
   done
 done
 
-# Prints a scenario of $1 servers with up to $2 weights, in which they all have change $3 at once. It
+# Prints a scenario in which servers of up to that many weights all have that change at once. It
 # comes while the answer for another change is on its way.
 at_once() {
-  seq $1 | awk -v weights=$2 '{ print "server s" $1, 1 + $1 % weights }'
-  printf 'buckets %s\nclients 0 over 0s\nat 9990ms add first %s\n' $(($1 * 3)) $(($1 * $2 / 10))
-  seq $1 | awk -v weights=$2 -v change=$3 '{ weight = 1 + $1 * 7 % weights }
-    change == "swap" { print "at 10s add n" $1, weight; print "at 10100ms drain s" $1 }
-    change == "stream" { print "at " 10000 + $1 "ms add n" $1, weight }
-    change == "weigh" { print "at 10s weigh s" $1, weight + 1 }
-    change == "undrain" && $1 % 2 { print "at 10s drain s" $1; print "at 10s undrain s" $1 }
-    change == "crash" && $1 % 2 { print "at 8200ms crash s" $1 }'
+  local servers=$1 weights=$2 change=$3
+  seq $servers | awk -v weights=$weights '{ n = $1; print "server s" n, 1 + n % weights }'
+  printf 'buckets %s\nclients 0 over 0s\n' $((servers * 3))
+  echo "at 9990ms add first $((servers * weights / 10))"
+  seq $servers | awk -v weights=$weights -v change=$change '{ n = $1; weight = 1 + n * 7 % weights }
+    change == "swap" { print "at 10s add n" n, weight; print "at 10100ms drain s" n }
+    change == "stream" { print "at " 10000 + n "ms add n" n, weight }
+    change == "weigh" { print "at 10s weigh s" n, weight + 1 }
+    change == "undrain" && n % 2 { print "at 10s drain s" n; print "at 10s undrain s" n }
+    change == "crash" && n % 2 { print "at 8200ms crash s" n }'
 }
 
 for change in swap stream weigh undrain crash; do

@@ -1,19 +1,10 @@
 #!/bin/sh
-# Runs scenarios that take a second or two, but minutes if the controller redoes its work. Each has
-# to give exactly its known report.
+# Runs long waits and large fleets, which take a second or two, but minutes if the controller redoes
+# its work. Each has a fixed time limit, and has to give the right report.
 set -eu
+. "$(dirname "$0")/common.sh"
 
-# Runs the scenario on standard input, and leaves the report in `out`.
-run() {
-  timeout 20 "$PROGRAM" > out || { echo "$1: too slow, or it failed"; exit 1; }
-}
-
-# A long report is known by its checksum.
-expect_sum() {
-  [ "$(cksum < out)" = "$1" ] || { echo "the report has changed:"; tail -20 out; exit 1; }
-}
-
-run 'a drain that waits for long downloads' <<END
+run_within 20 'a drain that waits for long downloads' <<END
 server a 1
 server b 1
 buckets 65536
@@ -21,89 +12,18 @@ clients 100 over 10s
 download 30m to 1h
 at 60s drain a
 END
-diff - out <<END
-Timeline
-    60.0s  a starts to drain
-    60.4s  every server owns its target
-  3718.0s  a has no buckets or connections left
-  3718.6s  a can leave
+expect_report long_downloads.txt
 
-Connections
-  finished                        100
-  abandoned by the client           0
-  never connected                   0
-  broken by their server's crash    0
-  broken by a long silence          0
-  broken by a planned move          0
-
-Detours
-  packets served directly        483,603
-  packets served after 1 detour  602,145
-  connections with a detour           56
-
-Servers
-  name  weight  target  buckets   served  passed on  can leave
-  a          0       0        0  614,656          0  at 3718.6s, after draining for 3658.6s
-  b          1  65,536   65,536  471,092    602,313  no, in service
-
-Balancers
-  name  packets  to an old owner  longest lag
-  lb1   361,689               11         0.3s
-  lb2   362,593               14         0.1s
-  lb3   361,677               15         0.3s
-
-Network
-  messages sent  3,897,140
-  lost              38,990
-  duplicated        38,509
-END
-
-run 'a drain that waits for a balancer' <<END
+run_within 20 'a drain that waits for a balancer' <<END
 server a 1
 server b 1
 buckets 65536
 at 5s cut lb1 for 1h
 at 10s drain a
 END
-diff - out <<END
-Timeline
-     5.0s  lb1 loses its control link for 3600s
-    10.0s  a starts to drain
-    10.4s  every server owns its target
-    39.6s  a has no buckets or connections left
-  3605.6s  a can leave
+expect_report cut_balancer.txt
 
-Connections
-  finished                        500
-  abandoned by the client           0
-  never connected                   0
-  broken by their server's crash    0
-  broken by a long silence          0
-  broken by a planned move          0
-
-Detours
-  packets served directly        26,780
-  packets served after 1 detour   6,290
-  connections with a detour         254
-
-Servers
-  name  weight  target  buckets  served  passed on  can leave
-  a          0       0        0   3,520      4,614  at 3605.6s, after draining for 3595.6s
-  b          1  65,536   65,536  29,550      1,686  no, in service
-
-Balancers
-  name  packets  to an old owner  longest lag
-  lb1    10,967            5,443      3594.7s
-  lb2    11,071               12         0.1s
-  lb3    11,079               13         0.1s
-
-Network
-  messages sent  124,000
-  lost            19,053
-  duplicated       1,104
-END
-
-run 'a wait that is broken into' <<END
+run_within 20 'a wait that is broken into' <<END
 server a 1
 server b 1
 server c 1
@@ -115,83 +35,76 @@ at 5m crash c
 at 10m add d 2
 at 15m undrain a
 END
-diff - out <<END
-Timeline
-   60.0s  a starts to drain
-   60.4s  every server owns its target
-  300.0s  c crashes
-  302.0s  the controller learns that c has crashed
-  302.2s  every server owns its target
-  600.0s  d is added with weight 2
-  600.4s  every server owns its target
-  900.0s  a is back in service
-  900.4s  every server owns its target
+expect_report broken_wait.txt
 
-Connections
-  finished                        22
-  abandoned by the client          0
-  never connected                  0
-  broken by their server's crash   8
-  broken by a long silence         0
-  broken by a planned move         0
-
-Detours
-  packets served directly        67,281
-  packets served after 1 detour  83,651
-  connections with a detour          22
-
-Servers
-  name  weight  target  buckets  served  passed on  can leave
-  a          1     256      256  51,282          0  no, in service
-  b          1     256      256  90,167     22,062  no, in service
-  c          0       0        0   9,483      4,794  crashed at 300.0s
-  d          2     512      512       0     56,795  no, in service
-
-Balancers
-  name  packets  to an old owner  longest lag
-  lb1    50,268                6         0.1s
-  lb2    50,299                5         0.3s
-  lb3    50,480                7         0.3s
-
-Network
-  messages sent  557,669
-  lost             5,524
-  duplicated       5,562
-END
-
-replacing() {
-  seq -f 'server s%.0f 1' $1
-  echo "buckets $(($1 * 100))"
-  seq $1 | sed 's/.*/at 10s replace s& with n& 1/'
+# Server c is silent for all that time after its first answer, and has a new weight every second.
+weighed_each_second() {
+  local seconds=$1 silence=$2
+  printf 'server a 5\nserver b 5\nbuckets 4096\nat 1s add c 10\n'
+  echo "at 1250ms isolate c for $silence"
+  for second in $(seq 2 $seconds); do echo "at ${second}s weigh c $((20 + second % 7))"; done
 }
 
-replacing 1000 | run 'replacing 1,000 servers in turn'
-[ "$(grep -c 's  done$' out)" = 1000 ]
-[ "$(grep -cE '^  n[0-9]+ +1 +100 +100 ' out)" = 1000 ]
-expect_sum '2798534854 459112'
-
-replacing 2000 | run 'replacing 2,000 servers in turn'
-expect_sum '3549301479 927109'
-
-weighing() {
-  printf 'server a 5\nserver b 5\nbuckets 4096\nat 1s add c 10\nat 1250ms isolate c for %s\n' $2
-  for second in $(seq 2 $1); do echo "at ${second}s weigh c $((20 + second % 7))"; done
-}
-
-weighing 1800 30m | run 'weighing a silent server for half an hour'
+weighed_each_second 1800 30m | run_within 20 'weighing a silent server for half an hour'
 [ "$(awk '$1 ~ /^[abc]$/ { printf "%s ", $4 }' out)" = '661 660 2,775 ' ]
 expect_sum '2746219177 58602'
 
-weighing 7200 2h | run 'weighing a silent server for two hours'
+weighed_each_second 7200 2h | run_within 20 'weighing a silent server for two hours'
 expect_sum '3807192146 231402'
 
-weighing 259200 3d | run 'weighing a silent server for three days'
-[ "$(grep -c 's  c is given weight' out)" = 259199 ]
+weighed_each_second 259200 3d | run_within 20 'weighing a silent server for three days'
+expect_lines 259199 's  c is given weight'
+
+replaced_fleet 1000 100000 10s | run_within 20 'replacing 1,000 servers in turn'
+expect_lines 1000 's  done$'
+expect_lines 1000 '^  n[0-9]+ +1 +100 +100 '
+expect_sum '2798534854 459112'
+
+replaced_fleet 2000 200000 10s | run_within 20 'replacing 2,000 servers in turn'
+expect_sum '3549301479 927109'
+
+replace_under_load() {
+  local servers=$1 pace=$2
+  {
+    replaced_fleet $servers $((servers * 2)) 1s
+    printf 'clients 1000 over 60s\npace %s\n' $pace
+  } | run_within 60 "replacing $servers busy servers, $pace at a time"
+  expect_line '^  finished +1,000$'
+  expect_lines $servers 's  done$'
+}
+
+replace_under_load 1000 1
+replace_under_load 20000 20000
 
 {
-  seq -f 'server s%.0f 1' 50000
+  equal_servers 50000
   echo 'buckets 100000'
   seq -f 'at 10s add n%.0f 1' 50000
   seq -f 'at 10s drain s%.0f' 50000
-} | run 'swapping 50,000 servers at one time'
+} | run_within 20 'swapping 50,000 servers at one time'
 expect_sum '444428530 15206393'
+
+{
+  equal_servers 50000
+  printf 'buckets 75000\nclients 0 over 0s\n'
+  seq -f 'at 1s drain s%.0f' 300
+} | run_within 20 'draining 300 servers of a large fleet'
+expect_lines 300 's  s[0-9]* can leave$'
+
+{
+  equal_servers 50000
+  printf 'buckets 100000\nclients 1000 over 10s\n'
+  seq -f 'at 5s drain s%.0f' 300
+  seq -f 'at 5500ms undrain s%.0f' 300
+} | run_within 30 'calling off 300 drains, so that every server gets its buckets back'
+expect_line '^  finished +1,000$'
+expect_lines 50000 '^  s[0-9]+ +1 +2 +2 .* no, in service$'
+
+# The only server that's short is silent, so the buckets are shared among all the others.
+{
+  equal_servers 50000
+  printf 'buckets 75000\nclients 0 over 0s\n'
+  printf 'at 0s add dark 1000000\nat 0s isolate dark for 10s\n'
+  seq -f 'at 1s crash s%.0f' 300
+} | run_within 30 'crashing 300 servers of a large fleet'
+expect_line '^ +1[01]\.[0-9]s  every server owns its target$'

@@ -76,8 +76,7 @@ None.
 
 **Clients and the network**
 - Each packet goes through a balancer chosen at random, and replies go straight to the client.
-- A client sends a request every 250ms and fetches one chunk at a time, so losses and slow round
-  trips make a download longer. The controller acts every 200ms.
+- A client fetches one chunk at a time, so losses and slow round trips make a download longer.
 - A download's time is rounded down to a multiple of 250ms, and is at least that. A client that's to
   vanish does so at a random point in that time.
 - An outage stops the messages that are sent during it, and not those already on their way.

@@ -4,6 +4,16 @@ set -eu
 . "$(dirname "$0")/common.sh"
 examples=$test_folder/../examples
 
+# Prints the part of README.md's indented text that runs from one pattern to another.
+readme_block() {
+  local first="$1" last="$2"
+  sed -n "/^    $first/,/^    $last/{s/^    //;p}" "$test_folder/../README.md"
+}
+
+readme_block '# Server a' 'at 10s drain a' | diff - "$examples/drain.txt"
+"$PROGRAM" "$examples/drain.txt" > out
+readme_block 'Timeline' '  duplicated' | diff - out
+
 "$PROGRAM" "$examples/replace.txt" > out
 expect_line '^  finished +1,000$'
 expect_line 's  a can leave$'

@@ -95,8 +95,8 @@ done
 # Every server is called after each crash, so here only the buckets are ten times as many.
 compare 'in_turn 600 300 crash' 'in_turn 600 30 crash' 'in_turn 60 3000 crash'
 
-# Prints a scenario in which one server's weight follows a pattern, while c is silent after its first
-# answer.
+# Prints a scenario in which one server's weight follows a pattern, while c is silent after its
+# first answer.
 weighed_in_pattern() {
   local buckets=$1 changes=$2 gap_ms=$3 name=$4 pattern=$5
   printf 'server a 1000000\nserver b 1000000\nbuckets %s\nclients 0 over 0s\n' $buckets

@@ -223,6 +223,7 @@ pub fn Controller.hear_server(edit self, server: ServerId, answers: [(BucketId, 
   }
 
   for (id, answer) in answers {
+    // An answer can only make a route newer.
     invariant @roll_call.recalls_routes(@table.buckets)
 
     if not @table.buckets[id].is_news(server, answer) { continue }

@@ -223,8 +223,19 @@ pub fn Controller.hear_server(edit self, server: ServerId, answers: [(BucketId, 
   }
 
   for (id, answer) in answers {
-    // An answer can only make a route newer.
+    // An answer can only make a route newer, and never adds a server to a bucket.
     invariant @roll_call.recalls_routes(@table.buckets)
+    invariant @table.buckets.size == old @table.buckets.size
+      and every at, bucket in @table.buckets {
+        was = (old @table.buckets)[at]
+        every other: ServerId {
+          (was.involves(other) or not bucket.involves(other))
+            and (was.planned().names(other) or not bucket.planned().names(other))
+        }
+      }
+
+    // Any news ends a rest.
+    invariant @rest is :awake or (@rest == old @rest and identical(@table, old @table))
 
     if not @table.buckets[id].is_news(server, answer) { continue }
     @note_change()

@@ -43,7 +43,7 @@ pub type Controller {
   max_delay: Duration,             // The longest that the network can take over one hop.
   called: List<ServerId> = [],     // By the last tick.
   held_back: Int = 0,              // Moves that a full history held back at the last tick.
-  has_told_balanced: Bool = true,  // Since the last change to a server that could have buckets.
+  has_told_balanced: Bool = true,  // Since the last change, other than a `replace`.
   rest: Rest = :awake,
   round_after_change: Round = 1,  // That of the first call since anything changed.
 }

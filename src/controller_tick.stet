@@ -71,8 +71,7 @@ pub fn Controller.tick(edit self, now: Duration) -> List<Order> {
   }
 
   @called = @servers_to_call(waiting.short)
-  notices = in_timeline_order(reviewed, @notices_of_moves(waiting.held_back), drains, proceeded)
-  notices.map(notice => Order.tell(notice)) + @messages()
+  tell_in_order(reviewed, @notices_of_moves(waiting.held_back), drains, proceeded) + @messages()
 }
 
 spec fn Controller.may_become(self, was: Standing, next: Standing, now: Duration) -> Bool {
@@ -175,24 +174,31 @@ fn Controller.notices_of_moves(edit self, held_back: Int) -> List<Notice> {
   notices
 }
 
-// The news of replacements comes first. But if a server can leave, the tick's last step may follow
-// from that, so its news comes last.
-fn in_timeline_order(
+// This is the timeline's order. The news of replacements comes first, but if a server can leave,
+// what has `proceeded` may follow from that, so it comes last.
+fn tell_in_order(
   reviewed: [News],
   moves: [Notice],
   drains: drain.Progress,
   proceeded: [News],
-) -> List<Notice> {
-  claim every notice in result {
-    if notice is :can_leave(server) { drains.released.has(server) or moves.has(notice) }
+) -> List<Order> {
+  claim every order in result {
+    order is :tell(notice)
+      and if notice is :can_leave(server) { drains.released.has(server) or moves.has(notice) }
   }
 
-  first = reviewed.map(news => Notice.replacing(news))
-  last = proceeded.map(news => Notice.replacing(news))
-  others = moves
-    + drains.unlisted.map(server => Notice.unlisted(server))
-    + drains.released.map(server => Notice.can_leave(server))
-  if drains.released.is_empty() { first + last + others } else { first + others + last }
+  var orders = List<Order>()
+  tell_news(reviewed, edit orders)
+  if drains.released.is_empty() { tell_news(proceeded, edit orders) }
+  for notice in moves { orders.push(:tell(notice)) }
+  for server in drains.unlisted { orders.push(:tell(:unlisted(server))) }
+  for server in drains.released { orders.push(:tell(:can_leave(server))) }
+  if not drains.released.is_empty() { tell_news(proceeded, edit orders) }
+  orders
+}
+
+fn tell_news(all_news: [News], edit orders: List<Order>) {
+  for news in all_news { orders.push(:tell(:replacing(news))) }
 }
 
 fn Controller.messages(edit self) -> List<Order> {

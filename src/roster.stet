@@ -35,10 +35,16 @@ pub fn Roster.new(weights: [Weight], buckets: Count) -> Roster {
 
 // Changes a server's standing, or adds the next server.
 pub fn Roster.set(edit self, server: ServerId, standing: Standing) {
-  if @standings.get(server)?.weight() != standing.weight() { @reweighed.push(server) }
-  if server == @standings.size { @standings.push(standing) } else { @standings[server] = standing }
-  if standing.is_draining() { @draining.add(server) } else { @draining.swap_remove(server) }
-  if standing is :crashed(_) { @crashed.add(server) } else { @crashed.swap_remove(server) }
+  if server == @standings.size {
+    @standings.push(:standby)
+    @reweighed.push(server)
+  } else if @standings[server].weight() != standing.weight() {
+    @reweighed.push(server)
+  }
+
+  was = replace(edit @standings[server], standing)
+  refile(edit @draining, server, was.is_draining(), standing.is_draining())
+  refile(edit @crashed, server, was is :crashed(_), standing is :crashed(_))
 }
 
 // Has the targets follow all the new weights together.
@@ -55,6 +61,11 @@ pub fn Roster.targets(self) -> [Int] { @allotment.targets }
 
 pub fn Roster.in_service(self) -> List<ServerId> {
   List.filled_by(@standings.size, id => ServerId(id)).filter(id => @standings[id] is :serving(_))
+}
+
+fn refile(edit index: Set<ServerId>, server: ServerId, was_in: Bool, is_in: Bool) {
+  if is_in and not was_in { index.add(server) }
+  if was_in and not is_in { index.swap_remove(server) }
 }
 
 test "the targets wait for `retarget`, and then follow every new weight" {
